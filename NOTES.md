@@ -1,0 +1,14 @@
+# Notes
+
+## Open questions
+- **What is a character number?** SPEC.md gives no range, so it's any 32-bit number, including a lone surrogate and anything above U+10FFFF. Only turning a string into UTF-8 cares.
+- **What is replacement?** It could mean replacing a range or replacing a pattern, so the package does both.
+- **When is a chunk small?** Two neighbors are merged if together they take at most 2,048 bytes, and widening the narrower one adds at most 256 bytes.
+
+## Rules that must always hold
+1. Whatever I do to a string, it holds the characters that a plain list would, and widening or narrowing never changes one.
+2. After any operation, every chunk uses the narrowest width that holds its characters.
+3. Strings with the same characters compare equal and hash alike, however they were made.
+4. Editing a string never changes a copy or a slice of it.
+5. A wide character only widens the text near it, and edits never leave small chunks that could be merged.
+6. The memory report accounts for every character, at the width that it's stored at.
