@@ -1,0 +1,106 @@
+// A borrowed run of characters of one width, and the vector loops that work on one.
+//
+// Characters are stored as little-endian bytes, so a run can be moved or hashed whatever its width.
+// Each loop is written once, and its size parameter `unit` is the width in bytes.
+import ./width { Width }
+
+// The width may be wider than the characters need.
+pub data Span { width: Width, bytes: [u8] }
+
+// How many bytes a scan reads between tests of whether it can stop.
+const scan_bytes = 256
+
+pub fn Span.size(self) -> Size { @width.characters_in(@bytes.size) }
+
+pub fn Span.at(self, index: Size) -> u32 {
+  match @width {
+    :one => load<1>(@bytes, index)
+    :two => load<2>(@bytes, index)
+    :four => load<4>(@bytes, index)
+  }
+}
+
+pub fn Span.slice(self, start: Size, end: Size) -> Span {
+  Span { width: @width, bytes: @bytes[start * @width.bytes()..end * @width.bytes()] }
+}
+
+// Returns the narrowest width that holds all of the characters.
+pub fn Span.narrowest(self) -> Width {
+  match @width {
+    :one => :one
+    :two => narrowest<2>(@bytes)
+    :four => narrowest<4>(@bytes)
+  }
+}
+
+// Fills the target with the characters, widened or narrowed to a width that has to hold them.
+pub fn Span.write(self, edit target: [u8], width: Width) {
+  require target.size == @size() * width.bytes()
+  tested claim if @narrowest().bytes() <= width.bytes() {
+    every i in 0..@size() { (Span { width, bytes: target }).at(i) == @at(i) }
+  }
+
+  match (@width, width) {
+    (:one, :one) | (:two, :two) | (:four, :four) => target.copy_from(@bytes)
+    (:one, :two) => convert<1, 2>(@bytes, edit target)
+    (:one, :four) => convert<1, 4>(@bytes, edit target)
+    (:two, :one) => convert<2, 1>(@bytes, edit target)
+    (:two, :four) => convert<2, 4>(@bytes, edit target)
+    (:four, :one) => convert<4, 1>(@bytes, edit target)
+    (:four, :two) => convert<4, 2>(@bytes, edit target)
+  }
+}
+
+// Appends the characters to a list of bytes, at a width that has to hold them.
+pub fn Span.append_to(self, edit bytes: List<u8>, width: Width) {
+  if width == @width { return bytes.extend(@bytes) }
+  start = bytes.size
+  bytes.grow_by(@size() * width.bytes(), 0)
+  @write(edit bytes[start..], width)
+}
+
+inline fn load<unit>(bytes: [u8], index: Size) -> u32 {
+  require (index + 1) * unit <= bytes.size
+
+  if unit == 1 {
+    u32(bytes[index])
+  } else if unit == 2 {
+    u32(bytes.load_le16(2 * index))
+  } else {
+    bytes.load_le32(4 * index)
+  }
+}
+
+// Keeps the low bytes of the character. A test of whether it fits would stop the loop around it
+// from being vectorized, so callers choose the width with `narrowest`.
+inline fn store<unit>(edit bytes: [u8], index: Size, code: u32) {
+  require (index + 1) * unit <= bytes.size
+
+  if unit == 1 {
+    bytes[index] = u8.wrap(code)
+  } else if unit == 2 {
+    bytes.store_le16(2 * index, u16.wrap(code))
+  } else {
+    bytes.store_le32(4 * index, code)
+  }
+}
+
+simd fn convert<source_unit, target_unit>(source: [u8], edit target: [u8]) {
+  require target.size == source.size / source_unit * target_unit
+
+  for i in 0..source.size / source_unit {
+    store<target_unit>(edit target, i, load<source_unit>(source, i))
+  }
+}
+
+// Stops soon after the first character that needs the whole width.
+simd fn narrowest<unit>(bytes: [u8]) -> Width {
+  var largest = u32(0)
+  for start in 0..bytes.size by scan_bytes {
+    block = bytes[start..min(start + scan_bytes, bytes.size)]
+    for i in 0..block.size / unit { largest = max(largest, load<unit>(block, i)) }
+    if Width.of(largest).bytes() == unit { break }
+  }
+
+  Width.of(largest)
+}
