@@ -37,3 +37,41 @@ pub fn run_of(width: Width, size: Int, first: Int = 0) -> List<u32> {
 
   List.filled_by(size, i => u32(base + (first + i) % 211))
 }
+
+// A recipe for a run of characters. Its sizes cluster around the limits that the layout has.
+pub data Run { width: Width, length: Length, extra: u8 }
+
+pub table Length | size: Int {
+  single         | 1
+  short          | 28
+  mergeable      | 82
+  barely_apart   | 253
+  full_if_four   | 509
+  full_if_two    | 1021
+  full_if_one    | 2045
+}
+
+pub fn codes_of(runs: [Run]) -> List<u32> {
+  runs.flat_map(run => run_of(run.width, run.length.size + Int(run.extra % 8), run.extra))
+}
+
+// Checks the chunks of one string against NOTES.md, given each one's width and characters.
+pub fn expect_good_layout(chunks: [(Width, List<u32>)]) {
+  for i, (width, codes) in chunks {
+    expect width == narrowest_of(codes)
+    expect 1 <= codes.size * byte_count(width) <= 2048
+    if i == 0 { continue }
+    (left_width, left) = chunks[i - 1]
+    apart = left.size * byte_count(left_width) + codes.size * byte_count(width)
+    together = (left.size + codes.size) * max(byte_count(left_width), byte_count(width))
+    expect together > 2048 or together - apart > 256
+  }
+}
+
+pub fn decoded(bytes: [u8], width: Width) -> List<u32> {
+  match width {
+    :one => bytes.map(byte => u32(byte))
+    :two => bytes.load_le16s(code => u32(code))
+    :four => bytes.load_le32s(code => code)
+  }
+}

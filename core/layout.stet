@@ -1,0 +1,82 @@
+// Decides where one chunk ends and the next begins.
+import ./chunk { Chunk }
+import ./span { Span }
+import ./width { Width, wider }
+
+// This bounds the cost of an edit, and how much text one wide character can widen.
+pub const max_chunk_bytes = 2048
+
+// Widening text by this much costs about the same as the bookkeeping of keeping it apart, which
+// usually takes two more chunks.
+const max_merge_waste = 256
+
+// New text is sorted into widths in blocks of this many characters.
+const block_size = 32
+
+// All that the layout needs to know about a chunk.
+pub data Shape { width: Width, size: Size }
+
+pub fn Shape.of(chunk: Chunk) -> Shape { Shape { width: chunk.width, size: chunk.size() } }
+
+fn Shape.bytes(self) -> Int { @size * @width.bytes() }
+
+// Whether two neighbors belong in one chunk. No string keeps a pair for which this is true.
+pub fn should_merge(left: Shape, right: Shape) -> Bool {
+  merged_bytes = (left.size + right.size) * wider(left.width, right.width).bytes()
+  merged_bytes <= max_chunk_bytes and merged_bytes - left.bytes() - right.bytes() <= max_merge_waste
+}
+
+// Copies characters into chunks, so that wide ones are kept apart from long runs of narrow ones.
+pub fn cut(span: Span) -> List<Chunk> {
+  var chunks = List<Chunk>(), start: Size = 0
+  for shape in plan(span) {
+    chunks.push(Chunk.joined([span.slice(start, start + shape.size)]))
+    start += shape.size
+  }
+
+  chunks
+}
+
+// Whole runs are found before any are merged. Otherwise a wide chunk would swallow a long narrow
+// run, one cheap block at a time.
+fn plan(span: Span) -> List<Shape> {
+  var shapes = List<Shape>(), start: Size = 0
+  while start < span.size() {
+    run = first_run(span.slice(start, span.size()))
+
+    // Equal parts leave room in each when an insertion overflows a full chunk.
+    parts = run.bytes().ceil_div(max_chunk_bytes)
+    for part in 0..parts {
+      size = run.size / parts + Int(part < run.size % parts)
+      push_merging(edit shapes, Shape { width: run.width, size })
+    }
+
+    start += run.size
+  }
+
+  shapes
+}
+
+// Returns the blocks at the start of a span that need the same width as the first.
+fn first_run(span: Span) -> Shape {
+  size = span.size()
+  if span.width == :one { return Shape { width: :one, size } }
+  width = span.slice(0, min(block_size, size)).narrowest()
+  for start in block_size..size by block_size {
+    if span.slice(start, min(start + block_size, size)).narrowest() != width {
+      return Shape { width, size: start }
+    }
+  }
+
+  Shape { width, size }
+}
+
+fn push_merging(edit shapes: List<Shape>, shape: Shape) {
+  var merged = shape
+  while shapes.last() is some(last) and should_merge(last, merged) {
+    merged = Shape { width: wider(last.width, merged.width), size: last.size + merged.size }
+    shapes.pop()
+  }
+
+  shapes.push(merged)
+}
