@@ -1,0 +1,122 @@
+// A B-tree of chunks, indexed by character. Copies of a tree share its nodes until one is edited.
+//
+// Every leaf is at the same depth, and every branch but the root is at least half full.
+import ./chunk { Chunk }
+import ./span { Span }
+
+const max_children = 16
+
+// The size is kept beside the pointer, so a branch can be rebuilt without visiting its children.
+pub type Tree { pub readonly size: Size, node: Node }
+
+// Only a whole tree is ever empty.
+type Node = empty | leaf(Frozen<Chunk>) | branch(Frozen<Branch>)
+
+// `ends` has the position at which each child ends. Its unused entries are past any position, so a
+// search can take a fixed number of steps.
+type Branch { ends: [Int; max_children], height: Size, children: List<Tree> }
+
+// A chunk's characters, and the position of the first.
+pub data Located { start: Size, span: Span }
+
+pub fn Located.end(self) -> Size { @start + @span.size() }
+
+pub fn Tree.empty() -> Tree { Tree { size: 0, node: :empty } }
+
+pub fn Tree.of(take chunks: List<Chunk>) -> Tree { root_over(leaves(chunks)) }
+
+// Finds the chunk that holds a character.
+pub fn Tree.locate(self, position: Size) -> Located {
+  require position < @size
+
+  var tree: read Tree = self, start = 0
+  while tree.node is :branch(branch) {
+    index = branch.child_at(position - start)
+    start += branch.start_of(index)
+    tree = branch.children[index]
+  }
+
+  :leaf(chunk) = tree.node else panic("an empty tree has no positions")
+  Located { start, span: chunk.span() }
+}
+
+// Yields the characters of a range, a chunk at a time.
+pub type Spans { tree: read Tree, position: Size, end: Size }
+
+pub fn Tree.spans(self, start: Size, end: Size) -> Spans {
+  require start <= end <= @size
+
+  Spans { tree: self, position: start, end }
+}
+
+pub Spans is Iterator {
+  fn next(edit self) -> Span? {
+    if @position == @end { return none }
+    found = @tree.locate(@position)
+    offset = @position - found.start
+    @position = min(found.end(), @end)
+    found.span.slice(offset, @position - found.start)
+  }
+}
+
+fn Tree.height(self) -> Size {
+  if @node is :branch(branch) { branch.height } else { 0 }
+}
+
+// A binary search with no jumps, since a jump here would be mispredicted half of the time.
+fn Branch.child_at(self, position: Int) -> Size {
+  var index = 8 * Int(@ends[7] <= position)
+  index += 4 * Int(@ends[index + 3] <= position)
+  index += 2 * Int(@ends[index + 1] <= position)
+  index + Int(@ends[index] <= position)
+}
+
+fn Branch.start_of(self, index: Size) -> Int {
+  if index == 0 { 0 } else { @ends[index - 1] }
+}
+
+fn leaves(take chunks: List<Chunk>) -> List<Tree> {
+  var trees = List<Tree>()
+  for chunk in take chunks {
+    trees.push(Tree { size: chunk.size(), node: :leaf(Frozen.of(chunk)) })
+  }
+
+  trees
+}
+
+fn branch_over(take children: List<Tree>) -> Tree {
+  require 1 <= children.size <= max_children
+
+  var ends = [Int.max_value(); max_children], size: Size = 0
+  for index, child in children {
+    size += child.size
+    ends[index] = size
+  }
+
+  height = children[0].height() + 1
+  Tree { size, node: :branch(Frozen.of(Branch { ends, height, children })) }
+}
+
+// Shares trees of one height evenly among as few branches as will hold them.
+fn branches_over(take trees: List<Tree>) -> List<Tree> {
+  var rest = trees, branches = List<Tree>()
+  for remaining in reverse 1..=rest.size.ceil_div(max_children) {
+    children = if remaining == 1 {
+      rest.take()
+    } else {
+      rest.split_off(rest.size - rest.size / remaining)
+    }
+
+    branches.push(branch_over(children))
+  }
+
+  branches.reverse()
+  branches
+}
+
+// Makes one tree from any number that have the same height.
+fn root_over(take trees: List<Tree>) -> Tree {
+  var level = trees
+  while level.size > 1 { level = branches_over(level) }
+  level.pop() else Tree.empty()
+}

@@ -1,0 +1,69 @@
+import ./plain { decoded, encoded }
+
+// Each character is a different number, so any that's out of place is seen. The chunks are tiny,
+// which makes a deep tree from little text.
+fn numbered(first: Int, chunk_count: Int) -> (Tree, List<u32>) {
+  var chunks = List<Chunk>(), all = List<u32>()
+  for i in 0..chunk_count {
+    codes = List.filled_by(1 + i % 3, k => u32(first + all.size + k))
+    chunks.push(chunk_of(codes))
+    all.extend(codes)
+  }
+
+  (Tree.of(chunks), all)
+}
+
+fn chunk_of(codes: [u32]) -> Chunk {
+  bytes = encoded(codes, :four)
+  Chunk.joined([Span { width: :four, bytes }])
+}
+
+fn codes_in(tree: Tree, start: Size, end: Size) -> List<u32> {
+  var codes = List<u32>()
+  for span in tree.spans(start, end) { codes.append(decoded(span.bytes, span.width)) }
+  codes
+}
+
+// Checks the tree's balance, and all the sizes that it keeps.
+pub fn expect_balanced(tree: Tree, is_root: Bool = true) {
+  match tree.node {
+    :empty => expect is_root and tree.size == 0
+    :leaf(chunk) => expect tree.size == chunk.size() and tree.size > 0
+    :branch(branch) => {
+      expect (if is_root { 2 } else { 8 }) <= branch.children.size <= 16
+      var end = 0
+      for i, child in branch.children {
+        expect_balanced(child, false)
+        end += child.size
+        expect child.height() == branch.height - 1 and branch.ends[i] == end
+      }
+
+      expect tree.size == end
+      expect branch.ends[branch.children.size..].all(unused => unused == Int.max_value())
+    }
+  }
+}
+
+fn expect_holds(tree: Tree, codes: [u32]) {
+  expect_balanced(tree)
+  expect codes_in(tree, 0, tree.size) == codes
+}
+
+// These give trees of each height up to three, with roots that are as full and as empty as can be.
+const chunk_counts = [0, 1, 2, 7, 8, 16, 17, 40, 128, 256, 257, 600]
+
+test "a tree of any number of chunks is balanced, and finds each character" {
+  (tree, codes) = numbered(0, each(chunk_counts))
+  expect_holds(tree, codes)
+  for position, code in codes {
+    found = tree.locate(position)
+    expect found.span.at(position - found.start) == code
+  }
+}
+
+test "spans cover just the range that was asked for" {
+  (tree, codes) = numbered(0, 20)
+  for start in 0..=codes.size {
+    for end in start..=codes.size { expect codes_in(tree, start, end) == codes[start..end] }
+  }
+}
