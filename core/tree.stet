@@ -5,6 +5,7 @@ import ./chunk { Chunk }
 import ./span { Span }
 
 const max_children = 16
+const min_children = max_children / 2
 
 // The size is kept beside the pointer, so a branch can be rebuilt without visiting its children.
 pub type Tree { pub readonly size: Size, node: Node }
@@ -59,6 +60,68 @@ pub Spans is Iterator {
   }
 }
 
+// Returns a range of the characters. It shares all but the chunks at its two ends.
+pub fn Tree.slice(self, start: Size, end: Size) -> Tree {
+  require start <= end <= @size
+
+  if start == end { return Tree.empty() }
+  if end - start == @size { return self }
+  match @node {
+    :empty => panic("an empty tree has no positions")
+    :leaf(chunk) => leaf_of(Chunk.joined([chunk.span().slice(start, end)]))
+    :branch(branch) => branch.slice(start, end)
+  }
+}
+
+fn Branch.slice(self, start: Size, end: Size) -> Tree {
+  first = @child_at(start)
+  last = @child_at(end - 1)
+  first_start = @start_of(first)
+  head = @children[first].slice(start - first_start, min(end, @ends[first]) - first_start)
+  if first == last { return head }
+  middle = root_over(copy @children[first + 1..last])
+  tail = @children[last].slice(0, end - @start_of(last))
+  joined(joined(head, middle), tail)
+}
+
+// Puts one tree's chunks after another's, and leaves each chunk as it is.
+pub fn joined(take left: Tree, take right: Tree) -> Tree {
+  if left.size == 0 { return right }
+  if right.size == 0 { return left }
+  root_over(join_level(left, right))
+}
+
+// Returns one or two trees that are as high as the higher of these. None of them is underfull,
+// unless the higher one was, or both were.
+fn join_level(take left: Tree, take right: Tree) -> List<Tree> {
+  if left.height() > right.height() {
+    var children = left.into_children()
+    last = children.remove(children.size - 1)
+    children.append(join_level(last, right))
+    branches_over(children)
+  } else if left.height() < right.height() {
+    var children = right.into_children()
+    first = children.remove(0)
+    children.replace_range(0, 0, join_level(left, first))
+    branches_over(children)
+  } else if left.is_underfull() or right.is_underfull() {
+    var children = left.into_children()
+    children.append(right.into_children())
+    branches_over(children)
+  } else {
+    [left, right]
+  }
+}
+
+fn Tree.into_children(take self) -> List<Tree> {
+  :branch(branch) = take @node else panic("only a branch has children")
+  branch.into_owned().children
+}
+
+fn Tree.is_underfull(self) -> Bool {
+  @node is :branch(branch) and branch.children.size < min_children
+}
+
 fn Tree.height(self) -> Size {
   if @node is :branch(branch) { branch.height } else { 0 }
 }
@@ -75,12 +138,11 @@ fn Branch.start_of(self, index: Size) -> Int {
   if index == 0 { 0 } else { @ends[index - 1] }
 }
 
+fn leaf_of(take chunk: Chunk) -> Tree { Tree { size: chunk.size(), node: :leaf(Frozen.of(chunk)) } }
+
 fn leaves(take chunks: List<Chunk>) -> List<Tree> {
   var trees = List<Tree>()
-  for chunk in take chunks {
-    trees.push(Tree { size: chunk.size(), node: :leaf(Frozen.of(chunk)) })
-  }
-
+  for chunk in take chunks { trees.push(leaf_of(chunk)) }
   trees
 }
 

@@ -67,3 +67,21 @@ test "spans cover just the range that was asked for" {
     for end in start..=codes.size { expect codes_in(tree, start, end) == codes[start..end] }
   }
 }
+
+test "trees of any two heights join into a balanced one" {
+  (left, left_codes) = numbered(0, each(chunk_counts))
+  (right, right_codes) = numbered(5000, each(chunk_counts))
+  expect_holds(joined(left, right), left_codes + right_codes)
+  expect_holds(left, left_codes)
+  expect_holds(right, right_codes)
+}
+
+test "a slice is balanced, wherever it starts and ends" {
+  (tree, codes) = numbered(0, each(chunk_counts))
+  positions = [0, 1, 2, 15, 30, 31, 33, 255, 256, 400, 511, 1199].filter(at => at < codes.size)
+  for start in positions {
+    for end in positions + [codes.size] {
+      if start <= end { expect_holds(tree.slice(start, end), codes[start..end]) }
+    }
+  }
+}
