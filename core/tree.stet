@@ -3,6 +3,7 @@
 // Every leaf is at the same depth, and every branch but the root is at least half full.
 import ./chunk { Chunk }
 import ./span { Span }
+import ./width { Width }
 
 const max_children = 16
 const min_children = max_children / 2
@@ -111,6 +112,57 @@ fn join_level(take left: Tree, take right: Tree) -> List<Tree> {
   } else {
     [left, right]
   }
+}
+
+// Replaces a range of the chunk that holds a position, in place unless the chunk is shared. The
+// range counts from the chunk's start, and mustn't leave it empty. Returns the chunk's new width.
+pub fn Tree.splice_chunk(edit self, position: Size, start: Size, end: Size, new: Span) -> Width {
+  require position < @size
+
+  growth = new.size() - (end - start)
+  @size += growth
+  match edit @node {
+    :empty => panic("an empty tree has no positions")
+    :leaf(shared) => shared.edit_value(chunk => {
+      chunk.splice(start, end, new)
+      chunk.width
+    })
+    :branch(shared) => shared.edit_value(branch => {
+      index = branch.child_at(position)
+      for later in index..branch.children.size { branch.ends[later] += growth }
+      branch.children[index].splice_chunk(position - branch.start_of(index), start, end, new)
+    })
+  }
+}
+
+// Puts any number of chunks in place of the one that holds a position.
+pub fn Tree.replace_chunk(edit self, position: Size, take chunks: List<Chunk>) {
+  require position < @size
+
+  root = root_over(replace_leaf(replace(edit self, Tree.empty()), position, leaves(chunks)))
+  has_one_child = root.node is :branch(branch) and branch.children.size == 1
+  self = if has_one_child { root_over(root.into_children()) } else { root }
+}
+
+// Returns the trees that take this one's place, at its height. If there's one, it may be underfull.
+fn replace_leaf(take tree: Tree, position: Size, take new_leaves: List<Tree>) -> List<Tree> {
+  :branch(branch) = tree.node else return new_leaves
+  var index = branch.child_at(position)
+  offset = position - branch.start_of(index)
+  var children = tree.into_children()
+  var replacements = replace_leaf(children.remove(index), offset, new_leaves)
+  if replacements.size == 1 and replacements[0].is_underfull() {
+    underfull = replacements.remove(0)
+    if index == 0 {
+      replacements = join_level(underfull, children.remove(0))
+    } else {
+      index -= 1
+      replacements = join_level(children.remove(index), underfull)
+    }
+  }
+
+  children.replace_range(index, index, replacements)
+  branches_over(children)
 }
 
 fn Tree.into_children(take self) -> List<Tree> {

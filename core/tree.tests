@@ -85,3 +85,41 @@ test "a slice is balanced, wherever it starts and ends" {
     }
   }
 }
+
+test "a splice moves the later positions, and leaves a copy alone" {
+  (original, codes) = numbered(0, 300)
+  position = each(0, 100, 599)
+  var tree = copy original
+  start = tree.locate(position).start
+  new = chunk_of([0x1_0000, 7, 8])
+  expect tree.splice_chunk(position, 0, 1, new.span()) == :four
+  expect_holds(tree, codes[..start] + [0x1_0000, 7, 8] + codes[start + 1..])
+  expect_holds(original, codes)
+}
+
+test "a tree stays balanced as its chunks are removed, down to none" {
+  (original, codes) = numbered(0, 280)
+  var tree = copy original, model = copy codes
+  percent = each(0, 37, 100)
+  while tree.size > 0 {
+    found = tree.locate((tree.size - 1) * percent / 100)
+    start = found.start
+    model.remove_range(start, found.end())
+    tree.replace_chunk(start, [])
+    expect_holds(tree, model)
+  }
+
+  expect_holds(original, codes)
+}
+
+test "a tree stays balanced as one chunk becomes many" {
+  count = each(1, 2, 17, 300)
+  (original, codes) = numbered(0, each(1, 16, 256))
+  var tree = original, model = codes
+  found = tree.locate(tree.size / 2)
+  start = found.start
+  new = List.filled_by(count, i => u32(9000 + i))
+  model.replace_range(start, found.end(), new)
+  tree.replace_chunk(start, new.map(code => chunk_of([code])))
+  expect_holds(tree, model)
+}
