@@ -1,3 +1,88 @@
 // Strings that store their text at one, two or four bytes per character.
+//
+// A string is held in chunks, each at the narrowest width that its own characters allow, so an
+// emoji only widens the text near it. A character is any 32-bit number, and sizes and positions
+// count characters. As with a List, a position or a range that's out of bounds panics.
 
 pub module
+
+import ./core/builder { Builder }
+import ./core/edits
+import ./core/span { Span }
+import ./core/tree { Spans, Tree }
+
+// Copying a String takes constant time, and the copies share their memory until one is edited.
+pub type String { tree: Tree }
+
+pub fn String.new() -> String { String { tree: Tree.empty() } }
+
+pub fn String.of_codes(codes: [u32]) -> String {
+  var builder = Builder.new()
+  builder.add_codes(codes)
+  String { tree: builder.finish() }
+}
+
+pub fn String.size(self) -> Size { @tree.size }
+
+pub fn String.is_empty(self) -> Bool { @size() == 0 }
+
+// Returns the character at an index. To read many in order, `iter` is faster.
+pub fn String.at(self, index: Int) -> u32 {
+  require 0 <= index < @size()
+
+  found = @tree.locate(index)
+  found.span.at(index - found.start)
+}
+
+// Returns the character at an index, or none if the index is out of bounds.
+pub fn String.get(self, index: Int) -> u32? {
+  if 0 <= index < @size() { @at(index) } else { none }
+}
+
+pub fn String.to_codes(self) -> List<u32> {
+  var codes = List<u32>()
+  codes.reserve_exact(@size())
+  for span in @spans() { span.append_codes_to(edit codes) }
+  codes
+}
+
+// Yields a string's characters in order.
+pub type Iter { spans: Spans, span: Span, index: Size }
+
+pub fn String.iter(self) -> Iter {
+  Iter { spans: @spans(), span: Span { width: :one, bytes: [] }, index: 0 }
+}
+
+pub Iter is Iterator {
+  fn next(edit self) -> u32? {
+    if @index == @span.size() {
+      @span = try @spans.next()
+      @index = 0
+    }
+
+    @index += 1
+    @span.at(@index - 1)
+  }
+}
+
+// Returns the characters from `start` up to but not including `end`.
+pub fn String.slice(self, start: Int, end: Int) -> String {
+  require 0 <= start <= end <= @size()
+
+  String { tree: edits.slice(@tree, start, end) }
+}
+
+pub fn String.append(edit self, other: String) { edits.append(edit @tree, other.tree) }
+
+// Returns the parts one after another, with the separator between each two.
+pub fn join(parts: [String], separator: String = String.new()) -> String {
+  var whole = String.new()
+  for index, part in parts {
+    if index > 0 { whole.append(separator) }
+    whole.append(part)
+  }
+
+  whole
+}
+
+fn String.spans(self) -> Spans { @tree.spans(0, @size()) }

@@ -16,7 +16,7 @@ const block_size = 32
 // All that the layout needs to know about a chunk.
 pub data Shape { width: Width, size: Size }
 
-pub fn Shape.of(chunk: Chunk) -> Shape { Shape { width: chunk.width, size: chunk.size() } }
+pub fn Shape.of(span: Span) -> Shape { Shape { width: span.width, size: span.size() } }
 
 fn Shape.bytes(self) -> Int { @size * @width.bytes() }
 

@@ -59,6 +59,14 @@ pub fn Span.append_to(self, edit bytes: List<u8>, width: Width) {
   @write(edit bytes[start..], width)
 }
 
+pub fn Span.append_codes_to(self, edit codes: List<u32>) {
+  match @width {
+    :one => push_codes<1>(@bytes, edit codes)
+    :two => push_codes<2>(@bytes, edit codes)
+    :four => push_codes<4>(@bytes, edit codes)
+  }
+}
+
 inline fn load<unit>(bytes: [u8], index: Size) -> u32 {
   require (index + 1) * unit <= bytes.size
 
@@ -91,6 +99,10 @@ simd fn convert<source_unit, target_unit>(source: [u8], edit target: [u8]) {
   for i in 0..source.size / source_unit {
     store<target_unit>(edit target, i, load<source_unit>(source, i))
   }
+}
+
+simd fn push_codes<unit>(bytes: [u8], edit codes: List<u32>) {
+  for i in 0..bytes.size / unit { codes.push(load<unit>(bytes, i)) }
 }
 
 // Stops soon after the first character that needs the whole width.

@@ -1,0 +1,36 @@
+// Builds a tree from left to right.
+import ./edits
+import ./layout
+import ./span { Span }
+import ./tree { Tree }
+
+// Characters wait in batches, which are small enough to stay in the processor's cache while they're
+// measured and narrowed.
+const batch_size = 16_384
+
+// The characters that are pending take four bytes each.
+pub type Builder { done: Tree = Tree.empty(), pending: List<u8> = [] }
+
+pub fn Builder.new() -> Builder { Builder {} }
+
+pub fn Builder.add_codes(edit self, codes: [u32]) {
+  for batch in codes.chunks(batch_size) {
+    @pending.put_le32s(batch, code => code)
+    @flush_if_full()
+  }
+}
+
+pub fn Builder.finish(take self) -> Tree {
+  var builder = self
+  builder.flush()
+  builder.done
+}
+
+fn Builder.flush_if_full(edit self) {
+  if @pending.size >= 4 * batch_size { @flush() }
+}
+
+fn Builder.flush(edit self) {
+  edits.append(edit @done, Tree.of(layout.cut(Span { width: :four, bytes: @pending })))
+  @pending.clear()
+}
