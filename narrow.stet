@@ -10,6 +10,7 @@ import ./core/builder { Builder }
 import ./core/edits
 import ./core/span { Span }
 import ./core/tree { Spans, Tree }
+import ./core/width { Width }
 
 // Copying a String takes constant time, and the copies share their memory until one is edited.
 pub type String { tree: Tree }
@@ -49,9 +50,7 @@ pub fn String.to_codes(self) -> List<u32> {
 // Yields a string's characters in order.
 pub type Iter { spans: Spans, span: Span, index: Size }
 
-pub fn String.iter(self) -> Iter {
-  Iter { spans: @spans(), span: Span { width: :one, bytes: [] }, index: 0 }
-}
+pub fn String.iter(self) -> Iter { Iter { spans: @spans(), span: Span.empty(), index: 0 } }
 
 pub Iter is Iterator {
   fn next(edit self) -> u32? {
@@ -72,7 +71,42 @@ pub fn String.slice(self, start: Int, end: Int) -> String {
   String { tree: edits.slice(@tree, start, end) }
 }
 
-pub fn String.append(edit self, other: String) { edits.append(edit @tree, other.tree) }
+// Puts `new` in place of the characters from `start` up to but not including `end`.
+pub fn String.replace_range(edit self, start: Int, end: Int, new: String) {
+  require 0 <= start <= end <= @size()
+
+  edits.replace_range(edit @tree, start, end, new.tree)
+}
+
+pub fn String.insert(edit self, index: Int, new: String) {
+  require 0 <= index <= @size()
+
+  @replace_range(index, index, new)
+}
+
+pub fn String.append(edit self, other: String) { @insert(@size(), other) }
+
+pub fn String.remove_range(edit self, start: Int, end: Int) {
+  require 0 <= start <= end <= @size()
+
+  edits.splice(edit @tree, start, end, Span.empty())
+}
+
+// Overwrites one character.
+pub fn String.set(edit self, index: Int, code: u32) {
+  require 0 <= index < @size()
+
+  @splice_code(index, index + 1, code)
+}
+
+// Appends one character.
+pub fn String.push(edit self, code: u32) { @splice_code(@size(), @size(), code) }
+
+fn String.splice_code(edit self, start: Size, end: Size, code: u32) {
+  width = Width.of(code)
+  bytes = code.le_bytes()
+  edits.splice(edit @tree, start, end, Span { width, bytes: bytes[..width.bytes()] })
+}
 
 // Returns the parts one after another, with the separator between each two.
 pub fn join(parts: [String], separator: String = String.new()) -> String {

@@ -1,6 +1,6 @@
-import ./core/plain { Run, codes_of, decoded, edge_codes, expect_good_layout, run_of }
+import random
+import ./core/plain { Length, Run, codes_of, decoded, edge_codes, expect_good_layout, run_of }
 import ./core/tree { expect_balanced }
-import ./core/width { Width }
 
 type Runs = List<Run> where it.size <= 6
 
@@ -63,4 +63,156 @@ test "joining agrees with lists" (parts: List<Run>, separator: Run) {
   strings = lists.map(codes => String.of_codes(codes))
   expect_holds(join(strings), lists.flatten())
   expect_holds(join(strings, String.of_codes(between)), lists.join(between))
+}
+
+test "an emoji splits a chunk, which is whole and narrow again once it's gone" {
+  var string = String.of_codes(run_of(:one, 2000))
+  string.set(1000, 0x1_f600)
+  expect shapes_of(string) == [(:one, 1000), (:four, 1), (:one, 999)]
+  string.set(1000, 'x')
+  expect shapes_of(string) == [(:one, 2000)]
+}
+
+test "typing after an emoji doesn't stay wide" {
+  var string = String.new()
+  string.push(0x1_f600)
+  for code in run_of(:one, 5000) { string.push(code) }
+  expect_holds(string, [u32(0x1_f600)] + run_of(:one, 5000))
+  expect shapes_of(string).filter(shape => shape.0 != :one) == [(:four, 32)]
+}
+
+test "a string can be put inside itself" {
+  codes = run_of(:two, 1500)
+  var string = String.of_codes(codes)
+  string.insert(700, string)
+  expect_holds(string, codes[..700] + codes + codes[700..])
+}
+
+// Picks a position. Most mistakes would be at a seam between chunks, so it favors those.
+type Place = anywhere(u16) | near_seam(u8, Nudge)
+type Nudge = Int where -2 <= it <= 2
+
+type Step =
+  | replace(Place, Place, Run)
+  | insert(Place, Run)
+  | insert_earlier_version(Place, u8)
+  | remove(Place, Place)
+  | remove_few(Place, u8)
+  | set(Place, Width)
+  | push(Width)
+  | append(Run)
+  | slice(Place, Place)
+
+// A string and a plain list that take the same steps, along with all of their earlier versions.
+type Twins { string: String, model: List<u32>, earlier: List<(String, List<u32>)> = [] }
+
+fn Twins.position(self, place: Place) -> Int {
+  match place {
+    :anywhere(number) => Int(number) % (@model.size + 1)
+    :near_seam(number, nudge) => {
+      sizes = @string.spans().map(span => Int(span.size()))
+      (sizes[..Int(number) % (sizes.size + 1)].sum() + nudge).clamp(0, @model.size)
+    }
+  }
+}
+
+fn Twins.range(self, a: Place, b: Place) -> (Int, Int) {
+  (min(@position(a), @position(b)), max(@position(a), @position(b)))
+}
+
+fn Twins.apply(edit self, step: Step) {
+  match step {
+    :replace(a, b, run) => {
+      (start, end) = @range(a, b)
+      @string.replace_range(start, end, String.of_codes(codes_of([run])))
+      @model.replace_range(start, end, codes_of([run]))
+    }
+    :insert(place, run) => {
+      index = @position(place)
+      @string.insert(index, String.of_codes(codes_of([run])))
+      @model.replace_range(index, index, codes_of([run]))
+    }
+    :insert_earlier_version(place, number) => if @earlier.size > 0 and @model.size < 10_000 {
+      index = @position(place)
+      (string, codes) = @earlier[Int(number) % @earlier.size]
+      @string.insert(index, string)
+      @model.replace_range(index, index, codes)
+    }
+    :remove(a, b) => {
+      (start, end) = @range(a, b)
+      @string.remove_range(start, end)
+      @model.remove_range(start, end)
+    }
+    :remove_few(place, count) => {
+      start = @position(place)
+      end = min(start + count, @model.size)
+      @string.remove_range(start, end)
+      @model.remove_range(start, end)
+    }
+    :set(place, width) => if @position(place) < @model.size {
+      index = @position(place)
+      @string.set(index, run_of(width, 1)[0])
+      @model[index] = run_of(width, 1)[0]
+    }
+    :push(width) => {
+      @string.push(run_of(width, 1)[0])
+      @model.push(run_of(width, 1)[0])
+    }
+    :append(run) => {
+      @string.append(String.of_codes(codes_of([run])))
+      @model.append(codes_of([run]))
+    }
+    :slice(a, b) => {
+      (start, end) = @range(a, b)
+      @string = @string.slice(start, end)
+      @model = copy @model[start..end]
+    }
+  }
+
+  expect_holds(@string, @model)
+}
+
+fn Twins.keep_version(edit self) { @earlier.push((@string, @model)) }
+
+fn Twins.expect_versions_unchanged(self) {
+  for (string, codes) in @earlier { expect_holds(string, codes) }
+}
+
+type Steps = List<(Step, Bool)> where it.size <= 16
+
+test "every edit agrees with a plain list, and leaves copies alone" (runs: Runs, steps: Steps) {
+  var twins = Twins { string: String.of_codes(codes_of(runs)), model: codes_of(runs) }
+  for (step, is_kept) in steps {
+    if is_kept { twins.keep_version() }
+    twins.apply(step)
+  }
+
+  twins.expect_versions_unchanged()
+}
+
+// Generated lists of steps are short, and seldom make enough chunks for a tree of several levels.
+test "a long run of small edits to a string of many chunks" {
+  set_time_limit(120s)
+  var rng = random.new(each(1, 2))
+  codes = List.filled_by(70, i => run_of(:one, 140 + i) + run_of(:four, 1)).flatten()
+  var twins = Twins { string: String.of_codes(codes), model: codes }
+  expect chunks_of(twins.string).size > 50
+  for count in 0..400 {
+    place: Place = if rng.chance(0.5) {
+      :anywhere(u16.wrap(rng.next()))
+    } else {
+      :near_seam(u8.wrap(rng.next()), rng.between(-2, 2))
+    }
+
+    width = Width.all[rng.below(3)]
+    length = Length.all[rng.below(4)]
+    if count % 50 == 0 { twins.keep_version() }
+    twins.apply(match rng.below(3) {
+      0 => :insert(place, Run { width, length, extra: u8.wrap(rng.next()) })
+      1 => :remove_few(place, u8(rng.below(200)))
+      else => :set(place, width)
+    })
+  }
+
+  twins.expect_versions_unchanged()
 }

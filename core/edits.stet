@@ -1,7 +1,8 @@
 // Edits to a tree that keep its layout good: every chunk at its narrowest width and within its size
 // limit, and no two neighbors that should be merged.
 import ./chunk { Chunk }
-import ./layout { Shape, should_merge }
+import ./layout { Shape, max_chunk_bytes, should_merge }
+import ./span { Span }
 import ./tree as trees { Tree }
 
 pub fn slice(tree: Tree, start: Size, end: Size) -> Tree {
@@ -19,6 +20,52 @@ pub fn append(edit tree: Tree, take more: Tree) {
   seam = tree.size
   tree = trees.joined(tree, more)
   merge_seams(edit tree, seam, seam)
+}
+
+pub fn replace_range(edit tree: Tree, start: Size, end: Size, new: Tree) {
+  if new.size == 0 { return splice(edit tree, start, end, Span.empty()) }
+  if new.size <= max_chunk_bytes {
+    span = new.locate(0).span
+    if span.size() == new.size { return splice(edit tree, start, end, span) }
+  }
+
+  rejoin(edit tree, start, end, new)
+}
+
+// Replaces a range with a few characters. If the range is within one chunk, it's done there.
+pub fn splice(edit tree: Tree, start: Size, end: Size, new: Span) {
+  if start == end and new.size() == 0 { return }
+  if tree.size == 0 { return append(edit tree, Tree.of(layout.cut(new))) }
+
+  // An insertion at a seam goes on the left, so typing keeps to one chunk.
+  found = tree.locate(if start == end and start > 0 { start - 1 } else { start })
+  if end > found.end() {
+    return rejoin(edit tree, start, end, Tree.of(layout.cut(new)))
+  }
+
+  (chunk_start, before) = (found.start, Shape.of(found.span))
+  (cut_start, cut_end) = (start - chunk_start, end - chunk_start)
+  kept = Shape { width: before.width, size: before.size - (end - start) }
+  new_size = kept.size + new.size()
+  if new_size > 0 and should_merge(kept, Shape { width: new.narrowest(), size: new.size() }) {
+    width = tree.splice_chunk(chunk_start, cut_start, cut_end, new)
+
+    // Growing never makes a chunk one that should be merged.
+    if width == before.width and new_size >= before.size { return }
+  } else {
+    // Cutting the old text afresh also frees any narrow runs that were typed into a wide chunk.
+    parts = [found.span.slice(0, cut_start), new, found.span.slice(cut_end, before.size)]
+    tree.replace_chunk(chunk_start, parts.flat_map(part => layout.cut(part)))
+  }
+
+  merge_seams(edit tree, chunk_start, chunk_start + new_size)
+}
+
+fn rejoin(edit tree: Tree, start: Size, end: Size, take new: Tree) {
+  tail = slice(tree, end, tree.size)
+  if start < tree.size { tree = slice(tree, 0, start) }
+  append(edit tree, new)
+  append(edit tree, tail)
 }
 
 // Merges neighbors at each seam between chunks, from `first`, which is one, up to the next that's

@@ -10,6 +10,8 @@ pub data Span { width: Width, bytes: [u8] }
 // How many bytes a scan reads between tests of whether it can stop.
 const scan_bytes = 256
 
+pub fn Span.empty() -> Span { Span { width: :one, bytes: [] } }
+
 pub fn Span.size(self) -> Size { @width.characters_in(@bytes.size) }
 
 pub fn Span.at(self, index: Size) -> u32 {
