@@ -7,6 +7,7 @@
 pub module
 
 import ./core/builder { Builder }
+import ./core/compare
 import ./core/edits
 import ./core/span { Span }
 import ./core/tree { Spans, Tree }
@@ -118,5 +119,27 @@ pub fn join(parts: [String], separator: String = String.new()) -> String {
 
   whole
 }
+
+pub String is Equal {
+  fn equals(self, other: String) -> Bool {
+    @size() == other.size() and compare.common_prefix_size(@tree, other.tree) == @size()
+  }
+}
+
+pub type Order = less | equal | greater
+
+// Orders strings by their character numbers. A string comes before any longer one that it starts.
+pub fn String.compare(self, other: String) -> Order {
+  same = compare.common_prefix_size(@tree, other.tree)
+  if same == @size() {
+    return if same == other.size() { :equal } else { :less }
+  }
+
+  if same == other.size() or @at(same) > other.at(same) { :greater } else { :less }
+}
+
+// Returns a hash that's the same for equal strings. It's based on XXH64, so don't rely on it
+// against someone who chooses strings to collide.
+pub fn String.hash(self, seed: u64 = 0) -> u64 { compare.hash(@tree, seed) }
 
 fn String.spans(self) -> Spans { @tree.spans(0, @size()) }

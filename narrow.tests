@@ -170,6 +170,8 @@ fn Twins.apply(edit self, step: Step) {
   }
 
   expect_holds(@string, @model)
+  fresh = String.of_codes(@model)
+  expect @string == fresh and @string.hash() == fresh.hash()
 }
 
 fn Twins.keep_version(edit self) { @earlier.push((@string, @model)) }
@@ -215,4 +217,50 @@ test "a long run of small edits to a string of many chunks" {
   }
 
   twins.expect_versions_unchanged()
+}
+
+// Builds a string backward, a piece at a time, so its chunks differ from those of `of_codes`.
+fn in_pieces(codes: [u32], piece_size: Int) -> String {
+  var string = String.new()
+  for piece in reverse codes.chunks(piece_size).list() { string.insert(0, String.of_codes(piece)) }
+  string
+}
+
+fn expect_compares_like_lists(a: [u32], b: [u32], piece_size: Int) {
+  (left, right) = (String.of_codes(a), in_pieces(b, piece_size))
+  expect left.compare(right) == if a < b { :less } else if a == b { :equal } else { :greater }
+  expect right.compare(left) == if b < a { :less } else if a == b { :equal } else { :greater }
+  expect (left == right) == (a == b) and (right == left) == (a == b)
+  expect (left.hash() == right.hash()) == (a == b)
+}
+
+test "the same characters at different widths are equal, and hash alike" {
+  codes = run_of(:one, 1000) + run_of(:four, 1) + run_of(:one, 3000) + run_of(:two, 1)
+  expect shapes_of(String.of_codes(codes)) != shapes_of(in_pieces(codes, 1000))
+  expect_compares_like_lists(codes, codes, 1000)
+}
+
+test "comparing and hashing ignore the chunks" (runs: Runs, piece: u8, place: u16, code: u32) {
+  codes = codes_of(runs)
+  piece_size = 5 * Int(piece) + 20
+  index = Int(place) % (codes.size + 1)
+  expect_compares_like_lists(codes, codes, piece_size)
+  expect_compares_like_lists(codes, codes[..index], piece_size)
+  changed = codes[..index] + [code] + codes[min(index + 1, codes.size)..]
+  expect_compares_like_lists(codes, changed, piece_size)
+}
+
+test "characters are ordered by their numbers, and not by their bytes" {
+  expect_compares_like_lists([each(edge_codes), 5], [each(edge_codes), 6], 1)
+}
+
+test "strings that are stored as the same bytes are told apart" {
+  expect_compares_like_lists([0x61, 0x62], [0x6261], 1)
+  expect_compares_like_lists([0x161, 0x162], [0x0162_0161], 1)
+  expect_compares_like_lists([], [0], 1)
+}
+
+test "the seed changes the hash" {
+  string = String.of_codes([1, 2, 3])
+  expect string.hash(1) != string.hash(2)
 }

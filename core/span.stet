@@ -69,6 +69,20 @@ pub fn Span.append_codes_to(self, edit codes: List<u32>) {
   }
 }
 
+// Returns how many characters match at the starts of two spans of the same size.
+pub fn Span.common_prefix_size(self, other: Span) -> Size {
+  match (@width, other.width) {
+    (:one, :one) | (:two, :two) | (:four, :four) =>
+      @width.characters_in(@bytes.common_prefix(other.bytes).size)
+    (:one, :two) => count_matching<1, 2>(@bytes, other.bytes)
+    (:one, :four) => count_matching<1, 4>(@bytes, other.bytes)
+    (:two, :one) => count_matching<1, 2>(other.bytes, @bytes)
+    (:two, :four) => count_matching<2, 4>(@bytes, other.bytes)
+    (:four, :one) => count_matching<1, 4>(other.bytes, @bytes)
+    (:four, :two) => count_matching<2, 4>(other.bytes, @bytes)
+  }
+}
+
 inline fn load<unit>(bytes: [u8], index: Size) -> u32 {
   require (index + 1) * unit <= bytes.size
 
@@ -117,4 +131,15 @@ simd fn narrowest<unit>(bytes: [u8]) -> Width {
   }
 
   Width.of(largest)
+}
+
+simd fn count_matching<narrow_unit, wide_unit>(narrow: [u8], wide: [u8]) -> Size {
+  require wide.size == narrow.size / narrow_unit * wide_unit
+
+  size = narrow.size / narrow_unit
+  for i in 0..size {
+    if load<narrow_unit>(narrow, i) != load<wide_unit>(wide, i) { return i }
+  }
+
+  size
 }

@@ -37,3 +37,18 @@ test "a slice's narrowest width is that of its own characters" (codes: List<u32>
   span = (Span { width: :four, bytes }).slice(start, codes.size)
   expect span.narrowest() == narrowest_of(codes[start..])
 }
+
+test "a difference is found wherever it is, between any two widths" {
+  width = each(Width.all)
+  other_width = each(Width.all)
+  codes = run_of(:one, 100)
+  bytes = encoded(codes, width)
+  for index in 0..=100 {
+    var other = encoded(codes, other_width)
+
+    // The top byte is the one that a careless narrowing would lose.
+    if index < 100 { other[(index + 1) * byte_count(other_width) - 1] ^= 1 }
+    same = (Span { width, bytes }).common_prefix_size(Span { width: other_width, bytes: other })
+    expect same == index
+  }
+}
