@@ -142,4 +142,25 @@ pub fn String.compare(self, other: String) -> Order {
 // against someone who chooses strings to collide.
 pub fn String.hash(self, seed: u64 = 0) -> u64 { compare.hash(@tree, seed) }
 
+// What a string stores at one width.
+pub data Usage { chunks: Size = 0, characters: Size = 0, bytes: Int = 0 }
+
+pub data Memory { one_byte: Usage, two_byte: Usage, four_byte: Usage }
+
+pub fn Memory.total_bytes(self) -> Int { @one_byte.bytes + @two_byte.bytes + @four_byte.bytes }
+
+// Reports the memory that the characters take at each width, by visiting every chunk. It leaves out
+// each chunk's bookkeeping, and counts a chunk that's shared wherever it appears.
+pub fn String.memory(self) -> Memory {
+  var usages = [Usage {}; 3]
+  for span in @spans() {
+    edit usage = usages[Int(span.width)]
+    usage.chunks += 1
+    usage.characters += span.size()
+    usage.bytes += span.bytes.size
+  }
+
+  Memory { one_byte: usages[0], two_byte: usages[1], four_byte: usages[2] }
+}
+
 fn String.spans(self) -> Spans { @tree.spans(0, @size()) }

@@ -1,5 +1,7 @@
 import random
-import ./core/plain { Length, Run, codes_of, decoded, edge_codes, expect_good_layout, run_of }
+import ./core/plain {
+  Length, Run, byte_count, codes_of, decoded, edge_codes, expect_good_layout, run_of,
+}
 import ./core/tree { expect_balanced }
 
 type Runs = List<Run> where it.size <= 6
@@ -19,6 +21,17 @@ fn expect_holds(string: String, codes: [u32]) {
   expect string.size() == codes.size
   expect_good_layout(chunks)
   expect_balanced(string.tree)
+  memory = string.memory()
+  expect memory.one_byte == usage_at(:one, chunks) and memory.two_byte == usage_at(:two, chunks)
+  expect memory.four_byte == usage_at(:four, chunks)
+
+  // However it was edited, no wide character costs more than the rest of one chunk.
+  expect memory.total_bytes() <= codes.size + 1536 * codes.count(code => code > 0xff)
+}
+
+fn usage_at(width: Width, chunks: [(Width, List<u32>)]) -> Usage {
+  sizes = chunks.filter_map(chunk => if chunk.0 == width { Int(chunk.1.size) } else { none })
+  Usage { chunks: sizes.size, characters: sizes.sum(), bytes: sizes.sum() * byte_count(width) }
 }
 
 test "a string gives back its characters in every way" (runs: Runs) {
@@ -263,4 +276,17 @@ test "strings that are stored as the same bytes are told apart" {
 test "the seed changes the hash" {
   string = String.of_codes([1, 2, 3])
   expect string.hash(1) != string.hash(2)
+}
+
+test "one emoji adds three bytes to a long string" {
+  var string = String.of_codes(run_of(:one, 8192))
+  expect string.memory().one_byte == Usage { chunks: 4, characters: 8192, bytes: 8192 }
+  string.set(3000, 0x1_f600)
+  expect string.memory() == Memory {
+    one_byte: Usage { chunks: 5, characters: 8191, bytes: 8191 },
+    two_byte: Usage {},
+    four_byte: Usage { chunks: 1, characters: 1, bytes: 4 },
+  }
+
+  expect string.memory().total_bytes() == 8195
 }
