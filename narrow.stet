@@ -11,6 +11,7 @@ import ./core/compare
 import ./core/edits
 import ./core/span { Span }
 import ./core/tree { Spans, Tree }
+import ./core/utf8
 import ./core/width { Width }
 
 // Copying a String takes constant time, and the copies share their memory until one is edited.
@@ -21,6 +22,13 @@ pub fn String.new() -> String { String { tree: Tree.empty() } }
 pub fn String.of_codes(codes: [u32]) -> String {
   var builder = Builder.new()
   builder.add_codes(codes)
+  String { tree: builder.finish() }
+}
+
+// Returns a string with a character for each of the text's code points.
+pub fn String.of_text(text: Str) -> String {
+  var builder = Builder.new()
+  builder.add_text(text)
   String { tree: builder.finish() }
 }
 
@@ -46,6 +54,41 @@ pub fn String.to_codes(self) -> List<u32> {
   codes.reserve_exact(@size())
   for span in @spans() { span.append_codes_to(edit codes) }
   codes
+}
+
+// The first character that UTF-8 can't hold, which is a surrogate or is above U+10FFFF.
+pub data NotUnicode { index: Size, code: u32 }
+
+NotUnicode is Shown {
+  fn text(self) -> Text {
+    "character {@index} is 0x{@code.hex(4)}, which UTF-8 can't hold"
+  }
+}
+
+pub fn String.to_text(self) -> Text fails NotUnicode {
+  var text = "", start: Size = 0
+  text.reserve(@size())
+  for span in @spans() {
+    if utf8.encode(span, edit text) is some(offset) {
+      fail NotUnicode { index: start + offset, code: span.at(offset) }
+    }
+
+    start += span.size()
+  }
+
+  text
+}
+
+// Like `to_text`, but writes U+FFFD for each character that UTF-8 can't hold.
+pub fn String.to_text_lossy(self) -> Text {
+  var text = ""
+  text.reserve(@size())
+  for span in @spans() { _ = utf8.encode(span, edit text) }
+  text
+}
+
+String is Shown {
+  fn text(self) -> Text { @to_text_lossy() }
 }
 
 // Yields a string's characters in order.

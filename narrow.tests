@@ -290,3 +290,54 @@ test "one emoji adds three bytes to a long string" {
 
   expect string.memory().total_bytes() == 8195
 }
+
+fn expect_round_trip(text: Str) {
+  string = String.of_text(text)
+  expect_holds(string, text.chars.map(char => u32(char)))
+  expect string.to_text() == text and string.to_text_lossy() == text and "{string}" == text
+}
+
+test "any text comes back as it went in" (parts: List<(Text, u8)>) {
+  expect_round_trip(parts.first_items(6).map(((text, count)) => text + "a".repeat(count)).join(""))
+}
+
+test "characters at the limits of each size of UTF-8, at each place in a block" {
+  char = each(
+    "\u{7f}",
+    "\u{80}",
+    "\u{ff}",
+    "\u{100}",
+    "\u{7ff}",
+    "\u{800}",
+    "\u{d7ff}",
+    "\u{e000}",
+    "\u{fffd}",
+    "\u{ffff}",
+    "\u{10000}",
+    "\u{10ffff}",
+  )
+  for before in 0..35 {
+    expect_round_trip("a".repeat(before) + char + "b".repeat(35 - before))
+  }
+
+  expect_round_trip(char.repeat(100))
+}
+
+test "a character that crosses the end of a batch, between batches of ASCII" {
+  expect_round_trip("a".repeat(2 * 16_384 - each(1..=4)) + "😀" + "b".repeat(2 * 16_384))
+}
+
+test "a number that isn't Unicode is kept, and only refused as text" {
+  code: u32 = each(0xd800, 0xdfff, 0x11_0000, 0xffff_ffff)
+  var string = String.of_text("a".repeat(3000))
+  string.push(code)
+  string.push(0xd801)
+  expect string.at(3000) == code
+  expect string.to_text() fails NotUnicode { index: 3000, .. }
+  expect string.to_text_lossy() == "a".repeat(3000) + "\u{fffd}\u{fffd}"
+}
+
+test "a refusal names the character" {
+  message = String.of_codes([0x61, 0xd800]).to_text() catch e { "{e}" }
+  expect message == "character 1 is 0xd800, which UTF-8 can't hold"
+}

@@ -3,6 +3,7 @@ import ./edits
 import ./layout
 import ./span { Span }
 import ./tree { Tree }
+import ./utf8
 
 // Characters wait in batches, which are small enough to stay in the processor's cache while they're
 // measured and narrowed.
@@ -17,6 +18,22 @@ pub fn Builder.add_codes(edit self, codes: [u32]) {
   for batch in codes.chunks(batch_size) {
     @pending.put_le32s(batch, code => code)
     @flush_if_full()
+  }
+}
+
+pub fn Builder.add_text(edit self, text: Str) {
+  var rest = text
+  while not rest.is_empty() {
+    batch = rest.first_bytes(batch_size)
+    rest = rest[batch.size..]
+    if batch.bytes.is_ascii() {
+      // It's already in its narrowest form.
+      @flush()
+      edits.append(edit @done, Tree.of(layout.cut(Span { width: :one, bytes: batch.bytes })))
+    } else {
+      utf8.decode(batch, edit @pending)
+      @flush_if_full()
+    }
   }
 }
 
