@@ -9,6 +9,7 @@ pub module
 import ./core/builder { Builder }
 import ./core/compare
 import ./core/edits
+import ./core/search { Pattern }
 import ./core/span { Span }
 import ./core/tree { Spans, Tree }
 import ./core/utf8
@@ -161,6 +162,33 @@ pub fn join(parts: [String], separator: String = String.new()) -> String {
   }
 
   whole
+}
+
+// Returns the index at which the pattern first appears, at or after `start`. An empty pattern is
+// found at `start`.
+pub fn String.find(self, pattern: String, start: Int = 0) -> Size? {
+  require 0 <= start <= @size()
+
+  if pattern.is_empty() { return start }
+  if pattern.size() > @size() - start { return none }
+  Pattern.new(pattern.to_codes()).find(@tree, start)
+}
+
+// Returns a copy with `new` in place of each match of the pattern, taking them from left to right
+// so that they don't overlap. As with `Str.replace`, an empty pattern replaces nothing.
+pub fn String.replace(self, pattern: String, new: String) -> String {
+  if pattern.is_empty() or pattern.size() > @size() { return self }
+  search = Pattern.new(pattern.to_codes())
+  var builder = Builder.new(), position: Size = 0
+  while search.find(@tree, position) is some(found) {
+    builder.add_range(@tree, position, found)
+    builder.add_range(new.tree, 0, new.size())
+    position = found + pattern.size()
+  }
+
+  if position == 0 { return self }
+  builder.add_range(@tree, position, @size())
+  String { tree: builder.finish() }
 }
 
 pub String is Equal {

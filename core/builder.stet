@@ -37,6 +37,17 @@ pub fn Builder.add_text(edit self, text: Str) {
   }
 }
 
+// Adds a range of another tree. A long one is shared, and not copied.
+pub fn Builder.add_range(edit self, tree: Tree, start: Size, end: Size) {
+  if end - start >= batch_size {
+    @flush()
+    edits.append(edit @done, edits.slice(tree, start, end))
+  } else {
+    for span in tree.spans(start, end) { span.append_to(edit @pending, :four) }
+    @flush_if_full()
+  }
+}
+
 pub fn Builder.finish(take self) -> Tree {
   var builder = self
   builder.flush()

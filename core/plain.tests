@@ -75,3 +75,26 @@ pub fn decoded(bytes: [u8], width: Width) -> List<u32> {
     :four => bytes.load_le32s(code => code)
   }
 }
+
+pub fn found_in(codes: [u32], pattern: [u32], start: Int) -> Int? {
+  for index in start..=codes.size {
+    if codes[index..].starts_with(pattern) { return index }
+  }
+
+  none
+}
+
+pub fn replaced_in(codes: [u32], pattern: [u32], new: [u32]) -> List<u32> {
+  var output = List<u32>(), index = 0
+  while index < codes.size {
+    if pattern.size > 0 and codes[index..].starts_with(pattern) {
+      output.extend(new)
+      index += pattern.size
+    } else {
+      output.push(codes[index])
+      index += 1
+    }
+  }
+
+  output
+}

@@ -83,6 +83,18 @@ pub fn Span.common_prefix_size(self, other: Span) -> Size {
   }
 }
 
+// Returns an index, up to the span's size, before which `first` is never followed by `last` at a
+// distance of `gap`. Near the end, where `last` would be in a later span, it only looks for
+// `first`.
+pub fn Span.skip_to_pair(self, first: u32, last: u32, gap: Size) -> Size {
+  if Width.of(first).bytes() > @width.bytes() { return @size() }
+  match @width {
+    :one => find_pair<1>(@bytes, first, last, gap)
+    :two => find_pair<2>(@bytes, first, last, gap)
+    :four => find_pair<4>(@bytes, first, last, gap)
+  }
+}
+
 inline fn load<unit>(bytes: [u8], index: Size) -> u32 {
   require (index + 1) * unit <= bytes.size
 
@@ -142,4 +154,32 @@ simd fn count_matching<narrow_unit, wide_unit>(narrow: [u8], wide: [u8]) -> Size
   }
 
   size
+}
+
+simd fn find_pair<unit>(bytes: [u8], first: u32, last: u32, gap: Size) -> Size {
+  size = bytes.size / unit
+  paired = max(size - gap, 0)
+  later = bytes[(size - paired) * unit..]
+  for i in 0..paired {
+    if has_low_bytes<unit>(bytes, i, first) & has_low_bytes<unit>(later, i, last) { return i }
+  }
+
+  for i in paired..size {
+    if has_low_bytes<unit>(bytes, i, first) { return i }
+  }
+
+  size
+}
+
+// Compares at the stored width, which fits the most characters in a vector.
+inline fn has_low_bytes<unit>(bytes: [u8], index: Size, code: u32) -> Bool {
+  require (index + 1) * unit <= bytes.size
+
+  if unit == 1 {
+    bytes[index] == u8.wrap(code)
+  } else if unit == 2 {
+    bytes.load_le16(2 * index) == u16.wrap(code)
+  } else {
+    bytes.load_le32(4 * index) == code
+  }
 }

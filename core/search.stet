@@ -1,0 +1,49 @@
+// Finds a pattern in a tree, across chunks of any widths.
+//
+// A vector loop skips to each place where the pattern's first and last characters both appear.
+// From there the search is Knuth, Morris and Pratt's, so it takes linear time on any input.
+import ./tree { Tree }
+
+// `borders[n]` is the size of the longest proper prefix of `codes[..n]` that also ends it.
+pub type Pattern { codes: List<u32>, borders: List<Size> }
+
+pub fn Pattern.new(take codes: List<u32>) -> Pattern {
+  require codes.size > 0
+
+  var pattern = Pattern { borders: List.filled(codes.size, Size(0)), codes }
+  for n in 2..pattern.codes.size {
+    pattern.borders[n] = pattern.matched_after(pattern.borders[n - 1], pattern.codes[n - 1])
+  }
+
+  pattern
+}
+
+// Returns the position of the first match that starts at or after `start`.
+pub fn Pattern.find(self, tree: Tree, start: Size) -> Size? {
+  gap = @codes.size - 1
+  var matched: Size = 0, span_start = start
+  for span in tree.spans(start, tree.size) {
+    var index: Size = 0
+    while index < span.size() {
+      if matched == 0 {
+        index += span.slice(index, span.size()).skip_to_pair(@codes[0], @codes[gap], gap)
+        if index == span.size() { break }
+      }
+
+      matched = @matched_after(matched, span.at(index))
+      index += 1
+      if matched == @codes.size { return span_start + index - matched }
+    }
+
+    span_start += span.size()
+  }
+
+  none
+}
+
+// Given how much of the pattern had matched, returns how much does after one more character.
+fn Pattern.matched_after(self, matched: Size, code: u32) -> Size {
+  var size = matched
+  while size > 0 and @codes[size] != code { size = @borders[size] }
+  if @codes[size] == code { size + 1 } else { 0 }
+}
