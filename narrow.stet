@@ -171,7 +171,8 @@ pub fn String.find(self, pattern: String, start: Int = 0) -> Size? {
 
   if pattern.is_empty() { return start }
   if pattern.size() > @size() - start { return none }
-  Pattern.new(pattern.to_codes()).find(@tree, start)
+  var reader = @tree.reader()
+  Pattern.new(pattern.to_codes()).find(edit reader, start)
 }
 
 // Returns a copy with `new` in place of each match of the pattern, taking them from left to right
@@ -180,14 +181,15 @@ pub fn String.replace(self, pattern: String, new: String) -> String {
   if pattern.is_empty() or pattern.size() > @size() { return self }
   search = Pattern.new(pattern.to_codes())
   var builder = Builder.new(), position: Size = 0
-  while search.find(@tree, position) is some(found) {
-    builder.add_range(@tree, position, found)
-    builder.add_range(new.tree, 0, new.size())
+  var reader = @tree.reader(), new_reader = new.tree.reader()
+  while search.find(edit reader, position) is some(found) {
+    builder.add_range(edit reader, position, found)
+    builder.add_range(edit new_reader, 0, new.size())
     position = found + pattern.size()
   }
 
   if position == 0 { return self }
-  builder.add_range(@tree, position, @size())
+  builder.add_range(edit reader, position, @size())
   String { tree: builder.finish() }
 }
 

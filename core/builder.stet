@@ -2,7 +2,7 @@
 import ./edits
 import ./layout
 import ./span { Span }
-import ./tree { Tree }
+import ./tree { Reader, Tree }
 import ./utf8
 
 // Characters wait in batches, which are small enough to stay in the processor's cache while they're
@@ -38,12 +38,18 @@ pub fn Builder.add_text(edit self, text: Str) {
 }
 
 // Adds a range of another tree. A long one is shared, and not copied.
-pub fn Builder.add_range(edit self, tree: Tree, start: Size, end: Size) {
+pub fn Builder.add_range(edit self, edit source: Reader, start: Size, end: Size) {
   if end - start >= batch_size {
     @flush()
-    edits.append(edit @done, edits.slice(tree, start, end))
+    edits.append(edit @done, edits.slice(source.tree, start, end))
   } else {
-    for span in tree.spans(start, end) { span.append_to(edit @pending, :four) }
+    var position = start
+    while position < end {
+      span = source.first_span(position, end)
+      span.append_to(edit @pending, :four)
+      position += span.size()
+    }
+
     @flush_if_full()
   }
 }

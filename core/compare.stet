@@ -1,6 +1,5 @@
 // Compares and hashes trees by their characters, whatever their chunks are.
 import xxh
-import ./span { Span }
 import ./tree { Tree }
 import ./width { Width, wider }
 
@@ -10,21 +9,13 @@ const hash_block_size = 2048
 // Returns how many characters the trees have in common at their starts.
 pub fn common_prefix_size(a: Tree, b: Tree) -> Size {
   limit = min(a.size, b.size)
-  var others = b.spans(0, limit), other = Span.empty(), matched: Size = 0
-  for span in a.spans(0, limit) {
-    var rest = span
-    while rest.size() > 0 {
-      if other.size() == 0 {
-        other = others.next() else panic("both ranges have the same size")
-      }
-
-      size = min(rest.size(), other.size())
-      same = rest.slice(0, size).common_prefix_size(other.slice(0, size))
-      matched += same
-      if same < size { return matched }
-      rest = rest.slice(size, rest.size())
-      other = other.slice(size, other.size())
-    }
+  var left = a.reader(), right = b.reader(), matched: Size = 0
+  while matched < limit {
+    left_span = left.first_span(matched, limit)
+    right_span = right.first_span(matched, matched + left_span.size())
+    same = left_span.slice(0, right_span.size()).common_prefix_size(right_span)
+    matched += same
+    if same < right_span.size() { break }
   }
 
   matched

@@ -2,7 +2,7 @@
 //
 // A vector loop skips to each place where the pattern's first and last characters both appear.
 // From there the search is Knuth, Morris and Pratt's, so it takes linear time on any input.
-import ./tree { Tree }
+import ./tree { Reader }
 
 // `borders[n]` is the size of the longest proper prefix of `codes[..n]` that also ends it.
 pub type Pattern { codes: List<u32>, borders: List<Size> }
@@ -19,10 +19,11 @@ pub fn Pattern.new(take codes: List<u32>) -> Pattern {
 }
 
 // Returns the position of the first match that starts at or after `start`.
-pub fn Pattern.find(self, tree: Tree, start: Size) -> Size? {
+pub fn Pattern.find(self, edit reader: Reader, start: Size) -> Size? {
   gap = @codes.size - 1
   var matched: Size = 0, span_start = start
-  for span in tree.spans(start, tree.size) {
+  while span_start < reader.tree.size {
+    span = reader.first_span(span_start, reader.tree.size)
     var index: Size = 0
     while index < span.size() {
       if matched == 0 {

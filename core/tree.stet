@@ -42,22 +42,34 @@ pub fn Tree.locate(self, position: Size) -> Located {
   Located { start, span: chunk.span() }
 }
 
+// Reads a tree, and only searches it again for a position outside the chunk that it last read.
+pub type Reader { pub readonly tree: read Tree, last: Located }
+
+pub fn Tree.reader(self) -> Reader {
+  Reader { tree: self, last: Located { start: 0, span: Span.empty() } }
+}
+
+// Returns the start of a range that isn't empty, as far as it's in one chunk.
+pub inline fn Reader.first_span(edit self, start: Size, end: Size) -> Span {
+  if start < @last.start or start >= @last.end() { @last = @tree.locate(start) }
+  @last.span.slice(start - @last.start, min(end, @last.end()) - @last.start)
+}
+
 // Yields the characters of a range, a chunk at a time.
-pub type Spans { tree: read Tree, position: Size, end: Size }
+pub type Spans { reader: Reader, position: Size, end: Size }
 
 pub fn Tree.spans(self, start: Size, end: Size) -> Spans {
   require start <= end <= @size
 
-  Spans { tree: self, position: start, end }
+  Spans { reader: @reader(), position: start, end }
 }
 
 pub Spans is Iterator {
   fn next(edit self) -> Span? {
     if @position == @end { return none }
-    found = @tree.locate(@position)
-    offset = @position - found.start
-    @position = min(found.end(), @end)
-    found.span.slice(offset, @position - found.start)
+    span = @reader.first_span(@position, @end)
+    @position += span.size()
+    span
   }
 }
 
@@ -178,13 +190,17 @@ fn Tree.height(self) -> Size {
   if @node is :branch(branch) { branch.height } else { 0 }
 }
 
-// A binary search with no jumps, since a jump here would be mispredicted half of the time.
+// Finds the quarter, and then the child. It has no jumps to mispredict, and each step's three
+// comparisons can run at once.
 fn Branch.child_at(self, position: Int) -> Size {
-  var index = 8 * Int(@ends[7] <= position)
-  index += 4 * Int(@ends[index + 3] <= position)
-  index += 2 * Int(@ends[index + 1] <= position)
-  index + Int(@ends[index] <= position)
+  first = 4 * (@has_ended(3, position) + @has_ended(7, position) + @has_ended(11, position))
+  first
+    + @has_ended(first, position)
+    + @has_ended(first + 1, position)
+    + @has_ended(first + 2, position)
 }
+
+fn Branch.has_ended(self, index: Size, position: Int) -> Int { Int(@ends[index] <= position) }
 
 fn Branch.start_of(self, index: Size) -> Int {
   if index == 0 { 0 } else { @ends[index - 1] }
