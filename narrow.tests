@@ -281,7 +281,7 @@ test "the seed changes the hash" {
 
 test "one emoji adds three bytes to a long string" {
   var string = String.of_codes(run_of(:one, 8192))
-  expect string.memory().one_byte == Usage { chunks: 4, characters: 8192, bytes: 8192 }
+  expect string.memory().one_byte == Usage { chunks: 5, characters: 8192, bytes: 8192 }
   string.set(3000, 0x1_f600)
   expect string.memory() == Memory {
     one_byte: Usage { chunks: 5, characters: 8191, bytes: 8191 },

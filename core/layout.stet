@@ -10,8 +10,9 @@ pub const max_chunk_bytes = 2048
 // usually takes two more chunks.
 const max_merge_waste = 256
 
-// New text is sorted into widths in blocks of this many characters.
-const block_size = 32
+// A long run is cut into chunks that have room to spare. If they were full, typing a letter and
+// deleting it would split a chunk and merge it again.
+const target_chunk_bytes = max_chunk_bytes - 128
 
 // All that the layout needs to know about a chunk.
 pub data Shape { width: Width, size: Size }
@@ -42,33 +43,17 @@ pub fn cut(span: Span) -> List<Chunk> {
 fn plan(span: Span) -> List<Shape> {
   var shapes = List<Shape>(), start: Size = 0
   while start < span.size() {
-    run = first_run(span.slice(start, span.size()))
-
-    // Equal parts leave room in each when an insertion overflows a full chunk.
-    parts = run.bytes().ceil_div(max_chunk_bytes)
+    (width, run_size) = span.slice(start, span.size()).first_run()
+    parts = (run_size * width.bytes()).ceil_div(target_chunk_bytes)
     for part in 0..parts {
-      size = run.size / parts + Int(part < run.size % parts)
-      push_merging(edit shapes, Shape { width: run.width, size })
+      size = run_size / parts + Int(part < run_size % parts)
+      push_merging(edit shapes, Shape { width, size })
     }
 
-    start += run.size
+    start += run_size
   }
 
   shapes
-}
-
-// Returns the blocks at the start of a span that need the same width as the first.
-fn first_run(span: Span) -> Shape {
-  size = span.size()
-  if span.width == :one { return Shape { width: :one, size } }
-  width = span.slice(0, min(block_size, size)).narrowest()
-  for start in block_size..size by block_size {
-    if span.slice(start, min(start + block_size, size)).narrowest() != width {
-      return Shape { width, size: start }
-    }
-  }
-
-  Shape { width, size }
 }
 
 fn push_merging(edit shapes: List<Shape>, shape: Shape) {

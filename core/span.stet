@@ -2,6 +2,7 @@
 //
 // Characters are stored as little-endian bytes, so a run can be moved or hashed whatever its width.
 // Each loop is written once, and its size parameter `unit` is the width in bytes.
+import masks
 import ./width { Width }
 
 // The width may be wider than the characters need.
@@ -9,6 +10,9 @@ pub data Span { width: Width, bytes: [u8] }
 
 // How many bytes a scan reads between tests of whether it can stop.
 const scan_bytes = 256
+
+// Text is sorted into widths in blocks of this many characters.
+const block_size = 32
 
 pub fn Span.empty() -> Span { Span { width: :one, bytes: [] } }
 
@@ -32,6 +36,16 @@ pub fn Span.narrowest(self) -> Width {
     :one => :one
     :two => narrowest<2>(@bytes)
     :four => narrowest<4>(@bytes)
+  }
+}
+
+// Returns the width that the first block needs, and how many characters there are before the first
+// block that needs another.
+pub fn Span.first_run(self) -> (Width, Size) {
+  match @width {
+    :one => (:one, @size())
+    :two => first_run<2>(@bytes)
+    :four => first_run<4>(@bytes)
   }
 }
 
@@ -145,27 +159,55 @@ simd fn narrowest<unit>(bytes: [u8]) -> Width {
   Width.of(largest)
 }
 
+// The last block may be short.
+simd fn first_run<unit>(bytes: [u8]) -> (Width, Size) {
+  size = bytes.size / unit
+  width = narrowest<unit>(bytes[..min(size, block_size) * unit])
+  var end = min(size, block_size)
+  while end + block_size <= size {
+    block = bytes[end * unit..(end + block_size) * unit]
+    var bits = u32(0)
+    for k in 0..block_size { bits |= load<unit>(block, k) }
+    if Width.of(bits) != width { return (width, end) }
+    end += block_size
+  }
+
+  (width, if narrowest<unit>(bytes[end * unit..]) == width { size } else { end })
+}
+
 simd fn count_matching<narrow_unit, wide_unit>(narrow: [u8], wide: [u8]) -> Size {
   require wide.size == narrow.size / narrow_unit * wide_unit
 
-  size = narrow.size / narrow_unit
-  for i in 0..size {
-    if load<narrow_unit>(narrow, i) != load<wide_unit>(wide, i) { return i }
-  }
-
-  size
+  find_index(
+    narrow.size / narrow_unit,
+    i => load<narrow_unit>(narrow, i) != load<wide_unit>(wide, i),
+  )
 }
 
 simd fn find_pair<unit>(bytes: [u8], first: u32, last: u32, gap: Size) -> Size {
   size = bytes.size / unit
   paired = max(size - gap, 0)
+  tail = bytes[paired * unit..]
   later = bytes[(size - paired) * unit..]
-  for i in 0..paired {
-    if has_low_bytes<unit>(bytes, i, first) & has_low_bytes<unit>(later, i, last) { return i }
+  index = find_index(
+    paired,
+    i => has_low_bytes<unit>(bytes, i, first) & has_low_bytes<unit>(later, i, last),
+  )
+  if index < paired { return index }
+  paired + find_index(size - paired, i => has_low_bytes<unit>(tail, i, first))
+}
+
+// Returns the first index below `size` that passes a test, or else `size`. It tests 32 at a time.
+inline fn find_index(size: Size, passes: fn(Size) -> Bool) -> Size {
+  var start: Size = 0
+  while start + 32 <= size {
+    found = masks.bitmask_x32(k => passes(start + k))
+    if found != 0 { return start + found.trailing_zeros() }
+    start += 32
   }
 
-  for i in paired..size {
-    if has_low_bytes<unit>(bytes, i, first) { return i }
+  for index in start..size {
+    if passes(index) { return index }
   }
 
   size
