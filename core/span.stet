@@ -6,7 +6,7 @@ import masks
 import ./width { Width }
 
 // The width may be wider than the characters need.
-pub data Span { width: Width, bytes: [u8] }
+pub data Span { width: Width, bytes: [u8] } where bytes.size & (width.bytes() - 1) == 0
 
 // How many bytes a scan reads between tests of whether it can stop.
 const scan_bytes = 256
@@ -19,6 +19,8 @@ pub fn Span.empty() -> Span { Span { width: :one, bytes: [] } }
 pub fn Span.size(self) -> Size { @width.characters_in(@bytes.size) }
 
 pub fn Span.at(self, index: Size) -> u32 {
+  claim result == @code(index)
+
   match @width {
     :one => load<1>(@bytes, index)
     :two => load<2>(@bytes, index)
@@ -32,6 +34,8 @@ pub fn Span.slice(self, start: Size, end: Size) -> Span {
 
 // Returns the narrowest width that holds all of the characters.
 pub fn Span.narrowest(self) -> Width {
+  claim @fits_in(result) and @needs(result)
+
   match @width {
     :one => :one
     :two => narrowest<2>(@bytes)
@@ -52,8 +56,8 @@ pub fn Span.first_run(self) -> (Width, Size) {
 // Fills the target with the characters, widened or narrowed to a width that has to hold them.
 pub fn Span.write(self, edit target: [u8], width: Width) {
   require target.size == @size() * width.bytes()
-  tested claim if @narrowest().bytes() <= width.bytes() {
-    every i in 0..@size() { (Span { width, bytes: target }).at(i) == @at(i) }
+  claim if @fits_in(width) {
+    every i in 0..@size() { code_at(target, width.bytes(), i) == @code(i) }
   }
 
   match (@width, width) {
@@ -111,6 +115,7 @@ pub fn Span.skip_to_pair(self, first: u32, last: u32, gap: Size) -> Size {
 
 inline fn load<unit>(bytes: [u8], index: Size) -> u32 {
   require (index + 1) * unit <= bytes.size
+  claim result == code_at(bytes, unit, index)
 
   if unit == 1 {
     u32(bytes[index])
@@ -137,8 +142,15 @@ inline fn store<unit>(edit bytes: [u8], index: Size, code: u32) {
 
 simd fn convert<source_unit, target_unit>(source: [u8], edit target: [u8]) {
   require target.size == source.size / source_unit * target_unit
+  claim every i in 0..source.size / source_unit {
+    code_at(target, target_unit, i) == code_at(source, source_unit, i) % (1 << (8 * target_unit))
+  }
 
   for i in 0..source.size / source_unit {
+    invariant every j in 0..i {
+      code_at(target, target_unit, j) == code_at(source, source_unit, j) % (1 << (8 * target_unit))
+    }
+
     store<target_unit>(edit target, i, load<source_unit>(source, i))
   }
 }
@@ -149,11 +161,26 @@ simd fn push_codes<unit>(bytes: [u8], edit codes: List<u32>) {
 
 // Stops soon after the first character that needs the whole width.
 simd fn narrowest<unit>(bytes: [u8]) -> Width {
-  var largest = u32(0)
-  for start in 0..bytes.size by scan_bytes {
-    block = bytes[start..min(start + scan_bytes, bytes.size)]
-    for i in 0..block.size / unit { largest = max(largest, load<unit>(block, i)) }
-    if Width.of(largest).bytes() == unit { break }
+  claim every i in 0..bytes.size / unit { result.holds(code_at(bytes, unit, i)) }
+  claim result == :one
+    or any i in 0..bytes.size / unit { result.is_needed_by(code_at(bytes, unit, i)) }
+
+  size = bytes.size / unit
+  var largest = u32(0), start: Size = 0
+  while start < size and Width.of(largest).bytes() < unit {
+    invariant start <= size
+    invariant every j in 0..start { code_at(bytes, unit, j) <= largest }
+    invariant largest == 0 or any j in 0..size { code_at(bytes, unit, j) == largest }
+
+    end = min(start + scan_bytes / unit, size)
+    for i in start..end {
+      invariant every j in 0..i { code_at(bytes, unit, j) <= largest }
+      invariant largest == 0 or any j in 0..size { code_at(bytes, unit, j) == largest }
+
+      largest = max(largest, load<unit>(bytes, i))
+    }
+
+    start = end
   }
 
   Width.of(largest)
@@ -224,4 +251,31 @@ inline fn has_low_bytes<unit>(bytes: [u8], index: Size, code: u32) -> Bool {
   } else {
     bytes.load_le32(4 * index) == code
   }
+}
+
+// The claims are written in these terms, which are never compiled.
+
+pub spec fn code_at(bytes: [u8], unit: Int, index: Int) -> Int {
+  if index < 0 or unit < 1 or (index + 1) * unit > bytes.size { return 0 }
+  if unit == 1 { return bytes[index] }
+  if unit == 2 {
+    return Int(bytes[2 * index]) + 0x100 * Int(bytes[2 * index + 1])
+  }
+
+  if unit != 4 { return 0 }
+  Int(bytes[4 * index])
+    + 0x100 * Int(bytes[4 * index + 1])
+    + 0x1_0000 * Int(bytes[4 * index + 2])
+    + 0x100_0000 * Int(bytes[4 * index + 3])
+}
+
+pub spec fn Span.code(self, index: Int) -> Int { code_at(@bytes, @width.bytes(), index) }
+
+pub spec fn Span.fits_in(self, width: Width) -> Bool {
+  every i in 0..@size() { width.holds(@code(i)) }
+}
+
+// Whether no narrower width would do.
+pub spec fn Span.needs(self, width: Width) -> Bool {
+  width == :one or any i in 0..@size() { width.is_needed_by(@code(i)) }
 }

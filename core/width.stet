@@ -25,7 +25,22 @@ pub fn wider(a: Width, b: Width) -> Width {
   if a.bytes() >= b.bytes() { a } else { b }
 }
 
-pub spec fn Width.holds(self, code: u32) -> Bool { Int(code) < 1 << (8 * @bytes()) }
+pub spec fn Width.holds(self, code: Int) -> Bool {
+  match self {
+    :one => code < 1 << 8
+    :two => code < 1 << 16
+    :four => code < 1 << 32
+  }
+}
+
+// Whether a character is too large for the next narrower width.
+pub spec fn Width.is_needed_by(self, code: Int) -> Bool {
+  match self {
+    :one => true
+    :two => not Width.one.holds(code)
+    :four => not Width.two.holds(code)
+  }
+}
 
 test Width.of {
   0           => :one
