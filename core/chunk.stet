@@ -3,22 +3,22 @@ import ./span { Span }
 import ./width { Width, wider }
 
 pub type Chunk { pub readonly width: Width, bytes: List<u8> }
+  claim @bytes.size % @width.bytes() == 0
+  claim (Span { width: @width, bytes: @bytes }).needs(@width)
 
 // A chunk's memory grows and shrinks by this many bytes, so most keystrokes don't allocate, and a
 // chunk never has this much to spare.
 const growth_step = 64
 
-// Copies the spans into one chunk.
-pub fn Chunk.joined(spans: [Span]) -> Chunk {
-  var width = Width.one
-  for span in spans { width = wider(width, span.narrowest()) }
-  Chunk.joined_at(width, spans)
-}
+// Copies a span into a chunk.
+pub fn Chunk.of(span: Span) -> Chunk {
+  claim result.size() == span.size()
+    and every i in 0..span.size() { result.span().code(i) == span.code(i) }
 
-fn Chunk.joined_at(width: Width, spans: [Span]) -> Chunk {
+  width = span.narrowest()
   var bytes = List<u8>()
-  bytes.reserve_exact(spans.sum(span => Int(span.size())) * width.bytes())
-  for span in spans { span.append_to(edit bytes, width) }
+  bytes.reserve_exact(span.size() * width.bytes())
+  span.append_to(edit bytes, width)
   Chunk { width, bytes }
 }
 
@@ -29,32 +29,66 @@ pub fn Chunk.size(self) -> Size { @span().size() }
 // Replaces a range of the characters, and widens or narrows the chunk to suit.
 pub fn Chunk.splice(edit self, start: Size, end: Size, new: Span) {
   require start <= end <= @size()
+  claim is_spliced(@span(), (old self).span(), start, end, new)
 
-  width = @width_after_splice(start, end, new)
-  if width != @width {
-    self = Chunk.joined_at(width, [@span().slice(0, start), new, @span().slice(end, @size())])
-    return
+  width = width_after_splice(@span(), start, end, new)
+  if width == @width {
+    splice_in_place(edit @bytes, width, start, end, new)
+  } else {
+    self = Chunk { width, bytes: spliced_copy(@span(), width, start, end, new) }
   }
+}
+
+fn splice_in_place(edit bytes: List<u8>, width: Width, start: Size, end: Size, new: Span) {
+  proved require bytes.size % width.bytes() == 0,
+    start <= end <= bytes.size / width.bytes(),
+    new.fits_in(width)
+  claim bytes.size % width.bytes() == 0
+  claim is_spliced(Span { width, bytes }, Span { width, bytes: old bytes }, start, end, new)
 
   gap_start = start * width.bytes()
   gap_end = gap_start + new.size() * width.bytes()
-  move_tail(edit @bytes, end * width.bytes(), gap_end)
-  new.write(edit @bytes[gap_start..gap_end], width)
+  move_tail(edit bytes, end * width.bytes(), gap_end)
+  new.write(edit bytes[gap_start..gap_end], width)
 }
 
-fn Chunk.width_after_splice(self, start: Size, end: Size, new: Span) -> Width {
+fn spliced_copy(span: Span, width: Width, start: Size, end: Size, new: Span) -> List<u8> {
+  proved require start <= end <= span.size(), all_fit(span, start, end, new, width)
+  claim result.size % width.bytes() == 0
+  claim is_spliced(Span { width, bytes: result }, span, start, end, new)
+
+  var bytes = List<u8>()
+  bytes.reserve_exact((span.size() - (end - start) + new.size()) * width.bytes())
+  span.slice(0, start).append_to(edit bytes, width)
+  new.append_to(edit bytes, width)
+  span.slice(end, span.size()).append_to(edit bytes, width)
+  bytes
+}
+
+fn width_after_splice(span: Span, start: Size, end: Size, new: Span) -> Width {
+  proved require start <= end <= span.size(), span.needs(span.width)
+  claim all_fit(span, start, end, new, result)
+  claim new.needs(result) or any i in 0..span.size() {
+    (i < start or i >= end) and result.is_needed_by(span.code(i))
+  }
+
   added = new.narrowest()
-  if added.bytes() >= @width.bytes() { return added }
+  if added.bytes() >= span.width.bytes() { return added }
 
   // The rest of the chunk only has to be read if one of its widest characters is leaving.
-  if @span().slice(start, end).narrowest() != @width { return @width }
-  before = @span().slice(0, start).narrowest()
-  if before == @width { return @width }
-  wider(wider(before, added), @span().slice(end, @size()).narrowest())
+  if span.slice(start, end).narrowest() != span.width { return span.width }
+  before = span.slice(0, start).narrowest()
+  if before == span.width { return span.width }
+  wider(wider(before, added), span.slice(end, span.size()).narrowest())
 }
 
 // Moves the bytes from one offset onward so that they start at another, and resizes the list.
 fn move_tail(edit bytes: List<u8>, source: Size, target: Size) {
+  proved require source <= bytes.size
+  claim bytes.size == target + old bytes.size - source
+  claim every i in 0..min(source, target) { bytes[i] == (old bytes)[i] }
+  claim every i in target..bytes.size { bytes[i] == (old bytes)[i - target + source] }
+
   old_size = bytes.size
   tail_size = old_size - source
   new_size = target + tail_size
@@ -67,4 +101,18 @@ fn move_tail(edit bytes: List<u8>, source: Size, target: Size) {
     bytes.truncate(new_size)
     if new_size.round_up(growth_step) < old_size { bytes.shrink_to_fit() }
   }
+}
+
+// Whether `after` has the characters of `before`, with `new` in place of a range of them.
+spec fn is_spliced(after: Span, before: Span, start: Int, end: Int, new: Span) -> Bool {
+  shift = new.size() - (end - start)
+  after.size() == before.size() + shift
+    and (every i in 0..start { after.code(i) == before.code(i) })
+    and (every i in 0..new.size() { after.code(start + i) == new.code(i) })
+    and every i in end..before.size() { after.code(i + shift) == before.code(i) }
+}
+
+// Whether a width holds every character that a splice leaves.
+spec fn all_fit(span: Span, start: Int, end: Int, new: Span, width: Width) -> Bool {
+  new.fits_in(width) and every i in 0..span.size() { start <= i < end or width.holds(span.code(i)) }
 }

@@ -2,7 +2,7 @@ import ./plain { edge_codes, encoded, narrowest_of, run_of }
 
 fn chunk_of(codes: [u32]) -> Chunk {
   bytes = encoded(codes, :four)
-  Chunk.joined([Span { width: :four, bytes }])
+  Chunk.of(Span { width: :four, bytes })
 }
 
 fn expect_splice(codes: [u32], start: Size, end: Size, new: [u32]) {

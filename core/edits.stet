@@ -93,7 +93,7 @@ fn merge_seams(edit tree: Tree, first: Size, last: Size) {
 }
 
 fn merge_at(edit tree: Tree, left_start: Size, seam: Size) {
-  right = Chunk.joined([tree.locate(seam).span])
+  right = Chunk.of(tree.locate(seam).span)
   tree.replace_chunk(seam, [])
   _ = tree.splice_chunk(left_start, seam - left_start, seam - left_start, right.span())
 }

@@ -31,7 +31,7 @@ pub fn should_merge(left: Shape, right: Shape) -> Bool {
 pub fn cut(span: Span) -> List<Chunk> {
   var chunks = List<Chunk>(), start: Size = 0
   for shape in plan(span) {
-    chunks.push(Chunk.joined([span.slice(start, start + shape.size)]))
+    chunks.push(Chunk.of(span.slice(start, start + shape.size)))
     start += shape.size
   }
 

@@ -29,6 +29,10 @@ pub fn Span.at(self, index: Size) -> u32 {
 }
 
 pub fn Span.slice(self, start: Size, end: Size) -> Span {
+  claim result.width == @width and result.size() == end - start
+  claim every i in 0..end - start { result.code(i) == @code(start + i) }
+  claim every i in start..end { @code(i) == result.code(i - start) }
+
   Span { width: @width, bytes: @bytes[start * @width.bytes()..end * @width.bytes()] }
 }
 
@@ -73,6 +77,14 @@ pub fn Span.write(self, edit target: [u8], width: Width) {
 
 // Appends the characters to a list of bytes, at a width that has to hold them.
 pub fn Span.append_to(self, edit bytes: List<u8>, width: Width) {
+  claim bytes.size == old bytes.size + @size() * width.bytes()
+    and bytes[..old bytes.size] == old bytes
+  claim if @fits_in(width) {
+    every i in 0..@size() {
+      code_at(bytes[old bytes.size..], width.bytes(), i) == @code(i)
+    }
+  }
+
   if width == @width { return bytes.extend(@bytes) }
   start = bytes.size
   bytes.grow_by(@size() * width.bytes(), 0)

@@ -81,7 +81,7 @@ pub fn Tree.slice(self, start: Size, end: Size) -> Tree {
   if end - start == @size { return self }
   match @node {
     :empty => panic("an empty tree has no positions")
-    :leaf(chunk) => leaf_of(Chunk.joined([chunk.span().slice(start, end)]))
+    :leaf(chunk) => leaf_of(Chunk.of(chunk.span().slice(start, end)))
     :branch(branch) => branch.slice(start, end)
   }
 }

@@ -15,7 +15,7 @@ fn numbered(first: Int, chunk_count: Int) -> (Tree, List<u32>) {
 
 fn chunk_of(codes: [u32]) -> Chunk {
   bytes = encoded(codes, :four)
-  Chunk.joined([Span { width: :four, bytes }])
+  Chunk.of(Span { width: :four, bytes })
 }
 
 fn codes_in(tree: Tree, start: Size, end: Size) -> List<u32> {
