@@ -27,6 +27,13 @@ pub fn should_merge(left: Shape, right: Shape) -> Bool {
   merged_bytes <= max_chunk_bytes and merged_bytes - left.bytes() - right.bytes() <= max_merge_waste
 }
 
+// This is why an edit that only grows a chunk needn't look at its neighbors.
+pub proof fn growing_never_calls_for_a_merge(before: Shape, after: Shape, neighbor: Shape) {
+  require after.width == before.width, after.size >= before.size
+  claim if should_merge(after, neighbor) { should_merge(before, neighbor) }
+  claim if should_merge(neighbor, after) { should_merge(neighbor, before) }
+}
+
 // Copies characters into chunks, so that wide ones are kept apart from long runs of narrow ones.
 pub fn cut(span: Span) -> List<Chunk> {
   var chunks = List<Chunk>(), start: Size = 0

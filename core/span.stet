@@ -16,7 +16,11 @@ const block_size = 32
 
 pub fn Span.empty() -> Span { Span { width: :one, bytes: [] } }
 
-pub fn Span.size(self) -> Size { @width.characters_in(@bytes.size) }
+pub fn Span.size(self) -> Size {
+  claim result * @width.bytes() == @bytes.size
+
+  @width.characters_in(@bytes.size)
+}
 
 pub fn Span.at(self, index: Size) -> u32 {
   claim result == @code(index)
@@ -101,6 +105,10 @@ pub fn Span.append_codes_to(self, edit codes: List<u32>) {
 
 // Returns how many characters match at the starts of two spans of the same size.
 pub fn Span.common_prefix_size(self, other: Span) -> Size {
+  require other.size() == @size()
+  claim result <= @size() and every i in 0..result { @code(i) == other.code(i) }
+  claim result == @size() or @code(result) != other.code(result)
+
   match (@width, other.width) {
     (:one, :one) | (:two, :two) | (:four, :four) =>
       @width.characters_in(@bytes.common_prefix(other.bytes).size)
@@ -117,6 +125,11 @@ pub fn Span.common_prefix_size(self, other: Span) -> Size {
 // distance of `gap`. Near the end, where `last` would be in a later span, it only looks for
 // `first`.
 pub fn Span.skip_to_pair(self, first: u32, last: u32, gap: Size) -> Size {
+  claim result <= @size()
+  claim every i in 0..result {
+    @code(i) != first or (i + gap < @size() and @code(i + gap) != last)
+  }
+
   if Width.of(first).bytes() > @width.bytes() { return @size() }
   match @width {
     :one => find_pair<1>(@bytes, first, last, gap)
@@ -238,10 +251,17 @@ simd fn find_pair<unit>(bytes: [u8], first: u32, last: u32, gap: Size) -> Size {
 
 // Returns the first index below `size` that passes a test, or else `size`. It tests 32 at a time.
 inline fn find_index(size: Size, passes: fn(Size) -> Bool) -> Size {
+  claim result <= size and every i in 0..result { not passes(i) }
+  claim result == size or passes(result)
+
   var start: Size = 0
   while start + 32 <= size {
+    invariant start <= size and every i in 0..start { not passes(i) }
+
     found = masks.bitmask_x32(k => passes(start + k))
-    if found != 0 { return start + found.trailing_zeros() }
+    lane = masks.first_set_bit(found)
+    prove every i in start..start + min(lane, 32) { not passes(i) }
+    if found != 0 { return start + lane }
     start += 32
   }
 

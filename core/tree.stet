@@ -106,6 +106,7 @@ pub fn joined(take left: Tree, take right: Tree) -> Tree {
 
 // Returns one or two trees that are as high as the higher of these. None of them is underfull,
 // unless the higher one was, or both were.
+// allow(may-not-terminate): Each call goes one level down the higher tree.
 fn join_level(take left: Tree, take right: Tree) -> List<Tree> {
   if left.height() > right.height() {
     var children = left.into_children()
@@ -157,6 +158,7 @@ pub fn Tree.replace_chunk(edit self, position: Size, take chunks: List<Chunk>) {
 }
 
 // Returns the trees that take this one's place, at its height. If there's one, it may be underfull.
+// allow(may-not-terminate): Each call goes one level down the tree.
 fn replace_leaf(take tree: Tree, position: Size, take new_leaves: List<Tree>) -> List<Tree> {
   :branch(branch) = tree.node else return new_leaves
   var index = branch.child_at(position)

@@ -12,7 +12,11 @@ pub fn Width.of(code: u32) -> Width {
   if code <= 0xff { :one } else if code <= 0xffff { :two } else { :four }
 }
 
-pub fn Width.bytes(self) -> Size { 1 << Int(self) }
+pub fn Width.bytes(self) -> Size {
+  claim result == if self is :one { 1 } else if self is :two { 2 } else { 4 }
+
+  1 << Int(self)
+}
 
 // Returns how many characters fit in this many bytes.
 pub fn Width.characters_in(self, bytes: Size) -> Size {
