@@ -1,0 +1,59 @@
+// Uses the package as a program would, at sizes where a slow path would run out of time.
+import narrow { String }
+import random
+
+const line = "The quick brown fox jumps over the lazy dog, and then it goes home to sleep. "
+
+fn check(what: Str, holds: Bool) {
+  if not holds { panic("not true: {what}") }
+}
+
+// A million edits to 20 million characters, beside a plain list.
+fn edit_a_large_string() {
+  text = line.repeat(260_000)
+  original = String.of_text(text)
+  var string = copy original, model = text.bytes.map(byte => u32(byte)), rng = random.new(1)
+  var places = List<Int>()
+  for count in 0..500_000 {
+    index = rng.below(model.size)
+    code = u32(if count % 50 == 0 { 0x1_f600 } else if count % 50 == 1 { 0x3b1 } else { 0xe9 })
+    string.set(index, code)
+    model[index] = code
+    places.push(index)
+  }
+
+  check("the edits match the list's", string.to_codes() == model)
+  check("the text is still mostly narrow", string.memory().total_bytes() < model.size * 11 / 10)
+  rebuilt = String.of_codes(model)
+  check("it equals one that's built afresh", string == rebuilt and string.hash() == rebuilt.hash())
+  check("it survives UTF-8", String.of_text(string.to_text_lossy()) == string)
+
+  for index in places { string.set(index, text[index]) }
+  check("undoing the edits restores it", string == original and original.to_text_lossy() == text)
+  check("it's narrow again", string.memory().total_bytes() == text.size)
+  replaced = string.replace(String.of_text("fox"), String.of_text("🦊"))
+  check("replacing matches Str's", replaced.to_text_lossy() == text.replace("fox", "🦊"))
+}
+
+// A search that started again at each position would take 10^12 steps here.
+fn search_repetitive_text() {
+  string = String.of_text("a".repeat(5_000_000) + "b" + "a".repeat(200_000))
+  pattern = String.of_text("a".repeat(200_000) + "b" + "a".repeat(200_000))
+  check("the pattern is found", string.find(pattern) == 4_800_000)
+}
+
+// Sharing lets a string be far longer than memory.
+fn double_a_string() {
+  var string = String.of_text("ab€")
+  for _ in 0..54 { string.append(string) }
+  middle = string.size() / 2
+  string.insert(middle, String.of_text("😀"))
+  check("every character is counted", string.size() == (3 << 54) + 1)
+  check("the middle can be read", "{string.slice(middle - 2, middle + 3)}" == "b€😀ab")
+}
+
+fn main() {
+  edit_a_large_string()
+  search_repetitive_text()
+  double_a_string()
+}
