@@ -1,4 +1,5 @@
 import random
+import ./core/builder { batch_size }
 import ./core/plain {
   Length, Run, byte_count, codes_of, decoded, edge_codes, expect_good_layout, found_in, replaced_in,
   run_of,
@@ -53,7 +54,7 @@ test "the empty string" {
 }
 
 test "a string that's built in several batches has no small chunks at their seams" {
-  codes = run_of(:one, 16_380) + run_of(:four, 8) + run_of(:two, 16_390)
+  codes = run_of(:one, batch_size - 4) + run_of(:four, 8) + run_of(:two, batch_size + 6)
   expect_holds(String.of_codes(codes), codes)
 }
 
@@ -284,7 +285,7 @@ test "one emoji adds three bytes to a long string" {
   expect string.memory().one_byte == Usage { chunks: 5, characters: 8192, bytes: 8192 }
   string.set(3000, 0x1_f600)
   expect string.memory() == Memory {
-    one_byte: Usage { chunks: 5, characters: 8191, bytes: 8191 },
+    one_byte: Usage { chunks: 6, characters: 8191, bytes: 8191 },
     two_byte: Usage {},
     four_byte: Usage { chunks: 1, characters: 1, bytes: 4 },
   }
@@ -325,7 +326,7 @@ test "characters at the limits of each size of UTF-8, at each place in a block" 
 }
 
 test "a character that crosses the end of a batch, between batches of ASCII" {
-  expect_round_trip("a".repeat(2 * 16_384 - each(1..=4)) + "😀" + "b".repeat(2 * 16_384))
+  expect_round_trip("a".repeat(2 * batch_size - each(1..=4)) + "😀" + "b".repeat(2 * batch_size))
 }
 
 test "a number that isn't Unicode is kept, and only refused as text" {
@@ -395,6 +396,6 @@ test "a match is found across seams" (runs: Runs, place: Place, before: u8, size
 }
 
 test "long stretches between matches, and a long replacement" {
-  long = run_of(:two, 17_000)
+  long = run_of(:two, batch_size + 600)
   expect_search(String.of_codes([u32(1)] + long + [1, 2, 1] + long), [1], long, 1)
 }

@@ -7,7 +7,7 @@ import ./utf8
 
 // Characters wait in batches, which are small enough to stay in the processor's cache while they're
 // measured and narrowed.
-const batch_size = 16_384
+pub const batch_size = 8 * layout.target_chunk_bytes
 
 // The characters that are pending take four bytes each.
 pub type Builder { done: Tree = Tree.empty(), pending: List<u8> = [] }

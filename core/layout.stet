@@ -10,9 +10,10 @@ pub const max_chunk_bytes = 2048
 // usually takes two more chunks.
 const max_merge_waste = 256
 
-// A long run is cut into chunks that have room to spare. If they were full, typing a letter and
-// deleting it would split a chunk and merge it again.
-const target_chunk_bytes = max_chunk_bytes - 128
+// A long run is cut into chunks of this size. If they were full, typing a letter and deleting it
+// would split a chunk and merge it again. If they were much smaller, the allocator would round them
+// up. At each width, this has to be a whole number of the blocks that `first_run` measures.
+pub const target_chunk_bytes = max_chunk_bytes - 128
 
 // All that the layout needs to know about a chunk.
 pub data Shape { width: Width, size: Size }
@@ -51,10 +52,9 @@ fn plan(span: Span) -> List<Shape> {
   var shapes = List<Shape>(), start: Size = 0
   while start < span.size() {
     (width, run_size) = span.slice(start, span.size()).first_run()
-    parts = (run_size * width.bytes()).ceil_div(target_chunk_bytes)
-    for part in 0..parts {
-      size = run_size / parts + Int(part < run_size % parts)
-      push_merging(edit shapes, Shape { width, size })
+    part_size = width.characters_in(target_chunk_bytes)
+    for offset in 0..run_size by part_size {
+      push_merging(edit shapes, Shape { width, size: min(part_size, run_size - offset) })
     }
 
     start += run_size

@@ -19,11 +19,11 @@ test "a short narrow run between wide ones isn't worth a chunk" {
   expect shapes_of(run_of(:two, 32) + run_of(:one, 288) + run_of(:two, 32)).size == 3
 }
 
-test "a run that's too long for a chunk is cut evenly" {
+test "a run that's too long for a chunk is cut with room to spare" {
   expect shapes_of([]).is_empty()
   expect shapes_of(run_of(:one, 2048)) == [(:one, 2048)]
-  expect shapes_of(run_of(:one, 2049)) == [(:one, 1025), (:one, 1024)]
-  expect shapes_of(run_of(:four, 1025)) == [(:four, 342), (:four, 342), (:four, 341)]
+  expect shapes_of(run_of(:one, 2049)) == [(:one, 1920), (:one, 129)]
+  expect shapes_of(run_of(:four, 1025)) == [(:four, 480), (:four, 480), (:four, 65)]
 }
 
 type Runs = List<Run> where it.size <= 12
