@@ -12,3 +12,11 @@
 4. Editing a string never changes a copy or a slice of it.
 5. A wide character only widens the text near it, and edits never leave small chunks that could be merged.
 6. The memory report accounts for every character, at the width that it's stored at.
+
+## Other rules
+- An empty pattern is found at the position where the search starts, and `replace` replaces nothing for it, as with `Str.replace`.
+- `replace` takes its matches from left to right, so they don't overlap.
+- Strings are ordered by character number, with no normalization, and a string comes before any longer one that it starts.
+- A string that grows past 2^56 characters, which sharing makes possible, panics.
+- The memory report counts a shared chunk wherever it appears.
+- Equal strings can report different memory, since their chunks depend on how they were made.
