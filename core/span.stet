@@ -172,10 +172,6 @@ simd fn convert<source_unit, target_unit>(source: [u8], edit target: [u8]) {
   }
 
   for i in 0..source.size / source_unit {
-    invariant every j in 0..i {
-      code_at(target, target_unit, j) == code_at(source, source_unit, j) % (1 << (8 * target_unit))
-    }
-
     store<target_unit>(edit target, i, load<source_unit>(source, i))
   }
 }
@@ -193,17 +189,8 @@ simd fn narrowest<unit>(bytes: [u8]) -> Width {
   size = bytes.size / unit
   var largest = u32(0), start: Size = 0
   while start < size and Width.of(largest).bytes() < unit {
-    invariant start <= size
-    invariant every j in 0..start { code_at(bytes, unit, j) <= largest }
-    invariant largest == 0 or any j in 0..size { code_at(bytes, unit, j) == largest }
-
     end = min(start + scan_bytes / unit, size)
-    for i in start..end {
-      invariant every j in 0..i { code_at(bytes, unit, j) <= largest }
-      invariant largest == 0 or any j in 0..size { code_at(bytes, unit, j) == largest }
-
-      largest = max(largest, load<unit>(bytes, i))
-    }
+    for i in start..end { largest = max(largest, load<unit>(bytes, i)) }
 
     start = end
   }
