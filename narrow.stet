@@ -8,32 +8,33 @@ pub module
 
 import ./core/builder { Builder }
 import ./core/compare
-import ./core/edits
+import ./core/chunk { Chunk }
+import ./core/rope { Rope, Spans }
 import ./core/search { Pattern }
 import ./core/span { Span }
-import ./core/tree { Spans, Tree }
 import ./core/utf8
 import ./core/width { Width }
 
-// Copying a String takes constant time, and the copies share their memory until one is edited.
-pub type String { tree: Tree }
+// Copying a String takes constant time, since the copies share all but at most one of their chunks.
+pub type String { rope: Rope }
 
-pub fn String.new() -> String { String { tree: Tree.empty() } }
+pub fn String.new() -> String { String { rope: Rope.empty() } }
 
 pub fn String.of_codes(codes: [u32]) -> String {
+  if codes is [code] { return String { rope: Rope.of_chunk(Chunk.of_code(code)) } }
   var builder = Builder.new()
   builder.add_codes(codes)
-  String { tree: builder.finish() }
+  String { rope: builder.finish() }
 }
 
 // Returns a string with a character for each of the text's code points.
 pub fn String.of_text(text: Str) -> String {
   var builder = Builder.new()
   builder.add_text(text)
-  String { tree: builder.finish() }
+  String { rope: builder.finish() }
 }
 
-pub fn String.size(self) -> Size { @tree.size }
+pub fn String.size(self) -> Size { @rope.size() }
 
 pub fn String.is_empty(self) -> Bool { @size() == 0 }
 
@@ -41,7 +42,7 @@ pub fn String.is_empty(self) -> Bool { @size() == 0 }
 pub fn String.at(self, index: Int) -> u32 {
   require 0 <= index < @size()
 
-  found = @tree.locate(index)
+  found = @rope.locate(index)
   found.span.at(index - found.start)
 }
 
@@ -113,14 +114,14 @@ pub Iter is Iterator {
 pub fn String.slice(self, start: Int, end: Int) -> String {
   require 0 <= start <= end <= @size()
 
-  String { tree: edits.slice(@tree, start, end) }
+  String { rope: @rope.slice(start, end) }
 }
 
 // Puts `new` in place of the characters from `start` up to but not including `end`.
 pub fn String.replace_range(edit self, start: Int, end: Int, new: String) {
   require 0 <= start <= end <= @size()
 
-  edits.replace_range(edit @tree, start, end, new.tree)
+  @rope.replace_range(start, end, new.rope)
 }
 
 pub fn String.insert(edit self, index: Int, new: String) {
@@ -134,7 +135,7 @@ pub fn String.append(edit self, other: String) { @insert(@size(), other) }
 pub fn String.remove_range(edit self, start: Int, end: Int) {
   require 0 <= start <= end <= @size()
 
-  edits.splice(edit @tree, start, end, Span.empty())
+  @rope.splice(start, end, Span.empty())
 }
 
 // Overwrites one character.
@@ -150,7 +151,7 @@ pub fn String.push(edit self, code: u32) { @splice_code(@size(), @size(), code) 
 fn String.splice_code(edit self, start: Size, end: Size, code: u32) {
   width = Width.of(code)
   bytes = code.le_bytes()
-  edits.splice(edit @tree, start, end, Span { width, bytes: bytes[..width.bytes()] })
+  @rope.splice(start, end, Span { width, bytes: bytes[..width.bytes()] })
 }
 
 // Returns the parts one after another, with the separator between each two.
@@ -171,7 +172,7 @@ pub fn String.find(self, pattern: String, start: Int = 0) -> Size? {
 
   if pattern.is_empty() { return start }
   if pattern.size() > @size() - start { return none }
-  var reader = @tree.reader()
+  var reader = @rope.reader()
   Pattern.new(pattern.to_codes()).find(edit reader, start)
 }
 
@@ -181,7 +182,7 @@ pub fn String.replace(self, pattern: String, new: String) -> String {
   if pattern.is_empty() or pattern.size() > @size() { return self }
   search = Pattern.new(pattern.to_codes())
   var builder = Builder.new(), position: Size = 0
-  var reader = @tree.reader(), new_reader = new.tree.reader()
+  var reader = @rope.reader(), new_reader = new.rope.reader()
   while search.find(edit reader, position) is some(found) {
     builder.add_range(edit reader, position, found)
     builder.add_range(edit new_reader, 0, new.size())
@@ -190,12 +191,12 @@ pub fn String.replace(self, pattern: String, new: String) -> String {
 
   if position == 0 { return self }
   builder.add_range(edit reader, position, @size())
-  String { tree: builder.finish() }
+  String { rope: builder.finish() }
 }
 
 pub String is Equal {
   fn equals(self, other: String) -> Bool {
-    @size() == other.size() and compare.common_prefix_size(@tree, other.tree) == @size()
+    @size() == other.size() and compare.common_prefix_size(@rope, other.rope) == @size()
   }
 }
 
@@ -203,7 +204,7 @@ pub type Order = less | equal | greater
 
 // Orders strings by their character numbers. A string comes before any longer one that it starts.
 pub fn String.compare(self, other: String) -> Order {
-  same = compare.common_prefix_size(@tree, other.tree)
+  same = compare.common_prefix_size(@rope, other.rope)
   if same == @size() {
     return if same == other.size() { :equal } else { :less }
   }
@@ -213,7 +214,7 @@ pub fn String.compare(self, other: String) -> Order {
 
 // Returns a hash that's the same for equal strings. It's based on XXH64, so don't rely on it
 // against someone who chooses strings to collide.
-pub fn String.hash(self, seed: u64 = 0) -> u64 { compare.hash(@tree, seed) }
+pub fn String.hash(self, seed: u64 = 0) -> u64 { compare.hash(@rope, seed) }
 
 // What a string stores at one width.
 pub data Usage { chunks: Size = 0, characters: Size = 0, bytes: Int = 0 }
@@ -236,4 +237,4 @@ pub fn String.memory(self) -> Memory {
   Memory { one_byte: usages[0], two_byte: usages[1], four_byte: usages[2] }
 }
 
-fn String.spans(self) -> Spans { @tree.spans(0, @size()) }
+fn String.spans(self) -> Spans { @rope.spans(0, @size()) }

@@ -4,7 +4,7 @@ import ./core/plain {
   Length, Run, byte_count, codes_of, decoded, edge_codes, expect_good_layout, found_in, replaced_in,
   run_of,
 }
-import ./core/tree { expect_balanced }
+import ./core/rope { expect_consistent }
 
 type Runs = List<Run> where it.size <= 6
 
@@ -22,7 +22,7 @@ fn expect_holds(string: String, codes: [u32]) {
   expect chunks.flat_map(chunk => chunk.1) == codes
   expect string.size() == codes.size
   expect_good_layout(chunks)
-  expect_balanced(string.tree)
+  expect_consistent(string.rope)
   memory = string.memory()
   expect memory.one_byte == usage_at(:one, chunks) and memory.two_byte == usage_at(:two, chunks)
   expect memory.four_byte == usage_at(:four, chunks)
@@ -229,6 +229,36 @@ test "a long run of small edits to a string of many chunks" {
       1 => :remove_few(place, u8(rng.below(200)))
       else => :set(place, width)
     })
+  }
+
+  twins.expect_versions_unchanged()
+}
+
+test "bursts of typing agree with a plain list, and leave the copies for undo alone" {
+  set_time_limit(120s)
+  var rng = random.new(1)
+  width = each(Width.all)
+  codes = run_of(width, 2100 / byte_count(width)) + run_of(:one, 1900)
+  var twins = Twins { string: String.of_codes(codes), model: codes }
+  for _ in 0..20 {
+    var cursor = rng.below(twins.model.size + 1)
+    for _ in 0..20 {
+      if cursor > 0 and rng.chance(0.2) {
+        cursor -= 1
+        twins.apply(:remove_few(:anywhere(u16(cursor)), 1))
+      } else {
+        typed = if rng.chance(0.1) { Width.all[rng.below(3)] } else { :one }
+        twins.apply(:insert(:anywhere(u16(cursor)), Run {
+          width: typed,
+          length: :single,
+          extra: 0,
+        }))
+
+        cursor += 1
+      }
+    }
+
+    twins.keep_version()
   }
 
   twins.expect_versions_unchanged()

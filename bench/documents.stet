@@ -64,7 +64,9 @@ pub fn Language.document(self, size: Int) -> Text {
         room -= 1
       }
 
-      text.add(if sizes[choice] <= room { words[choice][..] } else { words[choice].first_chars(room) })
+      text.add(
+        if sizes[choice] <= room { words[choice][..] } else { words[choice].first_chars(room) }
+      )
       room -= min(sizes[choice], room)
     }
 

@@ -1,8 +1,9 @@
-// Builds a tree from left to right.
+// Builds a rope from left to right.
 import ./edits
 import ./layout
+import ./rope { Reader, Rope }
 import ./span { Span }
-import ./tree { Reader, Tree }
+import ./tree { Tree }
 import ./utf8
 
 // Characters wait in batches, which are small enough to stay in the processor's cache while they're
@@ -37,11 +38,11 @@ pub fn Builder.add_text(edit self, text: Str) {
   }
 }
 
-// Adds a range of another tree. A long one is shared, and not copied.
+// Adds a range of a rope. A long one is shared, and not copied.
 pub fn Builder.add_range(edit self, edit source: Reader, start: Size, end: Size) {
   if end - start >= batch_size {
     @flush()
-    edits.append(edit @done, edits.slice(source.tree, start, end))
+    edits.append(edit @done, source.rope.tree_of(start, end))
   } else {
     var position = start
     while position < end {
@@ -54,10 +55,10 @@ pub fn Builder.add_range(edit self, edit source: Reader, start: Size, end: Size)
   }
 }
 
-pub fn Builder.finish(take self) -> Tree {
+pub fn Builder.finish(take self) -> Rope {
   var builder = self
   builder.flush()
-  builder.done
+  Rope.of_tree(builder.done)
 }
 
 fn Builder.flush_if_full(edit self) {

@@ -10,6 +10,16 @@ pub type Chunk { pub readonly width: Width, bytes: List<u8> }
 // chunk never has this much to spare.
 const growth_step = 64
 
+pub fn Chunk.empty() -> Chunk { Chunk { width: :one, bytes: [] } }
+
+pub fn Chunk.of_code(code: u32) -> Chunk {
+  width = Width.of(code)
+  var bytes = List<u8>()
+  bytes.put_le32(code)
+  bytes.truncate(width.bytes())
+  Chunk { width, bytes }
+}
+
 // Copies a span into a chunk.
 pub fn Chunk.of(span: Span) -> Chunk {
   claim result.size() == span.size()

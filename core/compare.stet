@@ -1,14 +1,14 @@
-// Compares and hashes trees by their characters, whatever their chunks are.
+// Compares and hashes ropes by their characters, whatever their chunks are.
 import xxh
-import ./tree { Tree }
+import ./rope { Rope }
 import ./width { Width, wider }
 
 // Changing this changes every hash of a longer string.
 const hash_block_size = 2048
 
-// Returns how many characters the trees have in common at their starts.
-pub fn common_prefix_size(a: Tree, b: Tree) -> Size {
-  limit = min(a.size, b.size)
+// Returns how many characters the ropes have in common at their starts.
+pub fn common_prefix_size(a: Rope, b: Rope) -> Size {
+  limit = min(a.size(), b.size())
   var left = a.reader(), right = b.reader(), matched: Size = 0
   while matched < limit {
     left_span = left.first_span(matched, limit)
@@ -23,16 +23,16 @@ pub fn common_prefix_size(a: Tree, b: Tree) -> Size {
 
 // Hashes a form that only depends on the characters: blocks of a fixed size, each written as a byte
 // for its narrowest width and then its characters at that width. No two strings have the same form.
-pub fn hash(tree: Tree, seed: u64) -> u64 {
+pub fn hash(rope: Rope, seed: u64) -> u64 {
   var hasher = xxh.Xxh64.new(seed), block = List<u8>()
-  for start in 0..tree.size by hash_block_size {
-    end = min(start + hash_block_size, tree.size)
+  for start in 0..rope.size() by hash_block_size {
+    end = min(start + hash_block_size, rope.size())
     var width = Width.one
-    for span in tree.spans(start, end) { width = wider(width, span.narrowest()) }
+    for span in rope.spans(start, end) { width = wider(width, span.narrowest()) }
     block.clear()
     block.reserve(1 + (end - start) * width.bytes())
     block.push(u8(width.bytes()))
-    for span in tree.spans(start, end) { span.append_to(edit block, width) }
+    for span in rope.spans(start, end) { span.append_to(edit block, width) }
     hasher.add(block)
   }
 

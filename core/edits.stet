@@ -37,27 +37,16 @@ pub fn splice(edit tree: Tree, start: Size, end: Size, new: Span) {
   if start == end and new.size() == 0 { return }
   if tree.size == 0 { return append(edit tree, Tree.of(layout.cut(new))) }
 
-  // An insertion at a seam goes on the left, so typing keeps to one chunk.
   found = tree.locate(if start == end and start > 0 { start - 1 } else { start })
   if end > found.end() {
     return rejoin(edit tree, start, end, Tree.of(layout.cut(new)))
   }
 
-  (chunk_start, before) = (found.start, Shape.of(found.span))
-  (cut_start, cut_end) = (start - chunk_start, end - chunk_start)
-  kept = Shape { width: before.width, size: before.size - (end - start) }
-  new_size = kept.size + new.size()
-  if new_size > 0 and should_merge(kept, Shape { width: new.narrowest(), size: new.size() }) {
-    width = tree.splice_chunk(chunk_start, cut_start, cut_end, new)
-
-    // Growing never makes a chunk one that should be merged.
-    if width == before.width and new_size >= before.size { return }
-  } else {
-    // Cutting the old text afresh also frees any narrow runs that were typed into a wide chunk.
-    parts = [found.span.slice(0, cut_start), new, found.span.slice(cut_end, before.size)]
-    tree.replace_chunk(chunk_start, parts.flat_map(part => layout.cut(part)))
-  }
-
+  // Cutting the old text afresh also frees any narrow runs that were typed into a wide chunk.
+  (chunk_start, size) = (found.start, found.span.size())
+  parts = [found.span.slice(0, start - chunk_start), new, found.span.slice(end - chunk_start, size)]
+  new_size = size - (end - start) + new.size()
+  tree.replace_chunk(chunk_start, parts.flat_map(part => layout.cut(part)))
   merge_seams(edit tree, chunk_start, chunk_start + new_size)
 }
 
@@ -70,7 +59,7 @@ fn rejoin(edit tree: Tree, start: Size, end: Size, take new: Tree) {
 
 // Merges neighbors at each seam between chunks, from `first`, which is one, up to the next that's
 // at or after `last`.
-fn merge_seams(edit tree: Tree, first: Size, last: Size) {
+pub fn merge_seams(edit tree: Tree, first: Size, last: Size) {
   var seam = first, stop = last
   while seam < tree.size {
     right = tree.locate(seam)
@@ -93,7 +82,8 @@ fn merge_seams(edit tree: Tree, first: Size, last: Size) {
 }
 
 fn merge_at(edit tree: Tree, left_start: Size, seam: Size) {
-  right = Chunk.of(tree.locate(seam).span)
+  var merged = Chunk.of(tree.locate(left_start).span)
+  merged.splice(merged.size(), merged.size(), tree.locate(seam).span)
   tree.replace_chunk(seam, [])
-  _ = tree.splice_chunk(left_start, seam - left_start, seam - left_start, right.span())
+  tree.set_chunk(left_start, merged)
 }

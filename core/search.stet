@@ -1,8 +1,8 @@
-// Finds a pattern in a tree, across chunks of any widths.
+// Finds a pattern in a rope, across chunks of any widths.
 //
 // A vector loop skips to each place where the pattern's first and last characters both appear.
 // From there the search is Knuth, Morris and Pratt's, so it takes linear time on any input.
-import ./tree { Reader }
+import ./rope { Reader }
 
 // `borders[n]` is the size of the longest proper prefix of `codes[..n]` that also ends it.
 pub type Pattern { codes: List<u32>, borders: List<Size> }
@@ -22,8 +22,8 @@ pub fn Pattern.new(take codes: List<u32>) -> Pattern {
 pub fn Pattern.find(self, edit reader: Reader, start: Size) -> Size? {
   gap = @codes.size - 1
   var matched: Size = 0, span_start = start
-  while span_start < reader.tree.size {
-    span = reader.first_span(span_start, reader.tree.size)
+  while span_start < reader.rope.size() {
+    span = reader.first_span(span_start, reader.rope.size())
     var index: Size = 0
     while index < span.size() {
       if matched == 0 {

@@ -3,7 +3,6 @@
 // Every leaf is at the same depth, and every branch but the root is at least half full.
 import ./chunk { Chunk }
 import ./span { Span }
-import ./width { Width }
 
 const max_children = 16
 const min_children = max_children / 2
@@ -40,37 +39,6 @@ pub fn Tree.locate(self, position: Size) -> Located {
 
   :leaf(chunk) = tree.node else panic("an empty tree has no positions")
   Located { start, span: chunk.span() }
-}
-
-// Reads a tree, and only searches it again for a position outside the chunk that it last read.
-pub type Reader { pub readonly tree: read Tree, last: Located }
-
-pub fn Tree.reader(self) -> Reader {
-  Reader { tree: self, last: Located { start: 0, span: Span.empty() } }
-}
-
-// Returns the start of a range that isn't empty, as far as it's in one chunk.
-pub inline fn Reader.first_span(edit self, start: Size, end: Size) -> Span {
-  if start < @last.start or start >= @last.end() { @last = @tree.locate(start) }
-  @last.span.slice(start - @last.start, min(end, @last.end()) - @last.start)
-}
-
-// Yields the characters of a range, a chunk at a time.
-pub type Spans { reader: Reader, position: Size, end: Size }
-
-pub fn Tree.spans(self, start: Size, end: Size) -> Spans {
-  require start <= end <= @size
-
-  Spans { reader: @reader(), position: start, end }
-}
-
-pub Spans is Iterator {
-  fn next(edit self) -> Span? {
-    if @position == @end { return none }
-    span = @reader.first_span(@position, @end)
-    @position += span.size()
-    span
-  }
 }
 
 // Returns a range of the characters. It shares all but the chunks at its two ends.
@@ -127,24 +95,25 @@ fn join_level(take left: Tree, take right: Tree) -> List<Tree> {
   }
 }
 
-// Replaces a range of the chunk that holds a position, in place unless the chunk is shared. The
-// range counts from the chunk's start, and mustn't leave it empty. Returns the chunk's new width.
-pub fn Tree.splice_chunk(edit self, position: Size, start: Size, end: Size, new: Span) -> Width {
-  require position < @size
+// Puts a chunk in place of the one that holds a position.
+pub fn Tree.set_chunk(edit self, position: Size, take chunk: Chunk) {
+  growth = chunk.size() - @locate(position).span.size()
+  var leaf = leaf_of(chunk)
+  @swap_leaf(position, edit leaf, growth)
+}
 
-  growth = new.size() - (end - start)
-  @size += growth
-  match edit @node {
-    :empty => panic("an empty tree has no positions")
-    :leaf(shared) => shared.edit_value(chunk => {
-      chunk.splice(start, end, new)
-      chunk.width
-    })
-    :branch(shared) => shared.edit_value(branch => {
+// allow(may-not-terminate): Each call goes one level down the tree.
+fn Tree.swap_leaf(edit self, position: Size, edit leaf: Tree, growth: Int) {
+  if edit @node is :branch(shared) {
+    shared.edit_value(branch => {
       index = branch.child_at(position)
       for later in index..branch.children.size { branch.ends[later] += growth }
-      branch.children[index].splice_chunk(position - branch.start_of(index), start, end, new)
+      branch.children[index].swap_leaf(position - branch.start_of(index), edit leaf, growth)
     })
+
+    @size += growth
+  } else {
+    swap(edit self, edit leaf)
   }
 }
 

@@ -18,9 +18,13 @@ fn chunk_of(codes: [u32]) -> Chunk {
   Chunk.of(Span { width: :four, bytes })
 }
 
-fn codes_in(tree: Tree, start: Size, end: Size) -> List<u32> {
+fn codes_in(tree: Tree) -> List<u32> {
   var codes = List<u32>()
-  for span in tree.spans(start, end) { codes.append(decoded(span.bytes, span.width)) }
+  while codes.size < tree.size {
+    span = tree.locate(codes.size).span
+    codes.append(decoded(span.bytes, span.width))
+  }
+
   codes
 }
 
@@ -46,7 +50,7 @@ pub fn expect_balanced(tree: Tree, is_root: Bool = true) {
 
 fn expect_holds(tree: Tree, codes: [u32]) {
   expect_balanced(tree)
-  expect codes_in(tree, 0, tree.size) == codes
+  expect codes_in(tree) == codes
 }
 
 // These give trees of each height up to three, with roots that are as full and as empty as can be.
@@ -58,13 +62,6 @@ test "a tree of any number of chunks is balanced, and finds each character" {
   for position, code in codes {
     found = tree.locate(position)
     expect found.span.at(position - found.start) == code
-  }
-}
-
-test "spans cover just the range that was asked for" {
-  (tree, codes) = numbered(0, 20)
-  for start in 0..=codes.size {
-    for end in start..=codes.size { expect codes_in(tree, start, end) == codes[start..end] }
   }
 }
 
@@ -86,14 +83,13 @@ test "a slice is balanced, wherever it starts and ends" {
   }
 }
 
-test "a splice moves the later positions, and leaves a copy alone" {
+test "a new chunk moves the later positions, and leaves a copy alone" {
   (original, codes) = numbered(0, 300)
   position = each(0, 100, 599)
   var tree = copy original
-  start = tree.locate(position).start
-  new = chunk_of([0x1_0000, 7, 8])
-  expect tree.splice_chunk(position, 0, 1, new.span()) == :four
-  expect_holds(tree, codes[..start] + [0x1_0000, 7, 8] + codes[start + 1..])
+  found = original.locate(position)
+  tree.set_chunk(position, chunk_of([0x1_0000, 7, 8, 9]))
+  expect_holds(tree, codes[..found.start] + [0x1_0000, 7, 8, 9] + codes[found.end()..])
   expect_holds(original, codes)
 }
 

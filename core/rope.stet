@@ -1,0 +1,196 @@
+// A tree of chunks, one of which may be open for editing.
+//
+// An edit to a tree rebuilds a node at each level. So the chunk that was edited last is kept
+// outside the tree, until an edit somewhere else closes it. A short string is just an open chunk.
+import ./chunk { Chunk }
+import ./edits
+import ./layout { Shape, max_chunk_bytes, should_merge }
+import ./span { Span }
+import ./tree { Located, Tree }
+
+// If `open` is empty, no chunk is open.
+pub type Rope { open: Chunk, rest: Box<Rest>? }
+
+// The tree still has the open chunk as it was, at `open_start`, and `stale` is that one's shape.
+type Rest {
+  tree: Tree,
+  size: Size,
+  open_start: Size = 0,
+  stale: Shape = Shape { width: :one, size: 0 },
+}
+
+pub fn Rope.empty() -> Rope { Rope.of_chunk(Chunk.empty()) }
+
+pub fn Rope.of_chunk(take chunk: Chunk) -> Rope { Rope { open: chunk, rest: none } }
+
+pub fn Rope.of_tree(take tree: Tree) -> Rope {
+  if tree.size == 0 { return Rope.empty() }
+  if tree.size <= max_chunk_bytes {
+    first = tree.locate(0).span
+    if first.size() == tree.size { return Rope.of_chunk(Chunk.of(first)) }
+  }
+
+  Rope { open: Chunk.empty(), rest: Box.of(Rest { size: tree.size, tree }) }
+}
+
+pub fn Rope.size(self) -> Size {
+  if @rest is some(rest) { rest.size } else { @open.size() }
+}
+
+// Returns the characters, if they're all in the open chunk.
+pub fn Rope.only_span(self) -> Span? {
+  if @rest is none { @open.span() } else { none }
+}
+
+// Finds the chunk that holds a character.
+pub inline fn Rope.locate(self, position: Size) -> Located {
+  rest = @rest else return Located { start: 0, span: @open.span() }
+  if (position >= rest.open_start) & (position < rest.open_start + @open.size()) {
+    return Located { start: rest.open_start, span: @open.span() }
+  }
+
+  shift = rest.shift_at(position)
+  found = rest.tree.locate(position - shift)
+  Located { start: found.start + shift, span: found.span }
+}
+
+// Returns how far the open chunk's edits have moved a character that's outside it.
+fn Rest.shift_at(self, position: Size) -> Int {
+  (@size - @tree.size) * Int(position >= @open_start)
+}
+
+pub fn Rope.slice(self, start: Size, end: Size) -> Rope {
+  if start == end { return Rope.empty() }
+  if end - start == @size() { return self }
+  found = @locate(start)
+  if end <= found.end() {
+    return Rope.of_chunk(Chunk.of(found.span.slice(start - found.start, end - found.start)))
+  }
+
+  Rope.of_tree(@tree_of(start, end))
+}
+
+// Returns a range as a tree, with no chunk open.
+pub fn Rope.tree_of(self, start: Size, end: Size) -> Tree {
+  if @rest is some(rest) and (end <= rest.open_start or start >= rest.open_start + @open.size()) {
+    shift = rest.shift_at(start)
+    return edits.slice(rest.tree, start - shift, end - shift)
+  }
+
+  var closed = copy self
+  edits.slice(closed.take_tree(), start, end)
+}
+
+pub inline fn Rope.replace_range(edit self, start: Size, end: Size, new: Rope) {
+  if new.only_span() is some(span) { return @splice(start, end, span) }
+  @replace_with_tree(start, end, new.tree_of(0, new.size()))
+}
+
+fn Rope.replace_with_tree(edit self, start: Size, end: Size, take new: Tree) {
+  var tree = @take_tree()
+  edits.replace_range(edit tree, start, end, new)
+  self = Rope.of_tree(tree)
+}
+
+// Replaces a range with at most a chunk's worth of characters, which are at their narrowest.
+pub fn Rope.splice(edit self, start: Size, end: Size, new: Span) {
+  if start == end and new.size() == 0 { return }
+  if @size() == 0 {
+    self = Rope.of_chunk(Chunk.of(new))
+    return
+  }
+
+  if not can_splice(Located { start: @open_start(), span: @open.span() }, start, end, new) {
+    var tree = @take_tree()
+
+    // An insertion at a seam goes on the left, so typing keeps to one chunk.
+    position = if start == end and start > 0 { start - 1 } else { start }
+    if not can_splice(tree.locate(position), start, end, new) {
+      edits.splice(edit tree, start, end, new)
+      self = Rope.of_tree(tree)
+      return
+    }
+
+    self = opened_at(tree, position)
+  }
+
+  offset = start - @open_start()
+  @open.splice(offset, offset + (end - start), new)
+  edit rest = @rest else return
+  rest.size += new.size() - (end - start)
+  if @should_merge_open() { @merge_open() }
+}
+
+// Whether a range is within a chunk, which would be worth keeping as one after the edit.
+inline fn can_splice(chunk: Located, start: Size, end: Size, new: Span) -> Bool {
+  if start < chunk.start or end > chunk.end() { return false }
+  kept = Shape { width: chunk.span.width, size: chunk.span.size() - (end - start) }
+  chunk.span.size() > 0 and kept.size + new.size() > 0 and should_merge(kept, Shape.of(new))
+}
+
+fn Rope.open_start(self) -> Size { @rest?.open_start else 0 }
+
+fn opened_at(take tree: Tree, position: Size) -> Rope {
+  found = tree.locate(position)
+  (open, open_start, stale) = (Chunk.of(found.span), found.start, Shape.of(found.span))
+  Rope { open, rest: Box.of(Rest { size: tree.size, tree, open_start, stale }) }
+}
+
+inline fn Rope.should_merge_open(self) -> Bool {
+  rest = @rest else return false
+  open = Shape.of(@open.span())
+
+  // Growing never makes a chunk one that should be merged.
+  if open.width == rest.stale.width and open.size >= rest.stale.size { return false }
+  (start, end) = (rest.open_start, rest.open_start + rest.stale.size)
+  (start > 0 and should_merge(Shape.of(rest.tree.locate(start - 1).span), open))
+    or (end < rest.tree.size and should_merge(open, Shape.of(rest.tree.locate(end).span)))
+}
+
+fn Rope.merge_open(edit self) {
+  (start, size) = (@open_start(), @open.size())
+  var tree = @take_tree()
+  edits.merge_seams(edit tree, start, start + size)
+  self = Rope.of_tree(tree)
+}
+
+// Closes the open chunk, and moves all of the characters out.
+fn Rope.take_tree(edit self) -> Tree {
+  open = replace(edit @open, Chunk.empty())
+  rest = @rest.take() else return Tree.of(if open.size() == 0 { [] } else { [open] })
+  open_start = rest.open_start
+  var tree = take rest.value.tree
+  if open.size() > 0 { tree.set_chunk(open_start, open) }
+  tree
+}
+
+// Reads a rope, and only searches it again for a position outside the chunk that it last read.
+pub type Reader { pub readonly rope: read Rope, last: Located }
+
+pub fn Rope.reader(self) -> Reader {
+  Reader { rope: self, last: Located { start: 0, span: Span.empty() } }
+}
+
+// Returns the start of a range that isn't empty, as far as it's in one chunk.
+pub inline fn Reader.first_span(edit self, start: Size, end: Size) -> Span {
+  if start < @last.start or start >= @last.end() { @last = @rope.locate(start) }
+  @last.span.slice(start - @last.start, min(end, @last.end()) - @last.start)
+}
+
+// Yields the characters of a range, a chunk at a time.
+pub type Spans { reader: Reader, position: Size, end: Size }
+
+pub fn Rope.spans(self, start: Size, end: Size) -> Spans {
+  require start <= end <= @size()
+
+  Spans { reader: @reader(), position: start, end }
+}
+
+pub Spans is Iterator {
+  fn next(edit self) -> Span? {
+    if @position == @end { return none }
+    span = @reader.first_span(@position, @end)
+    @position += span.size()
+    span
+  }
+}

@@ -1,0 +1,52 @@
+import ./plain { decoded, encoded, run_of }
+import ./tree { expect_balanced }
+
+// Checks the tree's balance, and what the rope keeps about its open chunk.
+pub fn expect_consistent(rope: Rope) {
+  rest = rope.rest else return
+  expect_balanced(rest.tree)
+  expect rest.size == rest.tree.size - rest.stale.size + rope.open.size()
+  expect rest.size > 0 and (rope.open.size() == 0) == (rest.stale.size == 0)
+  if rope.open.size() > 0 {
+    found = rest.tree.locate(rest.open_start)
+    expect found.start == rest.open_start and Shape.of(found.span) == rest.stale
+  }
+}
+
+fn codes_in(rope: Rope, start: Size, end: Size) -> List<u32> {
+  var codes = List<u32>()
+  for span in rope.spans(start, end) { codes.append(decoded(span.bytes, span.width)) }
+  codes
+}
+
+// Returns tiny chunks, with one in the middle that's open and has grown.
+fn with_open_chunk() -> (Rope, List<u32>) {
+  runs = List.filled_by(20, i => run_of(:one, 1 + i % 3, 3 * i))
+  chunks = runs.map(run => {
+    bytes = encoded(run, :one)
+    Chunk.of(Span { width: :one, bytes })
+  })
+
+  var rope = Rope.of_tree(Tree.of(chunks)), codes = runs.flatten()
+  rope.splice(20, 20, Span { width: :one, bytes: "xyz".bytes })
+  codes.replace_range(20, 20, ['x', 'y', 'z'])
+  (rope, codes)
+}
+
+test "spans cover just the range that was asked for" {
+  (rope, codes) = with_open_chunk()
+  expect rope.open.size() > 3
+  expect_consistent(rope)
+  for start in 0..=codes.size {
+    for end in start..=codes.size { expect codes_in(rope, start, end) == codes[start..end] }
+  }
+}
+
+test "a slice has the open chunk's edits, wherever it starts and ends" {
+  (rope, codes) = with_open_chunk()
+  for start in 0..=codes.size {
+    for end in start..=codes.size {
+      expect codes_in(rope.slice(start, end), 0, end - start) == codes[start..end]
+    }
+  }
+}
