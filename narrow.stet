@@ -6,9 +6,11 @@
 
 pub module
 
+import hint
 import ./core/builder { Builder }
 import ./core/compare
 import ./core/chunk { Chunk }
+import ./core/prefix { Prefix, prefix_size }
 import ./core/rope { Rope, Spans }
 import ./core/search { Pattern }
 import ./core/span { Span }
@@ -16,22 +18,27 @@ import ./core/utf8
 import ./core/width { Width }
 
 // Copying a String takes constant time, since the copies share all but at most one of their chunks.
-pub type String { rope: Rope }
+pub type String { prefix: Prefix, rope: Rope }
 
-pub fn String.new() -> String { String { rope: Rope.empty() } }
+inline fn of_rope(take rope: Rope) -> String { String { prefix: Prefix.of(rope), rope } }
+
+pub fn String.new() -> String { of_rope(Rope.empty()) }
 
 pub fn String.of_codes(codes: [u32]) -> String {
-  if codes is [code] { return String { rope: Rope.of_chunk(Chunk.of_code(code)) } }
+  if codes is [code] {
+    return String { prefix: Prefix.of_code(code), rope: Rope.of_chunk(Chunk.of_code(code)) }
+  }
+
   var builder = Builder.new()
   builder.add_codes(codes)
-  String { rope: builder.finish() }
+  of_rope(builder.finish())
 }
 
 // Returns a string with a character for each of the text's code points.
 pub fn String.of_text(text: Str) -> String {
   var builder = Builder.new()
   builder.add_text(text)
-  String { rope: builder.finish() }
+  of_rope(builder.finish())
 }
 
 pub fn String.size(self) -> Size { @rope.size() }
@@ -114,7 +121,7 @@ pub Iter is Iterator {
 pub fn String.slice(self, start: Int, end: Int) -> String {
   require 0 <= start <= end <= @size()
 
-  String { rope: @rope.slice(start, end) }
+  of_rope(@rope.slice(start, end))
 }
 
 // Puts `new` in place of the characters from `start` up to but not including `end`.
@@ -122,6 +129,7 @@ pub fn String.replace_range(edit self, start: Int, end: Int, new: String) {
   require 0 <= start <= end <= @size()
 
   @rope.replace_range(start, end, new.rope)
+  @refresh_prefix(start)
 }
 
 pub fn String.insert(edit self, index: Int, new: String) {
@@ -136,6 +144,7 @@ pub fn String.remove_range(edit self, start: Int, end: Int) {
   require 0 <= start <= end <= @size()
 
   @rope.splice(start, end, Span.empty())
+  @refresh_prefix(start)
 }
 
 // Overwrites one character.
@@ -152,6 +161,12 @@ fn String.splice_code(edit self, start: Size, end: Size, code: u32) {
   width = Width.of(code)
   bytes = code.le_bytes()
   @rope.splice(start, end, Span { width, bytes: bytes[..width.bytes()] })
+  @refresh_prefix(start)
+}
+
+// Every edit has to end with this.
+inline fn String.refresh_prefix(edit self, first_changed: Size) {
+  if first_changed < prefix_size { @prefix = Prefix.of(@rope) }
 }
 
 // Returns the parts one after another, with the separator between each two.
@@ -191,19 +206,27 @@ pub fn String.replace(self, pattern: String, new: String) -> String {
 
   if position == 0 { return self }
   builder.add_range(edit reader, position, @size())
-  String { rope: builder.finish() }
+  of_rope(builder.finish())
 }
 
 pub String is Equal {
   fn equals(self, other: String) -> Bool {
-    @size() == other.size() and compare.common_prefix_size(@rope, other.rope) == @size()
+    @size() == other.size()
+      and @prefix == other.prefix
+      and compare.common_prefix_size(@rope, other.rope) == @size()
   }
 }
 
 pub type Order = less | equal | greater
 
 // Orders strings by their character numbers. A string comes before any longer one that it starts.
-pub fn String.compare(self, other: String) -> Order {
+pub inline fn String.compare(self, other: String) -> Order {
+  is_before = @prefix.is_before(other.prefix) else return @compare_in_full(other)
+  if is_before { :less } else { :greater }
+}
+
+fn String.compare_in_full(self, other: String) -> Order {
+  hint.no_inline()
   same = compare.common_prefix_size(@rope, other.rope)
   if same == @size() {
     return if same == other.size() { :equal } else { :less }

@@ -4,6 +4,7 @@ import ./core/plain {
   Length, Run, byte_count, codes_of, decoded, edge_codes, expect_good_layout, found_in, replaced_in,
   run_of,
 }
+import ./core/prefix { expect_prefix_of }
 import ./core/rope { expect_consistent }
 
 type Runs = List<Run> where it.size <= 6
@@ -23,6 +24,7 @@ fn expect_holds(string: String, codes: [u32]) {
   expect string.size() == codes.size
   expect_good_layout(chunks)
   expect_consistent(string.rope)
+  expect_prefix_of(string.prefix, codes)
   memory = string.memory()
   expect memory.one_byte == usage_at(:one, chunks) and memory.two_byte == usage_at(:two, chunks)
   expect memory.four_byte == usage_at(:four, chunks)
@@ -297,6 +299,16 @@ test "comparing and hashing ignore the chunks" (runs: Runs, piece: u8, place: u1
 
 test "characters are ordered by their numbers, and not by their bytes" {
   expect_compares_like_lists([each(edge_codes), 5], [each(edge_codes), 6], 1)
+}
+
+test "order is decided by the first difference, on either side of the prefix's end" {
+  shared = run_of(each(:one, :two), each(0, 1, 14, 15, 16))
+  codes = [u32(0), 1, 0xfffe, 0xffff, 0x1_0000, 0x1_0001]
+  (a, b) = (each(0..codes.size), each(0..codes.size))
+  for tail in [[], run_of(:one, 20)] {
+    expect_compares_like_lists(shared + [codes[a], 9] + tail, shared + [codes[b], 8] + tail, 7)
+    expect_compares_like_lists(shared + [codes[a]], shared + [codes[b], 0] + tail, 7)
+  }
 }
 
 test "strings that are stored as the same bytes are told apart" {
