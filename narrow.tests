@@ -1,5 +1,6 @@
 import random
 import ./core/builder { batch_size }
+import ./core/edits { max_listed_size }
 import ./core/plain {
   Length, Run, byte_count, codes_of, decoded, edge_codes, expect_good_layout, found_in, replaced_in,
   run_of,
@@ -234,6 +235,21 @@ test "a long run of small edits to a string of many chunks" {
   }
 
   twins.expect_versions_unchanged()
+}
+
+test "ranges on each side of the size at which branches are shared are cut and pasted" {
+  set_time_limit(120s)
+  size = max_listed_size + each(0, 1)
+  start = each(0, 4700)
+  codes = List.filled_by(45, i => run_of(:one, 3000 + i, i) + run_of(:four, 1)).flatten()
+  var string = String.of_codes(codes)
+  clipboard = string.slice(start, start + size)
+  expect_holds(clipboard, codes[start..start + size])
+  string.remove_range(start, start + size)
+  rest = codes[..start] + codes[start + size..]
+  expect_holds(string, rest)
+  string.replace_range(2000, 2500, clipboard)
+  expect_holds(string, rest[..2000] + codes[start..start + size] + rest[2500..])
 }
 
 test "bursts of typing agree with a plain list, and leave the copies for undo alone" {

@@ -30,7 +30,9 @@ pub fn Builder.add_text(edit self, text: Str) {
     if batch.bytes.is_ascii() {
       // It's already in its narrowest form.
       @flush()
-      edits.append(edit @done, Tree.of(layout.cut(Span { width: :one, bytes: batch.bytes })))
+      edits.append(edit @done, Tree.over(edits.leaves_of([
+        Span { width: :one, bytes: batch.bytes },
+      ])))
     } else {
       utf8.decode(batch, edit @pending)
       @flush_if_full()
@@ -66,6 +68,6 @@ fn Builder.flush_if_full(edit self) {
 }
 
 fn Builder.flush(edit self) {
-  edits.append(edit @done, Tree.of(layout.cut(Span { width: :four, bytes: @pending })))
+  edits.append(edit @done, Tree.over(edits.leaves_of([Span { width: :four, bytes: @pending }])))
   @pending.clear()
 }

@@ -1,89 +1,144 @@
 // Edits to a tree that keep its layout good: every chunk at its narrowest width and within its size
 // limit, and no two neighbors that should be merged.
-import ./chunk { Chunk }
-import ./layout { Shape, max_chunk_bytes, should_merge }
+//
+// An edit lays out the leaves that it changes in a list, and then changes the tree once.
+import ./layout { Shape, should_merge }
 import ./span { Span }
 import ./tree as trees { Tree }
 
-pub fn slice(tree: Tree, start: Size, end: Size) -> Tree {
-  var part = tree.slice(start, end)
-  if part.size == 0 or part.size == tree.size { return part }
+// Up to this many characters, it's quicker to list a range's leaves than to share its branches.
+pub const max_listed_size = 128 * 1024
 
-  // Only the first chunk and the last have changed.
-  merge_seams(edit part, 0, 1)
-  last_seam = part.locate(part.size - 1).start
-  merge_seams(edit part, last_seam, last_seam)
-  part
+pub fn slice(tree: Tree, start: Size, end: Size) -> Tree {
+  if start == end { return Tree.empty() }
+  if end - start == tree.size { return tree }
+  if end - start > max_listed_size {
+    var part = copy tree
+    splice(edit part, end, tree.size, Span.empty())
+    splice(edit part, 0, start, Span.empty())
+    return part
+  }
+
+  (first, last) = (tree.locate(start), tree.locate(end - 1))
+  head = first.span.slice(start - first.start, min(end, first.end()) - first.start)
+  var leaves = leaves_of([head])
+  if last.start > first.start {
+    append_leaves(edit leaves, tree, first.end(), last.start)
+    append_merging(edit leaves, leaves_of([last.span.slice(0, end - last.start)]))
+  }
+
+  Tree.over(leaves)
 }
 
 pub fn append(edit tree: Tree, take more: Tree) {
   seam = tree.size
   tree = trees.joined(tree, more)
-  merge_seams(edit tree, seam, seam)
+  if 0 < seam < tree.size { merge_around(edit tree, seam) }
+}
+
+// Replaces a range of a tree that isn't empty with at most a chunk's worth of characters.
+pub fn splice(edit tree: Tree, start: Size, end: Size, new: Span) {
+  if start == end and new.size() == 0 { return }
+  (head, tail) = cut_ends(tree, start, end)
+  leaves = leaves_of([head, new, tail])
+  replace_leaves(edit tree, start - head.size(), end + tail.size(), leaves)
 }
 
 pub fn replace_range(edit tree: Tree, start: Size, end: Size, new: Tree) {
-  if new.size == 0 { return splice(edit tree, start, end, Span.empty()) }
-  if new.size <= max_chunk_bytes {
-    span = new.locate(0).span
-    if span.size() == new.size { return splice(edit tree, start, end, span) }
+  if tree.size == 0 or new.size > max_listed_size {
+    tail = slice(tree, end, tree.size)
+    splice(edit tree, start, tree.size, Span.empty())
+    append(edit tree, new)
+    return append(edit tree, tail)
   }
 
-  rejoin(edit tree, start, end, new)
+  (head, tail) = cut_ends(tree, start, end)
+  var leaves = leaves_of([head])
+  append_leaves(edit leaves, new, 0, new.size)
+  append_merging(edit leaves, leaves_of([tail]))
+  replace_leaves(edit tree, start - head.size(), end + tail.size(), leaves)
 }
 
-// Replaces a range with a few characters. If the range is within one chunk, it's done there.
-pub fn splice(edit tree: Tree, start: Size, end: Size, new: Span) {
-  if start == end and new.size() == 0 { return }
-  if tree.size == 0 { return append(edit tree, Tree.of(layout.cut(new))) }
-
-  found = tree.locate(if start == end and start > 0 { start - 1 } else { start })
-  if end > found.end() {
-    return rejoin(edit tree, start, end, Tree.of(layout.cut(new)))
-  }
-
-  // Cutting the old text afresh also frees any narrow runs that were typed into a wide chunk.
-  (chunk_start, size) = (found.start, found.span.size())
-  parts = [found.span.slice(0, start - chunk_start), new, found.span.slice(end - chunk_start, size)]
-  new_size = size - (end - start) + new.size()
-  tree.replace_chunk(chunk_start, parts.flat_map(part => layout.cut(part)))
-  merge_seams(edit tree, chunk_start, chunk_start + new_size)
+// Returns what's left before and after a range, of the leaves that an edit there has to replace.
+// There's always at least one of those.
+fn cut_ends(tree: Tree, start: Size, end: Size) -> (Span, Span) {
+  first = tree.locate(min(start, tree.size - 1))
+  last = if end <= first.end() { first } else { tree.locate(end - 1) }
+  (first.span.slice(0, start - first.start), last.span.slice(end - last.start, last.span.size()))
 }
 
-fn rejoin(edit tree: Tree, start: Size, end: Size, take new: Tree) {
-  tail = slice(tree, end, tree.size)
-  if start < tree.size { tree = slice(tree, 0, start) }
-  append(edit tree, new)
-  append(edit tree, tail)
+// Merges the leaf that holds a position with its neighbors, if they should be.
+pub fn merge_around(edit tree: Tree, position: Size) {
+  (start, leaf) = tree.leaf_at(position)
+  replace_leaves(edit tree, start, start + leaf.size, [leaf])
 }
 
-// Merges neighbors at each seam between chunks, from `first`, which is one, up to the next that's
-// at or after `last`.
-pub fn merge_seams(edit tree: Tree, first: Size, last: Size) {
-  var seam = first, stop = last
-  while seam < tree.size {
-    right = tree.locate(seam)
-    right_end = right.end()
-    if seam > 0 {
-      left = tree.locate(seam - 1)
-      if should_merge(Shape.of(left.span), Shape.of(right.span)) {
-        left_start = left.start
-        merge_at(edit tree, left_start, seam)
-
-        // Widening one of them can bring it close enough to its other neighbor to merge again.
-        (seam, stop) = (left_start, max(stop, right_end))
+// Puts leaves in place of a range of whole ones, along with any neighbors that they merge with.
+fn replace_leaves(edit tree: Tree, start: Size, end: Size, take new: List<Tree>) {
+  var leaves = new, first = start, last = end
+  loop {
+    if last < tree.size {
+      (_, next) = tree.leaf_at(last)
+      if leaves.is_empty() or should_merge_leaves(leaves[leaves.size - 1], next) {
+        last += next.size
+        leaves.push(next)
+        merge_at(edit leaves, leaves.size - 1)
         continue
       }
     }
 
-    if seam >= stop { return }
-    seam = right_end
+    if first == 0 or leaves.is_empty() { break }
+    (_, previous) = tree.leaf_at(first - 1)
+    if not should_merge_leaves(previous, leaves[0]) { break }
+    first -= previous.size
+    leaves.insert(0, previous)
+    merge_at(edit leaves, 1)
   }
+
+  tree.replace_leaves(first, last, leaves)
 }
 
-fn merge_at(edit tree: Tree, left_start: Size, seam: Size) {
-  var merged = Chunk.of(tree.locate(left_start).span)
-  merged.splice(merged.size(), merged.size(), tree.locate(seam).span)
-  tree.replace_chunk(seam, [])
-  tree.set_chunk(left_start, merged)
+fn append_leaves(edit leaves: List<Tree>, tree: Tree, start: Size, end: Size) {
+  if start == end { return }
+  seam = leaves.size
+  tree.append_leaves_to(edit leaves, start, end)
+  merge_at(edit leaves, seam)
+}
+
+fn append_merging(edit leaves: List<Tree>, take more: List<Tree>) {
+  seam = leaves.size
+  leaves.append(more)
+  merge_at(edit leaves, seam)
+}
+
+// Merges the leaf at an index with the one before it, if they should be.
+// allow(may-not-terminate): Each merge leaves fewer chunks.
+fn merge_at(edit leaves: List<Tree>, seam: Int) {
+  if seam <= 0 or seam >= leaves.size { return }
+  if not should_merge_leaves(leaves[seam - 1], leaves[seam]) { return }
+  var merged = copy leaves[seam - 1].chunk()
+  merged.splice(merged.size(), merged.size(), leaves[seam].chunk().span())
+  leaves.replace_range(seam - 1, seam + 1, [Tree.leaf(merged)])
+
+  // Widening one of them can bring it close enough to its other neighbor to merge again.
+  merge_at(edit leaves, seam)
+  merge_at(edit leaves, seam - 1)
+}
+
+fn should_merge_leaves(left: Tree, right: Tree) -> Bool {
+  should_merge(Shape.of(left.chunk().span()), Shape.of(right.chunk().span()))
+}
+
+// Copies characters into leaves. Cutting them afresh also frees any narrow runs that were typed
+// into a wide chunk.
+pub fn leaves_of(spans: [Span]) -> List<Tree> {
+  var leaves = List<Tree>()
+  for span in spans {
+    for chunk in take layout.cut(span) {
+      leaves.push(Tree.leaf(chunk))
+      merge_at(edit leaves, leaves.size - 1)
+    }
+  }
+
+  leaves
 }

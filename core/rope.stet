@@ -148,19 +148,22 @@ inline fn Rope.should_merge_open(self) -> Bool {
 }
 
 fn Rope.merge_open(edit self) {
-  (start, size) = (@open_start(), @open.size())
+  start = @open_start()
   var tree = @take_tree()
-  edits.merge_seams(edit tree, start, start + size)
+  edits.merge_around(edit tree, start)
   self = Rope.of_tree(tree)
 }
 
 // Closes the open chunk, and moves all of the characters out.
 fn Rope.take_tree(edit self) -> Tree {
   open = replace(edit @open, Chunk.empty())
-  rest = @rest.take() else return Tree.of(if open.size() == 0 { [] } else { [open] })
+  rest = @rest.take() else return if open.size() == 0 { Tree.empty() } else { Tree.leaf(open) }
   open_start = rest.open_start
   var tree = take rest.value.tree
-  if open.size() > 0 { tree.set_chunk(open_start, open) }
+  if open.size() > 0 {
+    tree.replace_leaves(open_start, open_start + 1, [Tree.leaf(open)])
+  }
+
   tree
 }
 

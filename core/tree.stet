@@ -24,10 +24,31 @@ pub fn Located.end(self) -> Size { @start + @span.size() }
 
 pub fn Tree.empty() -> Tree { Tree { size: 0, node: :empty } }
 
-pub fn Tree.of(take chunks: List<Chunk>) -> Tree { root_over(leaves(chunks)) }
+pub fn Tree.leaf(take chunk: Chunk) -> Tree {
+  Tree { size: chunk.size(), node: :leaf(Frozen.of(chunk)) }
+}
+
+// Makes one tree from any number that have the same height.
+pub fn Tree.over(take trees: List<Tree>) -> Tree {
+  var level = trees
+  while level.size > 1 { level = branches_over(level) }
+  level.pop() else Tree.empty()
+}
+
+// Returns what a leaf holds.
+pub fn Tree.chunk(self) -> read Chunk {
+  :leaf(chunk) = @node else panic("only a leaf has a chunk")
+  chunk.value
+}
 
 // Finds the chunk that holds a character.
 pub fn Tree.locate(self, position: Size) -> Located {
+  (start, leaf) = @leaf_at(position)
+  Located { start, span: leaf.chunk().span() }
+}
+
+// Returns the leaf that holds a character, after the position at which it starts.
+pub inline fn Tree.leaf_at(self, position: Size) -> (Size, read Tree) {
   require position < @size
 
   var tree: read Tree = self, start = 0
@@ -37,124 +58,128 @@ pub fn Tree.locate(self, position: Size) -> Located {
     tree = branch.children[index]
   }
 
-  :leaf(chunk) = tree.node else panic("an empty tree has no positions")
-  Located { start, span: chunk.span() }
+  (start, tree)
 }
 
-// Returns a range of the characters. It shares all but the chunks at its two ends.
-pub fn Tree.slice(self, start: Size, end: Size) -> Tree {
-  require start <= end <= @size
-
-  if start == end { return Tree.empty() }
-  if end - start == @size { return self }
-  match @node {
-    :empty => panic("an empty tree has no positions")
-    :leaf(chunk) => leaf_of(Chunk.of(chunk.span().slice(start, end)))
-    :branch(branch) => branch.slice(start, end)
+// Appends each leaf that has part of a range, which mustn't be empty.
+// allow(may-not-terminate): Each call goes one level down the tree.
+pub fn Tree.append_leaves_to(self, edit leaves: List<Tree>, start: Int, end: Int) {
+  :branch(branch) = @node else return leaves.push(self)
+  first = branch.child_at(start)
+  last = branch.child_at(min(end, @size) - 1)
+  if branch.height == 1 { return leaves.extend(branch.children[first..last + 1]) }
+  for index in first..=last {
+    offset = branch.start_of(index)
+    branch.children[index].append_leaves_to(edit leaves, start - offset, end - offset)
   }
 }
 
-fn Branch.slice(self, start: Size, end: Size) -> Tree {
-  first = @child_at(start)
-  last = @child_at(end - 1)
-  first_start = @start_of(first)
-  head = @children[first].slice(start - first_start, min(end, @ends[first]) - first_start)
-  if first == last { return head }
-  middle = root_over(copy @children[first + 1..last])
-  tail = @children[last].slice(0, end - @start_of(last))
-  joined(joined(head, middle), tail)
+// Puts any number of leaves in place of those that have part of a range, which mustn't be empty.
+pub fn Tree.replace_leaves(edit self, start: Size, end: Size, take leaves: List<Tree>) {
+  require start < end <= @size
+
+  if @node is :leaf(_) {
+    self = Tree.over(leaves)
+    return
+  }
+
+  var new = leaves
+  @splice(start, end, edit new)
+  @rebalance_root()
 }
 
-// Puts one tree's chunks after another's, and leaves each chunk as it is.
+// This branch may be left with any number of children. If that's one, so may the child, and so on.
+// allow(may-not-terminate): Each call goes one level down the tree.
+fn Tree.splice(edit self, start: Size, end: Size, edit leaves: List<Tree>) {
+  :branch(shared) = edit @node else panic("only a branch has children")
+  @size = shared.edit_value(branch => {
+    first = branch.child_at(start)
+    last = branch.child_at(end - 1)
+    (first_start, first_end) = (branch.start_of(first), branch.ends[first])
+    if branch.height == 1 {
+      branch.children.replace_range(first, last + 1, leaves.take())
+    } else {
+      branch.children[first].splice(
+        start - first_start,
+        min(end, first_end) - first_start,
+        edit leaves,
+      )
+
+      // The first child has taken all of the new leaves.
+      if last > first {
+        branch.children[last].splice(0, end - branch.start_of(last), edit leaves)
+        branch.children.remove_range(first + 1, last)
+        rebalance(edit branch.children, first + 1)
+      }
+
+      rebalance(edit branch.children, first)
+    }
+
+    branch.measure()
+  })
+}
+
+// Puts one tree's leaves after another's.
 pub fn joined(take left: Tree, take right: Tree) -> Tree {
   if left.size == 0 { return right }
   if right.size == 0 { return left }
-  root_over(join_level(left, right))
+  height = max(left.height(), right.height())
+  var pair: List<Tree> = [left.raised_to(height), right.raised_to(height)]
+  if height > 0 { rebalance_seam(edit pair, 1) }
+  var root = Tree.over(pair)
+  if height > 0 { root.rebalance_root() }
+  root
 }
 
-// Returns one or two trees that are as high as the higher of these. None of them is underfull,
-// unless the higher one was, or both were.
-// allow(may-not-terminate): Each call goes one level down the higher tree.
-fn join_level(take left: Tree, take right: Tree) -> List<Tree> {
-  if left.height() > right.height() {
-    var children = left.into_children()
-    last = children.remove(children.size - 1)
-    children.append(join_level(last, right))
-    branches_over(children)
-  } else if left.height() < right.height() {
-    var children = right.into_children()
-    first = children.remove(0)
-    children.replace_range(0, 0, join_level(left, first))
-    branches_over(children)
-  } else if left.is_underfull() or right.is_underfull() {
-    var children = left.into_children()
-    children.append(right.into_children())
-    branches_over(children)
-  } else {
-    [left, right]
+// Puts a tree under a chain of branches that have one child each.
+fn Tree.raised_to(take self, height: Size) -> Tree {
+  var tree = self
+  for _ in tree.height()..height { tree = branch_over([tree]) }
+  tree
+}
+
+// Splits one of a row of branches if it has too many children, and merges it with a neighbor if it
+// has too few. Only a branch that's alone in its row is left with too few.
+// allow(may-not-terminate): Each call shortens the row, or goes one level down.
+fn rebalance(edit row: List<Tree>, index: Int) {
+  // An earlier merge may have taken the branch at this index.
+  if index < 0 or index >= row.size { return }
+  count = row[index].child_count()
+  if count == 0 or count > max_children {
+    row.replace_range(index, index, branches_over(row.remove(index).into_children()))
+  } else if count < min_children and row.size > 1 {
+    left = min(index, row.size - 2)
+    height = row[left].height()
+    var children = row.remove(left).into_children()
+    seam = children.size
+    children.append(row.remove(left).into_children())
+    if height > 1 { rebalance_seam(edit children, seam) }
+    is_enough = children.size >= min_children
+    row.replace_range(left, left, branches_over(children))
+    if not is_enough { rebalance(edit row, left) }
   }
 }
 
-// Puts a chunk in place of the one that holds a position.
-pub fn Tree.set_chunk(edit self, position: Size, take chunk: Chunk) {
-  growth = chunk.size() - @locate(position).span.size()
-  var leaf = leaf_of(chunk)
-  @swap_leaf(position, edit leaf, growth)
+// allow(may-not-terminate): It's part of `rebalance`.
+fn rebalance_seam(edit row: List<Tree>, seam: Size) {
+  rebalance(edit row, seam)
+  rebalance(edit row, seam - 1)
 }
 
-// allow(may-not-terminate): Each call goes one level down the tree.
-fn Tree.swap_leaf(edit self, position: Size, edit leaf: Tree, growth: Int) {
-  if edit @node is :branch(shared) {
-    shared.edit_value(branch => {
-      index = branch.child_at(position)
-      for later in index..branch.children.size { branch.ends[later] += growth }
-      branch.children[index].swap_leaf(position - branch.start_of(index), edit leaf, growth)
-    })
-
-    @size += growth
-  } else {
-    swap(edit self, edit leaf)
+fn Tree.rebalance_root(edit self) {
+  while @node is :branch(branch) and not (2 <= branch.children.size <= max_children) {
+    self = Tree.over(replace(edit self, Tree.empty()).into_children())
   }
 }
 
-// Puts any number of chunks in place of the one that holds a position.
-pub fn Tree.replace_chunk(edit self, position: Size, take chunks: List<Chunk>) {
-  require position < @size
-
-  root = root_over(replace_leaf(replace(edit self, Tree.empty()), position, leaves(chunks)))
-  has_one_child = root.node is :branch(branch) and branch.children.size == 1
-  self = if has_one_child { root_over(root.into_children()) } else { root }
-}
-
-// Returns the trees that take this one's place, at its height. If there's one, it may be underfull.
-// allow(may-not-terminate): Each call goes one level down the tree.
-fn replace_leaf(take tree: Tree, position: Size, take new_leaves: List<Tree>) -> List<Tree> {
-  :branch(branch) = tree.node else return new_leaves
-  var index = branch.child_at(position)
-  offset = position - branch.start_of(index)
-  var children = tree.into_children()
-  var replacements = replace_leaf(children.remove(index), offset, new_leaves)
-  if replacements.size == 1 and replacements[0].is_underfull() {
-    underfull = replacements.remove(0)
-    if index == 0 {
-      replacements = join_level(underfull, children.remove(0))
-    } else {
-      index -= 1
-      replacements = join_level(children.remove(index), underfull)
-    }
-  }
-
-  children.replace_range(index, index, replacements)
-  branches_over(children)
+fn Tree.child_count(self) -> Size {
+  :branch(branch) = @node else panic("only a branch has children")
+  branch.children.size
 }
 
 fn Tree.into_children(take self) -> List<Tree> {
   :branch(branch) = take @node else panic("only a branch has children")
   branch.into_owned().children
-}
-
-fn Tree.is_underfull(self) -> Bool {
-  @node is :branch(branch) and branch.children.size < min_children
 }
 
 fn Tree.height(self) -> Size {
@@ -177,25 +202,24 @@ fn Branch.start_of(self, index: Size) -> Int {
   if index == 0 { 0 } else { @ends[index - 1] }
 }
 
-fn leaf_of(take chunk: Chunk) -> Tree { Tree { size: chunk.size(), node: :leaf(Frozen.of(chunk)) } }
+// Works out `ends`, and returns the total size. A branch with too many children is about to be
+// split, so it doesn't need the rest of theirs.
+inline fn Branch.measure(edit self) -> Size {
+  var size = 0
+  @ends = [Int.max_value(); max_children]
+  for index, child in @children {
+    size += child.size
+    if index < max_children { @ends[index] = size }
+  }
 
-fn leaves(take chunks: List<Chunk>) -> List<Tree> {
-  var trees = List<Tree>()
-  for chunk in take chunks { trees.push(leaf_of(chunk)) }
-  trees
+  size
 }
 
 fn branch_over(take children: List<Tree>) -> Tree {
   require 1 <= children.size <= max_children
 
-  var ends = [Int.max_value(); max_children], size: Size = 0
-  for index, child in children {
-    size += child.size
-    ends[index] = size
-  }
-
-  height = children[0].height() + 1
-  Tree { size, node: :branch(Frozen.of(Branch { ends, height, children })) }
+  var branch = Branch { ends: [0; max_children], height: children[0].height() + 1, children }
+  Tree { size: branch.measure(), node: :branch(Frozen.of(branch)) }
 }
 
 // Shares trees of one height evenly among as few branches as will hold them.
@@ -203,6 +227,7 @@ fn branches_over(take trees: List<Tree>) -> List<Tree> {
   var rest = trees, branches = List<Tree>()
   for remaining in reverse 1..=rest.size.ceil_div(max_children) {
     children = if remaining == 1 {
+      rest.shrink_to_fit()
       rest.take()
     } else {
       rest.split_off(rest.size - rest.size / remaining)
@@ -213,11 +238,4 @@ fn branches_over(take trees: List<Tree>) -> List<Tree> {
 
   branches.reverse()
   branches
-}
-
-// Makes one tree from any number that have the same height.
-fn root_over(take trees: List<Tree>) -> Tree {
-  var level = trees
-  while level.size > 1 { level = branches_over(level) }
-  level.pop() else Tree.empty()
 }

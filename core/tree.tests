@@ -1,21 +1,22 @@
+import random
 import ./plain { decoded, encoded }
 
 // Each character is a different number, so any that's out of place is seen. The chunks are tiny,
 // which makes a deep tree from little text.
 fn numbered(first: Int, chunk_count: Int) -> (Tree, List<u32>) {
-  var chunks = List<Chunk>(), all = List<u32>()
+  var leaves = List<Tree>(), all = List<u32>()
   for i in 0..chunk_count {
     codes = List.filled_by(1 + i % 3, k => u32(first + all.size + k))
-    chunks.push(chunk_of(codes))
+    leaves.push(leaf_of(codes))
     all.extend(codes)
   }
 
-  (Tree.of(chunks), all)
+  (Tree.over(leaves), all)
 }
 
-fn chunk_of(codes: [u32]) -> Chunk {
+fn leaf_of(codes: [u32]) -> Tree {
   bytes = encoded(codes, :four)
-  Chunk.of(Span { width: :four, bytes })
+  Tree.leaf(Chunk.of(Span { width: :four, bytes }))
 }
 
 fn codes_in(tree: Tree) -> List<u32> {
@@ -73,13 +74,37 @@ test "trees of any two heights join into a balanced one" {
   expect_holds(right, right_codes)
 }
 
-test "a slice is balanced, wherever it starts and ends" {
-  (tree, codes) = numbered(0, each(chunk_counts))
+test "a range's leaves can be listed, removed or replaced, wherever it starts and ends" {
+  (original, codes) = numbered(0, each(chunk_counts))
+  (new_tree, new_codes) = numbered(5000, each(0, 1, 40))
+  var new = List<Tree>()
+  if new_tree.size > 0 { new_tree.append_leaves_to(edit new, 0, new_tree.size) }
   positions = [0, 1, 2, 15, 30, 31, 33, 255, 256, 400, 511, 1199].filter(at => at < codes.size)
   for start in positions {
     for end in positions + [codes.size] {
-      if start <= end { expect_holds(tree.slice(start, end), codes[start..end]) }
+      if start >= end { continue }
+      (first, last) = (original.locate(start).start, original.locate(end - 1).end())
+      var tree = copy original, listed = List<Tree>()
+      tree.append_leaves_to(edit listed, start, end)
+      expect_holds(Tree.over(listed), codes[first..last])
+      tree.replace_leaves(start, end, new)
+      expect_holds(tree, codes[..first] + new_codes + codes[last..])
     }
+  }
+
+  expect_holds(original, codes)
+}
+
+test "a tree stays balanced through random replacements" {
+  var rng = random.new(each(0..8))
+  var (tree, model) = numbered(0, 700)
+  for _ in 0..40 {
+    start = tree.locate(rng.below(tree.size)).start
+    end = tree.locate(start + rng.below(min(tree.size - start, 1 << rng.below(11)))).end()
+    new = List.filled_by(rng.between(Int(end - start == tree.size), 1 << rng.below(9)), i => u32(i))
+    tree.replace_leaves(start, end, new.map(code => leaf_of([code])))
+    model.replace_range(start, end, new)
+    expect_holds(tree, model)
   }
 }
 
@@ -88,7 +113,7 @@ test "a new chunk moves the later positions, and leaves a copy alone" {
   position = each(0, 100, 599)
   var tree = copy original
   found = original.locate(position)
-  tree.set_chunk(position, chunk_of([0x1_0000, 7, 8, 9]))
+  tree.replace_leaves(position, position + 1, [leaf_of([0x1_0000, 7, 8, 9])])
   expect_holds(tree, codes[..found.start] + [0x1_0000, 7, 8, 9] + codes[found.end()..])
   expect_holds(original, codes)
 }
@@ -101,7 +126,7 @@ test "a tree stays balanced as its chunks are removed, down to none" {
     found = tree.locate((tree.size - 1) * percent / 100)
     start = found.start
     model.remove_range(start, found.end())
-    tree.replace_chunk(start, [])
+    tree.replace_leaves(start, start + 1, [])
     expect_holds(tree, model)
   }
 
@@ -116,6 +141,6 @@ test "a tree stays balanced as one chunk becomes many" {
   start = found.start
   new = List.filled_by(count, i => u32(9000 + i))
   model.replace_range(start, found.end(), new)
-  tree.replace_chunk(start, new.map(code => chunk_of([code])))
+  tree.replace_leaves(start, start + 1, new.map(code => leaf_of([code])))
   expect_holds(tree, model)
 }
