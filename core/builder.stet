@@ -1,6 +1,7 @@
 // Builds a rope from left to right.
 import ./edits
 import ./layout
+import ./page { Packer }
 import ./rope { Reader, Rope }
 import ./span { Span }
 import ./tree { Tree }
@@ -30,9 +31,7 @@ pub fn Builder.add_text(edit self, text: Str) {
     if batch.bytes.is_ascii() {
       // It's already in its narrowest form.
       @flush()
-      edits.append(edit @done, Tree.over(edits.leaves_of([
-        Span { width: :one, bytes: batch.bytes },
-      ])))
+      append_span(edit @done, Span { width: :one, bytes: batch.bytes })
     } else {
       utf8.decode(batch, edit @pending)
       @flush_if_full()
@@ -68,6 +67,12 @@ fn Builder.flush_if_full(edit self) {
 }
 
 fn Builder.flush(edit self) {
-  edits.append(edit @done, Tree.over(edits.leaves_of([Span { width: :four, bytes: @pending }])))
+  append_span(edit @done, Span { width: :four, bytes: @pending })
   @pending.clear()
+}
+
+fn append_span(edit tree: Tree, span: Span) {
+  var packer = Packer.new()
+  packer.add_span(span)
+  edits.append(edit tree, Tree.over(edits.leaves_of(packer)))
 }

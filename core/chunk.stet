@@ -34,6 +34,8 @@ pub fn Chunk.of(span: Span) -> Chunk {
 
 pub fn Chunk.span(self) -> Span { Span { width: @width, bytes: @bytes } }
 
+pub fn Chunk.into_bytes(take self) -> List<u8> { @bytes }
+
 pub fn Chunk.size(self) -> Size { @span().size() }
 
 // Replaces a range of the characters, and widens or narrows the chunk to suit.

@@ -2,7 +2,9 @@
 // limit, and no two neighbors that should be merged.
 //
 // An edit lays out the leaves that it changes in a list, and then changes the tree once.
-import ./layout { Shape, should_merge }
+import ./chunk { Chunk }
+import ./layout { should_merge }
+import ./page { Packer, Page }
 import ./span { Span }
 import ./tree as trees { Tree }
 
@@ -19,12 +21,13 @@ pub fn slice(tree: Tree, start: Size, end: Size) -> Tree {
     return part
   }
 
-  (first, last) = (tree.locate(start), tree.locate(end - 1))
-  head = first.span.slice(start - first.start, min(end, first.end()) - first.start)
-  var leaves = leaves_of([head])
-  if last.start > first.start {
-    append_leaves(edit leaves, tree, first.end(), last.start)
-    append_merging(edit leaves, leaves_of([last.span.slice(0, end - last.start)]))
+  (first_start, first) = tree.leaf_at(start)
+  first_end = first_start + first.size
+  var leaves = leaves_of_range(first, start - first_start, min(end, first_end) - first_start)
+  if end > first_end {
+    (last_start, last) = tree.leaf_at(end - 1)
+    append_leaves(edit leaves, tree, first_end, last_start)
+    append_merging(edit leaves, leaves_of_range(last, 0, end - last_start))
   }
 
   Tree.over(leaves)
@@ -39,9 +42,34 @@ pub fn append(edit tree: Tree, take more: Tree) {
 // Replaces a range of a tree that isn't empty with at most a chunk's worth of characters.
 pub fn splice(edit tree: Tree, start: Size, end: Size, new: Span) {
   if start == end and new.size() == 0 { return }
-  (head, tail) = cut_ends(tree, start, end)
-  leaves = leaves_of([head, new, tail])
-  replace_leaves(edit tree, start - head.size(), end + tail.size(), leaves)
+  ends = Ends.of(tree, start, end)
+  var packer = Packer.new()
+
+  // The chunk before the range is cut afresh even if it's whole, since typing may have filled it.
+  head = ends.first.page().locate(max(start - ends.first_start - 1, 0))
+  packer.add_range(ends.first.page(), 0, head.start)
+  packer.add_span(head.span.slice(0, start - ends.first_start - head.start))
+  packer.add_span(new)
+  packer.add_range(ends.last.page(), end - ends.last_start, ends.last.size)
+  (first, last, leaves) = (ends.first_start, ends.last_start + ends.last.size, leaves_of(packer))
+  replace_leaves(edit tree, first, last, leaves)
+}
+
+// Puts a chunk in place of the one that starts at a position.
+pub fn set_chunk(edit tree: Tree, start: Size, take chunk: Chunk) {
+  (first, leaf) = tree.leaf_at(start)
+  last = first + leaf.size
+  leaves: List<Tree> = if leaf.page().has_one_chunk() {
+    [Tree.leaf(Page.of_chunk(chunk))]
+  } else {
+    var packer = Packer.new()
+    packer.add_range(leaf.page(), 0, start - first)
+    packer.add_chunk(chunk.span())
+    packer.add_range(leaf.page(), leaf.page().locate(start - first).end(), leaf.size)
+    leaves_of(packer)
+  }
+
+  replace_leaves(edit tree, first, last, leaves)
 }
 
 pub fn replace_range(edit tree: Tree, start: Size, end: Size, new: Tree) {
@@ -52,23 +80,29 @@ pub fn replace_range(edit tree: Tree, start: Size, end: Size, new: Tree) {
     return append(edit tree, tail)
   }
 
-  (head, tail) = cut_ends(tree, start, end)
-  var leaves = leaves_of([head])
+  ends = Ends.of(tree, start, end)
+  var leaves = leaves_of_range(ends.first, 0, start - ends.first_start)
   append_leaves(edit leaves, new, 0, new.size)
-  append_merging(edit leaves, leaves_of([tail]))
-  replace_leaves(edit tree, start - head.size(), end + tail.size(), leaves)
+  append_merging(edit leaves, leaves_of_range(ends.last, end - ends.last_start, ends.last.size))
+  (first, last) = (ends.first_start, ends.last_start + ends.last.size)
+  replace_leaves(edit tree, first, last, leaves)
 }
 
-// Returns what's left before and after a range, of the leaves that an edit there has to replace.
-// There's always at least one of those.
-fn cut_ends(tree: Tree, start: Size, end: Size) -> (Span, Span) {
-  first = tree.locate(min(start, tree.size - 1))
-  last = if end <= first.end() { first } else { tree.locate(end - 1) }
-  (first.span.slice(0, start - first.start), last.span.slice(end - last.start, last.span.size()))
+// The first and last of the leaves that an edit to a range replaces. They may be the same one.
+type Ends { first: read Tree, first_start: Size, last: read Tree, last_start: Size }
+
+fn Ends.of(tree: Tree, start: Size, end: Size) -> Ends {
+  (first_start, first) = tree.leaf_at(max(start - 1, 0))
+  if end <= first_start + first.size {
+    return Ends { first, first_start, last: first, last_start: first_start }
+  }
+
+  (last_start, last) = tree.leaf_at(end - 1)
+  Ends { first, first_start, last, last_start }
 }
 
 // Merges the leaf that holds a position with its neighbors, if they should be.
-pub fn merge_around(edit tree: Tree, position: Size) {
+fn merge_around(edit tree: Tree, position: Size) {
   (start, leaf) = tree.leaf_at(position)
   replace_leaves(edit tree, start, start + leaf.size, [leaf])
 }
@@ -111,34 +145,35 @@ fn append_merging(edit leaves: List<Tree>, take more: List<Tree>) {
   merge_at(edit leaves, seam)
 }
 
-// Merges the leaf at an index with the one before it, if they should be.
+// Merges the chunks that meet before the leaf at an index, if they should be.
 // allow(may-not-terminate): Each merge leaves fewer chunks.
 fn merge_at(edit leaves: List<Tree>, seam: Int) {
   if seam <= 0 or seam >= leaves.size { return }
   if not should_merge_leaves(leaves[seam - 1], leaves[seam]) { return }
-  var merged = copy leaves[seam - 1].chunk()
-  merged.splice(merged.size(), merged.size(), leaves[seam].chunk().span())
-  leaves.replace_range(seam - 1, seam + 1, [Tree.leaf(merged)])
+  var packer = Packer.new()
+  for leaf in leaves[seam - 1..seam + 1] { packer.add_range(leaf.page(), 0, leaf.size) }
+  merged = leaves_of(packer)
+  next_seam = seam - 1 + merged.size
+  leaves.replace_range(seam - 1, seam + 1, merged)
 
-  // Widening one of them can bring it close enough to its other neighbor to merge again.
-  merge_at(edit leaves, seam)
+  // Widening a chunk can bring it close enough to its other neighbor to merge again.
+  merge_at(edit leaves, next_seam)
   merge_at(edit leaves, seam - 1)
 }
 
 fn should_merge_leaves(left: Tree, right: Tree) -> Bool {
-  should_merge(Shape.of(left.chunk().span()), Shape.of(right.chunk().span()))
+  should_merge(left.page().last_shape(), right.page().first_shape())
 }
 
-// Copies characters into leaves. Cutting them afresh also frees any narrow runs that were typed
-// into a wide chunk.
-pub fn leaves_of(spans: [Span]) -> List<Tree> {
-  var leaves = List<Tree>()
-  for span in spans {
-    for chunk in take layout.cut(span) {
-      leaves.push(Tree.leaf(chunk))
-      merge_at(edit leaves, leaves.size - 1)
-    }
-  }
+fn leaves_of_range(leaf: Tree, start: Size, end: Size) -> List<Tree> {
+  if end - start == leaf.size { return [leaf] }
+  var packer = Packer.new()
+  packer.add_range(leaf.page(), start, end)
+  leaves_of(packer)
+}
 
+pub fn leaves_of(take packer: Packer) -> List<Tree> {
+  var leaves = List<Tree>()
+  packer.finish((take page) => leaves.push(Tree.leaf(page)))
   leaves
 }

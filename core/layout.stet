@@ -1,5 +1,4 @@
 // Decides where one chunk ends and the next begins.
-import ./chunk { Chunk }
 import ./span { Span }
 import ./width { Width, wider }
 
@@ -20,7 +19,7 @@ pub data Shape { width: Width, size: Size }
 
 pub fn Shape.of(span: Span) -> Shape { Shape { width: span.width, size: span.size() } }
 
-fn Shape.bytes(self) -> Int { @size * @width.bytes() }
+pub fn Shape.bytes(self) -> Int { @size * @width.bytes() }
 
 // Whether two neighbors belong in one chunk. No string keeps a pair for which this is true.
 pub fn should_merge(left: Shape, right: Shape) -> Bool {
@@ -35,31 +34,45 @@ pub proof fn growing_never_calls_for_a_merge(before: Shape, after: Shape, neighb
   claim if should_merge(neighbor, after) { should_merge(neighbor, before) }
 }
 
-// Copies characters into chunks, so that wide ones are kept apart from long runs of narrow ones.
-pub fn cut(span: Span) -> List<Chunk> {
-  var chunks = List<Chunk>(), start: Size = 0
-  for shape in plan(span) {
-    chunks.push(Chunk.of(span.slice(start, start + shape.size)))
-    start += shape.size
-  }
+// Lays out chunks from left to right, so that wide characters are kept apart from long runs of
+// narrow ones.
+//
+// `last` waits until its run has ended. Otherwise a wide chunk would swallow a long narrow run, one
+// cheap piece at a time.
+pub type Plan { shapes: List<Shape> = [], last: Shape = Shape { width: :one, size: 0 } }
 
-  chunks
+pub fn Plan.new() -> Plan { Plan {} }
+
+// Adds characters that need their width, and fit in a chunk.
+pub inline fn Plan.add_chunk(edit self, shape: Shape) {
+  if shape.width == @last.width and should_merge(@last, shape) {
+    @last.size += shape.size
+  } else {
+    if @last.size > 0 { push_merging(edit @shapes, @last) }
+    @last = shape
+  }
 }
 
-// Whole runs are found before any are merged. Otherwise a wide chunk would swallow a long narrow
-// run, one cheap block at a time.
-fn plan(span: Span) -> List<Shape> {
-  var shapes = List<Shape>(), start: Size = 0
+// Adds any characters, at the widths that they need.
+pub fn Plan.add_span(edit self, span: Span) {
+  var start: Size = 0
   while start < span.size() {
     (width, run_size) = span.slice(start, span.size()).first_run()
     part_size = width.characters_in(target_chunk_bytes)
-    for offset in 0..run_size by part_size {
-      push_merging(edit shapes, Shape { width, size: min(part_size, run_size - offset) })
+    var left = run_size
+    while left > part_size {
+      @add_chunk(Shape { width, size: part_size })
+      left -= part_size
     }
 
+    @add_chunk(Shape { width, size: left })
     start += run_size
   }
+}
 
+pub fn Plan.finish(take self) -> List<Shape> {
+  var shapes = take @shapes
+  if @last.size > 0 { push_merging(edit shapes, @last) }
   shapes
 }
 

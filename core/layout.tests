@@ -1,12 +1,10 @@
-import ./plain { Run, codes_of, decoded, encoded, expect_good_layout, run_of }
-
-fn cut_codes(codes: [u32]) -> List<Chunk> {
-  bytes = encoded(codes, :four)
-  cut(Span { width: :four, bytes })
-}
+import ./plain { encoded, run_of }
 
 fn shapes_of(codes: [u32]) -> List<(Width, Int)> {
-  cut_codes(codes).map(chunk => (chunk.width, Int(chunk.size())))
+  bytes = encoded(codes, :four)
+  var plan = Plan.new()
+  plan.add_span(Span { width: :four, bytes })
+  plan.finish().map(shape => (shape.width, Int(shape.size)))
 }
 
 test "an emoji in long text only widens its block" {
@@ -26,11 +24,9 @@ test "a run that's too long for a chunk is cut with room to spare" {
   expect shapes_of(run_of(:four, 1025)) == [(:four, 480), (:four, 480), (:four, 65)]
 }
 
-type Runs = List<Run> where it.size <= 12
-
-test "cutting keeps the characters, in narrow chunks that can't be merged" (runs: Runs) {
-  codes = codes_of(runs)
-  chunks = cut_codes(codes).map(chunk => (chunk.width, decoded(chunk.span().bytes, chunk.width)))
-  expect chunks.flat_map(chunk => chunk.1) == codes
-  expect_good_layout(chunks)
+test "a wide chunk doesn't swallow a narrow run that comes in small pieces" {
+  var plan = Plan.new()
+  plan.add_chunk(Shape { width: :four, size: 1 })
+  for _ in 0..10 { plan.add_chunk(Shape { width: :one, size: 20 }) }
+  expect plan.finish() == [Shape { width: :four, size: 1 }, Shape { width: :one, size: 200 }]
 }

@@ -5,8 +5,9 @@
 import ./chunk { Chunk }
 import ./edits
 import ./layout { Shape, max_chunk_bytes, should_merge }
+import ./page { Located, Page }
 import ./span { Span }
-import ./tree { Located, Tree }
+import ./tree { Tree }
 
 // If `open` is empty, no chunk is open.
 pub type Rope { open: Chunk, rest: Box<Rest>? }
@@ -118,7 +119,9 @@ pub fn Rope.splice(edit self, start: Size, end: Size, new: Span) {
   @open.splice(offset, offset + (end - start), new)
   edit rest = @rest else return
   rest.size += new.size() - (end - start)
-  if @should_merge_open() { @merge_open() }
+
+  // Closing a chunk merges it.
+  if @should_merge_open() { self = Rope.of_tree(@take_tree()) }
 }
 
 // Whether a range is within a chunk, which would be worth keeping as one after the edit.
@@ -147,22 +150,14 @@ inline fn Rope.should_merge_open(self) -> Bool {
     or (end < rest.tree.size and should_merge(open, Shape.of(rest.tree.locate(end).span)))
 }
 
-fn Rope.merge_open(edit self) {
-  start = @open_start()
-  var tree = @take_tree()
-  edits.merge_around(edit tree, start)
-  self = Rope.of_tree(tree)
-}
-
 // Closes the open chunk, and moves all of the characters out.
 fn Rope.take_tree(edit self) -> Tree {
   open = replace(edit @open, Chunk.empty())
-  rest = @rest.take() else return if open.size() == 0 { Tree.empty() } else { Tree.leaf(open) }
+  rest = @rest.take()
+    else return if open.size() == 0 { Tree.empty() } else { Tree.leaf(Page.of_chunk(open)) }
   open_start = rest.open_start
   var tree = take rest.value.tree
-  if open.size() > 0 {
-    tree.replace_leaves(open_start, open_start + 1, [Tree.leaf(open)])
-  }
+  if open.size() > 0 { edits.set_chunk(edit tree, open_start, open) }
 
   tree
 }

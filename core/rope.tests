@@ -27,7 +27,8 @@ fn with_open_chunk() -> (Rope, List<u32>) {
     Chunk.of(Span { width: :one, bytes })
   })
 
-  var rope = Rope.of_tree(Tree.over(chunks.map(chunk => Tree.leaf(chunk)))), codes = runs.flatten()
+  var rope = Rope.of_tree(Tree.over(chunks.map(chunk => Tree.leaf(Page.of_chunk(chunk)))))
+  var codes = runs.flatten()
   rope.splice(20, 20, Span { width: :one, bytes: "xyz".bytes })
   codes.replace_range(20, 20, ['x', 'y', 'z'])
   (rope, codes)

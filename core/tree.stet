@@ -1,8 +1,7 @@
-// A B-tree of chunks, indexed by character. Copies of a tree share its nodes until one is edited.
+// A B-tree of pages, indexed by character. Copies of a tree share its nodes until one is edited.
 //
 // Every leaf is at the same depth, and every branch but the root is at least half full.
-import ./chunk { Chunk }
-import ./span { Span }
+import ./page { Located, Page }
 
 const max_children = 16
 const min_children = max_children / 2
@@ -11,21 +10,16 @@ const min_children = max_children / 2
 pub type Tree { pub readonly size: Size, node: Node }
 
 // Only a whole tree is ever empty.
-type Node = empty | leaf(Frozen<Chunk>) | branch(Frozen<Branch>)
+type Node = empty | leaf(Frozen<Page>) | branch(Frozen<Branch>)
 
 // `ends` has the position at which each child ends. Its unused entries are past any position, so a
 // search can take a fixed number of steps.
 type Branch { ends: [Int; max_children], height: Size, children: List<Tree> }
 
-// A chunk's characters, and the position of the first.
-pub data Located { start: Size, span: Span }
-
-pub fn Located.end(self) -> Size { @start + @span.size() }
-
 pub fn Tree.empty() -> Tree { Tree { size: 0, node: :empty } }
 
-pub fn Tree.leaf(take chunk: Chunk) -> Tree {
-  Tree { size: chunk.size(), node: :leaf(Frozen.of(chunk)) }
+pub fn Tree.leaf(take page: Page) -> Tree {
+  Tree { size: page.size(), node: :leaf(Frozen.of(page)) }
 }
 
 // Makes one tree from any number that have the same height.
@@ -36,15 +30,16 @@ pub fn Tree.over(take trees: List<Tree>) -> Tree {
 }
 
 // Returns what a leaf holds.
-pub fn Tree.chunk(self) -> read Chunk {
-  :leaf(chunk) = @node else panic("only a leaf has a chunk")
-  chunk.value
+pub inline fn Tree.page(self) -> read Page {
+  :leaf(page) = @node else panic("only a leaf has a page")
+  page.value
 }
 
 // Finds the chunk that holds a character.
 pub fn Tree.locate(self, position: Size) -> Located {
   (start, leaf) = @leaf_at(position)
-  Located { start, span: leaf.chunk().span() }
+  found = leaf.page().locate(position - start)
+  Located { start: start + found.start, span: found.span }
 }
 
 // Returns the leaf that holds a character, after the position at which it starts.

@@ -1,5 +1,8 @@
 import random
+import ./chunk { Chunk }
+import ./page { expect_well_formed }
 import ./plain { decoded, encoded }
+import ./span { Span }
 
 // Each character is a different number, so any that's out of place is seen. The chunks are tiny,
 // which makes a deep tree from little text.
@@ -16,7 +19,7 @@ fn numbered(first: Int, chunk_count: Int) -> (Tree, List<u32>) {
 
 fn leaf_of(codes: [u32]) -> Tree {
   bytes = encoded(codes, :four)
-  Tree.leaf(Chunk.of(Span { width: :four, bytes }))
+  Tree.leaf(Page.of_chunk(Chunk.of(Span { width: :four, bytes })))
 }
 
 fn codes_in(tree: Tree) -> List<u32> {
@@ -33,7 +36,10 @@ fn codes_in(tree: Tree) -> List<u32> {
 pub fn expect_balanced(tree: Tree, is_root: Bool = true) {
   match tree.node {
     :empty => expect is_root and tree.size == 0
-    :leaf(chunk) => expect tree.size == chunk.size() and tree.size > 0
+    :leaf(page) => {
+      expect tree.size == page.size() and tree.size > 0
+      expect_well_formed(page.value)
+    }
     :branch(branch) => {
       expect (if is_root { 2 } else { 8 }) <= branch.children.size <= 16
       var end = 0

@@ -1,0 +1,52 @@
+import ./plain { Run, codes_of, decoded, encoded, expect_good_layout, run_of }
+
+// Checks that a page is within its limit, and that its chunks account for all of its bytes.
+pub fn expect_well_formed(page: Page) {
+  expect page.bytes.size <= 2048
+  expect spans_in(page).sum(span => span.bytes.size) == page.bytes.size
+  expect page.has_one_chunk() == (spans_in(page).size == 1)
+  expect page.first_shape() == Shape.of(page.locate(0).span)
+  expect page.last_shape() == Shape.of(page.locate(page.size() - 1).span)
+}
+
+fn spans_in(page: Page) -> List<Span> {
+  var spans = List<Span>(), position: Size = 0
+  while position < page.size() {
+    found = page.locate(position)
+    expect found.start == position and page.locate(found.end() - 1).start == position
+    spans.push(found.span)
+    position = found.end()
+  }
+
+  spans
+}
+
+// Packs characters that arrive in pieces of the given size.
+fn packed(codes: [u32], piece_size: Int) -> List<Page> {
+  bytes = encoded(codes, :four)
+  var packer = Packer.new(), pages = List<Page>()
+  for piece in bytes.chunks(4 * piece_size) { packer.add_span(Span { width: :four, bytes: piece }) }
+  packer.finish((take page) => pages.push(page))
+  pages
+}
+
+type Runs = List<Run> where it.size <= 12
+
+test "packing keeps the characters, in narrow chunks that can't be merged" (runs: Runs, piece: u8) {
+  codes = codes_of(runs)
+  for piece_size in [Int(piece) + 1, codes.size + 1] {
+    var chunks = List<(Width, List<u32>)>()
+    for page in packed(codes, piece_size) {
+      expect_well_formed(page)
+      for span in spans_in(page) { chunks.push((span.width, decoded(span.bytes, span.width))) }
+    }
+
+    expect chunks.flat_map(chunk => chunk.1) == codes
+    expect_good_layout(chunks)
+  }
+}
+
+test "small chunks share a page, up to its limit" {
+  codes = (run_of(:one, 100) + run_of(:four, 1)).repeat(8)
+  expect packed(codes, 1).map(page => Int(spans_in(page).size)) == [7, 7, 2]
+}
