@@ -169,15 +169,19 @@ inline fn String.refresh_prefix(edit self, first_changed: Size) {
   if first_changed < prefix_size { @prefix = Prefix.of(@rope) }
 }
 
+const parts_to_prefetch = 8
+
 // Returns the parts one after another, with the separator between each two.
 pub fn join(parts: [String], separator: String = String.new()) -> String {
-  var whole = String.new()
+  var builder = Builder.new()
   for index, part in parts {
-    if index > 0 { whole.append(separator) }
-    whole.append(part)
+    // After a sort, the parts' characters are scattered through memory.
+    if parts.get(index + parts_to_prefetch) is some(later) { later.rope.prefetch() }
+    if index > 0 { builder.add_rope(separator.rope) }
+    builder.add_rope(part.rope)
   }
 
-  whole
+  of_rope(builder.finish())
 }
 
 // Returns the index at which the pattern first appears, at or after `start`. An empty pattern is
@@ -197,15 +201,15 @@ pub fn String.replace(self, pattern: String, new: String) -> String {
   if pattern.is_empty() or pattern.size() > @size() { return self }
   search = Pattern.new(pattern.to_codes())
   var builder = Builder.new(), position: Size = 0
-  var reader = @rope.reader(), new_reader = new.rope.reader()
+  var reader = @rope.reader(), copier = @rope.reader()
   while search.find(edit reader, position) is some(found) {
-    builder.add_range(edit reader, position, found)
-    builder.add_range(edit new_reader, 0, new.size())
+    builder.add_range(edit copier, position, found)
+    builder.add_rope(new.rope)
     position = found + pattern.size()
   }
 
   if position == 0 { return self }
-  builder.add_range(edit reader, position, @size())
+  builder.add_range(edit copier, position, @size())
   of_rope(builder.finish())
 }
 

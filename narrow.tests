@@ -1,5 +1,5 @@
 import random
-import ./core/builder { batch_size }
+import ./core/builder { batch_bytes, min_shared_size }
 import ./core/edits { max_listed_size }
 import ./core/plain {
   Length, Run, byte_count, codes_of, decoded, edge_codes, expect_good_layout, found_in, replaced_in,
@@ -57,6 +57,7 @@ test "the empty string" {
 }
 
 test "a string that's built in several batches has no small chunks at their seams" {
+  batch_size = batch_bytes / 4
   codes = run_of(:one, batch_size - 4) + run_of(:four, 8) + run_of(:two, batch_size + 6)
   expect_holds(String.of_codes(codes), codes)
 }
@@ -81,6 +82,25 @@ test "joining agrees with lists" (parts: List<Run>, separator: Run) {
   strings = lists.map(codes => String.of_codes(codes))
   expect_holds(join(strings), lists.flatten())
   expect_holds(join(strings, String.of_codes(between)), lists.join(between))
+}
+
+test "many short parts of mixed widths are joined, over several batches" {
+  lists = List.filled_by(1500, i => run_of(Width.all[i * i % 7 % 3], i * 7 % 100, i))
+  between = run_of(each(Width.all), each(1, 3))
+  strings = lists.map(codes => String.of_codes(codes))
+  expect_holds(join(strings, String.of_codes(between)), lists.join(between))
+}
+
+test "a short slice across chunks is one chunk, at the width that it needs" {
+  codes = run_of(:one, 1024) + run_of(each(:two, :four), 32) + run_of(:one, 1000)
+  string = String.of_codes(codes)
+  for start in 890..1060 by 5 {
+    for end in start + 127..=start + 129 {
+      expect_holds(string.slice(start, end), codes[start..end])
+    }
+
+    expect shapes_of(string.slice(start, start + 128)).size == 1
+  }
 }
 
 test "an emoji splits a chunk, which is whole and narrow again once it's gone" {
@@ -384,7 +404,7 @@ test "characters at the limits of each size of UTF-8, at each place in a block" 
 }
 
 test "a character that crosses the end of a batch, between batches of ASCII" {
-  expect_round_trip("a".repeat(2 * batch_size - each(1..=4)) + "😀" + "b".repeat(2 * batch_size))
+  expect_round_trip("a".repeat(2 * batch_bytes - each(1..=4)) + "😀" + "b".repeat(2 * batch_bytes))
 }
 
 test "a number that isn't Unicode is kept, and only refused as text" {
@@ -454,6 +474,6 @@ test "a match is found across seams" (runs: Runs, place: Place, before: u8, size
 }
 
 test "long stretches between matches, and a long replacement" {
-  long = run_of(:two, batch_size + 600)
+  long = run_of(:two, min_shared_size + 600)
   expect_search(String.of_codes([u32(1)] + long + [1, 2, 1] + long), [1], long, 1)
 }

@@ -1,78 +1,131 @@
 // Builds a rope from left to right.
+import ./chunk { Chunk }
 import ./edits
-import ./layout
+import ./layout { target_chunk_bytes }
 import ./page { Packer }
-import ./rope { Reader, Rope }
+import ./rope { Reader, Rope, max_short_size }
 import ./span { Span }
 import ./tree { Tree }
 import ./utf8
+import ./width { Width }
 
 // Characters wait in batches, which are small enough to stay in the processor's cache while they're
-// measured and narrowed.
-pub const batch_size = 8 * layout.target_chunk_bytes
+// measured and copied into pages.
+pub const batch_bytes = 32 * target_chunk_bytes
 
-// The characters that are pending take four bytes each.
-pub type Builder { done: Tree = Tree.empty(), pending: List<u8> = [] }
+// A range with this many characters is quicker to share than to copy.
+pub const min_shared_size = 16 * 1024
+
+// So few characters are quicker to widen than to start a run for.
+const max_widened_size = 2
+
+// `pending` has the characters of `runs`, and then more at `width`.
+pub type Builder {
+  done: Tree = Tree.empty(),
+  pending: List<u8> = [],
+  runs: List<Run> = [],
+  width: Width = :one,
+}
+
+// Characters that are stored at one width, and the offset in `pending` at which they end.
+type Run { width: Width, end: Size }
 
 pub fn Builder.new() -> Builder { Builder {} }
 
+// Adds characters at a width, which `write` appends to the bytes that it's given.
+pub inline fn Builder.add_with(edit self, width: Width, write: fn(edit List<u8>)) {
+  if width != @width {
+    @runs.push(Run { width: @width, end: @pending.size })
+    @width = width
+  }
+
+  write(edit @pending)
+  if @pending.size >= batch_bytes { @flush() }
+}
+
+pub inline fn Builder.add_span(edit self, span: Span) {
+  if span.width.bytes() < @width.bytes() and span.size() <= max_widened_size {
+    width = @width
+    @add_with(width, (edit bytes) => {
+      for index in 0..span.size() {
+        end = bytes.size + width.bytes()
+        bytes.put_le32(span.at(index))
+        bytes.truncate(end)
+      }
+    })
+  } else {
+    @add_with(span.width, (edit bytes) => bytes.extend(span.bytes))
+  }
+}
+
+// Adds many characters, without first copying them to `pending`.
+pub fn Builder.add_batch(edit self, span: Span) {
+  @flush()
+  var packer = Packer.new()
+  packer.add_span(span)
+  edits.append(edit @done, Tree.over(edits.leaves_of(packer)))
+}
+
 pub fn Builder.add_codes(edit self, codes: [u32]) {
-  for batch in codes.chunks(batch_size) {
-    @pending.put_le32s(batch, code => code)
-    @flush_if_full()
+  for batch in codes.chunks(batch_bytes / 4) {
+    @add_with(:four, (edit bytes) => bytes.put_le32s(batch, code => code))
   }
 }
 
 pub fn Builder.add_text(edit self, text: Str) {
   var rest = text
   while not rest.is_empty() {
-    batch = rest.first_bytes(batch_size)
+    batch = rest.first_bytes(batch_bytes)
     rest = rest[batch.size..]
     if batch.bytes.is_ascii() {
-      // It's already in its narrowest form.
-      @flush()
-      append_span(edit @done, Span { width: :one, bytes: batch.bytes })
+      @add_batch(Span { width: :one, bytes: batch.bytes })
     } else {
-      utf8.decode(batch, edit @pending)
-      @flush_if_full()
+      @add_with(:four, (edit bytes) => utf8.decode(batch, edit bytes))
     }
   }
 }
 
-// Adds a range of a rope. A long one is shared, and not copied.
-pub fn Builder.add_range(edit self, edit source: Reader, start: Size, end: Size) {
-  if end - start >= batch_size {
-    @flush()
-    edits.append(edit @done, source.rope.tree_of(start, end))
-  } else {
-    var position = start
-    while position < end {
-      span = source.first_span(position, end)
-      span.append_to(edit @pending, :four)
-      position += span.size()
-    }
+pub inline fn Builder.add_rope(edit self, rope: Rope) {
+  if rope.only_span() is some(span) { return @add_span(span) }
+  var reader = rope.reader()
+  @add_range(edit reader, 0, rope.size())
+}
 
-    @flush_if_full()
+pub fn Builder.add_range(edit self, edit source: Reader, start: Size, end: Size) {
+  if end - start >= min_shared_size {
+    @flush()
+    return edits.append(edit @done, source.rope.tree_of(start, end))
+  }
+
+  var position = start
+  while position < end {
+    span = source.first_span(position, end)
+    @add_span(span)
+    position += span.size()
   }
 }
 
 pub fn Builder.finish(take self) -> Rope {
+  if @done.size == 0 and @runs.all(run => run.end == 0) {
+    only = Span { width: @width, bytes: @pending }
+    if only.size() <= max_short_size { return Rope.of_chunk(Chunk.of(only)) }
+  }
+
   var builder = self
   builder.flush()
   Rope.of_tree(builder.done)
 }
 
-fn Builder.flush_if_full(edit self) {
-  if @pending.size >= 4 * batch_size { @flush() }
-}
-
 fn Builder.flush(edit self) {
-  append_span(edit @done, Span { width: :four, bytes: @pending })
-  @pending.clear()
-}
+  @runs.push(Run { width: @width, end: @pending.size })
+  var packer = Packer.new(), start: Size = 0
+  for run in @runs {
+    packer.add_span(Span { width: run.width, bytes: @pending[start..run.end] })
+    start = run.end
+  }
 
-fn append_span(edit tree: Tree, span: Span) {
-  var packer = Packer.new()
-  packer.add_span(span)
-  edits.append(edit tree, Tree.over(edits.leaves_of(packer)))
+  leaves = edits.leaves_of(packer)
+  edits.append(edit @done, Tree.over(leaves))
+  @pending.clear()
+  @runs.clear()
 }

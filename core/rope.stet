@@ -9,6 +9,10 @@ import ./page { Located, Page }
 import ./span { Span }
 import ./tree { Tree }
 
+// A new string of up to this many characters is one chunk, whatever their widths. Keeping its wide
+// ones apart would take a page and a tree, which cost about as much as they'd save.
+pub const max_short_size = 128
+
 // If `open` is empty, no chunk is open.
 pub type Rope { open: Chunk, rest: Box<Rest>? }
 
@@ -43,6 +47,12 @@ pub fn Rope.only_span(self) -> Span? {
   if @rest is none { @open.span() } else { none }
 }
 
+// Starts to load a short string's characters from memory.
+pub fn Rope.prefetch(self) {
+  bytes = @open.span().bytes
+  for offset in [0, bytes.size / 3, 2 * bytes.size / 3, bytes.size - 1] { bytes.prefetch(offset) }
+}
+
 // Finds the chunk that holds a character.
 pub inline fn Rope.locate(self, position: Size) -> Located {
   rest = @rest else return Located { start: 0, span: @open.span() }
@@ -68,7 +78,18 @@ pub fn Rope.slice(self, start: Size, end: Size) -> Rope {
     return Rope.of_chunk(Chunk.of(found.span.slice(start - found.start, end - found.start)))
   }
 
+  if end - start <= max_short_size { return Rope.of_chunk(@gather(start, end)) }
   Rope.of_tree(@tree_of(start, end))
+}
+
+fn Rope.gather(self, start: Size, end: Size) -> Chunk {
+  var wide = [u8(0); 4 * max_short_size], used: Size = 0
+  for span in @spans(start, end) {
+    span.write(edit wide[used..used + 4 * span.size()], :four)
+    used += 4 * span.size()
+  }
+
+  Chunk.of(Span { width: :four, bytes: wide[..used] })
 }
 
 // Returns a range as a tree, with no chunk open.
