@@ -10,11 +10,12 @@ import hint
 import ./core/builder { Builder }
 import ./core/compare
 import ./core/chunk { Chunk }
+import ./core/decode { decode }
+import ./core/encode { encode }
 import ./core/prefix { Prefix, prefix_size }
 import ./core/rope { Rope, Spans }
 import ./core/search { Pattern }
 import ./core/span { Span }
-import ./core/utf8
 import ./core/width { Width }
 
 // Copying a String takes constant time, since the copies share all but at most one of their chunks.
@@ -35,11 +36,7 @@ pub fn String.of_codes(codes: [u32]) -> String {
 }
 
 // Returns a string with a character for each of the text's code points.
-pub fn String.of_text(text: Str) -> String {
-  var builder = Builder.new()
-  builder.add_text(text)
-  of_rope(builder.finish())
-}
+pub fn String.of_text(text: Str) -> String { of_rope(decode(text)) }
 
 pub fn String.size(self) -> Size { @rope.size() }
 
@@ -78,7 +75,7 @@ pub fn String.to_text(self) -> Text fails NotUnicode {
   var text = "", start: Size = 0
   text.reserve(@size())
   for span in @spans() {
-    if utf8.encode(span, edit text) is some(offset) {
+    if encode(span, edit text) is some(offset) {
       fail NotUnicode { index: start + offset, code: span.at(offset) }
     }
 
@@ -92,7 +89,7 @@ pub fn String.to_text(self) -> Text fails NotUnicode {
 pub fn String.to_text_lossy(self) -> Text {
   var text = ""
   text.reserve(@size())
-  for span in @spans() { _ = utf8.encode(span, edit text) }
+  for span in @spans() { _ = encode(span, edit text) }
   text
 }
 

@@ -403,6 +403,34 @@ test "characters at the limits of each size of UTF-8, at each place in a block" 
   expect_round_trip(char.repeat(100))
 }
 
+// Runs of every size of UTF-8 take turns, at lengths around those where the decoder changes course.
+test "mixed text of any lengths comes back as it went in" (runs: List<(u8, u8)>) {
+  kinds = ["a", "é", "ж", "中", "😀", "ab é", "ж中 ", "😀a", "ж😀中"]
+  lengths = [1, 2, 7, 15, 16, 17, 31, 32, 33, 64, 255, 256, 341, 342, 511, 512, 1023, 1030]
+  var text = ""
+  for (kind, length) in runs.first_items(6) {
+    text.add(kinds[Int(kind) % kinds.size].repeat(lengths[Int(length) % lengths.size]))
+  }
+
+  expect_round_trip(text)
+}
+
+test "every character of a plane comes back as it went in" {
+  plane = each(0, 1, 16)
+  expect_round_trip(
+    Text.from_chars(
+      List.filled_by(0x1_0000, i => u32(plane * 0x1_0000 + i)).filter_map(code => Char.of(code))
+    )
+  )
+}
+
+test "the shortest texts come back as they went in" {
+  chars = ["", "a", "é", "中", "😀"]
+  for first in chars {
+    for second in chars { expect_round_trip(first + second) }
+  }
+}
+
 test "a character that crosses the end of a batch, between batches of ASCII" {
   expect_round_trip("a".repeat(2 * batch_bytes - each(1..=4)) + "😀" + "b".repeat(2 * batch_bytes))
 }

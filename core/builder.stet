@@ -6,7 +6,6 @@ import ./page { Packer }
 import ./rope { Reader, Rope, max_short_size }
 import ./span { Span }
 import ./tree { Tree }
-import ./utf8
 import ./width { Width }
 
 // Characters wait in batches, which are small enough to stay in the processor's cache while they're
@@ -69,19 +68,6 @@ pub fn Builder.add_batch(edit self, span: Span) {
 pub fn Builder.add_codes(edit self, codes: [u32]) {
   for batch in codes.chunks(batch_bytes / 4) {
     @add_with(:four, (edit bytes) => bytes.put_le32s(batch, code => code))
-  }
-}
-
-pub fn Builder.add_text(edit self, text: Str) {
-  var rest = text
-  while not rest.is_empty() {
-    batch = rest.first_bytes(batch_bytes)
-    rest = rest[batch.size..]
-    if batch.bytes.is_ascii() {
-      @add_batch(Span { width: :one, bytes: batch.bytes })
-    } else {
-      @add_with(:four, (edit bytes) => utf8.decode(batch, edit bytes))
-    }
   }
 }
 
