@@ -11,7 +11,7 @@ import ./core/builder { Builder }
 import ./core/compare
 import ./core/chunk { Chunk }
 import ./core/decode { decode }
-import ./core/encode { encode }
+import ./core/encode { Encoder }
 import ./core/prefix { Prefix, prefix_size }
 import ./core/rope { Rope, Spans }
 import ./core/search { Pattern }
@@ -72,25 +72,23 @@ NotUnicode is Shown {
 }
 
 pub fn String.to_text(self) -> Text fails NotUnicode {
-  var text = "", start: Size = 0
-  text.reserve(@size())
+  var encoder = Encoder.new(@size()), start: Size = 0
   for span in @spans() {
-    if encode(span, edit text) is some(offset) {
+    if encoder.add(span) is some(offset) {
       fail NotUnicode { index: start + offset, code: span.at(offset) }
     }
 
     start += span.size()
   }
 
-  text
+  encoder.finish()
 }
 
 // Like `to_text`, but writes U+FFFD for each character that UTF-8 can't hold.
 pub fn String.to_text_lossy(self) -> Text {
-  var text = ""
-  text.reserve(@size())
-  for span in @spans() { _ = encode(span, edit text) }
-  text
+  var encoder = Encoder.new(@size())
+  for span in @spans() { _ = encoder.add(span) }
+  encoder.finish()
 }
 
 String is Shown {

@@ -405,7 +405,7 @@ test "characters at the limits of each size of UTF-8, at each place in a block" 
 
 // Runs of every size of UTF-8 take turns, at lengths around those where the decoder changes course.
 test "mixed text of any lengths comes back as it went in" (runs: List<(u8, u8)>) {
-  kinds = ["a", "é", "ж", "中", "😀", "ab é", "ж中 ", "😀a", "ж😀中"]
+  kinds = ["a", "é", "ж", "中", "😀", "ab é", "ж中 ", "😀a", "ж😀中", "\u{0}é", "\u{0}中"]
   lengths = [1, 2, 7, 15, 16, 17, 31, 32, 33, 64, 255, 256, 341, 342, 511, 512, 1023, 1030]
   var text = ""
   for (kind, length) in runs.first_items(6) {
@@ -443,6 +443,24 @@ test "a number that isn't Unicode is kept, and only refused as text" {
   expect string.at(3000) == code
   expect string.to_text() fails NotUnicode { index: 3000, .. }
   expect string.to_text_lossy() == "a".repeat(3000) + "\u{fffd}\u{fffd}"
+}
+
+test "a number that isn't Unicode is refused at each place in a vector" {
+  code: u32 = each(0xd800, 0xdfff, 0x11_0000, 0x20_0061, 0x41_0000, 0x401_0000, 0xffff_ffff)
+  for index in 0..70 {
+    var codes = List.filled(70, u32(0x4e00))
+    codes[index] = code
+    string = String.of_codes(codes)
+    refused_at = {
+      _ = string.to_text()
+      -1
+    } catch e {
+      e.index
+    }
+
+    expect refused_at == index
+    expect string.to_text_lossy() == "一".repeat(index) + "\u{fffd}" + "一".repeat(69 - index)
+  }
 }
 
 test "a refusal names the character" {

@@ -138,7 +138,7 @@ pub fn Span.skip_to_pair(self, first: u32, last: u32, gap: Size) -> Size {
   }
 }
 
-inline fn load<unit>(bytes: [u8], index: Size) -> u32 {
+pub inline fn load<unit>(bytes: [u8], index: Size) -> u32 {
   require (index + 1) * unit <= bytes.size
   claim result == code_at(bytes, unit, index)
 
