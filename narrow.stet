@@ -43,11 +43,10 @@ pub fn String.size(self) -> Size { @rope.size() }
 pub fn String.is_empty(self) -> Bool { @size() == 0 }
 
 // Returns the character at an index. To read many in order, `iter` is faster.
-pub fn String.at(self, index: Int) -> u32 {
+pub inline fn String.at(self, index: Int) -> u32 {
   require 0 <= index < @size()
 
-  found = @rope.locate(index)
-  found.span.at(index - found.start)
+  @rope.at(index)
 }
 
 // Returns the character at an index, or none if the index is out of bounds.
@@ -96,19 +95,32 @@ String is Shown {
 }
 
 // Yields a string's characters in order.
-pub type Iter { spans: Spans, span: Span, index: Size }
+//
+// `bytes` is a chunk's, and has the next character at `offset`. A character is read as four bytes
+// and masked, so that the loop doesn't depend on the width.
+pub type Iter { spans: Spans, bytes: [u8], offset: Size, step: Size, mask: u32 }
 
-pub fn String.iter(self) -> Iter { Iter { spans: @spans(), span: Span.empty(), index: 0 } }
+pub inline fn String.iter(self) -> Iter {
+  Iter { spans: @spans(), bytes: [], offset: 0, step: 1, mask: 0 }
+}
 
 pub Iter is Iterator {
-  fn next(edit self) -> u32? {
-    if @index == @span.size() {
-      @span = try @spans.next()
-      @index = 0
+  inline fn next(edit self) -> u32? {
+    offset = @offset
+    if offset + 4 <= @bytes.size {
+      @offset += @step
+      return @bytes.load_le32(offset) & @mask
     }
 
-    @index += 1
-    @span.at(@index - 1)
+    hint.cold_path()
+    if offset == @bytes.size {
+      span = try @spans.next()
+      (@bytes, @offset, @step) = (span.bytes, 0, span.width.bytes())
+      @mask = u32.max_value() >> (32 - 8 * @step)
+    }
+
+    @offset += @step
+    u32(@bytes[@offset - @step..@offset].load_le64_padded())
   }
 }
 

@@ -46,17 +46,33 @@ pub fn Page.size(self) -> Size { @starts[max_chunks] }
 pub fn Page.has_one_chunk(self) -> Bool { @starts[1] == @size() }
 
 // Finds the chunk that holds a character.
-pub inline fn Page.locate(self, position: Size) -> Located {
+pub inline fn Page.locate(self, position: Int) -> Located {
   index = @index_at(position)
   Located { start: @starts[index], span: @span(index) }
+}
+
+pub inline fn Page.at(self, position: Int) -> u32 {
+  index = @index_at(position)
+  (first, offset) = (Int(@places[index] / 4), position - @starts[index])
+  match @width(index) {
+    :one => u32(@bytes[first + offset])
+    :two => u32(@bytes.load_le16(first + 2 * offset))
+    :four => @bytes.load_le32(first + 4 * offset)
+  }
+}
+
+pub inline fn Page.prefetch_fields(self) { @starts.prefetch(0) }
+
+pub inline fn Page.prefetch_characters(self) {
+  for offset in 0..@bytes.size by 64 { @bytes.prefetch(offset) }
 }
 
 pub inline fn Page.first_shape(self) -> Shape { @shape(0) }
 
 pub inline fn Page.last_shape(self) -> Shape { @shape(@index_at(@size() - 1)) }
 
-inline fn Page.index_at(self, position: Size) -> Size {
-  require position < @size()
+inline fn Page.index_at(self, position: Int) -> Size {
+  require 0 <= position < @size()
 
   sought = u16(position)
   masks.first_set_bit(masks.bitmask_x16(k => k < 8 and @starts[k % 8] > sought)) - 1
@@ -70,7 +86,10 @@ inline fn Page.span(self, index: Size) -> Span {
   Span { width: @width(index), bytes: @bytes[@places[index] / 4..@places[index + 1] / 4] }
 }
 
-inline fn Page.width(self, index: Size) -> Width { Width.all[@places[index] % 4] }
+inline fn Page.width(self, index: Size) -> Width {
+  number = @places[index] % 4
+  if number == 0 { :one } else if number == 1 { :two } else { :four }
+}
 
 // Collects characters, and then copies them into pages of well laid out chunks.
 pub type Packer { spans: List<Span> = [], plan: Plan = Plan.new() }

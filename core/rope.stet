@@ -53,16 +53,27 @@ pub fn Rope.prefetch(self) {
   for offset in [0, bytes.size / 3, 2 * bytes.size / 3, bytes.size - 1] { bytes.prefetch(offset) }
 }
 
+pub inline fn Rope.at(self, position: Size) -> u32 {
+  rest = @rest else return @open.span().at(position)
+  if @is_open_at(rest, position) { return @open.span().at(position - rest.open_start) }
+  rest.tree.at(position - rest.shift_at(position))
+}
+
 // Finds the chunk that holds a character.
-pub inline fn Rope.locate(self, position: Size) -> Located {
+inline fn Rope.locate(self, position: Size) -> Located {
   rest = @rest else return Located { start: 0, span: @open.span() }
-  if (position >= rest.open_start) & (position < rest.open_start + @open.size()) {
+  if @is_open_at(rest, position) {
     return Located { start: rest.open_start, span: @open.span() }
   }
 
   shift = rest.shift_at(position)
   found = rest.tree.locate(position - shift)
   Located { start: found.start + shift, span: found.span }
+}
+
+// This takes one jump, where two comparisons would often mispredict the first.
+inline fn Rope.is_open_at(self, rest: Rest, position: Size) -> Bool {
+  u64.wrap(position - rest.open_start) < u64(@open.size())
 }
 
 // Returns how far the open chunk's edits have moved a character that's outside it.
@@ -183,17 +194,49 @@ fn Rope.take_tree(edit self) -> Tree {
   tree
 }
 
-// Reads a rope, and only searches it again for a position outside the chunk that it last read.
-pub type Reader { pub readonly rope: read Rope, last: Located }
+// Reads a rope, and only searches it again for a position outside the page that it last read.
+pub type Reader { pub readonly rope: read Rope, chunk: Located, window: Window? }
 
-pub fn Rope.reader(self) -> Reader {
-  Reader { rope: self, last: Located { start: 0, span: Span.empty() } }
+// The positions from `first` up to `end` are in a page, which starts at `start`. That's all of the
+// page, unless the open chunk stands in for part of it.
+type Window { page: read Page, start: Int, first: Size, end: Size }
+
+pub inline fn Rope.reader(self) -> Reader {
+  Reader { rope: self, chunk: Located { start: @open_start(), span: @open.span() }, window: none }
 }
 
 // Returns the start of a range that isn't empty, as far as it's in one chunk.
 pub inline fn Reader.first_span(edit self, start: Size, end: Size) -> Span {
-  if start < @last.start or start >= @last.end() { @last = @rope.locate(start) }
-  @last.span.slice(start - @last.start, min(end, @last.end()) - @last.start)
+  if start < @chunk.start or start >= @chunk.end() { @move_to(start) }
+  @chunk.span.slice(start - @chunk.start, min(end, @chunk.end()) - @chunk.start)
+}
+
+inline fn Reader.move_to(edit self, position: Size) {
+  if not (@window is some(last) and last.first <= position < last.end) {
+    @window = @rope.window_at(position)
+  }
+
+  @chunk = if @window is some(window) {
+    found = window.page.locate(position - window.start)
+    Located { start: window.start + found.start, span: found.span }
+  } else {
+    Located { start: @rope.open_start(), span: @rope.open.span() }
+  }
+}
+
+// Returns none for a position in the open chunk.
+fn Rope.window_at(self, position: Size) -> Window? {
+  rest = try @rest
+  if @is_open_at(rest, position) { return none }
+  shift = rest.shift_at(position)
+  (leaf_start, leaf) = rest.tree.leaf_to_read_at(position - shift)
+  start = leaf_start + shift
+  if position < rest.open_start {
+    Window { page: leaf.page(), start, first: start, end: min(start + leaf.size, rest.open_start) }
+  } else {
+    first = max(start, rest.open_start + @open.size())
+    Window { page: leaf.page(), start, first, end: start + leaf.size }
+  }
 }
 
 // Yields the characters of a range, a chunk at a time.
@@ -206,7 +249,7 @@ pub fn Rope.spans(self, start: Size, end: Size) -> Spans {
 }
 
 pub Spans is Iterator {
-  fn next(edit self) -> Span? {
+  inline fn next(edit self) -> Span? {
     if @position == @end { return none }
     span = @reader.first_span(@position, @end)
     @position += span.size()

@@ -12,9 +12,9 @@ pub type Tree { pub readonly size: Size, node: Node }
 // Only a whole tree is ever empty.
 type Node = empty | leaf(Frozen<Page>) | branch(Frozen<Branch>)
 
-// `ends` has the position at which each child ends. Its unused entries are past any position, so a
-// search can take a fixed number of steps.
-type Branch { ends: [Int; max_children], height: Size, children: List<Tree> }
+// `starts` has the position at which each child starts. Its unused entries are past any position,
+// so a search can take a fixed number of steps.
+type Branch { starts: [Int; max_children], height: Size, children: List<Tree> }
 
 pub fn Tree.empty() -> Tree { Tree { size: 0, node: :empty } }
 
@@ -35,37 +35,85 @@ pub inline fn Tree.page(self) -> read Page {
   page.value
 }
 
+// The fewer instructions this takes, the more calls can wait for memory at once.
+pub simd fn Tree.at(self, position: Int) -> u32 {
+  (leaf, offset) = @descend(position)
+  leaf.page().at(offset)
+}
+
 // Finds the chunk that holds a character.
-pub fn Tree.locate(self, position: Size) -> Located {
-  (start, leaf) = @leaf_at(position)
-  found = leaf.page().locate(position - start)
-  Located { start: start + found.start, span: found.span }
+pub simd fn Tree.locate(self, position: Size) -> Located {
+  (leaf, offset) = @descend(position)
+  found = leaf.page().locate(offset)
+  Located { start: position - offset + found.start, span: found.span }
 }
 
 // Returns the leaf that holds a character, after the position at which it starts.
-pub inline fn Tree.leaf_at(self, position: Size) -> (Size, read Tree) {
-  require position < @size
+pub simd fn Tree.leaf_at(self, position: Size) -> (Size, read Tree) {
+  (leaf, offset) = @descend(position)
+  (position - offset, leaf)
+}
 
-  var tree: read Tree = self, start = 0
+// Returns the leaf that holds a character, and the character's position in it.
+inline fn Tree.descend(self, position: Int) -> (read Tree, Int) {
+  require 0 <= position < @size
+
+  var tree: read Tree = self, offset = position
   while tree.node is :branch(branch) {
-    index = branch.child_at(position - start)
-    start += branch.start_of(index)
+    index = branch.child_at(offset)
+    offset -= branch.starts[index]
     tree = branch.children[index]
   }
 
-  (start, tree)
+  (tree, offset)
+}
+
+// Like `leaf_at`, but a position that starts its leaf is taken as a sign of reading in order, so
+// the leaves after it start to load from memory.
+pub simd fn Tree.leaf_to_read_at(self, position: Size) -> (Size, read Tree) {
+  require position < @size
+
+  var tree: read Tree = self, offset: Int = position
+  while tree.node is :branch(branch) {
+    index = branch.child_at(offset)
+    offset -= branch.starts[index]
+    if offset == 0 { branch.prefetch_after(index) }
+    tree = branch.children[index]
+  }
+
+  (position - offset, tree)
+}
+
+// Each node has to have arrived before what it points to can be asked for.
+inline fn Branch.prefetch_after(self, index: Size) {
+  if @children.get(index + 2) is some(later) {
+    match later.node {
+      :leaf(page) => page.prefetch_fields()
+      :branch(branch) => for k in [0, 8, 15] { branch.starts.prefetch(k) }
+      :empty => {}
+    }
+  }
+
+  if @children.get(index + 1) is some(next) {
+    match next.node {
+      :leaf(page) => page.prefetch_characters()
+      :branch(branch) => for k in 0..branch.children.size by 2 { branch.children.prefetch(k) }
+      :empty => {}
+    }
+  }
 }
 
 // Appends each leaf that has part of a range, which mustn't be empty.
 // allow(may-not-terminate): Each call goes one level down the tree.
-pub fn Tree.append_leaves_to(self, edit leaves: List<Tree>, start: Int, end: Int) {
+pub fn Tree.append_leaves_to(self, edit leaves: List<Tree>, start: Size, end: Size) {
   :branch(branch) = @node else return leaves.push(self)
   first = branch.child_at(start)
-  last = branch.child_at(min(end, @size) - 1)
+  last = branch.child_at(end - 1)
   if branch.height == 1 { return leaves.extend(branch.children[first..last + 1]) }
   for index in first..=last {
-    offset = branch.start_of(index)
-    branch.children[index].append_leaves_to(edit leaves, start - offset, end - offset)
+    offset = branch.starts[index]
+    child = branch.children[index]
+    child.append_leaves_to(edit leaves, max(start - offset, 0), min(end - offset, child.size))
   }
 }
 
@@ -90,7 +138,8 @@ fn Tree.splice(edit self, start: Size, end: Size, edit leaves: List<Tree>) {
   @size = shared.edit_value(branch => {
     first = branch.child_at(start)
     last = branch.child_at(end - 1)
-    (first_start, first_end) = (branch.start_of(first), branch.ends[first])
+    first_start = branch.starts[first]
+    first_end = first_start + branch.children[first].size
     if branch.height == 1 {
       branch.children.replace_range(first, last + 1, leaves.take())
     } else {
@@ -102,7 +151,7 @@ fn Tree.splice(edit self, start: Size, end: Size, edit leaves: List<Tree>) {
 
       // The first child has taken all of the new leaves.
       if last > first {
-        branch.children[last].splice(0, end - branch.start_of(last), edit leaves)
+        branch.children[last].splice(0, end - branch.starts[last], edit leaves)
         branch.children.remove_range(first + 1, last)
         rebalance(edit branch.children, first + 1)
       }
@@ -181,30 +230,22 @@ fn Tree.height(self) -> Size {
   if @node is :branch(branch) { branch.height } else { 0 }
 }
 
-// Finds the quarter, and then the child. It has no jumps to mispredict, and each step's three
-// comparisons can run at once.
-fn Branch.child_at(self, position: Int) -> Size {
-  first = 4 * (@has_ended(3, position) + @has_ended(7, position) + @has_ended(11, position))
-  first
-    + @has_ended(first, position)
-    + @has_ended(first + 1, position)
-    + @has_ended(first + 2, position)
+// Counts the children that start later, by the signs of the differences. That's a few vector
+// instructions, with no jumps to mispredict.
+inline fn Branch.child_at(self, position: Int) -> Int {
+  var later = u64(0)
+  for k in 0..max_children { later += u64.wrap(position -% @starts[k]) >> 63 }
+  max_children - 1 - Int(later)
 }
 
-fn Branch.has_ended(self, index: Size, position: Int) -> Int { Int(@ends[index] <= position) }
-
-fn Branch.start_of(self, index: Size) -> Int {
-  if index == 0 { 0 } else { @ends[index - 1] }
-}
-
-// Works out `ends`, and returns the total size. A branch with too many children is about to be
+// Works out `starts`, and returns the total size. A branch with too many children is about to be
 // split, so it doesn't need the rest of theirs.
 inline fn Branch.measure(edit self) -> Size {
   var size = 0
-  @ends = [Int.max_value(); max_children]
+  @starts = [Int.max_value(); max_children]
   for index, child in @children {
+    if index < max_children { @starts[index] = size }
     size += child.size
-    if index < max_children { @ends[index] = size }
   }
 
   size
@@ -213,7 +254,7 @@ inline fn Branch.measure(edit self) -> Size {
 fn branch_over(take children: List<Tree>) -> Tree {
   require 1 <= children.size <= max_children
 
-  var branch = Branch { ends: [0; max_children], height: children[0].height() + 1, children }
+  var branch = Branch { starts: [0; max_children], height: children[0].height() + 1, children }
   Tree { size: branch.measure(), node: :branch(Frozen.of(branch)) }
 }
 

@@ -45,12 +45,12 @@ pub fn expect_balanced(tree: Tree, is_root: Bool = true) {
       var end = 0
       for i, child in branch.children {
         expect_balanced(child, false)
+        expect child.height() == branch.height - 1 and branch.starts[i] == end
         end += child.size
-        expect child.height() == branch.height - 1 and branch.ends[i] == end
       }
 
       expect tree.size == end
-      expect branch.ends[branch.children.size..].all(unused => unused == Int.max_value())
+      expect branch.starts[branch.children.size..].all(unused => unused == Int.max_value())
     }
   }
 }
