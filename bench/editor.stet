@@ -31,10 +31,11 @@ fn type_in_bursts(edit document: String, keys: [u32], edit rng: Rng) -> Deque<St
     var cursor = rng.below(document.size() + 1)
     burst = min(rng.between(10, 30), left)
     left -= burst
-    for _ in 0..burst {
+    first_key = rng.below(keys.size - burst)
+    for key in keys[first_key..first_key + burst] {
       roll = rng.below(200)
       if roll >= 20 {
-        code = if roll < 22 { emoji } else { keys[rng.below(keys.size)] }
+        code = if roll < 22 { emoji } else { key }
         document.insert(cursor, String.of_codes([code]))
         cursor += 1
       }
