@@ -16,7 +16,6 @@ import ./core/prefix { Prefix, prefix_size }
 import ./core/rope { Rope, Spans }
 import ./core/search { Pattern }
 import ./core/span { Span }
-import ./core/width { Width }
 
 // Copying a String takes constant time, since the copies share all but at most one of their chunks.
 pub type String { prefix: Prefix, rope: Rope }
@@ -116,7 +115,7 @@ pub Iter is Iterator {
     if offset == @bytes.size {
       span = try @spans.next()
       (@bytes, @offset, @step) = (span.bytes, 0, span.width.bytes())
-      @mask = u32.max_value() >> (32 - 8 * @step)
+      @mask = span.width.max_code()
     }
 
     @offset += @step
@@ -158,17 +157,15 @@ pub fn String.remove_range(edit self, start: Int, end: Int) {
 pub fn String.set(edit self, index: Int, code: u32) {
   require 0 <= index < @size()
 
-  @splice_code(index, index + 1, code)
+  @rope.splice_code(index, index + 1, code)
+  @refresh_prefix(index)
 }
 
 // Appends one character.
-pub fn String.push(edit self, code: u32) { @splice_code(@size(), @size(), code) }
-
-fn String.splice_code(edit self, start: Size, end: Size, code: u32) {
-  width = Width.of(code)
-  bytes = code.le_bytes()
-  @rope.splice(start, end, Span { width, bytes: bytes[..width.bytes()] })
-  @refresh_prefix(start)
+pub inline fn String.push(edit self, code: u32) {
+  index = @size()
+  @rope.insert_code(index, code)
+  @refresh_prefix(index)
 }
 
 // Every edit has to end with this.

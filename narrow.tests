@@ -6,6 +6,7 @@ import ./core/plain {
   run_of,
 }
 import ./core/prefix { expect_prefix_of }
+import ./core/width { Width }
 import ./core/rope { expect_consistent }
 
 type Runs = List<Run> where it.size <= 6

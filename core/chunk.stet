@@ -1,5 +1,5 @@
 // A run of characters that owns its bytes, and keeps them at the narrowest width that holds them.
-import ./span { Span }
+import ./span { Span, store }
 import ./width { Width, wider }
 
 pub type Chunk { pub readonly width: Width, bytes: List<u8> }
@@ -12,7 +12,7 @@ const growth_step = 64
 
 pub fn Chunk.empty() -> Chunk { Chunk { width: :one, bytes: [] } }
 
-pub fn Chunk.of_code(code: u32) -> Chunk {
+pub inline fn Chunk.of_code(code: u32) -> Chunk {
   width = Width.of(code)
   var bytes = List<u8>()
   bytes.put_le32(code)
@@ -36,7 +36,35 @@ pub fn Chunk.span(self) -> Span { Span { width: @width, bytes: @bytes } }
 
 pub fn Chunk.into_bytes(take self) -> List<u8> { @bytes }
 
-pub fn Chunk.size(self) -> Size { @span().size() }
+pub inline fn Chunk.size(self) -> Size { @width.characters_in(@bytes.size) }
+
+// Inserts a character that the chunk's width holds.
+pub inline fn Chunk.insert(edit self, index: Int, code: u32) {
+  require code <= @width.max_code()
+
+  match @width {
+    :one => insert_code<1>(edit @bytes, index, code)
+    :two => insert_code<2>(edit @bytes, index, code)
+    :four => insert_code<4>(edit @bytes, index, code)
+  }
+}
+
+inline fn insert_code<unit>(edit bytes: List<u8>, index: Int, code: u32) {
+  old_size = bytes.size
+  bytes.reserve_exact(growth_step - old_size % growth_step)
+  if unit == 1 {
+    bytes.push(u8.wrap(code))
+  } else if unit == 2 {
+    bytes.put_le16(u16.wrap(code))
+  } else {
+    bytes.put_le32(code)
+  }
+
+  if index * unit != old_size {
+    bytes.copy_items(index * unit, (index + 1) * unit, old_size - index * unit)
+    store<unit>(edit bytes, index, code)
+  }
+}
 
 // Replaces a range of the characters, and widens or narrows the chunk to suit.
 pub fn Chunk.splice(edit self, start: Size, end: Size, new: Span) {

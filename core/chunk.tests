@@ -1,4 +1,4 @@
-import ./plain { edge_codes, encoded, narrowest_of, run_of }
+import ./plain { edge_codes, encoded, holds, narrowest_of, run_of }
 
 fn chunk_of(codes: [u32]) -> Chunk {
   bytes = encoded(codes, :four)
@@ -33,6 +33,17 @@ test "every splice of three characters, at every mix of widths" {
       expect_splice(codes, start, end, [])
       for code in edge_codes { expect_splice(codes, start, end, [code, 0x62]) }
     }
+  }
+}
+
+test "inserting a character agrees with a list, across a step in the chunk's memory" {
+  width = each(Width.all)
+  var codes = run_of(width, 1), chunk = chunk_of(codes)
+  for count, code in edge_codes.filter(code => holds(width, [code])).repeat(25) {
+    index = count * count % (codes.size + 1)
+    chunk.insert(index, code)
+    codes.insert(index, code)
+    expect chunk.width == width and chunk.bytes == encoded(codes, width)
   }
 }
 

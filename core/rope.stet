@@ -2,12 +2,14 @@
 //
 // An edit to a tree rebuilds a node at each level. So the chunk that was edited last is kept
 // outside the tree, until an edit somewhere else closes it. A short string is just an open chunk.
+import hint
 import ./chunk { Chunk }
 import ./edits
 import ./layout { Shape, max_chunk_bytes, should_merge }
 import ./page { Located, Page }
 import ./span { Span }
 import ./tree { Tree }
+import ./width { Width }
 
 // A new string of up to this many characters is one chunk, whatever their widths. Keeping its wide
 // ones apart would take a page and a tree, which cost about as much as they'd save.
@@ -115,13 +117,36 @@ pub fn Rope.tree_of(self, start: Size, end: Size) -> Tree {
 }
 
 pub inline fn Rope.replace_range(edit self, start: Size, end: Size, new: Rope) {
-  if new.only_span() is some(span) { return @splice(start, end, span) }
-  @replace_with_tree(start, end, new.tree_of(0, new.size()))
+  span = new.only_span() else return @replace_with_tree(start, end, new)
+  if start == end and span.size() == 1 { return @insert_code(start, span.at(0)) }
+  @splice(start, end, span)
 }
 
-fn Rope.replace_with_tree(edit self, start: Size, end: Size, take new: Tree) {
+// Most keystrokes only add to the open chunk, which never makes it one that should be merged.
+pub inline fn Rope.insert_code(edit self, position: Int, code: u32) {
+  index = position - @open_start()
+  if 0 <= index <= @open.size() and @open_has_room_for(code) {
+    @open.insert(index, code)
+    if edit @rest is some(rest) { rest.size += 1 }
+  } else {
+    @splice_code(position, position, code)
+  }
+}
+
+inline fn Rope.open_has_room_for(self, code: u32) -> Bool {
+  0 < @open.span().bytes.size < max_chunk_bytes and code <= @open.width.max_code()
+}
+
+pub fn Rope.splice_code(edit self, start: Size, end: Size, code: u32) {
+  hint.no_inline()
+  width = Width.of(code)
+  bytes = code.le_bytes()
+  @splice(start, end, Span { width, bytes: bytes[..width.bytes()] })
+}
+
+fn Rope.replace_with_tree(edit self, start: Size, end: Size, new: Rope) {
   var tree = @take_tree()
-  edits.replace_range(edit tree, start, end, new)
+  edits.replace_range(edit tree, start, end, new.tree_of(0, new.size()))
   self = Rope.of_tree(tree)
 }
 

@@ -153,7 +153,7 @@ pub inline fn load<unit>(bytes: [u8], index: Size) -> u32 {
 
 // Keeps the low bytes of the character. A test of whether it fits would stop the loop around it
 // from being vectorized, so callers choose the width with `narrowest`.
-inline fn store<unit>(edit bytes: [u8], index: Size, code: u32) {
+pub inline fn store<unit>(edit bytes: [u8], index: Size, code: u32) {
   require (index + 1) * unit <= bytes.size
 
   if unit == 1 {

@@ -25,6 +25,8 @@ pub fn Width.characters_in(self, bytes: Size) -> Size {
   bytes >> Int(self)
 }
 
+pub inline fn Width.max_code(self) -> u32 { u32.max_value() >> (32 - 8 * @bytes()) }
+
 pub fn wider(a: Width, b: Width) -> Width {
   if a.bytes() >= b.bytes() { a } else { b }
 }
