@@ -117,7 +117,7 @@ test "typing after an emoji doesn't stay wide" {
   string.push(0x1_f600)
   for code in run_of(:one, 5000) { string.push(code) }
   expect_holds(string, [u32(0x1_f600)] + run_of(:one, 5000))
-  expect shapes_of(string).filter(shape => shape.0 != :one) == [(:four, 32)]
+  expect shapes_of(string).filter(shape => shape.0 != :one) == [(:four, 1)]
 }
 
 test "a string can be put inside itself" {

@@ -1,4 +1,5 @@
 // Decides where one chunk ends and the next begins.
+import ./runs { first_run }
 import ./span { Span }
 import ./width { Width, wider }
 
@@ -11,7 +12,7 @@ const max_merge_waste = 256
 
 // A long run is cut into chunks of this size. If they were full, typing a letter and deleting it
 // would split a chunk and merge it again. If they were much smaller, the allocator would round them
-// up. At each width, this has to be a whole number of the blocks that `first_run` measures.
+// up. It has to be more than the gaps that `first_run` allows, so that each part needs its width.
 pub const target_chunk_bytes = max_chunk_bytes - 128
 
 // All that the layout needs to know about a chunk.
@@ -57,7 +58,7 @@ pub inline fn Plan.add_chunk(edit self, shape: Shape) {
 pub fn Plan.add_span(edit self, span: Span) {
   var start: Size = 0
   while start < span.size() {
-    (width, run_size) = span.slice(start, span.size()).first_run()
+    (width, run_size) = first_run(span.slice(start, span.size()), max_merge_waste)
     part_size = width.characters_in(target_chunk_bytes)
     var left = run_size
     while left > part_size {

@@ -7,14 +7,14 @@ fn shapes_of(codes: [u32]) -> List<(Width, Int)> {
   plan.finish().map(shape => (shape.width, Int(shape.size)))
 }
 
-test "an emoji in long text only widens its block" {
+test "an emoji in long text widens nothing else" {
   codes = run_of(:one, 1000) + run_of(:four, 1) + run_of(:one, 999)
-  expect shapes_of(codes) == [(:one, 992), (:four, 32), (:one, 976)]
+  expect shapes_of(codes) == [(:one, 1000), (:four, 1), (:one, 999)]
 }
 
 test "a short narrow run between wide ones isn't worth a chunk" {
   expect shapes_of(run_of(:two, 32) + run_of(:one, 256) + run_of(:two, 32)) == [(:two, 320)]
-  expect shapes_of(run_of(:two, 32) + run_of(:one, 288) + run_of(:two, 32)).size == 3
+  expect shapes_of(run_of(:two, 32) + run_of(:one, 257) + run_of(:two, 32)).size == 3
 }
 
 test "a run that's too long for a chunk is cut with room to spare" {

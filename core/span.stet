@@ -11,9 +11,6 @@ pub data Span { width: Width, bytes: [u8] } where bytes.size & (width.bytes() - 
 // How many bytes a scan reads between tests of whether it can stop.
 const scan_bytes = 256
 
-// Text is sorted into widths in blocks of this many characters.
-const block_size = 32
-
 pub fn Span.empty() -> Span { Span { width: :one, bytes: [] } }
 
 pub fn Span.size(self) -> Size {
@@ -48,16 +45,6 @@ pub fn Span.narrowest(self) -> Width {
     :one => :one
     :two => narrowest<2>(@bytes)
     :four => narrowest<4>(@bytes)
-  }
-}
-
-// Returns the width that the first block needs, and how many characters there are before the first
-// block that needs another.
-pub fn Span.first_run(self) -> (Width, Size) {
-  match @width {
-    :one => (:one, @size())
-    :two => first_run<2>(@bytes)
-    :four => first_run<4>(@bytes)
   }
 }
 
@@ -196,22 +183,6 @@ simd fn narrowest<unit>(bytes: [u8]) -> Width {
   }
 
   Width.of(largest)
-}
-
-// The last block may be short.
-simd fn first_run<unit>(bytes: [u8]) -> (Width, Size) {
-  size = bytes.size / unit
-  width = narrowest<unit>(bytes[..min(size, block_size) * unit])
-  var end = min(size, block_size)
-  while end + block_size <= size {
-    block = bytes[end * unit..(end + block_size) * unit]
-    var bits = u32(0)
-    for k in 0..block_size { bits |= load<unit>(block, k) }
-    if Width.of(bits) != width { return (width, end) }
-    end += block_size
-  }
-
-  (width, if narrowest<unit>(bytes[end * unit..]) == width { size } else { end })
 }
 
 simd fn count_matching<narrow_unit, wide_unit>(narrow: [u8], wide: [u8]) -> Size {

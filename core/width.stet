@@ -25,6 +25,15 @@ pub fn Width.characters_in(self, bytes: Size) -> Size {
   bytes >> Int(self)
 }
 
+// Returns the first character that needs this width.
+pub inline fn Width.min_code(self) -> u32 {
+  match self {
+    :one => 0
+    :two => 0x100
+    :four => 0x1_0000
+  }
+}
+
 pub inline fn Width.max_code(self) -> u32 { u32.max_value() >> (32 - 8 * @bytes()) }
 
 pub fn wider(a: Width, b: Width) -> Width {
