@@ -14,7 +14,7 @@ import ./core/decode { decode }
 import ./core/encode { Encoder }
 import ./core/prefix { Prefix, prefix_size }
 import ./core/rope { Rope, Spans }
-import ./core/search { Pattern }
+import ./core/search { Pattern, find_code }
 import ./core/span { Span }
 
 // Copying a String takes constant time, since the copies share all but at most one of their chunks.
@@ -195,6 +195,7 @@ pub fn String.find(self, pattern: String, start: Int = 0) -> Size? {
 
   if pattern.is_empty() { return start }
   if pattern.size() > @size() - start { return none }
+  if pattern.size() == 1 { return find_code(@rope, pattern.at(0), start) }
   var reader = @rope.reader()
   Pattern.new(pattern.to_codes()).find(edit reader, start)
 }

@@ -1,9 +1,10 @@
 import random
+import xxh
 import ./core/builder { batch_bytes, min_shared_size }
 import ./core/edits { max_listed_size }
 import ./core/plain {
-  Length, Run, byte_count, codes_of, decoded, edge_codes, expect_good_layout, found_in, replaced_in,
-  run_of,
+  Length, Run, byte_count, codes_of, decoded, edge_codes, expect_good_layout, found_in, hashed_form,
+  replaced_in, run_of,
 }
 import ./core/prefix { expect_prefix_of }
 import ./core/width { Width }
@@ -354,6 +355,14 @@ test "strings that are stored as the same bytes are told apart" {
   expect_compares_like_lists([], [0], 1)
 }
 
+test "a hash is that of the characters' plain form" (runs: Runs, seed: u64) {
+  codes = codes_of(runs)
+  for size in [0, 1, 128, 129, 2048, 2049, codes.size] {
+    part = codes.first_items(size)
+    expect String.of_codes(part).hash(seed) == xxh.xxh64(hashed_form(part), seed)
+  }
+}
+
 test "the seed changes the hash" {
   string = String.of_codes([1, 2, 3])
   expect string.hash(1) != string.hash(2)
@@ -500,6 +509,18 @@ test "searching agrees with a list" (text: List<Letter>, pattern: List<Letter>, 
   codes = text.map(letter => letter.code)
   sought = pattern.first_items(4).map(letter => letter.code)
   expect_search(String.of_codes(codes), sought, [0x3b1], Int(start) % (codes.size + 1))
+}
+
+test "one character is found wherever it is, and not by its low bytes" {
+  (filler, sought) = (each(Letter.all).code, each(Letter.all).code)
+  if filler == sought { return }
+  for index in [0, 1, 30, 31, 32, 33, 63, 64, 69, 2099] {
+    var codes = List.filled(index + 1 + index % 7, filler)
+    codes[index] = sought
+    for start in [0, index / 2, index, index + 1] {
+      expect_search(String.of_codes(codes), [sought], [0x3b1], start)
+    }
+  }
 }
 
 test "every short pattern of two letters is found where a list has it" {

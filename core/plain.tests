@@ -98,3 +98,14 @@ pub fn replaced_in(codes: [u32], pattern: [u32], new: [u32]) -> List<u32> {
 
   output
 }
+
+// The bytes that a string's hash is the XXH64 of.
+pub fn hashed_form(codes: [u32]) -> List<u8> {
+  var form = List<u8>()
+  for block in codes.chunks(2048) {
+    form.push(u8(byte_count(narrowest_of(block))))
+    form.append(encoded(block, narrowest_of(block)))
+  }
+
+  form
+}

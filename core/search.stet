@@ -2,7 +2,20 @@
 //
 // A vector loop skips to each place where the pattern's first and last characters both appear.
 // From there the search is Knuth, Morris and Pratt's, so it takes linear time on any input.
-import ./rope { Reader }
+import ./rope { Reader, Rope }
+
+// Returns where a character first appears, at or after `start`. Unlike a Pattern, this allocates
+// nothing, which counts when it's called for each line.
+pub simd fn find_code(rope: Rope, code: u32, start: Size) -> Size? {
+  var position = start
+  for span in rope.spans(start, rope.size()) {
+    index = span.skip_to_pair(code, code, 0)
+    if index < span.size() { return position + index }
+    position += span.size()
+  }
+
+  none
+}
 
 // `borders[n]` is the size of the longest proper prefix of `codes[..n]` that also ends it.
 pub type Pattern { codes: List<u32>, borders: List<Size> }
@@ -19,7 +32,7 @@ pub fn Pattern.new(take codes: List<u32>) -> Pattern {
 }
 
 // Returns the position of the first match that starts at or after `start`.
-pub fn Pattern.find(self, edit reader: Reader, start: Size) -> Size? {
+pub simd fn Pattern.find(self, edit reader: Reader, start: Size) -> Size? {
   gap = @codes.size - 1
   var matched: Size = 0, span_start = start
   while span_start < reader.rope.size() {
@@ -43,7 +56,7 @@ pub fn Pattern.find(self, edit reader: Reader, start: Size) -> Size? {
 }
 
 // Given how much of the pattern had matched, returns how much does after one more character.
-fn Pattern.matched_after(self, matched: Size, code: u32) -> Size {
+inline fn Pattern.matched_after(self, matched: Size, code: u32) -> Size {
   var size = matched
   while size > 0 and @codes[size] != code { size = @borders[size] }
   if @codes[size] == code { size + 1 } else { 0 }

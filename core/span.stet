@@ -111,7 +111,7 @@ pub fn Span.common_prefix_size(self, other: Span) -> Size {
 // Returns an index, up to the span's size, before which `first` is never followed by `last` at a
 // distance of `gap`. Near the end, where `last` would be in a later span, it only looks for
 // `first`.
-pub fn Span.skip_to_pair(self, first: u32, last: u32, gap: Size) -> Size {
+pub inline fn Span.skip_to_pair(self, first: u32, last: u32, gap: Size) -> Size {
   claim result <= @size()
   claim every i in 0..result {
     @code(i) != first or (i + gap < @size() and @code(i + gap) != last)
@@ -194,7 +194,7 @@ simd fn count_matching<narrow_unit, wide_unit>(narrow: [u8], wide: [u8]) -> Size
   )
 }
 
-simd fn find_pair<unit>(bytes: [u8], first: u32, last: u32, gap: Size) -> Size {
+inline fn find_pair<unit>(bytes: [u8], first: u32, last: u32, gap: Size) -> Size {
   size = bytes.size / unit
   paired = max(size - gap, 0)
   tail = bytes[paired * unit..]
@@ -223,7 +223,13 @@ inline fn find_index(size: Size, passes: fn(Size) -> Bool) -> Size {
     start += 32
   }
 
-  for index in start..size {
+  // The last 32 overlap those before them, which didn't pass.
+  if size >= 32 {
+    found = masks.bitmask_x32(k => passes(size - 32 + k))
+    return if found == 0 { size } else { size - 32 + masks.first_set_bit(found) }
+  }
+
+  for index in 0..size {
     if passes(index) { return index }
   }
 
