@@ -236,9 +236,9 @@ test "every edit agrees with a plain list, and leaves copies alone" (runs: Runs,
 test "a long run of small edits to a string of many chunks" {
   set_time_limit(120s)
   var rng = random.new(each(1, 2))
-  codes = List.filled_by(70, i => run_of(:one, 140 + i) + run_of(:four, 1)).flatten()
+  codes = List.filled_by(130, i => run_of(:one, 100 + i % 70) + run_of(:four, 1)).flatten()
   var twins = Twins { string: String.of_codes(codes), model: codes }
-  expect chunks_of(twins.string).size > 50
+  expect chunks_of(twins.string).size > 7 * 32
   for count in 0..400 {
     place: Place = if rng.chance(0.5) {
       :anywhere(u16.wrap(rng.next()))

@@ -10,7 +10,9 @@ import ./width { Width }
 
 // With this many, a page's fields and its reference count fill one cache line.
 const max_chunks = 7
-const max_page_bytes = max_chunk_bytes
+
+// Larger pages make the tree smaller, but an edit copies a whole one.
+const max_page_bytes = 2 * max_chunk_bytes
 
 // For each chunk, `starts` has the position of its first character. `places` has four times the
 // offset of its first byte, plus its width's number. The entries after those mark the page's end.
@@ -63,8 +65,9 @@ pub inline fn Page.at(self, position: Int) -> u32 {
 
 pub inline fn Page.prefetch_fields(self) { @starts.prefetch(0) }
 
+// The processor fetches the rest by itself, once the first are being read in order.
 pub inline fn Page.prefetch_characters(self) {
-  for offset in 0..@bytes.size by 64 { @bytes.prefetch(offset) }
+  for offset in 0..min(@bytes.size, 512) by 64 { @bytes.prefetch(offset) }
 }
 
 pub inline fn Page.first_shape(self) -> Shape { @shape(0) }

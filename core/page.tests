@@ -2,7 +2,7 @@ import ./plain { Run, codes_of, decoded, encoded, expect_good_layout, run_of }
 
 // Checks that a page is within its limit, and that its chunks account for all of its bytes.
 pub fn expect_well_formed(page: Page) {
-  expect page.bytes.size <= 2048
+  expect page.bytes.size <= 4096
   expect spans_in(page).sum(span => span.bytes.size) == page.bytes.size
   expect page.has_one_chunk() == (spans_in(page).size == 1)
   expect page.first_shape() == Shape.of(page.locate(0).span)

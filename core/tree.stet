@@ -3,7 +3,7 @@
 // Every leaf is at the same depth, and every branch but the root is at least half full.
 import ./page { Located, Page }
 
-const max_children = 16
+const max_children = 32
 const min_children = max_children / 2
 
 // The size is kept beside the pointer, so a branch can be rebuilt without visiting its children.
@@ -89,7 +89,7 @@ inline fn Branch.prefetch_after(self, index: Size) {
   if @children.get(index + 2) is some(later) {
     match later.node {
       :leaf(page) => page.prefetch_fields()
-      :branch(branch) => for k in [0, 8, 15] { branch.starts.prefetch(k) }
+      :branch(branch) => for k in 0..max_children by 8 { branch.starts.prefetch(k) }
       :empty => {}
     }
   }

@@ -41,7 +41,7 @@ pub fn expect_balanced(tree: Tree, is_root: Bool = true) {
       expect_well_formed(page.value)
     }
     :branch(branch) => {
-      expect (if is_root { 2 } else { 8 }) <= branch.children.size <= 16
+      expect (if is_root { 2 } else { 16 }) <= branch.children.size <= 32
       var end = 0
       for i, child in branch.children {
         expect_balanced(child, false)
@@ -61,7 +61,7 @@ fn expect_holds(tree: Tree, codes: [u32]) {
 }
 
 // These give trees of each height up to three, with roots that are as full and as empty as can be.
-const chunk_counts = [0, 1, 2, 7, 8, 16, 17, 40, 128, 256, 257, 600]
+const chunk_counts = [0, 1, 2, 15, 16, 32, 33, 80, 512, 1024, 1025, 2200]
 
 test "a tree of any number of chunks is balanced, and finds each character" {
   (tree, codes) = numbered(0, each(chunk_counts))
@@ -81,11 +81,12 @@ test "trees of any two heights join into a balanced one" {
 }
 
 test "a range's leaves can be listed, removed or replaced, wherever it starts and ends" {
+  set_time_limit(120s)
   (original, codes) = numbered(0, each(chunk_counts))
-  (new_tree, new_codes) = numbered(5000, each(0, 1, 40))
+  (new_tree, new_codes) = numbered(5000, each(0, 1, 80))
   var new = List<Tree>()
   if new_tree.size > 0 { new_tree.append_leaves_to(edit new, 0, new_tree.size) }
-  positions = [0, 1, 2, 15, 30, 31, 33, 255, 256, 400, 511, 1199].filter(at => at < codes.size)
+  positions = [0, 1, 2, 31, 62, 63, 65, 1023, 1024, 1600, 2047, 4399].filter(at => at < codes.size)
   for start in positions {
     for end in positions + [codes.size] {
       if start >= end { continue }
@@ -103,11 +104,14 @@ test "a range's leaves can be listed, removed or replaced, wherever it starts an
 
 test "a tree stays balanced through random replacements" {
   var rng = random.new(each(0..8))
-  var (tree, model) = numbered(0, 700)
+  var (tree, model) = numbered(0, 2500)
   for _ in 0..40 {
     start = tree.locate(rng.below(tree.size)).start
-    end = tree.locate(start + rng.below(min(tree.size - start, 1 << rng.below(11)))).end()
-    new = List.filled_by(rng.between(Int(end - start == tree.size), 1 << rng.below(9)), i => u32(i))
+    end = tree.locate(start + rng.below(min(tree.size - start, 1 << rng.below(13)))).end()
+    new = List.filled_by(
+      rng.between(Int(end - start == tree.size), 1 << rng.below(12)),
+      i => u32(i),
+    )
     tree.replace_leaves(start, end, new.map(code => leaf_of([code])))
     model.replace_range(start, end, new)
     expect_holds(tree, model)
@@ -115,8 +119,8 @@ test "a tree stays balanced through random replacements" {
 }
 
 test "a new chunk moves the later positions, and leaves a copy alone" {
-  (original, codes) = numbered(0, 300)
-  position = each(0, 100, 599)
+  (original, codes) = numbered(0, 1100)
+  position = each(0, 100, 2198)
   var tree = copy original
   found = original.locate(position)
   tree.replace_leaves(position, position + 1, [leaf_of([0x1_0000, 7, 8, 9])])
@@ -125,7 +129,8 @@ test "a new chunk moves the later positions, and leaves a copy alone" {
 }
 
 test "a tree stays balanced as its chunks are removed, down to none" {
-  (original, codes) = numbered(0, 280)
+  set_time_limit(120s)
+  (original, codes) = numbered(0, 1060)
   var tree = copy original, model = copy codes
   percent = each(0, 37, 100)
   while tree.size > 0 {
@@ -140,8 +145,8 @@ test "a tree stays balanced as its chunks are removed, down to none" {
 }
 
 test "a tree stays balanced as one chunk becomes many" {
-  count = each(1, 2, 17, 300)
-  (original, codes) = numbered(0, each(1, 16, 256))
+  count = each(1, 2, 33, 1100)
+  (original, codes) = numbered(0, each(1, 32, 1024))
   var tree = original, model = codes
   found = tree.locate(tree.size / 2)
   start = found.start

@@ -35,6 +35,29 @@ fn edit_a_large_string() {
   check("replacing matches Str's", replaced.to_text_lossy() == text.replace("fox", "🦊"))
 }
 
+// Ranges of every size are cut and pasted, and typed beside, while earlier versions are kept.
+fn move_ranges() {
+  text = (line.repeat(5) + "αβγ " + line.repeat(30) + "😀").repeat(1500)
+  var string = String.of_text(text), model = text.chars.map(char => u32(char)), rng = random.new(2)
+  var versions = List<(String, u64)>()
+  for count in 0..1500 {
+    size = rng.below(1 << rng.below(21))
+    start = rng.below(model.size - size)
+    (clipboard, codes) = (string.slice(start, start + size), copy model[start..start + size])
+    string.remove_range(start, start + size)
+    model.remove_range(start, start + size)
+    target = rng.below(model.size + 1)
+    string.insert(target, clipboard)
+    model.replace_range(target, target, codes)
+    string.insert(target, String.of_text("x"))
+    model.insert(target, 'x')
+    if count % 100 == 0 { versions.push((string, String.of_codes(model).hash())) }
+  }
+
+  check("the moves match the list's", string.to_codes() == model)
+  check("earlier versions are unchanged", versions.all(((version, hash)) => version.hash() == hash))
+}
+
 // A search that started again at each position would take 10^12 steps here.
 fn search_repetitive_text() {
   string = String.of_text("a".repeat(5_000_000) + "b" + "a".repeat(200_000))
@@ -54,6 +77,7 @@ fn double_a_string() {
 
 fn main() {
   edit_a_large_string()
+  move_ranges()
   search_repetitive_text()
   double_a_string()
 }
