@@ -1,4 +1,5 @@
 import random
+import sim
 import xxh
 import ./core/builder { batch_bytes, min_shared_size }
 import ./core/edits { max_listed_size }
@@ -103,6 +104,19 @@ test "a short slice across chunks is one chunk, at the width that it needs" {
 
     expect shapes_of(string.slice(start, start + 128)).size == 1
   }
+}
+
+test "copies of a new string, and joins of a long one, share its characters" {
+  (medium, long) = (String.of_codes(run_of(:one, 2000)), String.of_codes(run_of(:one, 40_000)))
+  var copies = List<String>(), joined = String.new()
+  allocated = sim.bytes_allocated(() => {
+    copies = List.filled(100, medium)
+    joined = join(List.filled(10, long))
+  })
+
+  expect allocated < 100_000
+  expect_holds(copies[99], run_of(:one, 2000))
+  expect_holds(joined, run_of(:one, 40_000).repeat(10))
 }
 
 test "an emoji splits a chunk, which is whole and narrow again once it's gone" {

@@ -15,6 +15,9 @@ pub const batch_bytes = 32 * target_chunk_bytes
 // A range with this many characters is quicker to share than to copy.
 pub const min_shared_size = 16 * 1024
 
+// A whole rope doesn't have to be sliced, so it's worth sharing sooner.
+const min_shared_whole_size = 4 * 1024
+
 // So few characters are quicker to widen than to start a run for.
 const max_widened_size = 2
 
@@ -59,10 +62,9 @@ pub inline fn Builder.add_span(edit self, span: Span) {
 
 // Adds many characters, without first copying them to `pending`.
 pub fn Builder.add_batch(edit self, span: Span) {
-  @flush()
   var packer = Packer.new()
   packer.add_span(span)
-  edits.append(edit @done, Tree.over(edits.leaves_of(packer)))
+  @add_tree(Tree.over(edits.leaves_of(packer)))
 }
 
 pub fn Builder.add_codes(edit self, codes: [u32]) {
@@ -73,16 +75,21 @@ pub fn Builder.add_codes(edit self, codes: [u32]) {
 
 pub inline fn Builder.add_rope(edit self, rope: Rope) {
   if rope.only_span() is some(span) { return @add_span(span) }
-  var reader = rope.reader()
-  @add_range(edit reader, 0, rope.size())
+  @add_long_rope(rope)
+}
+
+fn Builder.add_long_rope(edit self, rope: Rope) {
+  if rope.size() >= min_shared_whole_size { return @add_tree(rope.tree_of(0, rope.size())) }
+  for span in rope.spans(0, rope.size()) { @add_span(span) }
+}
+
+fn Builder.add_tree(edit self, take tree: Tree) {
+  @flush()
+  edits.append(edit @done, tree)
 }
 
 pub fn Builder.add_range(edit self, edit source: Reader, start: Size, end: Size) {
-  if end - start >= min_shared_size {
-    @flush()
-    return edits.append(edit @done, source.rope.tree_of(start, end))
-  }
-
+  if end - start >= min_shared_size { return @add_tree(source.rope.tree_of(start, end)) }
   var position = start
   while position < end {
     span = source.first_span(position, end)

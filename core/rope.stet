@@ -15,6 +15,9 @@ import ./width { Width }
 // ones apart would take a page and a tree, which cost about as much as they'd save.
 pub const max_short_size = 128
 
+// A copy of a rope copies its open chunk, so a new rope with a larger chunk starts with it closed.
+const max_unshared_bytes = 4 * max_short_size
+
 // If `open` is empty, no chunk is open.
 pub type Rope { open: Chunk, rest: Box<Rest>? }
 
@@ -28,15 +31,22 @@ type Rest {
 
 pub fn Rope.empty() -> Rope { Rope.of_chunk(Chunk.empty()) }
 
-pub fn Rope.of_chunk(take chunk: Chunk) -> Rope { Rope { open: chunk, rest: none } }
+pub inline fn Rope.of_chunk(take chunk: Chunk) -> Rope {
+  if chunk.span().bytes.size <= max_unshared_bytes { return Rope { open: chunk, rest: none } }
+  closed(Tree.leaf(Page.of_chunk(chunk)))
+}
 
 pub fn Rope.of_tree(take tree: Tree) -> Rope {
   if tree.size == 0 { return Rope.empty() }
-  if tree.size <= max_chunk_bytes {
+  if tree.size <= max_unshared_bytes {
     first = tree.locate(0).span
     if first.size() == tree.size { return Rope.of_chunk(Chunk.of(first)) }
   }
 
+  closed(tree)
+}
+
+fn closed(take tree: Tree) -> Rope {
   Rope { open: Chunk.empty(), rest: Box.of(Rest { size: tree.size, tree }) }
 }
 
@@ -112,8 +122,8 @@ pub fn Rope.tree_of(self, start: Size, end: Size) -> Tree {
     return edits.slice(rest.tree, start - shift, end - shift)
   }
 
-  var closed = copy self
-  edits.slice(closed.take_tree(), start, end)
+  var spare = copy self
+  edits.slice(spare.take_tree(), start, end)
 }
 
 pub inline fn Rope.replace_range(edit self, start: Size, end: Size, new: Rope) {
@@ -210,13 +220,14 @@ inline fn Rope.should_merge_open(self) -> Bool {
 // Closes the open chunk, and moves all of the characters out.
 fn Rope.take_tree(edit self) -> Tree {
   open = replace(edit @open, Chunk.empty())
-  rest = @rest.take()
-    else return if open.size() == 0 { Tree.empty() } else { Tree.leaf(Page.of_chunk(open)) }
-  open_start = rest.open_start
-  var tree = take rest.value.tree
-  if open.size() > 0 { edits.set_chunk(edit tree, open_start, open) }
+  if @rest.take() is some(rest) {
+    open_start = rest.open_start
+    var tree = take rest.value.tree
+    if open.size() > 0 { edits.set_chunk(edit tree, open_start, open) }
+    return tree
+  }
 
-  tree
+  if open.size() == 0 { Tree.empty() } else { Tree.leaf(Page.of_chunk(open)) }
 }
 
 // Reads a rope, and only searches it again for a position outside the page that it last read.
