@@ -1,5 +1,5 @@
 // A run of characters that owns its bytes, and keeps them at the narrowest width that holds them.
-import ./span { Span, store }
+import ./span { Span, code_at, store }
 import ./width { Width, wider }
 
 pub type Chunk { pub readonly width: Width, bytes: List<u8> }
@@ -13,6 +13,8 @@ const growth_step = 64
 pub fn Chunk.empty() -> Chunk { Chunk { width: :one, bytes: [] } }
 
 pub inline fn Chunk.of_code(code: u32) -> Chunk {
+  claim result.size() == 1 and result.span().code(0) == code
+
   width = Width.of(code)
   var bytes = List<u8>()
   bytes.put_le32(code)
@@ -41,6 +43,7 @@ pub inline fn Chunk.size(self) -> Size { @width.characters_in(@bytes.size) }
 // Inserts a character that the chunk's width holds.
 pub inline fn Chunk.insert(edit self, index: Int, code: u32) {
   require code <= @width.max_code()
+  claim @width == old @width and is_inserted(@bytes, old @bytes, @width.bytes(), index, code)
 
   match @width {
     :one => insert_code<1>(edit @bytes, index, code)
@@ -50,6 +53,9 @@ pub inline fn Chunk.insert(edit self, index: Int, code: u32) {
 }
 
 inline fn insert_code<unit>(edit bytes: List<u8>, index: Int, code: u32) {
+  proved require bytes.size % unit == 0, code < 1 << (8 * unit)
+  claim is_inserted(bytes, old bytes, unit, index, code)
+
   old_size = bytes.size
   bytes.reserve_exact(growth_step - old_size % growth_step)
   if unit == 1 {
@@ -150,6 +156,17 @@ spec fn is_spliced(after: Span, before: Span, start: Int, end: Int, new: Span) -
     and (every i in 0..start { after.code(i) == before.code(i) })
     and (every i in 0..new.size() { after.code(start + i) == new.code(i) })
     and every i in end..before.size() { after.code(i + shift) == before.code(i) }
+}
+
+// Whether `after` has the characters of `before`, with one more at an index.
+spec fn is_inserted(after: [u8], before: [u8], unit: Int, index: Int, code: Int) -> Bool {
+  after.size == before.size + unit
+    and 0 <= index <= before.size / unit
+    and (every i in 0..index { code_at(after, unit, i) == code_at(before, unit, i) })
+    and code_at(after, unit, index) == code
+    and every i in index..before.size / unit {
+      code_at(after, unit, i + 1) == code_at(before, unit, i)
+    }
 }
 
 // Whether a width holds every character that a splice leaves.
