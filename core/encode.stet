@@ -31,9 +31,9 @@ pub fn Encoder.add(edit self, span: Span) -> Size? {
     // The last block is written whole, and each byte of a chunk makes at most two of UTF-8.
     @scratch.grow_to(2 * span.bytes.size + 8 * block_size, 0)
     size = match span.width {
-      :one => encode_unchecked<1>(span.bytes, edit @scratch)
-      :two => encode_unchecked<2>(span.bytes, edit @scratch)
-      :four => encode_unchecked<4>(span.bytes, edit @scratch)
+      :one => encode_blocks<1>(span.bytes, edit @scratch)
+      :two => encode_blocks<2>(span.bytes, edit @scratch)
+      :four => encode_blocks<4>(span.bytes, edit @scratch)
     }
 
     if @scratch[..size].utf8() is some(text) {
@@ -60,7 +60,7 @@ fn encode_each(span: Span, edit text: Text) -> Size? {
 }
 
 // Returns how many bytes it wrote. They're only valid UTF-8 if each character is a scalar value.
-simd fn encode_unchecked<unit>(bytes: [u8], edit output: [u8]) -> Int {
+simd fn encode_blocks<unit>(bytes: [u8], edit output: [u8]) -> Int {
   require bytes.size >= block_size * unit
 
   size = bytes.size / unit

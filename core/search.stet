@@ -9,6 +9,7 @@ import ./rope { Reader, Rope }
 pub simd fn find_code(rope: Rope, code: u32, start: Size) -> Size? {
   var position = start
   for span in rope.spans(start, rope.size()) {
+    // With no gap, this stops at a match and nowhere else.
     index = span.skip_to_pair(code, code, 0)
     if index < span.size() { return position + index }
     position += span.size()

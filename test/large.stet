@@ -58,6 +58,18 @@ fn move_ranges() {
   check("earlier versions are unchanged", versions.all(((version, hash)) => version.hash() == hash))
 }
 
+// The tests run vector code a lane at a time, so this tries the instructions that a build has.
+fn convert_every_character() {
+  codes = List.filled_by(0x11_0000, i => u32(i)).filter(code => Char.of(code) is not none)
+  var rng = random.new(3)
+  scattered = List.filled_by(codes.size, _ => codes[rng.below(codes.size) >> rng.below(16)])
+  for sample in [codes, scattered, scattered.filter(code => code <= 0xffff)] {
+    text = Text.from_chars(sample.filter_map(code => Char.of(code)))
+    check("UTF-8 is decoded", String.of_text(text).to_codes() == sample)
+    check("UTF-8 is encoded", String.of_codes(sample).to_text_lossy() == text)
+  }
+}
+
 // A search that started again at each position would take 10^12 steps here.
 fn search_repetitive_text() {
   string = String.of_text("a".repeat(5_000_000) + "b" + "a".repeat(200_000))
@@ -78,6 +90,7 @@ fn double_a_string() {
 fn main() {
   edit_a_large_string()
   move_ranges()
+  convert_every_character()
   search_repetitive_text()
   double_a_string()
 }
