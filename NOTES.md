@@ -3,7 +3,7 @@
 ## Open questions
 - **What is a character number?** SPEC.md gives no range, so it's any 32-bit number, including a lone surrogate and anything above U+10FFFF. Only turning a string into UTF-8 cares.
 - **What is replacement?** It could mean replacing a range or replacing a pattern, so the package does both.
-- **When is a chunk small?** Two neighbors are merged if together they take at most 2,048 bytes, and widening the narrower one adds at most 256 bytes.
+- **When is a chunk small?** Two neighbors are merged if together they take at most 2,048 bytes, and widening the narrower one adds at most 256 bytes. Should that be lower? With 96, the editor's benchmark was as fast and peaked 10% lower, but `memory()` would show more small chunks, so it was left alone.
 
 ## Rules that must always hold
 1. Whatever I do to a string, it holds the characters that a plain list would, and widening or narrowing never changes one.
@@ -18,5 +18,6 @@
 - `replace` takes its matches from left to right, so they don't overlap.
 - Strings are ordered by character number, with no normalization, and a string comes before any longer one that it starts.
 - A string that grows past 2^56 characters, which sharing makes possible, panics.
+- A slice or a new string of up to 128 characters may be one chunk, at the width of its widest character.
 - The memory report counts a shared chunk wherever it appears.
 - Equal strings can report different memory, since their chunks depend on how they were made.

@@ -25,12 +25,12 @@ A character is any `u32`, and sizes and positions count characters. A range runs
 | Call | What it does | Time |
 |-|-|-|
 | `String.new()`, `String.of_text(text)`, `String.of_codes(codes)` | Makes a string | n |
-| `size()`, `is_empty()`, and copying | A copy shares its memory until it's edited | 1 |
+| `size()`, `is_empty()`, and copying | A copy shares all but a short string or the chunk that was last edited | 1 |
 | `at(index)`, `get(index)` | Reads a character. `get` returns none if it's out of bounds | log n |
 | `iter()`, `to_codes()` | Reads all the characters | n |
 | `to_text()` | Returns UTF-8, or fails with `NotUnicode` at a surrogate or a number above U+10FFFF | n |
 | `to_text_lossy()`, `"{string}"` | Writes U+FFFD for those instead | n |
-| `slice(start, end)` | Returns a range, which shares the chunks inside it | log n |
+| `slice(start, end)` | Returns a range, which shares all but its ends | log n |
 | `append(other)`, `narrow.join(parts, separator)` | Joins strings. The separator is optional | log n for each |
 | `replace_range(start, end, new)`, `insert(index, new)`, `remove_range(start, end)`, `set(index, code)`, `push(code)` | Edits in place | log n |
 | `find(pattern, start)` | Returns the first match's index, or none. `start` is optional | n |
@@ -41,34 +41,63 @@ A character is any `u32`, and sizes and positions count characters. A range runs
 
 Stet doesn't let a type with its own `==` use `<` or be a Map's key. So sort with `compare`, and key a Map by `to_codes()` or `to_text()`. The hash isn't cryptographic.
 
-`memory()` counts the bytes of the characters. Bookkeeping and the allocator's rounding come on top, and on a billion characters they added 15% to plain text, and 30% to text with an emoji in each 1,000.
+`memory()` counts the bytes of the characters. Bookkeeping and the allocator's rounding come on top. On a billion characters that had just been loaded they added about 6%, with or without an emoji in each 1,000. A String itself takes 72 bytes, which include a copy of its first 16 characters, for sorting.
 
 ## Speed
-These are from bench/main.stet, on 16 million characters and one core of a shared Xeon, where times vary by half from run to run. `stet build bench/main.stet -o tmp/bench` builds it.
+These times are from one core of a shared Xeon, where they vary by half from run to run. To build a benchmark, run `stet build bench/editor.stet -o tmp/editor`.
+
+bench/editor.stet does the editor's work that TICKET.md describes, on 32 million characters. Its times are in milliseconds, and Chinese, which needs the most memory, peaks at 450 MB.
+
+| | English | French | Curly quotes | Chat | Russian | Chinese |
+|-|-:|-:|-:|-:|-:|-:|
+| Loading | 12 | 30 | 30 | 44 | 33 | 42 |
+| A million keystrokes, with undo | 330 | 510 | 470 | 550 | 510 | 500 |
+| 20,000 cuts and pastes | 210 | 260 | 340 | 430 | 300 | 370 |
+| A million reads at random | 160 | 280 | 210 | 290 | 300 | 390 |
+| Replacing five words | 190 | 170 | 400 | 370 | 260 | 580 |
+| Splitting, hashing, sorting and joining the lines | 460 | 430 | 520 | 580 | 430 | 680 |
+| Writing UTF-8 | 17 | 21 | 47 | 30 | 45 | 74 |
+| All of the work | 1,600 | 1,900 | 2,300 | 2,700 | 2,200 | 3,100 |
+
+bench/main.stet times single calls, on 16 million characters.
 
 | | ASCII | An emoji in each 1,000 | Chinese |
 |-|-:|-:|-:|
-| Bytes a character | 1.00 | 1.10 | 2.00 |
-| `of_text` | 3 ms | 18 ms | 60 ms |
-| `==` | 3 ms | 9 ms | 9 ms |
-| `hash` | 4 ms | 17 ms | 12 ms |
-| `find`, with no match | 2 ms | 6 ms | 5 ms |
-| `at`, at random | 160 ns | 300 ns | 240 ns |
-| `slice` of 100,000 | 2 µs | 3 µs | 3 µs |
-| Inserting and removing an emoji, at random | 4 µs | 4 µs | 5 µs |
+| Bytes a character | 1.00 | 1.00 | 2.00 |
+| `of_text` | 5 ms | 6 ms | 19 ms |
+| `==` | 3 ms | 4 ms | 7 ms |
+| `hash` | 3 ms | 7 ms | 7 ms |
+| `find`, with no match | 1 ms | 2 ms | 4 ms |
+| `at`, at random | 90 ns | 80 ns | 90 ns |
+| `push` | 9 ns | 8 ns | 11 ns |
+| `slice` of 100,000 | 2 µs | 2 µs | 3 µs |
+| Inserting and removing an emoji, at random | 2 µs | 2 µs | 3 µs |
+
+Edits are fastest near the last one, where they take tens of nanoseconds. One that moves to another chunk takes a microsecond or more.
 
 ## What's proved
 These are about calls that return.
-- Every chunk is at the narrowest width that holds its characters, however it was made or edited.
-- Widening and narrowing a chunk change none of its characters. A new chunk has the characters that it was given, and replacing a range of one chunk gives what a list would.
+- The open chunk is at the narrowest width that holds its characters, however it was made or edited. That's the chunk that's being edited, or the only chunk of a short string. For a string's other chunks, this is only tested.
+- Widening and narrowing change no character that the new width holds. An open chunk starts with the characters that it was given, and inserting one or replacing a range gives what a list would.
 - Comparing two runs of characters finds their first difference, at any two widths.
 - The vector loop that a search skips ahead with never passes a place where a match could start.
 - A chunk that grows at the same width never becomes one that should be merged.
 
 ## What's only tested
-The tree that holds the chunks, and everything that spans more than one, is tested against a plain list of character numbers. That covers indexing, slicing, joining, editing, searching, comparing, hashing, UTF-8 and the memory report. After each generated edit, the tests also check that no two neighbors should have been merged and that the tree is balanced, and at the end that earlier copies haven't changed. test/large.stet makes a million edits to 20 million characters.
+The pages and the tree that hold the other chunks, and everything that spans more than one, are tested against a plain list of character numbers. That covers indexing, slicing, joining, editing, searching, comparing, hashing, UTF-8 and the memory report, and the first 16 characters that decide most comparisons. After each generated edit, the tests also check that every chunk is at its narrowest, that no two neighbors should have been merged and that the tree is balanced, and at the end that earlier copies haven't changed. test/large.stet makes a million edits to 20 million characters, cuts and pastes large ranges, and converts every Unicode character with the built vector code.
 
 Indexes and sums that the compiler can't prove safe are checked at run time. It isn't proved that no call panics, or that every loop ends.
 
 ## The code
-narrow.stet is the interface. In core/, each of these builds on those before it: `span` has the vector loops, `chunk` keeps one run at its narrowest, `layout` decides where chunks end, `tree` is a B-tree of them, and `edits` keeps a tree's layout good.
+narrow.stet is the interface. In core/, each of these builds on those before it.
+
+| Module | What it does |
+|-|-|
+| `span`, `runs` | The vector loops on characters of one width |
+| `chunk` | Keeps one run at its narrowest as it's edited |
+| `layout` | Decides where chunks end |
+| `page` | Packs up to seven chunks into one block of up to 4 KB |
+| `tree` | A B-tree of pages, which copies share |
+| `edits` | Keeps a tree's layout good |
+| `rope` | A tree, and the chunk that's open for editing |
+| `builder`, `decode`, `encode`, `search`, `compare`, `prefix` | Make and read ropes |
