@@ -6,7 +6,6 @@
 
 pub module
 
-import hint
 import ./core/builder { Builder }
 import ./core/compare
 import ./core/chunk { Chunk }
@@ -111,7 +110,6 @@ pub Iter is Iterator {
       return @bytes.load_le32(offset) & @mask
     }
 
-    hint.cold_path()
     if offset == @bytes.size {
       span = try @spans.next()
       (@bytes, @offset, @step) = (span.bytes, 0, span.width.bytes())
@@ -235,7 +233,6 @@ pub inline fn String.compare(self, other: String) -> Order {
 }
 
 fn String.compare_in_full(self, other: String) -> Order {
-  hint.no_inline()
   same = compare.common_prefix_size(@rope, other.rope)
   if same == @size() {
     return if same == other.size() { :equal } else { :less }

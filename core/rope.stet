@@ -2,7 +2,6 @@
 //
 // An edit to a tree rebuilds a node at each level. So the chunk that was edited last is kept
 // outside the tree, until an edit somewhere else closes it. A short string is just an open chunk.
-import hint
 import ./chunk { Chunk }
 import ./edits
 import ./layout { Shape, max_chunk_bytes, should_merge }
@@ -148,7 +147,6 @@ inline fn Rope.open_has_room_for(self, code: u32) -> Bool {
 }
 
 pub fn Rope.splice_code(edit self, start: Size, end: Size, code: u32) {
-  hint.no_inline()
   width = Width.of(code)
   bytes = code.le_bytes()
   @splice(start, end, Span { width, bytes: bytes[..width.bytes()] })
