@@ -46,7 +46,17 @@ Stet doesn't let a type with its own `==` use `<` or be a Map's key. So sort wit
 ## Speed
 These times are from one core of a shared Xeon, where they vary by half from run to run. To build a benchmark, run `stet build bench/editor.stet -o tmp/editor`.
 
-bench/editor.stet does the editor's work that TICKET.md describes, on 32 million characters. Its times are in milliseconds, and Chinese, which needs the most memory, peaks at 450 MB.
+bench/editor.stet does an editor's work on six documents of 32 million characters, in lines of 20 to 120. They're English in ASCII, French in Latin-1, English with a few curly quotes in every 200 characters, chat with an emoji in about every 200, Russian and Chinese. For each one, it:
+- loads the document from UTF-8
+- takes a million keystrokes in bursts of about 20 at random places, with a backspace in ten and an emoji in a hundred, and keeps a copy for undo after each of the last 1,000 bursts
+- cuts and pastes 20,000 ranges of 10 to 100,000 characters
+- reads a million characters at random, and 10,000 screens of 4,000 by slicing and iterating
+- replaces five words, one of them by an emoji
+- splits the document into lines, hashes and sorts them, and joins them again
+- pushes 5 million characters onto a new string
+- asks for the memory report, writes the document as UTF-8, and compares and hashes it against a fresh string
+
+Its times are in milliseconds, and Chinese, which needs the most memory, peaks at 450 MB.
 
 | | English | French | Curly quotes | Chat | Russian | Chinese |
 |-|-:|-:|-:|-:|-:|-:|

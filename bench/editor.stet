@@ -1,4 +1,4 @@
-// Times an editor's work on six documents, as TICKET.md describes it.
+// Times an editor's work on six documents, as README.md describes it under Speed.
 //
 //     editor [CHARACTERS [LANGUAGE]]
 //
