@@ -37,6 +37,35 @@ fn expect_holds(string: String, codes: [u32]) {
   expect memory.total_bytes() <= codes.size + 1536 * codes.count(code => code > 0xff)
 }
 
+// Reads a string in each way that a user can. An edit shifts all that follows the open chunk, so
+// the positions include those on each side of every seam.
+fn expect_reads_as(string: String, codes: [u32]) {
+  expect string.to_codes() == codes and string.iter().list() == codes
+  expect string.is_empty() == codes.is_empty() and string.get(codes.size) is none
+  var seam = 0
+  for span in string.spans() {
+    for index in [seam, seam + span.size() / 2, seam + span.size() - 1] {
+      expect string.at(index) == codes[index] and string.get(index) == codes[index]
+    }
+
+    // One character, and then a few that cross the seam, are sought from a little before them.
+    start = max(seam - 5, 0)
+    for pattern in [codes[seam..seam + 1], codes[max(seam - 2, 0)..].first_items(4)] {
+      expect string.find(String.of_codes(pattern), start) == found_in(codes, pattern, start)
+    }
+
+    seam += span.size()
+  }
+
+  text = Text.from_chars(codes.map(code => Char.of(code) else '\u{fffd}'))
+  expect string.to_text_lossy() == text
+  if codes.find_where(code => Char.of(code) is none) is some(index) {
+    expect string.to_text() fails refusal and refusal == NotUnicode { index, code: codes[index] }
+  } else {
+    expect string.to_text() == text
+  }
+}
+
 fn usage_at(width: Width, chunks: [(Width, List<u32>)]) -> Usage {
   sizes = chunks.filter_map(chunk => if chunk.0 == width { Int(chunk.1.size) } else { none })
   Usage { chunks: sizes.size, characters: sizes.sum(), bytes: sizes.sum() * byte_count(width) }
@@ -135,6 +164,16 @@ test "typing after an emoji doesn't stay wide" {
   expect shapes_of(string).filter(shape => shape.0 != :one) == [(:four, 1)]
 }
 
+test "every character is read where it now is, after its chunk or an earlier one changes size" {
+  var codes = run_of(each(Width.all), 6000), string = String.of_codes(codes)
+  start = each(10, 3000, 5990)
+  (removed, new) = (each(0, 1, 3), run_of(:one, each(0, 2)))
+  string.replace_range(start, start + removed, String.of_codes(new))
+  codes.replace_range(start, start + removed, new)
+  for index, code in codes { expect string.at(index) == code }
+  expect_reads_as(string, codes)
+}
+
 test "a string can be put inside itself" {
   codes = run_of(:two, 1500)
   var string = String.of_codes(codes)
@@ -224,6 +263,7 @@ fn Twins.apply(edit self, step: Step) {
   }
 
   expect_holds(@string, @model)
+  expect_reads_as(@string, @model)
   fresh = String.of_codes(@model)
   expect @string == fresh and @string.hash() == fresh.hash()
 }
@@ -231,7 +271,10 @@ fn Twins.apply(edit self, step: Step) {
 fn Twins.keep_version(edit self) { @earlier.push((@string, @model)) }
 
 fn Twins.expect_versions_unchanged(self) {
-  for (string, codes) in @earlier { expect_holds(string, codes) }
+  for (string, codes) in @earlier {
+    expect_holds(string, codes)
+    expect_reads_as(string, codes)
+  }
 }
 
 type Steps = List<(Step, Bool)> where it.size <= 16
