@@ -185,14 +185,26 @@ test "a string can be put inside itself" {
 type Place = anywhere(u16) | near_seam(u8, Nudge)
 type Nudge = Int where -2 <= it <= 2
 
+// Picks a character. Most mistakes would be where the width changes, so it favors those.
+type Keystroke = ordinary(Width) | edge(u8) | other(u32)
+
+fn Keystroke.code(self) -> u32 {
+  match self {
+    :ordinary(width) => run_of(width, 1)[0]
+    :edge(number) => edge_codes[Int(number) % edge_codes.size]
+    :other(code) => code
+  }
+}
+
 type Step =
   | replace(Place, Place, Run)
   | insert(Place, Run)
   | insert_earlier_version(Place, u8)
   | remove(Place, Place)
   | remove_few(Place, u8)
-  | set(Place, Width)
-  | push(Width)
+  | set(Place, Keystroke)
+  | type_at(Place, Keystroke)
+  | push(Keystroke)
   | append(Run)
   | slice(Place, Place)
 
@@ -242,14 +254,19 @@ fn Twins.apply(edit self, step: Step) {
       @string.remove_range(start, end)
       @model.remove_range(start, end)
     }
-    :set(place, width) => if @position(place) < @model.size {
+    :set(place, key) => if @position(place) < @model.size {
       index = @position(place)
-      @string.set(index, run_of(width, 1)[0])
-      @model[index] = run_of(width, 1)[0]
+      @string.set(index, key.code())
+      @model[index] = key.code()
     }
-    :push(width) => {
-      @string.push(run_of(width, 1)[0])
-      @model.push(run_of(width, 1)[0])
+    :type_at(place, key) => {
+      index = @position(place)
+      @string.insert(index, String.of_codes([key.code()]))
+      @model.insert(index, key.code())
+    }
+    :push(key) => {
+      @string.push(key.code())
+      @model.push(key.code())
     }
     :append(run) => {
       @string.append(String.of_codes(codes_of([run])))
@@ -289,6 +306,22 @@ test "every edit agrees with a plain list, and leaves copies alone" (runs: Runs,
   twins.expect_versions_unchanged()
 }
 
+test "each character at the edge of a width is set, typed and pushed, and then overwritten" {
+  width = each(Width.all)
+  codes = run_of(width, each(1, 20, 2048 / byte_count(width) + 200))
+  key: Keystroke = :edge(u8(each(0..edge_codes.size)))
+  var twins = Twins { string: String.of_codes(codes), model: codes }
+
+  // The first of each pair opens a chunk, and the second finds it open.
+  for step in [Step.push(:ordinary(width)), :push(key)] { twins.apply(step) }
+  for index in [0, codes.size / 2] {
+    place: Place = :anywhere(u16(index))
+    for step in [Step.type_at(place, :ordinary(width)), :type_at(place, key)] { twins.apply(step) }
+    for step in [Step.set(place, :ordinary(:one)), :set(place, key)] { twins.apply(step) }
+    twins.apply(:set(place, :ordinary(width)))
+  }
+}
+
 // Generated lists of steps are short, and seldom make enough chunks for a tree of several levels.
 test "a long run of small edits to a string of many chunks" {
   set_time_limit(120s)
@@ -309,7 +342,7 @@ test "a long run of small edits to a string of many chunks" {
     twins.apply(match rng.below(3) {
       0 => :insert(place, Run { width, length, extra: u8.wrap(rng.next()) })
       1 => :remove_few(place, u8(rng.below(200)))
-      else => :set(place, width)
+      else => :set(place, if count % 2 == 0 { :ordinary(width) } else { :edge(u8.wrap(count)) })
     })
   }
 

@@ -2,7 +2,9 @@
 import ./width { Width }
 
 // The numbers on each side of every change of width, and some whose low bytes look narrow.
-pub const edge_codes: [u32] = [0, 0x61, 0xff, 0x100, 0x161, 0xffff, 0x1_0000, 0x1_0061, 0xffff_ffff]
+pub const edge_codes: [u32] = [
+  0, 0x61, 0xff, 0x100, 0x161, 0xfffe, 0xffff, 0x1_0000, 0x1_0061, 0xffff_ffff,
+]
 
 pub fn byte_count(width: Width) -> Int {
   match width {
