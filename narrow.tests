@@ -1,5 +1,6 @@
 import random
 import sim
+import tasks
 import xxh
 import ./core/builder { batch_bytes, min_shared_size }
 import ./core/edits { max_listed_size }
@@ -634,4 +635,51 @@ test "a match is found across seams" (runs: Runs, place: Place, before: u8, size
 test "long stretches between matches, and a long replacement" {
   long = run_of(:two, min_shared_size + 600)
   expect_search(String.of_codes([u32(1)] + long + [1, 2, 1] + long), [1], long, 1)
+}
+
+// Each call that takes a position, or a range from `start` to `end`.
+type Call = at | set | insert | find | find_nothing | slice | replace_range | remove_range
+
+fn Call.make(self, original: String, start: Int, end: Int) {
+  var string = copy original
+  match self {
+    :at => _ = string.at(start)
+    :set => string.set(start, 'x')
+    :insert => string.insert(start, String.new())
+    :find => _ = string.find(String.of_text("xy"), start)
+    :find_nothing => _ = string.find(String.new(), start)
+    :slice => _ = string.slice(start, end)
+    :replace_range => string.replace_range(start, end, String.new())
+    :remove_range => string.remove_range(start, end)
+  }
+}
+
+fn Call.is_in_bounds(self, size: Int, start: Int, end: Int) -> Bool {
+  match self {
+    :at | :set => 0 <= start < size
+    :insert | :find | :find_nothing => 0 <= start <= size
+    :slice | :replace_range | :remove_range => 0 <= start <= end <= size
+  }
+}
+
+fn Call.panics(self, string: String, start: Int, end: Int) -> Bool {
+  sim.allow_panics(1000)
+  tasks.isolated(() => @make(string, start, end)) catch _ { return true }
+  false
+}
+
+test "a call panics if it's out of bounds, and only then" {
+  call = each(Call.all)
+  var string = String.of_codes(run_of(:one, each(0, 5, 6000)))
+
+  // After a removal, the tree still has positions that the string doesn't.
+  if each(false, true) and not string.is_empty() { string.remove_range(1, 3) }
+  size = Int(string.size())
+  positions = [Int.min_value(), -1, 0, size - 1, size, size + 1, Int.max_value()]
+  for start in positions {
+    expect (string.get(start) is none) == not Call.at.is_in_bounds(size, start, start)
+    for end in positions {
+      expect call.panics(string, start, end) == not call.is_in_bounds(size, start, end)
+    }
+  }
 }
