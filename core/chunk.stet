@@ -1,10 +1,15 @@
 // A run of characters that owns its bytes, and keeps them at the narrowest width that holds them.
-import ./span { Span, code_at, store }
+must only panic explicitly
+
+import ./lists { spliced }
+import ./span { Span, code_at, codes_in, codes_of_joined_bytes, store }
 import ./width { Width, wider }
 
 pub type Chunk { pub readonly width: Width, bytes: List<u8> }
   claim @bytes.size % @width.bytes() == 0
-  claim (Span { width: @width, bytes: @bytes }).needs(@width)
+  claim @width.is_narrowest_for(codes_in(@bytes, @width))
+
+pub spec fn Chunk.codes(self) -> [u32] { codes_in(@bytes, @width) }
 
 // A chunk's memory grows and shrinks by this many bytes, so most keystrokes don't allocate, and a
 // chunk never has this much to spare.
@@ -13,7 +18,7 @@ const growth_step = 64
 pub fn Chunk.empty() -> Chunk { Chunk { width: :one, bytes: [] } }
 
 pub inline fn Chunk.of_code(code: u32) -> Chunk {
-  claim result.size() == 1 and result.span().code(0) == code
+  claim result.codes() == [code]
 
   width = Width.of(code)
   var bytes = List<u8>()
@@ -24,8 +29,7 @@ pub inline fn Chunk.of_code(code: u32) -> Chunk {
 
 // Copies a span into a chunk.
 pub fn Chunk.of(span: Span) -> Chunk {
-  claim result.size() == span.size()
-    and every i in 0..span.size() { result.span().code(i) == span.code(i) }
+  claim result.codes() == span.codes() and result.width.bytes() <= span.width.bytes()
 
   width = span.narrowest()
   var bytes = List<u8>()
@@ -43,7 +47,8 @@ pub inline fn Chunk.size(self) -> Size { @width.characters_in(@bytes.size) }
 // Inserts a character that the chunk's width holds.
 pub inline fn Chunk.insert(edit self, index: Int, code: u32) {
   require code <= @width.max_code()
-  claim @width == old @width and is_inserted(@bytes, old @bytes, @width.bytes(), index, code)
+  proved require 0 <= index <= @size()
+  claim @width == old @width and @codes() == spliced((old self).codes(), index, index, [code])
 
   match @width {
     :one => insert_code<1>(edit @bytes, index, code)
@@ -53,7 +58,7 @@ pub inline fn Chunk.insert(edit self, index: Int, code: u32) {
 }
 
 inline fn insert_code<unit>(edit bytes: List<u8>, index: Int, code: u32) {
-  proved require bytes.size % unit == 0, code < 1 << (8 * unit)
+  proved require bytes.size % unit == 0, 0 <= index <= bytes.size / unit, code < 1 << (8 * unit)
   claim is_inserted(bytes, old bytes, unit, index, code)
 
   old_size = bytes.size
@@ -75,7 +80,8 @@ inline fn insert_code<unit>(edit bytes: List<u8>, index: Int, code: u32) {
 // Replaces a range of the characters, and widens or narrows the chunk to suit.
 pub fn Chunk.splice(edit self, start: Size, end: Size, new: Span) {
   require start <= end <= @size()
-  claim is_spliced(@span(), (old self).span(), start, end, new)
+  claim @codes() == spliced((old self).codes(), start, end, new.codes())
+  claim @width.bytes() <= max((old @width).bytes(), new.width.bytes())
 
   width = width_after_splice(@span(), start, end, new)
   if width == @width {
@@ -88,9 +94,9 @@ pub fn Chunk.splice(edit self, start: Size, end: Size, new: Span) {
 fn splice_in_place(edit bytes: List<u8>, width: Width, start: Size, end: Size, new: Span) {
   proved require bytes.size % width.bytes() == 0,
     start <= end <= bytes.size / width.bytes(),
-    new.fits_in(width)
+    width.holds_all(new.codes())
   claim bytes.size % width.bytes() == 0
-  claim is_spliced(Span { width, bytes }, Span { width, bytes: old bytes }, start, end, new)
+  claim codes_in(bytes, width) == spliced(codes_in(old bytes, width), start, end, new.codes())
 
   gap_start = start * width.bytes()
   gap_end = gap_start + new.size() * width.bytes()
@@ -99,9 +105,10 @@ fn splice_in_place(edit bytes: List<u8>, width: Width, start: Size, end: Size, n
 }
 
 fn spliced_copy(span: Span, width: Width, start: Size, end: Size, new: Span) -> List<u8> {
-  proved require start <= end <= span.size(), all_fit(span, start, end, new, width)
+  proved require start <= end <= span.size(),
+    width.holds_all(spliced(span.codes(), start, end, new.codes()))
   claim result.size % width.bytes() == 0
-  claim is_spliced(Span { width, bytes: result }, span, start, end, new)
+  claim codes_in(result, width) == spliced(span.codes(), start, end, new.codes())
 
   var bytes = List<u8>()
   bytes.reserve_exact((span.size() - (end - start) + new.size()) * width.bytes())
@@ -112,11 +119,9 @@ fn spliced_copy(span: Span, width: Width, start: Size, end: Size, new: Span) -> 
 }
 
 fn width_after_splice(span: Span, start: Size, end: Size, new: Span) -> Width {
-  proved require start <= end <= span.size(), span.needs(span.width)
-  claim all_fit(span, start, end, new, result)
-  claim new.needs(result) or any i in 0..span.size() {
-    (i < start or i >= end) and result.is_needed_by(span.code(i))
-  }
+  proved require start <= end <= span.size(), span.width.is_needed_in(span.codes())
+  claim result.is_narrowest_for(spliced(span.codes(), start, end, new.codes()))
+  claim result.bytes() <= max(span.width.bytes(), new.width.bytes())
 
   added = new.narrowest()
   if added.bytes() >= span.width.bytes() { return added }
@@ -149,15 +154,6 @@ fn move_tail(edit bytes: List<u8>, source: Size, target: Size) {
   }
 }
 
-// Whether `after` has the characters of `before`, with `new` in place of a range of them.
-spec fn is_spliced(after: Span, before: Span, start: Int, end: Int, new: Span) -> Bool {
-  shift = new.size() - (end - start)
-  after.size() == before.size() + shift
-    and (every i in 0..start { after.code(i) == before.code(i) })
-    and (every i in 0..new.size() { after.code(start + i) == new.code(i) })
-    and every i in end..before.size() { after.code(i + shift) == before.code(i) }
-}
-
 // Whether `after` has the characters of `before`, with one more at an index.
 spec fn is_inserted(after: [u8], before: [u8], unit: Int, index: Int, code: Int) -> Bool {
   after.size == before.size + unit
@@ -167,9 +163,4 @@ spec fn is_inserted(after: [u8], before: [u8], unit: Int, index: Int, code: Int)
     and every i in index..before.size / unit {
       code_at(after, unit, i + 1) == code_at(before, unit, i)
     }
-}
-
-// Whether a width holds every character that a splice leaves.
-spec fn all_fit(span: Span, start: Int, end: Int, new: Span, width: Width) -> Bool {
-  new.fits_in(width) and every i in 0..span.size() { start <= i < end or width.holds(span.code(i)) }
 }

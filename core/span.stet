@@ -2,6 +2,8 @@
 //
 // Characters are stored as little-endian bytes, so a run can be moved or hashed whatever its width.
 // Each loop is written once, and its size parameter `unit` is the width in bytes.
+must only panic explicitly
+
 import masks
 import ./width { Width }
 
@@ -20,7 +22,8 @@ pub fn Span.size(self) -> Size {
 }
 
 pub fn Span.at(self, index: Size) -> u32 {
-  claim result == @code(index)
+  proved require index < @size()
+  claim result == @codes()[index]
 
   match @width {
     :one => load<1>(@bytes, index)
@@ -30,16 +33,15 @@ pub fn Span.at(self, index: Size) -> u32 {
 }
 
 pub fn Span.slice(self, start: Size, end: Size) -> Span {
-  claim result.width == @width and result.size() == end - start
-  claim every i in 0..end - start { result.code(i) == @code(start + i) }
-  claim every i in start..end { @code(i) == result.code(i - start) }
+  proved require start <= end <= @size()
+  claim result.width == @width and result.codes() == @codes()[start..end]
 
   Span { width: @width, bytes: @bytes[start * @width.bytes()..end * @width.bytes()] }
 }
 
 // Returns the narrowest width that holds all of the characters.
 pub fn Span.narrowest(self) -> Width {
-  claim @fits_in(result) and @needs(result)
+  claim result.is_narrowest_for(@codes())
 
   match @width {
     :one => :one
@@ -51,9 +53,8 @@ pub fn Span.narrowest(self) -> Width {
 // Fills the target with the characters, widened or narrowed to a width that has to hold them.
 pub fn Span.write(self, edit target: [u8], width: Width) {
   require target.size == @size() * width.bytes()
-  claim if @fits_in(width) {
-    every i in 0..@size() { code_at(target, width.bytes(), i) == @code(i) }
-  }
+  proved require width.holds_all(@codes())
+  claim codes_in(target, width) == @codes()
 
   match (@width, width) {
     (:one, :one) | (:two, :two) | (:four, :four) => target.copy_from(@bytes)
@@ -68,13 +69,10 @@ pub fn Span.write(self, edit target: [u8], width: Width) {
 
 // Appends the characters to a list of bytes, at a width that has to hold them.
 pub fn Span.append_to(self, edit bytes: List<u8>, width: Width) {
+  proved require width.holds_all(@codes())
   claim bytes.size == old bytes.size + @size() * width.bytes()
     and bytes[..old bytes.size] == old bytes
-  claim if @fits_in(width) {
-    every i in 0..@size() {
-      code_at(bytes[old bytes.size..], width.bytes(), i) == @code(i)
-    }
-  }
+  claim codes_in(bytes[old bytes.size..], width) == @codes()
 
   if width == @width { return bytes.extend(@bytes) }
   start = bytes.size
@@ -83,6 +81,8 @@ pub fn Span.append_to(self, edit bytes: List<u8>, width: Width) {
 }
 
 pub fn Span.append_codes_to(self, edit codes: List<u32>) {
+  claim codes == old codes + @codes()
+
   match @width {
     :one => push_codes<1>(@bytes, edit codes)
     :two => push_codes<2>(@bytes, edit codes)
@@ -93,8 +93,8 @@ pub fn Span.append_codes_to(self, edit codes: List<u32>) {
 // Returns how many characters match at the starts of two spans of the same size.
 pub fn Span.common_prefix_size(self, other: Span) -> Size {
   require other.size() == @size()
-  claim result <= @size() and every i in 0..result { @code(i) == other.code(i) }
-  claim result == @size() or @code(result) != other.code(result)
+  claim result <= @size() and @codes()[..result] == other.codes()[..result]
+  claim result == @size() or @codes()[result] != other.codes()[result]
 
   match (@width, other.width) {
     (:one, :one) | (:two, :two) | (:four, :four) =>
@@ -114,8 +114,10 @@ pub fn Span.common_prefix_size(self, other: Span) -> Size {
 pub inline fn Span.skip_to_pair(self, first: u32, last: u32, gap: Size) -> Size {
   claim result <= @size()
   claim every i in 0..result {
-    @code(i) != first or (i + gap < @size() and @code(i + gap) != last)
+    @codes()[i] != first or (i + gap < @size() and @codes()[i + gap] != last)
   }
+
+  claim result == @size() or @codes()[result] == first
 
   if Width.of(first).bytes() > @width.bytes() { return @size() }
   match @width {
@@ -164,6 +166,11 @@ simd fn convert<source_unit, target_unit>(source: [u8], edit target: [u8]) {
 }
 
 simd fn push_codes<unit>(bytes: [u8], edit codes: List<u32>) {
+  claim codes.size == old codes.size + bytes.size / unit and codes[..old codes.size] == old codes
+  claim every i in old codes.size..codes.size {
+    codes[i] == code_at(bytes, unit, i - old codes.size)
+  }
+
   for i in 0..bytes.size / unit { codes.push(load<unit>(bytes, i)) }
 }
 
@@ -265,13 +272,21 @@ pub spec fn code_at(bytes: [u8], unit: Int, index: Int) -> Int {
     + 0x100_0000 * Int(bytes[4 * index + 3])
 }
 
-pub spec fn Span.code(self, index: Int) -> Int { code_at(@bytes, @width.bytes(), index) }
+// The characters that some bytes hold, as a plain list.
+pub spec fn codes_in(bytes: [u8], width: Width) -> [u32] {
+  opaque
 
-pub spec fn Span.fits_in(self, width: Width) -> Bool {
-  every i in 0..@size() { width.holds(@code(i)) }
+  claim result.size == bytes.size / width.bytes()
+  claim every i in 0..result.size { result[i] == code_at(bytes, width.bytes(), i) }
+
+  range_list(0, bytes.size / width.bytes()).map(i => u32(code_at(bytes, width.bytes(), i)))
 }
 
-// Whether no narrower width would do.
-pub spec fn Span.needs(self, width: Width) -> Bool {
-  width == :one or any i in 0..@size() { width.is_needed_by(@code(i)) }
+pub spec fn Span.codes(self) -> [u32] { codes_in(@bytes, @width) }
+
+pub proof fn codes_of_joined_bytes(a: [u8], b: [u8], width: Width) {
+  require a.size % width.bytes() == 0
+  claim codes_in(a + b, width) == codes_in(a, width) + codes_in(b, width)
+
+  cases width
 }

@@ -57,6 +57,19 @@ pub spec fn Width.is_needed_by(self, code: Int) -> Bool {
   }
 }
 
+pub spec fn Width.holds_all(self, codes: [u32]) -> Bool {
+  every i in 0..codes.size { @holds(codes[i]) }
+}
+
+// Whether no narrower width would do.
+pub spec fn Width.is_needed_in(self, codes: [u32]) -> Bool {
+  self == :one or any i in 0..codes.size { @is_needed_by(codes[i]) }
+}
+
+pub spec fn Width.is_narrowest_for(self, codes: [u32]) -> Bool {
+  @holds_all(codes) and @is_needed_in(codes)
+}
+
 test Width.of {
   0           => :one
   0xff        => :one
