@@ -1,5 +1,7 @@
 // Decides where one chunk ends and the next begins.
-import ./runs { first_run }
+must only panic explicitly
+
+import ./runs { block_size, first_run, is_run, part_of_run_is_narrowest }
 import ./span { Span }
 import ./width { Width, wider }
 
@@ -22,6 +24,23 @@ pub fn Shape.of(span: Span) -> Shape { Shape { width: span.width, size: span.siz
 
 pub fn Shape.bytes(self) -> Int { @size * @width.bytes() }
 
+// Whether these characters make a chunk of this shape, at their narrowest and within the limit.
+pub spec fn Shape.suits(self, codes: [u32]) -> Bool {
+  codes.size == @size
+    and 0 < @size * @width.bytes() <= max_chunk_bytes
+    and @width.is_narrowest_for(codes)
+}
+
+// Whether the shapes cut the characters into chunks that they suit.
+pub spec fn lays_out(shapes: [Shape], codes: [u32]) -> Bool {
+  decreases shapes.size
+
+  last = shapes.last() else return codes.size == 0
+  last.size <= codes.size
+    and last.suits(codes[codes.size - last.size..])
+    and lays_out(shapes[..shapes.size - 1], codes[..codes.size - last.size])
+}
+
 // Whether two neighbors belong in one chunk. No string keeps a pair for which this is true.
 pub fn should_merge(left: Shape, right: Shape) -> Bool {
   merged_bytes = (left.size + right.size) * wider(left.width, right.width).bytes()
@@ -40,46 +59,88 @@ pub proof fn growing_never_calls_for_a_merge(before: Shape, after: Shape, neighb
 //
 // `last` waits until its run has ended. Otherwise a wide chunk would swallow a long narrow run, one
 // cheap piece at a time.
-pub type Plan { shapes: List<Shape> = [], last: Shape = Shape { width: :one, size: 0 } }
+pub type Plan {
+  shapes: List<Shape> = [],
+  last: Shape = Shape { width: :one, size: 0 },
+  pub readonly codes: ProofOnly<List<u32>> = proof_only([]),
+}
+  claim @last.size <= @codes.size and lays_out(@shapes, @codes[..@codes.size - @last.size])
+  claim @last.size == 0 or @last.suits(@codes[@codes.size - @last.size..])
 
-pub fn Plan.new() -> Plan { Plan {} }
+pub fn Plan.new() -> Plan {
+  claim result.codes == []
+
+  Plan {}
+}
 
 // Adds characters that need their width, and fit in a chunk.
-pub inline fn Plan.add_chunk(edit self, shape: Shape) {
+pub inline fn Plan.add_chunk(edit self, shape: Shape, codes: ProofOnly<List<u32>>) {
+  proved require shape.suits(codes)
+  claim @codes == old @codes + codes
+
+  spec all = @codes + codes
+  prove all[..@codes.size] == @codes and all[@codes.size..] == codes
   if shape.width == @last.width and should_merge(@last, shape) {
+    prove all[..@codes.size - @last.size] == @codes[..@codes.size - @last.size]
+    prove all[@codes.size - @last.size..] == @codes[@codes.size - @last.size..] + codes
     @last.size += shape.size
   } else {
-    if @last.size > 0 { push_merging(edit @shapes, @last) }
+    if @last.size > 0 { push_merging(edit @shapes, @last, @codes) }
     @last = shape
   }
+
+  @codes = proof_only(all)
 }
 
 // Adds any characters, at the widths that they need.
 pub fn Plan.add_span(edit self, span: Span) {
+  claim @codes == old @codes + span.codes()
+
   var start: Size = 0
   while start < span.size() {
+    invariant start <= span.size() and @codes == old @codes + span.codes()[..start]
+
     (width, run_size) = first_run(span.slice(start, span.size()), max_merge_waste)
     part_size = width.characters_in(target_chunk_bytes)
+    spec run = span.codes()[start..start + run_size]
+    spec reach = max_merge_waste + block_size
+    prove is_run(run, width, reach)
     var left = run_size
     while left > part_size {
-      @add_chunk(Shape { width, size: part_size })
+      invariant 0 < left <= run_size
+        and @codes == old @codes + span.codes()[..start + run_size - left]
+
+      spec done = run_size - left
+      proof part_of_run_is_narrowest(run, width, reach, done, done + part_size)
+      @add_chunk(Shape { width, size: part_size }, proof_only(run[done..done + part_size]))
       left -= part_size
     }
 
-    @add_chunk(Shape { width, size: left })
+    proof part_of_run_is_narrowest(run, width, reach, run_size - left, run_size)
+    @add_chunk(Shape { width, size: left }, proof_only(run[run_size - left..]))
     start += run_size
   }
 }
 
 pub fn Plan.finish(take self) -> List<Shape> {
+  claim lays_out(result, @codes)
+
   var shapes = take @shapes
-  if @last.size > 0 { push_merging(edit shapes, @last) }
+  if @last.size > 0 { push_merging(edit shapes, @last, @codes) }
   shapes
 }
 
-fn push_merging(edit shapes: List<Shape>, shape: Shape) {
+fn push_merging(edit shapes: List<Shape>, shape: Shape, codes: ProofOnly<List<u32>>) {
+  proved require shape.size <= codes.size
+    and shape.suits(codes[codes.size - shape.size..])
+    and lays_out(shapes, codes[..codes.size - shape.size])
+  claim lays_out(shapes, codes)
+
   var merged = shape
   while shapes.last() is some(last) and should_merge(last, merged) {
+    invariant merged.size <= codes.size and merged.suits(codes[codes.size - merged.size..])
+    invariant lays_out(shapes, codes[..codes.size - merged.size])
+
     merged = Shape { width: wider(last.width, merged.width), size: last.size + merged.size }
     shapes.pop()
   }

@@ -101,7 +101,7 @@ pub fn Packer.new() -> Packer { Packer {} }
 
 // Adds characters that are already a chunk, so they're only merged and never cut.
 pub fn Packer.add_chunk(edit self, take span: Span) {
-  @plan.add_chunk(Shape.of(span))
+  @plan.add_chunk(Shape.of(span), proof_only(span.codes()))
   @spans.push(span)
 }
 
