@@ -173,7 +173,7 @@ fn leaves_of_range(leaf: Tree, start: Size, end: Size) -> List<Tree> {
 }
 
 pub fn leaves_of(take packer: Packer) -> List<Tree> {
-  var leaves = List<Tree>()
-  packer.finish((take page) => leaves.push(Tree.leaf(page)))
+  var leaves = List<Tree>(), pages = packer.finish()
+  while pages.next() is some(page) { leaves.push(Tree.leaf(page)) }
   leaves
 }

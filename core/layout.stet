@@ -41,6 +41,23 @@ pub spec fn lays_out(shapes: [Shape], codes: [u32]) -> Bool {
     and lays_out(shapes[..shapes.size - 1], codes[..codes.size - last.size])
 }
 
+// A plan grows at its end, and is carried out from its start.
+pub proof fn first_of_layout(shapes: [Shape], codes: [u32]) {
+  require lays_out(shapes, codes), shapes.size > 0
+  decreases shapes.size
+  claim shapes[0].size <= codes.size and shapes[0].suits(codes[..shapes[0].size])
+  claim lays_out(shapes[1..], codes[shapes[0].size..])
+
+  if shapes.size > 1 {
+    before = codes[..codes.size - shapes[shapes.size - 1].size]
+    first_of_layout(shapes[..shapes.size - 1], before)
+    rest = codes[shapes[0].size..]
+    prove shapes[1..][..shapes.size - 2] == shapes[..shapes.size - 1][1..]
+    prove rest[..before.size - shapes[0].size] == before[shapes[0].size..]
+    prove rest[before.size - shapes[0].size..] == codes[before.size..]
+  }
+}
+
 // Whether two neighbors belong in one chunk. No string keeps a pair for which this is true.
 pub fn should_merge(left: Shape, right: Shape) -> Bool {
   merged_bytes = (left.size + right.size) * wider(left.width, right.width).bytes()

@@ -26,7 +26,8 @@ fn packed(codes: [u32], piece_size: Int) -> List<Page> {
   bytes = encoded(codes, :four)
   var packer = Packer.new(), pages = List<Page>()
   for piece in bytes.chunks(4 * piece_size) { packer.add_span(Span { width: :four, bytes: piece }) }
-  packer.finish((take page) => pages.push(page))
+  var rest = packer.finish()
+  while rest.next() is some(page) { pages.push(page) }
   pages
 }
 

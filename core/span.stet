@@ -290,3 +290,5 @@ pub proof fn codes_of_joined_bytes(a: [u8], b: [u8], width: Width) {
 
   cases width
 }
+
+pub spec fn codes_of_spans(spans: [Span]) -> [u32] { spans.flat_map(span => span.codes()) }
