@@ -2,16 +2,22 @@
 // limit, and no two neighbors that should be merged.
 //
 // An edit lays out the leaves that it changes in a list, and then changes the tree once.
+must only panic explicitly
+
 import ./chunk { Chunk }
-import ./layout { should_merge }
+import ./layout { max_chunk_bytes, should_merge }
+import ./lists { spliced }
 import ./page { Packer, Page }
 import ./span { Span }
-import ./tree as trees { Tree }
+import ./tree as trees { Tree, codes_of, is_row, replacing_keeps_codes }
 
 // Up to this many characters, it's quicker to list a range's leaves than to share its branches.
 pub const max_listed_size = 128 * 1024
 
 pub fn slice(tree: Tree, start: Size, end: Size) -> Tree {
+  proved require tree.is_whole(), start <= end <= tree.size
+  claim result.is_whole() and result.codes == tree.codes[start..end]
+
   if start == end { return Tree.empty() }
   if end - start == tree.size { return tree }
   if end - start > max_listed_size {
@@ -34,6 +40,9 @@ pub fn slice(tree: Tree, start: Size, end: Size) -> Tree {
 }
 
 pub fn append(edit tree: Tree, take more: Tree) {
+  proved require tree.is_whole(), more.is_whole()
+  claim tree.is_whole() and tree.codes == old tree.codes + more.codes
+
   seam = tree.size
   tree = trees.joined(tree, more)
   if 0 < seam < tree.size { merge_around(edit tree, seam) }
@@ -41,6 +50,9 @@ pub fn append(edit tree: Tree, take more: Tree) {
 
 // Replaces a range of a tree that isn't empty with at most a chunk's worth of characters.
 pub fn splice(edit tree: Tree, start: Size, end: Size, new: Span) {
+  proved require tree.is_whole(), start <= end <= tree.size, tree.size > 0 or new.size() == 0
+  claim tree.is_whole() and tree.codes == spliced(old tree.codes, start, end, new.codes())
+
   if start == end and new.size() == 0 { return }
   ends = Ends.of(tree, start, end)
   var packer = Packer.new()
@@ -55,8 +67,12 @@ pub fn splice(edit tree: Tree, start: Size, end: Size, new: Span) {
   replace_leaves(edit tree, first, last, leaves)
 }
 
-// Puts a chunk in place of the one that starts at a position.
-pub fn set_chunk(edit tree: Tree, start: Size, take chunk: Chunk) {
+// Puts a chunk in place of the one that has a range.
+pub fn set_chunk(edit tree: Tree, start: Size, end: Size, take chunk: Chunk) {
+  proved require tree.is_whole(), tree.has_chunk(start, end)
+  proved require 0 < chunk.span().bytes.size <= max_chunk_bytes
+  claim tree.is_whole() and tree.codes == spliced(old tree.codes, start, end, chunk.codes())
+
   (first, leaf) = tree.leaf_at(start)
   last = first + leaf.size
   leaves: List<Tree> = if leaf.page().has_one_chunk() {
@@ -65,7 +81,7 @@ pub fn set_chunk(edit tree: Tree, start: Size, take chunk: Chunk) {
     var packer = Packer.new()
     packer.add_range(leaf.page(), 0, start - first)
     packer.add_chunk(chunk.span())
-    packer.add_range(leaf.page(), leaf.page().locate(start - first).end(), leaf.size)
+    packer.add_range(leaf.page(), end - first, leaf.size)
     leaves_of(packer)
   }
 
@@ -73,6 +89,9 @@ pub fn set_chunk(edit tree: Tree, start: Size, take chunk: Chunk) {
 }
 
 pub fn replace_range(edit tree: Tree, start: Size, end: Size, new: Tree) {
+  proved require tree.is_whole(), new.is_whole(), start <= end <= tree.size
+  claim tree.is_whole() and tree.codes == spliced(old tree.codes, start, end, new.codes)
+
   if tree.size == 0 or new.size > max_listed_size {
     tail = slice(tree, end, tree.size)
     splice(edit tree, start, tree.size, Span.empty())
@@ -92,6 +111,12 @@ pub fn replace_range(edit tree: Tree, start: Size, end: Size, new: Tree) {
 type Ends { first: read Tree, first_start: Size, last: read Tree, last_start: Size }
 
 fn Ends.of(tree: Tree, start: Size, end: Size) -> Ends {
+  proved require tree.is_tidy(), start <= end <= tree.size
+  claim tree.has_leaf(result.first_start, result.first)
+    and tree.has_leaf(result.last_start, result.last)
+  claim result.first_start <= start <= result.first_start + result.first.size
+  claim result.first_start <= result.last_start <= end <= result.last_start + result.last.size
+
   (first_start, first) = tree.leaf_at(max(start - 1, 0))
   if end <= first_start + first.size {
     return Ends { first, first_start, last: first, last_start: first_start }
@@ -103,14 +128,25 @@ fn Ends.of(tree: Tree, start: Size, end: Size) -> Ends {
 
 // Merges the leaf that holds a position with its neighbors, if they should be.
 fn merge_around(edit tree: Tree, position: Size) {
+  proved require tree.is_whole(), position < tree.size
+  claim tree.is_whole() and tree.codes == old tree.codes
+
   (start, leaf) = tree.leaf_at(position)
   replace_leaves(edit tree, start, start + leaf.size, [leaf])
 }
 
 // Puts leaves in place of a range of whole ones, along with any neighbors that they merge with.
 fn replace_leaves(edit tree: Tree, start: Size, end: Size, take new: List<Tree>) {
+  proved require tree.is_whole(), start < end, tree.has_leaves(start, end), is_row(new, 0)
+  claim tree.is_whole() and tree.codes == spliced(old tree.codes, start, end, codes_of(new))
+
+  spec expected = spliced(tree.codes, start, end, codes_of(new))
+
   var leaves = new, first = start, last = end
   loop {
+    invariant first < last and tree.has_leaves(first, last) and is_row(leaves, 0)
+    invariant spliced(tree.codes, first, last, codes_of(leaves)) == expected
+
     if last < tree.size {
       (_, next) = tree.leaf_at(last)
       if leaves.is_empty() or should_merge_leaves(leaves[leaves.size - 1], next) {
@@ -133,6 +169,9 @@ fn replace_leaves(edit tree: Tree, start: Size, end: Size, take new: List<Tree>)
 }
 
 fn append_leaves(edit leaves: List<Tree>, tree: Tree, start: Size, end: Size) {
+  proved require tree.is_whole(), tree.has_leaves(start, end), is_row(leaves, 0)
+  claim is_row(leaves, 0) and codes_of(leaves) == codes_of(old leaves) + tree.codes[start..end]
+
   if start == end { return }
   seam = leaves.size
   tree.append_leaves_to(edit leaves, start, end)
@@ -140,6 +179,9 @@ fn append_leaves(edit leaves: List<Tree>, tree: Tree, start: Size, end: Size) {
 }
 
 fn append_merging(edit leaves: List<Tree>, take more: List<Tree>) {
+  proved require is_row(leaves, 0), is_row(more, 0)
+  claim is_row(leaves, 0) and codes_of(leaves) == codes_of(old leaves) + codes_of(more)
+
   seam = leaves.size
   leaves.append(more)
   merge_at(edit leaves, seam)
@@ -148,11 +190,18 @@ fn append_merging(edit leaves: List<Tree>, take more: List<Tree>) {
 // Merges the chunks that meet before the leaf at an index, if they should be.
 // allow(may-not-terminate): Each merge leaves fewer chunks.
 fn merge_at(edit leaves: List<Tree>, seam: Int) {
+  proved require is_row(leaves, 0)
+  claim is_row(leaves, 0) and codes_of(leaves) == codes_of(old leaves)
+
   if seam <= 0 or seam >= leaves.size { return }
   if not should_merge_leaves(leaves[seam - 1], leaves[seam]) { return }
   var packer = Packer.new()
-  for leaf in leaves[seam - 1..seam + 1] { packer.add_range(leaf.page(), 0, leaf.size) }
+  packer.add_range(leaves[seam - 1].page(), 0, leaves[seam - 1].size)
+  packer.add_range(leaves[seam].page(), 0, leaves[seam].size)
   merged = leaves_of(packer)
+  prove codes_of(merged) == leaves[seam - 1].codes + leaves[seam].codes
+  prove identical(leaves[seam - 1..seam + 1], [leaves[seam - 1], leaves[seam]])
+  proof replacing_keeps_codes(leaves, seam - 1, seam + 1, merged)
   next_seam = seam - 1 + merged.size
   leaves.replace_range(seam - 1, seam + 1, merged)
 
@@ -162,10 +211,15 @@ fn merge_at(edit leaves: List<Tree>, seam: Int) {
 }
 
 fn should_merge_leaves(left: Tree, right: Tree) -> Bool {
+  proved require left.is_leaf(), right.is_leaf()
+
   should_merge(left.page().last_shape(), right.page().first_shape())
 }
 
 fn leaves_of_range(leaf: Tree, start: Size, end: Size) -> List<Tree> {
+  proved require leaf.is_leaf(), start <= end <= leaf.size
+  claim is_row(result, 0) and codes_of(result) == leaf.codes[start..end]
+
   if end - start == leaf.size { return [leaf] }
   var packer = Packer.new()
   packer.add_range(leaf.page(), start, end)
@@ -173,7 +227,16 @@ fn leaves_of_range(leaf: Tree, start: Size, end: Size) -> List<Tree> {
 }
 
 pub fn leaves_of(take packer: Packer) -> List<Tree> {
+  claim is_row(result, 0) and codes_of(result) == packer.codes()
+
+  spec codes = packer.codes()
+
   var leaves = List<Tree>(), pages = packer.finish()
-  while pages.next() is some(page) { leaves.push(Tree.leaf(page)) }
+  while pages.next() is some(page) {
+    invariant is_row(leaves, 0) and codes_of(leaves) + pages.codes() == codes
+
+    leaves.push(Tree.leaf(page))
+  }
+
   leaves
 }

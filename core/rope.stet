@@ -219,9 +219,9 @@ inline fn Rope.should_merge_open(self) -> Bool {
 fn Rope.take_tree(edit self) -> Tree {
   open = replace(edit @open, Chunk.empty())
   if @rest.take() is some(rest) {
-    open_start = rest.open_start
+    (start, end) = (rest.open_start, rest.open_start + rest.stale.size)
     var tree = take rest.value.tree
-    if open.size() > 0 { edits.set_chunk(edit tree, open_start, open) }
+    if open.size() > 0 { edits.set_chunk(edit tree, start, end, open) }
     return tree
   }
 
