@@ -129,7 +129,7 @@ fn page_of(take bytes: List<u8>, shapes: [Shape], take codes: ProofOnly<List<u32
 }
 
 pub fn Page.size(self) -> Size {
-  claim result == @codes.size > 0
+  claim result == @codes.size > 0 and @is_cut(0) and @is_cut(result)
 
   @starts[max_chunks]
 }

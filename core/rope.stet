@@ -2,12 +2,15 @@
 //
 // An edit to a tree rebuilds a node at each level. So the chunk that was edited last is kept
 // outside the tree, until an edit somewhere else closes it. A short string is just an open chunk.
+must only panic explicitly
+
 import ./chunk { Chunk }
 import ./edits
 import ./layout { Shape, max_chunk_bytes, should_merge }
-import ./page { Located, Page }
-import ./span { Span }
-import ./tree { Tree }
+import ./lists { has_at, spliced }
+import ./page { Located, Page, is_narrow_chunk }
+import ./span { Span, codes_in, codes_of_joined_bytes }
+import ./tree { Tree, checked_size }
 import ./width { Width }
 
 // A new string of up to this many characters is one chunk, whatever their widths. Keeping its wide
@@ -19,6 +22,25 @@ const max_unshared_bytes = 4 * max_short_size
 
 // If `open` is empty, no chunk is open.
 pub type Rope { open: Chunk, rest: Box<Rest>? }
+  claim @open.span().bytes.size <= max_chunk_bytes
+  claim if @rest is some(rest) {
+    rest.tree.is_tidy()
+      and rest.size == rest.tree.size - rest.stale.size + @open.size()
+      and if @open.size() > 0 {
+        rest.tree.has_chunk(rest.open_start, rest.open_start + rest.stale.size)
+      } else {
+        rest.open_start == 0 and rest.stale.size == 0
+      }
+  }
+
+pub spec fn Rope.codes(self) -> [u32] {
+  opaque
+
+  claim result.size == @size()
+
+  rest = @rest else return @open.codes()
+  spliced(rest.tree.codes, rest.open_start, rest.open_start + rest.stale.size, @open.codes())
+}
 
 // The tree still has the open chunk as it was, at `open_start`, and `stale` is that one's shape.
 type Rest {
@@ -28,14 +50,24 @@ type Rest {
   stale: Shape = Shape { width: :one, size: 0 },
 }
 
-pub fn Rope.empty() -> Rope { Rope.of_chunk(Chunk.empty()) }
+pub fn Rope.empty() -> Rope {
+  claim result.codes() == []
+
+  Rope.of_chunk(Chunk.empty())
+}
 
 pub inline fn Rope.of_chunk(take chunk: Chunk) -> Rope {
+  proved require chunk.span().bytes.size <= max_chunk_bytes
+  claim result.codes() == chunk.codes()
+
   if chunk.span().bytes.size <= max_unshared_bytes { return Rope { open: chunk, rest: none } }
   closed(Tree.leaf(Page.of_chunk(chunk)))
 }
 
 pub fn Rope.of_tree(take tree: Tree) -> Rope {
+  proved require tree.is_whole()
+  claim result.codes() == tree.codes
+
   if tree.size == 0 { return Rope.empty() }
   if tree.size <= max_unshared_bytes {
     first = tree.locate(0).span
@@ -46,6 +78,9 @@ pub fn Rope.of_tree(take tree: Tree) -> Rope {
 }
 
 fn closed(take tree: Tree) -> Rope {
+  proved require tree.is_tidy()
+  claim result.codes() == tree.codes
+
   Rope { open: Chunk.empty(), rest: Box.of(Rest { size: tree.size, tree }) }
 }
 
@@ -55,6 +90,10 @@ pub fn Rope.size(self) -> Size {
 
 // Returns the characters, if they're all in the open chunk.
 pub fn Rope.only_span(self) -> Span? {
+  claim if result is some(span) {
+    span.codes() == @codes() and (span.size() == 0 or is_narrow_chunk(span))
+  }
+
   if @rest is none { @open.span() } else { none }
 }
 
@@ -65,6 +104,9 @@ pub fn Rope.prefetch(self) {
 }
 
 pub inline fn Rope.at(self, position: Size) -> u32 {
+  proved require position < @size()
+  claim result == @codes()[position]
+
   rest = @rest else return @open.span().at(position)
   if @is_open_at(rest, position) { return @open.span().at(position - rest.open_start) }
   rest.tree.at(position - rest.shift_at(position))
@@ -72,6 +114,9 @@ pub inline fn Rope.at(self, position: Size) -> u32 {
 
 // Finds the chunk that holds a character.
 inline fn Rope.locate(self, position: Size) -> Located {
+  proved require position < @size()
+  claim result.is_around(position, @codes())
+
   rest = @rest else return Located { start: 0, span: @open.span() }
   if @is_open_at(rest, position) {
     return Located { start: rest.open_start, span: @open.span() }
@@ -84,6 +129,8 @@ inline fn Rope.locate(self, position: Size) -> Located {
 
 // This takes one jump, where two comparisons would often mispredict the first.
 inline fn Rope.is_open_at(self, rest: Rest, position: Size) -> Bool {
+  claim result == (rest.open_start <= position < rest.open_start + @open.size())
+
   u64.wrap(position - rest.open_start) < u64(@open.size())
 }
 
@@ -93,6 +140,9 @@ fn Rest.shift_at(self, position: Size) -> Int {
 }
 
 pub fn Rope.slice(self, start: Size, end: Size) -> Rope {
+  proved require start <= end <= @size()
+  claim result.codes() == @codes()[start..end]
+
   if start == end { return Rope.empty() }
   if end - start == @size() { return self }
   found = @locate(start)
@@ -105,17 +155,29 @@ pub fn Rope.slice(self, start: Size, end: Size) -> Rope {
 }
 
 fn Rope.gather(self, start: Size, end: Size) -> Chunk {
+  proved require start <= end <= @size(), end - start <= max_short_size
+  claim result.codes() == @codes()[start..end]
+
   var wide = [u8(0); 4 * max_short_size], used: Size = 0
   for span in @spans(start, end) {
+    invariant used % 4 == 0 and used / 4 + _rest.codes().size == end - start
+    invariant codes_in(wide[..used], :four) + _rest.codes() == @codes()[start..end]
+
+    spec before = wide[..used]
     span.write(edit wide[used..used + 4 * span.size()], :four)
+    proof codes_of_joined_bytes(before, wide[used..used + 4 * span.size()], :four)
+    prove wide[..used + 4 * span.size()] == before + wide[used..used + 4 * span.size()]
     used += 4 * span.size()
   }
 
   Chunk.of(Span { width: :four, bytes: wide[..used] })
 }
 
-// Returns a range as a tree, with no chunk open.
+// Returns a range that isn't empty as a tree, with no chunk open.
 pub fn Rope.tree_of(self, start: Size, end: Size) -> Tree {
+  proved require start < end <= @size()
+  claim result.is_whole() and result.codes == @codes()[start..end]
+
   if @rest is some(rest) and (end <= rest.open_start or start >= rest.open_start + @open.size()) {
     shift = rest.shift_at(start)
     return edits.slice(rest.tree, start - shift, end - shift)
@@ -126,17 +188,23 @@ pub fn Rope.tree_of(self, start: Size, end: Size) -> Tree {
 }
 
 pub inline fn Rope.replace_range(edit self, start: Size, end: Size, new: Rope) {
+  proved require start <= end <= @size()
+  claim @codes() == spliced((old self).codes(), start, end, new.codes())
+
   span = new.only_span() else return @replace_with_tree(start, end, new)
   if start == end and span.size() == 1 { return @insert_code(start, span.at(0)) }
   @splice(start, end, span)
 }
 
 // Most keystrokes only add to the open chunk, which never makes it one that should be merged.
-pub inline fn Rope.insert_code(edit self, position: Int, code: u32) {
+pub inline fn Rope.insert_code(edit self, position: Size, code: u32) {
+  proved require position <= @size()
+  claim @codes() == spliced((old self).codes(), position, position, [code])
+
   index = position - @open_start()
   if 0 <= index <= @open.size() and @open_has_room_for(code) {
     @open.insert(index, code)
-    if edit @rest is some(rest) { rest.size += 1 }
+    if edit @rest is some(rest) { rest.size = checked_size(rest.size + 1) }
   } else {
     @splice_code(position, position, code)
   }
@@ -147,12 +215,18 @@ inline fn Rope.open_has_room_for(self, code: u32) -> Bool {
 }
 
 pub fn Rope.splice_code(edit self, start: Size, end: Size, code: u32) {
+  proved require start <= end <= @size()
+  claim @codes() == spliced((old self).codes(), start, end, [code])
+
   width = Width.of(code)
   bytes = code.le_bytes()
   @splice(start, end, Span { width, bytes: bytes[..width.bytes()] })
 }
 
 fn Rope.replace_with_tree(edit self, start: Size, end: Size, new: Rope) {
+  proved require start <= end <= @size(), new.size() > 0
+  claim @codes() == spliced((old self).codes(), start, end, new.codes())
+
   var tree = @take_tree()
   edits.replace_range(edit tree, start, end, new.tree_of(0, new.size()))
   self = Rope.of_tree(tree)
@@ -160,6 +234,9 @@ fn Rope.replace_with_tree(edit self, start: Size, end: Size, new: Rope) {
 
 // Replaces a range with at most a chunk's worth of characters, which are at their narrowest.
 pub fn Rope.splice(edit self, start: Size, end: Size, new: Span) {
+  proved require start <= end <= @size(), new.bytes.size <= max_chunk_bytes
+  claim @codes() == spliced((old self).codes(), start, end, new.codes())
+
   if start == end and new.size() == 0 { return }
   if @size() == 0 {
     self = Rope.of_chunk(Chunk.of(new))
@@ -180,10 +257,16 @@ pub fn Rope.splice(edit self, start: Size, end: Size, new: Span) {
     self = opened_at(tree, position)
   }
 
+  prove @codes() == (old self).codes()
+  prove @open_start() <= start and end <= @open_start() + @open.size() and @open.size() > 0
+  spec size = @open.size() - (end - start) + new.size()
+  prove 0 < size * max(@open.width.bytes(), new.width.bytes()) <= max_chunk_bytes
   offset = start - @open_start()
   @open.splice(offset, offset + (end - start), new)
   edit rest = @rest else return
-  rest.size += new.size() - (end - start)
+  rest.size = checked_size(rest.size + new.size() - (end - start))
+
+  prove @codes() == spliced((old self).codes(), start, end, new.codes())
 
   // Closing a chunk merges it.
   if @should_merge_open() { self = Rope.of_tree(@take_tree()) }
@@ -191,6 +274,8 @@ pub fn Rope.splice(edit self, start: Size, end: Size, new: Span) {
 
 // Whether a range is within a chunk, which would be worth keeping as one after the edit.
 inline fn can_splice(chunk: Located, start: Size, end: Size, new: Span) -> Bool {
+  proved require start <= end, chunk.start + chunk.span.size() <= 1 << 56
+
   if start < chunk.start or end > chunk.end() { return false }
   kept = Shape { width: chunk.span.width, size: chunk.span.size() - (end - start) }
   chunk.span.size() > 0 and kept.size + new.size() > 0 and should_merge(kept, Shape.of(new))
@@ -199,6 +284,12 @@ inline fn can_splice(chunk: Located, start: Size, end: Size, new: Span) -> Bool 
 fn Rope.open_start(self) -> Size { @rest?.open_start else 0 }
 
 fn opened_at(take tree: Tree, position: Size) -> Rope {
+  spec chunk = (old tree).locate(position)
+  proved require tree.is_whole(), position < tree.size
+  claim result.codes() == tree.codes
+  claim result.open_start() == chunk.start and result.open.size() == chunk.span.size()
+  claim result.open.width.bytes() <= chunk.span.width.bytes()
+
   found = tree.locate(position)
   (open, open_start, stale) = (Chunk.of(found.span), found.start, Shape.of(found.span))
   Rope { open, rest: Box.of(Rest { size: tree.size, tree, open_start, stale }) }
@@ -217,6 +308,8 @@ inline fn Rope.should_merge_open(self) -> Bool {
 
 // Closes the open chunk, and moves all of the characters out.
 fn Rope.take_tree(edit self) -> Tree {
+  claim result.is_whole() and result.codes == (old self).codes()
+
   open = replace(edit @open, Chunk.empty())
   if @rest.take() is some(rest) {
     (start, end) = (rest.open_start, rest.open_start + rest.stale.size)
@@ -230,22 +323,43 @@ fn Rope.take_tree(edit self) -> Tree {
 
 // Reads a rope, and only searches it again for a position outside the page that it last read.
 pub type Reader { pub readonly rope: read Rope, chunk: Located, window: Window? }
+  claim has_at(@rope.codes(), @chunk.start, @chunk.span.codes())
+  claim @chunk.span.size() == 0 or is_narrow_chunk(@chunk.span)
+  claim if @window is some(window) { window.shows(@rope.codes()) }
 
 // The positions from `first` up to `end` are in a page, which starts at `start`. That's all of the
 // page, unless the open chunk stands in for part of it.
 type Window { page: read Page, start: Int, first: Size, end: Size }
 
+// Whether the window is onto whole chunks of its page, which have their part of these characters.
+spec fn Window.shows(self, codes: [u32]) -> Bool {
+  @start <= @first <= @end <= @start + @page.codes.size
+    and has_at(codes, @first, @page.codes[@first - @start..@end - @start])
+    and @page.is_cut(@first - @start)
+    and @page.is_cut(@end - @start)
+}
+
 pub inline fn Rope.reader(self) -> Reader {
+  claim identical(result.rope, self)
+
   Reader { rope: self, chunk: Located { start: @open_start(), span: @open.span() }, window: none }
 }
 
 // Returns the start of a range that isn't empty, as far as it's in one chunk.
 pub inline fn Reader.first_span(edit self, start: Size, end: Size) -> Span {
+  proved require start < end <= @rope.size()
+  claim identical(@rope, old @rope) and 0 < result.size() <= end - start
+  claim has_at(@rope.codes(), start, result.codes())
+  claim result.bytes.size <= max_chunk_bytes and result.width.is_needed_in(@rope.codes())
+
   if start < @chunk.start or start >= @chunk.end() { @move_to(start) }
   @chunk.span.slice(start - @chunk.start, min(end, @chunk.end()) - @chunk.start)
 }
 
 inline fn Reader.move_to(edit self, position: Size) {
+  proved require position < @rope.size()
+  claim identical(@rope, old @rope) and @chunk.is_around(position, @rope.codes())
+
   if not (@window is some(last) and last.first <= position < last.end) {
     @window = @rope.window_at(position)
   }
@@ -260,6 +374,13 @@ inline fn Reader.move_to(edit self, position: Size) {
 
 // Returns none for a position in the open chunk.
 fn Rope.window_at(self, position: Size) -> Window? {
+  proved require position < @size()
+  claim if result is some(window) {
+    window.shows(@codes()) and window.first <= position < window.end
+  } else {
+    @open_start() <= position < @open_start() + @open.size()
+  }
+
   rest = try @rest
   if @is_open_at(rest, position) { return none }
   shift = rest.shift_at(position)
@@ -275,15 +396,31 @@ fn Rope.window_at(self, position: Size) -> Window? {
 
 // Yields the characters of a range, a chunk at a time.
 pub type Spans { reader: Reader, position: Size, end: Size }
+  claim @position <= @end <= @reader.rope.size()
+
+// The characters that are still to come.
+pub spec fn Spans.codes(self) -> [u32] { @all_codes()[@position..@end] }
+
+pub spec fn Spans.all_codes(self) -> [u32] { @reader.rope.codes() }
 
 pub fn Rope.spans(self, start: Size, end: Size) -> Spans {
   require start <= end <= @size()
+  claim result.codes() == @codes()[start..end] and result.all_codes() == @codes()
 
   Spans { reader: @reader(), position: start, end }
 }
 
 pub Spans is Iterator {
   inline fn next(edit self) -> Span? {
+    claim @all_codes() == (old self).all_codes()
+    claim if result is some(span) {
+      (old self).codes() == span.codes() + @codes()
+        and 0 < span.bytes.size <= max_chunk_bytes
+        and span.width.is_needed_in(@all_codes())
+    } else {
+      (old self).codes() == [] and @codes() == []
+    }
+
     if @position == @end { return none }
     span = @reader.first_span(@position, @end)
     @position += span.size()

@@ -13,7 +13,7 @@ pub fn expect_consistent(rope: Rope) {
   }
 }
 
-fn codes_in(rope: Rope, start: Size, end: Size) -> List<u32> {
+fn codes_between(rope: Rope, start: Size, end: Size) -> List<u32> {
   var codes = List<u32>()
   for span in rope.spans(start, end) { codes.append(decoded(span.bytes, span.width)) }
   codes
@@ -39,7 +39,7 @@ test "spans cover just the range that was asked for" {
   expect rope.open.size() > 3
   expect_consistent(rope)
   for start in 0..=codes.size {
-    for end in start..=codes.size { expect codes_in(rope, start, end) == codes[start..end] }
+    for end in start..=codes.size { expect codes_between(rope, start, end) == codes[start..end] }
   }
 }
 
@@ -47,7 +47,7 @@ test "a slice has the open chunk's edits, wherever it starts and ends" {
   (rope, codes) = with_open_chunk()
   for start in 0..=codes.size {
     for end in start..=codes.size {
-      expect codes_in(rope.slice(start, end), 0, end - start) == codes[start..end]
+      expect codes_between(rope.slice(start, end), 0, end - start) == codes[start..end]
     }
   }
 }
