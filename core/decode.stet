@@ -40,16 +40,16 @@ simd fn decode_any(input: [u8]) -> Rope {
       rest = rest[ascii.size..]
     } else if is_four_byte_lead(rest[0]) {
       stretch = rest[..wide_stretch_size(rest)]
-      builder.add_with(:four, (edit bytes) => append_wide(stretch, edit bytes))
+      add_wide(stretch, edit builder)
       rest = rest[stretch.size..]
     } else if ascii.size >= min_ascii_run
         or ascii.size == rest.size
         or is_four_byte_lead(rest[ascii.size]) {
-      builder.add_with(:one, (edit bytes) => bytes.extend(ascii))
+      builder.add_at_own_width(Span { width: :one, bytes: ascii })
       rest = rest[ascii.size..]
     } else {
       (used, count) = decode_stretch(rest, edit units)
-      builder.add_with(:two, (edit bytes) => bytes.put_le16s(units[..count], unit => unit))
+      builder.add_units(units[..count])
       rest = rest[used..]
     }
   }
@@ -126,11 +126,11 @@ inline fn wide_stretch_size(input: [u8]) -> Size {
   end
 }
 
-fn append_wide(input: [u8], edit bytes: List<u8>) {
+fn add_wide(input: [u8], edit builder: Builder) {
   var at: Size = 0
   while at < input.size {
     (code, size) = decode_one(input, at)
-    bytes.put_le32(code)
+    builder.add_code(code)
     at += size
   }
 }
