@@ -11,3 +11,14 @@ pub spec fn spliced(codes: [u32], start: Int, end: Int, new: [u32]) -> [u32] {
 pub spec fn has_at(codes: [u32], start: Int, part: [u32]) -> Bool {
   0 <= start and start + part.size <= codes.size and codes[start..start + part.size] == part
 }
+
+// Whether no match of a pattern starts in a range.
+pub spec fn has_no_match(codes: [u32], pattern: [u32], start: Int, end: Int) -> Bool {
+  every i in start..end { not has_at(codes, i, pattern) }
+}
+
+// Whether a search from `start` should give this answer.
+pub spec fn is_first_match(found: Size?, codes: [u32], pattern: [u32], start: Int) -> Bool {
+  index = found else return has_no_match(codes, pattern, start, codes.size + 1)
+  start <= index and has_at(codes, index, pattern) and has_no_match(codes, pattern, start, index)
+}
