@@ -11,19 +11,35 @@ import ./core/compare
 import ./core/chunk { Chunk }
 import ./core/decode { decode }
 import ./core/encode { Encoder }
-import ./core/prefix { Prefix, prefix_size }
+import ./core/lists { is_first_match, replaced, spliced, unmatched_part_is_kept }
+import ./core/prefix { Prefix, prefixes_never_mislead }
 import ./core/rope { Rope, Spans }
 import ./core/search { Pattern, find_code }
-import ./core/span { Span }
+import ./core/span { Span, codes_in, masked_word }
+import ./core/width { Width }
 
 // Copying a String takes constant time, since the copies share all but at most one of their chunks.
 pub type String { prefix: Prefix, rope: Rope }
+  claim @prefix.stands_for(@rope.codes())
 
-inline fn of_rope(take rope: Rope) -> String { String { prefix: Prefix.of(rope), rope } }
+// A string's characters, as a plain list. The claims say what each call does in terms of this.
+pub spec fn String.codes(self) -> [u32] { @rope.codes() }
 
-pub fn String.new() -> String { of_rope(Rope.empty()) }
+inline fn of_rope(take rope: Rope) -> String {
+  claim result.codes() == rope.codes()
+
+  String { prefix: Prefix.of(rope), rope }
+}
+
+pub fn String.new() -> String {
+  claim result.codes() == []
+
+  of_rope(Rope.empty())
+}
 
 pub fn String.of_codes(codes: [u32]) -> String {
+  claim result.codes() == codes
+
   if codes is [code] {
     return String { prefix: Prefix.of_code(code), rope: Rope.of_chunk(Chunk.of_code(code)) }
   }
@@ -36,26 +52,44 @@ pub fn String.of_codes(codes: [u32]) -> String {
 // Returns a string with a character for each of the text's code points.
 pub fn String.of_text(text: Str) -> String { of_rope(decode(text)) }
 
-pub fn String.size(self) -> Size { @rope.size() }
+pub fn String.size(self) -> Size {
+  claim result == @codes().size
 
-pub fn String.is_empty(self) -> Bool { @size() == 0 }
+  @rope.size()
+}
+
+pub fn String.is_empty(self) -> Bool {
+  claim result == (@codes() == [])
+
+  @size() == 0
+}
 
 // Returns the character at an index. To read many in order, `iter` is faster.
 pub inline fn String.at(self, index: Int) -> u32 {
   require 0 <= index < @size()
+  claim result == @codes()[index]
 
   @rope.at(index)
 }
 
 // Returns the character at an index, or none if the index is out of bounds.
 pub fn String.get(self, index: Int) -> u32? {
+  claim result == @codes().get(index)
+
   if 0 <= index < @size() { @at(index) } else { none }
 }
 
 pub fn String.to_codes(self) -> List<u32> {
+  claim result == @codes()
+
   var codes = List<u32>()
   codes.reserve_exact(@size())
-  for span in @spans() { span.append_codes_to(edit codes) }
+  for span in @spans() {
+    invariant codes + _rest.codes() == @codes()
+
+    span.append_codes_to(edit codes)
+  }
+
   codes
 }
 
@@ -71,6 +105,8 @@ NotUnicode is Shown {
 pub fn String.to_text(self) -> Text fails NotUnicode {
   var encoder = Encoder.new(@size()), start: Size = 0
   for span in @spans() {
+    invariant start + _rest.codes().size == @size()
+
     if encoder.add(span) is some(offset) {
       fail NotUnicode { index: start + offset, code: span.at(offset) }
     }
@@ -97,15 +133,35 @@ String is Shown {
 // `bytes` is a chunk's, and has the next character at `offset`. A character is read as four bytes
 // and masked, so that the loop doesn't depend on the width.
 pub type Iter { spans: Spans, bytes: [u8], offset: Size, step: Size, mask: u32 }
+  claim @step == @width().bytes() and (@bytes.size == 0 or @mask == @width().max_code())
+  claim @offset <= @bytes.size and @offset % @step == 0 and @bytes.size % @step == 0
+
+spec fn Iter.width(self) -> Width {
+  if @step == 1 { :one } else if @step == 2 { :two } else { :four }
+}
+
+// The characters that are still to come.
+pub spec fn Iter.remaining(self) -> [u32] {
+  codes_in(@bytes, @width())[@offset / @step..] + @spans.codes()
+}
 
 pub inline fn String.iter(self) -> Iter {
+  claim result.remaining() == @codes()
+
   Iter { spans: @spans(), bytes: [], offset: 0, step: 1, mask: 0 }
 }
 
 pub Iter is Iterator {
   inline fn next(edit self) -> u32? {
+    claim if result is some(code) {
+      (old self).remaining() == [code] + @remaining()
+    } else {
+      (old self).remaining() == [] and @remaining() == []
+    }
+
     offset = @offset
     if offset + 4 <= @bytes.size {
+      proof masked_word(@bytes, @width(), offset)
       @offset += @step
       return @bytes.load_le32(offset) & @mask
     }
@@ -124,6 +180,7 @@ pub Iter is Iterator {
 // Returns the characters from `start` up to but not including `end`.
 pub fn String.slice(self, start: Int, end: Int) -> String {
   require 0 <= start <= end <= @size()
+  claim result.codes() == @codes()[start..end]
 
   of_rope(@rope.slice(start, end))
 }
@@ -131,52 +188,63 @@ pub fn String.slice(self, start: Int, end: Int) -> String {
 // Puts `new` in place of the characters from `start` up to but not including `end`.
 pub fn String.replace_range(edit self, start: Int, end: Int, new: String) {
   require 0 <= start <= end <= @size()
+  claim @codes() == spliced((old self).codes(), start, end, new.codes())
 
   @rope.replace_range(start, end, new.rope)
-  @refresh_prefix(start)
+  @prefix.refresh(@rope, start)
 }
 
 pub fn String.insert(edit self, index: Int, new: String) {
   require 0 <= index <= @size()
+  claim @codes() == spliced((old self).codes(), index, index, new.codes())
 
   @replace_range(index, index, new)
 }
 
-pub fn String.append(edit self, other: String) { @insert(@size(), other) }
+pub fn String.append(edit self, other: String) {
+  claim @codes() == (old self).codes() + other.codes()
+
+  @insert(@size(), other)
+}
 
 pub fn String.remove_range(edit self, start: Int, end: Int) {
   require 0 <= start <= end <= @size()
+  claim @codes() == spliced((old self).codes(), start, end, [])
 
   @rope.splice(start, end, Span.empty())
-  @refresh_prefix(start)
+  @prefix.refresh(@rope, start)
 }
 
 // Overwrites one character.
 pub fn String.set(edit self, index: Int, code: u32) {
   require 0 <= index < @size()
+  claim @codes() == (old self).codes().with_item_at(index, code)
 
   @rope.splice_code(index, index + 1, code)
-  @refresh_prefix(index)
+  @prefix.refresh(@rope, index)
 }
 
 // Appends one character.
 pub inline fn String.push(edit self, code: u32) {
+  claim @codes() == (old self).codes() + [code]
+
   index = @size()
   @rope.insert_code(index, code)
-  @refresh_prefix(index)
-}
-
-// Every edit has to end with this.
-inline fn String.refresh_prefix(edit self, first_changed: Size) {
-  if first_changed < prefix_size { @prefix = Prefix.of(@rope) }
+  @prefix.refresh(@rope, index)
 }
 
 const parts_to_prefetch = 8
 
 // Returns the parts one after another, with the separator between each two.
 pub fn join(parts: [String], separator: String = String.new()) -> String {
+  claim result.codes() == joined(parts, separator)
+
   var builder = Builder.new()
   for index, part in parts {
+    invariant builder.codes() == joined(parts[..index], separator)
+
+    prove identical(parts[..index + 1][..index], parts[..index])
+
     // After a sort, the parts' characters are scattered through memory.
     if parts.get(index + parts_to_prefetch) is some(later) { later.rope.prefetch() }
     if index > 0 { builder.add_rope(separator.rope) }
@@ -186,10 +254,17 @@ pub fn join(parts: [String], separator: String = String.new()) -> String {
   of_rope(builder.finish())
 }
 
+pub spec fn joined(parts: [String], separator: String) -> [u32] {
+  last = parts.last() else return []
+  if parts.size == 1 { return last.codes() }
+  joined(parts[..parts.size - 1], separator) + separator.codes() + last.codes()
+}
+
 // Returns the index at which the pattern first appears, at or after `start`. An empty pattern is
 // found at `start`.
 pub fn String.find(self, pattern: String, start: Int = 0) -> Size? {
   require 0 <= start <= @size()
+  claim is_first_match(result, @codes(), pattern.codes(), start)
 
   if pattern.is_empty() { return start }
   if pattern.size() > @size() - start { return none }
@@ -201,16 +276,32 @@ pub fn String.find(self, pattern: String, start: Int = 0) -> Size? {
 // Returns a copy with `new` in place of each match of the pattern, taking them from left to right
 // so that they don't overlap. As with `Str.replace`, an empty pattern replaces nothing.
 pub fn String.replace(self, pattern: String, new: String) -> String {
+  spec codes = @codes()
+  spec sought = pattern.codes()
+  claim result.codes() == replaced(codes, sought, new.codes(), 0)
+
+  proof if sought.size == 0 or sought.size > codes.size {
+    unmatched_part_is_kept(codes, sought, new.codes(), 0, codes.size)
+  }
+
   if pattern.is_empty() or pattern.size() > @size() { return self }
   search = Pattern.new(pattern.to_codes())
   var builder = Builder.new(), position: Size = 0
   var reader = @rope.reader(), copier = @rope.reader()
   while search.find(edit reader, position) is some(found) {
+    invariant identical(reader.rope, @rope)
+      and identical(copier.rope, @rope)
+      and position <= @size()
+    invariant builder.codes() + replaced(codes, sought, new.codes(), position)
+      == replaced(codes, sought, new.codes(), 0)
+
+    proof unmatched_part_is_kept(codes, sought, new.codes(), position, found)
     builder.add_range(edit copier, position, found)
     builder.add_rope(new.rope)
     position = found + pattern.size()
   }
 
+  proof unmatched_part_is_kept(codes, sought, new.codes(), position, codes.size)
   if position == 0 { return self }
   builder.add_range(edit copier, position, @size())
   of_rope(builder.finish())
@@ -218,6 +309,9 @@ pub fn String.replace(self, pattern: String, new: String) -> String {
 
 pub String is Equal {
   fn equals(self, other: String) -> Bool {
+    claim result == (@codes() == other.codes())
+
+    proof prefixes_never_mislead(@prefix, @codes(), other.prefix, other.codes())
     @size() == other.size()
       and @prefix == other.prefix
       and compare.common_prefix_size(@rope, other.rope) == @size()
@@ -226,13 +320,23 @@ pub String is Equal {
 
 pub type Order = less | equal | greater
 
+pub spec fn order_of(a: [u32], b: [u32]) -> Order {
+  if a < b { :less } else if a == b { :equal } else { :greater }
+}
+
 // Orders strings by their character numbers. A string comes before any longer one that it starts.
 pub inline fn String.compare(self, other: String) -> Order {
+  claim result == order_of(@codes(), other.codes())
+
+  proof prefixes_never_mislead(@prefix, @codes(), other.prefix, other.codes())
+
   is_before = @prefix.is_before(other.prefix) else return @compare_in_full(other)
   if is_before { :less } else { :greater }
 }
 
 fn String.compare_in_full(self, other: String) -> Order {
+  claim result == order_of(@codes(), other.codes())
+
   same = compare.common_prefix_size(@rope, other.rope)
   if same == @size() {
     return if same == other.size() { :equal } else { :less }
@@ -243,10 +347,28 @@ fn String.compare_in_full(self, other: String) -> Order {
 
 // Returns a hash that's the same for equal strings. It's based on XXH64, so don't rely on it
 // against someone who chooses strings to collide.
-pub fn String.hash(self, seed: u64 = 0) -> u64 { compare.hash(@rope, seed) }
+pub fn String.hash(self, seed: u64 = 0) -> u64 {
+  claim result == compare.hash_of(@codes(), seed)
+
+  compare.hash(@rope, seed)
+}
+
+// However two strings were made, if they have the same characters then nothing tells them apart.
+pub proof fn same_characters_compare_and_hash_alike(a: String, b: String, seed: u64) {
+  require a.codes() == b.codes()
+  claim a == b and a.compare(b) == :equal and a.hash(seed) == b.hash(seed)
+}
 
 // What a string stores at one width.
 pub data Usage { chunks: Size = 0, characters: Size = 0, bytes: Int = 0 }
+
+// Whether the numbers agree with each other, and the width is only used if a character needs it.
+spec fn Usage.is_true_of(self, width: Width, codes: [u32]) -> Bool {
+  @bytes == @characters * width.bytes()
+    and @chunks <= @characters
+    and @bytes <= 2048 * @chunks
+    and (@chunks == 0 or width.is_needed_in(codes))
+}
 
 pub data Memory { one_byte: Usage, two_byte: Usage, four_byte: Usage }
 
@@ -255,8 +377,22 @@ pub fn Memory.total_bytes(self) -> Int { @one_byte.bytes + @two_byte.bytes + @fo
 // Reports the memory that the characters take at each width, by visiting every chunk. It leaves out
 // each chunk's bookkeeping, and counts a chunk that's shared wherever it appears.
 pub fn String.memory(self) -> Memory {
+  claim result.one_byte.characters + result.two_byte.characters + result.four_byte.characters
+    == @size()
+  claim result.one_byte.is_true_of(:one, @codes())
+  claim result.two_byte.is_true_of(:two, @codes())
+  claim result.four_byte.is_true_of(:four, @codes())
+
   var usages = [Usage {}; 3]
   for span in @spans() {
+    invariant usages[0].characters
+        + usages[1].characters
+        + usages[2].characters
+        + _rest.codes().size
+      == @size()
+    invariant _rest.all_codes() == @codes() and usages[0].is_true_of(:one, @codes())
+    invariant usages[1].is_true_of(:two, @codes()) and usages[2].is_true_of(:four, @codes())
+
     edit usage = usages[Int(span.width)]
     usage.chunks += 1
     usage.characters += span.size()

@@ -37,7 +37,7 @@ pub fn common_prefix_size(a: Rope, b: Rope) -> Size {
 // Hashes a form that only depends on the characters: blocks of a fixed size, each written as a byte
 // for its narrowest width and then its characters at that width. No two strings have the same form.
 pub fn hash(rope: Rope, seed: u64) -> u64 {
-  claim result == xxh.xxh64_spec(form_of(rope.codes()), seed)
+  claim result == hash_of(rope.codes(), seed)
 
   if rope.only_span() is some(span) and 0 < span.size() <= max_short_size {
     var form = [u8(0); 1 + 4 * max_short_size]
@@ -51,7 +51,7 @@ pub fn hash(rope: Rope, seed: u64) -> u64 {
 }
 
 fn hash_by_blocks(rope: Rope, seed: u64) -> u64 {
-  claim result == xxh.xxh64_spec(form_of(rope.codes()), seed)
+  claim result == hash_of(rope.codes(), seed)
 
   var hasher = xxh.Xxh64.new(seed), reader = rope.reader(), spans = List<Span>()
   var form = List.filled(1 + 4 * min(rope.size(), hash_block_size), u8(0)), start: Size = 0
@@ -135,8 +135,9 @@ inline fn write_block(spans: [Span], width: Width, edit form: [u8]) -> Size {
   used
 }
 
-// The bytes that a string's hash is the XXH64 of.
-pub spec fn form_of(codes: [u32]) -> [u8] {
+pub spec fn hash_of(codes: [u32], seed: u64) -> u64 { xxh.xxh64_spec(form_of(codes), seed) }
+
+spec fn form_of(codes: [u32]) -> [u8] {
   decreases codes.size
 
   if codes.size == 0 { return [] }

@@ -22,3 +22,32 @@ pub spec fn is_first_match(found: Size?, codes: [u32], pattern: [u32], start: In
   index = found else return has_no_match(codes, pattern, start, codes.size + 1)
   start <= index and has_at(codes, index, pattern) and has_no_match(codes, pattern, start, index)
 }
+
+// The list from `start` on, with `new` in place of each match, taken from left to right.
+pub spec fn replaced(codes: [u32], pattern: [u32], new: [u32], start: Int) -> [u32] {
+  require 0 <= start <= codes.size
+  decreases codes.size - start
+
+  if start == codes.size { return [] }
+  if pattern.size > 0 and has_at(codes, start, pattern) {
+    new + replaced(codes, pattern, new, start + pattern.size)
+  } else {
+    [codes[start]] + replaced(codes, pattern, new, start + 1)
+  }
+}
+
+pub proof fn unmatched_part_is_kept(
+  codes: [u32],
+  pattern: [u32],
+  new: [u32],
+  start: Int,
+  end: Int,
+) {
+  require 0 <= start <= end <= codes.size
+  require pattern.size == 0 or has_no_match(codes, pattern, start, end)
+  decreases end - start
+  claim replaced(codes, pattern, new, start)
+    == codes[start..end] + replaced(codes, pattern, new, end)
+
+  if start < end { unmatched_part_is_kept(codes, pattern, new, start + 1, end) }
+}

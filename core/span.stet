@@ -292,3 +292,12 @@ pub proof fn codes_of_joined_bytes(a: [u8], b: [u8], width: Width) {
 }
 
 pub spec fn codes_of_spans(spans: [Span]) -> [u32] { spans.flat_map(span => span.codes()) }
+
+// A character of any width can be read as four bytes and masked.
+pub proof fn masked_word(bytes: [u8], width: Width, offset: Int) {
+  require 0 <= offset <= bytes.size - 4, offset % width.bytes() == 0
+  claim bytes.load_le32(offset) & width.max_code()
+      == codes_in(bytes, width)[offset / width.bytes()] by {
+    cases width
+  }
+}
