@@ -6,6 +6,8 @@
 
 pub module
 
+must only panic explicitly
+
 import ./core/builder { Builder }
 import ./core/compare
 import ./core/chunk { Chunk }
@@ -359,8 +361,11 @@ pub proof fn same_characters_compare_and_hash_alike(a: String, b: String, seed: 
   claim a == b and a.compare(b) == :equal and a.hash(seed) == b.hash(seed)
 }
 
+// Enough for the longest string, at four bytes a character.
+pub type ByteCount = Int where 0 <= it <= 1 << 58
+
 // What a string stores at one width.
-pub data Usage { chunks: Size = 0, characters: Size = 0, bytes: Int = 0 }
+pub data Usage { chunks: Size = 0, characters: Size = 0, bytes: ByteCount = 0 }
 
 // Whether the numbers agree with each other, and the width is only used if a character needs it.
 spec fn Usage.is_true_of(self, width: Width, codes: [u32]) -> Bool {

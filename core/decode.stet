@@ -1,6 +1,8 @@
 // Converts UTF-8 to characters, at about the widths that they need.
 //
 // A Str is valid UTF-8, so a character's first byte is all that has to be tested.
+must only panic explicitly
+
 import masks
 import cpu/filters
 import ./builder { Builder, batch_bytes }
@@ -32,14 +34,29 @@ pub fn decode(text: Str) -> Rope {
 }
 
 simd fn decode_any(input: [u8]) -> Rope {
+  proved require is_utf8(input)
+
   var builder = Builder.new(), rest = input, units = [u16(0); stretch_size + block_size]
   while not rest.is_empty() {
+    invariant is_utf8(rest)
+
     ascii = rest[..ascii_size(rest.first_items(batch_bytes))]
+    proof {
+      utf8_rest(rest)
+      if ascii.size > 0 { character_is_whole(rest, ascii.size - 1) }
+      utf8_part(rest, ascii.size, rest.size)
+    }
+
     if ascii.size == batch_bytes {
       builder.add_batch(Span { width: :one, bytes: ascii })
       rest = rest[ascii.size..]
     } else if is_four_byte_lead(rest[0]) {
       stretch = rest[..wide_stretch_size(rest)]
+      proof {
+        utf8_part(rest, 0, stretch.size)
+        utf8_part(rest, stretch.size, rest.size)
+      }
+
       add_wide(stretch, edit builder)
       rest = rest[stretch.size..]
     } else if ascii.size >= min_ascii_run
@@ -50,6 +67,7 @@ simd fn decode_any(input: [u8]) -> Rope {
     } else {
       (used, count) = decode_stretch(rest, edit units)
       builder.add_units(units[..count])
+      proof utf8_part(rest, used, rest.size)
       rest = rest[used..]
     }
   }
@@ -59,10 +77,15 @@ simd fn decode_any(input: [u8]) -> Rope {
 
 // Returns how many bytes at the start are ASCII.
 inline fn ascii_size(input: [u8]) -> Size {
+  claim result <= input.size and every i in 0..result { input[i] < 0x80 }
+
   var at: Size = 0
   while at + 64 <= input.size {
+    invariant at <= input.size and every i in 0..at { input[i] < 0x80 }
+
     block = input[at..at + 64]
     others = masks.bitmask_x64(k => block[k] >= 0x80)
+    prove every i in at..at + masks.first_set_bit(others) { input[i] < 0x80 }
     if others != 0 { return at + masks.first_set_bit(others) }
     at += 64
   }
@@ -77,8 +100,13 @@ inline fn decode_stretch(
   input: [u8],
   edit units: [u16; stretch_size + block_size],
 ) -> (Size, Size) {
+  proved require is_utf8(input)
+  claim is_between_characters(input, result.0) and result.1 <= units.size
+
   var at: Size = 0, count = 0
   while at < stretch_size and at + block_size + 2 <= input.size {
+    invariant 0 <= count <= at <= min(stretch_size, input.size) and at % block_size == 0
+
     // Each byte is decoded as if it started a character, and those that don't are then dropped.
     block = input[at..at + block_size + 2]
     var row = [u16(0); block_size]
@@ -104,6 +132,8 @@ inline fn decode_stretch(
   // The last block may have ended inside a character.
   while at < input.size and is_continuation(input[at]) { at += 1 }
   while at < min(stretch_size, input.size) and not is_four_byte_lead(input[at]) {
+    invariant is_between_characters(input, at) and 0 <= count <= min(at, stretch_size)
+
     (code, size) = decode_one(input, at)
     units[count] = u16(code)
     count += 1
@@ -115,11 +145,20 @@ inline fn decode_stretch(
 
 // Given a character that needs four bytes, returns the end of the last that follows it closely.
 inline fn wide_stretch_size(input: [u8]) -> Size {
+  proved require is_utf8(input), input.size > 0, is_four_byte_lead(input[0])
+  claim result > 0 and is_between_characters(input, result)
+
+  proof character_is_whole(input, 0)
+
   var end: Size = 4
   while end < stretch_size and end + block_size <= input.size {
+    invariant end > 0 and is_between_characters(input, end)
+
     block = input[end..end + block_size]
     wide = masks.bitmask_x32(k => is_four_byte_lead(block[k]))
     if wide == 0 { break }
+    prove is_four_byte_lead(input[end + wide.bit_width() - 1])
+    proof character_is_whole(input, end + wide.bit_width() - 1)
     end += wide.bit_width() + 3
   }
 
@@ -127,8 +166,12 @@ inline fn wide_stretch_size(input: [u8]) -> Size {
 }
 
 fn add_wide(input: [u8], edit builder: Builder) {
+  proved require is_utf8(input)
+
   var at: Size = 0
   while at < input.size {
+    invariant is_between_characters(input, at)
+
     (code, size) = decode_one(input, at)
     builder.add_code(code)
     at += size
@@ -136,6 +179,12 @@ fn add_wide(input: [u8], edit builder: Builder) {
 }
 
 inline fn decode_one(input: [u8], at: Size) -> (u32, Size) {
+  proved require is_utf8(input), at < input.size, is_between_characters(input, at)
+  claim result.1 == utf8_width(input[at]) and is_between_characters(input, at + result.1)
+  claim result.1 == 4 or result.0 <= 0xffff
+
+  proof character_is_whole(input, at)
+
   lead = u32(input[at])
   if lead < 0x80 { return (lead, 1) }
   second = u32(input[at + 1] & 0x3f)
@@ -148,3 +197,15 @@ inline fn decode_one(input: [u8], at: Size) -> (u32, Size) {
 inline fn is_continuation(byte: u8) -> Bool { byte & 0xc0 == 0x80 }
 
 inline fn is_four_byte_lead(byte: u8) -> Bool { byte >= 0xf0 }
+
+spec fn is_between_characters(input: [u8], at: Int) -> Bool {
+  0 <= at <= input.size and not is_continuation_byte(input, at)
+}
+
+proof fn character_is_whole(input: [u8], at: Int) {
+  require is_utf8(input), at < input.size, is_between_characters(input, at)
+  claim is_between_characters(input, at + utf8_width(input[at]))
+
+  utf8_part(input, at, input.size)
+  utf8_rest(input[at..])
+}

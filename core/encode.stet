@@ -2,6 +2,8 @@
 //
 // The vector code gives each character a slot of two or four bytes, and then drops those that it
 // didn't need. Only a slot's first byte can be a zero that's needed.
+must only panic explicitly
+
 import masks
 import cpu/filters
 import ./span { Span, load }
@@ -22,6 +24,8 @@ pub fn Encoder.finish(take self) -> Text { @text }
 // Appends a chunk's characters. One that isn't a Unicode scalar value is written as U+FFFD, and the
 // result is the index of the first such, if there is one.
 pub fn Encoder.add(edit self, span: Span) -> Size? {
+  claim if result is some(index) { index < span.size() }
+
   if span.width == :one and span.bytes.ascii() is some(ascii) {
     @text.add(ascii.as_str())
     return none
@@ -46,8 +50,12 @@ pub fn Encoder.add(edit self, span: Span) -> Size? {
 }
 
 fn encode_each(span: Span, edit text: Text) -> Size? {
+  claim if result is some(index) { index < span.size() }
+
   var first_invalid: Size? = none
   for index in 0..span.size() {
+    invariant if first_invalid is some(earlier) { earlier < span.size() }
+
     if Char.of(span.at(index)) is some(char) {
       text.push_char(char)
     } else {
@@ -62,10 +70,14 @@ fn encode_each(span: Span, edit text: Text) -> Size? {
 // Returns how many bytes it wrote. They're only valid UTF-8 if each character is a scalar value.
 simd fn encode_blocks<unit>(bytes: [u8], edit output: [u8]) -> Int {
   require bytes.size >= block_size * unit
+  proved require output.size >= 2 * bytes.size + 8 * block_size
+  claim 0 <= result <= output.size
 
   size = bytes.size / unit
   var written = 0, done: Size = 0
   while done < size {
+    invariant 0 <= written <= 2 * unit * done and done < size + block_size
+
     // The last block overlaps the one before it, and skips the characters that they share.
     start = min(done, size - block_size)
     block = bytes[start * unit..(start + block_size) * unit]
@@ -78,6 +90,8 @@ simd fn encode_blocks<unit>(bytes: [u8], edit output: [u8]) -> Int {
 
 inline fn encode_block<unit>(block: [u8], skipped: Size, edit output: [u8], at: Int) -> Int {
   require block.size == block_size * unit, skipped < block_size
+  proved require 0 <= at <= output.size - 4 * block_size
+  claim at <= result <= at + 2 * unit * block_size
 
   var slots = [u8(0); 64]
   if unit == 1 or masks.bitmask_x32(k => load<unit>(block, k) >= 0x800) == 0 {
@@ -96,6 +110,8 @@ inline fn encode_block<unit>(block: [u8], skipped: Size, edit output: [u8], at: 
 
   var end = at
   for half in 0..2 {
+    invariant at <= end <= at + 64 * half
+
     if skipped >= 16 * (half + 1) { continue }
     for k in 0..16 {
       slots.store_le32(4 * k, long_slot<unit>(load<unit>(block, 16 * half + k)))
