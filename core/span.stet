@@ -194,6 +194,13 @@ simd fn narrowest<unit>(bytes: [u8]) -> Width {
 
 simd fn count_matching<narrow_unit, wide_unit>(narrow: [u8], wide: [u8]) -> Size {
   require wide.size == narrow.size / narrow_unit * wide_unit
+  claim result <= narrow.size / narrow_unit
+  claim every i in 0..result {
+    code_at(narrow, narrow_unit, i) == code_at(wide, wide_unit, i)
+  }
+
+  claim result == narrow.size / narrow_unit
+    or code_at(narrow, narrow_unit, result) != code_at(wide, wide_unit, result)
 
   find_index(
     narrow.size / narrow_unit,
@@ -223,24 +230,28 @@ inline fn find_index(size: Size, passes: fn(Size) -> Bool) -> Size {
   while start + 32 <= size {
     invariant start <= size and every i in 0..start { not passes(i) }
 
-    found = masks.bitmask_x32(k => passes(start + k))
-    lane = masks.first_set_bit(found)
-    prove every i in start..start + min(lane, 32) { not passes(i) }
-    if found != 0 { return start + lane }
+    if first_in_block(start, passes) is some(index) { return index }
     start += 32
   }
 
   // The last 32 overlap those before them, which didn't pass.
-  if size >= 32 {
-    found = masks.bitmask_x32(k => passes(size - 32 + k))
-    return if found == 0 { size } else { size - 32 + masks.first_set_bit(found) }
-  }
+  if size >= 32 { return first_in_block(size - 32, passes) else size }
 
   for index in 0..size {
+    invariant every i in 0..index { not passes(i) }
+
     if passes(index) { return index }
   }
 
   size
+}
+
+inline fn first_in_block(start: Size, passes: fn(Size) -> Bool) -> Size? {
+  claim if result is some(index) { start <= index < start + 32 and passes(index) }
+  claim every i in start..(result else start + 32) { not passes(i) }
+
+  found = masks.bitmask_x32(k => passes(start + k))
+  if found == 0 { none } else { start + masks.first_set_bit(found) }
 }
 
 // Compares at the stored width, which fits the most characters in a vector.
