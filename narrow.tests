@@ -683,3 +683,33 @@ test "a call panics if it's out of bounds, and only then" {
     }
   }
 }
+
+fn panics_on_copy(original: String, change: fn(edit String)) -> Bool {
+  sim.allow_panics(1000)
+  tasks.isolated(() => {
+    var string = copy original
+    change(edit string)
+  }) catch _ {
+    return true
+  }
+
+  false
+}
+
+test "a string can have 2^56 characters, and panics at one more" {
+  var string = String.of_text("a")
+  for _ in 0..56 { string.append(copy string) }
+
+  // This opens the last chunk, which then has room for more.
+  if each(false, true) {
+    string.remove_range(string.size() - 1, string.size())
+    string.push('a')
+  }
+
+  expect string.size() == 1 << 56 and string.at((1 << 56) - 1) == 'a'
+  expect not panics_on_copy(string, (edit full) => full.set(1 << 55, 0x1_f600))
+  expect panics_on_copy(string, (edit full) => full.push('a'))
+  expect panics_on_copy(string, (edit full) => full.insert(0, String.of_text("ab")))
+  expect panics_on_copy(string, (edit full) => full.append(copy full))
+  expect panics_on_copy(string, (edit full) => { full = join([full, String.of_text("a")]) })
+}
