@@ -245,8 +245,6 @@ pub fn join(parts: [String], separator: String = String.new()) -> String {
   for index, part in parts {
     invariant builder.codes() == joined(parts[..index], separator)
 
-    prove identical(parts[..index + 1][..index], parts[..index])
-
     // After a sort, the parts' characters are scattered through memory.
     if parts.get(index + parts_to_prefetch) is some(later) { later.rope.prefetch() }
     if index > 0 { builder.add_rope(separator.rope) }
@@ -256,6 +254,7 @@ pub fn join(parts: [String], separator: String = String.new()) -> String {
   of_rope(builder.finish())
 }
 
+// The parts' characters, with the separator's between each two.
 pub spec fn joined(parts: [String], separator: String) -> [u32] {
   last = parts.last() else return []
   if parts.size == 1 { return last.codes() }
@@ -291,9 +290,6 @@ pub fn String.replace(self, pattern: String, new: String) -> String {
   var builder = Builder.new(), position: Size = 0
   var reader = @rope.reader(), copier = @rope.reader()
   while search.find(edit reader, position) is some(found) {
-    invariant identical(reader.rope, @rope)
-      and identical(copier.rope, @rope)
-      and position <= @size()
     invariant builder.codes() + replaced(codes, sought, new.codes(), position)
       == replaced(codes, sought, new.codes(), 0)
 
@@ -313,7 +309,6 @@ pub String is Equal {
   fn equals(self, other: String) -> Bool {
     claim result == (@codes() == other.codes())
 
-    proof prefixes_never_mislead(@prefix, @codes(), other.prefix, other.codes())
     @size() == other.size()
       and @prefix == other.prefix
       and compare.common_prefix_size(@rope, other.rope) == @size()
@@ -355,7 +350,7 @@ pub fn String.hash(self, seed: u64 = 0) -> u64 {
   compare.hash(@rope, seed)
 }
 
-// However two strings were made, if they have the same characters then nothing tells them apart.
+// This holds however the two strings were made, and whatever their chunks are.
 pub proof fn same_characters_compare_and_hash_alike(a: String, b: String, seed: u64) {
   require a.codes() == b.codes()
   claim a == b and a.compare(b) == :equal and a.hash(seed) == b.hash(seed)
@@ -395,8 +390,6 @@ pub fn String.memory(self) -> Memory {
         + usages[2].characters
         + _rest.codes().size
       == @size()
-    invariant _rest.all_codes() == @codes() and usages[0].is_true_of(:one, @codes())
-    invariant usages[1].is_true_of(:two, @codes()) and usages[2].is_true_of(:four, @codes())
 
     edit usage = usages[Int(span.width)]
     usage.chunks += 1

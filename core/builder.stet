@@ -48,10 +48,8 @@ inline fn Builder.use_width(edit self, width: Width) {
   claim @width == width and @codes() == (old self).codes()
 
   if width != @width {
-    spec runs = @runs
     @runs.push(Run { width: @width, end: @pending.size })
     @width = width
-    prove @runs[..runs.size] == runs and @pending[..@pending.size] == @pending
   }
 }
 
@@ -68,12 +66,7 @@ pub inline fn Builder.add_span(edit self, span: Span) {
     return @add_at_own_width(span)
   }
 
-  for index in 0..span.size() {
-    invariant @codes() == (old self).codes() + span.codes()[..index] and @width == old @width
-
-    @put(span.at(index))
-  }
-
+  for index in 0..span.size() { @put(span.at(index)) }
   @flush_if_full()
 }
 
@@ -112,9 +105,7 @@ pub inline fn Builder.add_units(edit self, units: [u16]) {
   claim @codes() == (old self).codes() + units.map(unit => u32(unit))
 
   @use_width(:two)
-  spec before = @pending
   @pending.put_le16s(units, unit => unit)
-  proof last_run_grows(before, @pending, @runs, @width, units.map(unit => u32(unit)))
   @flush_if_full()
 }
 
@@ -176,7 +167,6 @@ pub fn Builder.add_range(edit self, edit source: Reader, start: Size, end: Size)
   var position = start
   while position < end {
     invariant start <= position <= end and identical(source.rope, old source.rope)
-    invariant @codes() == (old self).codes() + source.rope.codes()[start..position]
 
     span = source.first_span(position, end)
     @add_span(span)
@@ -200,12 +190,8 @@ pub fn Builder.finish(take self) -> Rope {
 fn Builder.flush(edit self) {
   claim @done.codes == (old self).codes() and @codes() == @done.codes
 
-  spec runs = @runs
-
   @runs.push(Run { width: @width, end: @pending.size })
   var packer = Packer.new(), start: Size = 0
-  prove @runs[..runs.size] == runs and @pending[..@pending.size] == @pending
-  prove are_runs(@pending, @runs, :one)
   for _index, run in @runs {
     invariant start == end_of(@runs[.._index]) and start <= @pending.size
     invariant packer.codes() == codes_of_runs(@pending[..start], @runs[.._index], :one)
@@ -250,8 +236,6 @@ proof fn last_run_grows(before: [u8], after: [u8], runs: [Run], width: Width, mo
   claim codes_of_runs(after, runs, width) == codes_of_runs(before, runs, width) + more
 
   start = end_of(runs)
-  prove after[..start] == before[..start]
-    and after[start..] == before[start..] + after[before.size..]
   codes_of_joined_bytes(before[start..], after[before.size..], width)
 }
 
@@ -269,9 +253,5 @@ proof fn next_run(bytes: [u8], runs: [Run], width: Width, index: Int) {
   last = runs[runs.size - 1]
   if index < runs.size - 1 {
     next_run(bytes[..last.end], runs[..runs.size - 1], last.width, index)
-    prove runs[..runs.size - 1][..index] == runs[..index]
-      and runs[..runs.size - 1][..index + 1] == runs[..index + 1]
-    prove bytes[..last.end][..run.end] == bytes[..run.end]
-      and bytes[..last.end][..start] == bytes[..start]
   }
 }

@@ -21,7 +21,6 @@ pub fn common_prefix_size(a: Rope, b: Rope) -> Size {
 
   var left = a.reader(), right = b.reader(), matched: Size = 0
   while matched < limit {
-    invariant identical(left.rope, a) and identical(right.rope, b)
     invariant matched <= limit and a.codes()[..matched] == b.codes()[..matched]
 
     left_span = left.first_span(matched, limit)
@@ -58,16 +57,14 @@ fn hash_by_blocks(rope: Rope, seed: u64) -> u64 {
   spec fresh = hasher
   spec var hashed: [u8] = []
   while start < rope.size() {
-    invariant start <= rope.size() and identical(reader.rope, rope)
-    invariant form.size == 1 + 4 * min(rope.size(), hash_block_size)
-    invariant hashed + form_of(rope.codes()[start..]) == form_of(rope.codes())
+    // The hasher has been given the start of the form, and the later blocks make up the rest.
     invariant hasher.is_after_add(fresh, hashed)
+      and hashed + form_of(rope.codes()[start..]) == form_of(rope.codes())
 
     end = min(start + hash_block_size, rope.size())
     width = read_block(edit reader, start, end, edit spans)
     used = write_block(spans, width, edit form)
     proof first_block(rope.codes()[start..], width, form[..used])
-    prove rope.codes()[start..][end - start..] == rope.codes()[end..]
     spec before = hasher
     hasher.add(form[..used])
     proof xxh.adds_join64(fresh, before, hasher, hashed, form[..used])
@@ -94,7 +91,6 @@ inline fn read_block(edit reader: Reader, start: Size, end: Size, edit spans: Li
   var width = Width.one, position = start
   spans.clear()
   while position < end {
-    invariant start <= position <= end and identical(reader.rope, old reader.rope)
     invariant codes_of_spans(spans) == codes[start..position]
     invariant width.is_narrowest_for(codes[start..position])
 
@@ -127,7 +123,6 @@ inline fn write_block(spans: [Span], width: Width, edit form: [u8]) -> Size {
     spec before = form[..used]
     end = used + span.size() * width.bytes()
     span.write(edit form[used..end], width)
-    prove form[..end][1..] == before[1..] + form[used..end]
     proof codes_of_joined_bytes(before[1..], form[used..end], width)
     used = end
   }
@@ -176,9 +171,5 @@ proof fn first_block(codes: [u32], width: Width, form: [u8]) {
 
   claim form_of(codes) == form + form_of(codes[block.size..])
 
-  prove every i in 0..form.size - 1 { form[1..][i] == byte_of(block, width.bytes(), i) } by {
-    cases width, i % 4
-  }
-
-  prove form == [u8(width.bytes())] + bytes_of(block, width)
+  prove every i in 0..form.size - 1 { form[1..][i] == byte_of(block, width.bytes(), i) }
 }

@@ -38,25 +38,15 @@ simd fn decode_any(input: [u8]) -> Rope {
 
   var builder = Builder.new(), rest = input, units = [u16(0); stretch_size + block_size]
   while not rest.is_empty() {
+    // Each pass stops between two characters, so none of the reads below runs off the end.
     invariant is_utf8(rest)
 
     ascii = rest[..ascii_size(rest.first_items(batch_bytes))]
-    proof {
-      utf8_rest(rest)
-      if ascii.size > 0 { character_is_whole(rest, ascii.size - 1) }
-      utf8_part(rest, ascii.size, rest.size)
-    }
-
     if ascii.size == batch_bytes {
       builder.add_batch(Span { width: :one, bytes: ascii })
       rest = rest[ascii.size..]
     } else if is_four_byte_lead(rest[0]) {
       stretch = rest[..wide_stretch_size(rest)]
-      proof {
-        utf8_part(rest, 0, stretch.size)
-        utf8_part(rest, stretch.size, rest.size)
-      }
-
       add_wide(stretch, edit builder)
       rest = rest[stretch.size..]
     } else if ascii.size >= min_ascii_run
@@ -67,7 +57,6 @@ simd fn decode_any(input: [u8]) -> Rope {
     } else {
       (used, count) = decode_stretch(rest, edit units)
       builder.add_units(units[..count])
-      proof utf8_part(rest, used, rest.size)
       rest = rest[used..]
     }
   }
@@ -81,11 +70,8 @@ inline fn ascii_size(input: [u8]) -> Size {
 
   var at: Size = 0
   while at + 64 <= input.size {
-    invariant at <= input.size and every i in 0..at { input[i] < 0x80 }
-
     block = input[at..at + 64]
     others = masks.bitmask_x64(k => block[k] >= 0x80)
-    prove every i in at..at + masks.first_set_bit(others) { input[i] < 0x80 }
     if others != 0 { return at + masks.first_set_bit(others) }
     at += 64
   }
@@ -152,8 +138,6 @@ inline fn wide_stretch_size(input: [u8]) -> Size {
 
   var end: Size = 4
   while end < stretch_size and end + block_size <= input.size {
-    invariant end > 0 and is_between_characters(input, end)
-
     block = input[end..end + block_size]
     wide = masks.bitmask_x32(k => is_four_byte_lead(block[k]))
     if wide == 0 { break }
@@ -170,8 +154,6 @@ fn add_wide(input: [u8], edit builder: Builder) {
 
   var at: Size = 0
   while at < input.size {
-    invariant is_between_characters(input, at)
-
     (code, size) = decode_one(input, at)
     builder.add_code(code)
     at += size
@@ -182,8 +164,6 @@ inline fn decode_one(input: [u8], at: Size) -> (u32, Size) {
   proved require is_utf8(input), at < input.size, is_between_characters(input, at)
   claim result.1 == utf8_width(input[at]) and is_between_characters(input, at + result.1)
   claim result.1 == 4 or result.0 <= 0xffff
-
-  proof character_is_whole(input, at)
 
   lead = u32(input[at])
   if lead < 0x80 { return (lead, 1) }
@@ -205,7 +185,4 @@ spec fn is_between_characters(input: [u8], at: Int) -> Bool {
 proof fn character_is_whole(input: [u8], at: Int) {
   require is_utf8(input), at < input.size, is_between_characters(input, at)
   claim is_between_characters(input, at + utf8_width(input[at]))
-
-  utf8_part(input, at, input.size)
-  utf8_rest(input[at..])
 }

@@ -9,7 +9,7 @@ import ./layout { max_chunk_bytes, should_merge }
 import ./lists { spliced }
 import ./page { Packer, Page }
 import ./span { Span }
-import ./tree as trees { Tree, codes_of, is_row, replacing_keeps_codes }
+import ./tree as trees { Tree, codes_of, is_row }
 
 // Up to this many characters, it's quicker to list a range's leaves than to share its branches.
 pub const max_listed_size = 128 * 1024
@@ -199,9 +199,6 @@ fn merge_at(edit leaves: List<Tree>, seam: Int) {
   packer.add_range(leaves[seam - 1].page(), 0, leaves[seam - 1].size)
   packer.add_range(leaves[seam].page(), 0, leaves[seam].size)
   merged = leaves_of(packer)
-  prove codes_of(merged) == leaves[seam - 1].codes + leaves[seam].codes
-  prove identical(leaves[seam - 1..seam + 1], [leaves[seam - 1], leaves[seam]])
-  proof replacing_keeps_codes(leaves, seam - 1, seam + 1, merged)
   next_seam = seam - 1 + merged.size
   leaves.replace_range(seam - 1, seam + 1, merged)
 

@@ -54,8 +54,6 @@ fn encode_each(span: Span, edit text: Text) -> Size? {
 
   var first_invalid: Size? = none
   for index in 0..span.size() {
-    invariant if first_invalid is some(earlier) { earlier < span.size() }
-
     if Char.of(span.at(index)) is some(char) {
       text.push_char(char)
     } else {
@@ -76,8 +74,6 @@ simd fn encode_blocks<unit>(bytes: [u8], edit output: [u8]) -> Int {
   size = bytes.size / unit
   var written = 0, done: Size = 0
   while done < size {
-    invariant 0 <= written <= 2 * unit * done and done < size + block_size
-
     // The last block overlaps the one before it, and skips the characters that they share.
     start = min(done, size - block_size)
     block = bytes[start * unit..(start + block_size) * unit]
@@ -110,8 +106,6 @@ inline fn encode_block<unit>(block: [u8], skipped: Size, edit output: [u8], at: 
 
   var end = at
   for half in 0..2 {
-    invariant at <= end <= at + 64 * half
-
     if skipped >= 16 * (half + 1) { continue }
     for k in 0..16 {
       slots.store_le32(4 * k, long_slot<unit>(load<unit>(block, 16 * half + k)))

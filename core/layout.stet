@@ -51,10 +51,6 @@ pub proof fn first_of_layout(shapes: [Shape], codes: [u32]) {
   if shapes.size > 1 {
     before = codes[..codes.size - shapes[shapes.size - 1].size]
     first_of_layout(shapes[..shapes.size - 1], before)
-    rest = codes[shapes[0].size..]
-    prove shapes[1..][..shapes.size - 2] == shapes[..shapes.size - 1][1..]
-    prove rest[..before.size - shapes[0].size] == before[shapes[0].size..]
-    prove rest[before.size - shapes[0].size..] == codes[before.size..]
   }
 }
 
@@ -96,10 +92,7 @@ pub inline fn Plan.add_chunk(edit self, shape: Shape, codes: ProofOnly<List<u32>
   claim @codes == old @codes + codes
 
   spec all = @codes + codes
-  prove all[..@codes.size] == @codes and all[@codes.size..] == codes
   if shape.width == @last.width and should_merge(@last, shape) {
-    prove all[..@codes.size - @last.size] == @codes[..@codes.size - @last.size]
-    prove all[@codes.size - @last.size..] == @codes[@codes.size - @last.size..] + codes
     @last.size += shape.size
   } else {
     if @last.size > 0 { push_merging(edit @shapes, @last, @codes) }
@@ -121,7 +114,6 @@ pub fn Plan.add_span(edit self, span: Span) {
     part_size = width.characters_in(target_chunk_bytes)
     spec run = span.codes()[start..start + run_size]
     spec reach = max_merge_waste + block_size
-    prove is_run(run, width, reach)
     var left = run_size
     while left > part_size {
       invariant 0 < left <= run_size

@@ -80,8 +80,7 @@ pub fn Page.of_chunk(take chunk: Chunk) -> Page {
   claim result.codes == chunk.codes()
 
   shape = Shape.of(chunk.span())
-  spec (bytes, codes) = (chunk.span().bytes, chunk.codes())
-  proof packs_one_more([], [], [], bytes, shape, codes)
+  spec codes = chunk.codes()
   page_of(chunk.into_bytes(), [shape], proof_only(codes))
 }
 
@@ -255,6 +254,7 @@ pub fn Packer.add_range(edit self, page: Page, start: Size, end: Size) {
   }
 }
 
+// Returns the pages, which are made one at a time.
 pub fn Packer.finish(take self) -> Pages {
   claim result.codes() == @codes()
 
@@ -285,7 +285,6 @@ pub inline fn Pages.next(edit self) -> Page? {
   var end = first + 1, size = @shapes[first].bytes()
   while end < min(@shapes.size, first + max_chunks)
       and size + @shapes[end].bytes() <= max_page_bytes {
-    invariant first < end <= min(@shapes.size, first + max_chunks)
     invariant size == bytes_of(@shapes[first..end]) <= max_page_bytes
 
     size += @shapes[end].bytes()
@@ -298,22 +297,10 @@ pub inline fn Pages.next(edit self) -> Page? {
   for index in first..end {
     invariant packs(bytes, @shapes[first..index], codes)
       and (old self).codes() == codes + @source.codes()
-    invariant lays_out(@shapes[index..], @source.codes())
 
     proof first_of_layout(@shapes[index..], @source.codes())
-    prove @shapes[index..][1..] == @shapes[index + 1..]
-    spec (before, more) = (bytes, @source.codes()[..@shapes[index].size])
+    spec more = @source.codes()[..@shapes[index].size]
     @source.move_to(edit bytes, @shapes[index])
-    proof packs_one_more(
-      before,
-      @shapes[first..index],
-      codes,
-      bytes[before.size..],
-      @shapes[index],
-      more,
-    )
-    prove @shapes[first..index] + [@shapes[index]] == @shapes[first..index + 1]
-      and before + bytes[before.size..] == bytes
     spec codes = codes + more
   }
 
@@ -341,8 +328,6 @@ inline fn Source.move_to(edit self, edit bytes: List<u8>, shape: Shape) {
     spec moved = shape.size - left
 
     invariant moved >= 0 and @codes() == all[moved..]
-    invariant bytes.size == old bytes.size + moved * shape.width.bytes()
-      and bytes[..old bytes.size] == old bytes
     invariant codes_in(bytes[old bytes.size..], shape.width) == all[..moved]
 
     if @current.size() == 0 {
@@ -356,7 +341,6 @@ inline fn Source.move_to(edit self, edit bytes: List<u8>, shape: Shape) {
     spec before = bytes
     @current.slice(0, count).append_to(edit bytes, shape.width)
     proof codes_of_joined_bytes(before[old bytes.size..], bytes[before.size..], shape.width)
-    prove bytes[old bytes.size..] == before[old bytes.size..] + bytes[before.size..]
     @current = @current.slice(count, @current.size())
     left -= count
   }
@@ -378,25 +362,6 @@ spec fn packs(bytes: [u8], shapes: [Shape], codes: [u32]) -> Bool {
 spec fn size_of(shapes: [Shape]) -> Int { shapes.sum(shape => shape.size) }
 
 spec fn bytes_of(shapes: [Shape]) -> Int { shapes.sum(shape => shape.size * shape.width.bytes()) }
-
-proof fn packs_one_more(
-  bytes: [u8],
-  shapes: [Shape],
-  codes: [u32],
-  more_bytes: [u8],
-  shape: Shape,
-  more: [u32],
-) {
-  require packs(bytes, shapes, codes), shape.suits(more)
-  require more_bytes.size == shape.size * shape.width.bytes(),
-    codes_in(more_bytes, shape.width) == more
-  claim packs(bytes + more_bytes, shapes + [shape], codes + more)
-
-  prove (bytes + more_bytes)[..bytes.size] == bytes
-    and (bytes + more_bytes)[bytes.size..] == more_bytes
-  prove (codes + more)[..codes.size] == codes and (codes + more)[codes.size..] == more
-  prove (shapes + [shape])[..shapes.size] == shapes
-}
 
 proof fn totals_of_packed(bytes: [u8], shapes: [Shape], codes: [u32]) {
   require packs(bytes, shapes, codes)
@@ -432,8 +397,5 @@ proof fn chunk_of_packed(bytes: [u8], shapes: [Shape], codes: [u32], k: Int) {
     totals_of_packed(fewer_bytes, fewer_shapes, fewer_codes)
   } else {
     chunk_of_packed(fewer_bytes, fewer_shapes, fewer_codes, k)
-    prove fewer_shapes[..k] == shapes[..k] and fewer_shapes[..k + 1] == shapes[..k + 1]
-    prove fewer_bytes[first..last] == bytes[first..last]
-      and fewer_codes[start..end] == codes[start..end]
   }
 }

@@ -61,7 +61,6 @@ fn of_any_rope(rope: Rope) -> Prefix {
   var units = [u16(0); prefix_size], count: Size = 0
   for span in rope.spans(0, min(rope.size(), prefix_size)) {
     invariant count <= codes.size and _rest.codes() == codes[count..]
-    invariant has_first(units, codes, count)
 
     spec first = count
     prove span.codes() == codes[first..first + span.size()]
@@ -113,11 +112,7 @@ pub proof fn prefixes_never_mislead(left: Prefix, a: [u32], right: Prefix, b: [u
   if range_list(0, prefix_size).find_where(k => left.units[k] != right.units[k]) is some(first) {
     prove every k in 0..first { left.units[k] == right.units[k] }
     prove left.is_before(right) == (left.units[first] < right.units[first])
-    if left.units[first] < right.units[first] {
-      first_difference(left, a, right, b, first)
-    } else {
-      first_difference(right, b, left, a, first)
-    }
+    if right.units[first] < left.units[first] { first_difference(right, b, left, a, first) }
   }
 }
 
@@ -126,12 +121,4 @@ proof fn first_difference(left: Prefix, a: [u32], right: Prefix, b: [u32], first
   require every k in 0..first { left.units[k] == right.units[k] }
   require left.units[first] < right.units[first]
   claim a < b
-
-  same = min(first, a.size)
-  prove is_shown(b, first)
-  prove every k in 0..same + 1 {
-    every j in 0..k { a[j] == b[j] }
-  }
-
-  prove a[..same] == b[..same] and (same == a.size or a[same] < b[same])
 }

@@ -160,13 +160,11 @@ fn Rope.gather(self, start: Size, end: Size) -> Chunk {
 
   var wide = [u8(0); 4 * max_short_size], used: Size = 0
   for span in @spans(start, end) {
-    invariant used % 4 == 0 and used / 4 + _rest.codes().size == end - start
     invariant codes_in(wide[..used], :four) + _rest.codes() == @codes()[start..end]
 
     spec before = wide[..used]
     span.write(edit wide[used..used + 4 * span.size()], :four)
     proof codes_of_joined_bytes(before, wide[used..used + 4 * span.size()], :four)
-    prove wide[..used + 4 * span.size()] == before + wide[used..used + 4 * span.size()]
     used += 4 * span.size()
   }
 

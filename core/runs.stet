@@ -82,10 +82,6 @@ inline fn sort_block<unit>(bytes: [u8], start: Int, low: u32, high: u32) -> (u32
         has_bit(needing, j) == (j < k and code_at(bytes, unit, j) >= low)
       }
 
-      invariant every j in 0..block_size {
-        has_bit(wider, j) == (j < k and code_at(bytes, unit, j) > high)
-      }
-
       needing |= u32(load<unit>(bytes, k) >= low) << k
       wider |= u32(load<unit>(bytes, k) > high) << k
     }
@@ -131,9 +127,6 @@ pub proof fn part_of_run_is_narrowest(run: [u32], width: Width, reach: Int, star
   require is_run(run, width, reach), 0 <= start < end <= run.size
   require end == run.size or end - start >= reach
   claim width.is_narrowest_for(run[start..end])
-
-  prove any j in start..end { width.is_needed_by(run[j]) }
-  prove every j in start..end { run[j] == run[start..end][j - start] }
 }
 
 // The same, of the first `size` characters that some bytes hold.

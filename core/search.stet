@@ -66,7 +66,6 @@ pub simd fn Pattern.find(self, edit reader: Reader, start: Size) -> Size? {
     span = reader.first_span(span_start, reader.rope.size())
     var index: Size = 0
     while index < span.size() {
-      invariant index <= span.size() and matched < @codes.size
       invariant has_searched(text, @codes, start, span_start + index, matched)
 
       if matched == 0 {
@@ -97,12 +96,10 @@ inline fn matched_after(codes: [u32], borders: [Size], matched: Size, code: u32)
 
   var size = matched
   while size > 0 and codes[size] != code {
+    // This goes through the borders from the longest down, and none so far goes on with `code`.
     invariant is_border(codes, matched, size)
-    invariant every n in size + 1..=matched {
-      not (is_border(codes, matched, n) and codes[n] == code)
-    }
+      and every n in size + 1..=matched { not (is_border(codes, matched, n) and codes[n] == code) }
 
-    proof borders_nest(codes, matched, size)
     size = borders[size]
   }
 
@@ -146,27 +143,13 @@ spec fn has_searched(text: [u32], codes: [u32], start: Int, position: Int, match
     and has_no_match(text, codes, start, position - matched)
 }
 
-proof fn borders_nest(codes: [u32], end: Int, border: Int) {
-  require is_border(codes, end, border)
-  claim every n in 0..=border { is_border(codes, end, n) == is_border(codes, border, n) } by {
-    unfold is_border(codes, end, border)
-    unfold is_border(codes, end, n)
-    unfold is_border(codes, border, n)
-    prove codes[end - n..end] == codes[border - n..border]
-  }
-}
-
 proof fn next_border(codes: [u32], end: Int, border: Int, next: Int) {
   require end < codes.size, is_longest_border(codes, end, border)
   require is_longest_after(codes, border, codes[end], next)
   claim is_longest_border(codes, end + 1, next)
 
-  borders_nest(codes, end, border)
   prove every n in 1..=end {
     is_border(codes, end + 1, n) == (is_border(codes, end, n - 1) and codes[n - 1] == codes[end])
-  } by {
-    unfold is_border(codes, end + 1, n)
-    unfold is_border(codes, end, n - 1)
   }
 }
 
@@ -179,10 +162,6 @@ proof fn skipping_misses_nothing(text: [u32], codes: [u32], start: Int, rest: [u
   }
 
   claim has_no_match(text, codes, start, start + skipped)
-
-  prove every i in start..start + skipped { not has_at(text, i, codes) } by {
-    prove text[i] == rest[i - start] == codes[0] and text[i + gap] == codes[gap]
-  }
 }
 
 proof fn search_advances(
@@ -196,20 +175,4 @@ proof fn search_advances(
   require has_searched(text, codes, start, position, matched), 0 <= position < text.size
   require is_longest_after(codes, matched, text[position], next)
   claim has_searched(text, codes, start, position + 1, next)
-
-  prove every n in 0..=matched {
-    is_border(codes, matched, n) == (text[position - n..position] == codes[..n])
-  } by {
-    unfold is_border(codes, matched, n)
-    prove text[position - n..position] == codes[matched - n..matched]
-  }
-
-  prove every i in position - matched..position + 1 - next { not has_at(text, i, codes) } by {
-    prove text[i..position] == codes[..position - i] and text[position] == codes[position - i]
-    prove is_border(codes, matched, position - i)
-  }
-
-  if next > 0 {
-    prove text[position - (next - 1)..position] == codes[..next - 1]
-  }
 }

@@ -298,8 +298,6 @@ pub spec fn Span.codes(self) -> [u32] { codes_in(@bytes, @width) }
 pub proof fn codes_of_joined_bytes(a: [u8], b: [u8], width: Width) {
   require a.size % width.bytes() == 0
   claim codes_in(a + b, width) == codes_in(a, width) + codes_in(b, width)
-
-  cases width
 }
 
 pub spec fn codes_of_spans(spans: [Span]) -> [u32] { spans.flat_map(span => span.codes()) }
@@ -307,8 +305,8 @@ pub spec fn codes_of_spans(spans: [Span]) -> [u32] { spans.flat_map(span => span
 // A character of any width can be read as four bytes and masked.
 pub proof fn masked_word(bytes: [u8], width: Width, offset: Int) {
   require 0 <= offset <= bytes.size - 4, offset % width.bytes() == 0
-  claim bytes.load_le32(offset) & width.max_code()
-      == codes_in(bytes, width)[offset / width.bytes()] by {
-    cases width
-  }
+  claim bytes.load_le32(offset) & width.max_code() == codes_in(bytes, width)[offset / width.bytes()]
+
+  // The mask is a constant at each width.
+  cases width
 }

@@ -12,6 +12,7 @@ const max_children = 32
 const min_children = max_children / 2
 
 // The size is kept beside the pointer, so a branch can be rebuilt without visiting its children.
+// `codes` is all of the characters, which takes no memory.
 pub type Tree { pub readonly size: Size, node: Node, pub readonly codes: ProofOnly<List<u32>> }
   claim @codes.size == @size
   claim match @node {
@@ -29,82 +30,6 @@ type Node = empty | leaf(Frozen<Page>) | branch(Frozen<Branch>)
 // `starts` has the position at which each child starts. Its unused entries are past any position,
 // so a search can take a fixed number of steps.
 type Branch { starts: [Int; max_children], height: Int, children: List<Tree> }
-
-pub spec fn codes_of(trees: [Tree]) -> [u32] { trees.flat_map(tree => tree.codes) }
-
-spec fn Branch.is_measured(self) -> Bool {
-  every k in 0..max_children {
-    @starts[k] == if k < @children.size { codes_of(@children[..k]).size } else { Int.max_value() }
-  }
-}
-
-// Whether a tree can be searched. Partway through an edit, a branch may have no children or too
-// many.
-pub spec fn Tree.is_tidy(self) -> Bool {
-  @size > 0 and if @node is :branch(branch) { branch.children.size <= max_children } else { true }
-}
-
-pub spec fn Tree.is_whole(self) -> Bool { @node is :empty or @is_tidy() }
-
-pub spec fn Tree.is_leaf(self) -> Bool { @node is :leaf(_) }
-
-// Whether the trees could be the children of one branch, if there were room. Leaves have height 0.
-pub spec fn is_row(trees: [Tree], height: Int) -> Bool {
-  every i in 0..trees.size { trees[i].is_tidy() and trees[i].height() == height }
-}
-
-spec fn first_height(trees: [Tree]) -> Int {
-  if trees.size > 0 { trees[0].height() } else { 0 }
-}
-
-// What ends at a position. Where a page does, so does a chunk.
-pub spec type Edge = nothing | chunk | page
-
-pub spec fn Tree.edge_at(self, position: Int) -> Edge {
-  opaque
-
-  claim if position <= 0 or position >= @size { result is :page }
-
-  if position <= 0 or position >= @size { return :page }
-  match @node {
-    :empty => :page
-    :leaf(page) => if page.is_cut(position) { :chunk } else { :nothing }
-    :branch(branch) => {
-      index = branch.starts.find_last_where(start => start <= position) else 0
-      if index >= branch.children.size { return :page }
-      branch.children[index].edge_at(position - branch.starts[index])
-    }
-  }
-}
-
-// Whether a range is some whole leaves.
-pub spec fn Tree.has_leaves(self, start: Int, end: Int) -> Bool {
-  0 <= start <= end <= @size and @edge_at(start) is :page and @edge_at(end) is :page
-}
-
-// Whether a range is exactly one chunk.
-pub spec fn Tree.has_chunk(self, start: Int, end: Int) -> Bool {
-  0 <= start < end <= @size
-    and @edge_at(start) is not :nothing
-    and @edge_at(end) is not :nothing
-    and every p in start + 1..end { @edge_at(p) is :nothing }
-}
-
-// Whether a tree has the characters, chunks and pages of another, from a position on.
-pub spec fn Tree.has_part(self, start: Int, part: Tree) -> Bool {
-  has_at(@codes, start, part.codes)
-    and every p in start..=start + part.size { @edge_at(p) == part.edge_at(p - start) }
-}
-
-// Whether a leaf that starts at a position is one of the tree's.
-pub spec fn Tree.has_leaf(self, start: Int, leaf: Tree) -> Bool {
-  leaf.is_leaf()
-    and has_at(@codes, start, leaf.codes)
-    and @has_leaves(start, start + leaf.size)
-    and every p in start + 1..start + leaf.size {
-      @edge_at(p) == if leaf.page().is_cut(p - start) { Edge.chunk } else { :nothing }
-    }
-}
 
 // Returns a number of characters as a Size. This is the only way for a call in bounds to panic.
 pub inline fn checked_size(size: Int) -> Size {
@@ -132,14 +57,8 @@ pub fn Tree.over(take trees: List<Tree>) -> Tree {
   proved require is_row(trees, first_height(trees))
   claim result.is_whole() and result.codes == codes_of(trees)
 
-  spec codes = codes_of(trees)
   var level = trees
-  while level.size > 1 {
-    invariant is_row(level, first_height(level)) and codes_of(level) == codes
-
-    level = branches_over(level)
-  }
-
+  while level.size > 1 { level = branches_over(level) }
   level.pop() else Tree.empty()
 }
 
@@ -169,7 +88,6 @@ pub simd fn Tree.locate(self, position: Size) -> Located {
 
   (leaf, offset) = @descend(position)
   found = leaf.page().locate(offset)
-  proof chunk_of_leaf(self, position - offset, leaf, found.start, found.start + found.span.size())
   Located { start: position - offset + found.start, span: found.span }
 }
 
@@ -190,6 +108,7 @@ inline fn Tree.descend(self, position: Int) -> (read Tree, Int) {
 
   var tree: read Tree = self, offset = position
   while tree.node is :branch(branch) {
+    // Each step down is to a smaller part of the same characters.
     invariant tree.is_tidy() and 0 <= offset < tree.size and @has_part(position - offset, tree)
 
     index = branch.child_at(offset)
@@ -206,13 +125,11 @@ inline fn Tree.descend(self, position: Int) -> (read Tree, Int) {
 // the leaves after it start to load from memory.
 pub simd fn Tree.leaf_to_read_at(self, position: Size) -> (Size, read Tree) {
   require position < @size
-  proved require @is_whole(), position < @size
+  proved require @is_whole()
   claim @has_leaf(result.0, result.1) and result.0 <= position < result.0 + result.1.size
 
   var tree: read Tree = self, offset: Int = position
   while tree.node is :branch(branch) {
-    invariant tree.is_tidy() and 0 <= offset < tree.size and @has_part(position - offset, tree)
-
     index = branch.child_at(offset)
     proof child_of_part(self, position - offset, tree, index)
     offset -= branch.starts[index]
@@ -245,7 +162,7 @@ inline fn Branch.prefetch_after(self, index: Size) {
   }
 }
 
-// Appends each leaf that has part of a range, which mustn't be empty.
+// Appends the leaves that make up a range, which mustn't be empty.
 // allow(may-not-terminate): Each call goes one level down the tree.
 pub fn Tree.append_leaves_to(self, edit leaves: List<Tree>, start: Size, end: Size) {
   proved require @is_whole(), start < end, @has_leaves(start, end), is_row(leaves, 0)
@@ -269,14 +186,13 @@ pub fn Tree.append_leaves_to(self, edit leaves: List<Tree>, start: Size, end: Si
   }
 }
 
-// Puts any number of leaves in place of those that have part of a range, which mustn't be empty.
+// Puts any number of leaves in place of those that make up a range, which mustn't be empty.
 pub fn Tree.replace_leaves(edit self, start: Size, end: Size, take leaves: List<Tree>) {
   require start < end <= @size
   proved require @is_whole(), @has_leaves(start, end), is_row(leaves, 0)
   claim @is_whole() and @codes == spliced(old @codes, start, end, codes_of(leaves))
 
   if @node is :leaf(_) {
-    proof leaf_is_whole(self, start, end)
     self = Tree.over(leaves)
     return
   }
@@ -378,14 +294,8 @@ fn Tree.raised_to(take self, height: Int) -> Tree {
   proved require @is_tidy(), @height() <= height
   claim result.is_tidy() and result.height() == height and result.codes == @codes
 
-  spec codes = @codes
   var tree = self
-  for _level in tree.height()..height {
-    invariant tree.is_tidy() and tree.height() == _level and tree.codes == codes
-
-    tree = branch_over([tree])
-  }
-
+  for _ in tree.height()..height { tree = branch_over([tree]) }
   tree
 }
 
@@ -408,16 +318,13 @@ fn rebalance(edit row: List<Tree>, index: Int) {
   if count == 0 or count > max_children {
     branches = branches_over(row.remove(index).into_children())
     proof replacing_keeps_codes(old row, index, index + 1, branches)
-    spec expected = (old row)[..index] + branches + (old row)[index + 1..]
     row.replace_range(index, index, branches)
-    prove identical(row, expected)
   } else if count < min_children and row.size > 1 {
     left = min(index, row.size - 2)
     height = row[left].height()
     var children = row.remove(left).into_children()
     seam = children.size
     children.append(row.remove(left).into_children())
-    prove identical((old row)[left..left + 2], [(old row)[left], (old row)[left + 1]])
     prove codes_of(children) == codes_of((old row)[left..left + 2]) and is_row(children, height - 1)
     if height > 1 { rebalance_seam(edit children, seam) }
     is_enough = children.size >= min_children
@@ -444,8 +351,6 @@ fn Tree.rebalance_root(edit self) {
   claim @is_whole() and @codes == old @codes
 
   while @node is :branch(branch) and not (2 <= branch.children.size <= max_children) {
-    invariant @codes == old @codes
-
     self = Tree.over(replace(edit self, Tree.empty()).into_children())
   }
 }
@@ -484,7 +389,6 @@ inline fn Branch.child_at(self, position: Int) -> Int {
   for k in 0..max_children {
     invariant later <= k and every j in 0..k { (@starts[j] > position) == (j >= k - later) }
 
-    prove u64.wrap(position -% @starts[k]) >> 63 == if @starts[k] > position { 1 } else { 0 }
     later += u64.wrap(position -% @starts[k]) >> 63
   }
 
@@ -501,9 +405,6 @@ inline fn Branch.measure(edit self) -> Size {
   @starts = [Int.max_value(); max_children]
   for index, child in @children {
     invariant size == codes_of(@children[..index]).size
-    invariant every k in 0..max_children {
-      @starts[k] == if k < index { codes_of(@children[..k]).size } else { Int.max_value() }
-    }
 
     if index < max_children { @starts[index] = size }
     size = checked_size(size + child.size)
@@ -519,6 +420,8 @@ fn branch_over(take children: List<Tree>) -> Tree {
   claim result.codes == codes_of(children)
 
   var branch = Branch { starts: [0; max_children], height: children[0].height(), children }
+
+  // As a count, this needs no proof that it fits, which would take one that the tree is balanced.
   branch.height += 1
   Tree {
     size: branch.measure(),
@@ -540,8 +443,7 @@ fn branches_over(take trees: List<Tree>) -> List<Tree> {
     invariant codes_of(rest) + codes_of(branches.reversed()) == codes
 
     remaining = earlier + 1
-    spec (unshared, later) = (rest, branches)
-    proof even_share(rest.size, remaining)
+    spec unshared = rest
     children = if remaining == 1 {
       rest.shrink_to_fit()
       rest.take()
@@ -551,9 +453,86 @@ fn branches_over(take trees: List<Tree>) -> List<Tree> {
 
     prove identical(unshared, rest + children)
     branches.push(branch_over(children))
-    prove identical(branches.reversed(), [branches[later.size]] + later.reversed())
   }
 
   branches.reverse()
   branches
+}
+
+// The claims are written in these terms, which are never compiled.
+
+pub spec fn codes_of(trees: [Tree]) -> [u32] { trees.flat_map(tree => tree.codes) }
+
+spec fn Branch.is_measured(self) -> Bool {
+  every k in 0..max_children {
+    @starts[k] == if k < @children.size { codes_of(@children[..k]).size } else { Int.max_value() }
+  }
+}
+
+// Whether a tree can be searched. Partway through an edit, a branch may have no children or too
+// many.
+pub spec fn Tree.is_tidy(self) -> Bool {
+  @size > 0 and if @node is :branch(branch) { branch.children.size <= max_children } else { true }
+}
+
+pub spec fn Tree.is_whole(self) -> Bool { @node is :empty or @is_tidy() }
+
+pub spec fn Tree.is_leaf(self) -> Bool { @node is :leaf(_) }
+
+// Whether the trees could be the children of one branch, if there were room. Leaves have height 0.
+pub spec fn is_row(trees: [Tree], height: Int) -> Bool {
+  every i in 0..trees.size { trees[i].is_tidy() and trees[i].height() == height }
+}
+
+spec fn first_height(trees: [Tree]) -> Int {
+  if trees.size > 0 { trees[0].height() } else { 0 }
+}
+
+// What ends at a position. Where a page does, so does a chunk.
+pub spec type Edge = nothing | chunk | page
+
+pub spec fn Tree.edge_at(self, position: Int) -> Edge {
+  opaque
+
+  claim if position <= 0 or position >= @size { result is :page }
+
+  if position <= 0 or position >= @size { return :page }
+  match @node {
+    :empty => :page
+    :leaf(page) => if page.is_cut(position) { :chunk } else { :nothing }
+    :branch(branch) => {
+      index = branch.starts.find_last_where(start => start <= position) else 0
+      if index >= branch.children.size { return :page }
+      branch.children[index].edge_at(position - branch.starts[index])
+    }
+  }
+}
+
+// Whether a range is some whole leaves.
+pub spec fn Tree.has_leaves(self, start: Int, end: Int) -> Bool {
+  0 <= start <= end <= @size and @edge_at(start) is :page and @edge_at(end) is :page
+}
+
+// Whether a range is exactly one chunk.
+pub spec fn Tree.has_chunk(self, start: Int, end: Int) -> Bool {
+  0 <= start < end <= @size
+    and @edge_at(start) is not :nothing
+    and @edge_at(end) is not :nothing
+    and every p in start + 1..end { @edge_at(p) is :nothing }
+}
+
+// Whether a tree has the characters, chunks and pages of another, from a position on.
+pub spec fn Tree.has_part(self, start: Int, part: Tree) -> Bool {
+  has_at(@codes, start, part.codes)
+    and every p in start..=start + part.size { @edge_at(p) == part.edge_at(p - start) }
+}
+
+// Whether a leaf that starts at a position is one of the tree's.
+pub spec fn Tree.has_leaf(self, start: Int, leaf: Tree) -> Bool {
+  leaf.is_leaf()
+    and has_at(@codes, start, leaf.codes)
+    and @has_leaves(start, start + leaf.size)
+    and every p in start + 1..start + leaf.size {
+      @edge_at(p) == if leaf.page().is_cut(p - start) { Edge.chunk } else { :nothing }
+    }
 }

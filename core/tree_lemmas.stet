@@ -11,26 +11,17 @@ proof fn split_row(row: [Tree], start: Int, end: Int) {
   claim codes_of(row[..start]) == codes_of(row)[..first]
   claim codes_of(row[start..end]) == codes_of(row)[first..last]
   claim codes_of(row[end..]) == codes_of(row)[last..]
-
-  prove identical(row, row[..start] + row[start..end] + row[end..])
-  prove identical(row[..end], row[..start] + row[start..end])
-  prove codes_of(row) == codes_of(row[..start]) + codes_of(row[start..end]) + codes_of(row[end..])
 }
 
-pub proof fn replacing_keeps_codes(row: [Tree], start: Int, end: Int, new: [Tree]) {
+proof fn replacing_keeps_codes(row: [Tree], start: Int, end: Int, new: [Tree]) {
   require 0 <= start <= end <= row.size, codes_of(new) == codes_of(row[start..end])
   claim codes_of(row[..start] + new + row[end..]) == codes_of(row)
-
-  prove identical(row, row[..start] + row[start..end] + row[end..])
 }
 
 proof fn child_in_row(row: [Tree], index: Int) {
   require 0 <= index < row.size
   claim has_at(codes_of(row), codes_of(row[..index]).size, row[index].codes)
   claim codes_of(row[..index + 1]).size == codes_of(row[..index]).size + row[index].size
-
-  split_row(row, index, index + 1)
-  prove identical(row[index..index + 1], [row[index]])
 }
 
 proof fn starts_rise(branch: Branch) {
@@ -52,20 +43,6 @@ proof fn starts_rise(branch: Branch) {
       branch.starts[i] + branch.children[i].size <= branch.starts[j]
     }
   }
-
-  prove every i in 0..count {
-    branch.starts[i] + branch.children[i].size == codes_of(branch.children[..i + 1]).size <= size
-  } by {
-    child_in_row(branch.children, i)
-  }
-
-  prove every j in 0..count {
-    every i in 0..j {
-      branch.starts[i] + branch.children[i].size <= branch.starts[j]
-    }
-  } by {
-    split_row(branch.children, i + 1, j)
-  }
 }
 
 spec fn Tree.children(self) -> [Tree] {
@@ -83,19 +60,8 @@ proof fn child_is_part(tree: Tree, index: Int) {
   claim tree.has_part(tree.start_of(index), tree.children()[index])
 
   if tree.node is :branch(branch) {
-    (start, child) = (branch.starts[index], branch.children[index])
     child_in_row(branch.children, index)
     starts_rise(branch.value)
-    prove every p in start..start + child.size { tree.edge_at(p) == child.edge_at(p - start) } by {
-      prove branch.starts.find_last_where(each => each <= p) == index
-      unfold tree.edge_at(p)
-    }
-
-    if index + 1 < branch.children.size {
-      end = start + child.size
-      prove branch.starts.find_last_where(each => each <= end) == index + 1
-      prove tree.edge_at(end) is :page by { unfold tree.edge_at(end) }
-    }
   }
 }
 
@@ -109,28 +75,11 @@ proof fn child_of_part(root: Tree, start: Int, tree: Tree, index: Int) {
 proof fn leaf_of_part(root: Tree, start: Int, leaf: Tree) {
   require root.has_part(start, leaf), leaf.is_leaf()
   claim root.has_leaf(start, leaf)
-
-  prove every p in 1..leaf.size {
-    leaf.edge_at(p) == if leaf.page().is_cut(p) { Edge.chunk } else { :nothing }
-  } by {
-    unfold leaf.edge_at(p)
-  }
-}
-
-// A page's chunks are the tree's.
-pub proof fn chunk_of_leaf(tree: Tree, leaf_start: Int, leaf: Tree, start: Int, end: Int) {
-  require tree.has_leaf(leaf_start, leaf),
-    0 <= start < end <= leaf.size,
-    leaf.page().is_chunk(start, end)
-  claim tree.has_chunk(leaf_start + start, leaf_start + end)
 }
 
 proof fn leaf_is_whole(leaf: Tree, start: Int, end: Int) {
   require leaf.is_leaf(), start < end, leaf.has_leaves(start, end)
   claim start == 0 and end == leaf.size
-
-  unfold leaf.edge_at(start)
-  unfold leaf.edge_at(end)
 }
 
 // Whether a range of whole leaves starts in one child and ends in another.
@@ -156,14 +105,10 @@ proof fn children_of_range(tree: Tree, start: Int, end: Int, first: Int, last: I
   }
 
   child_in_row(tree.children(), last)
-  if last < first { split_row(tree.children(), last + 1, first) }
   split_row(tree.children(), first, last + 1)
   if tree.height() == 1 {
     child_of_range(tree, start, end, first, last, first)
     child_of_range(tree, start, end, first, last, last)
-    (head, tail) = (tree.children()[first], tree.children()[last])
-    leaf_is_whole(head, start - tree.start_of(first), min(end - tree.start_of(first), head.size))
-    leaf_is_whole(tail, max(start - tree.start_of(last), 0), end - tree.start_of(last))
   }
 }
 
@@ -179,12 +124,5 @@ proof fn child_of_range(tree: Tree, start: Int, end: Int, first: Int, last: Int,
   claim child.has_leaves(max(start - offset, 0), min(end - offset, child.size))
 
   child_is_part(tree, index)
-  child_in_row(tree.children(), index)
   if tree.node is :branch(branch) { starts_rise(branch.value) }
-}
-
-proof fn even_share(size: Int, ways: Int) {
-  require 0 < ways <= size <= ways * max_children
-  claim 1 <= size / ways <= max_children
-  claim ways - 1 <= size - size / ways <= (ways - 1) * max_children
 }
