@@ -12,6 +12,7 @@
 4. Editing a string never changes a copy or a slice of it.
 5. A wide character only widens the text near it, and edits never leave small chunks that could be merged.
 6. The memory report accounts for every character, at the width that it's stored at.
+7. A position or a range that's out of bounds panics, except in `get`, and no other call does unless a string grows too long.
 
 ## Other rules
 - An empty pattern is found at the position where the search starts, and `replace` replaces nothing for it, as with `Str.replace`.

@@ -86,28 +86,35 @@ bench/main.stet times single calls, on 16 million characters.
 Edits are fastest near the last one, where they take tens of nanoseconds. One that moves to another chunk takes a microsecond or more.
 
 ## What's proved
-These are about calls that return.
-- The open chunk is at the narrowest width that holds its characters, however it was made or edited. That's the chunk that's being edited, or the only chunk of a short string. For a string's other chunks, this is only tested.
-- Widening and narrowing change no character that the new width holds. An open chunk starts with the characters that it was given, and inserting one or replacing a range gives what a list would.
-- Comparing two runs of characters finds their first difference, at any two widths.
-- The vector loop that a search skips ahead with never passes a place where a match could start.
-- A chunk that grows at the same width never becomes one that should be merged.
+These hold for strings of any size, however they were made and edited. They're about calls that return.
+- **Calls agree with a plain list of character numbers.** That's `new`, `of_codes`, `size`, `is_empty`, `at`, `get`, `iter`, `to_codes`, `slice`, `append`, `join`, `replace_range`, `insert`, `remove_range`, `set`, `push`, `find` and `replace`. So widening, narrowing, packing chunks into pages and reading them back change no character.
+- **Every chunk is at the narrowest width that holds its characters,** and takes at most 2 KB. That covers the chunks in pages as well as the one that's being edited.
+- **`==` and `compare` give the lists' answers, and strings with the same characters hash alike.** The stored copy of the first 16 characters is always up to date, and both of the hash's paths give the XXH64 of the same bytes.
+- **`memory()` counts as many characters as the string has.** At each width, the bytes are the characters times that width, and it only reports a width of two or four bytes if some character needs it.
+- **A call within bounds can only panic at the check that refuses more than 2^56 characters.** Every index, sum and conversion in the package is proved safe, including those in the UTF-8 code, apart from two counts that go up by one: a tree's height and the report's chunks. Running out of memory or stack isn't ruled out. Those counts and six checks of the stack are the 8 guards that `stet add` mentions.
+
+The claims are on the calls in narrow.stet, in terms of `string.codes()`, which is a string's characters as a list. Your own claims can use it too. The ones about widths are on `Page` and `Chunk`. They rely on the claims of std and xxh. `stet add` proves them again, which takes about a minute.
 
 ## What's only tested
-The pages and the tree that hold the other chunks, and everything that spans more than one, are tested against a plain list of character numbers. That covers indexing, slicing, joining, editing, searching, comparing, hashing, UTF-8 and the memory report, and the first 16 characters that decide most comparisons. After each generated edit, the tests also check that every chunk is at its narrowest, that no two neighbors should have been merged and that the tree is balanced, and at the end that earlier copies haven't changed. test/large.stet makes a million edits to 20 million characters, cuts and pastes large ranges, and converts every Unicode character with the built vector code.
+- **Which characters UTF-8 gives.** `of_text` is proved to make a string that keeps the rules above, but not that it has the text's characters. Nothing is proved about the text that `to_text` and `to_text_lossy` return, or about when `to_text` fails. test/large.stet converts every Unicode character with the built vector code.
+- **Where chunks end.** The tests check that no two neighbors should have been merged, that a wide character only widens the text near it, and that `memory()` gives the exact numbers at each width. All that's proved about merging is that a chunk which grows at the same width never becomes one that should be merged.
+- **That the tree stays balanced,** which the times above and the depth of the recursion depend on. It isn't proved that every loop ends.
+- **That a position out of bounds panics.** It's checked on every call, and the tests try each call on both sides of each bound. They also try a string of exactly 2^56 characters, and one more.
+- **That an edit leaves copies and slices alone.** No claim says so, since that's how Stet's values work.
 
-Indexes and sums that the compiler can't prove safe are checked at run time. It isn't proved that no call panics, or that every loop ends.
+Generated edits are also compared with a plain list, with characters at the edges of each width. After each one, the string is read back through `at`, `get`, `iter`, `find`, `to_codes` and `to_text`. test/large.stet makes a million edits to 20 million characters, and cuts and pastes large ranges.
 
 ## The code
 narrow.stet is the interface. In core/, each of these builds on those before it.
 
 | Module | What it does |
 |-|-|
+| `lists` | The plain lists that the claims compare with |
 | `span`, `runs` | The vector loops on characters of one width |
 | `chunk` | Keeps one run at its narrowest as it's edited |
 | `layout` | Decides where chunks end |
 | `page` | Packs up to seven chunks into one block of up to 4 KB |
-| `tree` | A B-tree of pages, which copies share |
+| `tree` | A B-tree of pages, which copies share. Its lemmas are in `tree_lemmas` |
 | `edits` | Keeps a tree's layout good |
 | `rope` | A tree, and the chunk that's open for editing |
 | `builder`, `decode`, `encode`, `search`, `compare`, `prefix` | Make and read ropes |
