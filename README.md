@@ -93,7 +93,7 @@ These hold for strings of any size, however they were made and edited. They're a
 - **`memory()` counts as many characters as the string has.** At each width, the bytes are the characters times that width, and it only reports a width of two or four bytes if some character needs it.
 - **A call within bounds can only panic at the check that refuses more than 2^56 characters.** Every index, sum and conversion in the package is proved safe, including those in the UTF-8 code, apart from two counts that go up by one: a tree's height and the report's chunks. Running out of memory or stack isn't ruled out. Those counts and six checks of the stack are the 8 guards that `stet add` mentions.
 
-The claims are on the calls in narrow.stet, in terms of `string.codes()`, which is a string's characters as a list. Your own claims can use it too. The ones about widths are on `Page` and `Chunk`. They rely on the claims of std and xxh. `stet add` proves them again, which takes about a minute.
+The claims are on the calls in narrow.stet, in terms of `string.codes()`, which is a string's characters as a list. Your own claims can use it too. The ones about widths are on `Page` and `Chunk`. They rely on the claims of std and xxh. `stet add` proves them again, which takes a minute or two.
 
 ## What's only tested
 - **Which characters UTF-8 gives.** `of_text` is proved to make a string that keeps the rules above, but not that it has the text's characters. Nothing is proved about the text that `to_text` and `to_text_lossy` return, or about when `to_text` fails. test/large.stet converts every Unicode character with the built vector code.
