@@ -1,24 +1,22 @@
 #!/bin/sh
-# Adds the package to a new project, and releases a program there that uses it.
+# Adds the package to a new project, and releases user.stet there.
 #
 # An `inline fn` is checked again inside each function that calls it, and a user's function knows
 # less of this package's claims than one in this folder does. So the package can pass all of its own
 # checks, and still stop its users' releases. `stet add` takes a minute or two.
 set -eu
 package=$(cd "$(dirname "$0")/.." && pwd)
+
+# A call that's added later has to be tried too.
+for name in $(sed -En 's/^pub (inline )?fn ([A-Za-z]+\.)?([a-z_0-9]+).*/\3/p' "$package/narrow.stet"); do
+  grep -q "\.$name(" "$package/slow/user.stet" || { echo "user.stet doesn't call $name"; exit 1; }
+done
+
 work=$(mktemp -d)
 trap 'rm -rf "$work"' EXIT
 stet new "$work/user" tool empty > /dev/null
 cd "$work/user"
 stet add "$package" local/narrow
-
-cat > src/main.stet <<'END'
-import local/narrow { String }
-
-fn main() {
-  for code in String.of_text("a😀").iter() { Console.print("{code}") }
-}
-END
-
+sed 's|^import narrow|import local/narrow|' "$package/slow/user.stet" > src/main.stet
 stet release
-test "$(out/main)" = "$(printf '97\n128512')"
+out/main

@@ -1,0 +1,81 @@
+// A user's program, which release_as_user.sh releases in a project of its own.
+//
+// It makes every public call on strings that it knows nothing about, and makes those that are
+// `inline` in loops and closures too. It panics if an answer is wrong.
+import narrow { String }
+
+fn check(what: Str, holds: Bool) {
+  if not holds { panic("not true: {what}") }
+}
+
+fn read_it(string: String, codes: [u32]) {
+  check("size", string.size() == codes.size and string.is_empty() == codes.is_empty())
+  check("to_codes", string.to_codes() == codes)
+  for index, code in codes {
+    check("at", string.at(index) == code and string.get(index) == code)
+  }
+
+  check("at, in a closure", List.filled_by(codes.size, index => string.at(index)) == codes)
+  check("find", string.find(string) == 0)
+  check("memory", string.memory().total_bytes() >= codes.size)
+}
+
+fn iterate_over_it(string: String, codes: [u32]) {
+  var seen = List<u32>()
+  for code in string.iter() { seen.push(code) }
+  check("iter, in a loop", seen == codes)
+  check("iter, as a list", string.iter().list() == codes)
+  check("iter, in a closure", [string].map(item => item.iter().count()) == [codes.size])
+  var rest = string.iter()
+  check("next", rest.next() == codes.get(0) and rest.next() == codes.get(1))
+}
+
+fn edit_it(original: String, codes: [u32]) {
+  var string = String.new()
+  for code in codes { string.push(code) }
+  string.append(original)
+  string.insert(0, String.of_text("ab"))
+  string.set(1, 'c')
+  string.replace_range(0, 1, original)
+  string.remove_range(0, codes.size)
+  check("edits", string.to_codes() == [u32('c')] + codes + codes)
+  check("slice", string.slice(1, string.size()) == narrow.join([original, original]))
+  check("replace", original.replace(original, String.new()).is_empty())
+}
+
+fn compare_it(string: String, codes: [u32]) {
+  twin = String.of_codes(codes)
+  check("equal", string == twin and string.compare(twin) is :equal and string.hash() == twin.hash())
+  var sorted: List<String> = [string, String.new()]
+  sorted.sort_with((a, b) => a.compare(b) is :less)
+  check("sorted", sorted == [String.new(), string])
+}
+
+// A user's own claims can rely on the package's.
+fn doubled(string: String) -> String {
+  claim result.codes() == string.codes() + string.codes()
+
+  var both = copy string
+  for code in string.iter() {
+    invariant both.codes() + _rest.remaining() == string.codes() + string.codes()
+
+    both.push(code)
+  }
+
+  both
+}
+
+fn main() {
+  for text in ["", "a😀", "plain text, then Ελληνικά and 😀. ".repeat(300)] {
+    (string, codes) = (String.of_text(text), text.chars.map(char => u32(char)))
+    read_it(string, codes)
+    iterate_over_it(string, codes)
+    edit_it(string, codes)
+    compare_it(string, codes)
+    check(
+      "text",
+      string.to_text() == text and string.to_text_lossy() == text and "{string}" == text,
+    )
+    check("doubled", doubled(string) == String.of_text(text + text))
+  }
+}
