@@ -104,6 +104,8 @@ The claims are on the calls in narrow.stet, in terms of `string.codes()`, which 
 
 Generated edits are also compared with a plain list, with characters at the edges of each width. After each one, the string is read back through `at`, `get`, `iter`, `find`, `to_codes` and `to_text`. test/large.stet makes a million edits to 20 million characters, and cuts and pastes large ranges.
 
+slow/release_as_user.sh adds the package to a new project, and releases a program that makes every call. `stet test` doesn't run it, so run it after changing a proof, a public call or anything that's `inline`.
+
 ## The code
 narrow.stet is the interface. In core/, each of these builds on those before it.
 

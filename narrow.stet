@@ -17,7 +17,7 @@ import ./core/lists { is_first_match, replaced, spliced, unmatched_part_is_kept 
 import ./core/prefix { Prefix, prefixes_never_mislead }
 import ./core/rope { Rope, Spans }
 import ./core/search { Pattern, find_code }
-import ./core/span { Span, codes_in, masked_word }
+import ./core/span { Span, code_at, codes_in, masked_word }
 import ./core/width { Width }
 
 // Copying a String takes constant time, since the copies share all but at most one of their chunks.
@@ -134,9 +134,11 @@ String is Shown {
 //
 // `bytes` is a chunk's, and has the next character at `offset`. A character is read as four bytes
 // and masked, so that the loop doesn't depend on the width.
-pub type Iter { spans: Spans, bytes: [u8], offset: Size, step: Size, mask: u32 }
+pub type Iter { spans: Spans, bytes: [u8], offset: Size, step: Stride, mask: u32 }
   claim @step == @width().bytes() and (@bytes.size == 0 or @mask == @width().max_code())
   claim @offset <= @bytes.size and @offset % @step == 0 and @bytes.size % @step == 0
+
+type Stride = Int where 1 <= it <= 4
 
 spec fn Iter.width(self) -> Width {
   if @step == 1 { :one } else if @step == 2 { :two } else { :four }
@@ -169,14 +171,37 @@ pub Iter is Iterator {
     }
 
     if offset == @bytes.size {
-      span = try @spans.next()
+      span = try next_span(edit @spans)
       (@bytes, @offset, @step) = (span.bytes, 0, span.width.bytes())
       @mask = span.width.max_code()
     }
 
-    @offset += @step
-    u32(@bytes[@offset - @step..@offset].load_le64_padded())
+    (code, end) = read_exactly(@bytes, @offset, @step)
+    @offset = end
+    code
   }
+}
+
+// `Iter.next` is inlined into users' functions, where a guard that needs this package's claims
+// can't be proved, and would stop their release. So its steps that have such guards mustn't be
+// `inline`. They don't take the whole Iter, which keeps a loop's fields in registers.
+
+fn next_span(edit spans: Spans) -> Span? {
+  claim if result is some(span) {
+    (old spans).codes() == span.codes() + spans.codes() and span.size() > 0
+  } else {
+    (old spans).codes() == [] and spans.codes() == []
+  }
+
+  spans.next()
+}
+
+// Returns the character at an offset, and where it ends.
+fn read_exactly(bytes: [u8], offset: Size, step: Stride) -> (u32, Size) {
+  proved require step != 3, offset % step == 0, offset + step <= bytes.size
+  claim result.0 == code_at(bytes, step, offset / step) and result.1 == offset + step
+
+  (u32(bytes[offset..offset + step].load_le64_padded()), offset + step)
 }
 
 // Returns the characters from `start` up to but not including `end`.
