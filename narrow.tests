@@ -165,6 +165,24 @@ test "typing after an emoji doesn't stay wide" {
   expect shapes_of(string).filter(shape => shape.0 != :one) == [(:four, 1)]
 }
 
+test "a feed that grows at its start stays narrow between its emoji" {
+  var feed = String.new()
+  for _ in 0..20 {
+    feed.insert(0, String.of_text("🎉 a line of a feed, with an emoji.\n"))
+    for _ in 0..12 {
+      feed.insert(0, String.of_text("a line of a feed, with no emoji in it.\n"))
+    }
+  }
+
+  expect feed.memory().total_bytes() < feed.size() * 5 / 4
+}
+
+test "making quotes curly doesn't widen the text to the size of its emoji" {
+  paragraph = "😀" + "it's a line of text, and that's all that there is to it.\n".repeat(9)
+  curly = String.of_text(paragraph.repeat(20)).replace(String.of_text("'"), String.of_text("’"))
+  expect curly.memory().total_bytes() < curly.size() * 9 / 4
+}
+
 test "every character is read where it now is, after its chunk or an earlier one changes size" {
   var codes = run_of(each(Width.all), 6000), string = String.of_codes(codes)
   start = each(10, 3000, 5990)
