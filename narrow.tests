@@ -183,6 +183,74 @@ test "making quotes curly doesn't widen the text to the size of its emoji" {
   expect curly.memory().total_bytes() < curly.size() * 9 / 4
 }
 
+// The ways to make one text out of short pieces. Each paragraph starts with a wide character.
+type Assembly = append | prepend | insert_in_middle | join | overwrite | trim_and_append
+
+fn Assembly.make(self, paragraphs: [List<String>], wide: Width) -> String {
+  pieces = paragraphs.flatten()
+  var string = String.new()
+  match self {
+    :append => for piece in pieces { string.append(piece) }
+    :prepend => for piece in reverse pieces { string.insert(0, piece) }
+    :insert_in_middle => {
+      half = pieces.size / 2
+      var middle = 0
+      for i in 0..half {
+        string.insert(middle, pieces[pieces.size - 1 - i])
+        string.insert(middle, pieces[i])
+        middle += pieces[i].size()
+      }
+
+      if pieces.size % 2 == 1 { string.insert(middle, pieces[half]) }
+    }
+    :join => string = join(pieces)
+    :overwrite => {
+      string = String.of_codes(run_of(wide, pieces.sum(piece => piece.size())))
+      var start = 0
+      for piece in pieces {
+        string.replace_range(start, start + piece.size(), piece)
+        start += piece.size()
+      }
+    }
+    :trim_and_append => for paragraph in paragraphs {
+      var line = String.new()
+      for piece in paragraph { line.append(piece) }
+      line.push('\n')
+      string.append(line.slice(0, line.size() - 1))
+    }
+  }
+
+  string
+}
+
+type PieceSize = Int where 4 <= it <= 140
+type Pieces = List<(PieceSize, Bool)> where 1 <= it.size <= 6
+
+test "a rare wide character only widens the text near it, however the string was made" (
+  is_emoji: Bool,
+  recipe: Pieces,
+  spacing: u8,
+) {
+  // Around an emoji, some pieces may need two bytes.
+  (wide, reach) = if is_emoji { (Width.four, 128) } else { (Width.two, 256) }
+  var paragraph: List<List<u32>> = [run_of(wide, 1)]
+  while paragraph.sum(piece => piece.size) < 3 * reach + spacing {
+    (size, is_two) = recipe[paragraph.size % recipe.size]
+    paragraph.push(run_of(if is_emoji and is_two { :two } else { :one }, size))
+  }
+
+  count = 8
+  paragraphs = List.filled(count, paragraph.map(piece => String.of_codes(piece)))
+  for assembly in Assembly.all {
+    string = assembly.make(paragraphs, wide)
+    expect_holds(string, paragraph.flatten().repeat(count))
+
+    // Only the chunk that was edited last may have more.
+    widened = if is_emoji { string.memory().four_byte } else { string.memory().two_byte }
+    expect widened.characters <= count * (1 + 2 * reach) + 2048 / byte_count(wide)
+  }
+}
+
 test "every character is read where it now is, after its chunk or an earlier one changes size" {
   var codes = run_of(each(Width.all), 6000), string = String.of_codes(codes)
   start = each(10, 3000, 5990)
