@@ -67,7 +67,7 @@ pub fn splice(edit tree: Tree, start: Size, end: Size, new: Span) {
   replace_leaves(edit tree, first, last, leaves)
 }
 
-// Puts a chunk in place of the one that has a range.
+// Puts a chunk in place of the one that has a range. It's cut afresh, as in `leaves_of_chunk`.
 pub fn set_chunk(edit tree: Tree, start: Size, end: Size, take chunk: Chunk) {
   proved require tree.is_whole(), tree.has_chunk(start, end)
   proved require 0 < chunk.span().bytes.size <= max_chunk_bytes
@@ -76,11 +76,11 @@ pub fn set_chunk(edit tree: Tree, start: Size, end: Size, take chunk: Chunk) {
   (first, leaf) = tree.leaf_at(start)
   last = first + leaf.size
   leaves: List<Tree> = if leaf.page().has_one_chunk() {
-    [Tree.leaf(Page.of_chunk(chunk))]
+    leaves_of_chunk(chunk)
   } else {
     var packer = Packer.new()
     packer.add_range(leaf.page(), 0, start - first)
-    packer.add_chunk(chunk.span())
+    packer.add_span(chunk.span())
     packer.add_range(leaf.page(), end - first, leaf.size)
     leaves_of(packer)
   }
@@ -220,6 +220,17 @@ fn leaves_of_range(leaf: Tree, start: Size, end: Size) -> List<Tree> {
   if end - start == leaf.size { return [leaf] }
   var packer = Packer.new()
   packer.add_range(leaf.page(), start, end)
+  leaves_of(packer)
+}
+
+// A wide chunk is cut afresh, since edits may have left long runs of narrow characters in it.
+pub fn leaves_of_chunk(take chunk: Chunk) -> List<Tree> {
+  proved require 0 < chunk.span().bytes.size <= max_chunk_bytes
+  claim is_row(result, 0) and codes_of(result) == chunk.codes()
+
+  if chunk.width is :one { return [Tree.leaf(Page.of_chunk(chunk))] }
+  var packer = Packer.new()
+  packer.add_span(chunk.span())
   leaves_of(packer)
 }
 

@@ -71,7 +71,8 @@ pub proof fn growing_never_calls_for_a_merge(before: Shape, after: Shape, neighb
 // narrow ones.
 //
 // `last` waits until its run has ended. Otherwise a wide chunk would swallow a long narrow run, one
-// cheap piece at a time.
+// cheap piece at a time. For the same reason, nothing is widened to four bytes until `finish`, when
+// the pieces of one and two bytes have been merged with each other.
 pub type Plan {
   shapes: List<Shape> = [],
   last: Shape = Shape { width: :one, size: 0 },
@@ -95,7 +96,7 @@ pub inline fn Plan.add_chunk(edit self, shape: Shape, codes: ProofOnly<List<u32>
   if shape.width == @last.width and should_merge(@last, shape) {
     @last.size += shape.size
   } else {
-    if @last.size > 0 { push_merging(edit @shapes, @last, @codes) }
+    if @last.size > 0 { push_merging(edit @shapes, @last, :two, @codes) }
     @last = shape
   }
 
@@ -134,12 +135,34 @@ pub fn Plan.add_span(edit self, span: Span) {
 pub fn Plan.finish(take self) -> List<Shape> {
   claim lays_out(result, @codes)
 
-  var shapes = take @shapes
-  if @last.size > 0 { push_merging(edit shapes, @last, @codes) }
+  spec codes = @codes
+
+  var planned = take @shapes
+  if @last.size > 0 { push_merging(edit planned, @last, :two, proof_only(codes)) }
+  if planned.all(shape => shape.width != :four) { return planned }
+  var shapes = List<Shape>()
+  shapes.reserve_exact(planned.size)
+  spec var done = 0
+  for _index, shape in planned {
+    invariant 0 <= done <= codes.size
+      and lays_out(shapes, codes[..done])
+      and lays_out(planned[_index..], codes[done..])
+
+    proof first_of_layout(planned[_index..], codes[done..])
+    spec done = done + shape.size
+    push_merging(edit shapes, shape, :four, proof_only(codes[..done]))
+  }
+
   shapes
 }
 
-fn push_merging(edit shapes: List<Shape>, shape: Shape, codes: ProofOnly<List<u32>>) {
+// Only makes merges whose result is no wider than `widest`.
+fn push_merging(
+  edit shapes: List<Shape>,
+  shape: Shape,
+  widest: Width,
+  codes: ProofOnly<List<u32>>,
+) {
   proved require shape.size <= codes.size
     and shape.suits(codes[codes.size - shape.size..])
     and lays_out(shapes, codes[..codes.size - shape.size])
@@ -150,7 +173,9 @@ fn push_merging(edit shapes: List<Shape>, shape: Shape, codes: ProofOnly<List<u3
     invariant merged.size <= codes.size and merged.suits(codes[codes.size - merged.size..])
     invariant lays_out(shapes, codes[..codes.size - merged.size])
 
-    merged = Shape { width: wider(last.width, merged.width), size: last.size + merged.size }
+    width = wider(last.width, merged.width)
+    if width.bytes() > widest.bytes() { break }
+    merged = Shape { width, size: last.size + merged.size }
     shapes.pop()
   }
 

@@ -61,7 +61,7 @@ pub inline fn Rope.of_chunk(take chunk: Chunk) -> Rope {
   claim result.codes() == chunk.codes()
 
   if chunk.span().bytes.size <= max_unshared_bytes { return Rope { open: chunk, rest: none } }
-  closed(Tree.leaf(Page.of_chunk(chunk)))
+  closed(Tree.over(edits.leaves_of_chunk(chunk)))
 }
 
 pub fn Rope.of_tree(take tree: Tree) -> Rope {
@@ -316,7 +316,7 @@ fn Rope.take_tree(edit self) -> Tree {
     return tree
   }
 
-  if open.size() == 0 { Tree.empty() } else { Tree.leaf(Page.of_chunk(open)) }
+  if open.size() == 0 { Tree.empty() } else { Tree.over(edits.leaves_of_chunk(open)) }
 }
 
 // Reads a rope, and only searches it again for a position outside the page that it last read.
