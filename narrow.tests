@@ -226,11 +226,7 @@ fn Assembly.make(self, paragraphs: [List<String>], wide: Width) -> String {
 type PieceSize = Int where 4 <= it <= 140
 type Pieces = List<(PieceSize, Bool)> where 1 <= it.size <= 6
 
-test "a rare wide character only widens the text near it, however the string was made" (
-  is_emoji: Bool,
-  recipe: Pieces,
-  spacing: u8,
-) {
+fn expect_widens_little(is_emoji: Bool, recipe: Pieces, spacing: u8) {
   // Around an emoji, some pieces may need two bytes.
   (wide, reach) = if is_emoji { (Width.four, 128) } else { (Width.two, 256) }
   var paragraph: List<List<u32>> = [run_of(wide, 1)]
@@ -249,6 +245,19 @@ test "a rare wide character only widens the text near it, however the string was
     widened = if is_emoji { string.memory().four_byte } else { string.memory().two_byte }
     expect widened.characters <= count * (1 + 2 * reach) + 2048 / byte_count(wide)
   }
+}
+
+test "a rare wide character only widens the text near it, however the string was made" (
+  is_emoji: Bool,
+  recipe: Pieces,
+  spacing: u8,
+) {
+  expect_widens_little(is_emoji, recipe, spacing)
+}
+
+// 86 narrow characters are kept apart from an emoji, until they're widened to two bytes.
+test "an emoji's chunk doesn't keep growing as its neighbors are merged into it" {
+  expect_widens_little(true, [(4, false), (86, false), (4, true)], each(0, 255))
 }
 
 test "every character is read where it now is, after its chunk or an earlier one changes size" {
