@@ -56,11 +56,7 @@ pub fn splice(edit tree: Tree, start: Size, end: Size, new: Span) {
   if start == end and new.size() == 0 { return }
   ends = Ends.of(tree, start, end)
   var packer = Packer.new()
-
-  // The chunk before the range is cut afresh even if it's whole, since typing may have filled it.
-  head = ends.first.page().locate(max(start - ends.first_start - 1, 0))
-  packer.add_range(ends.first.page(), 0, head.start)
-  packer.add_span(head.span.slice(0, start - ends.first_start - head.start))
+  packer.add_range(ends.first.page(), 0, start - ends.first_start)
   packer.add_span(new)
   packer.add_range(ends.last.page(), end - ends.last_start, ends.last.size)
   (first, last, leaves) = (ends.first_start, ends.last_start + ends.last.size, leaves_of(packer))
@@ -188,23 +184,23 @@ fn append_merging(edit leaves: List<Tree>, take more: List<Tree>) {
 }
 
 // Merges the chunks that meet before the leaf at an index, if they should be.
-// allow(may-not-terminate): Each merge leaves fewer chunks.
-fn merge_at(edit leaves: List<Tree>, seam: Int) {
+// allow(may-not-terminate): Only the first merge cuts chunks, so each later one leaves fewer.
+fn merge_at(edit leaves: List<Tree>, seam: Int, keeps_chunks: Bool = false) {
   proved require is_row(leaves, 0)
   claim is_row(leaves, 0) and codes_of(leaves) == codes_of(old leaves)
 
   if seam <= 0 or seam >= leaves.size { return }
   if not should_merge_leaves(leaves[seam - 1], leaves[seam]) { return }
   var packer = Packer.new()
-  packer.add_range(leaves[seam - 1].page(), 0, leaves[seam - 1].size)
-  packer.add_range(leaves[seam].page(), 0, leaves[seam].size)
+  packer.add_range(leaves[seam - 1].page(), 0, leaves[seam - 1].size, keeps_chunks)
+  packer.add_range(leaves[seam].page(), 0, leaves[seam].size, keeps_chunks)
   merged = leaves_of(packer)
   next_seam = seam - 1 + merged.size
   leaves.replace_range(seam - 1, seam + 1, merged)
 
   // Widening a chunk can bring it close enough to its other neighbor to merge again.
-  merge_at(edit leaves, next_seam)
-  merge_at(edit leaves, seam - 1)
+  merge_at(edit leaves, next_seam, keeps_chunks: true)
+  merge_at(edit leaves, seam - 1, keeps_chunks: true)
 }
 
 fn should_merge_leaves(left: Tree, right: Tree) -> Bool {

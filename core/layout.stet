@@ -116,7 +116,9 @@ pub fn Plan.add_span(edit self, span: Span) {
     spec run = span.codes()[start..start + run_size]
     spec reach = max_merge_waste + block_size
     var left = run_size
-    while left > part_size {
+
+    // What fits in a chunk is left whole, so cutting a full chunk afresh doesn't shift the next.
+    while left > width.characters_in(max_chunk_bytes) {
       invariant 0 < left <= run_size
         and @codes == old @codes + span.codes()[..start + run_size - left]
 

@@ -232,8 +232,9 @@ pub fn Packer.add_span(edit self, take span: Span) {
   @spans.push(span)
 }
 
-// Cutting part of a chunk afresh also frees any narrow runs that were typed into it.
-pub fn Packer.add_range(edit self, page: Page, start: Size, end: Size) {
+// A whole chunk that has a narrow end is cut afresh, unless `keeps_chunks` is set. Otherwise it
+// could take in a short neighbor at every edit, and never give any back.
+pub fn Packer.add_range(edit self, page: Page, start: Size, end: Size, keeps_chunks: Bool = false) {
   from page
   proved require start <= end <= page.codes.size
   claim @codes() == (old self).codes() + page.codes[start..end]
@@ -244,7 +245,8 @@ pub fn Packer.add_range(edit self, page: Page, start: Size, end: Size) {
       and @codes() == (old self).codes() + page.codes[start..min(position, end)]
 
     found = page.locate(position)
-    if position == found.start and found.end() <= end {
+    is_whole = position == found.start and found.end() <= end
+    if is_whole and (keeps_chunks or not has_narrow_end(found.span)) {
       @add_chunk(found.span)
     } else {
       @add_span(found.span.slice(position - found.start, min(end, found.end()) - found.start))
@@ -252,6 +254,12 @@ pub fn Packer.add_range(edit self, page: Page, start: Size, end: Size) {
 
     position = found.end()
   }
+}
+
+inline fn has_narrow_end(chunk: Span) -> Bool {
+  proved require chunk.size() > 0
+
+  chunk.width != :one and min(chunk.at(0), chunk.at(chunk.size() - 1)) < chunk.width.min_code()
 }
 
 // Returns the pages, which are made one at a time.
