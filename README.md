@@ -41,7 +41,7 @@ A character is any `u32`, and sizes and positions count characters. A range runs
 
 Stet doesn't let a type with its own `==` use `<` or be a Map's key. So sort with `compare`, and key a Map by `to_codes()` or `to_text()`. The hash isn't cryptographic.
 
-`memory()` counts the bytes of the characters. Bookkeeping and the allocator's rounding come on top. On a billion characters that had just been loaded they added about 6%, with or without an emoji in each 1,000. A String itself takes 72 bytes, which include a copy of its first 16 characters, for sorting.
+`memory()` counts the bytes of the characters. Bookkeeping and the allocator's rounding come on top. On a billion characters that had just been loaded they added about 6%, with or without an emoji in each 1,000. Small chunks cost more: with an emoji in each 100, they add about 30%. A String itself takes 72 bytes, which include a copy of its first 16 characters, for sorting.
 
 ## Speed
 These times are from one core of a shared Xeon, where they vary by half from run to run. To build a benchmark, run `stet build bench/editor.stet -o tmp/editor`.
@@ -97,9 +97,11 @@ The claims are on the calls in narrow.stet, in terms of `string.codes()`, which 
 
 ## What's only tested
 - **Which characters UTF-8 gives.** `of_text` is proved to make a string that keeps the rules above, but not that it has the text's characters. Nothing is proved about the text that `to_text` and `to_text_lossy` return, or about when `to_text` fails. test/large.stet converts every Unicode character with the built vector code.
-- **Where chunks end.** The tests check that no two neighbors should have been merged, that a wide character only widens the text near it, and that `memory()` gives the exact numbers at each width. All that's proved about merging is that a chunk which grows at the same width never becomes one that should be merged.
+- **Where chunks end, and so how much memory is saved.** The proofs allow one emoji to keep a whole chunk wide. The tests check that a rare emoji widens at most 128 characters on each side, outside the chunk that was edited last, whether its text was appended, prepended, inserted, joined or overwritten. They also check that no two neighbors should have been merged. All that's proved about merging is that a chunk which grows at the same width never becomes one that should be merged.
+- **That `memory()` counts each character at the width that it's stored at.** Its claims would allow a wide character to be counted as narrow.
 - **That the tree stays balanced,** which the times above and the depth of the recursion depend on. It isn't proved that every loop ends.
-- **That a position out of bounds panics.** It's checked on every call, and the tests try each call on both sides of each bound. They also try a string of exactly 2^56 characters, and one more.
+- **That a position out of bounds panics.** It's checked on every call, and the tests try each call on both sides of each bound.
+- **That the size check only refuses a string that's too long.** The tests try a string of exactly 2^56 characters, and one more.
 - **That an edit leaves copies and slices alone.** No claim says so, since that's how Stet's values work.
 
 Generated edits are also compared with a plain list, with characters at the edges of each width. After each one, the string is read back through `at`, `get`, `iter`, `find`, `to_codes` and `to_text`. test/large.stet makes a million edits to 20 million characters, and cuts and pastes large ranges.

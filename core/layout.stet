@@ -146,6 +146,7 @@ pub fn Plan.finish(take self) -> List<Shape> {
   shapes.reserve_exact(planned.size)
   spec var done = 0
   for _index, shape in planned {
+    // The merged shapes lay out the first `done` characters, and those to come lay out the rest.
     invariant 0 <= done <= codes.size
       and lays_out(shapes, codes[..done])
       and lays_out(planned[_index..], codes[done..])
