@@ -41,7 +41,7 @@ A character is any `u32`, and sizes and positions count characters. A range runs
 
 Stet doesn't let a type with its own `==` use `<` or be a Map's key. So sort with `compare`, and key a Map by `to_codes()` or `to_text()`. The hash isn't cryptographic.
 
-`memory()` counts the bytes of the characters. Bookkeeping and the allocator's rounding come on top. On a billion characters that had just been loaded they added about 6%, with or without an emoji in each 1,000. Small chunks cost more: with an emoji in each 100, they add about 30%. A String itself takes 72 bytes, which include a copy of its first 16 characters, for sorting.
+`memory()` counts the bytes of the characters. Bookkeeping and the allocator's rounding come on top. On a billion characters that had just been loaded they added about 6%, with or without an emoji in each 1,000. Small chunks cost more: with an emoji in each 100, they add about a third. A String itself takes 72 bytes, which include a copy of its first 16 characters, for sorting.
 
 ## Speed
 These times are from one core of a shared Xeon, where they vary by half from run to run. To build a benchmark, run `stet build bench/editor.stet -o tmp/editor`.
