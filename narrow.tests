@@ -260,6 +260,74 @@ test "an emoji's chunk doesn't keep growing as its neighbors are merged into it"
   expect_widens_little(true, [(4, false), (86, false), (4, true)], each(0, 255))
 }
 
+// Checks a string straight after an edit: what it holds, and how many characters are at a width.
+fn expect_at_most(limit: Int, width: Width, string: String, text: Str) {
+  usage = if width is :four { string.memory().four_byte } else { string.memory().two_byte }
+  expect usage.characters <= limit
+  codes = text.chars.map(char => u32(char))
+  expect_holds(string, codes)
+  fresh = String.of_codes(codes)
+  expect string == fresh and string.hash() == fresh.hash()
+}
+
+test "letters that are pushed after an emoji don't stay wide" {
+  var string = String.new()
+  string.push(0x1_f389)
+  for count in 1..=511 {
+    string.push('a')
+    expect_at_most(129, :four, string, "🎉" + "a".repeat(count))
+  }
+
+  expect string.memory().total_bytes() <= 899
+}
+
+const words = "the quick brown fox jumps over "
+
+test "words that are appended to an emoji don't stay wide" {
+  var string = String.of_text("🎉")
+  for _ in 0..9 { string.append(String.of_text(words)) }
+  expect_at_most(129, :four, string, "🎉" + words.repeat(9))
+}
+
+test "letters that are typed in front of a curly quote don't stay wide" {
+  var string = String.of_text("’")
+  for _ in 0..1000 { string.insert(0, String.of_text("a")) }
+  expect_at_most(257, :two, string, "a".repeat(1000) + "’")
+}
+
+test "letters that overwrite all but one emoji don't stay wide" {
+  var string = String.of_text("🎉".repeat(500))
+  for index in 1..500 { string.set(index, 'a') }
+  expect_at_most(129, :four, string, "🎉" + "a".repeat(499))
+}
+
+test "letters don't stay wide once all but one of the emoji among them are removed" {
+  var string = String.of_text(("🎉" + "a".repeat(39)).repeat(10))
+  for count in reverse 1..10 { string.remove_range(40 * count, 40 * count + 1) }
+  expect_at_most(129, :four, string, "🎉" + "a".repeat(390))
+}
+
+test "letters that are typed between two emoji don't stay wide" {
+  var string = String.of_text("🎉🎉"), earlier = String.new()
+  for index in 1..=500 {
+    string.insert(index, String.of_text("a"))
+    if index == 100 { earlier = string }
+  }
+
+  expect_at_most(258, :four, string, "🎉" + "a".repeat(500) + "🎉")
+  expect_at_most(102, :four, earlier, "🎉" + "a".repeat(100) + "🎉")
+}
+
+test "a curly quote doesn't take in the letters that removals leave beside it" {
+  var string = String.of_codes([u32(0x2019)] + List.filled(20_000, u32('a')))
+  for count in 1..=5 {
+    string.remove_range(200 * count + 1, 200 * count + 1721)
+    expect_at_most(257, :two, string, "’" + "a".repeat(20_000 - 1720 * count))
+  }
+
+  expect string.size() == 11_401
+}
+
 test "every character is read where it now is, after its chunk or an earlier one changes size" {
   var codes = run_of(each(Width.all), 6000), string = String.of_codes(codes)
   start = each(10, 3000, 5990)
