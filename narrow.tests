@@ -4,9 +4,10 @@ import tasks
 import xxh
 import ./core/builder { batch_bytes, min_shared_size }
 import ./core/edits { max_listed_size }
+import ./core/layout { target_chunk_bytes }
 import ./core/plain {
   Length, Run, byte_count, codes_of, decoded, edge_codes, expect_good_layout, found_in, hashed_form,
-  replaced_in, run_of,
+  holds, replaced_in, run_of,
 }
 import ./core/prefix { expect_prefix_of }
 import ./core/width { Width }
@@ -34,8 +35,8 @@ fn expect_holds(string: String, codes: [u32]) {
   expect memory.one_byte == usage_at(:one, chunks) and memory.two_byte == usage_at(:two, chunks)
   expect memory.four_byte == usage_at(:four, chunks)
 
-  // However it was edited, no wide character costs more than the rest of one chunk.
-  expect memory.total_bytes() <= codes.size + 1536 * codes.count(code => code > 0xff)
+  // However it was edited, no wide character costs more than widening itself and 256 others.
+  expect memory.total_bytes() <= codes.size + 3 * 257 * codes.count(code => code > 0xff)
 }
 
 // Reads a string in each way that a user can. An edit shifts all that follows the open chunk, so
@@ -240,10 +241,8 @@ fn expect_widens_little(is_emoji: Bool, recipe: Pieces, spacing: u8) {
   for assembly in Assembly.all {
     string = assembly.make(paragraphs, wide)
     expect_holds(string, paragraph.flatten().repeat(count))
-
-    // Only the chunk that was edited last may have more.
     widened = if is_emoji { string.memory().four_byte } else { string.memory().two_byte }
-    expect widened.characters <= count * (1 + 2 * reach) + 2048 / byte_count(wide)
+    expect widened.characters <= count * (1 + 2 * reach)
   }
 }
 
@@ -483,6 +482,103 @@ test "each character at the edge of a width is set, typed and pushed, and then o
     for step in [Step.type_at(place, :ordinary(width)), :type_at(place, key)] { twins.apply(step) }
     for step in [Step.set(place, :ordinary(:one)), :set(place, key)] { twins.apply(step) }
     twins.apply(:set(place, :ordinary(width)))
+  }
+}
+
+// One small edit, made again and again as a cursor moves. It takes many to widen text that's far
+// from a wide character, since each is cheap by itself.
+data Burst { place: Place, action: Action, width: Width, size: BurstSize, is_backward: Bool }
+type Action = insert | overwrite | remove | remove_wide | push
+type BurstSize = Int where 1 <= it <= 90
+type Bursts = List<Burst> where 1 <= it.size <= 3
+
+fn Twins.replace_range(edit self, start: Int, end: Int, new: [u32]) {
+  @string.replace_range(start, end, String.of_codes(new))
+  @model.replace_range(start, end, new)
+}
+
+fn Twins.apply_burst(edit self, burst: Burst) {
+  new = run_of(burst.width, burst.size)
+  var cursor = @position(burst.place)
+  for _ in 0..600 / max(burst.size, 2) {
+    (start, end) = if burst.is_backward {
+      (max(cursor - burst.size, 0), cursor)
+    } else {
+      (cursor, min(cursor + burst.size, @model.size))
+    }
+
+    match burst.action {
+      :insert => {
+        @replace_range(cursor, cursor, new)
+        if not burst.is_backward { cursor += new.size }
+      }
+      :overwrite => {
+        @replace_range(start, end, new[..end - start])
+        cursor = if burst.is_backward { start } else { end }
+      }
+      :remove => {
+        @replace_range(start, end, [])
+        cursor = start
+      }
+      :remove_wide => {
+        is_wide = @model.map(code => not holds(burst.width, [code]))
+        found = if burst.is_backward {
+          is_wide.find_last_where(wide => wide)
+        } else {
+          is_wide.find(true)
+        }
+
+        index = found else break
+        @replace_range(index, index + 1, [])
+      }
+      :push => for code in new {
+        @string.push(code)
+        @model.push(code)
+      }
+    }
+
+    expect_good_layout(chunks_of(@string))
+  }
+
+  expect_holds(@string, @model)
+}
+
+// A wide character, and how many narrow ones follow it.
+type Scatter = List<(Width, u8)> where 1 <= it.size <= 6
+
+test "a wide character only widens the text near it, after each of many small edits" (
+  scatter: Scatter,
+  bursts: Bursts,
+) {
+  set_time_limit(120s)
+  codes = scatter.flat_map(((width, gap)) => run_of(width, 1) + run_of(:one, gap))
+  var twins = Twins { string: String.of_codes(codes), model: codes }
+  for burst in bursts { twins.apply_burst(burst) }
+}
+
+// Each edit crosses a seam, and leaves a piece beside the wide character's chunk that's short
+// enough to be merged with it.
+test "a wide character doesn't take in one short piece after another, on either side" {
+  (wide, narrow) = each((Width.two, Width.one), (Width.four, Width.two))
+  (is_before, is_removal) = (each(false, true), each(false, true))
+  (short, full) = (200 / byte_count(narrow), target_chunk_bytes / byte_count(narrow))
+  text = run_of(narrow, 12 * full)
+  codes = if is_before { text + run_of(wide, 1) } else { run_of(wide, 1) + text }
+  var twins = Twins { string: String.of_codes(codes), model: codes }
+  for _ in 0..5 {
+    sizes = shapes_of(twins.string).map(shape => shape.1)
+    seam = if is_before { twins.model.size - sizes[sizes.size - 1] } else { sizes[0] }
+    if is_removal and is_before {
+      twins.replace_range(seam - sizes[sizes.size - 2] - 1, seam - short, [])
+    } else if is_removal {
+      twins.replace_range(seam + short, seam + sizes[1] + 1, [])
+    } else {
+      (start, end) = if is_before { (0, full + short) } else { (full - short, 2 * full) }
+      twins.string.insert(seam, String.of_codes(text).slice(start, end))
+      twins.model.replace_range(seam, seam, text[start..end])
+    }
+
+    expect_holds(twins.string, twins.model)
   }
 }
 

@@ -57,11 +57,28 @@ pub fn codes_of(runs: [Run]) -> List<u32> {
   runs.flat_map(run => run_of(run.width, run.length.size + Int(run.extra % 8), run.extra))
 }
 
+// How many characters on each side of it a character of this width may widen.
+pub table reach_of(width: Width) -> Int {
+  :one  => 0
+  :two  => 256
+  :four => 128
+}
+
+// Returns how far a character can be from the nearest of those that need the width.
+pub fn farthest_from_wide(width: Width, codes: [u32]) -> Int {
+  if width is :one { return 0 }
+  gaps = codes
+    .split_where(code => code >= if width is :two { 256 } else { 65_536 })
+    .map(gap => Int(gap.size))
+  max(max(gaps[0], gaps[gaps.size - 1]), (gaps.max() else 0).ceil_div(2))
+}
+
 // Checks the chunks of one string against NOTES.md, given each one's width and characters.
 pub fn expect_good_layout(chunks: [(Width, List<u32>)]) {
   for i, (width, codes) in chunks {
     expect width == narrowest_of(codes)
     expect 1 <= codes.size * byte_count(width) <= 2048
+    expect farthest_from_wide(width, codes) <= reach_of(width)
     if i == 0 { continue }
     (left_width, left) = chunks[i - 1]
     apart = left.size * byte_count(left_width) + codes.size * byte_count(width)
