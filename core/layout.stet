@@ -5,12 +5,16 @@ import ./runs { block_size, first_run, is_run, part_of_run_is_narrowest }
 import ./span { Span }
 import ./width { Width, wider }
 
-// This bounds the cost of an edit, and how much text one wide character can widen.
+// This bounds the cost of an edit.
 pub const max_chunk_bytes = 2048
 
 // Widening text by this much costs about the same as the bookkeeping of keeping it apart, which
 // usually takes two more chunks.
 const max_merge_waste = 256
+
+// How far a wide character may widen the text on each side: 128 characters at four bytes, or 256 at
+// two. One merge can widen this much, so with any less, a chunk that was cut would be merged again.
+const max_reach_bytes = 2 * max_merge_waste
 
 // A long run is cut into chunks of this size. If they were full, typing a letter and deleting it
 // would split a chunk and merge it again. If they were much smaller, the allocator would round them
@@ -58,6 +62,12 @@ pub proof fn first_of_layout(shapes: [Shape], codes: [u32]) {
 pub fn should_merge(left: Shape, right: Shape) -> Bool {
   merged_bytes = (left.size + right.size) * wider(left.width, right.width).bytes()
   merged_bytes <= max_chunk_bytes and merged_bytes - left.bytes() - right.bytes() <= max_merge_waste
+}
+
+// Whether a chunk has text that's too far from its wide characters, and so has to be cut afresh.
+// A chunk has at least one of those, so a short one needn't be read.
+pub inline fn should_cut(chunk: Span) -> Bool {
+  chunk.bytes.size > max_reach_bytes and not chunk.is_all_near_wide(max_reach_bytes)
 }
 
 // This is why an edit that only grows a chunk needn't look at its neighbors.

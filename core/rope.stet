@@ -1,12 +1,14 @@
 // A tree of chunks, one of which may be open for editing.
 //
 // An edit to a tree rebuilds a node at each level. So the chunk that was edited last is kept
-// outside the tree, until an edit somewhere else closes it. A short string is just an open chunk.
+// outside the tree, until an edit somewhere else closes it, or it has to be cut or merged. A short
+// string is just an open chunk.
 must only panic explicitly
 
+import hint
 import ./chunk { Chunk }
 import ./edits
-import ./layout { Shape, max_chunk_bytes, should_merge }
+import ./layout { Shape, max_chunk_bytes, should_cut, should_merge }
 import ./lists { has_at, spliced }
 import ./page { Located, Page, is_narrow_chunk }
 import ./span { Span, codes_in, codes_of_joined_bytes }
@@ -200,16 +202,34 @@ pub inline fn Rope.insert_code(edit self, position: Size, code: u32) {
   claim @codes() == spliced((old self).codes(), position, position, [code])
 
   index = position - @open_start()
-  if 0 <= index <= @open.size() and @open_has_room_for(code) {
-    @open.insert(index, code)
-    if edit @rest is some(rest) { rest.size = checked_size(rest.size + 1) }
-  } else {
-    @splice_code(position, position, code)
+  if 0 <= index <= @open.size() and 0 < @open.span().bytes.size < max_chunk_bytes {
+    if Width.of(code) == @open.width { return @insert_in_open(index, code) }
+    if code <= @open.width.max_code() { return @insert_narrower(index, code) }
   }
+
+  @splice_code(position, position, code)
 }
 
-inline fn Rope.open_has_room_for(self, code: u32) -> Bool {
-  0 < @open.span().bytes.size < max_chunk_bytes and code <= @open.width.max_code()
+inline fn Rope.insert_in_open(edit self, index: Int, code: u32) {
+  spec position = (old self).open_start() + index
+  proved require 0 <= index <= @open.size(), 0 < @open.span().bytes.size < max_chunk_bytes
+  proved require code <= @open.width.max_code()
+  claim @codes() == spliced((old self).codes(), position, position, [code])
+
+  @open.insert(index, code)
+  if edit @rest is some(rest) { rest.size = checked_size(rest.size + 1) }
+}
+
+// A character that's narrower than the chunk may be one too many to keep at its width.
+fn Rope.insert_narrower(edit self, index: Int, code: u32) {
+  spec position = (old self).open_start() + index
+  proved require 0 <= index <= @open.size(), 0 < @open.span().bytes.size < max_chunk_bytes
+  proved require code <= @open.width.max_code()
+  claim @codes() == spliced((old self).codes(), position, position, [code])
+
+  hint.no_inline()
+  @insert_in_open(index, code)
+  if should_cut(@open.span()) { self = Rope.of_tree(@take_tree()) }
 }
 
 pub fn Rope.splice_code(edit self, start: Size, end: Size, code: u32) {
@@ -261,13 +281,13 @@ pub fn Rope.splice(edit self, start: Size, end: Size, new: Span) {
   prove 0 < size * max(@open.width.bytes(), new.width.bytes()) <= max_chunk_bytes
   offset = start - @open_start()
   @open.splice(offset, offset + (end - start), new)
-  edit rest = @rest else return
-  rest.size = checked_size(rest.size + new.size() - (end - start))
+  if edit @rest is some(rest) {
+    rest.size = checked_size(rest.size + new.size() - (end - start))
+  }
 
   prove @codes() == spliced((old self).codes(), start, end, new.codes())
 
-  // Closing a chunk merges it.
-  if @should_merge_open() { self = Rope.of_tree(@take_tree()) }
+  if @should_close() { self = Rope.of_tree(@take_tree()) }
 }
 
 // Whether a range is within a chunk, which would be worth keeping as one after the edit.
@@ -293,9 +313,12 @@ fn opened_at(take tree: Tree, position: Size) -> Rope {
   Rope { open, rest: Box.of(Rest { size: tree.size, tree, open_start, stale }) }
 }
 
-inline fn Rope.should_merge_open(self) -> Bool {
+// Whether the open chunk should be cut or merged, both of which closing it does.
+inline fn Rope.should_close(self) -> Bool {
+  span = @open.span()
+  if should_cut(span) { return true }
   rest = @rest else return false
-  open = Shape.of(@open.span())
+  open = Shape.of(span)
 
   // Growing never makes a chunk one that should be merged.
   if open.width == rest.stale.width and open.size >= rest.stale.size { return false }

@@ -127,6 +127,15 @@ pub inline fn Span.skip_to_pair(self, first: u32, last: u32, gap: Size) -> Size 
   }
 }
 
+// Whether every character is within `reach_bytes` of one that needs the span's width.
+pub inline fn Span.is_all_near_wide(self, reach_bytes: Size) -> Bool {
+  match @width {
+    :one => true
+    :two => is_all_near_wide<2>(@bytes, reach_bytes / 2)
+    :four => is_all_near_wide<4>(@bytes, reach_bytes / 4)
+  }
+}
+
 pub inline fn load<unit>(bytes: [u8], index: Size) -> u32 {
   require (index + 1) * unit <= bytes.size
   claim result == code_at(bytes, unit, index)
@@ -206,6 +215,35 @@ simd fn count_matching<narrow_unit, wide_unit>(narrow: [u8], wide: [u8]) -> Size
     narrow.size / narrow_unit,
     i => load<narrow_unit>(narrow, i) != load<wide_unit>(wide, i),
   )
+}
+
+// Two reads settle it for text that's all wide, since each character covers both of its sides.
+inline fn is_all_near_wide<unit>(bytes: [u8], reach: Size) -> Bool {
+  size = bytes.size / unit
+  (reach < size <= 4 * reach
+      and is_wide<unit>(bytes, reach)
+      and is_wide<unit>(bytes, size - 1 - reach))
+    or search_near_wide<unit>(bytes, reach)
+}
+
+// Works back from the end, by the earliest wide character that's in reach each time.
+simd fn search_near_wide<unit>(bytes: [u8], reach: Size) -> Bool {
+  var end: Int = bytes.size / unit
+  while end > 0 {
+    start = max(end - 1 - reach, 0)
+    window = bytes[start * unit..min(end + reach, bytes.size / unit) * unit]
+    offset = find_index(window.size / unit, i => is_wide<unit>(window, i))
+    if offset == window.size / unit { return false }
+    end = start + offset - reach
+  }
+
+  true
+}
+
+inline fn is_wide<unit>(bytes: [u8], index: Size) -> Bool {
+  require (index + 1) * unit <= bytes.size
+
+  if unit == 2 { bytes.load_le16(2 * index) > 0xff } else { bytes.load_le32(4 * index) > 0xffff }
 }
 
 inline fn find_pair<unit>(bytes: [u8], first: u32, last: u32, gap: Size) -> Size {
