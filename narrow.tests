@@ -259,6 +259,16 @@ test "an emoji's chunk doesn't keep growing as its neighbors are merged into it"
   expect_widens_little(true, [(4, false), (86, false), (4, true)], each(0, 255))
 }
 
+// The 100 letters are kept apart from the emoji's chunk, until the quote widens them to two bytes.
+test "an emoji's chunk doesn't grow when a merge on another page widens its neighbor" {
+  (left, right) = (run_of(:one, 1000) + run_of(:two, 1), run_of(:four, 1) + run_of(:one, 300))
+  var source = String.of_codes(run_of(:one, 2000))
+  source.append(String.of_codes(run_of(:one, 80) + right))
+  var string = String.of_codes(left)
+  string.append(source.slice(1900, source.size()))
+  expect_holds(string, left + source.to_codes()[1900..])
+}
+
 // Checks a string straight after an edit: what it holds, and how many characters are at a width.
 fn expect_at_most(limit: Int, width: Width, string: String, text: Str) {
   usage = if width is :four { string.memory().four_byte } else { string.memory().two_byte }
