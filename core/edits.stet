@@ -184,23 +184,52 @@ fn append_merging(edit leaves: List<Tree>, take more: List<Tree>) {
 }
 
 // Merges the chunks that meet before the leaf at an index, if they should be.
-// allow(may-not-terminate): Only the first merge cuts chunks, so each later one leaves fewer.
-fn merge_at(edit leaves: List<Tree>, seam: Int, keeps_chunks: Bool = false) {
+//
+// That can call for a merge with the next leaf on either side. Then it's laid out again along with
+// all of those, so the range only grows, and no wide chunk takes in one neighbor after another.
+fn merge_at(edit leaves: List<Tree>, seam: Int) {
   proved require is_row(leaves, 0)
   claim is_row(leaves, 0) and codes_of(leaves) == codes_of(old leaves)
 
-  if seam <= 0 or seam >= leaves.size { return }
-  if not should_merge_leaves(leaves[seam - 1], leaves[seam]) { return }
-  var packer = Packer.new()
-  packer.add_range(leaves[seam - 1].page(), 0, leaves[seam - 1].size, keeps_chunks)
-  packer.add_range(leaves[seam].page(), 0, leaves[seam].size, keeps_chunks)
-  merged = leaves_of(packer)
-  next_seam = seam - 1 + merged.size
-  leaves.replace_range(seam - 1, seam + 1, merged)
+  if not should_merge_at(leaves, seam) { return }
+  var start = seam - 1, end = seam + 1
+  loop {
+    invariant 0 <= start <= end <= leaves.size
+    invariant is_row(leaves, 0) and codes_of(leaves) == codes_of(old leaves)
+    decreases start + leaves.size - end
 
-  // Widening a chunk can bring it close enough to its other neighbor to merge again.
-  merge_at(edit leaves, next_seam, keeps_chunks: true)
-  merge_at(edit leaves, seam - 1, keeps_chunks: true)
+    merged = repacked(leaves[start..end])
+    merged_end = start + merged.size
+    leaves.replace_range(start, end, merged)
+    end = merged_end
+    if should_merge_at(leaves, end) {
+      end += 1
+    } else if should_merge_at(leaves, start) {
+      start -= 1
+    } else {
+      return
+    }
+  }
+}
+
+fn repacked(leaves: [Tree]) -> List<Tree> {
+  proved require is_row(leaves, 0)
+  claim is_row(result, 0) and codes_of(result) == codes_of(leaves)
+
+  var packer = Packer.new()
+  for _index, leaf in leaves {
+    invariant packer.codes() == codes_of(leaves[.._index])
+
+    packer.add_range(leaf.page(), 0, leaf.size)
+  }
+
+  leaves_of(packer)
+}
+
+fn should_merge_at(leaves: [Tree], seam: Int) -> Bool {
+  proved require is_row(leaves, 0)
+
+  0 < seam < leaves.size and should_merge_leaves(leaves[seam - 1], leaves[seam])
 }
 
 fn should_merge_leaves(left: Tree, right: Tree) -> Bool {

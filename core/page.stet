@@ -232,9 +232,9 @@ pub fn Packer.add_span(edit self, take span: Span) {
   @spans.push(span)
 }
 
-// A whole chunk that has a narrow end is cut afresh, unless `keeps_chunks` is set. Otherwise it
-// could take in a short neighbor at every edit, and never give any back.
-pub fn Packer.add_range(edit self, page: Page, start: Size, end: Size, keeps_chunks: Bool = false) {
+// A whole chunk that has a narrow end is cut afresh. Otherwise it could take in a short neighbor at
+// every edit, and never give any back.
+pub fn Packer.add_range(edit self, page: Page, start: Size, end: Size) {
   from page
   proved require start <= end <= page.codes.size
   claim @codes() == (old self).codes() + page.codes[start..end]
@@ -246,7 +246,7 @@ pub fn Packer.add_range(edit self, page: Page, start: Size, end: Size, keeps_chu
 
     found = page.locate(position)
     is_whole = position == found.start and found.end() <= end
-    if is_whole and (keeps_chunks or not has_narrow_end(found.span)) {
+    if is_whole and not has_narrow_end(found.span) {
       @add_chunk(found.span)
     } else {
       @add_span(found.span.slice(position - found.start, min(end, found.end()) - found.start))
