@@ -129,6 +129,9 @@ pub inline fn Span.skip_to_pair(self, first: u32, last: u32, gap: Size) -> Size 
 
 // Whether every character is within `reach_bytes` of one that needs the span's width.
 pub inline fn Span.is_all_near_wide(self, reach_bytes: Size) -> Bool {
+  claim result
+    == (@width is :one or are_near_wide(@bytes, @width.bytes(), 0, reach_bytes / @width.bytes()))
+
   match @width {
     :one => true
     :two => is_all_near_wide<2>(@bytes, reach_bytes / 2)
@@ -219,6 +222,8 @@ simd fn count_matching<narrow_unit, wide_unit>(narrow: [u8], wide: [u8]) -> Size
 
 // Two reads settle it for text that's all wide, since each character covers both of its sides.
 inline fn is_all_near_wide<unit>(bytes: [u8], reach: Size) -> Bool {
+  claim result == are_near_wide(bytes, unit, 0, reach)
+
   size = bytes.size / unit
   (reach < size <= 4 * reach
       and is_wide<unit>(bytes, reach)
@@ -228,8 +233,13 @@ inline fn is_all_near_wide<unit>(bytes: [u8], reach: Size) -> Bool {
 
 // Works back from the end, by the earliest wide character that's in reach each time.
 simd fn search_near_wide<unit>(bytes: [u8], reach: Size) -> Bool {
+  claim result == are_near_wide(bytes, unit, 0, reach)
+
   var end: Int = bytes.size / unit
   while end > 0 {
+    invariant end <= bytes.size / unit and are_near_wide(bytes, unit, max(end, 0), reach)
+    decreases end
+
     start = max(end - 1 - reach, 0)
     window = bytes[start * unit..min(end + reach, bytes.size / unit) * unit]
     offset = find_index(window.size / unit, i => is_wide<unit>(window, i))
@@ -319,6 +329,15 @@ pub spec fn code_at(bytes: [u8], unit: Int, index: Int) -> Int {
     + 0x100 * Int(bytes[4 * index + 1])
     + 0x1_0000 * Int(bytes[4 * index + 2])
     + 0x100_0000 * Int(bytes[4 * index + 3])
+}
+
+// Whether each character from `start` on is within `reach` places of one that needs `unit` bytes.
+spec fn are_near_wide(bytes: [u8], unit: Int, start: Int, reach: Int) -> Bool {
+  every i in start..bytes.size / unit {
+    any j in i - reach..=i + reach {
+      code_at(bytes, unit, j) > if unit == 2 { 0xff } else { 0xffff }
+    }
+  }
 }
 
 // The characters that some bytes hold, as a plain list.
