@@ -11,7 +11,7 @@ import ./core/plain {
 }
 import ./core/prefix { expect_prefix_of }
 import ./core/width { Width }
-import ./core/rope { expect_consistent }
+import ./core/rope { expect_consistent, stale_bytes }
 
 type Runs = List<Run> where it.size <= 6
 
@@ -273,6 +273,9 @@ test "an emoji's chunk doesn't grow when a merge on another page widens its neig
 fn expect_at_most(limit: Int, width: Width, string: String, text: Str) {
   usage = if width is :four { string.memory().four_byte } else { string.memory().two_byte }
   expect usage.characters <= limit
+
+  // The wide text is really gone, and hasn't just been left out of the report.
+  expect stale_bytes(string.rope) <= string.memory().total_bytes()
   codes = text.chars.map(char => u32(char))
   expect_holds(string, codes)
   fresh = String.of_codes(codes)

@@ -13,6 +13,11 @@ pub fn expect_consistent(rope: Rope) {
   }
 }
 
+// Returns the size of the open chunk's earlier version, which the report leaves out.
+pub fn stale_bytes(rope: Rope) -> Int {
+  if rope.rest is some(rest) { rest.stale.bytes() } else { 0 }
+}
+
 fn codes_between(rope: Rope, start: Size, end: Size) -> List<u32> {
   var codes = List<u32>()
   for span in rope.spans(start, end) { codes.append(decoded(span.bytes, span.width)) }

@@ -58,6 +58,25 @@ fn move_ranges() {
   check("earlier versions are unchanged", versions.all(((version, hash)) => version.hash() == hash))
 }
 
+// Five million characters are pushed, and then typed backward, with a wide one in each thousand.
+fn type_a_large_string(wide: u32, reach: Int) {
+  codes =
+    List.filled_by(5_000_000, i => if i % 1000 == 500 { wide } else { u32(line[i % line.size]) })
+  var pushed = String.new(), typed = String.new()
+  for index, code in codes {
+    pushed.push(code)
+    typed.insert(0, String.of_codes([codes[codes.size - 1 - index]]))
+    if index < 1400 {
+      check("the first stays in its reach", max(widened(pushed), widened(typed)) <= 1 + 2 * reach)
+    }
+  }
+
+  check("typing matches the list", pushed.to_codes() == codes and typed == pushed)
+  check("the rest do too", max(widened(pushed), widened(typed)) <= 5000 * (1 + 2 * reach))
+}
+
+fn widened(string: String) -> Int { string.size() - string.memory().one_byte.characters }
+
 // The tests run vector code a lane at a time, so this tries the instructions that a build has.
 fn convert_every_character() {
   codes = List.filled_by(0x11_0000, i => u32(i)).filter(code => Char.of(code) is not none)
@@ -90,6 +109,8 @@ fn double_a_string() {
 fn main() {
   edit_a_large_string()
   move_ranges()
+  type_a_large_string(0x1_f389, 128)
+  type_a_large_string(0x2019, 256)
   convert_every_character()
   search_repetitive_text()
   double_a_string()
