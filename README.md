@@ -1,5 +1,5 @@
 # narrow
-A Stet package of strings that store their text at one, two or four bytes per character. A string is held in chunks of up to 2 KB, each at the narrowest width that its own characters allow. So an emoji only widens the text near it, and that text narrows again when the emoji goes.
+A Stet package of strings that store their text at one, two or four bytes per character. A string is held in chunks of up to 2 KB, each at the narrowest width that its own characters allow. So an emoji only widens the text near it, and that text narrows again when the emoji goes. After any call, an emoji widens at most 128 characters on each side, and a two-byte character at most 256.
 
 Add it to a program with `stet add PATH_TO_THIS_FOLDER local/narrow`.
 
@@ -43,6 +43,13 @@ Stet doesn't let a type with its own `==` use `<` or be a Map's key. So sort wit
 
 `memory()` counts the bytes of the characters. Bookkeeping and the allocator's rounding come on top. On a billion characters that had just been loaded they added about 6%, with or without an emoji in each 1,000. Small chunks cost more: with an emoji in each 100, they add about a third. A String itself takes 72 bytes, which include a copy of its first 16 characters, for sorting.
 
+A string that has been edited also keeps the earlier version of the chunk that was edited last, which is at most 2 KB and isn't in the report. bench/messages.stet keeps 500,000 messages of 280 characters, each with an emoji at its start.
+
+| Made by | `memory()` of each | The program's peak |
+|-|-:|-:|
+| `of_text` | 283 bytes | 240 MB |
+| Appending a few words at a time, or pushing | 283 bytes | 342 MB |
+
 ## Speed
 These times are from one core of a shared Xeon, where they vary by half from run to run. To build a benchmark, run `stet build bench/editor.stet -o tmp/editor`.
 
@@ -83,7 +90,7 @@ bench/main.stet times single calls, on 16 million characters.
 | `slice` of 100,000 | 2 µs | 2 µs | 3 µs |
 | Inserting and removing an emoji, at random | 2 µs | 2 µs | 3 µs |
 
-Edits are fastest near the last one, where they take tens of nanoseconds. One that moves to another chunk takes a microsecond or more.
+Edits are fastest near the last one, where they take tens of nanoseconds. In text of mixed widths they also look for characters that are too far from a wide one, so there a `push` averages up to about 25 ns, and a keystroke up to about 85. An edit that moves to another chunk takes a microsecond or more.
 
 ## What's proved
 These hold for strings of any size, however they were made and edited. They're about calls that return.
@@ -97,14 +104,14 @@ The claims are on the calls in narrow.stet, in terms of `string.codes()`, which 
 
 ## What's only tested
 - **Which characters UTF-8 gives.** `of_text` is proved to make a string that keeps the rules above, but not that it has the text's characters. Nothing is proved about the text that `to_text` and `to_text_lossy` return, or about when `to_text` fails. test/large.stet converts every Unicode character with the built vector code.
-- **Where chunks end, and so how much memory is saved.** The proofs allow one emoji to keep a whole chunk wide. The tests check that a rare emoji widens at most 128 characters on each side, outside the chunk that was edited last, whether its text was appended, prepended, inserted, joined or overwritten. They also check that no two neighbors should have been merged. All that's proved about merging is that a chunk which grows at the same width never becomes one that should be merged.
+- **Where chunks end, and so how much memory is saved.** The proofs allow one emoji to keep a whole chunk wide. The tests check the limits of 128 and 256 characters in every chunk, including the one that was edited last, as text is typed, pushed, appended, prepended, inserted, joined, overwritten and removed. They also check that no two neighbors should have been merged. Only two parts are proved: that the scan for characters which are too far from a wide one gives the exact answer, and that a chunk which grows at the same width never becomes one that should be merged.
 - **That `memory()` counts each character at the width that it's stored at.** Its claims would allow a wide character to be counted as narrow.
 - **That the tree stays balanced,** which the times above and the depth of the recursion depend on. It isn't proved that every loop ends.
 - **That a position out of bounds panics.** It's checked on every call, and the tests try each call on both sides of each bound.
 - **That the size check only refuses a string that's too long.** The tests try a string of exactly 2^56 characters, and one more.
 - **That an edit leaves copies and slices alone.** No claim says so, since that's how Stet's values work.
 
-Generated edits are also compared with a plain list, with characters at the edges of each width. After each one, the string is read back through `at`, `get`, `iter`, `find`, `to_codes` and `to_text`. test/large.stet makes a million edits to 20 million characters, and cuts and pastes large ranges.
+Generated edits are also compared with a plain list, with characters at the edges of each width. After each one, the string is read back through `at`, `get`, `iter`, `find`, `to_codes` and `to_text`. test/large.stet makes a million edits to 20 million characters, cuts and pastes large ranges, and types 5 million characters of mixed widths.
 
 slow/release_as_user.sh adds the package to a new project, and releases a program that makes every call. `stet test` doesn't run it, so run it after changing a proof, a public call or anything that's `inline`.
 
