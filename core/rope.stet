@@ -5,7 +5,6 @@
 // string is just an open chunk.
 must only panic explicitly
 
-import hint
 import ./chunk { Chunk }
 import ./edits
 import ./layout { Shape, max_chunk_bytes, should_cut, should_merge }
@@ -227,7 +226,6 @@ fn Rope.insert_narrower(edit self, index: Int, code: u32) {
   proved require code <= @open.width.max_code()
   claim @codes() == spliced((old self).codes(), position, position, [code])
 
-  hint.no_inline()
   @insert_in_open(index, code)
   if should_cut(@open.span()) { self = Rope.of_tree(@take_tree()) }
 }
