@@ -90,7 +90,7 @@ bench/main.stet times single calls, on 16 million characters.
 | `slice` of 100,000 | 2 µs | 2 µs | 3 µs |
 | Inserting and removing an emoji, at random | 2 µs | 2 µs | 3 µs |
 
-Edits are fastest near the last one, where they take tens of nanoseconds. In text of mixed widths they also look for characters that are too far from a wide one, so there a `push` averages up to about 25 ns, and a keystroke up to about 85. An edit that moves to another chunk takes a microsecond or more.
+Edits are fastest near the last one, where they take tens of nanoseconds. In text of mixed widths they also look for characters that are too far from a wide one, which on average adds up to 15 ns to a `push`, and up to 40 ns to a keystroke. An edit that moves to another chunk takes a microsecond or more.
 
 ## What's proved
 These hold for strings of any size, however they were made and edited. They're about calls that return.
@@ -98,7 +98,7 @@ These hold for strings of any size, however they were made and edited. They're a
 - **Every chunk is at the narrowest width that holds its characters,** and takes at most 2 KB. That covers the chunks in pages as well as the one that's being edited.
 - **`==` and `compare` give the lists' answers, and strings with the same characters hash alike.** The stored copy of the first 16 characters is always up to date, and both of the hash's paths give the XXH64 of the same bytes.
 - **`memory()` counts as many characters as the string has.** At each width, the bytes are the characters times that width, and it only reports a width of two or four bytes if some character needs it.
-- **A call within bounds can only panic at the check that refuses more than 2^56 characters.** Every index, sum and conversion in the package is proved safe, including those in the UTF-8 code, apart from two counts that go up by one: a tree's height and the report's chunks. Running out of memory or stack isn't ruled out. Those counts and six checks of the stack are the 8 guards that `stet add` mentions.
+- **A call within bounds can only panic at the check that refuses more than 2^56 characters.** Every index, sum and conversion in the package is proved safe, including those in the UTF-8 code, apart from two counts that go up by one: a tree's height and the report's chunks. Running out of memory or stack isn't ruled out. Those counts and five checks of the stack are the 7 guards that `stet add` mentions.
 
 The claims are on the calls in narrow.stet, in terms of `string.codes()`, which is a string's characters as a list. Your own claims can use it too. The ones about widths are on `Page` and `Chunk`. They rely on the claims of std and xxh. `stet add` proves them again, which takes a minute or two.
 
