@@ -7,10 +7,12 @@
 4. Editing a string never changes a copy or a slice of it.
 5. A wide character only widens the text near it, after every call, in the chunk that was edited last as in any other. Edits never leave small chunks that could be merged.
 6. The memory report accounts for every character, at the width that it's stored at.
-7. A position or a range that's out of bounds panics, except in `get`, and no other call does unless a string grows too long.
+7. A position, a range, a line or an offset that's out of bounds panics, except in `get`, and so does a negative column. No other call does unless a string grows too long.
+8. Lines, columns and offsets are what counting through the plain list of characters gives, however the string was made, chunked or edited.
+9. A position that's turned into an offset, or into a line and a column, comes back as the same position. The one exception is the line and column between a CR and its LF.
 
 ## Other rules
-- A character is any 32-bit number, including a lone surrogate and anything above U+10FFFF. Only turning a string into UTF-8 cares.
+- A character is any 32-bit number, including a lone surrogate and anything above U+10FFFF. Only turning a string into UTF-8, and counting its bytes or UTF-16 units, cares.
 - Replacement covers both ranges and patterns.
 - An empty pattern is found at the position where the search starts, and `replace` replaces nothing for it, as with `Str.replace`.
 - `replace` takes its matches from left to right, so they don't overlap.
@@ -23,3 +25,8 @@
 - The package offers no map of its own, and a String can't be a Map's key.
 - The memory report leaves out bookkeeping, and counts a shared chunk wherever it appears.
 - Equal strings can report different memory, since their chunks depend on how they were made.
+- A line break is an LF, a CR with no LF after it, or a CR and its LF together. A string has one more line than it has breaks, and lines and columns count from 0.
+- A position between a CR and its LF is on the line that they end, and has the column of that line's end.
+- In offsets and columns, a character that UTF-8 can't hold counts as U+FFFD: three bytes, or one UTF-16 unit. Two surrogates side by side stay two such characters.
+- An offset or a column inside a character gives that character's position, and a column past the line's end gives the line's end.
+- Finding a line, a column or an offset takes logarithmic time, even straight after an edit. The caller builds and refreshes nothing.
