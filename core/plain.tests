@@ -128,3 +128,33 @@ pub fn hashed_form(codes: [u32]) -> List<u8> {
 
   form
 }
+
+// The line breaks, some characters that could be taken for them, and the numbers on each side of
+// every change of size in UTF-8 or UTF-16.
+pub const counted_codes: [u32] = [
+  0x0a, 0x0d, 0x0b, 0x0c, 0x85, 0x10a, 0x10d, 0xd0a, 0xa0d, 0x2028, 0x1_000a, 0x1_000d, 0, 0x7f,
+  0x80, 0xff, 0x7ff, 0x800, 0xd83c, 0xdf89, 0xffff, 0x1_0000, 0x10_ffff, 0x11_0000, 0xffff_ffff,
+]
+
+pub fn utf8_size(code: u32) -> Int { (Char.of(code) else '\u{fffd}').utf8_size() }
+
+pub fn utf16_size(code: u32) -> Int {
+  if Int(Char.of(code) else '\u{fffd}') > 0xffff { 2 } else { 1 }
+}
+
+// Returns where each line starts, and where it ends, which is before its break.
+pub fn line_ranges(codes: [u32]) -> List<(Int, Int)> {
+  var ranges = List<(Int, Int)>(), start = 0, index = 0
+  while index < codes.size {
+    if codes[index] is 0x0a | 0x0d {
+      ranges.push((start, index))
+      index += if codes[index..].starts_with([0x0d, 0x0a]) { 2 } else { 1 }
+      start = index
+    } else {
+      index += 1
+    }
+  }
+
+  ranges.push((start, codes.size))
+  ranges
+}

@@ -2,7 +2,7 @@
 must only panic explicitly
 
 import masks
-import ./span { Span, code_at, load }
+import ./span { Span, code_at, is_at_least, load }
 import ./width { Width }
 
 pub const block_size = 32
@@ -97,16 +97,7 @@ inline fn sort_block<unit>(bytes: [u8], start: Int, low: u32, high: u32) -> (u32
   (needing >> (start - first), ~fitting >> (start - first))
 }
 
-// These compare at the stored width, which fits the most characters in a vector. It holds the
-// limit, since no character needs more than it's stored at.
-inline fn is_at_least<unit>(bytes: [u8], index: Size, limit: u32) -> Bool {
-  if unit == 2 {
-    bytes.load_le16(2 * index) >= u16.wrap(limit)
-  } else {
-    bytes.load_le32(4 * index) >= limit
-  }
-}
-
+// Like `is_at_least`, this compares at the stored width.
 inline fn is_at_most<unit>(bytes: [u8], index: Size, limit: u32) -> Bool {
   if unit == 2 {
     bytes.load_le16(2 * index) <= u16.wrap(limit)

@@ -303,7 +303,7 @@ inline fn first_in_block(start: Size, passes: fn(Size) -> Bool) -> Size? {
 }
 
 // Compares at the stored width, which fits the most characters in a vector.
-inline fn has_low_bytes<unit>(bytes: [u8], index: Size, code: u32) -> Bool {
+pub inline fn has_low_bytes<unit>(bytes: [u8], index: Size, code: u32) -> Bool {
   require (index + 1) * unit <= bytes.size
 
   if unit == 1 {
@@ -312,6 +312,19 @@ inline fn has_low_bytes<unit>(bytes: [u8], index: Size, code: u32) -> Bool {
     bytes.load_le16(2 * index) == u16.wrap(code)
   } else {
     bytes.load_le32(4 * index) == code
+  }
+}
+
+// This too compares at the stored width, which has to hold the limit.
+pub inline fn is_at_least<unit>(bytes: [u8], index: Size, limit: u32) -> Bool {
+  require (index + 1) * unit <= bytes.size
+
+  if unit == 1 {
+    bytes[index] >= u8.wrap(limit)
+  } else if unit == 2 {
+    bytes.load_le16(2 * index) >= u16.wrap(limit)
+  } else {
+    bytes.load_le32(4 * index) >= limit
   }
 }
 
