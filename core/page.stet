@@ -9,6 +9,7 @@ import ./chunk { Chunk }
 import ./layout { Plan, Shape, first_of_layout, lays_out, max_chunk_bytes }
 import ./lists { has_at }
 import ./span { Span, codes_in, codes_of_joined_bytes, codes_of_spans }
+import ./tally { Tally }
 import ./width { Width }
 
 // With this many, a page's fields and its reference count fill one cache line.
@@ -161,6 +162,17 @@ pub inline fn Page.at(self, position: Int) -> u32 {
     :two => u32(@bytes.load_le16(first + 2 * offset))
     :four => @bytes.load_le32(first + 4 * offset)
   }
+}
+
+// Reads all of the characters, so the tree keeps the answer.
+pub fn Page.tally(self) -> Tally {
+  var tally = Tally {}
+  for index in 0..max_chunks {
+    if @starts[index] == @size() { break }
+    tally = tally.then(Tally.of(@span(index)))
+  }
+
+  tally
 }
 
 pub inline fn Page.prefetch_fields(self) { @starts.prefetch(0) }

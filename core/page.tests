@@ -1,4 +1,5 @@
 import ./plain { Run, codes_of, decoded, encoded, expect_good_layout, run_of }
+import ./tally { expect_tally_of }
 
 // Checks that a page is within its limit, and that its chunks account for all of its bytes.
 pub fn expect_well_formed(page: Page) {
@@ -50,4 +51,11 @@ test "packing keeps the characters, in narrow chunks that can't be merged" (runs
 test "small chunks share a page, up to its limit" {
   codes = (run_of(:one, 100) + run_of(:four, 1)).repeat(8)
   expect packed(codes, 1).map(page => Int(spans_in(page).size)) == [7, 7, 2]
+}
+
+test "a page's tally is that of all its chunks" {
+  codes = (run_of(:one, 100) + [0x0d, 0x1_f389, 0x0d, 0x0a] + run_of(:two, 200)).repeat(each(1..=5))
+  for page in packed(codes, 1) {
+    expect_tally_of(page.tally(), spans_in(page).flat_map(span => decoded(span.bytes, span.width)))
+  }
 }

@@ -5,15 +5,21 @@ must only panic explicitly
 
 import ./lists { has_at, spliced }
 import ./page { Located, Page }
+import ./tally { Tally }
 
 part tree_lemmas
 
 const max_children = 32
 const min_children = max_children / 2
 
-// The size is kept beside the pointer, so a branch can be rebuilt without visiting its children.
-// `codes` is all of the characters, which takes no memory.
-pub type Tree { pub readonly size: Size, node: Node, pub readonly codes: ProofOnly<List<u32>> }
+// The size and the tally are kept beside the pointer, so a branch can be rebuilt without visiting
+// its children. `codes` is all of the characters, which takes no memory.
+pub type Tree {
+  pub readonly size: Size,
+  node: Node,
+  tally: Tally,
+  pub readonly codes: ProofOnly<List<u32>>,
+}
   claim @codes.size == @size
   claim match @node {
     :empty => @size == 0
@@ -43,13 +49,13 @@ pub inline fn checked_size(size: Int) -> Size {
 pub fn Tree.empty() -> Tree {
   claim result.is_whole() and result.codes == []
 
-  Tree { size: 0, node: :empty, codes: proof_only([]) }
+  Tree { size: 0, node: :empty, tally: Tally {}, codes: proof_only([]) }
 }
 
 pub fn Tree.leaf(take page: Page) -> Tree {
   claim result.is_leaf() and result.is_tidy() and result.codes == page.codes
 
-  Tree { size: page.size(), codes: page.codes, node: :leaf(Frozen.of(page)) }
+  Tree { size: page.size(), tally: page.tally(), codes: page.codes, node: :leaf(Frozen.of(page)) }
 }
 
 // Makes one tree from any number that have the same height.
@@ -213,6 +219,7 @@ fn Tree.splice(edit self, start: Size, end: Size, edit leaves: List<Tree>) {
   tree: ProofOnly<Tree> = proof_only(was)
   :branch(shared) = edit @node else never
   @size = shared.edit_value(branch => branch.splice(start, end, edit leaves, tree))
+  @tally = tally_of_row(shared.children)
   @codes = proof_only(spliced(was.codes, start, end, new))
 }
 
@@ -413,6 +420,12 @@ inline fn Branch.measure(edit self) -> Size {
   size
 }
 
+fn tally_of_row(row: [Tree]) -> Tally {
+  var tally = Tally {}
+  for tree in row { tally = tally.then(tree.tally) }
+  tally
+}
+
 fn branch_over(take children: List<Tree>) -> Tree {
   require 1 <= children.size <= max_children
   proved require is_row(children, first_height(children))
@@ -425,6 +438,7 @@ fn branch_over(take children: List<Tree>) -> Tree {
   branch.height += 1
   Tree {
     size: branch.measure(),
+    tally: tally_of_row(branch.children),
     codes: proof_only(codes_of(branch.children)),
     node: :branch(Frozen.of(branch)),
   }

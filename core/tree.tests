@@ -3,6 +3,7 @@ import ./chunk { Chunk }
 import ./page { expect_well_formed }
 import ./plain { decoded, encoded }
 import ./span { Span }
+import ./tally { expect_tally_of }
 
 // Each character is a different number, so any that's out of place is seen. The chunks are tiny,
 // which makes a deep tree from little text.
@@ -32,24 +33,26 @@ fn codes_in(tree: Tree) -> List<u32> {
   codes
 }
 
-// Checks the tree's balance, and all the sizes that it keeps.
+// Checks the tree's balance, and all the sizes and tallies that it keeps.
 pub fn expect_balanced(tree: Tree, is_root: Bool = true) {
   match tree.node {
-    :empty => expect is_root and tree.size == 0
+    :empty => expect is_root and tree.size == 0 and tree.tally == Tally {}
     :leaf(page) => {
       expect tree.size == page.size() and tree.size > 0
       expect_well_formed(page.value)
+      expect tree.tally == page.tally()
     }
     :branch(branch) => {
       expect (if is_root { 2 } else { 16 }) <= branch.children.size <= 32
-      var end = 0
+      var end = 0, tally = Tally {}
       for i, child in branch.children {
         expect_balanced(child, false)
         expect child.height() == branch.height - 1 and branch.starts[i] == end
         end += child.size
+        tally = tally.then(child.tally)
       }
 
-      expect tree.size == end
+      expect tree.size == end and tree.tally == tally
       expect branch.starts[branch.children.size..].all(unused => unused == Int.max_value())
     }
   }
@@ -154,4 +157,19 @@ test "a tree stays balanced as one chunk becomes many" {
   model.replace_range(start, found.end(), new)
   tree.replace_leaves(start, start + 1, new.map(code => leaf_of([code])))
   expect_holds(tree, model)
+}
+
+test "a CR and an LF in different leaves are one break, at every level of a tree" {
+  count = each(1, 2, 33, 1100)
+  codes: List<u32> = [0x0a, 0x1_f389, 0x0d]
+  var tree = Tree.over(List.filled(count, leaf_of(codes))), model = codes.repeat(count)
+  expect_tally_of(tree.tally, model)
+  expect_tally_of(joined(tree, tree).tally, model + model)
+
+  // This parts a CR from its LF, on each side.
+  start = 3 * (count / 2)
+  tree.replace_leaves(start, start + 3, [leaf_of([0xe9])])
+  model.replace_range(start, start + 3, [0xe9])
+  expect_holds(tree, model)
+  expect_tally_of(tree.tally, model)
 }
