@@ -11,6 +11,7 @@ must only panic explicitly
 import ./core/builder { Builder }
 import ./core/compare
 import ./core/chunk { Chunk }
+import ./core/cursor
 import ./core/decode { decode }
 import ./core/encode { Encoder }
 import ./core/lists { is_first_match, replaced, spliced, unmatched_part_is_kept }
@@ -328,6 +329,28 @@ pub fn String.replace(self, pattern: String, new: String) -> String {
   if position == 0 { return self }
   builder.add_range(edit copier, position, @size())
   of_rope(builder.finish())
+}
+
+// What an offset or a column counts: `:characters`, bytes of `:utf8` or units of `:utf16`.
+//
+// A character that UTF-8 can't hold counts as the U+FFFD that `to_text_lossy` writes for it, which
+// is three bytes or one unit.
+pub type Unit = cursor.Unit
+
+pub fn String.size_in(self, unit: Unit) -> Int { @offset_of(@size(), unit) }
+
+// Returns the size of the characters before a position.
+pub fn String.offset_of(self, position: Int, unit: Unit) -> Int {
+  require 0 <= position <= @size()
+
+  @rope.mark_at(position).offset(unit)
+}
+
+// Returns the position of the character that an offset is in, or the size for the last offset.
+pub fn String.position_of(self, offset: Int, unit: Unit) -> Size {
+  require 0 <= offset <= @size_in(unit)
+
+  @rope.seek(:size(unit), offset).position
 }
 
 pub String is Equal {

@@ -6,8 +6,8 @@ import ./core/builder { batch_bytes, min_shared_size }
 import ./core/edits { max_listed_size }
 import ./core/layout { target_chunk_bytes }
 import ./core/plain {
-  Length, Run, byte_count, codes_of, decoded, edge_codes, expect_good_layout, found_in, hashed_form,
-  holds, replaced_in, run_of,
+  Length, Run, byte_count, codes_of, counted_codes, decoded, edge_codes, expect_good_layout,
+  found_in, hashed_form, holds, replaced_in, run_of, utf16_size, utf8_size,
 }
 import ./core/prefix { expect_prefix_of }
 import ./core/width { Width }
@@ -984,4 +984,104 @@ test "a string can have 2^56 characters, and panics at one more" {
   expect panics_on_copy(string, (edit full) => full.insert(0, String.of_text("ab")))
   expect panics_on_copy(string, (edit full) => full.append(copy full))
   expect panics_on_copy(string, (edit full) => { full = join([full, String.of_text("a")]) })
+}
+
+// Returns the offset of each position, up to and including the size.
+fn offsets_in(codes: [u32], unit: Unit) -> List<Int> {
+  var offsets: List<Int> = [0]
+  for index, code in codes {
+    offsets.push(
+      offsets[index] + match unit {
+        :characters => 1
+        :utf8 => utf8_size(code)
+        :utf16 => utf16_size(code)
+      }
+    )
+  }
+
+  offsets
+}
+
+// Returns the positions at each end of a string, and around the seams between its chunks.
+fn positions_near_seams(string: String) -> List<Int> {
+  var positions: List<Int> = [0], seam = 0
+  for span in string.spans() {
+    positions.extend([seam + 1, seam + span.size() / 2, seam + span.size() - 1, seam + span.size()])
+    seam += span.size()
+  }
+
+  positions.sort()
+  positions.dedup()
+  positions
+}
+
+// Checks all that a string counts at some positions, against counting through a plain list.
+fn expect_counts_at(string: String, codes: [u32], positions: [Int]) {
+  for unit in Unit.all {
+    offsets = offsets_in(codes, unit)
+    expect string.size_in(unit) == offsets[codes.size]
+    for position in positions {
+      expect string.offset_of(position, unit) == offsets[position]
+      for inside in offsets[position]..(offsets.get(position + 1) else (offsets[position] + 1)) {
+        expect string.position_of(inside, unit) == position
+      }
+    }
+  }
+}
+
+fn up_to(last: Int) -> List<Int> { List.filled_by(last + 1, number => number) }
+
+test "offsets count bytes or units, and one that's inside a character gives its position" {
+  string = String.of_text("aé’🎉b")
+  expect up_to(5).map(position => string.offset_of(position, :utf8)) == [0, 1, 3, 6, 10, 11]
+  expect up_to(5).map(position => string.offset_of(position, :utf16)) == [0, 1, 2, 3, 5, 6]
+  for offset in 6..=9 { expect string.position_of(offset, :utf8) == 3 }
+  for offset in 3..=4 { expect string.position_of(offset, :utf16) == 3 }
+}
+
+test "a character that UTF-8 can't hold counts as U+FFFD, even in a pair of surrogates" {
+  string = String.of_codes([
+    0x7f, 0x80, 0x7ff, 0x800, 0xffff, 0x1_0000, 0x10_ffff, 0x11_0000, 0xd83c, 0xdf89,
+  ])
+  expect string.size_in(:utf8) == 28 and string.to_text_lossy().size == 28
+  expect string.size_in(:utf16) == 12
+}
+
+// Picks a character that matters to the counts. Most mistakes would be at a CR or an LF.
+type Counted = cr | lf | other(u8)
+
+fn Counted.code(self) -> u32 {
+  match self {
+    :cr => 0x0d
+    :lf => 0x0a
+    :other(number) => counted_codes[Int(number) % counted_codes.size]
+  }
+}
+
+test "a short string counts as a list does, at every position" (picks: List<Counted>) {
+  codes = picks.first_items(70).map(pick => pick.code())
+  expect_counts_at(String.of_codes(codes), codes, up_to(codes.size))
+}
+
+// Each run starts with an LF and ends with a CR, so they meet in a break that's often on a seam.
+fn with_breaks(runs: [Run]) -> List<u32> {
+  runs.flat_map(run => [u32(0x0a)] + codes_of([run]) + [0x0d])
+}
+
+type CountedSteps = List<(Step, Place, Counted)> where it.size <= 4
+
+test "the counts are right after every edit, and in the copies" (runs: Runs, steps: CountedSteps) {
+  set_time_limit(120s)
+  var twins = Twins { string: String.of_codes(with_breaks(runs)), model: with_breaks(runs) }
+  for (step, place, pick) in steps {
+    twins.keep_version()
+    twins.apply(step)
+    twins.keep_version()
+    twins.apply(:type_at(place, :other(pick.code())))
+  }
+
+  twins.keep_version()
+  for (string, codes) in twins.earlier {
+    expect_counts_at(string, codes, positions_near_seams(string))
+  }
 }

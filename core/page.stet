@@ -6,6 +6,7 @@ must only panic explicitly
 
 import masks
 import ./chunk { Chunk }
+import ./cursor { Cursor }
 import ./layout { Plan, Shape, first_of_layout, lays_out, max_chunk_bytes }
 import ./lists { has_at }
 import ./span { Span, codes_in, codes_of_joined_bytes, codes_of_spans }
@@ -173,6 +174,21 @@ pub fn Page.tally(self) -> Tally {
   }
 
   tally
+}
+
+// Moves a cursor through a range, and returns whether it got to the end.
+pub fn Page.advance(self, edit cursor: Cursor, start: Size, end: Size) -> Bool {
+  proved require start <= end <= @codes.size
+
+  var position = start
+  while position < end {
+    found = @locate(position)
+    span = found.span.slice(position - found.start, min(end, found.end()) - found.start)
+    if not cursor.pass(span) { return false }
+    position += span.size()
+  }
+
+  true
 }
 
 pub inline fn Page.prefetch_fields(self) { @starts.prefetch(0) }

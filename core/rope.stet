@@ -6,6 +6,7 @@
 must only panic explicitly
 
 import ./chunk { Chunk }
+import ./cursor { Cursor, Mark, Metric }
 import ./edits
 import ./layout { Shape, max_chunk_bytes, should_cut, should_merge }
 import ./lists { has_at, spliced }
@@ -138,6 +139,30 @@ inline fn Rope.is_open_at(self, rest: Rest, position: Size) -> Bool {
 // Returns how far the open chunk's edits have moved a character that's outside it.
 fn Rest.shift_at(self, position: Size) -> Int {
   (@size - @tree.size) * Int(position >= @open_start)
+}
+
+// Returns the last position before which a metric is within a limit.
+//
+// The open chunk is counted here, each time, so that an edit to it has no tally to keep up.
+pub fn Rope.seek(self, metric: Metric, limit: Int) -> Mark {
+  proved require limit >= 0
+
+  var cursor = Cursor.new(metric, limit)
+  _ = if @rest is some(rest) {
+    rest.tree.advance(edit cursor, 0, rest.open_start)
+      and cursor.pass(@open.span())
+      and rest.tree.advance(edit cursor, rest.open_start + rest.stale.size, rest.tree.size)
+  } else {
+    cursor.pass(@open.span())
+  }
+
+  cursor.mark
+}
+
+pub fn Rope.mark_at(self, position: Size) -> Mark {
+  proved require position <= @size()
+
+  @seek(:size(:characters), position)
 }
 
 pub fn Rope.slice(self, start: Size, end: Size) -> Rope {

@@ -1,4 +1,5 @@
 import ./plain { decoded, encoded, run_of }
+import ./tally { expect_tally_of }
 import ./tree { expect_balanced }
 
 // Checks the tree's balance, and what the rope keeps about its open chunk.
@@ -54,5 +55,25 @@ test "a slice has the open chunk's edits, wherever it starts and ends" {
     for end in start..=codes.size {
       expect codes_between(rope.slice(start, end), 0, end - start) == codes[start..end]
     }
+  }
+}
+
+// The open chunk's ends may make or part a CR and an LF, which the tree's tallies don't know.
+test "a mark counts the open chunk as it is now, whatever is on each side of its seams" {
+  choices: [u8] = "a\r\n".bytes
+  (before, after) = (each(choices), each(choices))
+  parts: List<List<u8>> = [[before], [each(choices), 'b', each(choices)], [after]]
+  leaves = parts.map(bytes => {
+    Tree.leaf(Page.of_chunk(Chunk.of(Span { width: :one, bytes })))
+  })
+
+  var rope = Rope.of_tree(Tree.over(leaves))
+  new: List<u8> = [each(choices), 0xe9, 'c', each(choices)]
+  rope.splice(1, 4, Span { width: :one, bytes: new })
+  expect rope.open.size() == 4
+  codes = codes_between(rope, 0, 6)
+  for position in 0..=6 {
+    expect rope.mark_at(position).position == position
+    expect_tally_of(rope.mark_at(position).tally, codes[..position])
   }
 }

@@ -3,6 +3,7 @@
 // Every leaf is at the same depth, and every branch but the root is at least half full.
 must only panic explicitly
 
+import ./cursor { Cursor }
 import ./lists { has_at, spliced }
 import ./page { Located, Page }
 import ./tally { Tally }
@@ -166,6 +167,33 @@ inline fn Branch.prefetch_after(self, index: Size) {
       :empty => {}
     }
   }
+}
+
+// Moves a cursor through a range, and returns whether it got to the end. A node that's passed whole
+// isn't visited, so this only reads the pages where the cursor starts and stops.
+// allow(may-not-terminate): It's part of `Tree.advance_within`.
+pub inline fn Tree.advance(self, edit cursor: Cursor, start: Size, end: Size) -> Bool {
+  proved require @is_whole(), start <= end <= @size
+
+  start == end
+    or (end - start == @size and cursor.try_pass(@size, @tally))
+    or @advance_within(edit cursor, start, end)
+}
+
+// allow(may-not-terminate): Each call goes one level down the tree.
+fn Tree.advance_within(self, edit cursor: Cursor, start: Size, end: Size) -> Bool {
+  proved require @is_tidy(), start < end <= @size
+
+  :branch(branch) = @node else return @page().advance(edit cursor, start, end)
+  for index in branch.child_at(start)..branch.child_at(end - 1) + 1 {
+    offset = branch.starts[index]
+    child = branch.children[index]
+    if not child.advance(edit cursor, max(start - offset, 0), min(end - offset, child.size)) {
+      return false
+    }
+  }
+
+  true
 }
 
 // Appends the leaves that make up a range, which mustn't be empty.
