@@ -14,6 +14,7 @@ import ./core/chunk { Chunk }
 import ./core/cursor
 import ./core/decode { decode }
 import ./core/encode { Encoder }
+import ./core/lines
 import ./core/lists { is_first_match, replaced, spliced, unmatched_part_is_kept }
 import ./core/prefix { Prefix, prefixes_never_mislead }
 import ./core/rope { Rope, Spans }
@@ -351,6 +352,39 @@ pub fn String.position_of(self, offset: Int, unit: Unit) -> Size {
   require 0 <= offset <= @size_in(unit)
 
   @rope.seek(:size(unit), offset).position
+}
+
+// Returns one more than the number of line breaks, so it's never 0.
+//
+// A break is an LF, a CR with no LF after it, or a CR and its LF together. Lines count from 0.
+pub fn String.line_count(self) -> Int { lines.line_count(@rope) }
+
+// Returns the position at which a line starts.
+pub fn String.line_start(self, line: Int) -> Size {
+  require 0 <= line < @line_count()
+
+  lines.line_start(@rope, line, :characters)
+}
+
+// Returns the position at which a line ends, which is before its break.
+pub fn String.line_end(self, line: Int) -> Size {
+  require 0 <= line < @line_count()
+
+  lines.line_end(@rope, line).position
+}
+
+// Returns a line, without its break.
+pub fn String.line(self, line: Int) -> String {
+  require 0 <= line < @line_count()
+
+  @slice(lines.line_start(@rope, line, :characters), lines.line_end(@rope, line).position)
+}
+
+// Returns the line that a position is on. One between a CR and its LF is on the line that they end.
+pub fn String.line_of(self, position: Int) -> Int {
+  require 0 <= position <= @size()
+
+  lines.mark_in_line(@rope, position).tally.breaks
 }
 
 pub String is Equal {

@@ -7,7 +7,7 @@ import ./core/edits { max_listed_size }
 import ./core/layout { target_chunk_bytes }
 import ./core/plain {
   Length, Run, byte_count, codes_of, counted_codes, decoded, edge_codes, expect_good_layout,
-  found_in, hashed_form, holds, replaced_in, run_of, utf16_size, utf8_size,
+  found_in, hashed_form, holds, line_ranges, replaced_in, run_of, utf16_size, utf8_size,
 }
 import ./core/prefix { expect_prefix_of }
 import ./core/width { Width }
@@ -1017,6 +1017,16 @@ fn positions_near_seams(string: String) -> List<Int> {
 
 // Checks all that a string counts at some positions, against counting through a plain list.
 fn expect_counts_at(string: String, codes: [u32], positions: [Int]) {
+  ranges = line_ranges(codes)
+  expect string.line_count() == ranges.size
+  for position in positions {
+    line = ranges.partition_point(range => range.0 <= position) - 1
+    (start, end) = ranges[line]
+    expect string.line_of(position) == line
+    expect string.line_start(line) == start and string.line_end(line) == end
+    expect string.line(line).to_codes() == codes[start..end]
+  }
+
   for unit in Unit.all {
     offsets = offsets_in(codes, unit)
     expect string.size_in(unit) == offsets[codes.size]
@@ -1084,4 +1094,60 @@ test "the counts are right after every edit, and in the copies" (runs: Runs, ste
   for (string, codes) in twins.earlier {
     expect_counts_at(string, codes, positions_near_seams(string))
   }
+}
+
+fn texts_of_lines(string: String) -> List<Text> {
+  List.filled_by(string.line_count(), line => string.line(line).to_text_lossy())
+}
+
+test "an LF, a CR, and a CR with its LF each end a line" {
+  string = String.of_text("a\r\nb\rc\n\rd")
+  expect texts_of_lines(string) == ["a", "b", "c", "", "d"]
+  expect up_to(4).map(line => Int(string.line_start(line))) == [0, 3, 5, 7, 8]
+  expect up_to(4).map(line => Int(string.line_end(line))) == [1, 4, 6, 7, 9]
+  expect up_to(9).map(position => string.line_of(position)) == [0, 0, 0, 1, 1, 2, 2, 3, 4, 4]
+  expect texts_of_lines(String.new()) == [""] and texts_of_lines(String.of_text("a\n")) == ["a", ""]
+}
+
+test "nothing else ends a line" {
+  expect String.of_codes([0x0c, 0x85, 0x10a, 0xd0a, 0x2028, 0x1_000d]).line_count() == 1
+}
+
+test "an edit or a slice can part a CR from its LF, and they can be joined again" {
+  var string = String.of_text("a\r\nb")
+  earlier = copy string
+  expect string.line_count() == 2
+  string.insert(2, String.of_text("🎉"))
+  expect texts_of_lines(string) == ["a", "🎉", "b"] and earlier.line_count() == 2
+  string.remove_range(2, 3)
+  expect string.line_count() == 2
+  var left = string.slice(0, 2)
+  right = string.slice(2, 4)
+  expect left.line_count() == 2 and right.line_count() == 2
+  left.append(right)
+  expect left.line_count() == 2
+}
+
+// test/large.stet tries every size up to 5,000. These put the CR at the ends of chunks and pages.
+test "a CR and its LF are one break wherever they're stored, however the string was made" {
+  size = each(0, 1, 127, 128, 511, 512, 1919, 2047, 2048, 3839, 3967, 3968, 5000)
+  (first, second) = ("a".repeat(size) + "\r", "\n" + "中".repeat(5000))
+  var appended = String.of_text(first), pushed = String.new()
+  appended.append(String.of_text(second))
+  for char in (first + second).chars { pushed.push(u32(char)) }
+  for string in [appended, String.of_text(first + second), pushed] {
+    expect string.line_count() == 2 and string.size_in(:utf8) == size + 15_002
+    expect string.line_end(0) == size and string.line_start(1) == size + 2
+  }
+}
+
+test "lines and offsets are found in the longest string" {
+  var string = String.of_text("\n🎉a\r")
+  for _ in 0..54 { string.append(copy string) }
+  expect string.size() == 1 << 56 and string.line_count() == (1 << 54) + 2
+  expect string.size_in(:utf8) == 7 << 54 and string.size_in(:utf16) == 5 << 54
+  expect string.line(1 << 54) == String.of_text("🎉a")
+  expect string.line_start(1 << 54) == (1 << 56) - 3
+  expect string.position_of((7 << 54) - 3, :utf8) == (1 << 56) - 3
+  expect string.line((1 << 54) + 1).is_empty()
 }
