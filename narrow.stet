@@ -387,6 +387,28 @@ pub fn String.line_of(self, position: Int) -> Int {
   lines.mark_in_line(@rope, position).tally.breaks
 }
 
+// A line, and an offset from its start.
+pub data Location { line: Int, column: Int }
+
+// Returns a position's line and column. Between a CR and its LF, that's the end of their line.
+pub fn String.location_of(self, position: Int, unit: Unit) -> Location {
+  require 0 <= position <= @size()
+
+  mark = lines.mark_in_line(@rope, position)
+  line = mark.tally.breaks
+  Location { line, column: mark.offset(unit) - lines.line_start(@rope, line, unit) }
+}
+
+// Returns the position of the character that a column is in. A column past the line's end gives the
+// line's end, since language servers send those.
+pub fn String.position_at(self, line: Int, column: Int, unit: Unit) -> Size {
+  require 0 <= line < @line_count(), column >= 0
+
+  (start, end) = (lines.line_start(@rope, line, unit), lines.line_end(@rope, line))
+  if column >= end.offset(unit) - start { return end.position }
+  @rope.seek(:size(unit), start + column).position
+}
+
 pub String is Equal {
   fn equals(self, other: String) -> Bool {
     claim result == (@codes() == other.codes())

@@ -1016,7 +1016,7 @@ fn positions_near_seams(string: String) -> List<Int> {
 }
 
 // Checks all that a string counts at some positions, against counting through a plain list.
-fn expect_counts_at(string: String, codes: [u32], positions: [Int]) {
+fn expect_counts_at(string: String, codes: [u32], positions: [Int], units: [Unit] = Unit.all) {
   ranges = line_ranges(codes)
   expect string.line_count() == ranges.size
   for position in positions {
@@ -1027,13 +1027,20 @@ fn expect_counts_at(string: String, codes: [u32], positions: [Int]) {
     expect string.line(line).to_codes() == codes[start..end]
   }
 
-  for unit in Unit.all {
+  for unit in units {
     offsets = offsets_in(codes, unit)
     expect string.size_in(unit) == offsets[codes.size]
     for position in positions {
       expect string.offset_of(position, unit) == offsets[position]
-      for inside in offsets[position]..(offsets.get(position + 1) else (offsets[position] + 1)) {
-        expect string.position_of(inside, unit) == position
+      line = ranges.partition_point(range => range.0 <= position) - 1
+      (start, end) = ranges[line]
+      column = offsets[min(position, end)] - offsets[start]
+      expect string.location_of(position, unit) == Location { line, column }
+      expect string.position_at(line, Int.max_value(), unit) == end
+      size = if position < codes.size { offsets[position + 1] - offsets[position] } else { 1 }
+      for inside in 0..size {
+        expect string.position_of(offsets[position] + inside, unit) == position
+        expect string.position_at(line, column + inside, unit) == min(position, end)
       }
     }
   }
@@ -1080,7 +1087,11 @@ fn with_breaks(runs: [Run]) -> List<u32> {
 
 type CountedSteps = List<(Step, Place, Counted)> where it.size <= 4
 
-test "the counts are right after every edit, and in the copies" (runs: Runs, steps: CountedSteps) {
+test "the counts are right after every edit, and in the copies" (
+  runs: Runs,
+  steps: CountedSteps,
+  unit: Unit,
+) {
   set_time_limit(120s)
   var twins = Twins { string: String.of_codes(with_breaks(runs)), model: with_breaks(runs) }
   for (step, place, pick) in steps {
@@ -1092,7 +1103,7 @@ test "the counts are right after every edit, and in the copies" (runs: Runs, ste
 
   twins.keep_version()
   for (string, codes) in twins.earlier {
-    expect_counts_at(string, codes, positions_near_seams(string))
+    expect_counts_at(string, codes, positions_near_seams(string), [unit])
   }
 }
 
@@ -1150,4 +1161,105 @@ test "lines and offsets are found in the longest string" {
   expect string.line_start(1 << 54) == (1 << 56) - 3
   expect string.position_of((7 << 54) - 3, :utf8) == (1 << 56) - 3
   expect string.line((1 << 54) + 1).is_empty()
+}
+
+test "a column counts in the unit that's asked for, and stops at the end of its line" {
+  string = String.of_text("x\r\n🎉é=1\r\nz")
+  expect string.location_of(5, :characters) == Location { line: 1, column: 2 }
+  expect string.location_of(5, :utf8) == Location { line: 1, column: 6 }
+  expect string.location_of(5, :utf16) == Location { line: 1, column: 3 }
+  for position in [7, 8] {
+    expect string.location_of(position, :utf16) == Location { line: 1, column: 5 }
+  }
+
+  expect string.position_at(1, 1, :utf16) == 3 and string.position_at(1, 2, :utf16) == 4
+  for column in [5, 6, Int.max_value()] { expect string.position_at(1, column, :utf16) == 7 }
+}
+
+test "the counts don't overflow when the longest string is all breaks, or all emoji" {
+  var breaks = String.of_text(each("\n", "\r")), emoji = String.of_text("🎉")
+  for _ in 0..56 {
+    breaks.append(copy breaks)
+    emoji.append(copy emoji)
+  }
+
+  // This opens the last chunk of each.
+  size = 1 << 56
+  if each(false, true) {
+    breaks.set(size - 1, '\r')
+    emoji.set(size - 1, 0x1_f600)
+  }
+
+  expect breaks.line_count() == size + 1 and breaks.line(size).is_empty()
+  expect breaks.location_of(size, :utf8) == Location { line: size, column: 0 }
+  expect breaks.position_at(size, Int.max_value(), :utf16) == size
+  expect emoji.size_in(:utf8) == 4 * size and emoji.line(0).size() == size
+  expect emoji.location_of(size, :utf8) == Location { line: 0, column: 4 * size }
+  expect emoji.position_at(0, 4 * size - 1, :utf8) == size - 1
+  expect emoji.position_at(0, Int.max_value(), :utf8) == size
+}
+
+// Each call that takes a line, a position, an offset or a column.
+type Query =
+  | line_start
+  | line_end
+  | line
+  | line_of
+  | offset_of
+  | position_of
+  | location_of
+  | position_at_line
+  | position_at_column
+
+fn Query.panics(self, original: String, number: Int, unit: Unit) -> Bool {
+  panics_on_copy(original, (edit string) => match self {
+    :line_start => _ = string.line_start(number)
+    :line_end => _ = string.line_end(number)
+    :line => _ = string.line(number)
+    :line_of => _ = string.line_of(number)
+    :offset_of => _ = string.offset_of(number, unit)
+    :position_of => _ = string.position_of(number, unit)
+    :location_of => _ = string.location_of(number, unit)
+    :position_at_line => _ = string.position_at(number, 0, unit)
+    :position_at_column => _ = string.position_at(0, number, unit)
+  })
+}
+
+fn Query.last_in_bounds(self, codes: [u32], unit: Unit) -> Int {
+  match self {
+    :line_start | :line_end | :line | :position_at_line => line_ranges(codes).size - 1
+    :line_of | :offset_of | :location_of => codes.size
+    :position_of => offsets_in(codes, unit)[codes.size]
+    :position_at_column => Int.max_value()
+  }
+}
+
+test "a line, a position, an offset or a column panics if it's out of bounds, and only then" {
+  (query, unit) = (each(Query.all), each(Unit.all))
+  var string = String.of_text(each("", "a\né", "🎉a\r\n".repeat(1000)))
+
+  // After a removal, the tree still has lines and offsets that the string doesn't.
+  if string.size() > 8 { string.remove_range(4, 8) }
+  last = query.last_in_bounds(string.to_codes(), unit)
+  for number in [Int.min_value(), -1, 0, last, last.saturating_add(1), Int.max_value()] {
+    expect query.panics(string, number, unit) == not (0 <= number <= last)
+  }
+}
+
+test "the end of a string is in bounds, and what's past it isn't" {
+  string = String.of_text("a\né")
+  expect string.offset_of(3, :utf8) == 4 and string.offset_of(3, :utf16) == 3
+  expect string.position_of(4, :utf8) == 3 and string.position_of(3, :utf16) == 3
+  expect string.line(1) == String.of_text("é")
+  refused: List<(Query, Int, Unit)> = [
+    (:line, 2, :characters),
+    (:line, -1, :characters),
+    (:line_of, 4, :characters),
+    (:line_of, -1, :characters),
+    (:position_of, 5, :utf8),
+    (:position_of, 4, :utf16),
+    (:position_of, -1, :utf8),
+    (:position_at_column, -1, :utf16),
+  ]
+  for (query, number, unit) in refused { expect query.panics(string, number, unit) }
 }
