@@ -17,7 +17,7 @@ import ./core/encode { Encoder }
 import ./core/lines
 import ./core/lists { is_first_match, replaced, spliced, unmatched_part_is_kept }
 import ./core/prefix { Prefix, prefixes_never_mislead }
-import ./core/rope { Rope, Spans }
+import ./core/rope { Reader, Rope, Spans }
 import ./core/search { Pattern, find_code }
 import ./core/span { Span, code_at, codes_in, masked_word }
 import ./core/width { Width }
@@ -378,6 +378,23 @@ pub fn String.line(self, line: Int) -> String {
   require 0 <= line < @line_count()
 
   @slice(lines.line_start(@rope, line, :characters), lines.line_end(@rope, line).position)
+}
+
+// Yields a string's lines in order, without their breaks.
+//
+// The next is number `line`, and starts at `start`. After the last, that's past the string's end.
+pub type Lines { reader: Reader, line: Int, start: Int }
+
+pub fn String.lines(self) -> Lines { Lines { reader: @rope.reader(), line: 0, start: 0 } }
+
+pub Lines is Iterator {
+  fn next(edit self) -> String? {
+    start = @start
+    if start > @reader.rope.size() { return none }
+    (end, next_start) = lines.rest_of_line(edit @reader, @line, start)
+    (@line, @start) = (@line + 1, next_start)
+    of_rope(@reader.rope.slice(start, end))
+  }
 }
 
 // Returns the line that a position is on. One between a CR and its LF is on the line that they end.

@@ -1019,6 +1019,7 @@ fn positions_near_seams(string: String) -> List<Int> {
 fn expect_counts_at(string: String, codes: [u32], positions: [Int], units: [Unit] = Unit.all) {
   ranges = line_ranges(codes)
   expect string.line_count() == ranges.size
+  expect string.lines().map(line => line.to_codes()) == ranges.map(((a, b)) => copy codes[a..b])
   for position in positions {
     line = ranges.partition_point(range => range.0 <= position) - 1
     (start, end) = ranges[line]
@@ -1108,7 +1109,9 @@ test "the counts are right after every edit, and in the copies" (
 }
 
 fn texts_of_lines(string: String) -> List<Text> {
-  List.filled_by(string.line_count(), line => string.line(line).to_text_lossy())
+  lines = List.filled_by(string.line_count(), line => string.line(line))
+  expect string.lines().list() == lines
+  lines.map(line => line.to_text_lossy())
 }
 
 test "an LF, a CR, and a CR with its LF each end a line" {
@@ -1262,4 +1265,13 @@ test "the end of a string is in bounds, and what's past it isn't" {
     (:position_at_column, -1, :utf16),
   ]
   for (query, number, unit) in refused { expect query.panics(string, number, unit) }
+}
+
+test "going through the lines doesn't read the whole of a long one, and stops after the last" {
+  var string = String.of_text("a")
+  for _ in 0..55 { string.append(copy string) }
+  string.append(String.of_text("\r\nb\r"))
+  var rest = string.lines()
+  for size in [1 << 55, 1, 0] { expect rest.next().map(line => Int(line.size())) == size }
+  expect rest.next() is none and rest.next() is none
 }

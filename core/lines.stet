@@ -5,7 +5,7 @@
 must only panic explicitly
 
 import ./cursor { Mark, Unit }
-import ./rope { Rope }
+import ./rope { Reader, Rope }
 import ./tally { carriage_return, line_feed }
 
 pub fn line_count(rope: Rope) -> Int { rope.mark_at(rope.size()).tally.breaks + 1 }
@@ -42,4 +42,21 @@ fn is_inside_break(rope: Rope, position: Int) -> Bool {
   0 < position < rope.size()
     and rope.at(position - 1) == carriage_return
     and rope.at(position) == line_feed
+}
+
+// Returns where a line ends and where the next would start, given where this one starts. Most lines
+// end in the chunk that they start in, which the reader already has.
+pub fn rest_of_line(edit reader: Reader, line: Int, start: Size) -> (Size, Int) {
+  proved require line >= 0, start <= reader.rope.size()
+
+  size = reader.rope.size()
+  if start == size { return (size, size + 1) }
+  span = reader.first_span(start, size)
+  index = span.find_either(line_feed, carriage_return)
+  if index < span.size() and span.at(index) == line_feed {
+    return (start + index, start + index + 1)
+  }
+
+  end = if index < span.size() { start + index } else { line_end(reader.rope, line).position }
+  (end, end + break_size(reader.rope, end))
 }

@@ -127,6 +127,15 @@ pub inline fn Span.skip_to_pair(self, first: u32, last: u32, gap: Size) -> Size 
   }
 }
 
+// Returns the index of the first character that's either of two, or else the span's size.
+pub fn Span.find_either(self, a: u8, b: u8) -> Size {
+  match @width {
+    :one => find_either<1>(@bytes, a, b)
+    :two => find_either<2>(@bytes, a, b)
+    :four => find_either<4>(@bytes, a, b)
+  }
+}
+
 // Whether every character is within `reach_bytes` of one that needs the span's width.
 pub inline fn Span.is_all_near_wide(self, reach_bytes: Size) -> Bool {
   claim result
@@ -267,6 +276,13 @@ inline fn find_pair<unit>(bytes: [u8], first: u32, last: u32, gap: Size) -> Size
   )
   if index < paired { return index }
   paired + find_index(size - paired, i => has_low_bytes<unit>(tail, i, first))
+}
+
+simd fn find_either<unit>(bytes: [u8], a: u8, b: u8) -> Size {
+  find_index(
+    bytes.size / unit,
+    i => has_low_bytes<unit>(bytes, i, a) | has_low_bytes<unit>(bytes, i, b),
+  )
 }
 
 // Returns the first index below `size` that passes a test, or else `size`. It tests 32 at a time.

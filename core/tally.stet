@@ -4,8 +4,8 @@ must only panic explicitly
 import masks
 import ./span { Span, has_low_bytes, is_at_least }
 
-pub const line_feed: u32 = 0x0a
-pub const carriage_return: u32 = 0x0d
+pub const line_feed: u8 = 0x0a
+pub const carriage_return: u8 = 0x0d
 
 // The characters are counted as a string of their own. A CR at their end and an LF at the start of
 // what follows have then each been counted as a break, so `then` has to know of those.
