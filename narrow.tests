@@ -1142,7 +1142,8 @@ test "an edit or a slice can part a CR from its LF, and they can be joined again
   expect left.line_count() == 2
 }
 
-// test/large.stet tries every size up to 5,000. These put the CR at the ends of chunks and pages.
+// test/counting.stet tries every size up to 5,000. These put the CR at the ends of chunks and
+// pages.
 test "a CR and its LF are one break wherever they're stored, however the string was made" {
   size = each(0, 1, 127, 128, 511, 512, 1919, 2047, 2048, 3839, 3967, 3968, 5000)
   (first, second) = ("a".repeat(size) + "\r", "\n" + "中".repeat(5000))

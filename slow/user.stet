@@ -2,7 +2,7 @@
 //
 // It makes every public call on strings that it knows nothing about, and makes those that are
 // `inline` in loops and closures too. It panics if an answer is wrong.
-import narrow { String }
+import narrow { String, Unit }
 
 fn check(what: Str, holds: Bool) {
   if not holds { panic("not true: {what}") }
@@ -51,6 +51,21 @@ fn compare_it(string: String, codes: [u32]) {
   check("sorted", sorted == [String.new(), string])
 }
 
+fn count_in_it(original: String) {
+  var string = narrow.join([original, original], String.of_text("\r\n"))
+  size = original.size()
+  check("line_count", string.line_count() == 2 and string.line_of(size + 1) == 0)
+  check("line_start and line_end", string.line_end(0) == size and string.line_start(1) == size + 2)
+  check("line", string.line(1) == original and string.lines().list() == [original, original])
+  for line in string.lines() { check("lines, in a loop", line == original) }
+  for unit in Unit.all {
+    offset = string.offset_of(size, unit)
+    check("offsets", offset == original.size_in(unit) and string.position_of(offset, unit) == size)
+    end = string.location_of(string.size(), unit)
+    check("columns", string.position_at(end.line, end.column, unit) == string.size())
+  }
+}
+
 // A user's own claims can rely on the package's.
 fn doubled(string: String) -> String {
   claim result.codes() == string.codes() + string.codes()
@@ -72,6 +87,7 @@ fn main() {
     iterate_over_it(string, codes)
     edit_it(string, codes)
     compare_it(string, codes)
+    count_in_it(string)
     check(
       "text",
       string.to_text() == text and string.to_text_lossy() == text and "{string}" == text,
