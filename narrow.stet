@@ -11,7 +11,7 @@ must only panic explicitly
 import ./core/builder { Builder }
 import ./core/compare
 import ./core/chunk { Chunk }
-import ./core/cursor
+import ./core/counts { is_position_of, offset_in, offsets_rise }
 import ./core/decode { decode }
 import ./core/encode { Encoder }
 import ./core/lines
@@ -336,13 +336,18 @@ pub fn String.replace(self, pattern: String, new: String) -> String {
 //
 // A character that UTF-8 can't hold counts as the U+FFFD that `to_text_lossy` writes for it, which
 // is three bytes or one unit.
-pub type Unit = cursor.Unit
+pub type Unit = counts.Unit
 
-pub fn String.size_in(self, unit: Unit) -> Int { @offset_of(@size(), unit) }
+pub fn String.size_in(self, unit: Unit) -> Int {
+  claim result == offset_in(@codes(), @size(), unit)
+
+  @offset_of(@size(), unit)
+}
 
 // Returns the size of the characters before a position.
 pub fn String.offset_of(self, position: Int, unit: Unit) -> Int {
   require 0 <= position <= @size()
+  claim result == offset_in(@codes(), position, unit)
 
   @rope.mark_at(position).offset(unit)
 }
@@ -350,8 +355,16 @@ pub fn String.offset_of(self, position: Int, unit: Unit) -> Int {
 // Returns the position of the character that an offset is in, or the size for the last offset.
 pub fn String.position_of(self, offset: Int, unit: Unit) -> Size {
   require 0 <= offset <= @size_in(unit)
+  claim is_position_of(result, @codes(), offset, unit)
 
   @rope.seek(:size(unit), offset).position
+}
+
+pub proof fn position_comes_back_from_its_offset(string: String, position: Int, unit: Unit) {
+  require 0 <= position <= string.size()
+  claim string.position_of(string.offset_of(position, unit), unit) == position
+
+  offsets_rise(string.codes(), unit)
 }
 
 // Returns one more than the number of line breaks, so it's never 0.

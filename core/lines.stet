@@ -4,7 +4,8 @@
 // starts one character later, or two after a CR and its LF.
 must only panic explicitly
 
-import ./cursor { Mark, Unit }
+import ./counts { Unit }
+import ./cursor { Mark }
 import ./rope { Reader, Rope }
 import ./tally { carriage_return, line_feed }
 

@@ -10,7 +10,7 @@ import ./cursor { Cursor }
 import ./layout { Plan, Shape, first_of_layout, lays_out, max_chunk_bytes }
 import ./lists { has_at }
 import ./span { Span, codes_in, codes_of_joined_bytes, codes_of_spans }
-import ./tally { Tally }
+import ./tally { Tally, tallies_add_up }
 import ./width { Width }
 
 // With this many, a page's fields and its reference count fill one cache line.
@@ -167,10 +167,17 @@ pub inline fn Page.at(self, position: Int) -> u32 {
 
 // Reads all of the characters, so the tree keeps the answer.
 pub fn Page.tally(self) -> Tally {
+  claim result.counts(@codes, @codes.size)
+
   var tally = Tally {}
   for index in 0..max_chunks {
-    if @starts[index] == @size() { break }
-    tally = tally.then(Tally.of(@span(index)))
+    invariant tally.counts(@codes, @starts[index])
+
+    if @starts[index] == @starts[index + 1] { continue }
+    span = @span(index)
+    next = Tally.of(span)
+    proof tallies_add_up(@codes, @starts[index], span.codes(), tally, next)
+    tally = tally.then(next)
   }
 
   tally
@@ -178,10 +185,13 @@ pub fn Page.tally(self) -> Tally {
 
 // Moves a cursor through a range, and returns whether it got to the end.
 pub fn Page.advance(self, edit cursor: Cursor, start: Size, end: Size) -> Bool {
-  proved require start <= end <= @codes.size
+  proved require start <= end <= @codes.size, cursor.is_at(@codes[start..end])
+  claim cursor.has_advanced(old cursor, end - start, result)
 
   var position = start
   while position < end {
+    invariant start <= position <= end and cursor.has_advanced(old cursor, position - start, true)
+
     found = @locate(position)
     span = found.span.slice(position - found.start, min(end, found.end()) - found.start)
     if not cursor.pass(span) { return false }

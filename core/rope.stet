@@ -146,8 +146,10 @@ fn Rest.shift_at(self, position: Size) -> Int {
 // The open chunk is counted here, each time, so that an edit to it has no tally to keep up.
 pub fn Rope.seek(self, metric: Metric, limit: Int) -> Mark {
   proved require limit >= 0
+  claim result.is_in(@codes()) and metric.before(@codes(), result.position) <= limit
+  claim result.position == @size() or metric.before(@codes(), result.position + 1) > limit
 
-  var cursor = Cursor.new(metric, limit)
+  var cursor = Cursor.new(metric, limit, proof_only(@codes()))
   _ = if @rest is some(rest) {
     rest.tree.advance(edit cursor, 0, rest.open_start)
       and cursor.pass(@open.span())
@@ -161,6 +163,7 @@ pub fn Rope.seek(self, metric: Metric, limit: Int) -> Mark {
 
 pub fn Rope.mark_at(self, position: Size) -> Mark {
   proved require position <= @size()
+  claim result.position == position and result.is_in(@codes())
 
   @seek(:size(:characters), position)
 }

@@ -129,6 +129,9 @@ pub inline fn Span.skip_to_pair(self, first: u32, last: u32, gap: Size) -> Size 
 
 // Returns the index of the first character that's either of two, or else the span's size.
 pub fn Span.find_either(self, a: u8, b: u8) -> Size {
+  claim result <= @size() and every i in 0..result { @codes()[i] != a and @codes()[i] != b }
+  claim result == @size() or @codes()[result] == a or @codes()[result] == b
+
   match @width {
     :one => find_either<1>(@bytes, a, b)
     :two => find_either<2>(@bytes, a, b)
@@ -279,6 +282,15 @@ inline fn find_pair<unit>(bytes: [u8], first: u32, last: u32, gap: Size) -> Size
 }
 
 simd fn find_either<unit>(bytes: [u8], a: u8, b: u8) -> Size {
+  claim result <= bytes.size / unit
+  claim every i in 0..result {
+    code_at(bytes, unit, i) != a and code_at(bytes, unit, i) != b
+  }
+
+  claim result == bytes.size / unit
+    or code_at(bytes, unit, result) == a
+    or code_at(bytes, unit, result) == b
+
   find_index(
     bytes.size / unit,
     i => has_low_bytes<unit>(bytes, i, a) | has_low_bytes<unit>(bytes, i, b),

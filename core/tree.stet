@@ -6,7 +6,7 @@ must only panic explicitly
 import ./cursor { Cursor }
 import ./lists { has_at, spliced }
 import ./page { Located, Page }
-import ./tally { Tally }
+import ./tally { Tally, tallies_add_up }
 
 part tree_lemmas
 
@@ -21,7 +21,7 @@ pub type Tree {
   tally: Tally,
   pub readonly codes: ProofOnly<List<u32>>,
 }
-  claim @codes.size == @size
+  claim @codes.size == @size and @tally.counts(@codes, @size)
   claim match @node {
     :empty => @size == 0
     :leaf(page) => @codes == page.codes
@@ -173,19 +173,33 @@ inline fn Branch.prefetch_after(self, index: Size) {
 // isn't visited, so this only reads the pages where the cursor starts and stops.
 // allow(may-not-terminate): It's part of `Tree.advance_within`.
 pub inline fn Tree.advance(self, edit cursor: Cursor, start: Size, end: Size) -> Bool {
-  proved require @is_whole(), start <= end <= @size
+  proved require @is_whole(), start <= end <= @size, cursor.is_at(@codes[start..end])
+  claim cursor.has_advanced(old cursor, end - start, result)
 
   start == end
-    or (end - start == @size and cursor.try_pass(@size, @tally))
+    or (end - start == @size and cursor.try_pass(@size, @tally, @codes))
     or @advance_within(edit cursor, start, end)
 }
 
 // allow(may-not-terminate): Each call goes one level down the tree.
 fn Tree.advance_within(self, edit cursor: Cursor, start: Size, end: Size) -> Bool {
-  proved require @is_tidy(), start < end <= @size
+  proved require @is_tidy(), start < end <= @size, cursor.is_at(@codes[start..end])
+  claim cursor.has_advanced(old cursor, end - start, result)
 
   :branch(branch) = @node else return @page().advance(edit cursor, start, end)
-  for index in branch.child_at(start)..branch.child_at(end - 1) + 1 {
+  first = branch.child_at(start)
+  last = branch.child_at(end - 1)
+  proof {
+    starts_rise(branch.value)
+    child_in_row(branch.children, last)
+  }
+
+  for index in first..last + 1 {
+    spec done = min(max(start, codes_of(branch.children[..index]).size), end)
+
+    invariant cursor.has_advanced(old cursor, done - start, true)
+
+    proof child_in_row(branch.children, index)
     offset = branch.starts[index]
     child = branch.children[index]
     if not child.advance(edit cursor, max(start - offset, 0), min(end - offset, child.size)) {
@@ -449,8 +463,24 @@ inline fn Branch.measure(edit self) -> Size {
 }
 
 fn tally_of_row(row: [Tree]) -> Tally {
+  spec codes = codes_of(row)
+  proved require codes.size <= 1 << 56, every i in 0..row.size { row[i].size > 0 }
+  claim result.counts(codes, codes.size)
+
   var tally = Tally {}
-  for tree in row { tally = tally.then(tree.tally) }
+  for _index, tree in row {
+    spec start = codes_of(row[.._index]).size
+
+    invariant tally.counts(codes, start)
+
+    proof {
+      child_in_row(row, _index)
+      tallies_add_up(codes, start, tree.codes, tally, tree.tally)
+    }
+
+    tally = tally.then(tree.tally)
+  }
+
   tally
 }
 
