@@ -11,7 +11,11 @@ must only panic explicitly
 import ./core/builder { Builder }
 import ./core/compare
 import ./core/chunk { Chunk }
-import ./core/counts { is_position_of, offset_in, offsets_rise }
+import ./core/counts {
+  breaks_rise, end_of_line, inside_line, is_line, is_line_end, is_line_start, is_position_of,
+  line_count_in, line_has_one_end, line_has_one_start, line_in, next_line_starts, offset_in,
+  offsets_rise, parts_break, start_of_line,
+}
 import ./core/decode { decode }
 import ./core/encode { Encoder }
 import ./core/lines
@@ -370,11 +374,16 @@ pub proof fn position_comes_back_from_its_offset(string: String, position: Int, 
 // Returns one more than the number of line breaks, so it's never 0.
 //
 // A break is an LF, a CR with no LF after it, or a CR and its LF together. Lines count from 0.
-pub fn String.line_count(self) -> Int { lines.line_count(@rope) }
+pub fn String.line_count(self) -> Int {
+  claim result == line_count_in(@codes())
+
+  lines.line_count(@rope)
+}
 
 // Returns the position at which a line starts.
 pub fn String.line_start(self, line: Int) -> Size {
   require 0 <= line < @line_count()
+  claim is_line_start(@codes(), line, result) and result == start_of_line(@codes(), line)
 
   lines.line_start(@rope, line, :characters)
 }
@@ -382,6 +391,7 @@ pub fn String.line_start(self, line: Int) -> Size {
 // Returns the position at which a line ends, which is before its break.
 pub fn String.line_end(self, line: Int) -> Size {
   require 0 <= line < @line_count()
+  claim is_line_end(@codes(), line, result) and result == end_of_line(@codes(), line)
 
   lines.line_end(@rope, line).position
 }
@@ -389,22 +399,55 @@ pub fn String.line_end(self, line: Int) -> Size {
 // Returns a line, without its break.
 pub fn String.line(self, line: Int) -> String {
   require 0 <= line < @line_count()
+  claim is_line(result.codes(), @codes(), line)
 
-  @slice(lines.line_start(@rope, line, :characters), lines.line_end(@rope, line).position)
+  (start, end) = (lines.line_start(@rope, line, :characters), lines.line_end(@rope, line))
+  proof line_has_one_start(@codes(), line, start)
+  @slice(start, end.position)
 }
 
 // Yields a string's lines in order, without their breaks.
 //
 // The next is number `line`, and starts at `start`. After the last, that's past the string's end.
 pub type Lines { reader: Reader, line: Int, start: Int }
+  claim if @line == line_count_in(@codes()) {
+    @start > @codes().size
+  } else {
+    is_line_start(@codes(), @line, @start)
+  }
 
-pub fn String.lines(self) -> Lines { Lines { reader: @rope.reader(), line: 0, start: 0 } }
+// The characters of the whole string.
+pub spec fn Lines.codes(self) -> [u32] { @reader.rope.codes() }
+
+// How many lines it has yielded.
+pub spec fn Lines.passed(self) -> Int { @line }
+
+pub fn String.lines(self) -> Lines {
+  claim result.codes() == @codes() and result.passed() == 0
+
+  Lines { reader: @rope.reader(), line: 0, start: 0 }
+}
 
 pub Lines is Iterator {
   fn next(edit self) -> String? {
+    spec number = (old self).passed()
+    claim @codes() == (old self).codes()
+    claim (result is none) == (number == line_count_in(@codes()))
+    claim @passed() == number + Int(result is not none)
+    claim if result is some(line) { is_line(line.codes(), @codes(), number) }
+
     start = @start
     if start > @reader.rope.size() { return none }
     (end, next_start) = lines.rest_of_line(edit @reader, @line, start)
+    proof {
+      codes = @reader.rope.codes()
+      line_has_one_start(codes, @line, start)
+      line_has_one_end(codes, @line, end)
+      if end < codes.size {
+        next_line_starts(codes, @line, end, next_start - end, :characters)
+      }
+    }
+
     (@line, @start) = (@line + 1, next_start)
     of_rope(@reader.rope.slice(start, end))
   }
@@ -413,6 +456,7 @@ pub Lines is Iterator {
 // Returns the line that a position is on. One between a CR and its LF is on the line that they end.
 pub fn String.line_of(self, position: Int) -> Int {
   require 0 <= position <= @size()
+  claim result == line_in(@codes(), position)
 
   lines.mark_in_line(@rope, position).tally.breaks
 }
@@ -422,7 +466,12 @@ pub data Location { line: Int, column: Int }
 
 // Returns a position's line and column. Between a CR and its LF, that's the end of their line.
 pub fn String.location_of(self, position: Int, unit: Unit) -> Location {
+  spec codes = @codes()
   require 0 <= position <= @size()
+  claim result.line == line_in(codes, position)
+  claim result.column
+    == offset_in(codes, position - Int(parts_break(codes, position)), unit)
+      - offset_in(codes, start_of_line(codes, result.line), unit)
 
   mark = lines.mark_in_line(@rope, position)
   line = mark.tally.breaks
@@ -432,11 +481,50 @@ pub fn String.location_of(self, position: Int, unit: Unit) -> Location {
 // Returns the position of the character that a column is in. A column past the line's end gives the
 // line's end, since language servers send those.
 pub fn String.position_at(self, line: Int, column: Int, unit: Unit) -> Size {
+  spec codes = @codes()
+  spec first = start_of_line(codes, line)
+  spec last = end_of_line(codes, line)
+  spec offset = offset_in(codes, first, unit) + column
+
   require 0 <= line < @line_count(), column >= 0
+
+  claim if offset < offset_in(codes, last, unit) {
+    is_position_of(result, codes, offset, unit)
+  } else {
+    result == last
+  }
+
+  // Whatever column it's sent, an edit there can't touch another line, or part a CR from its LF.
+  claim line_in(codes, result) == line and not parts_break(codes, result)
 
   (start, end) = (lines.line_start(@rope, line, unit), lines.line_end(@rope, line))
   if column >= end.offset(unit) - start { return end.position }
-  @rope.seek(:size(unit), start + column).position
+  position = @rope.seek(:size(unit), start + column).position
+  proof {
+    offsets_rise(codes, unit)
+    inside_line(codes, line, first, position, last)
+  }
+
+  position
+}
+
+// Between a CR and its LF, it comes back as the end of their line.
+pub proof fn position_comes_back_from_its_location(string: String, position: Int, unit: Unit) {
+  spec codes = string.codes()
+  spec location = string.location_of(position, unit)
+
+  require 0 <= position <= string.size()
+
+  claim 0 <= location.line < string.line_count() and location.column >= 0
+  claim string.position_at(location.line, location.column, unit)
+    == position - Int(parts_break(codes, position))
+
+  line = line_in(codes, position)
+  breaks_rise(codes, position, codes.size)
+  prove line_in(codes, position - Int(parts_break(codes, position))) == line
+  line_has_one_start(codes, line, string.line_start(line))
+  line_has_one_end(codes, line, string.line_end(line))
+  offsets_rise(codes, unit)
 }
 
 pub String is Equal {

@@ -65,6 +65,56 @@ pub spec fn breaks_before(codes: [u32], position: Int) -> Int {
   breaks_before(codes, position - 1) + Int(starts_break(codes, position - 1))
 }
 
+// Whether a character is the last of a line break.
+pub spec fn ends_break(codes: [u32], index: Int) -> Bool {
+  is_lf(codes, index) or (is_cr(codes, index) and not is_lf(codes, index + 1))
+}
+
+// The line that a position is on, which is how many breaks have ended before it.
+pub spec fn line_in(codes: [u32], position: Int) -> Int {
+  decreases position
+  claim result == breaks_before(codes, position) - Int(parts_break(codes, position)) >= 0
+
+  if position <= 0 { return 0 }
+  line_in(codes, position - 1) + Int(ends_break(codes, position - 1))
+}
+
+pub spec fn line_count_in(codes: [u32]) -> Int { line_in(codes, codes.size) + 1 }
+
+pub spec fn is_line_start(codes: [u32], line: Int, position: Int) -> Bool {
+  0 <= position <= codes.size
+    and line_in(codes, position) == line
+    and (position == 0 or ends_break(codes, position - 1))
+}
+
+pub spec fn is_line_end(codes: [u32], line: Int, position: Int) -> Bool {
+  0 <= position <= codes.size
+    and line_in(codes, position) == line
+    and (position == codes.size or starts_break(codes, position))
+}
+
+pub spec fn start_of_line(codes: [u32], line: Int) -> Int {
+  opaque
+
+  claim 0 <= result <= codes.size
+
+  range_list(0, codes.size + 1).find_where(position => is_line_start(codes, line, position)) else 0
+}
+
+pub spec fn end_of_line(codes: [u32], line: Int) -> Int {
+  opaque
+
+  claim 0 <= result <= codes.size
+
+  range_list(0, codes.size + 1).find_where(position => is_line_end(codes, line, position)) else 0
+}
+
+// Whether these are a line's characters, without its break.
+pub spec fn is_line(part: [u32], codes: [u32], line: Int) -> Bool {
+  (start, end) = (start_of_line(codes, line), end_of_line(codes, line))
+  start <= end and part == codes[start..end]
+}
+
 pub proof fn offsets_rise(codes: [u32], unit: Unit) {
   claim every later in 0..=codes.size {
     every earlier in 0..later {
@@ -89,4 +139,67 @@ pub proof fn breaks_of_part(codes: [u32], start: Int, part: [u32], size: Int) {
     == breaks_before(codes, start) + breaks_before(part, size) - Int(parts_break(codes, start))
 
   if size > 1 { breaks_of_part(codes, start, part, size - 1) }
+}
+
+pub proof fn breaks_rise(codes: [u32], earlier: Int, later: Int) {
+  require earlier <= later
+  decreases later - earlier
+  claim breaks_before(codes, earlier) <= breaks_before(codes, later)
+  claim line_in(codes, earlier) <= line_in(codes, later)
+
+  if earlier < later { breaks_rise(codes, earlier, later - 1) }
+}
+
+pub proof fn line_has_one_start(codes: [u32], line: Int, start: Int) {
+  require is_line_start(codes, line, start)
+  claim start_of_line(codes, line) == start and line < line_count_in(codes)
+  claim every position in 0..start { line_in(codes, position) < line }
+
+  breaks_rise(codes, start, codes.size)
+  prove every position in 0..start { line_in(codes, position) < line } by {
+    breaks_rise(codes, position, start - 1)
+  }
+}
+
+pub proof fn line_has_one_end(codes: [u32], line: Int, end: Int) {
+  require is_line_end(codes, line, end)
+  claim end_of_line(codes, line) == end
+    and (end == codes.size) == (line + 1 == line_count_in(codes))
+  claim every position in end + 1..=codes.size { breaks_before(codes, position) > line }
+
+  prove every position in end + 1..=codes.size { breaks_before(codes, position) > line } by {
+    breaks_rise(codes, end + 1, position)
+  }
+
+  prove every position in 0..end { not is_line_end(codes, line, position) } by {
+    breaks_rise(codes, position + 1, end)
+  }
+}
+
+pub proof fn next_line_starts(codes: [u32], line: Int, end: Int, size: Int, unit: Unit) {
+  require is_line_end(codes, line, end), line + 1 < line_count_in(codes)
+  require size == 1 + Int(parts_break(codes, end + 1))
+  claim is_line_start(codes, line + 1, end + size) and start_of_line(codes, line + 1) == end + size
+  claim offset_in(codes, end + size, unit) == offset_in(codes, end, unit) + size
+
+  prove offset_in(codes, end + 1, unit) == offset_in(codes, end, unit) + 1
+  prove breaks_before(codes, end + 1) == line + 1
+
+  line_has_one_start(codes, line + 1, end + size)
+}
+
+pub proof fn line_goes_on(codes: [u32], start: Int, end: Int) {
+  require 0 <= start <= end, every i in start..end { not is_cr(codes, i) and not is_lf(codes, i) }
+  decreases end - start
+  claim line_in(codes, end) == line_in(codes, start)
+
+  if start < end { line_goes_on(codes, start, end - 1) }
+}
+
+pub proof fn inside_line(codes: [u32], line: Int, start: Int, position: Int, end: Int) {
+  require is_line_start(codes, line, start), is_line_end(codes, line, end), start <= position <= end
+  claim line_in(codes, position) == line and not parts_break(codes, position)
+
+  breaks_rise(codes, start, position)
+  breaks_rise(codes, position, end)
 }
