@@ -12,9 +12,9 @@ import ./core/builder { Builder }
 import ./core/compare
 import ./core/chunk { Chunk }
 import ./core/counts {
-  breaks_rise, end_of_line, inside_line, is_line, is_line_end, is_line_start, is_position_of,
-  line_count_in, line_has_one_end, line_has_one_start, line_in, next_line_starts, offset_in,
-  offsets_rise, parts_break, start_of_line,
+  end_of_line, inside_line, is_line, is_line_end, is_line_start, is_position_of, line_count_in,
+  line_has_one_end, line_has_one_start, line_in, next_line_starts, offset_in, offsets_rise,
+  parts_break, start_of_line,
 }
 import ./core/decode { decode }
 import ./core/encode { Encoder }
@@ -402,7 +402,6 @@ pub fn String.line(self, line: Int) -> String {
   claim is_line(result.codes(), @codes(), line)
 
   (start, end) = (lines.line_start(@rope, line, :characters), lines.line_end(@rope, line))
-  proof line_has_one_start(@codes(), line, start)
   @slice(start, end.position)
 }
 
@@ -441,7 +440,6 @@ pub Lines is Iterator {
     (end, next_start) = lines.rest_of_line(edit @reader, @line, start)
     proof {
       codes = @reader.rope.codes()
-      line_has_one_start(codes, @line, start)
       line_has_one_end(codes, @line, end)
       if end < codes.size {
         next_line_starts(codes, @line, end, next_start - end, :characters)
@@ -494,7 +492,7 @@ pub fn String.position_at(self, line: Int, column: Int, unit: Unit) -> Size {
     result == last
   }
 
-  // Whatever column it's sent, an edit there can't touch another line, or part a CR from its LF.
+  // Whatever column it's sent, an edit there doesn't land on another line, or inside a break.
   claim line_in(codes, result) == line and not parts_break(codes, result)
 
   (start, end) = (lines.line_start(@rope, line, unit), lines.line_end(@rope, line))
@@ -520,8 +518,6 @@ pub proof fn position_comes_back_from_its_location(string: String, position: Int
     == position - Int(parts_break(codes, position))
 
   line = line_in(codes, position)
-  breaks_rise(codes, position, codes.size)
-  prove line_in(codes, position - Int(parts_break(codes, position))) == line
   line_has_one_start(codes, line, string.line_start(line))
   line_has_one_end(codes, line, string.line_end(line))
   offsets_rise(codes, unit)

@@ -93,6 +93,8 @@ pub spec fn is_line_end(codes: [u32], line: Int, position: Int) -> Bool {
     and (position == codes.size or starts_break(codes, position))
 }
 
+// These name the one position that passes each of those tests, for a line that's in bounds.
+
 pub spec fn start_of_line(codes: [u32], line: Int) -> Int {
   opaque
 
@@ -123,15 +125,7 @@ pub proof fn offsets_rise(codes: [u32], unit: Unit) {
   }
 }
 
-pub proof fn offset_of_part(codes: [u32], start: Int, part: [u32], size: Int, unit: Unit) {
-  require has_at(codes, start, part), 0 <= size <= part.size
-  decreases size
-  claim offset_in(codes, start + size, unit)
-    == offset_in(codes, start, unit) + offset_in(part, size, unit)
-
-  if size > 0 { offset_of_part(codes, start, part, size - 1, unit) }
-}
-
+// A part that starts with the LF of a break has counted that break again.
 pub proof fn breaks_of_part(codes: [u32], start: Int, part: [u32], size: Int) {
   require has_at(codes, start, part), 0 < size <= part.size
   decreases size
@@ -141,7 +135,7 @@ pub proof fn breaks_of_part(codes: [u32], start: Int, part: [u32], size: Int) {
   if size > 1 { breaks_of_part(codes, start, part, size - 1) }
 }
 
-pub proof fn breaks_rise(codes: [u32], earlier: Int, later: Int) {
+proof fn breaks_rise(codes: [u32], earlier: Int, later: Int) {
   require earlier <= later
   decreases later - earlier
   claim breaks_before(codes, earlier) <= breaks_before(codes, later)
@@ -156,6 +150,8 @@ pub proof fn line_has_one_start(codes: [u32], line: Int, start: Int) {
   claim every position in 0..start { line_in(codes, position) < line }
 
   breaks_rise(codes, start, codes.size)
+
+  // A break ends just before the start, so every position up to there is on an earlier line.
   prove every position in 0..start { line_in(codes, position) < line } by {
     breaks_rise(codes, position, start - 1)
   }
@@ -171,9 +167,7 @@ pub proof fn line_has_one_end(codes: [u32], line: Int, end: Int) {
     breaks_rise(codes, end + 1, position)
   }
 
-  prove every position in 0..end { not is_line_end(codes, line, position) } by {
-    breaks_rise(codes, position + 1, end)
-  }
+  prove every position in 0..end { not is_line_end(codes, line, position) }
 }
 
 pub proof fn next_line_starts(codes: [u32], line: Int, end: Int, size: Int, unit: Unit) {
@@ -181,9 +175,6 @@ pub proof fn next_line_starts(codes: [u32], line: Int, end: Int, size: Int, unit
   require size == 1 + Int(parts_break(codes, end + 1))
   claim is_line_start(codes, line + 1, end + size) and start_of_line(codes, line + 1) == end + size
   claim offset_in(codes, end + size, unit) == offset_in(codes, end, unit) + size
-
-  prove offset_in(codes, end + 1, unit) == offset_in(codes, end, unit) + 1
-  prove breaks_before(codes, end + 1) == line + 1
 
   line_has_one_start(codes, line + 1, end + size)
 }
@@ -199,7 +190,4 @@ pub proof fn line_goes_on(codes: [u32], start: Int, end: Int) {
 pub proof fn inside_line(codes: [u32], line: Int, start: Int, position: Int, end: Int) {
   require is_line_start(codes, line, start), is_line_end(codes, line, end), start <= position <= end
   claim line_in(codes, position) == line and not parts_break(codes, position)
-
-  breaks_rise(codes, start, position)
-  breaks_rise(codes, position, end)
 }

@@ -5,9 +5,8 @@
 must only panic explicitly
 
 import ./counts {
-  Unit, breaks_rise, end_of_line, is_line_end, is_line_start, line_count_in, line_goes_on,
-  line_has_one_end, line_has_one_start, line_in, next_line_starts, offset_in, parts_break,
-  start_of_line,
+  Unit, end_of_line, is_line_end, is_line_start, line_count_in, line_goes_on, line_has_one_end,
+  line_has_one_start, line_in, next_line_starts, offset_in, parts_break, start_of_line,
 }
 import ./cursor { Mark }
 import ./rope { Reader, Rope }
@@ -37,7 +36,6 @@ pub fn line_start(rope: Rope, line: Int, unit: Unit) -> Int {
   claim result == offset_in(codes, start_of_line(codes, line), unit)
   claim is_line_start(codes, line, start_of_line(codes, line))
 
-  proof if line == 0 { line_has_one_start(codes, 0, 0) }
   if line == 0 { return 0 }
   previous = line_end(rope, line - 1)
   size = break_size(rope, previous.position)
@@ -57,8 +55,6 @@ pub fn mark_in_line(rope: Rope, position: Size) -> Mark {
   proved require position <= rope.size()
   claim result.is_in(codes) and result.position == position - Int(parts_break(codes, position))
   claim result.tally.breaks == line_in(codes, position) < line_count_in(codes)
-
-  proof breaks_rise(codes, position, codes.size)
 
   rope.mark_at(if is_inside_break(rope, position) { position - 1 } else { position })
 }

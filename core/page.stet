@@ -171,6 +171,7 @@ pub fn Page.tally(self) -> Tally {
 
   var tally = Tally {}
   for index in 0..max_chunks {
+    // The tally so far is of the chunks before this one. Those that aren't in use are empty.
     invariant tally.counts(@codes, @starts[index])
 
     if @starts[index] == @starts[index + 1] { continue }

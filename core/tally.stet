@@ -2,9 +2,7 @@
 must only panic explicitly
 
 import masks
-import ./counts {
-  breaks_before, breaks_of_part, is_cr, is_lf, offset_in, offset_of_part, starts_break,
-}
+import ./counts { breaks_before, breaks_of_part, is_cr, is_lf, offset_in, starts_break }
 import ./lists { has_at }
 import ./span { Span, codes_in, has_low_bytes, is_at_least }
 import ./width { Width }
@@ -59,8 +57,6 @@ pub proof fn tallies_add_up(codes: [u32], start: Int, part: [u32], before: Tally
   claim before.then(next).counts(codes, start + part.size)
 
   breaks_of_part(codes, start, part, part.size)
-  offset_of_part(codes, start, part, part.size, :utf8)
-  offset_of_part(codes, start, part, part.size, :utf16)
 }
 
 pub fn Tally.of(span: Span) -> Tally {
@@ -135,12 +131,7 @@ inline fn count_where(size: Size, answers: ProofOnly<List<Bool>>, passes: fn(Siz
 
   var count = 0, start: Size = 0
   if size < 32 {
-    for index in 0..size {
-      invariant count == answers[..index].count(answer => answer)
-
-      count += Int(passes(index))
-    }
-
+    for index in 0..size { count += Int(passes(index)) }
     return count
   }
 

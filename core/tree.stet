@@ -189,11 +189,7 @@ fn Tree.advance_within(self, edit cursor: Cursor, start: Size, end: Size) -> Boo
   :branch(branch) = @node else return @page().advance(edit cursor, start, end)
   first = branch.child_at(start)
   last = branch.child_at(end - 1)
-  proof {
-    starts_rise(branch.value)
-    child_in_row(branch.children, last)
-  }
-
+  proof starts_rise(branch.value)
   for index in first..last + 1 {
     spec done = min(max(start, codes_of(branch.children[..index]).size), end)
 
@@ -473,11 +469,7 @@ fn tally_of_row(row: [Tree]) -> Tally {
 
     invariant tally.counts(codes, start)
 
-    proof {
-      child_in_row(row, _index)
-      tallies_add_up(codes, start, tree.codes, tally, tree.tally)
-    }
-
+    proof tallies_add_up(codes, start, tree.codes, tally, tree.tally)
     tally = tally.then(tree.tally)
   }
 
