@@ -1276,3 +1276,34 @@ test "going through the lines doesn't read the whole of a long one, and stops af
   for size in [1 << 55, 1, 0] { expect rest.next().map(line => Int(line.size())) == size }
   expect rest.next() is none and rest.next() is none
 }
+
+test "a line that's nearly all of the longest string is sliced out, straight after an edit" {
+  var string = String.of_text("a")
+  for _ in 0..56 { string.append(copy string) }
+  string.set(5, '\n')
+  expect string.line(1).size() == (1 << 56) - 6
+  expect string.lines().map(line => Int(line.size())) == [5, (1 << 56) - 6]
+}
+
+// README.md's example.
+fn apply_edit(edit document: String, start: Location, end: Location, new_text: Str) {
+  document.replace_range(
+    position_in(document, start),
+    position_in(document, end),
+    String.of_text(new_text),
+  )
+}
+
+fn position_in(document: String, location: Location) -> Int {
+  if location.line >= document.line_count() { return document.size() }
+  document.position_at(location.line, location.column, :utf16)
+}
+
+test "a language server's edit is applied, even if it ends past a line or the document" {
+  var document = String.of_text("x\r\n🎉é=1\r\nz")
+  apply_edit(edit document, Location { line: 1, column: 4 }, Location { line: 1, column: 99 }, "42")
+  expect document == String.of_text("x\r\n🎉é=42\r\nz")
+  expect document.location_of(8, :characters) == Location { line: 1, column: 5 }
+  apply_edit(edit document, Location { line: 1, column: 2 }, Location { line: 3, column: 0 }, "")
+  expect document == String.of_text("x\r\n🎉")
+}
