@@ -1028,6 +1028,7 @@ fn expect_counts_at(string: String, codes: [u32], positions: [Int], units: [Unit
     expect string.line(line).to_codes() == codes[start..end]
   }
 
+  expect string.size_in(:utf8) == string.to_text_lossy().size
   for unit in units {
     offsets = offsets_in(codes, unit)
     expect string.size_in(unit) == offsets[codes.size]
