@@ -38,6 +38,14 @@ A character is any `u32`, and sizes and positions count characters. A range runs
 | `==`, `compare(other)` | Compares character numbers. `compare` returns `:less`, `:equal` or `:greater` | n |
 | `hash(seed)` | Returns a u64 that's the same for equal strings. The seed is optional | n |
 | `memory()` | Reports the chunks, characters and bytes at each width | The chunks |
+| `line_count()` | Returns one more than the number of line breaks | log n |
+| `line_start(line)`, `line_end(line)` | Returns where a line starts, or where it ends, which is before its break | log n |
+| `line(line)` | Returns a line as a String, without its break | log n |
+| `lines()` | Yields all the lines in order, without their breaks | log n for each |
+| `line_of(position)` | Returns the line of a position, from 0 up to and including the size | log n |
+| `size_in(unit)` | Returns the size in `:characters`, bytes of `:utf8` or units of `:utf16` | log n |
+| `offset_of(position, unit)`, `position_of(offset, unit)` | Turns a position into an offset in that unit, and back | log n |
+| `location_of(position, unit)`, `position_at(line, column, unit)` | Turns a position into a `Location { line, column }` whose column is in that unit, and back | log n |
 
 Stet doesn't let a type with its own `==` use `<` or be a Map's key. So sort with `compare`, and key a Map by `to_codes()` or `to_text()`. The hash isn't cryptographic.
 
@@ -47,8 +55,42 @@ A string that has been edited also keeps the earlier version of the chunk that w
 
 | Made by | `memory()` of each | The program's peak |
 |-|-:|-:|
-| `of_text` | 283 bytes | 240 MB |
-| Appending a few words at a time, or pushing | 283 bytes | 342 MB |
+| `of_text` | 283 bytes | 255 MB |
+| Appending a few words at a time, or pushing | 283 bytes | 358 MB |
+
+## Lines, columns and offsets
+These calls work on any string at any time, with no index to build or refresh. This applies a language server's edit, whose columns count UTF-16 units.
+
+```stet
+import local/narrow { Location, String }
+
+fn apply_edit(edit document: String, start: Location, end: Location, new_text: Str) {
+  document.replace_range(
+    position_in(document, start),
+    position_in(document, end),
+    String.of_text(new_text),
+  )
+}
+
+// A server may name a line after the last, to mean the end of the document.
+fn position_in(document: String, location: Location) -> Int {
+  if location.line >= document.line_count() { return document.size() }
+  document.position_at(location.line, location.column, :utf16)
+}
+
+fn main() {
+  var document = String.of_text("x\r\n🎉é=1\r\nz")
+  apply_edit(edit document, Location { line: 1, column: 4 }, Location { line: 1, column: 99 }, "42")
+  Console.print("{document.line(1)}")                            // 🎉é=42
+  Console.print("{document.location_of(8, :characters).column}") // 5
+}
+```
+
+- A line break is an LF, a CR with no LF after it, or a CR and its LF together. An empty string has one line, and a final break is followed by an empty line. Lines and columns count from 0.
+- A position between a CR and its LF is on the line that they end, and has the column of that line's end.
+- An offset or a column inside a character gives that character's position. A column past the line's end, however large, gives the line's end.
+- A character that UTF-8 can't hold counts as the U+FFFD that `to_text_lossy` writes: three bytes, or one unit. Two surrogates side by side stay two such characters.
+- A line, a position or an offset that's out of bounds panics, as does a negative column. Stet may warn that checking a line or an offset runs a loop. It takes under a microsecond, so write `// allow(slow-guard): why` above your function.
 
 ## Speed
 These times are from one core of a shared Xeon, where they vary by half from run to run. To build a benchmark, run `stet build bench/editor.stet -o tmp/editor`.
@@ -67,30 +109,50 @@ Its times are in milliseconds, and Chinese, which needs the most memory, peaks a
 
 | | English | French | Curly quotes | Chat | Russian | Chinese |
 |-|-:|-:|-:|-:|-:|-:|
-| Loading | 12 | 30 | 30 | 44 | 33 | 42 |
-| A million keystrokes, with undo | 330 | 510 | 470 | 550 | 510 | 500 |
-| 20,000 cuts and pastes | 210 | 260 | 340 | 430 | 300 | 370 |
-| A million reads at random | 160 | 280 | 210 | 290 | 300 | 390 |
-| Replacing five words | 190 | 170 | 400 | 370 | 260 | 580 |
-| Splitting, hashing, sorting and joining the lines | 460 | 430 | 520 | 580 | 430 | 680 |
-| Writing UTF-8 | 17 | 21 | 47 | 30 | 45 | 74 |
-| All of the work | 1,600 | 1,900 | 2,300 | 2,700 | 2,200 | 3,100 |
+| Loading | 14 | 28 | 45 | 55 | 39 | 52 |
+| A million keystrokes, with undo | 360 | 320 | 620 | 420 | 460 | 440 |
+| 20,000 cuts and pastes | 240 | 270 | 530 | 390 | 410 | 350 |
+| A million reads at random | 140 | 190 | 160 | 180 | 180 | 190 |
+| Replacing five words | 160 | 170 | 450 | 370 | 250 | 610 |
+| Splitting, hashing, sorting and joining the lines | 390 | 380 | 550 | 500 | 440 | 610 |
+| Writing UTF-8 | 14 | 22 | 36 | 30 | 42 | 78 |
+| All of the work | 1,500 | 1,700 | 2,700 | 2,400 | 2,100 | 2,800 |
 
 bench/main.stet times single calls, on 16 million characters.
 
 | | ASCII | An emoji in each 1,000 | Chinese |
 |-|-:|-:|-:|
 | Bytes a character | 1.00 | 1.00 | 2.00 |
-| `of_text` | 5 ms | 6 ms | 19 ms |
+| `of_text` | 6 ms | 8 ms | 20 ms |
 | `==` | 3 ms | 4 ms | 7 ms |
 | `hash` | 3 ms | 7 ms | 7 ms |
 | `find`, with no match | 1 ms | 2 ms | 4 ms |
 | `at`, at random | 90 ns | 80 ns | 90 ns |
 | `push` | 9 ns | 8 ns | 11 ns |
-| `slice` of 100,000 | 2 µs | 2 µs | 3 µs |
-| Inserting and removing an emoji, at random | 2 µs | 2 µs | 3 µs |
+| `slice` of 100,000 | 2 µs | 2 µs | 4 µs |
+| Inserting and removing an emoji, at random | 3 µs | 3 µs | 4 µs |
 
 Edits are fastest near the last one, where they take tens of nanoseconds. In text of mixed widths they also look for characters that are too far from a wide one, which on average adds up to 15 ns to a `push`, and up to 40 ns to a keystroke. An edit that moves to another chunk takes a microsecond or more.
+
+bench/positions.stet times the calls for lines, columns and offsets, at random places in 32 million characters, straight after an edit. The times are in microseconds, apart from the last row's.
+
+| | English | Chat | Chinese | English in one line |
+|-|-:|-:|-:|-:|
+| `line_count`, `size_in` | 0.7 | 0.7 | 0.7 | 0.7 |
+| `line_start`, `line_end` | 2.5 | 2.4 | 2.5 | 1 |
+| `line` | 3.2 | 4 | 3.6 | 1.4 |
+| `line_of`, `offset_of` | 1.4 | 1.6 | 1.8 | 1.5 |
+| `position_of` | 2.3 | 2.2 | 2.6 | 2.2 |
+| `location_of` | 2.8 | 3.2 | 3.1 | 1.5 |
+| `position_at` | 5 | 5.1 | 4.8 | 2.6 |
+| A keystroke, then the last character's line and UTF-16 offset | 3.4 | 3.3 | 3 | 2.6 |
+| `lines()`, through all 450,000 | 66 ms | 230 ms | 120 ms | |
+
+For those calls, the tree keeps a count of line breaks, bytes and units for each page and branch. The chunk that's being edited is only counted when it's asked about. Against the version before them, run in turn on the same machine:
+- The editor's benchmark takes 8 to 14% longer in all. Its cuts and pastes take about 30% longer, and its keystrokes with undo about 15%. Its peak memory is less than 1% higher.
+- A slice, or an edit that moves to another chunk, takes 0.4 to 1 µs more.
+- A `push` or a keystroke in one place takes about 1 ns more in text of one width, and typically up to 7 ns more in mixed text.
+- The 500,000 messages peak 7% higher if they're made by `of_text`, and 5% if they're built in place.
 
 ## What's proved
 These hold for strings of any size, however they were made and edited. They're about calls that return.
@@ -98,20 +160,23 @@ These hold for strings of any size, however they were made and edited. They're a
 - **Every chunk is at the narrowest width that holds its characters,** and takes at most 2 KB. That covers the chunks in pages as well as the one that's being edited.
 - **`==` and `compare` give the lists' answers, and strings with the same characters hash alike.** The stored copy of the first 16 characters is always up to date, and both of the hash's paths give the XXH64 of the same bytes.
 - **`memory()` counts as many characters as the string has.** At each width, the bytes are the characters times that width, and it only reports a width of two or four bytes if some character needs it.
-- **A call within bounds can only panic at the check that refuses more than 2^56 characters.** Every index, sum and conversion in the package is proved safe, including those in the UTF-8 code, apart from two counts that go up by one: a tree's height and the report's chunks. Running out of memory or stack isn't ruled out. Those counts and five checks of the stack are the 7 guards that `stet add` mentions.
+- **Lines, columns and offsets are what counting through the plain list gives.** That's `line_count`, `line_start`, `line_end`, `line`, `lines`, `line_of`, `size_in`, `offset_of`, `position_of`, `location_of` and `position_at`, in all three units, down to the vector code that counts. `position_at` always gives a position on the line that was asked for, and never one between a CR and its LF.
+- **A position comes back from its offset, and from its line and column.** The exception is a position between a CR and its LF, whose line and column give the position of the CR.
+- **A call within bounds can only panic at the check that refuses more than 2^56 characters.** Every index, sum and conversion in the package is proved safe, including those in the UTF-8 code, apart from two counts that go up by one: a tree's height and the report's chunks. Running out of memory or stack isn't ruled out. Those counts and six checks of the stack are the 8 guards that `stet add` mentions.
 
 The claims are on the calls in narrow.stet, in terms of `string.codes()`, which is a string's characters as a list. Your own claims can use it too. The ones about widths are on `Page` and `Chunk`. They rely on the claims of std and xxh. `stet add` proves them again, which takes a minute or two.
 
 ## What's only tested
 - **Which characters UTF-8 gives.** `of_text` is proved to make a string that keeps the rules above, but not that it has the text's characters. Nothing is proved about the text that `to_text` and `to_text_lossy` return, or about when `to_text` fails. test/large.stet converts every Unicode character with the built vector code.
+- **That `size_in(:utf8)` is the size of the text that `to_text_lossy` returns.** The claims count each character's bytes by UTF-8's rule, and don't mention that text.
 - **Where chunks end, and so how much memory is saved.** The proofs allow one emoji to keep a whole chunk wide. The tests check the limits of 128 and 256 characters in every chunk, including the one that was edited last, as text is typed, pushed, appended, prepended, inserted, joined, overwritten and removed. They also check that no two neighbors should have been merged. Only two parts are proved: that the scan for characters which are too far from a wide one gives the exact answer, and that a chunk which grows at the same width never becomes one that should be merged.
 - **That `memory()` counts each character at the width that it's stored at.** Its claims would allow a wide character to be counted as narrow.
 - **That the tree stays balanced,** which the times above and the depth of the recursion depend on. It isn't proved that every loop ends.
-- **That a position out of bounds panics.** It's checked on every call, and the tests try each call on both sides of each bound.
+- **That a position, a line or an offset out of bounds panics,** as does a negative column. It's checked on every call, and the tests try each call on both sides of each bound.
 - **That the size check only refuses a string that's too long.** The tests try a string of exactly 2^56 characters, and one more.
 - **That an edit leaves copies and slices alone.** No claim says so, since that's how Stet's values work.
 
-Generated edits are also compared with a plain list, with characters at the edges of each width. After each one, the string is read back through `at`, `get`, `iter`, `find`, `to_codes` and `to_text`. test/large.stet makes a million edits to 20 million characters, cuts and pastes large ranges, and types 5 million characters of mixed widths.
+Generated edits are also compared with a plain list, with characters at the edges of each width. After each one, the string is read back through `at`, `get`, `iter`, `find`, `to_codes` and `to_text`. test/large.stet makes a million edits to 20 million characters, cuts and pastes large ranges, and types 5 million characters of mixed widths. Lines, columns and offsets are compared with a plain count too, around every seam after generated edits, and in strings of 2^56 characters. test/counting.stet joins a CR to its LF at every place in a chunk, and asks for positions after each of 100,000 edits to 31 million characters.
 
 slow/release_as_user.sh adds the package to a new project, and releases a program that makes every call. `stet test` doesn't run it, so run it after changing a proof, a public call or anything that's `inline`.
 
@@ -120,12 +185,15 @@ narrow.stet is the interface. In core/, each of these builds on those before it.
 
 | Module | What it does |
 |-|-|
-| `lists` | The plain lists that the claims compare with |
+| `lists`, `counts` | The plain lists that the claims compare with, and their lines and offsets |
 | `span`, `runs` | The vector loops on characters of one width |
+| `tally` | Counts a run's line breaks, and its size in UTF-8 and UTF-16 |
+| `cursor` | Goes through characters as far as a limit on one of those counts |
 | `chunk` | Keeps one run at its narrowest as it's edited |
 | `layout` | Decides where chunks end |
 | `page` | Packs up to seven chunks into one block of up to 4 KB |
-| `tree` | A B-tree of pages, which copies share. Its lemmas are in `tree_lemmas` |
+| `tree` | A B-tree of pages, which copies share, with a tally for each node. Its lemmas are in `tree_lemmas` |
 | `edits` | Keeps a tree's layout good |
 | `rope` | A tree, and the chunk that's open for editing |
+| `lines` | Finds a rope's lines |
 | `builder`, `decode`, `encode`, `search`, `compare`, `prefix` | Make and read ropes |

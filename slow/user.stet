@@ -51,6 +51,7 @@ fn compare_it(string: String, codes: [u32]) {
   check("sorted", sorted == [String.new(), string])
 }
 
+// allow(slow-guard): Checking a line or an offset takes logarithmic time.
 fn count_in_it(original: String) {
   var string = narrow.join([original, original], String.of_text("\r\n"))
   size = original.size()
