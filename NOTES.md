@@ -25,8 +25,3 @@
 - The package offers no map of its own, and a String can't be a Map's key.
 - The memory report leaves out bookkeeping, and counts a shared chunk wherever it appears.
 - Equal strings can report different memory, since their chunks depend on how they were made.
-- A line break is an LF, a CR with no LF after it, or a CR and its LF together. A string has one more line than it has breaks, and lines and columns count from 0.
-- A position between a CR and its LF is on the line that they end, and has the column of that line's end.
-- In offsets and columns, a character that UTF-8 can't hold counts as U+FFFD: three bytes, or one UTF-16 unit. Two surrogates side by side stay two such characters.
-- An offset or a column inside a character gives that character's position, and a column past the line's end gives the line's end.
-- Finding a line, a column or an offset takes logarithmic time, even straight after an edit. The caller builds and refreshes nothing.
