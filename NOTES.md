@@ -1,5 +1,8 @@
 # Notes
 
+## Open question
+The ticket on changing case says that the memory report is the same before and after. That can't hold for nine characters whose mapping needs another width: µ and ÿ widen in upper case, ı and ſ narrow in upper case, and İ, Ÿ, ẞ, the Kelvin sign and the Ångström sign narrow in lower case. For now they're mapped like any other, and rules 2, 5 and 6 win, so the report changes where one of them leaves a chunk too narrow or too wide. Is that what you want? The only way to keep the report and those rules is to leave the nine unmapped, which breaks rule 10.
+
 ## Rules that must always hold
 1. Whatever I do to a string, it holds the characters that a plain list would, and widening or narrowing never changes one.
 2. After any operation, every chunk uses the narrowest width that holds its characters.
@@ -10,9 +13,11 @@
 7. A position, a range, a line or an offset that's out of bounds panics, except in `get`, and so does a negative column. No other call does unless a string grows too long.
 8. Lines, columns and offsets are what counting through the plain list of characters gives, however the string was made, chunked or edited.
 9. A position that's turned into an offset, or into a line and a column, comes back as the same position. The one exception is the line and column between a CR and its LF.
+10. Changing case turns each character in the range into its simple case mapping, and changes none outside it.
+11. Changing case leaves the string's size, and where each line starts and ends, as they were.
 
 ## Other rules
-- A character is any 32-bit number, including a lone surrogate and anything above U+10FFFF. Only turning a string into UTF-8, and counting its bytes or UTF-16 units, cares.
+- A character is any 32-bit number, including a lone surrogate and anything above U+10FFFF. Only turning a string into UTF-8, counting its bytes or UTF-16 units, and changing its case care.
 - Replacement covers both ranges and patterns.
 - An empty pattern is found at the position where the search starts, and `replace` replaces nothing for it, as with `Str.replace`.
 - `replace` takes its matches from left to right, so they don't overlap.
@@ -25,3 +30,4 @@
 - The package offers no map of its own, and a String can't be a Map's key.
 - The memory report leaves out bookkeeping, and counts a shared chunk wherever it appears.
 - Equal strings can report different memory, since their chunks depend on how they were made.
+- Changing case leaves the memory report as it was, unless a chunk would then break rule 2 or 5.
