@@ -1,4 +1,6 @@
 // Plain versions for the tests to compare with, which call none of the package's code.
+import unicode
+import ./casing { Case }
 import ./width { Width }
 
 // The numbers on each side of every change of width, and some whose low bytes look narrow.
@@ -157,4 +159,20 @@ pub fn line_ranges(codes: [u32]) -> List<(Int, Int)> {
 
   ranges.push((start, codes.size))
   ranges
+}
+
+// The only characters whose upper or lower case needs another width than they do.
+pub const width_changers: [u32] = [0xb5, 0xff, 0x130, 0x131, 0x178, 0x17f, 0x1e9e, 0x212a, 0x212b]
+
+pub fn in_case(codes: [u32], start: Int, end: Int, case: Case) -> List<u32> {
+  var changed = copy codes
+  for index in start..end {
+    char = Char.of(codes[index]) else continue
+    changed[index] = match case {
+      :upper => u32(unicode.upper_char(char))
+      :lower => u32(unicode.lower_char(char))
+    }
+  }
+
+  changed
 }

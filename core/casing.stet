@@ -1,0 +1,75 @@
+// Puts characters in upper or lower case, by Unicode's simple case mapping.
+must only panic explicitly
+
+import unicode
+import ./chunk { Chunk }
+import ./span { Span, code_at, load, store }
+
+pub type Case = upper | lower
+
+// Copies a span into a chunk, with the case changed in a range, which may reach past either end.
+//
+// A few mappings need another width than their characters did, so the chunk's may differ too.
+pub fn chunk_in_case(span: Span, start: Int, end: Int, case: Case) -> Chunk {
+  claim result.codes() == recased(span.codes(), start, end, case)
+
+  var chunk = Chunk.of(span)
+  (first, last) = (max(start, 0), min(end, span.size()))
+  if first >= last { return chunk }
+  part = span.slice(first, last)
+  var mapped = List.filled(4 * part.size(), u8(0))
+  match part.width {
+    :one => map_case<1>(part.bytes, edit mapped, case)
+    :two => map_case<2>(part.bytes, edit mapped, case)
+    :four => map_case<4>(part.bytes, edit mapped, case)
+  }
+
+  chunk.splice(first, last, Span { width: :four, bytes: mapped })
+  chunk
+}
+
+// Fills the target with the characters' mappings, at four bytes each.
+fn map_case<unit>(source: [u8], edit target: [u8], case: Case) {
+  require target.size == source.size / unit * 4
+  claim every i in 0..source.size / unit {
+    code_at(target, 4, i) == case.mapping_of(code_at(source, unit, i))
+  }
+
+  for i in 0..source.size / unit { store<4>(edit target, i, case.map(load<unit>(source, i))) }
+}
+
+inline fn Case.map(self, code: u32) -> u32 {
+  claim result == @mapping_of(code)
+
+  char = Char.of(code) else return code
+  u32(if self is :upper { unicode.upper_char(char) } else { unicode.lower_char(char) })
+}
+
+// The claims are written in these terms, which are never compiled.
+
+// What a character becomes. A number that isn't Unicode stays as it is.
+pub spec fn Case.mapping_of(self, code: Int) -> Int {
+  opaque
+
+  claim if 0 <= code < 1 << 32 { 0 <= result < 1 << 32 }
+
+  if code < 0 or 0xd800 <= code <= 0xdfff or code > 0x10_ffff { return code }
+  char = Char.of(u32(code)) else never
+  match self {
+    :upper => Int(unicode.upper_char(char))
+    :lower => Int(unicode.lower_char(char))
+  }
+}
+
+// The list with each character from `start` up to `end` mapped, and the others as they were.
+pub spec fn recased(codes: [u32], start: Int, end: Int, case: Case) -> [u32] {
+  opaque
+
+  claim result.size == codes.size
+  claim every i in 0..codes.size {
+    result[i] == if start <= i < end { case.mapping_of(codes[i]) } else { codes[i] }
+  }
+
+  range_list(0, codes.size)
+    .map(i => if start <= i < end { u32(case.mapping_of(codes[i])) } else { codes[i] })
+}
