@@ -4,8 +4,9 @@
 // An edit lays out the leaves that it changes in a list, and then changes the tree once.
 must only panic explicitly
 
+import ./casing { Case, chunk_in_case, recased }
 import ./chunk { Chunk }
-import ./layout { max_chunk_bytes, should_merge }
+import ./layout { keeps_layout, max_chunk_bytes, should_merge }
 import ./lists { spliced }
 import ./page { Packer, Page }
 import ./span { Span }
@@ -101,6 +102,69 @@ pub fn replace_range(edit tree: Tree, start: Size, end: Size, new: Tree) {
   append_merging(edit leaves, leaves_of_range(ends.last, end - ends.last_start, ends.last.size))
   (first, last) = (ends.first_start, ends.last_start + ends.last.size)
   replace_leaves(edit tree, first, last, leaves)
+}
+
+// Changes the case of a range. Its chunks keep their ends and their widths if they can, so that the
+// memory report stays the same.
+//
+// It takes a batch of leaves at a time, so a long range is never held twice over. A batch ends with
+// a whole leaf, since a chunk that's half done may need a width that the finished one doesn't.
+pub fn change_case(edit tree: Tree, start: Size, end: Size, case: Case) {
+  proved require tree.is_whole(), start <= end <= tree.size
+  claim tree.is_whole() and tree.codes == recased(old tree.codes, start, end, case)
+
+  var done = start
+  while done < end {
+    invariant start <= done <= tree.size and tree.is_whole()
+    invariant tree.codes == recased(old tree.codes, start, min(done, end), case)
+
+    (first, _) = tree.leaf_at(done)
+    (last_start, last_leaf) = tree.leaf_at(min(done + max_listed_size, end) - 1)
+    last = last_start + last_leaf.size
+    var batch = List<Tree>()
+    tree.append_leaves_to(edit batch, first, last)
+    replace_leaves(edit tree, first, last, leaves_in_case(batch, done - first, end - first, case))
+    done = last
+  }
+}
+
+fn leaves_in_case(row: [Tree], start: Size, end: Size, case: Case) -> List<Tree> {
+  proved require is_row(row, 0), codes_of(row).size <= 1 << 56
+  claim is_row(result, 0) and codes_of(result) == recased(codes_of(row), start, end, case)
+
+  var leaves = List<Tree>(), offset = 0
+  for _index, leaf in row {
+    invariant offset == codes_of(row[.._index]).size and is_row(leaves, 0)
+    invariant codes_of(leaves) == recased(codes_of(row), start, end, case)[..offset]
+
+    append_merging(edit leaves, page_in_case(leaf.page(), start - offset, end - offset, case))
+    offset += leaf.size
+  }
+
+  leaves
+}
+
+// If one chunk can't keep its layout, they're all cut afresh. Otherwise a wide one with a narrow
+// end could take in a neighbor that has narrowed.
+fn page_in_case(page: Page, start: Int, end: Int, case: Case) -> List<Tree> {
+  proved require -(1 << 56) <= min(start, end)
+  claim is_row(result, 0) and codes_of(result) == recased(page.codes, start, end, case)
+
+  var chunks = List<Chunk>(), is_kept = true, position: Size = 0
+  while position < page.size() {
+    span = page.locate(position).span
+    chunk = chunk_in_case(span, start - position, end - position, case)
+    is_kept = is_kept and keeps_layout(span, chunk.span())
+    chunks.push(chunk)
+    position += span.size()
+  }
+
+  var packer = Packer.new()
+  for chunk in chunks {
+    if is_kept { packer.add_chunk(chunk.span()) } else { packer.add_span(chunk.span()) }
+  }
+
+  leaves_of(packer)
 }
 
 // The first and last of the leaves that an edit to a range replaces. They may be the same one.

@@ -1,4 +1,4 @@
-import ./plain { decoded, encoded, expect_good_layout, run_of }
+import ./plain { decoded, encoded, expect_good_layout, in_case, run_of }
 import ./tree { expect_balanced }
 import ./width { Width }
 
@@ -9,8 +9,7 @@ fn tree_of(codes: [u32]) -> Tree {
   Tree.over(leaves_of(packer))
 }
 
-fn expect_holds(tree: Tree, codes: [u32]) {
-  expect_balanced(tree)
+fn chunks_of(tree: Tree) -> List<(Width, List<u32>)> {
   var chunks = List<(Width, List<u32>)>(), position: Size = 0
   while position < tree.size {
     span = tree.locate(position).span
@@ -18,6 +17,12 @@ fn expect_holds(tree: Tree, codes: [u32]) {
     position += span.size()
   }
 
+  chunks
+}
+
+fn expect_holds(tree: Tree, codes: [u32]) {
+  expect_balanced(tree)
+  chunks = chunks_of(tree)
   expect chunks.flat_map(chunk => chunk.1) == codes
   expect_good_layout(chunks)
 }
@@ -45,6 +50,53 @@ test "short pages that meet beside a wide character are laid out well, on either
         expect_holds(inserted(tree_of(far), far.size, before), far + middle + near + wide)
         expect_holds(inserted(tree_of(far), 0, after), wide + near + middle + far)
       }
+    }
+  }
+}
+
+fn shapes_of(tree: Tree) -> List<(Width, Int)> {
+  chunks_of(tree).map(((width, codes)) => (width, Int(codes.size)))
+}
+
+fn letters(size: Int) -> List<u32> { List.filled_by(size, i => u32("aBcDeF ".bytes[i % 7])) }
+
+test "changing case keeps each chunk's ends and width, over several batches" {
+  set_time_limit(120s)
+  codes = (letters(3000) + [0x436, 0x416] + letters(200) + [0x1_0428, 0x1_0400]).repeat(45)
+  expect codes.size > max_listed_size + 5000
+  original = tree_of(codes)
+  (start, end) = each((0, Int(codes.size)), (3001, max_listed_size + 3002), (2999, 3001))
+  case = each(Case.all)
+  var tree = copy original
+  change_case(edit tree, start, end, case)
+  expect_holds(tree, in_case(codes, start, end, case))
+  expect shapes_of(tree) == shapes_of(original)
+  expect_holds(original, codes)
+}
+
+// Halfway through, the dotless i has gone and the y isn't wide yet.
+test "a chunk that stays wide keeps its layout, even where a batch would end inside it" {
+  codes = letters(max_listed_size - 1) + [0x131, 0xff] + letters(20)
+  var tree = tree_of(codes)
+  shapes = shapes_of(tree)
+  expect shapes[shapes.size - 1] == (:two, 22)
+  change_case(edit tree, 0, codes.size, :upper)
+  expect_holds(tree, in_case(codes, 0, codes.size, :upper))
+  expect shapes_of(tree) == shapes
+}
+
+test "pages are laid out well after a character changes width, whatever is on each side" {
+  set_time_limit(120s)
+  (code, case) = each((u32(0xff), Case.upper), (0x131, :upper), (0x212a, :lower))
+  middle = letters(each(0, 120)) + [code] + letters(120)
+  runs = short_runs().map(run => run.map(other => if other <= 0xff { u32('a') } else { other }))
+  for before in runs {
+    for after in runs {
+      codes = before + middle + after
+      var tree = tree_of(before + after)
+      replace_range(edit tree, before.size, before.size, tree_of(middle))
+      change_case(edit tree, 0, codes.size, case)
+      expect_holds(tree, in_case(codes, 0, codes.size, case))
     }
   }
 }

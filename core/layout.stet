@@ -70,6 +70,11 @@ pub inline fn should_cut(chunk: Span) -> Bool {
   chunk.bytes.size > max_reach_bytes and not chunk.is_all_near_wide(max_reach_bytes)
 }
 
+// Whether a chunk can stay as it's laid out, now that its characters are overwritten one for one.
+pub fn keeps_layout(before: Span, after: Span) -> Bool {
+  after.width == before.width and not should_cut(after)
+}
+
 // This is why an edit that only grows a chunk needn't look at its neighbors.
 pub proof fn growing_never_calls_for_a_merge(before: Shape, after: Shape, neighbor: Shape) {
   require after.width == before.width, after.size >= before.size

@@ -255,7 +255,7 @@ pub fn Packer.new() -> Packer {
 }
 
 // Adds characters that are already a chunk, so they're only merged and never cut.
-fn Packer.add_chunk(edit self, take span: Span) {
+pub fn Packer.add_chunk(edit self, take span: Span) {
   proved require is_narrow_chunk(span)
   claim @codes() == (old self).codes() + span.codes()
 
