@@ -9,6 +9,7 @@ pub module
 must only panic explicitly
 
 import ./core/builder { Builder }
+import ./core/casing { recased }
 import ./core/compare
 import ./core/chunk { Chunk }
 import ./core/counts {
@@ -264,6 +265,32 @@ pub inline fn String.push(edit self, code: u32) {
   index = @size()
   @rope.insert_code(index, code)
   @prefix.refresh(@rope, index)
+}
+
+// Puts the characters from `start` up to but not including `end` in upper case.
+//
+// Each becomes the one character that Unicode's simple case mapping gives, whatever its neighbors
+// and language, so ß stays ß. The memory report stays the same, unless the range has a µ or a ÿ,
+// whose upper case is wider, or an ı or a ſ, whose upper case is narrower.
+pub fn String.uppercase_range(edit self, start: Int, end: Int) {
+  require 0 <= start <= end <= @size()
+  claim @codes() == recased((old self).codes(), start, end, :upper)
+
+  @rope.change_case(start, end, :upper)
+  @prefix.refresh(@rope, start)
+}
+
+// Puts the characters from `start` up to but not including `end` in lower case.
+//
+// Each becomes the one character that Unicode's simple case mapping gives, so Σ always becomes σ.
+// The memory report stays the same, unless the range has an İ, a Ÿ, an ẞ, a Kelvin sign or an
+// Ångström sign, whose lower case is narrower.
+pub fn String.lowercase_range(edit self, start: Int, end: Int) {
+  require 0 <= start <= end <= @size()
+  claim @codes() == recased((old self).codes(), start, end, :lower)
+
+  @rope.change_case(start, end, :lower)
+  @prefix.refresh(@rope, start)
 }
 
 const parts_to_prefetch = 8

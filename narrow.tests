@@ -3,6 +3,7 @@ import sim
 import tasks
 import xxh
 import ./core/builder { batch_bytes, min_shared_size }
+import ./core/casing { Case }
 import ./core/edits { max_listed_size }
 import ./core/layout { target_chunk_bytes }
 import ./core/plain {
@@ -910,7 +911,17 @@ test "long stretches between matches, and a long replacement" {
 }
 
 // Each call that takes a position, or a range from `start` to `end`.
-type Call = at | set | insert | find | find_nothing | slice | replace_range | remove_range
+type Call =
+  | at
+  | set
+  | insert
+  | find
+  | find_nothing
+  | slice
+  | replace_range
+  | remove_range
+  | uppercase_range
+  | lowercase_range
 
 fn Call.make(self, original: String, start: Int, end: Int) {
   var string = copy original
@@ -923,6 +934,8 @@ fn Call.make(self, original: String, start: Int, end: Int) {
     :slice => _ = string.slice(start, end)
     :replace_range => string.replace_range(start, end, String.new())
     :remove_range => string.remove_range(start, end)
+    :uppercase_range => string.uppercase_range(start, end)
+    :lowercase_range => string.lowercase_range(start, end)
   }
 }
 
@@ -930,7 +943,8 @@ fn Call.is_in_bounds(self, size: Int, start: Int, end: Int) -> Bool {
   match self {
     :at | :set => 0 <= start < size
     :insert | :find | :find_nothing => 0 <= start <= size
-    :slice | :replace_range | :remove_range => 0 <= start <= end <= size
+    :slice | :replace_range | :remove_range | :uppercase_range | :lowercase_range =>
+      0 <= start <= end <= size
   }
 }
 
@@ -1307,4 +1321,113 @@ test "a language server's edit is applied, even if it ends past a line or the do
   expect document.location_of(8, :characters) == Location { line: 1, column: 5 }
   apply_edit(edit document, Location { line: 1, column: 2 }, Location { line: 3, column: 0 }, "")
   expect document == String.of_text("x\r\n🎉")
+}
+
+fn String.in_case(self, case: Case, start: Int, end: Int) -> String {
+  var string = copy self
+  match case {
+    :upper => string.uppercase_range(start, end)
+    :lower => string.lowercase_range(start, end)
+  }
+
+  string
+}
+
+fn expect_cases(codes: [u32], upper: [u32], lower: [u32]) {
+  string = String.of_codes(codes)
+  expect_holds(string.in_case(:upper, 0, codes.size), upper)
+  expect_holds(string.in_case(:lower, 0, codes.size), lower)
+}
+
+fn codes_of_text(text: Str) -> List<u32> { text.chars.map(char => u32(char)) }
+
+fn expect_text_cases(text: Str, upper: Str, lower: Str) {
+  expect_cases(codes_of_text(text), codes_of_text(upper), codes_of_text(lower))
+}
+
+test "a range is put in upper or lower case, and the rest is left alone" {
+  expect_text_cases("Hello, Wörld!", "HELLO, WÖRLD!", "hello, wörld!")
+  string = String.of_text("Hello, Wörld!")
+  expect string.in_case(:upper, 7, 10) == String.of_text("Hello, WÖRld!")
+  expect string.in_case(:upper, 5, 5) == string
+  expect_text_cases("", "", "")
+}
+
+test "the characters beside the letters have no case" {
+  expect_cases(
+    [0x40, 0x41, 0x5a, 0x5b, 0x60, 0x61, 0x7a, 0x7b, 0xd7, 0xf7],
+    [0x40, 0x41, 0x5a, 0x5b, 0x60, 0x41, 0x5a, 0x7b, 0xd7, 0xf7],
+    [0x40, 0x61, 0x7a, 0x5b, 0x60, 0x61, 0x7a, 0x7b, 0xd7, 0xf7],
+  )
+}
+
+test "one character becomes one character, whatever its neighbors" {
+  expect_text_cases("Straße ΟΔΟΣ ёж", "STRAßE ΟΔΟΣ ЁЖ", "straße οδοσ ёж")
+  expect_cases([0x1c5], [0x1c4], [0x1c6])
+}
+
+test "a number that isn't Unicode has no case, even in a pair of surrogates" {
+  string = String.of_codes([0x1_0428, 0x1_f389, 0x4e2d, 0xd801, 0xdc28, 0x11_0061, 0x61])
+  expect_holds(string.in_case(:upper, 0, 7), [
+    0x1_0400, 0x1_f389, 0x4e2d, 0xd801, 0xdc28, 0x11_0061, 0x41,
+  ])
+}
+
+test "changing case around an emoji leaves the report as it was" {
+  var string = String.of_text("a".repeat(10_000))
+  string.insert(5000, String.of_text("🎉"))
+  upper = string.in_case(:upper, 1, 10_000)
+  expect_holds(upper, codes_of_text("a" + "A".repeat(4999) + "🎉" + "A".repeat(4999) + "a"))
+  expect upper.memory() == string.memory()
+}
+
+test "case is changed at the end of the longest string" {
+  var string = String.of_text("ab\r\n")
+  for _ in 0..54 { string.append(copy string) }
+  string.uppercase_range((1 << 56) - 4, 1 << 56)
+  expect string.size() == 1 << 56 and string.line_count() == (1 << 54) + 1
+  expect string.line((1 << 54) - 1) == String.of_text("AB")
+  for line in [0, (1 << 54) - 2] { expect string.line(line) == String.of_text("ab") }
+}
+
+test "changing case panics out of bounds, and an empty range at the end changes nothing" {
+  string = String.of_text("abc")
+  for (start, end) in [(-1, 2), (2, 1), (0, 4)] {
+    expect each(Call.uppercase_range, Call.lowercase_range).panics(string, start, end)
+  }
+
+  expect string.in_case(each(Case.all), 3, 3) == string
+}
+
+// Closing this chunk in the usual way would cut the letters from the wide character.
+test "letters that were typed after a wide character keep their width when the case changes" {
+  var string = String.of_text(each("", "a".repeat(5000)))
+  (wide, count) = each((u32(0x1_f389), 120), (0x436, 256))
+  for _ in 0..100 { string.push(wide) }
+  for _ in 0..count { string.push('a') }
+  size = Int(string.size())
+  for (start, end) in [(0, 1), (0, size), (size - 1, size)] {
+    expect shapes_of(string.in_case(:upper, start, end)) == shapes_of(string)
+  }
+}
+
+test "a character whose other case has another width leaves its chunk at the narrowest" {
+  expect_text_cases("µÿ", "\u{39c}Ÿ", "µÿ")
+  expect_text_cases("ıſ", "IS", "ıſ")
+  expect_text_cases("İŸẞ\u{212a}\u{212b}", "İŸẞ\u{212a}\u{212b}", "iÿßkå")
+  string = String.of_text("a".repeat(1000) + "ÿ" + "a".repeat(999))
+  upper = string.in_case(:upper, 0, 2000)
+  expect shapes_of(upper) == [(:one, 1000), (:two, 1), (:one, 999)]
+  expect shapes_of(upper.in_case(:lower, 0, 2000)) == [(:one, 2000)]
+}
+
+test "letters don't stay wide once all but one of the wide characters among them have narrowed" {
+  text = "ж" + ("a".repeat(99) + "ı").repeat(9)
+  upper = String.of_text(text).in_case(:upper, 0, 901)
+  expect_at_most(257, :two, upper, "Ж" + ("A".repeat(99) + "I").repeat(9))
+}
+
+test "the UTF-8 offsets follow a character whose other case has another size" {
+  string = String.of_text("Ⱥ\r\n".repeat(2000)).in_case(:lower, 3, 6000)
+  expect string.size_in(:utf8) == 9999 and string.offset_of(6, :utf8) == 9
 }

@@ -85,6 +85,21 @@ pub fn set_chunk(edit tree: Tree, start: Size, end: Size, take chunk: Chunk) {
   replace_leaves(edit tree, first, last, leaves)
 }
 
+// Like `set_chunk`, but no chunk is cut, so the memory report stays the same.
+pub fn set_chunk_uncut(edit tree: Tree, start: Size, end: Size, chunk: Chunk) {
+  proved require tree.is_whole(), tree.has_chunk(start, end)
+  proved require 0 < chunk.span().bytes.size <= max_chunk_bytes
+  claim tree.is_whole() and tree.codes == spliced(old tree.codes, start, end, chunk.codes())
+
+  (first, leaf) = tree.leaf_at(start)
+  var packer = Packer.new()
+  packer.add_chunks(leaf.page(), 0, start - first)
+  packer.add_chunk(chunk.span())
+  packer.add_chunks(leaf.page(), end - first, leaf.size)
+  (last, leaves) = (first + leaf.size, leaves_of(packer))
+  replace_leaves(edit tree, first, last, leaves)
+}
+
 pub fn replace_range(edit tree: Tree, start: Size, end: Size, new: Tree) {
   proved require tree.is_whole(), new.is_whole(), start <= end <= tree.size
   claim tree.is_whole() and tree.codes == spliced(old tree.codes, start, end, new.codes)

@@ -295,6 +295,23 @@ pub fn Packer.add_range(edit self, page: Page, start: Size, end: Size) {
   }
 }
 
+// Adds a range of whole chunks, and cuts none of them.
+pub fn Packer.add_chunks(edit self, page: Page, start: Size, end: Size) {
+  from page
+  proved require start <= end <= page.codes.size, page.is_cut(start), page.is_cut(end)
+  claim @codes() == (old self).codes() + page.codes[start..end]
+
+  var position = start
+  while position < end {
+    invariant start <= position <= end and page.is_cut(position)
+    invariant @codes() == (old self).codes() + page.codes[start..position]
+
+    found = page.locate(position)
+    @add_chunk(found.span)
+    position = found.end()
+  }
+}
+
 inline fn has_narrow_end(chunk: Span) -> Bool {
   proved require chunk.size() > 0
 

@@ -5,10 +5,11 @@
 // string is just an open chunk.
 must only panic explicitly
 
+import ./casing { Case, chunk_in_case, recased }
 import ./chunk { Chunk }
 import ./cursor { Cursor, Mark, Metric }
 import ./edits
-import ./layout { Shape, max_chunk_bytes, should_cut, should_merge }
+import ./layout { Shape, keeps_layout, max_chunk_bytes, should_cut, should_merge }
 import ./lists { has_at, spliced }
 import ./page { Located, Page, is_narrow_chunk }
 import ./span { Span, codes_in, codes_of_joined_bytes }
@@ -316,6 +317,28 @@ pub fn Rope.splice(edit self, start: Size, end: Size, new: Span) {
   if @should_close() { self = Rope.of_tree(@take_tree()) }
 }
 
+// Cutting a chunk afresh would change the memory report, so this only does where it has to.
+pub fn Rope.change_case(edit self, start: Size, end: Size, case: Case) {
+  proved require start <= end <= @size()
+  claim @codes() == recased((old self).codes(), start, end, case)
+
+  if start == end { return }
+  offset = @open_start()
+  if offset <= start and end <= offset + @open.size() {
+    chunk = chunk_in_case(@open.span(), start - offset, end - offset, case)
+    if keeps_layout(@open.span(), chunk.span()) {
+      @open = chunk
+      return
+    }
+  }
+
+  var tree = @take_tree_uncut()
+  edits.change_case(edit tree, start, end, case)
+
+  // `of_tree` may cut the only chunk of a longer string.
+  self = if tree.size <= max_short_size { Rope.of_tree(tree) } else { closed(tree) }
+}
+
 // Whether a range is within a chunk, which would be worth keeping as one after the edit.
 inline fn can_splice(chunk: Located, start: Size, end: Size, new: Span) -> Bool {
   proved require start <= end, chunk.start + chunk.span.size() <= 1 << 56
@@ -366,6 +389,19 @@ fn Rope.take_tree(edit self) -> Tree {
   }
 
   if open.size() == 0 { Tree.empty() } else { Tree.over(edits.leaves_of_chunk(open)) }
+}
+
+// The same, but the open chunk goes into the tree as it is.
+fn Rope.take_tree_uncut(edit self) -> Tree {
+  proved require @size() > 0
+  claim result.is_tidy() and result.codes == (old self).codes()
+
+  open = replace(edit @open, Chunk.empty())
+  rest = @rest.take() else return Tree.leaf(Page.of_chunk(open))
+  (start, end) = (rest.open_start, rest.open_start + rest.stale.size)
+  var tree = take rest.value.tree
+  if open.size() > 0 { edits.set_chunk_uncut(edit tree, start, end, open) }
+  tree
 }
 
 // Reads a rope, and only searches it again for a position outside the page that it last read.

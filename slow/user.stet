@@ -43,6 +43,13 @@ fn edit_it(original: String, codes: [u32]) {
   check("replace", original.replace(original, String.new()).is_empty())
 }
 
+fn change_its_case(original: String) {
+  var string = narrow.join([String.of_text("ÿa"), original])
+  string.uppercase_range(0, 2)
+  string.lowercase_range(1, 2)
+  check("case", string == narrow.join([String.of_text("Ÿa"), original]))
+}
+
 fn compare_it(string: String, codes: [u32]) {
   twin = String.of_codes(codes)
   check("equal", string == twin and string.compare(twin) is :equal and string.hash() == twin.hash())
@@ -87,6 +94,7 @@ fn main() {
     read_it(string, codes)
     iterate_over_it(string, codes)
     edit_it(string, codes)
+    change_its_case(string)
     compare_it(string, codes)
     count_in_it(string)
     check(
