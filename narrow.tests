@@ -8,7 +8,8 @@ import ./core/edits { max_listed_size }
 import ./core/layout { target_chunk_bytes }
 import ./core/plain {
   Length, Run, byte_count, codes_of, counted_codes, decoded, edge_codes, expect_good_layout,
-  found_in, hashed_form, holds, line_ranges, replaced_in, run_of, utf16_size, utf8_size,
+  farthest_from_wide, found_in, hashed_form, holds, in_case, line_ranges, narrowest_of, reach_of,
+  replaced_in, run_of, utf16_size, utf8_size, width_changers,
 }
 import ./core/prefix { expect_prefix_of }
 import ./core/width { Width }
@@ -384,6 +385,7 @@ type Step =
   | push(Keystroke)
   | append(Run)
   | slice(Place, Place)
+  | change_case(Place, Place, Case)
 
 // A string and a plain list that take the same steps, along with all of their earlier versions.
 type Twins { string: String, model: List<u32>, earlier: List<(String, List<u32>)> = [] }
@@ -454,12 +456,32 @@ fn Twins.apply(edit self, step: Step) {
       @string = @string.slice(start, end)
       @model = copy @model[start..end]
     }
+    :change_case(a, b, case) => {
+      (start, end) = @range(a, b)
+      @change_case(start, end, case)
+    }
   }
 
   expect_holds(@string, @model)
   expect_reads_as(@string, @model)
   fresh = String.of_codes(@model)
   expect @string == fresh and @string.hash() == fresh.hash()
+}
+
+// The chunks, and so the report, may only change if one of them would break a rule as it was.
+fn Twins.change_case(edit self, start: Int, end: Int, case: Case) {
+  (shapes, memory, ranges) = (shapes_of(@string), @string.memory(), line_ranges(@model))
+  @string = @string.in_case(case, start, end)
+  @model = in_case(@model, start, end, case)
+  expect line_ranges(@model) == ranges and @string.line_count() == ranges.size
+  var seam = 0
+  for (width, size) in shapes {
+    codes = @model[seam..seam + size]
+    if narrowest_of(codes) != width or farthest_from_wide(width, codes) > reach_of(width) { return }
+    seam += size
+  }
+
+  expect shapes_of(@string) == shapes and @string.memory() == memory
 }
 
 fn Twins.keep_version(edit self) { @earlier.push((@string, @model)) }
@@ -1430,4 +1452,50 @@ test "letters don't stay wide once all but one of the wide characters among them
 test "the UTF-8 offsets follow a character whose other case has another size" {
   string = String.of_text("Ⱥ\r\n".repeat(2000)).in_case(:lower, 3, 6000)
   expect string.size_in(:utf8) == 9999 and string.offset_of(6, :utf8) == 9
+}
+
+// Picks a character whose case matters. Most mistakes would be at those that change width.
+type Cased = changer(u8) | steady(u8)
+
+const steady_codes: [u32] = [0x0a, 0x0d, 0xe9, 0xc9, 0x23a, 0x2c65, 0x436, 0x1_0400, 0x1_0428]
+
+fn Cased.code(self) -> u32 {
+  match self {
+    :changer(number) => width_changers[Int(number) % width_changers.size]
+    :steady(number) => steady_codes[Int(number) % steady_codes.size]
+  }
+}
+
+// One of those characters, and how many ASCII letters follow it.
+type Phrase { first: Cased, length: Length, extra: u8 }
+type Phrases = List<Phrase> where it.size <= 8
+
+fn Phrase.codes(self) -> List<u32> {
+  size = @length.size - 1 + Int(@extra % 8)
+  [@first.code()] + List.filled_by(size, i => u32("aBcDe".bytes[i % 5]))
+}
+
+type CaseSteps = List<(Place, Phrase, Place, Place, Case)> where 1 <= it.size <= 3
+
+// Typing leaves chunks that `of_codes` wouldn't make, and one of them open.
+test "changing case agrees with a list, and keeps the report if it can, after typing" (
+  phrases: Phrases,
+  steps: CaseSteps,
+  unit: Unit,
+) {
+  set_time_limit(120s)
+  codes = phrases.flat_map(phrase => phrase.codes())
+  var twins = Twins { string: String.of_codes(codes), model: codes }
+  for (place, phrase, a, b, case) in steps {
+    cursor = twins.position(place)
+    for index, code in phrase.codes().first_items(300) {
+      twins.replace_range(cursor + index, cursor + index, [code])
+    }
+
+    twins.keep_version()
+    twins.apply(:change_case(a, b, case))
+  }
+
+  expect_counts_at(twins.string, twins.model, positions_near_seams(twins.string), [unit])
+  twins.expect_versions_unchanged()
 }
