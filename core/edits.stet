@@ -8,7 +8,7 @@ import ./casing { Case, chunk_in_case, recased }
 import ./chunk { Chunk }
 import ./layout { keeps_layout, max_chunk_bytes, should_merge }
 import ./lists { spliced }
-import ./page { Packer, Page }
+import ./page { Packer, Page, is_narrow_chunk }
 import ./span { Span }
 import ./tree as trees { Tree, codes_of, is_row }
 
@@ -165,8 +165,16 @@ fn page_in_case(page: Page, start: Int, end: Int, case: Case) -> List<Tree> {
   proved require -(1 << 56) <= min(start, end)
   claim is_row(result, 0) and codes_of(result) == recased(page.codes, start, end, case)
 
+  spec expected = recased(page.codes, start, end, case)
+
   var chunks = List<Chunk>(), is_kept = true, position: Size = 0
   while position < page.size() {
+    invariant position <= page.codes.size and page.is_cut(position)
+    invariant codes_of_chunks(chunks) == expected[..position]
+    invariant if is_kept {
+      every i in 0..chunks.size { is_narrow_chunk(chunks[i].span()) }
+    }
+
     span = page.locate(position).span
     chunk = chunk_in_case(span, start - position, end - position, case)
     is_kept = is_kept and keeps_layout(span, chunk.span())
@@ -175,12 +183,16 @@ fn page_in_case(page: Page, start: Int, end: Int, case: Case) -> List<Tree> {
   }
 
   var packer = Packer.new()
-  for chunk in chunks {
+  for _index, chunk in chunks {
+    invariant packer.codes() == codes_of_chunks(chunks[.._index])
+
     if is_kept { packer.add_chunk(chunk.span()) } else { packer.add_span(chunk.span()) }
   }
 
   leaves_of(packer)
 }
+
+spec fn codes_of_chunks(chunks: [Chunk]) -> [u32] { chunks.flat_map(chunk => chunk.codes()) }
 
 // The first and last of the leaves that an edit to a range replaces. They may be the same one.
 type Ends { first: read Tree, first_start: Size, last: read Tree, last_start: Size }
