@@ -9,13 +9,13 @@ pub module
 must only panic explicitly
 
 import ./core/builder { Builder }
-import ./core/casing { recased }
+import ./core/casing { recased, recasing_keeps_lines }
 import ./core/compare
 import ./core/chunk { Chunk }
 import ./core/counts {
-  end_of_line, inside_line, is_line, is_line_end, is_line_start, is_position_of, line_count_in,
-  line_has_one_end, line_has_one_start, line_in, next_line_starts, offset_in, offsets_rise,
-  parts_break, start_of_line,
+  end_of_line, have_same_lines, inside_line, is_line, is_line_end, is_line_start, is_position_of,
+  line_count_in, line_has_one_end, line_has_one_start, line_in, next_line_starts, offset_in,
+  offsets_rise, parts_break, start_of_line,
 }
 import ./core/decode { decode }
 import ./core/encode { Encoder }
@@ -275,7 +275,9 @@ pub inline fn String.push(edit self, code: u32) {
 pub fn String.uppercase_range(edit self, start: Int, end: Int) {
   require 0 <= start <= end <= @size()
   claim @codes() == recased((old self).codes(), start, end, :upper)
+  claim have_same_lines(@codes(), (old self).codes())
 
+  proof recasing_keeps_lines(@codes(), start, end, :upper)
   @rope.change_case(start, end, :upper)
   @prefix.refresh(@rope, start)
 }
@@ -288,7 +290,9 @@ pub fn String.uppercase_range(edit self, start: Int, end: Int) {
 pub fn String.lowercase_range(edit self, start: Int, end: Int) {
   require 0 <= start <= end <= @size()
   claim @codes() == recased((old self).codes(), start, end, :lower)
+  claim have_same_lines(@codes(), (old self).codes())
 
+  proof recasing_keeps_lines(@codes(), start, end, :lower)
   @rope.change_case(start, end, :lower)
   @prefix.refresh(@rope, start)
 }

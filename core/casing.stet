@@ -3,6 +3,7 @@ must only panic explicitly
 
 import unicode
 import ./chunk { Chunk }
+import ./counts { breaks_decide_lines, have_same_breaks, have_same_lines }
 import ./span { Span, code_at, load, store }
 
 pub type Case = upper | lower
@@ -38,9 +39,8 @@ fn map_case<unit>(source: [u8], edit target: [u8], case: Case) {
   for i in 0..source.size / unit { store<4>(edit target, i, case.map(load<unit>(source, i))) }
 }
 
+// The lemmas below are proved from this body and Unicode's tables, and aren't if it has a claim.
 inline fn Case.map(self, code: u32) -> u32 {
-  claim result == @mapping_of(code)
-
   char = Char.of(code) else return code
   u32(if self is :upper { unicode.upper_char(char) } else { unicode.lower_char(char) })
 }
@@ -72,4 +72,46 @@ pub spec fn recased(codes: [u32], start: Int, end: Int, case: Case) -> [u32] {
 
   range_list(0, codes.size)
     .map(i => if start <= i < end { u32(case.mapping_of(codes[i])) } else { codes[i] })
+}
+
+pub proof fn recasing_keeps_lines(codes: [u32], start: Int, end: Int, case: Case) {
+  claim have_same_lines(recased(codes, start, end, case), codes)
+
+  prove every i in 0..codes.size { case.keeps_breaks_at(codes[i]) } by {
+    mapping_keeps_breaks(case, codes[i])
+  }
+
+  breaks_decide_lines(recased(codes, start, end, case), codes)
+}
+
+// Whether a character maps to a CR or an LF only if it is one, and then to itself.
+spec fn Case.keeps_breaks_at(self, code: u32) -> Bool {
+  (@map(code) == 0x0a) == (code == 0x0a) and (@map(code) == 0x0d) == (code == 0x0d)
+}
+
+// The search through the tables only succeeds if they're split up like this.
+proof fn mapping_keeps_breaks(case: Case, code: u32) {
+  claim case.keeps_breaks_at(code)
+
+  if code < 0x1_0000 {
+    upper_keeps_breaks(code)
+    lower_keeps_breaks(code)
+  } else {
+    later_planes_keep_breaks(case, code)
+  }
+}
+
+proof fn upper_keeps_breaks(code: u32) {
+  require code < 0x1_0000
+  claim Case.upper.keeps_breaks_at(code)
+}
+
+proof fn lower_keeps_breaks(code: u32) {
+  require code < 0x1_0000
+  claim Case.lower.keeps_breaks_at(code)
+}
+
+proof fn later_planes_keep_breaks(case: Case, code: u32) {
+  require code >= 0x1_0000
+  claim case.keeps_breaks_at(code)
 }

@@ -117,6 +117,14 @@ pub spec fn is_line(part: [u32], codes: [u32], line: Int) -> Bool {
   start <= end and part == codes[start..end]
 }
 
+// Whether two lists have the same size and number of lines, and each line has the same range.
+pub spec fn have_same_lines(a: [u32], b: [u32]) -> Bool {
+  a.size == b.size and line_count_in(a) == line_count_in(b) and every line in 0..line_count_in(a) {
+    start_of_line(a, line) == start_of_line(b, line)
+      and end_of_line(a, line) == end_of_line(b, line)
+  }
+}
+
 pub proof fn offsets_rise(codes: [u32], unit: Unit) {
   claim every later in 0..=codes.size {
     every earlier in 0..later {
@@ -190,4 +198,26 @@ pub proof fn line_goes_on(codes: [u32], start: Int, end: Int) {
 pub proof fn inside_line(codes: [u32], line: Int, start: Int, position: Int, end: Int) {
   require is_line_start(codes, line, start), is_line_end(codes, line, end), start <= position <= end
   claim line_in(codes, position) == line and not parts_break(codes, position)
+}
+
+pub spec fn have_same_breaks(a: [u32], b: [u32]) -> Bool {
+  a.size == b.size
+    and every i in 0..a.size { is_cr(a, i) == is_cr(b, i) and is_lf(a, i) == is_lf(b, i) }
+}
+
+pub proof fn breaks_decide_lines(a: [u32], b: [u32]) {
+  require have_same_breaks(a, b)
+  claim have_same_lines(a, b)
+
+  prove every position in 0..=a.size { line_in(a, position) == line_in(b, position) } by {
+    breaks_decide_line(a, b, position)
+  }
+}
+
+proof fn breaks_decide_line(a: [u32], b: [u32], position: Int) {
+  require have_same_breaks(a, b), 0 <= position <= a.size
+  decreases position
+  claim line_in(a, position) == line_in(b, position)
+
+  if position > 0 { breaks_decide_line(a, b, position - 1) }
 }
