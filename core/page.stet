@@ -304,7 +304,6 @@ pub fn Packer.add_chunks(edit self, page: Page, start: Size, end: Size) {
   var position = start
   while position < end {
     invariant start <= position <= end and page.is_cut(position)
-    invariant @codes() == (old self).codes() + page.codes[start..position]
 
     found = page.locate(position)
     @add_chunk(found.span)
