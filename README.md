@@ -33,6 +33,7 @@ A character is any `u32`, and sizes and positions count characters. A range runs
 | `slice(start, end)` | Returns a range, which shares all but its ends | log n |
 | `append(other)`, `narrow.join(parts, separator)` | Joins strings. The separator is optional | log n for each |
 | `replace_range(start, end, new)`, `insert(index, new)`, `remove_range(start, end)`, `set(index, code)`, `push(code)` | Edits in place | log n |
+| `uppercase_range(start, end)`, `lowercase_range(start, end)` | Changes the case of a range, in place | log n + the range |
 | `find(pattern, start)` | Returns the first match's index, or none. `start` is optional | n |
 | `replace(pattern, new)` | Returns a copy with every match replaced | n + the output |
 | `==`, `compare(other)` | Compares character numbers. `compare` returns `:less`, `:equal` or `:greater` | n |
@@ -91,6 +92,30 @@ fn main() {
 - An offset or a column inside a character gives that character's position. A column past the line's end, however large, gives the line's end.
 - A character that UTF-8 can't hold counts as the U+FFFD that `to_text_lossy` writes: three bytes, or one unit. Two surrogates side by side stay two such characters.
 - A line, a position or an offset that's out of bounds panics, as does a negative column. Stet may warn that checking a line or an offset runs a loop. It takes under a microsecond, so write `// allow(slow-guard): why` above your function.
+
+## Changing case
+`uppercase_range` and `lowercase_range` follow the simple case mapping of Unicode 17.0, which they take from Stet's `unicode` package.
+
+```stet
+import local/narrow { String }
+
+fn main() {
+  var text = String.of_text("Straße ΟΔΟΣ ёж")
+  text.uppercase_range(0, 6)
+  text.lowercase_range(7, 11)
+  Console.print("{text}") // STRAßE οδοσ ёж
+}
+```
+
+- One character always becomes one character, whatever its neighbors and language. So ß stays ß, Σ always lowers to σ, and positions and lines stay where they were. UTF-8 offsets may move, since a few letters take more or fewer bytes in the other case.
+- A character with no mapping stays as it is, as does a surrogate or a number above U+10FFFF.
+- `memory()` gives the same report before and after, unless the edit changes one of the nine characters below. Their other case needs another width, and a chunk is always at its narrowest, so the text near them may widen or narrow.
+- As with any edit, a range that was shared with a copy gets chunks of its own.
+
+| | From one byte to two | From two bytes to one |
+|-|-|-|
+| Upper case | µ (U+00B5), ÿ | ı, ſ |
+| Lower case | | İ, Ÿ, ẞ, the Kelvin sign (U+212A), the Ångström sign (U+212B) |
 
 ## Speed
 These times are from one core of a shared Xeon, where they vary by half from run to run. To build a benchmark, run `stet build bench/editor.stet -o tmp/editor`.
@@ -154,6 +179,15 @@ For those calls, the tree keeps a count of line breaks, bytes and units for each
 - A `push` or a keystroke in one place takes about 1 ns more in text of one width, and typically up to 7 ns more in mixed text.
 - The 500,000 messages peak 7% higher if they're made by `of_text`, and 5% if they're built in place.
 
+bench/casing.stet times changing the case of the editor's six documents. A word is six characters at a random place, and "by hand" is `at` and `set` on each character. The last column is English with ÿ for every y, so that nearly all of its chunks are laid out again.
+
+| | English | French | Curly quotes | Chat | Russian | Chinese | With ÿ |
+|-|-:|-:|-:|-:|-:|-:|-:|
+| A word, to either case | 2.2 µs | 2.6 µs | 3.6 µs | 3.8 µs | 3 µs | 3 µs | 3.4 µs |
+| All of it, to upper case | 80 ms | 100 ms | 130 ms | 150 ms | 220 ms | 150 ms | 140 ms |
+| All of it, to lower case | 90 ms | 110 ms | 130 ms | 140 ms | 240 ms | 160 ms | 130 ms |
+| All of it, to upper case by hand | 1,100 ms | 1,100 ms | 2,200 ms | 1,500 ms | 1,700 ms | 1,300 ms | 3,200 ms |
+
 ## What's proved
 These hold for strings of any size, however they were made and edited. They're about calls that return.
 - **Calls agree with a plain list of character numbers.** That's `new`, `of_codes`, `size`, `is_empty`, `at`, `get`, `iter`, `to_codes`, `slice`, `append`, `join`, `replace_range`, `insert`, `remove_range`, `set`, `push`, `find` and `replace`. So widening, narrowing, packing chunks into pages and reading them back change no character.
@@ -162,21 +196,24 @@ These hold for strings of any size, however they were made and edited. They're a
 - **`memory()` counts as many characters as the string has.** At each width, the bytes are the characters times that width, and it only reports a width of two or four bytes if some character needs it.
 - **Lines, columns and offsets are what counting through the plain list gives.** That's `line_count`, `line_start`, `line_end`, `line`, `lines`, `line_of`, `size_in`, `offset_of`, `position_of`, `location_of` and `position_at`, in all three units, down to the vector code that counts. `position_at` always gives a position on the line that was asked for, and never one between a CR and its LF.
 - **A position comes back from its offset, and from its line and column.** The exception is a position between a CR and its LF, whose line and column give the position of the CR.
+- **Changing case maps each character in the range, and changes none outside it.** The mapping is what `unicode.upper_char` or `unicode.lower_char` gives, and a surrogate or a number above U+10FFFF stays as it is. The size, the number of lines, and where each line starts and ends stay as they were.
 - **A call within bounds can only panic at the check that refuses more than 2^56 characters.** Every index, sum and conversion in the package is proved safe, including those in the UTF-8 code, apart from two counts that go up by one: a tree's height and the report's chunks. Running out of memory or stack isn't ruled out. Those counts and six checks of the stack are the 8 guards that `stet add` mentions.
 
-The claims are on the calls in narrow.stet, in terms of `string.codes()`, which is a string's characters as a list. Your own claims can use it too. The ones about widths are on `Page` and `Chunk`. They rely on the claims of std and xxh. `stet add` proves them again, which takes a minute or two.
+The claims are on the calls in narrow.stet, in terms of `string.codes()`, which is a string's characters as a list. Your own claims can use it too. The ones about widths are on `Page` and `Chunk`. They rely on the claims of std, unicode and xxh. `stet add` proves them again, which takes a minute or two.
 
 ## What's only tested
 - **Which characters UTF-8 gives.** `of_text` is proved to make a string that keeps the rules above, but not that it has the text's characters. Nothing is proved about the text that `to_text` and `to_text_lossy` return, or about when `to_text` fails. test/large.stet converts every Unicode character with the built vector code.
 - **That `size_in(:utf8)` is the size of the text that `to_text_lossy` returns.** The claims count each character's bytes by UTF-8's rule, and don't mention that text.
 - **Where chunks end, and so how much memory is saved.** The proofs allow one emoji to keep a whole chunk wide. The tests check the limits of 128 and 256 characters in every chunk, including the one that was edited last, as text is typed, pushed, appended, prepended, inserted, joined, overwritten and removed. They also check that no two neighbors should have been merged. Only two parts are proved: that the scan for characters which are too far from a wide one gives the exact answer, and that a chunk which grows at the same width never becomes one that should be merged.
+- **That changing case leaves the memory report alone.** After generated edits, the tests check that every chunk keeps its size and its width, unless one would then be at the wrong width or widen text that's too far away. They also check that only the nine characters change width.
+- **That the `unicode` package's tables are Unicode's.** The proofs take them as given, and the tests try some awkward characters.
 - **That `memory()` counts each character at the width that it's stored at.** Its claims would allow a wide character to be counted as narrow.
 - **That the tree stays balanced,** which the times above and the depth of the recursion depend on. It isn't proved that every loop ends.
 - **That a position, a line or an offset out of bounds panics,** as does a negative column. It's checked on every call, and the tests try each call on both sides of each bound.
 - **That the size check only refuses a string that's too long.** The tests try a string of exactly 2^56 characters, and one more.
 - **That an edit leaves copies and slices alone.** No claim says so, since that's how Stet's values work.
 
-Generated edits are also compared with a plain list, with characters at the edges of each width. After each one, the string is read back through `at`, `get`, `iter`, `find`, `to_codes` and `to_text`. test/large.stet makes a million edits to 20 million characters, cuts and pastes large ranges, and types 5 million characters of mixed widths. Lines, columns and offsets are compared with a plain count too, around every seam after generated edits, and in strings of 2^56 characters. test/counting.stet joins a CR to its LF at every place in a chunk, and asks for positions after each of 100,000 edits to 31 million characters.
+Generated edits are also compared with a plain list, with characters at the edges of each width. After each one, the string is read back through `at`, `get`, `iter`, `find`, `to_codes` and `to_text`. test/large.stet makes a million edits to 20 million characters, cuts and pastes large ranges, and types 5 million characters of mixed widths. Lines, columns and offsets are compared with a plain count too, around every seam after generated edits, and in strings of 2^56 characters. test/counting.stet joins a CR to its LF at every place in a chunk, and asks for positions after each of 100,000 edits to 31 million characters. test/casing.stet changes the case of every character, and of ranges of all sizes in 32 million.
 
 slow/release_as_user.sh adds the package to a new project, and releases a program that makes every call. `stet test` doesn't run it, so run it after changing a proof, a public call or anything that's `inline`.
 
@@ -190,6 +227,7 @@ narrow.stet is the interface. In core/, each of these builds on those before it.
 | `tally` | Counts a run's line breaks, and its size in UTF-8 and UTF-16 |
 | `cursor` | Goes through characters as far as a limit on one of those counts |
 | `chunk` | Keeps one run at its narrowest as it's edited |
+| `casing` | Changes the case of a run |
 | `layout` | Decides where chunks end |
 | `page` | Packs up to seven chunks into one block of up to 4 KB |
 | `tree` | A B-tree of pages, which copies share, with a tally for each node. Its lemmas are in `tree_lemmas` |
