@@ -189,17 +189,17 @@ bench/casing.stet times changing the case of the editor's six documents. A word 
 | All of it, to upper case by hand | 1,100 ms | 1,100 ms | 2,200 ms | 1,500 ms | 1,700 ms | 1,300 ms | 3,200 ms |
 
 ## What's proved
-These hold for strings of any size, however they were made and edited. They're about calls that return.
-- **Calls agree with a plain list of character numbers.** That's `new`, `of_codes`, `size`, `is_empty`, `at`, `get`, `iter`, `to_codes`, `slice`, `append`, `join`, `replace_range`, `insert`, `remove_range`, `set`, `push`, `find` and `replace`. So widening, narrowing, packing chunks into pages and reading them back change no character.
-- **Every chunk is at the narrowest width that holds its characters,** and takes at most 2 KB. That covers the chunks in pages as well as the one that's being edited.
-- **`==` and `compare` give the lists' answers, and strings with the same characters hash alike.** The stored copy of the first 16 characters is always up to date, and both of the hash's paths give the XXH64 of the same bytes.
+These hold for strings of any size, however they were made and edited. They leave out two things. Nothing is proved about how long a call takes, or that it always finishes. And it's only tested that `of_text`, `to_text` and `to_text_lossy` give the right characters.
+- **Calls agree with a plain list of character numbers.** That's `new`, `of_codes`, `size`, `is_empty`, `at`, `get`, `iter`, `to_codes`, `slice`, `append`, `join`, `replace_range`, `insert`, `remove_range`, `set`, `push`, `find` and `replace`. So widening and narrowing never change a character.
+- **Every chunk is at the narrowest width that holds its characters,** and takes at most 2 KB. That includes the chunk that's being edited.
+- **`==` and `compare` give the same answers as for plain lists.** Strings with the same characters hash alike for the same seed, however they're chunked.
 - **`memory()` counts as many characters as the string has.** At each width, the bytes are the characters times that width, and it only reports a width of two or four bytes if some character needs it.
-- **Lines, columns and offsets are what counting through the plain list gives.** That's `line_count`, `line_start`, `line_end`, `line`, `lines`, `line_of`, `size_in`, `offset_of`, `position_of`, `location_of` and `position_at`, in all three units, down to the vector code that counts. `position_at` always gives a position on the line that was asked for, and never one between a CR and its LF.
+- **Lines, columns and offsets are what counting through the plain list gives.** That's `line_count`, `line_start`, `line_end`, `line`, `lines`, `line_of`, `size_in`, `offset_of`, `position_of`, `location_of` and `position_at`, in all three units. `position_at` always gives a position on the line that was asked for, and never one between a CR and its LF.
 - **A position comes back from its offset, and from its line and column.** The exception is a position between a CR and its LF, whose line and column give the position of the CR.
 - **Changing case maps each character in the range, and changes none outside it.** The mapping is what `unicode.upper_char` or `unicode.lower_char` gives, and a surrogate or a number above U+10FFFF stays as it is. The size, the number of lines, and where each line starts and ends stay as they were.
-- **A call within bounds can only panic at the check that refuses more than 2^56 characters.** Every index, sum and conversion in the package is proved safe, including those in the UTF-8 code, apart from two counts that go up by one: a tree's height and the report's chunks. Running out of memory or stack isn't ruled out. Those counts and six checks of the stack are the 8 guards that `stet add` mentions.
+- **A call within bounds can only panic at the check that refuses more than 2^56 characters.** That includes the calls for UTF-8. It doesn't rule out running out of memory or stack, or an overflow in counting a tree's levels or the report's chunks. Those two counts and six checks of the stack are the 8 guards that `stet add` mentions.
 
-The claims are on the calls in narrow.stet, in terms of `string.codes()`, which is a string's characters as a list. Your own claims can use it too. The ones about widths are on `Page` and `Chunk`. They rely on the claims of std, unicode and xxh. `stet add` proves them again, which takes a minute or two.
+The claims are on the calls in narrow.stet, in terms of `string.codes()`, which is a string's characters as a list. Your own claims can use it too. The ones about widths are on `Page` and `Chunk`. They rely on the claims of std, unicode and xxh. `stet add` doesn't prove them again. To do that, run `stet prove deps` in your project, which takes a minute or two.
 
 ## What's only tested
 - **Which characters UTF-8 gives.** `of_text` is proved to make a string that keeps the rules above, but not that it has the text's characters. Nothing is proved about the text that `to_text` and `to_text_lossy` return, or about when `to_text` fails. test/large.stet converts every Unicode character with the built vector code.
@@ -208,7 +208,7 @@ The claims are on the calls in narrow.stet, in terms of `string.codes()`, which 
 - **That changing case leaves the memory report alone.** After generated edits, the tests check that every chunk keeps its size and its width, unless one would then be at the wrong width or widen text that's too far away. They also check that only the nine characters change width.
 - **That the `unicode` package's tables are Unicode's.** The proofs take them as given, and the tests try some awkward characters.
 - **That `memory()` counts each character at the width that it's stored at.** Its claims would allow a wide character to be counted as narrow.
-- **That the tree stays balanced,** which the times above and the depth of the recursion depend on. It isn't proved that every loop ends.
+- **That the tree stays balanced,** which the times above and the depth of the recursion depend on. That alone doesn't make an edit or a slice take log n: REVIEWS.md has a repetitive string in which one edit takes seconds.
 - **That a position, a line or an offset out of bounds panics,** as does a negative column. It's checked on every call, and the tests try each call on both sides of each bound.
 - **That the size check only refuses a string that's too long.** The tests try a string of exactly 2^56 characters, and one more.
 - **That an edit leaves copies and slices alone.** No claim says so, since that's how Stet's values work.
