@@ -42,3 +42,22 @@ README.md names both of these, but the ticket says that changing case costs no m
 - Nine numbers that aren't Unicode, at each place in strings of 1 to 139 characters of each width, through `to_text`, `to_text_lossy` and `size_in`.
 - `==` inside lists, tuples and records, the extremes of Int in `get` and `position_at`, and `to_codes` and `to_text_lossy` on 2^56 characters, which run out of memory at once.
 - `stet add`, `stet prove deps` and slow/release_as_user.sh, which pass.
+
+## 2027-01-07, at cfc0720
+No new bug. I found no wrong answer, lost data or unexpected panic. The bug above is still there, and so are the two points for the owner.
+
+### More cases of the bug above
+These are for whoever fixes it. Each string has 2 million characters, and is built by appending one pattern again and again. README.md gives a few microseconds for both kinds of call.
+- **Shorter lines do it too.** With 121 ж, 50 🎉 and 91 ж, or with 85 ж, 64 🎉 and 128 ж, one small edit took about 50 ms.
+- **So does changing case.** With 174 ÿ, 24 ж, 109 ÿ, 2 İ and 224 ÿ, putting six characters in upper case and then in lower case took 10 ms.
+
+I timed edits and slices on about 20,000 repeating patterns. About one in 100 of those that I aimed at the layout's limits was slow. It only happened in strings that were built by appending or prepending, or joined from such parts. It never did in those from `of_text`, `of_codes`, `push`, `replace` or a `join` of short parts.
+
+### What else I tried
+- **UTF-8.** 200,000 random strings with NULs, the edges of each UTF-8 size and numbers that aren't Unicode, through `of_text`, `to_text`, `to_text_lossy`, `size_in`, `hash` and the lines. The answers were the same with and without AVX-512, and on 3,000 of them in a JavaScript build.
+- **Case.** Go's simple mappings for Unicode 15.0 agree on all 2,879 of their characters. Those include the 103 whose full mapping is several characters, which the comparison with Rust left out.
+- **A text of 4.4 billion characters,** which is past 2^32, through `of_text`, `to_text_lossy`, `size_in`, `line_count`, `location_of` and `find`.
+- **The program's real memory.** A scrollback that 3 million lines passed through stayed at 3 MB. Small slices don't keep their large strings alive. 100,000 copies for undo of 32 million characters peaked at 232 MB.
+- **Threads.** Sixteen jobs in `parallel.map`, each editing a copy of one shared string, gave the same answers as in turn, and left the original alone.
+- **Typing without moving the cursor on,** so that each key goes before the last. In Russian that averages up to 3 µs a key, and `set` on each character in order takes up to 1 µs. README.md says tens of nanoseconds near the last edit, but no user would feel it.
+- **Releasing.** `stet release` passes on the package, and on README.md's three examples in a new project, which print what it says. Under `must only panic explicitly`, a caller had to check for itself that `position_at`'s answer is at most the size before it could edit there, since the prover didn't find that from the claims.
