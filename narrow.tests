@@ -660,6 +660,72 @@ test "ranges on each side of the size at which branches are shared are cut and p
   expect_holds(string, rest[..2000] + codes[start..start + size] + rest[2500..])
 }
 
+// Returns wide characters with narrower ones on each side, few enough to be stored with them.
+// Every letter has a case, and some change width with it.
+fn random_field(edit rng: random.Rng) -> List<u32> {
+  kinds: List<(u32, u32, Int)> = [
+    ('a', 0x436, 256),
+    (0xff, 0x130, 256),
+    ('a', 0x1_0428, 85),
+    (0x131, 0x1_0400, 128),
+  ]
+  (narrow, wide, most) = kinds[rng.below(kinds.size)]
+  (before, after) = (rng.between(most / 3, most), rng.between(most / 3, most))
+  [narrow].repeat(before) + [wide].repeat(rng.between(1, most)) + [narrow].repeat(after)
+}
+
+// The ways to make a string longer with copies of one piece.
+type Repetition = append | prepend | insert_in_middle | push
+
+fn Repetition.make(self, codes: [u32], count: Int) -> String {
+  piece = String.of_codes(codes)
+  var string = String.new()
+  for done in 0..count {
+    match self {
+      :append => string.append(piece)
+      :prepend => string.insert(0, piece)
+      :insert_in_middle => string.insert(done / 2 * codes.size, piece)
+      :push => for code in codes { string.push(code) }
+    }
+  }
+
+  string
+}
+
+// The calls whose time mustn't depend on how much text there is around them.
+type LocalCall = remove | insert | set | head | tail | append | paste | uppercase | lowercase
+
+fn LocalCall.make(self, edit string: String, start: Int, end: Int, new: String) {
+  match self {
+    :remove => string.remove_range(start, end)
+    :insert => string.insert(start, new)
+    :set => string.set(start, new.at(0))
+    :head => string = string.slice(0, end)
+    :tail => string = string.slice(start, string.size())
+    :append => string.append(string.slice(start, string.size()))
+    :paste => string.replace_range(start, end, copy string)
+    :uppercase => string.uppercase_range(start, end)
+    :lowercase => string.lowercase_range(start, end)
+  }
+}
+
+// Text can't be laid out again without being copied, so the bytes that a call allocates show both
+// its work and what it stops sharing, on any machine.
+test "a small edit or a slice only copies the text near it, whatever a string repeats" {
+  set_time_limit(120s)
+  var rng = random.new(each(0..300))
+  piece = List.filled_by(rng.between(1, 2), _ => random_field(edit rng)).flatten()
+  var original = Repetition.all[rng.below(Repetition.all.size)].make(piece, 1 << rng.below(4))
+  while original.size() < 2_000_000 { original.append(copy original) }
+  for call in LocalCall.all {
+    start = original.size() / 2 + rng.below(8 * piece.size)
+    end = start + rng.between(1, 300)
+    new = String.of_codes(run_of(Width.all[rng.below(3)], 1 << rng.below(9)))
+    var string = copy original
+    expect sim.bytes_allocated(() => call.make(edit string, start, end, new)) < 200_000
+  }
+}
+
 test "bursts of typing agree with a plain list, and leave the copies for undo alone" {
   set_time_limit(120s)
   var rng = random.new(1)
