@@ -15,6 +15,7 @@ The ticket on changing case says that the memory report is the same before and a
 9. A position that's turned into an offset, or into a line and a column, comes back as the same position. The one exception is the line and column between a CR and its LF.
 10. Changing case turns each character in the range into its simple case mapping, and changes none outside it.
 11. Changing case leaves the string's size, and where each line starts and ends, as they were.
+12. Every small edit, append or slice takes logarithmic time, whatever the string holds and however it was built, and leaves the text far from it shared with copies. Changing case may add the size of its range.
 
 ## Other rules
 - A character is any 32-bit number, including a lone surrogate and anything above U+10FFFF. Only turning a string into UTF-8, counting its bytes or UTF-16 units, and changing its case care.

@@ -48,6 +48,8 @@ A character is any `u32`, and sizes and positions count characters. A range runs
 | `offset_of(position, unit)`, `position_of(offset, unit)` | Turns a position into an offset in that unit, and back | log n |
 | `location_of(position, unit)`, `position_at(line, column, unit)` | Turns a position into a `Location { line, column }` whose column is in that unit, and back | log n |
 
+An edit, an append or a slice takes that time on every call, whatever the string holds and however it was built. The text far from it stays shared with copies.
+
 Stet doesn't let a type with its own `==` use `<` or be a Map's key. So sort with `compare`, and key a Map by `to_codes()` or `to_text()`. The hash isn't cryptographic.
 
 `memory()` counts the bytes of the characters. Bookkeeping and the allocator's rounding come on top. On a billion characters that had just been loaded they added about 6%, with or without an emoji in each 1,000. Small chunks cost more: with an emoji in each 100, they add about a third. A String itself takes 72 bytes, which include a copy of its first 16 characters, for sorting.
@@ -208,7 +210,8 @@ The claims are on the calls in narrow.stet, in terms of `string.codes()`, which 
 - **That changing case leaves the memory report alone.** After generated edits, the tests check that every chunk keeps its size and its width, unless one would then be at the wrong width or widen text that's too far away. They also check that only the nine characters change width.
 - **That the `unicode` package's tables are Unicode's.** The proofs take them as given, and the tests try some awkward characters.
 - **That `memory()` counts each character at the width that it's stored at.** Its claims would allow a wide character to be counted as narrow.
-- **That the tree stays balanced,** which the times above and the depth of the recursion depend on. That alone doesn't make an edit or a slice take log n: REVIEWS.md has a repetitive string in which one edit takes seconds.
+- **That the tree stays balanced,** which the times above and the depth of the recursion depend on.
+- **That an edit or a slice only lays out the text near it,** which those times also depend on. The tests limit the bytes that one call allocates, in generated strings that repeat a piece of mixed widths. test/repetitive.stet times single calls on such strings, of up to 2^40 lines.
 - **That a position, a line or an offset out of bounds panics,** as does a negative column. It's checked on every call, and the tests try each call on both sides of each bound.
 - **That the size check only refuses a string that's too long.** The tests try a string of exactly 2^56 characters, and one more.
 - **That an edit leaves copies and slices alone.** No claim says so, since that's how Stet's values work.
@@ -230,6 +233,7 @@ narrow.stet is the interface. In core/, each of these builds on those before it.
 | `casing` | Changes the case of a run |
 | `layout` | Decides where chunks end |
 | `page` | Packs up to seven chunks into one block of up to 4 KB |
+| `merging` | Merges chunks that have become neighbors, and leaves the others alone |
 | `tree` | A B-tree of pages, which copies share, with a tally for each node. Its lemmas are in `tree_lemmas` |
 | `edits` | Keeps a tree's layout good |
 | `rope` | A tree, and the chunk that's open for editing |

@@ -674,6 +674,10 @@ fn random_field(edit rng: random.Rng) -> List<u32> {
   [narrow].repeat(before) + [wide].repeat(rng.between(1, most)) + [narrow].repeat(after)
 }
 
+fn random_piece(edit rng: random.Rng) -> List<u32> {
+  List.filled_by(rng.between(1, 2), _ => random_field(edit rng)).flatten()
+}
+
 // The ways to make a string longer with copies of one piece.
 type Repetition = append | prepend | insert_in_middle | push
 
@@ -690,6 +694,18 @@ fn Repetition.make(self, codes: [u32], count: Int) -> String {
   }
 
   string
+}
+
+test "edits to a string that repeats agree with a plain list, and are laid out well" (
+  seed: u16,
+  repetition: Repetition,
+  steps: Steps,
+) {
+  set_time_limit(120s)
+  var rng = random.new(seed)
+  piece = random_piece(edit rng)
+  var twins = Twins { string: repetition.make(piece, 6), model: piece.repeat(6) }
+  for (step, _) in steps { twins.apply(step) }
 }
 
 // The calls whose time mustn't depend on how much text there is around them.
@@ -714,7 +730,7 @@ fn LocalCall.make(self, edit string: String, start: Int, end: Int, new: String) 
 test "a small edit or a slice only copies the text near it, whatever a string repeats" {
   set_time_limit(120s)
   var rng = random.new(each(0..300))
-  piece = List.filled_by(rng.between(1, 2), _ => random_field(edit rng)).flatten()
+  piece = random_piece(edit rng)
   var original = Repetition.all[rng.below(Repetition.all.size)].make(piece, 1 << rng.below(4))
   while original.size() < 2_000_000 { original.append(copy original) }
   for call in LocalCall.all {

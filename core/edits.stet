@@ -8,6 +8,7 @@ import ./casing { Case, chunk_in_case, recased }
 import ./chunk { Chunk }
 import ./layout { keeps_layout, max_chunk_bytes, should_merge }
 import ./lists { spliced }
+import ./merging { all_fit, codes_of_chunks, merge_neighbors }
 import ./page { Packer, Page, is_narrow_chunk }
 import ./span { Span }
 import ./tree as trees { Tree, codes_of, is_row }
@@ -192,8 +193,6 @@ fn page_in_case(page: Page, start: Int, end: Int, case: Case) -> List<Tree> {
   leaves_of(packer)
 }
 
-spec fn codes_of_chunks(chunks: [Chunk]) -> [u32] { chunks.flat_map(chunk => chunk.codes()) }
-
 // The first and last of the leaves that an edit to a range replaces. They may be the same one.
 type Ends { first: read Tree, first_start: Size, last: read Tree, last_start: Size }
 
@@ -276,8 +275,8 @@ fn append_merging(edit leaves: List<Tree>, take more: List<Tree>) {
 
 // Merges the chunks that meet before the leaf at an index, if they should be.
 //
-// That can call for a merge with the next leaf on either side. Then it's laid out again along with
-// all of those, so the range only grows, and no wide chunk takes in one neighbor after another.
+// That can call for a merge with the next leaf on either side, but only a few times, for the reason
+// that merging.stet gives.
 fn merge_at(edit leaves: List<Tree>, seam: Int) {
   proved require is_row(leaves, 0)
   claim is_row(leaves, 0) and codes_of(leaves) == codes_of(old leaves)
@@ -307,14 +306,37 @@ fn repacked(leaves: [Tree]) -> List<Tree> {
   proved require is_row(leaves, 0)
   claim is_row(result, 0) and codes_of(result) == codes_of(leaves)
 
-  var packer = Packer.new()
+  var chunks = List<Chunk>()
   for _index, leaf in leaves {
-    invariant packer.codes() == codes_of(leaves[.._index])
+    invariant all_fit(chunks) and codes_of_chunks(chunks) == codes_of(leaves[.._index])
 
-    packer.add_range(leaf.page(), 0, leaf.size)
+    append_chunks(edit chunks, leaf.page())
+  }
+
+  merge_neighbors(edit chunks)
+  var packer = Packer.new()
+  for _index, chunk in chunks {
+    invariant packer.codes() == codes_of_chunks(chunks[.._index])
+
+    packer.add_chunk(chunk.span())
   }
 
   leaves_of(packer)
+}
+
+fn append_chunks(edit chunks: List<Chunk>, page: Page) {
+  proved require all_fit(chunks)
+  claim all_fit(chunks) and codes_of_chunks(chunks) == codes_of_chunks(old chunks) + page.codes
+
+  var position: Size = 0
+  while position < page.size() {
+    invariant position <= page.codes.size and page.is_cut(position) and all_fit(chunks)
+    invariant codes_of_chunks(chunks) == codes_of_chunks(old chunks) + page.codes[..position]
+
+    span = page.locate(position).span
+    chunks.push(Chunk.of(span))
+    position += span.size()
+  }
 }
 
 fn should_merge_at(leaves: [Tree], seam: Int) -> Bool {

@@ -70,6 +70,20 @@ pub inline fn should_cut(chunk: Span) -> Bool {
   chunk.bytes.size > max_reach_bytes and not chunk.is_all_near_wide(max_reach_bytes)
 }
 
+// Returns where to cut off an end of a chunk that reaches too far from its wide characters, or none
+// if neither does.
+pub fn cut_for_long_end(chunk: Span) -> Size? {
+  claim if result is some(cut) { 0 < cut < chunk.size() }
+
+  if not should_cut(chunk) { return none }
+  reach = chunk.width.characters_in(max_reach_bytes)
+  var first: Size = 0, last: Size = chunk.size() - 1
+  while first < last and chunk.at(first) < chunk.width.min_code() { first += 1 }
+  if first > reach { return first }
+  while last > first and chunk.at(last) < chunk.width.min_code() { last -= 1 }
+  if chunk.size() - 1 - last > reach { last + 1 } else { none }
+}
+
 // Whether a chunk can stay as it's laid out, now that its characters are overwritten one for one.
 pub fn keeps_layout(before: Span, after: Span) -> Bool {
   after.width == before.width and not should_cut(after)
