@@ -1581,3 +1581,30 @@ test "changing case agrees with a list, and keeps the report if it can, after ty
   expect_counts_at(twins.string, twins.model, positions_near_seams(twins.string), [unit])
   twins.expect_versions_unchanged()
 }
+
+// A character whose case matters, and where it's typed.
+type Sprinkles = List<(Cased, u32)> where it.size <= 4
+
+test "changing case only takes memory near the characters that change" (
+  runs: Runs,
+  sprinkles: Sprinkles,
+  margins: (u16, u16),
+  case: Case,
+) {
+  set_time_limit(120s)
+  filler = codes_of(runs) + ['.']
+  var original = String.of_codes(in_case(filler, 0, filler.size, case))
+  while original.size() < 140_000 { original.append(copy original) }
+  (start, end) = (Int(margins.0), original.size() - margins.1)
+  var changes = 0
+  for (cased, place) in sprinkles {
+    (index, code) = (Int(place) % original.size(), cased.code())
+    original.set(index, code)
+    if start <= index < end and in_case([code], 0, 1, case) != [code] { changes += 1 }
+  }
+
+  // The chunk that was edited last may have to be put back in its page.
+  pages = changes + Int(stale_bytes(original.rope) > 0)
+  allocated = sim.bytes_allocated(() => { _ = original.in_case(case, start, end) })
+  expect allocated <= 1000 + 50_000 * pages
+}
