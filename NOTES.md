@@ -16,6 +16,7 @@ The ticket on changing case says that the memory report is the same before and a
 10. Changing case turns each character in the range into its simple case mapping, and changes none outside it.
 11. Changing case leaves the string's size, and where each line starts and ends, as they were.
 12. Every small edit, append or slice takes logarithmic time, whatever the string holds and however it was built, and leaves the text far from it shared with copies. Changing case may add the size of its range.
+13. Changing case leaves text shared, with copies and within the string, wherever no character near it changes.
 
 ## Other rules
 - A character is any 32-bit number, including a lone surrogate and anything above U+10FFFF. Only turning a string into UTF-8, counting its bytes or UTF-16 units, and changing its case care.
@@ -32,3 +33,4 @@ The ticket on changing case says that the memory report is the same before and a
 - The memory report leaves out bookkeeping, and counts a shared chunk wherever it appears.
 - Equal strings can report different memory, since their chunks depend on how they were made.
 - Changing case leaves the memory report as it was, unless a chunk would then break rule 2 or 5.
+- Like any edit that moves away from the chunk that was edited last, a change of case puts that chunk back among its neighbors. That copies a few kilobytes once, even if no character changes.

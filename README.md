@@ -112,7 +112,7 @@ fn main() {
 - One character always becomes one character, whatever its neighbors and language. So ß stays ß, Σ always lowers to σ, and positions and lines stay where they were. UTF-8 offsets may move, since a few letters take more or fewer bytes in the other case.
 - A character with no mapping stays as it is, as does a surrogate or a number above U+10FFFF.
 - `memory()` gives the same report before and after, unless the edit changes one of the nine characters below. Their other case needs another width, and a chunk is always at its narrowest, so the text near them may widen or narrow.
-- As with any edit, a range that was shared with a copy gets chunks of its own.
+- Text in which no character changes stays shared, with copies and within the string. Only the few kilobytes around each changed character take new memory, along with bookkeeping. The time still goes by the size of the range.
 
 | | From one byte to two | From two bytes to one |
 |-|-|-|
@@ -208,6 +208,7 @@ The claims are on the calls in narrow.stet, in terms of `string.codes()`, which 
 - **That `size_in(:utf8)` is the size of the text that `to_text_lossy` returns.** The claims count each character's bytes by UTF-8's rule, and don't mention that text.
 - **Where chunks end, and so how much memory is saved.** The proofs allow one emoji to keep a whole chunk wide. The tests check the limits of 128 and 256 characters in every chunk, including the one that was edited last, as text is typed, pushed, appended, prepended, inserted, joined, overwritten and removed. They also check that no two neighbors should have been merged. Only two parts are proved: that the scan for characters which are too far from a wide one gives the exact answer, and that a chunk which grows at the same width never becomes one that should be merged.
 - **That changing case leaves the memory report alone.** After generated edits, the tests check that every chunk keeps its size and its width, unless one would then be at the wrong width or widen text that's too far away. They also check that only the nine characters change width.
+- **That changing case leaves unchanged text shared.** The search for a character that changes is proved to be exact, but no claim speaks of sharing. The tests limit the bytes that a call allocates by the number of characters that change, and test/sharing.stet measures a built program's peak.
 - **That the `unicode` package's tables are Unicode's.** The proofs take them as given, and the tests try some awkward characters.
 - **That `memory()` counts each character at the width that it's stored at.** Its claims would allow a wide character to be counted as narrow.
 - **That the tree stays balanced,** which the times above and the depth of the recursion depend on.

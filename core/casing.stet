@@ -39,6 +39,36 @@ fn map_case<unit>(source: [u8], edit target: [u8], case: Case) {
   for i in 0..source.size / unit { store<4>(edit target, i, case.map(load<unit>(source, i))) }
 }
 
+// Returns the index of the first character that a case changes, or else the span's size.
+pub fn find_change(span: Span, case: Case) -> Size {
+  spec codes = span.codes()
+  claim result <= span.size() and every i in 0..result { case.mapping_of(codes[i]) == codes[i] }
+  claim result == span.size() or case.mapping_of(codes[result]) != codes[result]
+
+  match span.width {
+    :one => count_unchanged<1>(span.bytes, case)
+    :two => count_unchanged<2>(span.bytes, case)
+    :four => count_unchanged<4>(span.bytes, case)
+  }
+}
+
+fn count_unchanged<unit>(bytes: [u8], case: Case) -> Size {
+  claim result <= bytes.size / unit
+  claim every i in 0..result {
+    case.mapping_of(code_at(bytes, unit, i)) == code_at(bytes, unit, i)
+  }
+
+  claim result == bytes.size / unit
+    or case.mapping_of(code_at(bytes, unit, result)) != code_at(bytes, unit, result)
+
+  for i in 0..bytes.size / unit {
+    code = load<unit>(bytes, i)
+    if case.map(code) != code { return i }
+  }
+
+  bytes.size / unit
+}
+
 // The lemmas below are proved from this body and Unicode's tables, and aren't if it has a claim.
 inline fn Case.map(self, code: u32) -> u32 {
   char = Char.of(code) else return code

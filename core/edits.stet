@@ -4,7 +4,7 @@
 // An edit lays out the leaves that it changes in a list, and then changes the tree once.
 must only panic explicitly
 
-import ./casing { Case, chunk_in_case, recased }
+import ./casing { Case, chunk_in_case, find_change, recased }
 import ./chunk { Chunk }
 import ./layout { keeps_layout, max_chunk_bytes, should_merge }
 import ./lists { spliced }
@@ -121,7 +121,7 @@ pub fn replace_range(edit tree: Tree, start: Size, end: Size, new: Tree) {
 }
 
 // Changes the case of a range. Its chunks keep their ends and their widths if they can, so that the
-// memory report stays the same.
+// memory report stays the same. A leaf in which nothing changes is left in place, and stays shared.
 //
 // It takes a batch of leaves at a time, so a long range is never held twice over. A batch ends with
 // a whole leaf, since a chunk that's half done may need a width that the finished one doesn't.
@@ -135,35 +135,56 @@ pub fn change_case(edit tree: Tree, start: Size, end: Size, case: Case) {
     invariant tree.codes == recased(old tree.codes, start, min(done, end), case)
 
     (first, _) = tree.leaf_at(done)
-    (last_start, last_leaf) = tree.leaf_at(min(done + max_listed_size, end) - 1)
-    last = last_start + last_leaf.size
-    var batch = List<Tree>()
-    tree.append_leaves_to(edit batch, first, last)
-    replace_leaves(edit tree, first, last, leaves_in_case(batch, done - first, end - first, case))
-    done = last
+    var batch = List<Tree>(), last = first, skipped: Size = 0
+    while skipped == 0 and last < min(done + max_listed_size, end) {
+      // The batch will replace the leaves from `first` up to `last`, and ends at one that's
+      // skipped.
+      invariant tree.has_leaves(first, last) and is_row(batch, 0) and last + skipped <= tree.size
+      invariant last + skipped == first or last + skipped > done
+      invariant codes_of(batch) + tree.codes[last..last + skipped]
+        == recased(tree.codes, done, end, case)[first..last + skipped]
+
+      (_, leaf) = tree.leaf_to_read_at(last)
+      (page_start, page_end) = (max(done - last, 0), min(end - last, leaf.size))
+      if first_change(leaf.page(), page_start, page_end, case) is some(at) {
+        append_merging(edit batch, page_in_case(leaf.page(), at, page_end, case))
+        last += leaf.size
+      } else {
+        skipped = leaf.size
+      }
+    }
+
+    if first < last { replace_leaves(edit tree, first, last, batch) }
+    done = last + skipped
   }
 }
 
-fn leaves_in_case(row: [Tree], start: Size, end: Size, case: Case) -> List<Tree> {
-  proved require is_row(row, 0), codes_of(row).size <= 1 << 56
-  claim is_row(result, 0) and codes_of(result) == recased(codes_of(row), start, end, case)
-
-  var leaves = List<Tree>(), offset = 0
-  for _index, leaf in row {
-    invariant offset == codes_of(row[.._index]).size and is_row(leaves, 0)
-    invariant codes_of(leaves) == recased(codes_of(row), start, end, case)[..offset]
-
-    append_merging(edit leaves, page_in_case(leaf.page(), start - offset, end - offset, case))
-    offset += leaf.size
+// Returns the position of the first character in a range that a case changes.
+fn first_change(page: Page, start: Size, end: Size, case: Case) -> Size? {
+  proved require start <= end <= page.codes.size
+  claim every i in start..(result else end) { case.mapping_of(page.codes[i]) == page.codes[i] }
+  claim if result is some(at) {
+    start <= at < end and case.mapping_of(page.codes[at]) != page.codes[at]
   }
 
-  leaves
+  var position = start
+  while position < end {
+    invariant start <= position <= end
+    invariant every i in start..position { case.mapping_of(page.codes[i]) == page.codes[i] }
+
+    found = page.locate(position)
+    span = found.span.slice(position - found.start, min(end, found.end()) - found.start)
+    index = find_change(span, case)
+    if index < span.size() { return position + index }
+    position += span.size()
+  }
+
+  none
 }
 
 // If one chunk can't keep its layout, they're all cut afresh. Otherwise a wide one with a narrow
 // end could take in a neighbor that has narrowed.
-fn page_in_case(page: Page, start: Int, end: Int, case: Case) -> List<Tree> {
-  proved require -(1 << 56) <= min(start, end)
+fn page_in_case(page: Page, start: Size, end: Size, case: Case) -> List<Tree> {
   claim is_row(result, 0) and codes_of(result) == recased(page.codes, start, end, case)
 
   spec expected = recased(page.codes, start, end, case)

@@ -100,3 +100,20 @@ test "pages are laid out well after a character changes width, whatever is on ea
     }
   }
 }
+
+// A page that narrows or widens may merge with one that was skipped, or with one that's to come.
+test "pages that change are laid out well among pages that don't" {
+  set_time_limit(120s)
+  (code, case) = each((u32('a'), Case.upper), (0xff, :upper), (0x130, :lower))
+  filler = [each(u32('7'), 0x4e2d, 0x1_f389)]
+  var tree = Tree.empty(), codes = List<u32>()
+  for size in [5000, 1, 100, 300, 2000, 2048, 9000, 300, 0] {
+    for part in [filler.repeat(size), [code]] {
+      append(edit tree, tree_of(part))
+      codes.extend(part)
+    }
+  }
+
+  change_case(edit tree, 0, codes.size, case)
+  expect_holds(tree, in_case(codes, 0, codes.size, case))
+}
