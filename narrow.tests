@@ -742,6 +742,13 @@ test "a small edit or a slice only copies the text near it, whatever a string re
   }
 }
 
+test "a third of the longest string is sliced out without going through the rest" {
+  var string = String.of_text("a")
+  for _ in 0..56 { string.append(copy string) }
+  third = string.size() / 3
+  expect sim.bytes_allocated(() => { _ = string.slice(third, 2 * third) }) < 300_000
+}
+
 test "bursts of typing agree with a plain list, and leave the copies for undo alone" {
   set_time_limit(120s)
   var rng = random.new(1)
