@@ -749,6 +749,22 @@ test "a third of the longest string is sliced out without going through the rest
   expect sim.bytes_allocated(() => { _ = string.slice(third, 2 * third) }) < 300_000
 }
 
+test "what a call copies goes by the logarithm of the string's size, whatever its range" {
+  set_time_limit(120s)
+  bits = each(20..=54)
+  var rng = random.new(bits)
+  var original = String.of_codes(random_piece(edit rng))
+  while original.size() < 1 << bits { original.append(copy original) }
+  for call in LocalCall.all {
+    (a, b) = (rng.below(original.size()), rng.below(original.size()))
+    start = min(a, b)
+    end = if call is :uppercase | :lowercase { start + 1 } else { max(a, b) }
+    new = String.of_codes(random_field(edit rng))
+    var string = copy original
+    expect sim.bytes_allocated(() => call.make(edit string, start, end, new)) < 8000 * bits
+  }
+}
+
 test "bursts of typing agree with a plain list, and leave the copies for undo alone" {
   set_time_limit(120s)
   var rng = random.new(1)
