@@ -212,7 +212,7 @@ The claims are on the calls in narrow.stet, in terms of `string.codes()`, which 
 - **That the `unicode` package's tables are Unicode's.** The proofs take them as given, and the tests try some awkward characters.
 - **That `memory()` counts each character at the width that it's stored at.** Its claims would allow a wide character to be counted as narrow.
 - **That the tree stays balanced,** which the times above and the depth of the recursion depend on.
-- **That an edit or a slice only lays out the text near it,** which those times also depend on. The tests limit the bytes that one call allocates, in generated strings that repeat a piece of mixed widths. test/repetitive.stet times single calls on such strings, of up to 2^40 lines.
+- **That an edit or a slice only lays out the text near it,** which those times also depend on. The tests limit the bytes that one call allocates, in generated strings of up to 2^54 characters that repeat a piece of mixed widths. test/repetitive.stet times single calls on such strings, of up to 2^40 lines.
 - **That a position, a line or an offset out of bounds panics,** as does a negative column. It's checked on every call, and the tests try each call on both sides of each bound.
 - **That the size check only refuses a string that's too long.** The tests try a string of exactly 2^56 characters, and one more.
 - **That an edit leaves copies and slices alone.** No claim says so, since that's how Stet's values work.

@@ -292,6 +292,12 @@ fn Branch.splice(
   if @height == 1 {
     @children.replace_range(first, last + 1, leaves.take())
     prove codes_of(@children) == spliced(was.codes, start, end, new)
+  } else if leaves.is_empty()
+      and start == first_start
+      and end == @starts[last] + @children[last].size {
+    // Going down both sides of children that are leaving would double the work at each level.
+    @children.remove_range(first, last + 1)
+    prove codes_of(@children) == spliced(was.codes, start, end, new)
   } else {
     @children[first].splice(start - first_start, min(end, first_end) - first_start, edit leaves)
 
