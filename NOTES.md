@@ -1,8 +1,5 @@
 # Notes
 
-## Open question
-The ticket on changing case says that the memory report is the same before and after. That can't hold for nine characters whose mapping needs another width: µ and ÿ widen in upper case, ı and ſ narrow in upper case, and İ, Ÿ, ẞ, the Kelvin sign and the Ångström sign narrow in lower case. For now they're mapped like any other, and rules 2, 5 and 6 win, so the report changes where one of them leaves a chunk too narrow or too wide. Is that what you want? The only way to keep the report and those rules is to leave the nine unmapped, which breaks rule 10.
-
 ## Rules that must always hold
 1. Whatever I do to a string, it holds the characters that a plain list would, and widening or narrowing never changes one.
 2. After any operation, every chunk uses the narrowest width that holds its characters.
@@ -17,6 +14,7 @@ The ticket on changing case says that the memory report is the same before and a
 11. Changing case leaves the string's size, and where each line starts and ends, as they were.
 12. Every small edit, append or slice takes logarithmic time, whatever the string holds and however it was built, and leaves the text far from it shared with copies. Changing case may add the size of its range.
 13. Changing case leaves text shared, with copies and within the string, wherever no character near it changes.
+14. The nine characters whose other case needs another width are mapped like any other. Rules 2, 5 and 6 still hold, so the memory report may change for them, and can nearly double.
 
 ## Other rules
 - A character is any 32-bit number, including a lone surrogate and anything above U+10FFFF. Only turning a string into UTF-8, counting its bytes or UTF-16 units, and changing its case care.

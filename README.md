@@ -111,7 +111,7 @@ fn main() {
 
 - One character always becomes one character, whatever its neighbors and language. So ß stays ß, Σ always lowers to σ, and positions and lines stay where they were. UTF-8 offsets may move, since a few letters take more or fewer bytes in the other case.
 - A character with no mapping stays as it is, as does a surrogate or a number above U+10FFFF.
-- `memory()` gives the same report before and after, unless the edit changes one of the nine characters below. Their other case needs another width, and a chunk is always at its narrowest, so the text near them may widen or narrow.
+- `memory()` gives the same report before and after, unless the edit changes one of the nine characters below. Their other case needs another width, and they're mapped like any other. Chunks stay at their narrowest, wide characters keep to their reach, and the report stays true, so the text near them may widen or narrow. The report can nearly double, as it does in upper case for text with a µ in each 100 characters.
 - Text in which no character changes stays shared, with copies and within the string. Only the few kilobytes around each changed character take new memory, along with bookkeeping. The time still goes by the size of the range.
 
 | | From one byte to two | From two bytes to one |

@@ -1548,6 +1548,15 @@ test "a character whose other case has another width leaves its chunk at the nar
   expect shapes_of(upper.in_case(:lower, 0, 2000)) == [(:one, 2000)]
 }
 
+test "the report follows the characters that widen in upper case" {
+  set_time_limit(120s)
+  string = String.of_text(("a".repeat(99) + "µ").repeat(10_000))
+  expect string.memory().total_bytes() == 1_000_000
+  upper = string.in_case(:upper, 0, 1_000_000)
+  expect upper == String.of_text(("A".repeat(99) + "\u{39c}").repeat(10_000))
+  expect upper.memory().two_byte.characters >= 10_000 and upper.memory().four_byte == Usage {}
+}
+
 test "letters don't stay wide once all but one of the wide characters among them have narrowed" {
   text = "ж" + ("a".repeat(99) + "ı").repeat(9)
   upper = String.of_text(text).in_case(:upper, 0, 901)
