@@ -25,7 +25,7 @@
 - A string that grows past 2^56 characters, which sharing makes possible, panics.
 - An emoji widens at most 128 characters on each side, and a two-byte character at most 256. The caller does nothing to get this.
 - Two neighbors are merged if together they take at most 2,048 bytes, and widening the narrower one adds at most 256 bytes.
-- Typing and `push` take tens of nanoseconds on average, in text of mixed widths too.
+- Ordinary typing and `push` take tens of nanoseconds on average, in text of mixed widths too. Keystrokes that keep falling where two widths meet take about a microsecond each, such as 1.3 µs to insert emoji at one fixed position in Russian, and 0.6 µs to overwrite English with ж in order.
 - A slice or a new string of up to 128 characters may be one chunk, at the width of its widest character.
 - The package offers no map of its own, and a String can't be a Map's key.
 - The memory report leaves out bookkeeping, and counts a shared chunk wherever it appears.

@@ -159,7 +159,7 @@ bench/main.stet times single calls, on 16 million characters.
 | `slice` of 100,000 | 2 µs | 2 µs | 4 µs |
 | Inserting and removing an emoji, at random | 3 µs | 3 µs | 4 µs |
 
-Edits are fastest near the last one, where they take tens of nanoseconds. In text of mixed widths they also look for characters that are too far from a wide one, which on average adds up to 15 ns to a `push`, and up to 40 ns to a keystroke. An edit that moves to another chunk takes a microsecond or more.
+Edits are fastest in the same chunk as the last one, so ordinary typing and pushing take tens of nanoseconds. In text of mixed widths they also look for characters that are too far from a wide one, which on average adds up to 15 ns to a `push`, and up to 40 ns to a keystroke. An edit that moves to another chunk takes a microsecond or more. Keystrokes that keep falling where two widths meet take about that long too, however near they are to the last. Inserting emoji again and again at one fixed position in Russian takes 1.3 µs each, and overwriting English with ж, a character at a time and in order, takes 0.6 µs each.
 
 bench/positions.stet times the calls for lines, columns and offsets, at random places in 32 million characters, straight after an edit. The times are in microseconds, apart from the last row's.
 
