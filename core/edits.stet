@@ -303,6 +303,10 @@ fn merge_at(edit leaves: List<Tree>, seam: Int) {
   claim is_row(leaves, 0) and codes_of(leaves) == codes_of(old leaves)
 
   if not should_merge_at(leaves, seam) { return }
+  if merged_at_one_width(leaves[seam - 1].page(), leaves[seam].page()) is some(merged) {
+    return leaves.replace_range(seam - 1, seam + 1, merged)
+  }
+
   var start = seam - 1, end = seam + 1
   loop {
     invariant 0 <= start <= end <= leaves.size
@@ -321,6 +325,18 @@ fn merge_at(edit leaves: List<Tree>, seam: Int) {
       return
     }
   }
+}
+
+// Most chunks that meet have the same width. Merging them widens nothing and calls for no other
+// merge, so they're copied straight from their pages. Returns none if the widths differ.
+fn merged_at_one_width(left: Page, right: Page) -> List<Tree>? {
+  claim if result is some(row) { is_row(row, 0) and codes_of(row) == left.codes + right.codes }
+
+  if left.last_shape().width != right.first_shape().width { return none }
+  var packer = Packer.new()
+  packer.add_chunks(left, 0, left.size())
+  packer.add_chunks(right, 0, right.size())
+  leaves_of(packer)
 }
 
 fn repacked(leaves: [Tree]) -> List<Tree> {
