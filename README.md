@@ -181,11 +181,11 @@ For those calls, the tree keeps a count of line breaks, bytes and units for each
 - A `push` or a keystroke in one place takes about 1 ns more in text of one width, and typically up to 7 ns more in mixed text.
 - The 500,000 messages peak 7% higher if they're made by `of_text`, and 5% if they're built in place.
 
-bench/casing.stet times changing the case of the editor's six documents. A word is six characters at a random place, and "by hand" is `at` and `set` on each character. The last column is English with ÿ for every y, so that nearly all of its chunks are laid out again.
+bench/casing.stet times changing the case of the editor's six documents. A word is six characters at a random place, and "by hand" is `at` and `set` on each character. The last column is English with ÿ for every y, so that nearly all of its chunks are laid out again. Chinese has no case, so it's only read.
 
 | | English | French | Curly quotes | Chat | Russian | Chinese | With ÿ |
 |-|-:|-:|-:|-:|-:|-:|-:|
-| A word, to either case | 2.2 µs | 2.6 µs | 3.6 µs | 3.8 µs | 3 µs | 3 µs | 3.4 µs |
+| A word, to either case | 2.2 µs | 2.6 µs | 3.6 µs | 3.8 µs | 3 µs | 0.5 µs | 3.4 µs |
 | All of it, to upper case | 80 ms | 100 ms | 130 ms | 150 ms | 220 ms | 150 ms | 140 ms |
 | All of it, to lower case | 90 ms | 110 ms | 130 ms | 140 ms | 240 ms | 160 ms | 130 ms |
 | All of it, to upper case by hand | 1,100 ms | 1,100 ms | 2,200 ms | 1,500 ms | 1,700 ms | 1,300 ms | 3,200 ms |
