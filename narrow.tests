@@ -7,9 +7,9 @@ import ./core/casing { Case }
 import ./core/edits { max_listed_size }
 import ./core/layout { target_chunk_bytes }
 import ./core/plain {
-  Length, Run, byte_count, codes_of, counted_codes, decoded, edge_codes, expect_good_layout,
-  farthest_from_wide, found_in, hashed_form, holds, in_case, line_ranges, narrowest_of, reach_of,
-  replaced_in, run_of, utf16_size, utf8_size, width_changers,
+  Length, Run, byte_count, codes_of, codes_of_text, counted_codes, decoded, edge_codes,
+  expect_good_layout, farthest_from_wide, found_in, hashed_form, holds, in_case, line_ranges,
+  narrowest_of, reach_of, replaced_in, run_of, utf16_size, utf8_size, width_changers,
 }
 import ./core/prefix { expect_prefix_of }
 import ./core/width { Width }
@@ -186,11 +186,11 @@ test "making quotes curly doesn't widen the text to the size of its emoji" {
   expect curly.memory().total_bytes() < curly.size() * 9 / 4
 }
 
-// The ways to make one text out of short pieces. Each paragraph starts with a wide character.
-type Assembly = append | prepend | insert_in_middle | join | overwrite | trim_and_append
+// The ways to make one string out of pieces, each of which leaves it with different chunks.
+type Assembly = append | prepend | insert_in_middle | push | join | overwrite | trim_and_append
 
-fn Assembly.make(self, paragraphs: [List<String>], wide: Width) -> String {
-  pieces = paragraphs.flatten()
+// `:trim_and_append` first collects the pieces into lines, and the others take them one at a time.
+fn Assembly.make(self, pieces: [String], pieces_per_line: Int = 1) -> String {
   var string = String.new()
   match self {
     :append => for piece in pieces { string.append(piece) }
@@ -206,8 +206,10 @@ fn Assembly.make(self, paragraphs: [List<String>], wide: Width) -> String {
 
       if pieces.size % 2 == 1 { string.insert(middle, pieces[half]) }
     }
+    :push => for code in pieces.flat_map(piece => piece.to_codes()) { string.push(code) }
     :join => string = join(pieces)
     :overwrite => {
+      wide = narrowest_of(pieces.flat_map(piece => piece.to_codes()))
       string = String.of_codes(run_of(wide, pieces.sum(piece => piece.size())))
       var start = 0
       for piece in pieces {
@@ -215,9 +217,9 @@ fn Assembly.make(self, paragraphs: [List<String>], wide: Width) -> String {
         start += piece.size()
       }
     }
-    :trim_and_append => for paragraph in paragraphs {
+    :trim_and_append => for parts in pieces.chunks(pieces_per_line) {
       var line = String.new()
-      for piece in paragraph { line.append(piece) }
+      for piece in parts { line.append(piece) }
       line.push('\n')
       string.append(line.slice(0, line.size() - 1))
     }
@@ -239,9 +241,9 @@ fn expect_widens_little(is_emoji: Bool, recipe: Pieces, spacing: u8) {
   }
 
   count = 8
-  paragraphs = List.filled(count, paragraph.map(piece => String.of_codes(piece)))
+  pieces = paragraph.map(piece => String.of_codes(piece)).repeat(count)
   for assembly in Assembly.all {
-    string = assembly.make(paragraphs, wide)
+    string = assembly.make(pieces, paragraph.size)
     expect_holds(string, paragraph.flatten().repeat(count))
     widened = if is_emoji { string.memory().four_byte } else { string.memory().two_byte }
     expect widened.characters <= count * (1 + 2 * reach)
@@ -278,7 +280,7 @@ fn expect_at_most(limit: Int, width: Width, string: String, text: Str) {
 
   // The wide text is really gone, and hasn't just been left out of the report.
   expect stale_bytes(string.rope) <= string.memory().total_bytes()
-  codes = text.chars.map(char => u32(char))
+  codes = codes_of_text(text)
   expect_holds(string, codes)
   fresh = String.of_codes(codes)
   expect string == fresh and string.hash() == fresh.hash()
@@ -678,23 +680,10 @@ fn random_piece(edit rng: random.Rng) -> List<u32> {
   List.filled_by(rng.between(1, 2), _ => random_field(edit rng)).flatten()
 }
 
-// The ways to make a string longer with copies of one piece.
-type Repetition = append | prepend | insert_in_middle | push
+// The ways that make a string longer by one edit after another.
+const repetitions: [Assembly] = [:append, :prepend, :insert_in_middle, :push]
 
-fn Repetition.make(self, codes: [u32], count: Int) -> String {
-  piece = String.of_codes(codes)
-  var string = String.new()
-  for done in 0..count {
-    match self {
-      :append => string.append(piece)
-      :prepend => string.insert(0, piece)
-      :insert_in_middle => string.insert(done / 2 * codes.size, piece)
-      :push => for code in codes { string.push(code) }
-    }
-  }
-
-  string
-}
+type Repetition = Assembly where repetitions.has(it)
 
 test "edits to a string that repeats agree with a plain list, and are laid out well" (
   seed: u16,
@@ -704,7 +693,8 @@ test "edits to a string that repeats agree with a plain list, and are laid out w
   set_time_limit(120s)
   var rng = random.new(seed)
   piece = random_piece(edit rng)
-  var twins = Twins { string: repetition.make(piece, 6), model: piece.repeat(6) }
+  string = repetition.make(List.filled(6, String.of_codes(piece)))
+  var twins = Twins { string, model: piece.repeat(6) }
   for (step, _) in steps { twins.apply(step) }
 }
 
@@ -730,11 +720,11 @@ fn LocalCall.make(self, edit string: String, start: Int, end: Int, new: String) 
 test "a small edit or a slice only copies the text near it, whatever a string repeats" {
   set_time_limit(120s)
   var rng = random.new(each(0..300))
-  piece = random_piece(edit rng)
-  var original = Repetition.all[rng.below(Repetition.all.size)].make(piece, 1 << rng.below(4))
-  while original.size() < 2_000_000 { original.append(copy original) }
+  piece = String.of_codes(random_piece(edit rng))
+  repetition = repetitions[rng.below(repetitions.size)]
+  original = doubled_to(2_000_000, repetition.make(List.filled(1 << rng.below(4), piece)))
   for call in LocalCall.all {
-    start = original.size() / 2 + rng.below(8 * piece.size)
+    start = original.size() / 2 + rng.below(8 * piece.size())
     end = start + rng.between(1, 300)
     new = String.of_codes(run_of(Width.all[rng.below(3)], 1 << rng.below(9)))
     var string = copy original
@@ -743,8 +733,7 @@ test "a small edit or a slice only copies the text near it, whatever a string re
 }
 
 test "a third of the longest string is sliced out without going through the rest" {
-  var string = String.of_text("a")
-  for _ in 0..56 { string.append(copy string) }
+  string = doubled_to(1 << 56, String.of_text("a"))
   third = string.size() / 3
   expect sim.bytes_allocated(() => { _ = string.slice(third, 2 * third) }) < 300_000
 }
@@ -753,8 +742,7 @@ test "what a call copies goes by the logarithm of the string's size, whatever it
   set_time_limit(120s)
   bits = each(20..=54)
   var rng = random.new(bits)
-  var original = String.of_codes(random_piece(edit rng))
-  while original.size() < 1 << bits { original.append(copy original) }
+  original = doubled_to(1 << bits, String.of_codes(random_piece(edit rng)))
   for call in LocalCall.all {
     (a, b) = (rng.below(original.size()), rng.below(original.size()))
     start = min(a, b)
@@ -795,15 +783,19 @@ test "bursts of typing agree with a plain list, and leave the copies for undo al
   twins.expect_versions_unchanged()
 }
 
-// Builds a string backward, a piece at a time, so its chunks differ from those of `of_codes`.
-fn in_pieces(codes: [u32], piece_size: Int) -> String {
-  var string = String.new()
-  for piece in reverse codes.chunks(piece_size).list() { string.insert(0, String.of_codes(piece)) }
+fn pieces_of(codes: [u32], piece_size: Int) -> List<String> {
+  codes.chunks(piece_size).map(piece => String.of_codes(piece))
+}
+
+// Appends a string to itself until it has at least this many characters, nearly all of them shared.
+fn doubled_to(size: Int, take string: String) -> String {
+  while string.size() < size { string.append(copy string) }
   string
 }
 
+// The second string is built backward, so its chunks differ from those of the first.
 fn expect_compares_like_lists(a: [u32], b: [u32], piece_size: Int) {
-  (left, right) = (String.of_codes(a), in_pieces(b, piece_size))
+  (left, right) = (String.of_codes(a), Assembly.prepend.make(pieces_of(b, piece_size)))
   expect left.compare(right) == if a < b { :less } else if a == b { :equal } else { :greater }
   expect right.compare(left) == if b < a { :less } else if a == b { :equal } else { :greater }
   expect (left == right) == (a == b) and (right == left) == (a == b)
@@ -812,7 +804,8 @@ fn expect_compares_like_lists(a: [u32], b: [u32], piece_size: Int) {
 
 test "the same characters at different widths are equal, and hash alike" {
   codes = run_of(:one, 1000) + run_of(:four, 1) + run_of(:one, 3000) + run_of(:two, 1)
-  expect shapes_of(String.of_codes(codes)) != shapes_of(in_pieces(codes, 1000))
+  expect shapes_of(String.of_codes(codes))
+    != shapes_of(Assembly.prepend.make(pieces_of(codes, 1000)))
   expect_compares_like_lists(codes, codes, 1000)
 }
 
@@ -874,7 +867,7 @@ test "one emoji adds three bytes to a long string" {
 
 fn expect_round_trip(text: Str) {
   string = String.of_text(text)
-  expect_holds(string, text.chars.map(char => u32(char)))
+  expect_holds(string, codes_of_text(text))
   expect string.to_text() == text and string.to_text_lossy() == text and "{string}" == text
 }
 
@@ -1026,7 +1019,8 @@ test "every short pattern of two letters is found where a list has it" {
 }
 
 test "a match is found across seams" (runs: Runs, place: Place, before: u8, size: u16, new: Run) {
-  twins = Twins { string: in_pieces(codes_of(runs), 300), model: codes_of(runs) }
+  codes = codes_of(runs)
+  twins = Twins { string: Assembly.prepend.make(pieces_of(codes, 300)), model: codes }
   start = max(twins.position(place) - before, 0)
   pattern = twins.model[start..].first_items(Int(size) % 3000)
   expect_search(twins.string, pattern, codes_of([new]), start)
@@ -1110,8 +1104,7 @@ fn panics_on_copy(original: String, change: fn(edit String)) -> Bool {
 }
 
 test "a string can have 2^56 characters, and panics at one more" {
-  var string = String.of_text("a")
-  for _ in 0..56 { string.append(copy string) }
+  var string = doubled_to(1 << 56, String.of_text("a"))
 
   // This opens the last chunk, which then has room for more.
   if each(false, true) {
@@ -1299,8 +1292,7 @@ test "a CR and its LF are one break wherever they're stored, however the string 
 }
 
 test "lines and offsets are found in the longest string" {
-  var string = String.of_text("\n🎉a\r")
-  for _ in 0..54 { string.append(copy string) }
+  string = doubled_to(1 << 56, String.of_text("\n🎉a\r"))
   expect string.size() == 1 << 56 and string.line_count() == (1 << 54) + 2
   expect string.size_in(:utf8) == 7 << 54 and string.size_in(:utf16) == 5 << 54
   expect string.line(1 << 54) == String.of_text("🎉a")
@@ -1323,14 +1315,11 @@ test "a column counts in the unit that's asked for, and stops at the end of its 
 }
 
 test "the counts don't overflow when the longest string is all breaks, or all emoji" {
-  var breaks = String.of_text(each("\n", "\r")), emoji = String.of_text("🎉")
-  for _ in 0..56 {
-    breaks.append(copy breaks)
-    emoji.append(copy emoji)
-  }
+  size = 1 << 56
+  var breaks = doubled_to(size, String.of_text(each("\n", "\r")))
+  var emoji = doubled_to(size, String.of_text("🎉"))
 
   // This opens the last chunk of each.
-  size = 1 << 56
   if each(false, true) {
     breaks.set(size - 1, '\r')
     emoji.set(size - 1, 0x1_f600)
@@ -1411,8 +1400,7 @@ test "the end of a string is in bounds, and what's past it isn't" {
 }
 
 test "going through the lines doesn't read the whole of a long one, and stops after the last" {
-  var string = String.of_text("a")
-  for _ in 0..55 { string.append(copy string) }
+  var string = doubled_to(1 << 55, String.of_text("a"))
   string.append(String.of_text("\r\nb\r"))
   var rest = string.lines()
   for size in [1 << 55, 1, 0] { expect rest.next().map(line => Int(line.size())) == size }
@@ -1420,8 +1408,7 @@ test "going through the lines doesn't read the whole of a long one, and stops af
 }
 
 test "a line that's nearly all of the longest string is sliced out, straight after an edit" {
-  var string = String.of_text("a")
-  for _ in 0..56 { string.append(copy string) }
+  var string = doubled_to(1 << 56, String.of_text("a"))
   string.set(5, '\n')
   expect string.line(1).size() == (1 << 56) - 6
   expect string.lines().map(line => Int(line.size())) == [5, (1 << 56) - 6]
@@ -1466,8 +1453,6 @@ fn expect_cases(codes: [u32], upper: [u32], lower: [u32]) {
   expect_holds(string.in_case(:lower, 0, codes.size), lower)
 }
 
-fn codes_of_text(text: Str) -> List<u32> { text.chars.map(char => u32(char)) }
-
 fn expect_text_cases(text: Str, upper: Str, lower: Str) {
   expect_cases(codes_of_text(text), codes_of_text(upper), codes_of_text(lower))
 }
@@ -1509,8 +1494,7 @@ test "changing case around an emoji leaves the report as it was" {
 }
 
 test "case is changed at the end of the longest string" {
-  var string = String.of_text("ab\r\n")
-  for _ in 0..54 { string.append(copy string) }
+  var string = doubled_to(1 << 56, String.of_text("ab\r\n"))
   string.uppercase_range((1 << 56) - 4, 1 << 56)
   expect string.size() == 1 << 56 and string.line_count() == (1 << 54) + 1
   expect string.line((1 << 54) - 1) == String.of_text("AB")
@@ -1625,8 +1609,7 @@ test "changing case only takes memory near the characters that change" (
 ) {
   set_time_limit(120s)
   filler = codes_of(runs) + ['.']
-  var original = String.of_codes(in_case(filler, 0, filler.size, case))
-  while original.size() < 140_000 { original.append(copy original) }
+  var original = doubled_to(140_000, String.of_codes(in_case(filler, 0, filler.size, case)))
   (start, end) = (Int(margins.0), original.size() - margins.1)
   var changes = 0
   for (cased, place) in sprinkles {

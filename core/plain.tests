@@ -59,6 +59,8 @@ pub fn codes_of(runs: [Run]) -> List<u32> {
   runs.flat_map(run => run_of(run.width, run.length.size + Int(run.extra % 8), run.extra))
 }
 
+pub fn codes_of_text(text: Str) -> List<u32> { text.chars.map(char => u32(char)) }
+
 // How many characters on each side of it a character of this width may widen.
 pub table reach_of(width: Width) -> Int {
   :one  => 0
