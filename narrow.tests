@@ -699,21 +699,17 @@ test "edits to a string that repeats agree with a plain list, and are laid out w
 }
 
 // The calls whose time mustn't depend on how much text there is around them.
-type LocalCall = remove | insert | set | head | tail | append | paste | uppercase | lowercase
-
-fn LocalCall.make(self, edit string: String, start: Int, end: Int, new: String) {
-  match self {
-    :remove => string.remove_range(start, end)
-    :insert => string.insert(start, new)
-    :set => string.set(start, new.at(0))
-    :head => string = string.slice(0, end)
-    :tail => string = string.slice(start, string.size())
-    :append => string.append(string.slice(start, string.size()))
-    :paste => string.replace_range(start, end, copy string)
-    :uppercase => string.uppercase_range(start, end)
-    :lowercase => string.lowercase_range(start, end)
-  }
-}
+const local_calls: [Call] = [
+  :remove_range,
+  :insert,
+  :set,
+  :head,
+  :tail,
+  :append_tail,
+  :paste_itself,
+  :uppercase_range,
+  :lowercase_range,
+]
 
 // Text can't be laid out again without being copied, so the bytes that a call allocates show both
 // its work and what it stops sharing, on any machine.
@@ -723,7 +719,7 @@ test "a small edit or a slice only copies the text near it, whatever a string re
   piece = String.of_codes(random_piece(edit rng))
   repetition = repetitions[rng.below(repetitions.size)]
   original = doubled_to(2_000_000, repetition.make(List.filled(1 << rng.below(4), piece)))
-  for call in LocalCall.all {
+  for call in local_calls {
     start = original.size() / 2 + rng.below(8 * piece.size())
     end = start + rng.between(1, 300)
     new = String.of_codes(run_of(Width.all[rng.below(3)], 1 << rng.below(9)))
@@ -743,10 +739,10 @@ test "what a call copies goes by the logarithm of the string's size, whatever it
   bits = each(20..=54)
   var rng = random.new(bits)
   original = doubled_to(1 << bits, String.of_codes(random_piece(edit rng)))
-  for call in LocalCall.all {
+  for call in local_calls {
     (a, b) = (rng.below(original.size()), rng.below(original.size()))
     start = min(a, b)
-    end = if call is :uppercase | :lowercase { start + 1 } else { max(a, b) }
+    end = if call is :uppercase_range | :lowercase_range { start + 1 } else { max(a, b) }
     new = String.of_codes(random_field(edit rng))
     var string = copy original
     expect sim.bytes_allocated(() => call.make(edit string, start, end, new)) < 8000 * bits
@@ -1031,52 +1027,57 @@ test "long stretches between matches, and a long replacement" {
   expect_search(String.of_codes([u32(1)] + long + [1, 2, 1] + long), [1], long, 1)
 }
 
-// Each call that takes a position, or a range from `start` to `end`.
+// Each call that takes a position, or a range from `start` to `end`, and some common uses of them.
 type Call =
   | at
   | set
   | insert
   | find
-  | find_nothing
   | slice
   | replace_range
   | remove_range
   | uppercase_range
   | lowercase_range
+  | head
+  | tail
+  | append_tail
+  | paste_itself
 
-fn Call.make(self, original: String, start: Int, end: Int) {
-  var string = copy original
+// `other` is the text that the call puts in or looks for, if it takes any.
+fn Call.make(self, edit string: String, start: Int, end: Int, other: String) {
   match self {
     :at => _ = string.at(start)
-    :set => string.set(start, 'x')
-    :insert => string.insert(start, String.new())
-    :find => _ = string.find(String.of_text("xy"), start)
-    :find_nothing => _ = string.find(String.new(), start)
-    :slice => _ = string.slice(start, end)
-    :replace_range => string.replace_range(start, end, String.new())
+    :set => string.set(start, other.get(0) else 'x')
+    :insert => string.insert(start, other)
+    :find => _ = string.find(other, start)
+    :slice => string = string.slice(start, end)
+    :replace_range => string.replace_range(start, end, other)
     :remove_range => string.remove_range(start, end)
     :uppercase_range => string.uppercase_range(start, end)
     :lowercase_range => string.lowercase_range(start, end)
+    :head => string = string.slice(0, end)
+    :tail => string = string.slice(start, string.size())
+    :append_tail => string.append(string.slice(start, string.size()))
+    :paste_itself => string.replace_range(start, end, copy string)
   }
 }
 
 fn Call.is_in_bounds(self, size: Int, start: Int, end: Int) -> Bool {
   match self {
     :at | :set => 0 <= start < size
-    :insert | :find | :find_nothing => 0 <= start <= size
-    :slice | :replace_range | :remove_range | :uppercase_range | :lowercase_range =>
+    :insert | :find | :tail | :append_tail => 0 <= start <= size
+    :head => 0 <= end <= size
+    :slice | :replace_range | :remove_range | :uppercase_range | :lowercase_range | :paste_itself =>
       0 <= start <= end <= size
   }
 }
 
-fn Call.panics(self, string: String, start: Int, end: Int) -> Bool {
-  sim.allow_panics(1000)
-  tasks.isolated(() => @make(string, start, end)) catch _ { return true }
-  false
+fn Call.panics(self, original: String, start: Int, end: Int, other: String = String.new()) -> Bool {
+  panics_on_copy(original, (edit string) => @make(edit string, start, end, other))
 }
 
 test "a call panics if it's out of bounds, and only then" {
-  call = each(Call.all)
+  (call, other) = (each(Call.all), String.of_text(each("", "xy")))
   var string = String.of_codes(run_of(:one, each(0, 5, 6000)))
 
   // After a removal, the tree still has positions that the string doesn't.
@@ -1086,7 +1087,7 @@ test "a call panics if it's out of bounds, and only then" {
   for start in positions {
     expect (string.get(start) is none) == not Call.at.is_in_bounds(size, start, start)
     for end in positions {
-      expect call.panics(string, start, end) == not call.is_in_bounds(size, start, end)
+      expect call.panics(string, start, end, other) == not call.is_in_bounds(size, start, end)
     }
   }
 }
