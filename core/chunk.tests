@@ -1,9 +1,5 @@
+import ./fixtures { chunk_of }
 import ./plain { edge_codes, encoded, holds, narrowest_of, run_of }
-
-fn chunk_of(codes: [u32]) -> Chunk {
-  bytes = encoded(codes, :four)
-  Chunk.of(Span { width: :four, bytes })
-}
 
 fn expect_splice(codes: [u32], start: Size, end: Size, new: [u32]) {
   var chunk = chunk_of(codes)

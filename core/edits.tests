@@ -1,5 +1,5 @@
-import ./plain { decoded, encoded, expect_good_layout, in_case, run_of }
-import ./tree { expect_balanced }
+import ./plain { encoded, expect_good_layout, in_case, run_of }
+import ./tree { chunks_of, expect_balanced }
 import ./width { Width }
 
 fn tree_of(codes: [u32]) -> Tree {
@@ -7,17 +7,6 @@ fn tree_of(codes: [u32]) -> Tree {
   var packer = Packer.new()
   packer.add_span(Span { width: :four, bytes })
   Tree.over(leaves_of(packer))
-}
-
-fn chunks_of(tree: Tree) -> List<(Width, List<u32>)> {
-  var chunks = List<(Width, List<u32>)>(), position: Size = 0
-  while position < tree.size {
-    span = tree.locate(position).span
-    chunks.push((span.width, decoded(span.bytes, span.width)))
-    position += span.size()
-  }
-
-  chunks
 }
 
 fn expect_holds(tree: Tree, codes: [u32]) {

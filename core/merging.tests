@@ -1,15 +1,12 @@
-import ./plain { decoded, encoded, expect_good_layout, run_of }
+import ./fixtures { chunk_of, contents_of }
+import ./plain { expect_good_layout, run_of }
 import ./width { Width }
 
 // Merges some chunks, checks them, and returns their shapes.
 fn shapes_after_merging(parts: [List<u32>]) -> List<(Width, Int)> {
-  var chunks = parts.map(codes => {
-    bytes = encoded(codes, :four)
-    Chunk.of(Span { width: :four, bytes })
-  })
-
+  var chunks = parts.map(codes => chunk_of(codes))
   merge_neighbors(edit chunks)
-  stored = chunks.map(chunk => (chunk.width, decoded(chunk.span().bytes, chunk.width)))
+  stored = chunks.map(chunk => contents_of(chunk.span()))
   expect stored.flat_map(chunk => chunk.1) == parts.flatten()
   expect_good_layout(stored)
   chunks.map(chunk => (chunk.width, Int(chunk.size())))

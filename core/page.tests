@@ -1,25 +1,19 @@
-import ./plain { Run, codes_of, decoded, encoded, expect_good_layout, run_of }
+import ./fixtures { read_chunks }
+import ./plain { Run, byte_count, codes_of, encoded, expect_good_layout, run_of }
 import ./tally { expect_tally_of }
 
 // Checks that a page is within its limit, and that its chunks account for all of its bytes.
 pub fn expect_well_formed(page: Page) {
   expect page.bytes.size <= 4096
-  expect spans_in(page).sum(span => span.bytes.size) == page.bytes.size
-  expect page.has_one_chunk() == (spans_in(page).size == 1)
+  chunks = chunks_in(page)
+  expect chunks.sum(((width, codes)) => codes.size * byte_count(width)) == page.bytes.size
+  expect page.has_one_chunk() == (chunks.size == 1)
   expect page.first_shape() == Shape.of(page.locate(0).span)
   expect page.last_shape() == Shape.of(page.locate(page.size() - 1).span)
 }
 
-fn spans_in(page: Page) -> List<Span> {
-  var spans = List<Span>(), position: Size = 0
-  while position < page.size() {
-    found = page.locate(position)
-    expect found.start == position and page.locate(found.end() - 1).start == position
-    spans.push(found.span)
-    position = found.end()
-  }
-
-  spans
+fn chunks_in(page: Page) -> List<(Width, List<u32>)> {
+  read_chunks(page.size(), position => page.locate(position))
 }
 
 // Packs characters that arrive in pieces of the given size.
@@ -40,7 +34,7 @@ test "packing keeps the characters, in narrow chunks that can't be merged" (runs
     var chunks = List<(Width, List<u32>)>()
     for page in packed(codes, piece_size) {
       expect_well_formed(page)
-      for span in spans_in(page) { chunks.push((span.width, decoded(span.bytes, span.width))) }
+      chunks.append(chunks_in(page))
     }
 
     expect chunks.flat_map(chunk => chunk.1) == codes
@@ -50,12 +44,12 @@ test "packing keeps the characters, in narrow chunks that can't be merged" (runs
 
 test "small chunks share a page, up to its limit" {
   codes = (run_of(:one, 100) + run_of(:four, 1)).repeat(8)
-  expect packed(codes, 1).map(page => Int(spans_in(page).size)) == [7, 7, 2]
+  expect packed(codes, 1).map(page => Int(chunks_in(page).size)) == [7, 7, 2]
 }
 
 test "a page's tally is that of all its chunks" {
   codes = (run_of(:one, 100) + [0x0d, 0x1_f389, 0x0d, 0x0a] + run_of(:two, 200)).repeat(each(1..=5))
   for page in packed(codes, 1) {
-    expect_tally_of(page.tally(), spans_in(page).flat_map(span => decoded(span.bytes, span.width)))
+    expect_tally_of(page.tally(), chunks_in(page).flat_map(chunk => chunk.1))
   }
 }

@@ -1,6 +1,6 @@
-import ./plain { decoded, encoded, run_of }
+import ./plain { decoded, run_of }
 import ./tally { expect_tally_of }
-import ./tree { expect_balanced }
+import ./tree { expect_balanced, leaf_of }
 
 // Checks the tree's balance, and what the rope keeps about its open chunk.
 pub fn expect_consistent(rope: Rope) {
@@ -28,12 +28,7 @@ fn codes_between(rope: Rope, start: Size, end: Size) -> List<u32> {
 // Returns tiny chunks, with one in the middle that's open and has grown.
 fn with_open_chunk() -> (Rope, List<u32>) {
   runs = List.filled_by(20, i => run_of(:one, 1 + i % 3, 3 * i))
-  chunks = runs.map(run => {
-    bytes = encoded(run, :one)
-    Chunk.of(Span { width: :one, bytes })
-  })
-
-  var rope = Rope.of_tree(Tree.over(chunks.map(chunk => Tree.leaf(Page.of_chunk(chunk)))))
+  var rope = Rope.of_tree(Tree.over(runs.map(run => leaf_of(run))))
   var codes = runs.flatten()
   rope.splice(20, 20, Span { width: :one, bytes: "xyz".bytes })
   codes.replace_range(20, 20, ['x', 'y', 'z'])
@@ -62,11 +57,8 @@ test "a slice has the open chunk's edits, wherever it starts and ends" {
 test "a mark counts the open chunk as it is now, whatever is on each side of its seams" {
   choices: [u8] = "a\r\n".bytes
   (before, after) = (each(choices), each(choices))
-  parts: List<List<u8>> = [[before], [each(choices), 'b', each(choices)], [after]]
-  leaves = parts.map(bytes => {
-    Tree.leaf(Page.of_chunk(Chunk.of(Span { width: :one, bytes })))
-  })
-
+  parts: List<List<u32>> = [[before], [each(choices), 'b', each(choices)], [after]]
+  leaves = parts.map(codes => leaf_of(codes))
   var rope = Rope.of_tree(Tree.over(leaves))
   new: List<u8> = [each(choices), 0xe9, 'c', each(choices)]
   rope.splice(1, 4, Span { width: :one, bytes: new })

@@ -1,9 +1,8 @@
 import random
-import ./chunk { Chunk }
+import ./fixtures { chunk_of, read_chunks }
 import ./page { expect_well_formed }
-import ./plain { decoded, encoded }
-import ./span { Span }
 import ./tally { expect_tally_of }
+import ./width { Width }
 
 // Each character is a different number, so any that's out of place is seen. The chunks are tiny,
 // which makes a deep tree from little text.
@@ -18,19 +17,10 @@ fn numbered(first: Int, chunk_count: Int) -> (Tree, List<u32>) {
   (Tree.over(leaves), all)
 }
 
-fn leaf_of(codes: [u32]) -> Tree {
-  bytes = encoded(codes, :four)
-  Tree.leaf(Page.of_chunk(Chunk.of(Span { width: :four, bytes })))
-}
+pub fn leaf_of(codes: [u32]) -> Tree { Tree.leaf(Page.of_chunk(chunk_of(codes))) }
 
-fn codes_in(tree: Tree) -> List<u32> {
-  var codes = List<u32>()
-  while codes.size < tree.size {
-    span = tree.locate(codes.size).span
-    codes.append(decoded(span.bytes, span.width))
-  }
-
-  codes
+pub fn chunks_of(tree: Tree) -> List<(Width, List<u32>)> {
+  read_chunks(tree.size, position => tree.locate(position))
 }
 
 // Checks the tree's balance, and all the sizes and tallies that it keeps.
@@ -60,7 +50,7 @@ pub fn expect_balanced(tree: Tree, is_root: Bool = true) {
 
 fn expect_holds(tree: Tree, codes: [u32]) {
   expect_balanced(tree)
-  expect codes_in(tree) == codes
+  expect chunks_of(tree).flat_map(chunk => chunk.1) == codes
 }
 
 // These give trees of each height up to three, with roots that are as full and as empty as can be.
