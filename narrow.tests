@@ -5,25 +5,29 @@ import xxh
 import ./core/builder { batch_bytes, min_shared_size }
 import ./core/casing { Case }
 import ./core/edits { max_listed_size }
+import ./core/fixtures { contents_of }
 import ./core/layout { target_chunk_bytes }
 import ./core/plain {
-  Length, Run, byte_count, codes_of, codes_of_text, counted_codes, decoded, edge_codes,
-  expect_good_layout, farthest_from_wide, found_in, hashed_form, holds, in_case, line_ranges,
-  narrowest_of, reach_of, replaced_in, run_of, utf16_size, utf8_size, width_changers,
+  Length, Run, byte_count, codes_of, codes_of_text, counted_codes, edge_codes, expect_good_layout,
+  farthest_from_wide, found_in, hashed_form, holds, in_case, line_ranges, narrowest_of, reach_of,
+  replaced_in, run_of, width_changers,
 }
 import ./core/prefix { expect_prefix_of }
-import ./core/width { Width }
 import ./core/rope { expect_consistent, stale_bytes }
-
-type Runs = List<Run> where it.size <= 6
+import ./core/width { Width }
+import ./tests/helpers/calls { Call }
+import ./tests/helpers/counting { expect_counts_at, offsets_in, positions_near_seams }
+import ./tests/helpers/making { Assembly, Runs, doubled_to, pieces_of, with_case }
 
 fn chunks_of(string: String) -> List<(Width, List<u32>)> {
-  string.spans().map(span => (span.width, decoded(span.bytes, span.width)))
+  string.spans().map(span => contents_of(span))
 }
 
 fn shapes_of(string: String) -> List<(Width, Int)> {
   chunks_of(string).map(((width, codes)) => (width, Int(codes.size)))
 }
+
+pub fn chunk_sizes_of(string: String) -> List<Int> { string.spans().map(span => Int(span.size())) }
 
 // Checks a string's characters, and every rule about how they're stored.
 fn expect_holds(string: String, codes: [u32]) {
@@ -186,48 +190,6 @@ test "making quotes curly doesn't widen the text to the size of its emoji" {
   expect curly.memory().total_bytes() < curly.size() * 9 / 4
 }
 
-// The ways to make one string out of pieces, each of which leaves it with different chunks.
-type Assembly = append | prepend | insert_in_middle | push | join | overwrite | trim_and_append
-
-// `:trim_and_append` first collects the pieces into lines, and the others take them one at a time.
-fn Assembly.make(self, pieces: [String], pieces_per_line: Int = 1) -> String {
-  var string = String.new()
-  match self {
-    :append => for piece in pieces { string.append(piece) }
-    :prepend => for piece in reverse pieces { string.insert(0, piece) }
-    :insert_in_middle => {
-      half = pieces.size / 2
-      var middle = 0
-      for i in 0..half {
-        string.insert(middle, pieces[pieces.size - 1 - i])
-        string.insert(middle, pieces[i])
-        middle += pieces[i].size()
-      }
-
-      if pieces.size % 2 == 1 { string.insert(middle, pieces[half]) }
-    }
-    :push => for code in pieces.flat_map(piece => piece.to_codes()) { string.push(code) }
-    :join => string = join(pieces)
-    :overwrite => {
-      wide = narrowest_of(pieces.flat_map(piece => piece.to_codes()))
-      string = String.of_codes(run_of(wide, pieces.sum(piece => piece.size())))
-      var start = 0
-      for piece in pieces {
-        string.replace_range(start, start + piece.size(), piece)
-        start += piece.size()
-      }
-    }
-    :trim_and_append => for parts in pieces.chunks(pieces_per_line) {
-      var line = String.new()
-      for piece in parts { line.append(piece) }
-      line.push('\n')
-      string.append(line.slice(0, line.size() - 1))
-    }
-  }
-
-  string
-}
-
 type PieceSize = Int where 4 <= it <= 140
 type Pieces = List<(PieceSize, Bool)> where 1 <= it.size <= 6
 
@@ -363,10 +325,10 @@ test "a string can be put inside itself" {
 
 // Picks a position. Most mistakes would be at a seam between chunks, so it favors those.
 type Place = anywhere(u16) | near_seam(u8, Nudge)
-type Nudge = Int where -2 <= it <= 2
+pub type Nudge = Int where -2 <= it <= 2
 
 // Picks a character. Most mistakes would be where the width changes, so it favors those.
-type Keystroke = ordinary(Width) | edge(u8) | other(u32)
+pub type Keystroke = ordinary(Width) | edge(u8) | other(u32)
 
 fn Keystroke.code(self) -> u32 {
   match self {
@@ -390,13 +352,13 @@ type Step =
   | change_case(Place, Place, Case)
 
 // A string and a plain list that take the same steps, along with all of their earlier versions.
-type Twins { string: String, model: List<u32>, earlier: List<(String, List<u32>)> = [] }
+data Twins { string: String, model: List<u32>, earlier: List<(String, List<u32>)> = [] }
 
 fn Twins.position(self, place: Place) -> Int {
   match place {
     :anywhere(number) => Int(number) % (@model.size + 1)
     :near_seam(number, nudge) => {
-      sizes = @string.spans().map(span => Int(span.size()))
+      sizes = chunk_sizes_of(@string)
       (sizes[..Int(number) % (sizes.size + 1)].sum() + nudge).clamp(0, @model.size)
     }
   }
@@ -473,7 +435,7 @@ fn Twins.apply(edit self, step: Step) {
 // The chunks, and so the report, may only change if one of them would break a rule as it was.
 fn Twins.change_case(edit self, start: Int, end: Int, case: Case) {
   (shapes, memory, ranges) = (shapes_of(@string), @string.memory(), line_ranges(@model))
-  @string = @string.in_case(case, start, end)
+  @string = with_case(@string, case, start, end)
   @model = in_case(@model, start, end, case)
   expect line_ranges(@model) == ranges and @string.line_count() == ranges.size
   var seam = 0
@@ -779,16 +741,6 @@ test "bursts of typing agree with a plain list, and leave the copies for undo al
   twins.expect_versions_unchanged()
 }
 
-fn pieces_of(codes: [u32], piece_size: Int) -> List<String> {
-  codes.chunks(piece_size).map(piece => String.of_codes(piece))
-}
-
-// Appends a string to itself until it has at least this many characters, nearly all of them shared.
-fn doubled_to(size: Int, take string: String) -> String {
-  while string.size() < size { string.append(copy string) }
-  string
-}
-
 // The second string is built backward, so its chunks differ from those of the first.
 fn expect_compares_like_lists(a: [u32], b: [u32], piece_size: Int) {
   (left, right) = (String.of_codes(a), Assembly.prepend.make(pieces_of(b, piece_size)))
@@ -1027,41 +979,6 @@ test "long stretches between matches, and a long replacement" {
   expect_search(String.of_codes([u32(1)] + long + [1, 2, 1] + long), [1], long, 1)
 }
 
-// Each call that takes a position, or a range from `start` to `end`, and some common uses of them.
-type Call =
-  | at
-  | set
-  | insert
-  | find
-  | slice
-  | replace_range
-  | remove_range
-  | uppercase_range
-  | lowercase_range
-  | head
-  | tail
-  | append_tail
-  | paste_itself
-
-// `other` is the text that the call puts in or looks for, if it takes any.
-fn Call.make(self, edit string: String, start: Int, end: Int, other: String) {
-  match self {
-    :at => _ = string.at(start)
-    :set => string.set(start, other.get(0) else 'x')
-    :insert => string.insert(start, other)
-    :find => _ = string.find(other, start)
-    :slice => string = string.slice(start, end)
-    :replace_range => string.replace_range(start, end, other)
-    :remove_range => string.remove_range(start, end)
-    :uppercase_range => string.uppercase_range(start, end)
-    :lowercase_range => string.lowercase_range(start, end)
-    :head => string = string.slice(0, end)
-    :tail => string = string.slice(start, string.size())
-    :append_tail => string.append(string.slice(start, string.size()))
-    :paste_itself => string.replace_range(start, end, copy string)
-  }
-}
-
 fn Call.is_in_bounds(self, size: Int, start: Int, end: Int) -> Bool {
   match self {
     :at | :set => 0 <= start < size
@@ -1119,68 +1036,6 @@ test "a string can have 2^56 characters, and panics at one more" {
   expect panics_on_copy(string, (edit full) => full.insert(0, String.of_text("ab")))
   expect panics_on_copy(string, (edit full) => full.append(copy full))
   expect panics_on_copy(string, (edit full) => { full = join([full, String.of_text("a")]) })
-}
-
-// Returns the offset of each position, up to and including the size.
-fn offsets_in(codes: [u32], unit: Unit) -> List<Int> {
-  var offsets: List<Int> = [0]
-  for index, code in codes {
-    offsets.push(
-      offsets[index] + match unit {
-        :characters => 1
-        :utf8 => utf8_size(code)
-        :utf16 => utf16_size(code)
-      }
-    )
-  }
-
-  offsets
-}
-
-// Returns the positions at each end of a string, and around the seams between its chunks.
-fn positions_near_seams(string: String) -> List<Int> {
-  var positions: List<Int> = [0], seam = 0
-  for span in string.spans() {
-    positions.extend([seam + 1, seam + span.size() / 2, seam + span.size() - 1, seam + span.size()])
-    seam += span.size()
-  }
-
-  positions.sort()
-  positions.dedup()
-  positions
-}
-
-// Checks all that a string counts at some positions, against counting through a plain list.
-fn expect_counts_at(string: String, codes: [u32], positions: [Int], units: [Unit] = Unit.all) {
-  ranges = line_ranges(codes)
-  expect string.line_count() == ranges.size
-  expect string.lines().map(line => line.to_codes()) == ranges.map(((a, b)) => copy codes[a..b])
-  for position in positions {
-    line = ranges.partition_point(range => range.0 <= position) - 1
-    (start, end) = ranges[line]
-    expect string.line_of(position) == line
-    expect string.line_start(line) == start and string.line_end(line) == end
-    expect string.line(line).to_codes() == codes[start..end]
-  }
-
-  expect string.size_in(:utf8) == string.to_text_lossy().size
-  for unit in units {
-    offsets = offsets_in(codes, unit)
-    expect string.size_in(unit) == offsets[codes.size]
-    for position in positions {
-      expect string.offset_of(position, unit) == offsets[position]
-      line = ranges.partition_point(range => range.0 <= position) - 1
-      (start, end) = ranges[line]
-      column = offsets[min(position, end)] - offsets[start]
-      expect string.location_of(position, unit) == Location { line, column }
-      expect string.position_at(line, Int.max_value(), unit) == end
-      size = if position < codes.size { offsets[position + 1] - offsets[position] } else { 1 }
-      for inside in 0..size {
-        expect string.position_of(offsets[position] + inside, unit) == position
-        expect string.position_at(line, column + inside, unit) == min(position, end)
-      }
-    }
-  }
 }
 
 fn up_to(last: Int) -> List<Int> { List.filled_by(last + 1, number => number) }
@@ -1438,20 +1293,10 @@ test "a language server's edit is applied, even if it ends past a line or the do
   expect document == String.of_text("x\r\n🎉")
 }
 
-fn String.in_case(self, case: Case, start: Int, end: Int) -> String {
-  var string = copy self
-  match case {
-    :upper => string.uppercase_range(start, end)
-    :lower => string.lowercase_range(start, end)
-  }
-
-  string
-}
-
 fn expect_cases(codes: [u32], upper: [u32], lower: [u32]) {
   string = String.of_codes(codes)
-  expect_holds(string.in_case(:upper, 0, codes.size), upper)
-  expect_holds(string.in_case(:lower, 0, codes.size), lower)
+  expect_holds(with_case(string, :upper, 0, codes.size), upper)
+  expect_holds(with_case(string, :lower, 0, codes.size), lower)
 }
 
 fn expect_text_cases(text: Str, upper: Str, lower: Str) {
@@ -1461,8 +1306,8 @@ fn expect_text_cases(text: Str, upper: Str, lower: Str) {
 test "a range is put in upper or lower case, and the rest is left alone" {
   expect_text_cases("Hello, Wörld!", "HELLO, WÖRLD!", "hello, wörld!")
   string = String.of_text("Hello, Wörld!")
-  expect string.in_case(:upper, 7, 10) == String.of_text("Hello, WÖRld!")
-  expect string.in_case(:upper, 5, 5) == string
+  expect with_case(string, :upper, 7, 10) == String.of_text("Hello, WÖRld!")
+  expect with_case(string, :upper, 5, 5) == string
   expect_text_cases("", "", "")
 }
 
@@ -1481,7 +1326,7 @@ test "one character becomes one character, whatever its neighbors" {
 
 test "a number that isn't Unicode has no case, even in a pair of surrogates" {
   string = String.of_codes([0x1_0428, 0x1_f389, 0x4e2d, 0xd801, 0xdc28, 0x11_0061, 0x61])
-  expect_holds(string.in_case(:upper, 0, 7), [
+  expect_holds(with_case(string, :upper, 0, 7), [
     0x1_0400, 0x1_f389, 0x4e2d, 0xd801, 0xdc28, 0x11_0061, 0x41,
   ])
 }
@@ -1489,7 +1334,7 @@ test "a number that isn't Unicode has no case, even in a pair of surrogates" {
 test "changing case around an emoji leaves the report as it was" {
   var string = String.of_text("a".repeat(10_000))
   string.insert(5000, String.of_text("🎉"))
-  upper = string.in_case(:upper, 1, 10_000)
+  upper = with_case(string, :upper, 1, 10_000)
   expect_holds(upper, codes_of_text("a" + "A".repeat(4999) + "🎉" + "A".repeat(4999) + "a"))
   expect upper.memory() == string.memory()
 }
@@ -1508,7 +1353,7 @@ test "changing case panics out of bounds, and an empty range at the end changes 
     expect each(Call.uppercase_range, Call.lowercase_range).panics(string, start, end)
   }
 
-  expect string.in_case(each(Case.all), 3, 3) == string
+  expect with_case(string, each(Case.all), 3, 3) == string
 }
 
 // Closing this chunk in the usual way would cut the letters from the wide character.
@@ -1519,7 +1364,7 @@ test "letters that were typed after a wide character keep their width when the c
   for _ in 0..count { string.push('a') }
   size = Int(string.size())
   for (start, end) in [(0, 1), (0, size), (size - 1, size)] {
-    expect shapes_of(string.in_case(:upper, start, end)) == shapes_of(string)
+    expect shapes_of(with_case(string, :upper, start, end)) == shapes_of(string)
   }
 }
 
@@ -1528,28 +1373,28 @@ test "a character whose other case has another width leaves its chunk at the nar
   expect_text_cases("ıſ", "IS", "ıſ")
   expect_text_cases("İŸẞ\u{212a}\u{212b}", "İŸẞ\u{212a}\u{212b}", "iÿßkå")
   string = String.of_text("a".repeat(1000) + "ÿ" + "a".repeat(999))
-  upper = string.in_case(:upper, 0, 2000)
+  upper = with_case(string, :upper, 0, 2000)
   expect shapes_of(upper) == [(:one, 1000), (:two, 1), (:one, 999)]
-  expect shapes_of(upper.in_case(:lower, 0, 2000)) == [(:one, 2000)]
+  expect shapes_of(with_case(upper, :lower, 0, 2000)) == [(:one, 2000)]
 }
 
 test "the report follows the characters that widen in upper case" {
   set_time_limit(120s)
   string = String.of_text(("a".repeat(99) + "µ").repeat(10_000))
   expect string.memory().total_bytes() == 1_000_000
-  upper = string.in_case(:upper, 0, 1_000_000)
+  upper = with_case(string, :upper, 0, 1_000_000)
   expect upper == String.of_text(("A".repeat(99) + "\u{39c}").repeat(10_000))
   expect upper.memory().two_byte.characters >= 10_000 and upper.memory().four_byte == Usage {}
 }
 
 test "letters don't stay wide once all but one of the wide characters among them have narrowed" {
   text = "ж" + ("a".repeat(99) + "ı").repeat(9)
-  upper = String.of_text(text).in_case(:upper, 0, 901)
+  upper = with_case(String.of_text(text), :upper, 0, 901)
   expect_at_most(257, :two, upper, "Ж" + ("A".repeat(99) + "I").repeat(9))
 }
 
 test "the UTF-8 offsets follow a character whose other case has another size" {
-  string = String.of_text("Ⱥ\r\n".repeat(2000)).in_case(:lower, 3, 6000)
+  string = with_case(String.of_text("Ⱥ\r\n".repeat(2000)), :lower, 3, 6000)
   expect string.size_in(:utf8) == 9999 and string.offset_of(6, :utf8) == 9
 }
 
@@ -1621,6 +1466,6 @@ test "changing case only takes memory near the characters that change" (
 
   // The chunk that was edited last may have to be put back in its page.
   pages = changes + Int(stale_bytes(original.rope) > 0)
-  allocated = sim.bytes_allocated(() => { _ = original.in_case(case, start, end) })
+  allocated = sim.bytes_allocated(() => { _ = with_case(original, case, start, end) })
   expect allocated <= 1000 + 50_000 * pages
 }
