@@ -9,8 +9,7 @@ import ./core/fixtures { contents_of }
 import ./core/layout { target_chunk_bytes }
 import ./core/plain {
   Length, Run, byte_count, codes_of, codes_of_text, counted_codes, edge_codes, expect_good_layout,
-  farthest_from_wide, found_in, hashed_form, holds, in_case, line_ranges, narrowest_of, reach_of,
-  replaced_in, run_of, width_changers,
+  found_in, hashed_form, holds, in_case, line_ranges, replaced_in, run_of, width_changers,
 }
 import ./core/prefix { expect_prefix_of }
 import ./core/rope { expect_consistent, stale_bytes }
@@ -18,19 +17,20 @@ import ./core/width { Width }
 import ./tests/helpers/calls { Call }
 import ./tests/helpers/counting { expect_counts_at, offsets_in, positions_near_seams }
 import ./tests/helpers/making { Assembly, Runs, doubled_to, pieces_of, with_case }
+import ./tests/helpers/twins { Keystroke, Place, Step, Steps, Twins }
 
 fn chunks_of(string: String) -> List<(Width, List<u32>)> {
   string.spans().map(span => contents_of(span))
 }
 
-fn shapes_of(string: String) -> List<(Width, Int)> {
+pub fn shapes_of(string: String) -> List<(Width, Int)> {
   chunks_of(string).map(((width, codes)) => (width, Int(codes.size)))
 }
 
 pub fn chunk_sizes_of(string: String) -> List<Int> { string.spans().map(span => Int(span.size())) }
 
 // Checks a string's characters, and every rule about how they're stored.
-fn expect_holds(string: String, codes: [u32]) {
+pub fn expect_holds(string: String, codes: [u32]) {
   chunks = chunks_of(string)
   expect chunks.flat_map(chunk => chunk.1) == codes
   expect string.size() == codes.size
@@ -47,7 +47,7 @@ fn expect_holds(string: String, codes: [u32]) {
 
 // Reads a string in each way that a user can. An edit shifts all that follows the open chunk, so
 // the positions include those on each side of every seam.
-fn expect_reads_as(string: String, codes: [u32]) {
+pub fn expect_reads_as(string: String, codes: [u32]) {
   expect string.to_codes() == codes and string.iter().list() == codes
   expect string.is_empty() == codes.is_empty() and string.get(codes.size) is none
   var seam = 0
@@ -323,142 +323,6 @@ test "a string can be put inside itself" {
   expect_holds(string, codes[..700] + codes + codes[700..])
 }
 
-// Picks a position. Most mistakes would be at a seam between chunks, so it favors those.
-type Place = anywhere(u16) | near_seam(u8, Nudge)
-pub type Nudge = Int where -2 <= it <= 2
-
-// Picks a character. Most mistakes would be where the width changes, so it favors those.
-pub type Keystroke = ordinary(Width) | edge(u8) | other(u32)
-
-fn Keystroke.code(self) -> u32 {
-  match self {
-    :ordinary(width) => run_of(width, 1)[0]
-    :edge(number) => edge_codes[Int(number) % edge_codes.size]
-    :other(code) => code
-  }
-}
-
-type Step =
-  | replace(Place, Place, Run)
-  | insert(Place, Run)
-  | insert_earlier_version(Place, u8)
-  | remove(Place, Place)
-  | remove_few(Place, u8)
-  | set(Place, Keystroke)
-  | type_at(Place, Keystroke)
-  | push(Keystroke)
-  | append(Run)
-  | slice(Place, Place)
-  | change_case(Place, Place, Case)
-
-// A string and a plain list that take the same steps, along with all of their earlier versions.
-data Twins { string: String, model: List<u32>, earlier: List<(String, List<u32>)> = [] }
-
-fn Twins.position(self, place: Place) -> Int {
-  match place {
-    :anywhere(number) => Int(number) % (@model.size + 1)
-    :near_seam(number, nudge) => {
-      sizes = chunk_sizes_of(@string)
-      (sizes[..Int(number) % (sizes.size + 1)].sum() + nudge).clamp(0, @model.size)
-    }
-  }
-}
-
-fn Twins.range(self, a: Place, b: Place) -> (Int, Int) {
-  (min(@position(a), @position(b)), max(@position(a), @position(b)))
-}
-
-fn Twins.apply(edit self, step: Step) {
-  match step {
-    :replace(a, b, run) => {
-      (start, end) = @range(a, b)
-      @string.replace_range(start, end, String.of_codes(codes_of([run])))
-      @model.replace_range(start, end, codes_of([run]))
-    }
-    :insert(place, run) => {
-      index = @position(place)
-      @string.insert(index, String.of_codes(codes_of([run])))
-      @model.replace_range(index, index, codes_of([run]))
-    }
-    :insert_earlier_version(place, number) => if @earlier.size > 0 and @model.size < 10_000 {
-      index = @position(place)
-      (string, codes) = @earlier[Int(number) % @earlier.size]
-      @string.insert(index, string)
-      @model.replace_range(index, index, codes)
-    }
-    :remove(a, b) => {
-      (start, end) = @range(a, b)
-      @string.remove_range(start, end)
-      @model.remove_range(start, end)
-    }
-    :remove_few(place, count) => {
-      start = @position(place)
-      end = min(start + count, @model.size)
-      @string.remove_range(start, end)
-      @model.remove_range(start, end)
-    }
-    :set(place, key) => if @position(place) < @model.size {
-      index = @position(place)
-      @string.set(index, key.code())
-      @model[index] = key.code()
-    }
-    :type_at(place, key) => {
-      index = @position(place)
-      @string.insert(index, String.of_codes([key.code()]))
-      @model.insert(index, key.code())
-    }
-    :push(key) => {
-      @string.push(key.code())
-      @model.push(key.code())
-    }
-    :append(run) => {
-      @string.append(String.of_codes(codes_of([run])))
-      @model.append(codes_of([run]))
-    }
-    :slice(a, b) => {
-      (start, end) = @range(a, b)
-      @string = @string.slice(start, end)
-      @model = copy @model[start..end]
-    }
-    :change_case(a, b, case) => {
-      (start, end) = @range(a, b)
-      @change_case(start, end, case)
-    }
-  }
-
-  expect_holds(@string, @model)
-  expect_reads_as(@string, @model)
-  fresh = String.of_codes(@model)
-  expect @string == fresh and @string.hash() == fresh.hash()
-}
-
-// The chunks, and so the report, may only change if one of them would break a rule as it was.
-fn Twins.change_case(edit self, start: Int, end: Int, case: Case) {
-  (shapes, memory, ranges) = (shapes_of(@string), @string.memory(), line_ranges(@model))
-  @string = with_case(@string, case, start, end)
-  @model = in_case(@model, start, end, case)
-  expect line_ranges(@model) == ranges and @string.line_count() == ranges.size
-  var seam = 0
-  for (width, size) in shapes {
-    codes = @model[seam..seam + size]
-    if narrowest_of(codes) != width or farthest_from_wide(width, codes) > reach_of(width) { return }
-    seam += size
-  }
-
-  expect shapes_of(@string) == shapes and @string.memory() == memory
-}
-
-fn Twins.keep_version(edit self) { @earlier.push((@string, @model)) }
-
-fn Twins.expect_versions_unchanged(self) {
-  for (string, codes) in @earlier {
-    expect_holds(string, codes)
-    expect_reads_as(string, codes)
-  }
-}
-
-type Steps = List<(Step, Bool)> where it.size <= 16
-
 test "every edit agrees with a plain list, and leaves copies alone" (runs: Runs, steps: Steps) {
   var twins = Twins { string: String.of_codes(codes_of(runs)), model: codes_of(runs) }
   for (step, is_kept) in steps {
@@ -491,11 +355,6 @@ data Burst { place: Place, action: Action, width: Width, size: BurstSize, is_bac
 type Action = insert | overwrite | remove | remove_wide | push
 type BurstSize = Int where 1 <= it <= 90
 type Bursts = List<Burst> where 1 <= it.size <= 3
-
-fn Twins.replace_range(edit self, start: Int, end: Int, new: [u32]) {
-  @string.replace_range(start, end, String.of_codes(new))
-  @model.replace_range(start, end, new)
-}
 
 fn Twins.apply_burst(edit self, burst: Burst) {
   new = run_of(burst.width, burst.size)
