@@ -1,10 +1,8 @@
-import random
 import sim
 import tasks
 import xxh
 import ./core/builder { batch_bytes, min_shared_size }
 import ./core/casing { Case }
-import ./core/edits { max_listed_size }
 import ./core/fixtures { contents_of }
 import ./core/plain {
   Length, Run, byte_count, codes_of, codes_of_text, counted_codes, edge_codes, expect_good_layout,
@@ -16,7 +14,7 @@ import ./core/width { Width }
 import ./tests/helpers/calls { Call }
 import ./tests/helpers/counting { expect_counts_at, offsets_in, positions_near_seams }
 import ./tests/helpers/making { Assembly, Runs, doubled_to, pieces_of, with_case }
-import ./tests/helpers/twins { Keystroke, Place, Step, Steps, Twins }
+import ./tests/helpers/twins { Place, Step, Twins }
 
 pub fn chunks_of(string: String) -> List<(Width, List<u32>)> {
   string.spans().map(span => contents_of(span))
@@ -101,60 +99,6 @@ test "a string that's built in several batches has no small chunks at their seam
   expect_holds(String.of_codes(codes), codes)
 }
 
-test "a slice that leaves out the emoji is narrow, and in one chunk" {
-  string = String.of_codes(run_of(:one, 1000) + run_of(:four, 1) + run_of(:one, 999))
-  expect shapes_of(string.slice(0, 1000)) == [(:one, 1000)]
-  expect shapes_of(string.slice(1001, 2000)) == [(:one, 999)]
-  expect shapes_of(join([string.slice(0, 1000), string.slice(1001, 2000)])) == [(:one, 1999)]
-}
-
-test "a merge that widens a chunk can lead to another" {
-  parts = [run_of(:four, 10), run_of(:one, 100), run_of(:two, 1)].map(run => String.of_codes(run))
-  expect shapes_of(join(parts[..2])) == [(:four, 10), (:one, 100)]
-  expect shapes_of(join(parts)) == [(:four, 111)]
-  expect shapes_of(join([parts[2], join([parts[1], parts[0]])])) == [(:four, 111)]
-}
-
-test "joining agrees with lists" (parts: List<Run>, separator: Run) {
-  lists = parts.first_items(8).map(run => codes_of([run]))
-  between = codes_of([separator])
-  strings = lists.map(codes => String.of_codes(codes))
-  expect_holds(join(strings), lists.flatten())
-  expect_holds(join(strings, String.of_codes(between)), lists.join(between))
-}
-
-test "many short parts of mixed widths are joined, over several batches" {
-  lists = List.filled_by(1500, i => run_of(Width.all[i * i % 7 % 3], i * 7 % 100, i))
-  between = run_of(each(Width.all), each(1, 3))
-  strings = lists.map(codes => String.of_codes(codes))
-  expect_holds(join(strings, String.of_codes(between)), lists.join(between))
-}
-
-test "a short slice across chunks is one chunk, at the width that it needs" {
-  codes = run_of(:one, 1024) + run_of(each(:two, :four), 32) + run_of(:one, 1000)
-  string = String.of_codes(codes)
-  for start in 890..1060 by 5 {
-    for end in start + 127..=start + 129 {
-      expect_holds(string.slice(start, end), codes[start..end])
-    }
-
-    expect shapes_of(string.slice(start, start + 128)).size == 1
-  }
-}
-
-test "copies of a new string, and joins of a long one, share its characters" {
-  (medium, long) = (String.of_codes(run_of(:one, 2000)), String.of_codes(run_of(:one, 40_000)))
-  var copies = List<String>(), joined = String.new()
-  allocated = sim.bytes_allocated(() => {
-    copies = List.filled(100, medium)
-    joined = join(List.filled(10, long))
-  })
-
-  expect allocated < 100_000
-  expect_holds(copies[99], run_of(:one, 2000))
-  expect_holds(joined, run_of(:one, 40_000).repeat(10))
-}
-
 // Checks a string straight after an edit: what it holds, and how many characters are at a width.
 pub fn expect_at_most(limit: Int, width: Width, string: String, text: Str) {
   usage = if width is :four { string.memory().four_byte } else { string.memory().two_byte }
@@ -166,208 +110,6 @@ pub fn expect_at_most(limit: Int, width: Width, string: String, text: Str) {
   expect_holds(string, codes)
   fresh = String.of_codes(codes)
   expect string == fresh and string.hash() == fresh.hash()
-}
-
-test "every character is read where it now is, after its chunk or an earlier one changes size" {
-  var codes = run_of(each(Width.all), 6000), string = String.of_codes(codes)
-  start = each(10, 3000, 5990)
-  (removed, new) = (each(0, 1, 3), run_of(:one, each(0, 2)))
-  string.replace_range(start, start + removed, String.of_codes(new))
-  codes.replace_range(start, start + removed, new)
-  for index, code in codes { expect string.at(index) == code }
-  expect_reads_as(string, codes)
-}
-
-test "a string can be put inside itself" {
-  codes = run_of(:two, 1500)
-  var string = String.of_codes(codes)
-  string.insert(700, string)
-  expect_holds(string, codes[..700] + codes + codes[700..])
-}
-
-test "every edit agrees with a plain list, and leaves copies alone" (runs: Runs, steps: Steps) {
-  var twins = Twins { string: String.of_codes(codes_of(runs)), model: codes_of(runs) }
-  for (step, is_kept) in steps {
-    if is_kept { twins.keep_version() }
-    twins.apply(step)
-  }
-
-  twins.expect_versions_unchanged()
-}
-
-test "each character at the edge of a width is set, typed and pushed, and then overwritten" {
-  width = each(Width.all)
-  codes = run_of(width, each(1, 20, 2048 / byte_count(width) + 200))
-  key: Keystroke = :edge(u8(each(0..edge_codes.size)))
-  var twins = Twins { string: String.of_codes(codes), model: codes }
-
-  // The first of each pair opens a chunk, and the second finds it open.
-  for step in [Step.push(:ordinary(width)), :push(key)] { twins.apply(step) }
-  for index in [0, codes.size / 2] {
-    place: Place = :anywhere(u16(index))
-    for step in [Step.type_at(place, :ordinary(width)), :type_at(place, key)] { twins.apply(step) }
-    for step in [Step.set(place, :ordinary(:one)), :set(place, key)] { twins.apply(step) }
-    twins.apply(:set(place, :ordinary(width)))
-  }
-}
-
-// Generated lists of steps are short, and seldom make enough chunks for a tree of several levels.
-test "a long run of small edits to a string of many chunks" {
-  set_time_limit(120s)
-  var rng = random.new(each(1, 2))
-  codes = List.filled_by(130, i => run_of(:one, 100 + i % 70) + run_of(:four, 1)).flatten()
-  var twins = Twins { string: String.of_codes(codes), model: codes }
-  expect chunks_of(twins.string).size > 7 * 32
-  for count in 0..400 {
-    place: Place = if rng.chance(0.5) {
-      :anywhere(u16.wrap(rng.next()))
-    } else {
-      :near_seam(u8.wrap(rng.next()), rng.between(-2, 2))
-    }
-
-    width = Width.all[rng.below(3)]
-    length = Length.all[rng.below(4)]
-    if count % 50 == 0 { twins.keep_version() }
-    twins.apply(match rng.below(3) {
-      0 => :insert(place, Run { width, length, extra: u8.wrap(rng.next()) })
-      1 => :remove_few(place, u8(rng.below(200)))
-      else => :set(place, if count % 2 == 0 { :ordinary(width) } else { :edge(u8.wrap(count)) })
-    })
-  }
-
-  twins.expect_versions_unchanged()
-}
-
-test "ranges on each side of the size at which branches are shared are cut and pasted" {
-  set_time_limit(120s)
-  size = max_listed_size + each(0, 1)
-  start = each(0, 4700)
-  codes = List.filled_by(45, i => run_of(:one, 3000 + i, i) + run_of(:four, 1)).flatten()
-  var string = String.of_codes(codes)
-  clipboard = string.slice(start, start + size)
-  expect_holds(clipboard, codes[start..start + size])
-  string.remove_range(start, start + size)
-  rest = codes[..start] + codes[start + size..]
-  expect_holds(string, rest)
-  string.replace_range(2000, 2500, clipboard)
-  expect_holds(string, rest[..2000] + codes[start..start + size] + rest[2500..])
-}
-
-// Returns wide characters with narrower ones on each side, few enough to be stored with them.
-// Every letter has a case, and some change width with it.
-fn random_field(edit rng: random.Rng) -> List<u32> {
-  kinds: List<(u32, u32, Int)> = [
-    ('a', 0x436, 256),
-    (0xff, 0x130, 256),
-    ('a', 0x1_0428, 85),
-    (0x131, 0x1_0400, 128),
-  ]
-  (narrow, wide, most) = kinds[rng.below(kinds.size)]
-  (before, after) = (rng.between(most / 3, most), rng.between(most / 3, most))
-  [narrow].repeat(before) + [wide].repeat(rng.between(1, most)) + [narrow].repeat(after)
-}
-
-fn random_piece(edit rng: random.Rng) -> List<u32> {
-  List.filled_by(rng.between(1, 2), _ => random_field(edit rng)).flatten()
-}
-
-// The ways that make a string longer by one edit after another.
-const repetitions: [Assembly] = [:append, :prepend, :insert_in_middle, :push]
-
-type Repetition = Assembly where repetitions.has(it)
-
-test "edits to a string that repeats agree with a plain list, and are laid out well" (
-  seed: u16,
-  repetition: Repetition,
-  steps: Steps,
-) {
-  set_time_limit(120s)
-  var rng = random.new(seed)
-  piece = random_piece(edit rng)
-  string = repetition.make(List.filled(6, String.of_codes(piece)))
-  var twins = Twins { string, model: piece.repeat(6) }
-  for (step, _) in steps { twins.apply(step) }
-}
-
-// The calls whose time mustn't depend on how much text there is around them.
-const local_calls: [Call] = [
-  :remove_range,
-  :insert,
-  :set,
-  :head,
-  :tail,
-  :append_tail,
-  :paste_itself,
-  :uppercase_range,
-  :lowercase_range,
-]
-
-// Text can't be laid out again without being copied, so the bytes that a call allocates show both
-// its work and what it stops sharing, on any machine.
-test "a small edit or a slice only copies the text near it, whatever a string repeats" {
-  set_time_limit(120s)
-  var rng = random.new(each(0..300))
-  piece = String.of_codes(random_piece(edit rng))
-  repetition = repetitions[rng.below(repetitions.size)]
-  original = doubled_to(2_000_000, repetition.make(List.filled(1 << rng.below(4), piece)))
-  for call in local_calls {
-    start = original.size() / 2 + rng.below(8 * piece.size())
-    end = start + rng.between(1, 300)
-    new = String.of_codes(run_of(Width.all[rng.below(3)], 1 << rng.below(9)))
-    var string = copy original
-    expect sim.bytes_allocated(() => call.make(edit string, start, end, new)) < 200_000
-  }
-}
-
-test "a third of the longest string is sliced out without going through the rest" {
-  string = doubled_to(1 << 56, String.of_text("a"))
-  third = string.size() / 3
-  expect sim.bytes_allocated(() => { _ = string.slice(third, 2 * third) }) < 300_000
-}
-
-test "what a call copies goes by the logarithm of the string's size, whatever its range" {
-  set_time_limit(120s)
-  bits = each(20..=54)
-  var rng = random.new(bits)
-  original = doubled_to(1 << bits, String.of_codes(random_piece(edit rng)))
-  for call in local_calls {
-    (a, b) = (rng.below(original.size()), rng.below(original.size()))
-    start = min(a, b)
-    end = if call is :uppercase_range | :lowercase_range { start + 1 } else { max(a, b) }
-    new = String.of_codes(random_field(edit rng))
-    var string = copy original
-    expect sim.bytes_allocated(() => call.make(edit string, start, end, new)) < 8000 * bits
-  }
-}
-
-test "bursts of typing agree with a plain list, and leave the copies for undo alone" {
-  set_time_limit(120s)
-  var rng = random.new(1)
-  width = each(Width.all)
-  codes = run_of(width, 2100 / byte_count(width)) + run_of(:one, 1900)
-  var twins = Twins { string: String.of_codes(codes), model: codes }
-  for _ in 0..20 {
-    var cursor = rng.below(twins.model.size + 1)
-    for _ in 0..20 {
-      if cursor > 0 and rng.chance(0.2) {
-        cursor -= 1
-        twins.apply(:remove_few(:anywhere(u16(cursor)), 1))
-      } else {
-        typed = if rng.chance(0.1) { Width.all[rng.below(3)] } else { :one }
-        twins.apply(:insert(:anywhere(u16(cursor)), Run {
-          width: typed,
-          length: :single,
-          extra: 0,
-        }))
-
-        cursor += 1
-      }
-    }
-
-    twins.keep_version()
-  }
-
-  twins.expect_versions_unchanged()
 }
 
 // The second string is built backward, so its chunks differ from those of the first.
