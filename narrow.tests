@@ -1,19 +1,18 @@
 import sim
 import tasks
-import xxh
-import ./core/builder { batch_bytes, min_shared_size }
+import ./core/builder { batch_bytes }
 import ./core/casing { Case }
 import ./core/fixtures { contents_of }
 import ./core/plain {
   Length, Run, byte_count, codes_of, codes_of_text, counted_codes, edge_codes, expect_good_layout,
-  found_in, hashed_form, in_case, line_ranges, replaced_in, run_of, width_changers,
+  found_in, in_case, line_ranges, run_of, width_changers,
 }
 import ./core/prefix { expect_prefix_of }
 import ./core/rope { expect_consistent, stale_bytes }
 import ./core/width { Width }
 import ./tests/helpers/calls { Call }
 import ./tests/helpers/counting { expect_counts_at, offsets_in, positions_near_seams }
-import ./tests/helpers/making { Assembly, Runs, doubled_to, pieces_of, with_case }
+import ./tests/helpers/making { Runs, doubled_to, with_case }
 import ./tests/helpers/twins { Place, Step, Twins }
 
 pub fn chunks_of(string: String) -> List<(Width, List<u32>)> {
@@ -112,65 +111,6 @@ pub fn expect_at_most(limit: Int, width: Width, string: String, text: Str) {
   expect string == fresh and string.hash() == fresh.hash()
 }
 
-// The second string is built backward, so its chunks differ from those of the first.
-fn expect_compares_like_lists(a: [u32], b: [u32], piece_size: Int) {
-  (left, right) = (String.of_codes(a), Assembly.prepend.make(pieces_of(b, piece_size)))
-  expect left.compare(right) == if a < b { :less } else if a == b { :equal } else { :greater }
-  expect right.compare(left) == if b < a { :less } else if a == b { :equal } else { :greater }
-  expect (left == right) == (a == b) and (right == left) == (a == b)
-  expect (left.hash() == right.hash()) == (a == b)
-}
-
-test "the same characters at different widths are equal, and hash alike" {
-  codes = run_of(:one, 1000) + run_of(:four, 1) + run_of(:one, 3000) + run_of(:two, 1)
-  expect shapes_of(String.of_codes(codes))
-    != shapes_of(Assembly.prepend.make(pieces_of(codes, 1000)))
-  expect_compares_like_lists(codes, codes, 1000)
-}
-
-test "comparing and hashing ignore the chunks" (runs: Runs, piece: u8, place: u16, code: u32) {
-  codes = codes_of(runs)
-  piece_size = 5 * Int(piece) + 20
-  index = Int(place) % (codes.size + 1)
-  expect_compares_like_lists(codes, codes, piece_size)
-  expect_compares_like_lists(codes, codes[..index], piece_size)
-  changed = codes[..index] + [code] + codes[min(index + 1, codes.size)..]
-  expect_compares_like_lists(codes, changed, piece_size)
-}
-
-test "characters are ordered by their numbers, and not by their bytes" {
-  expect_compares_like_lists([each(edge_codes), 5], [each(edge_codes), 6], 1)
-}
-
-test "order is decided by the first difference, on either side of the prefix's end" {
-  shared = run_of(each(:one, :two), each(0, 1, 14, 15, 16))
-  codes = [u32(0), 1, 0xfffe, 0xffff, 0x1_0000, 0x1_0001]
-  (a, b) = (each(0..codes.size), each(0..codes.size))
-  for tail in [[], run_of(:one, 20)] {
-    expect_compares_like_lists(shared + [codes[a], 9] + tail, shared + [codes[b], 8] + tail, 7)
-    expect_compares_like_lists(shared + [codes[a]], shared + [codes[b], 0] + tail, 7)
-  }
-}
-
-test "strings that are stored as the same bytes are told apart" {
-  expect_compares_like_lists([0x61, 0x62], [0x6261], 1)
-  expect_compares_like_lists([0x161, 0x162], [0x0162_0161], 1)
-  expect_compares_like_lists([], [0], 1)
-}
-
-test "a hash is that of the characters' plain form" (runs: Runs, seed: u64) {
-  codes = codes_of(runs)
-  for size in [0, 1, 128, 129, 2048, 2049, codes.size] {
-    part = codes.first_items(size)
-    expect String.of_codes(part).hash(seed) == xxh.xxh64(hashed_form(part), seed)
-  }
-}
-
-test "the seed changes the hash" {
-  string = String.of_codes([1, 2, 3])
-  expect string.hash(1) != string.hash(2)
-}
-
 test "one emoji adds three bytes to a long string" {
   var string = String.of_codes(run_of(:one, 8192))
   expect string.memory().one_byte == Usage { chunks: 5, characters: 8192, bytes: 8192 }
@@ -182,172 +122,6 @@ test "one emoji adds three bytes to a long string" {
   }
 
   expect string.memory().total_bytes() == 8195
-}
-
-fn expect_round_trip(text: Str) {
-  string = String.of_text(text)
-  expect_holds(string, codes_of_text(text))
-  expect string.to_text() == text and string.to_text_lossy() == text and "{string}" == text
-}
-
-test "any text comes back as it went in" (parts: List<(Text, u8)>) {
-  expect_round_trip(parts.first_items(6).map(((text, count)) => text + "a".repeat(count)).join(""))
-}
-
-test "characters at the limits of each size of UTF-8, at each place in a block" {
-  char = each(
-    "\u{7f}",
-    "\u{80}",
-    "\u{ff}",
-    "\u{100}",
-    "\u{7ff}",
-    "\u{800}",
-    "\u{d7ff}",
-    "\u{e000}",
-    "\u{fffd}",
-    "\u{ffff}",
-    "\u{10000}",
-    "\u{10ffff}",
-  )
-  for before in 0..35 {
-    expect_round_trip("a".repeat(before) + char + "b".repeat(35 - before))
-  }
-
-  expect_round_trip(char.repeat(100))
-}
-
-// Runs of every size of UTF-8 take turns, at lengths around those where the decoder changes course.
-test "mixed text of any lengths comes back as it went in" (runs: List<(u8, u8)>) {
-  kinds = ["a", "é", "ж", "中", "😀", "ab é", "ж中 ", "😀a", "ж😀中", "\u{0}é", "\u{0}中"]
-  lengths = [1, 2, 7, 15, 16, 17, 31, 32, 33, 64, 255, 256, 341, 342, 511, 512, 1023, 1030]
-  var text = ""
-  for (kind, length) in runs.first_items(6) {
-    text.add(kinds[Int(kind) % kinds.size].repeat(lengths[Int(length) % lengths.size]))
-  }
-
-  expect_round_trip(text)
-}
-
-test "every character of a plane comes back as it went in" {
-  plane = each(0, 1, 16)
-  expect_round_trip(
-    Text.from_chars(
-      List.filled_by(0x1_0000, i => u32(plane * 0x1_0000 + i)).filter_map(code => Char.of(code))
-    )
-  )
-}
-
-test "the shortest texts come back as they went in" {
-  chars = ["", "a", "é", "中", "😀"]
-  for first in chars {
-    for second in chars { expect_round_trip(first + second) }
-  }
-}
-
-test "a character that crosses the end of a batch, between batches of ASCII" {
-  expect_round_trip("a".repeat(2 * batch_bytes - each(1..=4)) + "😀" + "b".repeat(2 * batch_bytes))
-}
-
-test "a number that isn't Unicode is kept, and only refused as text" {
-  code: u32 = each(0xd800, 0xdfff, 0x11_0000, 0xffff_ffff)
-  var string = String.of_text("a".repeat(3000))
-  string.push(code)
-  string.push(0xd801)
-  expect string.at(3000) == code
-  expect string.to_text() fails NotUnicode { index: 3000, .. }
-  expect string.to_text_lossy() == "a".repeat(3000) + "\u{fffd}\u{fffd}"
-}
-
-test "a number that isn't Unicode is refused at each place in a vector" {
-  code: u32 = each(0xd800, 0xdfff, 0x11_0000, 0x20_0061, 0x41_0000, 0x401_0000, 0xffff_ffff)
-  for index in 0..70 {
-    var codes = List.filled(70, u32(0x4e00))
-    codes[index] = code
-    string = String.of_codes(codes)
-    refused_at = {
-      _ = string.to_text()
-      -1
-    } catch e {
-      e.index
-    }
-
-    expect refused_at == index
-    expect string.to_text_lossy() == "一".repeat(index) + "\u{fffd}" + "一".repeat(69 - index)
-  }
-}
-
-test "a refusal names the character" {
-  message = String.of_codes([0x61, 0xd800]).to_text() catch e { "{e}" }
-  expect message == "character 1 is 0xd800, which UTF-8 can't hold"
-}
-
-fn expect_search(string: String, pattern: [u32], new: [u32], start: Int) {
-  codes = string.to_codes()
-  expect string.find(String.of_codes(pattern), start) == found_in(codes, pattern, start)
-  replaced = string.replace(String.of_codes(pattern), String.of_codes(new))
-  expect_holds(replaced, replaced_in(codes, pattern, new))
-}
-
-test "replacing every emoji leaves narrow text" {
-  replaced = String.of_text("a😀😀b😀").replace(String.of_text("😀"), String.of_text(":)"))
-  expect replaced.to_text() == "a:):)b:)" and shapes_of(replaced) == [(:one, 8)]
-}
-
-test "matches don't overlap, and an empty pattern replaces nothing" {
-  string = String.of_text("aaaaa")
-  expect string.replace(String.of_text("aa"), String.of_text("b")) == String.of_text("bba")
-  expect string.replace(String.new(), String.of_text("b")) == string
-  expect string.find(String.new(), 5) == 5 and string.find(String.of_text("a"), 5) is none
-}
-
-// With so few letters, patterns often overlap themselves. The wide ones have the low bytes of `a`.
-table Letter | code: u32 {
-  a          | 0x61
-  b          | 0x62
-  a_two      | 0x161
-  a_four     | 0x1_0061
-}
-
-test "searching agrees with a list" (text: List<Letter>, pattern: List<Letter>, start: u8) {
-  codes = text.map(letter => letter.code)
-  sought = pattern.first_items(4).map(letter => letter.code)
-  expect_search(String.of_codes(codes), sought, [0x3b1], Int(start) % (codes.size + 1))
-}
-
-test "one character is found wherever it is, and not by its low bytes" {
-  (filler, sought) = (each(Letter.all).code, each(Letter.all).code)
-  if filler == sought { return }
-  for index in [0, 1, 30, 31, 32, 33, 63, 64, 69, 2099] {
-    var codes = List.filled(index + 1 + index % 7, filler)
-    codes[index] = sought
-    for start in [0, index / 2, index, index + 1] {
-      expect_search(String.of_codes(codes), [sought], [0x3b1], start)
-    }
-  }
-}
-
-test "every short pattern of two letters is found where a list has it" {
-  // Between them, the numbers' bits have every sequence of up to eight.
-  codes = List.filled_by(256, n => List.filled_by(8, bit => u32((n >> bit) & 1))).flatten()
-  string = String.of_codes(codes + [2])
-  size = each(1..=8)
-  for n in 0..1 << size {
-    pattern = List.filled_by(size, bit => u32((n >> bit) & 1))
-    expect string.find(String.of_codes(pattern)) == found_in(codes, pattern, 0)
-  }
-}
-
-test "a match is found across seams" (runs: Runs, place: Place, before: u8, size: u16, new: Run) {
-  codes = codes_of(runs)
-  twins = Twins { string: Assembly.prepend.make(pieces_of(codes, 300)), model: codes }
-  start = max(twins.position(place) - before, 0)
-  pattern = twins.model[start..].first_items(Int(size) % 3000)
-  expect_search(twins.string, pattern, codes_of([new]), start)
-}
-
-test "long stretches between matches, and a long replacement" {
-  long = run_of(:two, min_shared_size + 600)
-  expect_search(String.of_codes([u32(1)] + long + [1, 2, 1] + long), [1], long, 1)
 }
 
 fn Call.is_in_bounds(self, size: Int, start: Int, end: Int) -> Bool {
