@@ -118,3 +118,14 @@ test "one emoji adds three bytes to a long string" {
 
   expect string.memory().total_bytes() == 8195
 }
+
+test "a log that's appended a line at a time reports one chunk for each" {
+  line = String.of_text("a".repeat(230) + "ж".repeat(230) + "a".repeat(59) + "\n")
+  var log = String.new()
+  for _ in 0..4000 { log.append(line) }
+  expect log.memory() == Memory {
+    one_byte: Usage {},
+    two_byte: Usage { chunks: 4000, characters: 2_080_000, bytes: 4_160_000 },
+    four_byte: Usage {},
+  }
+}

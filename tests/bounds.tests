@@ -102,6 +102,13 @@ test "a string can have 2^56 characters, and panics at one more" {
   expect panics_on_copy(string, (edit full) => { full = join([full, String.of_text("a")]) })
 }
 
+test "a range of the longest string can be replaced by as many characters" {
+  var string = doubled_to(1 << 56, String.of_text("a"))
+  count = each(3, 5000, 200_000)
+  string.replace_range(1 << 55, (1 << 55) + count, String.of_text("ж".repeat(count)))
+  expect string.size() == 1 << 56 and string.size_in(:utf8) == (1 << 56) + count
+}
+
 test "a line, a position, an offset or a column panics if it's out of bounds, and only then" {
   (query, unit) = (each(Query.all), each(Unit.all))
   var string = String.of_text(each("", "a\né", "🎉a\r\n".repeat(1000)))

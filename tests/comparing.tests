@@ -62,3 +62,18 @@ test "the seed changes the hash" {
   string = String.of_codes([1, 2, 3])
   expect string.hash(1) != string.hash(2)
 }
+
+test "some hashes are known" {
+  expect String.new().hash() == 0xef46_db37_51d8_e999
+  expect String.of_text("abc").hash() == 0x8998_55c5_c500_bc83
+  expect String.of_text("aж🎉").hash(7) == 0xf0e9_4770_9ac5_94b5
+}
+
+test "order, equality and the hash follow a change of case" {
+  var string = String.of_text("apple")
+  (banana, apple) = (String.of_text("Banana"), String.of_text("Apple"))
+  expect string.compare(banana) == :greater
+  string.uppercase_range(0, 1)
+  expect string.compare(banana) == :less
+  expect string == apple and string.hash() == apple.hash()
+}

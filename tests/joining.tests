@@ -43,3 +43,10 @@ test "a short slice across chunks is one chunk, at the width that it needs" {
     expect shapes_of(string.slice(start, start + 128)).size == 1
   }
 }
+
+test "a separator leaves no trace if there are fewer than two parts" {
+  separator = String.of_text("🎉")
+  expect_holds(join([], separator), [])
+  only = join([String.of_text("ab")], separator)
+  expect only.to_text() == "ab" and only.memory().total_bytes() == 2
+}

@@ -1,6 +1,6 @@
 // Lines, columns and offsets.
 import /core/plain { Run, codes_of, counted_codes }
-import /narrow { Location, String, Unit }
+import /narrow { Location, String, Unit, join }
 import ./helpers/counting { expect_counts_at, positions_near_seams }
 import ./helpers/making { Runs, doubled_to }
 import ./helpers/twins { Place, Step, Twins }
@@ -112,6 +112,19 @@ test "an edit or a slice can part a CR from its LF, and they can be joined again
   expect left.line_count() == 2 and right.line_count() == 2
   left.append(right)
   expect left.line_count() == 2
+}
+
+test "a separator's LF makes one break with the CR that ends a part" {
+  string = join(["a\r", "", "b"].map(text => String.of_text(text)), String.of_text("\n"))
+  expect string.to_text() == "a\r\n\nb" and texts_of_lines(string) == ["a", "", "b"]
+}
+
+test "setting a character can give an LF its CR, or take the LF away" {
+  var string = String.of_text("ab\nc")
+  string.set(1, '\r')
+  expect texts_of_lines(string) == ["a", "c"]
+  string.set(2, 'x')
+  expect texts_of_lines(string) == ["a", "xc"]
 }
 
 // test/counting.stet tries every size up to 5,000. These put the CR at the ends of chunks and

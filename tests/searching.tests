@@ -73,3 +73,12 @@ test "long stretches between matches, and a long replacement" {
   long = run_of(:two, min_shared_size + 600)
   expect_search(String.of_codes([u32(1)] + long + [1, 2, 1] + long), [1], long, 1)
 }
+
+test "replacing doesn't search its own output" {
+  twice = String.of_text("a🎉a").replace(String.of_text("a"), String.of_text("aa"))
+  expect twice.to_text() == "aa🎉aa"
+  string = String.of_text("a\r\r\nb")
+  shorter = string.replace(String.of_text("\r\n"), String.of_text("\n"))
+  expect shorter.to_text() == "a\r\nb"
+  expect string.line_count() == 3 and shorter.line_count() == 2
+}
