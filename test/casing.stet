@@ -2,10 +2,7 @@
 import narrow { String }
 import random
 import unicode
-
-fn check(what: Str, holds: Bool) {
-  if not holds { panic("not true: {what}") }
-}
+import ./checks { check }
 
 // Makes the same edit to a string and to a plain list.
 fn change(edit string: String, edit model: [u32], start: Int, end: Int, is_upper: Bool) {

@@ -1,12 +1,9 @@
 // Asks for lines, columns and offsets as a program would, at sizes that are too large for a test.
 import narrow { Location, String, Unit }
 import random
+import ./checks { check }
 
 const line = "The quick brown fox jumps over the lazy dog, and then it goes home to sleep. "
-
-fn check(what: Str, holds: Bool) {
-  if not holds { panic("not true: {what}") }
-}
 
 // A CR meets its LF at every place in a chunk and a page, in strings that are made in three ways.
 fn join_a_break_everywhere() {

@@ -1,12 +1,9 @@
 // Uses the package as a program would, at sizes where a slow path would run out of time.
 import narrow { String }
 import random
+import ./checks { check }
 
 const line = "The quick brown fox jumps over the lazy dog, and then it goes home to sleep. "
-
-fn check(what: Str, holds: Bool) {
-  if not holds { panic("not true: {what}") }
-}
 
 // A million edits to 20 million characters, beside a plain list.
 fn edit_a_large_string() {
@@ -99,7 +96,7 @@ fn search_repetitive_text() {
 // Sharing lets a string be far longer than memory.
 fn double_a_string() {
   var string = String.of_text("ab€")
-  for _ in 0..54 { string.append(string) }
+  for _ in 0..54 { string.append(copy string) }
   middle = string.size() / 2
   string.insert(middle, String.of_text("😀"))
   check("every character is counted", string.size() == (3 << 54) + 1)

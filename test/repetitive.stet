@@ -1,9 +1,6 @@
 // Times single calls on long strings that repeat one piece of mixed widths.
 import narrow { String }
-
-fn check(what: Str, holds: Bool) {
-  if not holds { panic("not true: {what}") }
-}
+import ./checks { check }
 
 // Returns a changed copy. The change has several tries, since a busy machine may pause any one.
 fn quickly(original: String, change: fn(edit String)) -> String {

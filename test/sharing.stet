@@ -1,12 +1,9 @@
 // Measures the memory that changing case takes, in long strings where few characters change.
 import narrow { String }
 import unix { Process }
+import ./checks { check }
 
 const max_rise = 50_000_000
-
-fn check(what: Str, holds: Bool) {
-  if not holds { panic("not true: {what}") }
-}
 
 fn peak_bytes() -> Int {
   :ok(_, _, bytes) = Process.resource_usage() else panic("can't read the peak memory")
