@@ -3,7 +3,7 @@ must only panic explicitly
 
 import unicode
 import ./chunk { Chunk }
-import ./counts { breaks_decide_lines, have_same_breaks, have_same_lines }
+import ./counts { breaks_decide_lines, have_same_lines }
 import ./span { Span, code_at, load, store }
 
 pub type Case = upper | lower

@@ -2,7 +2,7 @@
 must only panic explicitly
 
 import ./lists { spliced }
-import ./span { Span, code_at, codes_in, codes_of_joined_bytes, store }
+import ./span { Span, code_at, codes_in, store }
 import ./width { Width, wider }
 
 pub type Chunk { pub readonly width: Width, bytes: List<u8> }

@@ -1,7 +1,7 @@
 // Decides where one chunk ends and the next begins.
 must only panic explicitly
 
-import ./runs { block_size, first_run, is_run, part_of_run_is_narrowest }
+import ./runs { block_size, first_run, part_of_run_is_narrowest }
 import ./span { Span }
 import ./width { Width, wider }
 

@@ -11,7 +11,6 @@ must only panic explicitly
 import ./chunk { Chunk }
 import ./layout { Shape, cut_for_long_end, should_merge }
 import ./page { is_narrow_chunk }
-import ./span { Span }
 
 pub fn merge_neighbors(edit chunks: List<Chunk>) {
   proved require all_fit(chunks)

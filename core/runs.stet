@@ -2,7 +2,7 @@
 must only panic explicitly
 
 import masks
-import ./span { Span, code_at, is_at_least, load }
+import ./span { Span, code_at, is_at_least, is_at_most, load }
 import ./width { Width }
 
 pub const block_size = 32
@@ -95,15 +95,6 @@ inline fn sort_block<unit>(bytes: [u8], start: Int, low: u32, high: u32) -> (u32
   needing = masks.bitmask_x32(k => is_at_least<unit>(block, k, low))
   fitting = masks.bitmask_x32(k => is_at_most<unit>(block, k, high))
   (needing >> (start - first), ~fitting >> (start - first))
-}
-
-// Like `is_at_least`, this compares at the stored width.
-inline fn is_at_most<unit>(bytes: [u8], index: Size, limit: u32) -> Bool {
-  if unit == 2 {
-    bytes.load_le16(2 * index) <= u16.wrap(limit)
-  } else {
-    bytes.load_le32(4 * index) <= limit
-  }
 }
 
 // Whether a width holds the characters, and from each it's less than `reach` to one that needs it.

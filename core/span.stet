@@ -356,6 +356,17 @@ pub inline fn is_at_least<unit>(bytes: [u8], index: Size, limit: u32) -> Bool {
   }
 }
 
+// Like `is_at_least`, this compares at the stored width.
+pub inline fn is_at_most<unit>(bytes: [u8], index: Size, limit: u32) -> Bool {
+  proved require unit > 1, (index + 1) * unit <= bytes.size
+
+  if unit == 2 {
+    bytes.load_le16(2 * index) <= u16.wrap(limit)
+  } else {
+    bytes.load_le32(4 * index) <= limit
+  }
+}
+
 // The claims are written in these terms, which are never compiled.
 
 pub spec fn code_at(bytes: [u8], unit: Int, index: Int) -> Int {

@@ -3,7 +3,7 @@
 #
 # An `inline fn` is checked again inside each function that calls it, and a user's function knows
 # less of this package's claims than one in this folder does. So the package can pass all of its own
-# checks, and still stop its users' releases. `stet add` takes a minute or two.
+# checks, and still stop its users' releases.
 set -eu
 package=$(cd "$(dirname "$0")/.." && pwd)
 
