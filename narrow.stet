@@ -416,7 +416,7 @@ pub fn String.line_start(self, line: Int) -> Size {
   require 0 <= line < @line_count()
   claim is_line_start(@codes(), line, result) and result == start_of_line(@codes(), line)
 
-  lines.line_start(@rope, line, :characters)
+  lines.line_start_offset(@rope, line, :characters)
 }
 
 // Returns the position at which a line ends, which is before its break.
@@ -424,7 +424,7 @@ pub fn String.line_end(self, line: Int) -> Size {
   require 0 <= line < @line_count()
   claim is_line_end(@codes(), line, result) and result == end_of_line(@codes(), line)
 
-  lines.line_end(@rope, line).position
+  lines.line_end_mark(@rope, line).position
 }
 
 // Returns a line, without its break.
@@ -432,7 +432,8 @@ pub fn String.line(self, line: Int) -> String {
   require 0 <= line < @line_count()
   claim is_line(result.codes(), @codes(), line)
 
-  (start, end) = (lines.line_start(@rope, line, :characters), lines.line_end(@rope, line))
+  start = lines.line_start_offset(@rope, line, :characters)
+  end = lines.line_end_mark(@rope, line)
   @slice(start, end.position)
 }
 
@@ -504,7 +505,7 @@ pub fn String.location_of(self, position: Int, unit: Unit) -> Location {
 
   mark = lines.mark_in_line(@rope, position)
   line = mark.tally.breaks
-  Location { line, column: mark.offset(unit) - lines.line_start(@rope, line, unit) }
+  Location { line, column: mark.offset(unit) - lines.line_start_offset(@rope, line, unit) }
 }
 
 // Returns the position of the character that a column is in. A column past the line's end gives the
@@ -526,7 +527,8 @@ pub fn String.position_at(self, line: Int, column: Int, unit: Unit) -> Size {
   // Whatever column it's sent, an edit there doesn't land on another line, or inside a break.
   claim line_in(codes, result) == line and not parts_break(codes, result)
 
-  (start, end) = (lines.line_start(@rope, line, unit), lines.line_end(@rope, line))
+  start = lines.line_start_offset(@rope, line, unit)
+  end = lines.line_end_mark(@rope, line)
   if column >= end.offset(unit) - start { return end.position }
   position = @rope.seek(:size(unit), start + column).position
   proof {

@@ -30,7 +30,7 @@ pub type Builder {
   runs: List<Run> = [],
   width: Width = :one,
 }
-  claim @done.is_whole() and are_runs(@pending, @runs, @width)
+  claim @done.is_tidy_or_empty() and are_runs(@pending, @runs, @width)
 
 pub spec fn Builder.codes(self) -> [u32] { @done.codes + codes_of_runs(@pending, @runs, @width) }
 
@@ -151,7 +151,7 @@ fn Builder.add_long_rope(edit self, rope: Rope) {
 }
 
 fn Builder.add_tree(edit self, take tree: Tree) {
-  proved require tree.is_whole()
+  proved require tree.is_tidy_or_empty()
   claim @codes() == (old self).codes() + tree.codes
 
   @flush()

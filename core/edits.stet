@@ -8,8 +8,8 @@ import ./casing { Case, chunk_in_case, find_change, recased }
 import ./chunk { Chunk }
 import ./layout { keeps_layout, max_chunk_bytes, should_merge }
 import ./lists { spliced }
-import ./merging { all_fit, codes_of_chunks, merge_neighbors }
-import ./page { Packer, Page, is_narrow_chunk }
+import ./merging { are_valid_chunks, codes_of_chunks, merge_neighbors }
+import ./page { Packer, Page, is_valid_chunk }
 import ./span { Span }
 import ./tree as trees { Tree, codes_of, is_row }
 
@@ -17,8 +17,8 @@ import ./tree as trees { Tree, codes_of, is_row }
 pub const max_listed_size = 128 * 1024
 
 pub fn slice(tree: Tree, start: Size, end: Size) -> Tree {
-  proved require tree.is_whole(), start <= end <= tree.size
-  claim result.is_whole() and result.codes == tree.codes[start..end]
+  proved require tree.is_tidy_or_empty(), start <= end <= tree.size
+  claim result.is_tidy_or_empty() and result.codes == tree.codes[start..end]
 
   if start == end { return Tree.empty() }
   if end - start == tree.size { return tree }
@@ -42,8 +42,8 @@ pub fn slice(tree: Tree, start: Size, end: Size) -> Tree {
 }
 
 pub fn append(edit tree: Tree, take more: Tree) {
-  proved require tree.is_whole(), more.is_whole()
-  claim tree.is_whole() and tree.codes == old tree.codes + more.codes
+  proved require tree.is_tidy_or_empty(), more.is_tidy_or_empty()
+  claim tree.is_tidy_or_empty() and tree.codes == old tree.codes + more.codes
 
   seam = tree.size
   tree = trees.joined(tree, more)
@@ -52,8 +52,10 @@ pub fn append(edit tree: Tree, take more: Tree) {
 
 // Replaces a range of a tree that isn't empty with at most a chunk's worth of characters.
 pub fn splice(edit tree: Tree, start: Size, end: Size, new: Span) {
-  proved require tree.is_whole(), start <= end <= tree.size, tree.size > 0 or new.size() == 0
-  claim tree.is_whole() and tree.codes == spliced(old tree.codes, start, end, new.codes())
+  proved require tree.is_tidy_or_empty(),
+    start <= end <= tree.size,
+    tree.size > 0 or new.size() == 0
+  claim tree.is_tidy_or_empty() and tree.codes == spliced(old tree.codes, start, end, new.codes())
 
   if start == end and new.size() == 0 { return }
   ends = Ends.of(tree, start, end)
@@ -67,9 +69,9 @@ pub fn splice(edit tree: Tree, start: Size, end: Size, new: Span) {
 
 // Puts a chunk in place of the one that has a range. It's cut afresh, as in `leaves_of_chunk`.
 pub fn set_chunk(edit tree: Tree, start: Size, end: Size, take chunk: Chunk) {
-  proved require tree.is_whole(), tree.has_chunk(start, end)
+  proved require tree.is_tidy_or_empty(), tree.has_chunk(start, end)
   proved require 0 < chunk.span().bytes.size <= max_chunk_bytes
-  claim tree.is_whole() and tree.codes == spliced(old tree.codes, start, end, chunk.codes())
+  claim tree.is_tidy_or_empty() and tree.codes == spliced(old tree.codes, start, end, chunk.codes())
 
   (first, leaf) = tree.leaf_at(start)
   last = first + leaf.size
@@ -88,9 +90,9 @@ pub fn set_chunk(edit tree: Tree, start: Size, end: Size, take chunk: Chunk) {
 
 // Like `set_chunk`, but no chunk is cut, so the memory report stays the same.
 pub fn set_chunk_uncut(edit tree: Tree, start: Size, end: Size, chunk: Chunk) {
-  proved require tree.is_whole(), tree.has_chunk(start, end)
+  proved require tree.is_tidy_or_empty(), tree.has_chunk(start, end)
   proved require 0 < chunk.span().bytes.size <= max_chunk_bytes
-  claim tree.is_whole() and tree.codes == spliced(old tree.codes, start, end, chunk.codes())
+  claim tree.is_tidy_or_empty() and tree.codes == spliced(old tree.codes, start, end, chunk.codes())
 
   (first, leaf) = tree.leaf_at(start)
   var packer = Packer.new()
@@ -102,8 +104,8 @@ pub fn set_chunk_uncut(edit tree: Tree, start: Size, end: Size, chunk: Chunk) {
 }
 
 pub fn replace_range(edit tree: Tree, start: Size, end: Size, new: Tree) {
-  proved require tree.is_whole(), new.is_whole(), start <= end <= tree.size
-  claim tree.is_whole() and tree.codes == spliced(old tree.codes, start, end, new.codes)
+  proved require tree.is_tidy_or_empty(), new.is_tidy_or_empty(), start <= end <= tree.size
+  claim tree.is_tidy_or_empty() and tree.codes == spliced(old tree.codes, start, end, new.codes)
 
   if tree.size == 0 or new.size > max_listed_size {
     tail = slice(tree, end, tree.size)
@@ -126,12 +128,12 @@ pub fn replace_range(edit tree: Tree, start: Size, end: Size, new: Tree) {
 // It takes a batch of leaves at a time, so a long range is never held twice over. A batch ends with
 // a whole leaf, since a chunk that's half done may need a width that the finished one doesn't.
 pub fn change_case(edit tree: Tree, start: Size, end: Size, case: Case) {
-  proved require tree.is_whole(), start <= end <= tree.size
-  claim tree.is_whole() and tree.codes == recased(old tree.codes, start, end, case)
+  proved require tree.is_tidy_or_empty(), start <= end <= tree.size
+  claim tree.is_tidy_or_empty() and tree.codes == recased(old tree.codes, start, end, case)
 
   var done = start
   while done < end {
-    invariant start <= done <= tree.size and tree.is_whole()
+    invariant start <= done <= tree.size and tree.is_tidy_or_empty()
     invariant tree.codes == recased(old tree.codes, start, min(done, end), case)
 
     (first, _) = tree.leaf_at(done)
@@ -194,7 +196,7 @@ fn page_in_case(page: Page, start: Size, end: Size, case: Case) -> List<Tree> {
     invariant position <= page.codes.size and page.is_cut(position)
     invariant codes_of_chunks(chunks) == expected[..position]
     invariant if is_kept {
-      every i in 0..chunks.size { is_narrow_chunk(chunks[i].span()) }
+      every i in 0..chunks.size { is_valid_chunk(chunks[i].span()) }
     }
 
     span = page.locate(position).span
@@ -235,8 +237,8 @@ fn Ends.of(tree: Tree, start: Size, end: Size) -> Ends {
 
 // Merges the leaf that holds a position with its neighbors, if they should be.
 fn merge_around(edit tree: Tree, position: Size) {
-  proved require tree.is_whole(), position < tree.size
-  claim tree.is_whole() and tree.codes == old tree.codes
+  proved require tree.is_tidy_or_empty(), position < tree.size
+  claim tree.is_tidy_or_empty() and tree.codes == old tree.codes
 
   (start, leaf) = tree.leaf_at(position)
   replace_leaves(edit tree, start, start + leaf.size, [leaf])
@@ -244,8 +246,8 @@ fn merge_around(edit tree: Tree, position: Size) {
 
 // Puts leaves in place of a range of whole ones, along with any neighbors that they merge with.
 fn replace_leaves(edit tree: Tree, start: Size, end: Size, take new: List<Tree>) {
-  proved require tree.is_whole(), start < end, tree.has_leaves(start, end), is_row(new, 0)
-  claim tree.is_whole() and tree.codes == spliced(old tree.codes, start, end, codes_of(new))
+  proved require tree.is_tidy_or_empty(), start < end, tree.has_leaves(start, end), is_row(new, 0)
+  claim tree.is_tidy_or_empty() and tree.codes == spliced(old tree.codes, start, end, codes_of(new))
 
   spec expected = spliced(tree.codes, start, end, codes_of(new))
 
@@ -276,7 +278,7 @@ fn replace_leaves(edit tree: Tree, start: Size, end: Size, take new: List<Tree>)
 }
 
 fn append_leaves(edit leaves: List<Tree>, tree: Tree, start: Size, end: Size) {
-  proved require tree.is_whole(), tree.has_leaves(start, end), is_row(leaves, 0)
+  proved require tree.is_tidy_or_empty(), tree.has_leaves(start, end), is_row(leaves, 0)
   claim is_row(leaves, 0) and codes_of(leaves) == codes_of(old leaves) + tree.codes[start..end]
 
   if start == end { return }
@@ -345,7 +347,7 @@ fn repacked(leaves: [Tree]) -> List<Tree> {
 
   var chunks = List<Chunk>()
   for _index, leaf in leaves {
-    invariant all_fit(chunks) and codes_of_chunks(chunks) == codes_of(leaves[.._index])
+    invariant are_valid_chunks(chunks) and codes_of_chunks(chunks) == codes_of(leaves[.._index])
 
     append_chunks(edit chunks, leaf.page())
   }
@@ -362,12 +364,13 @@ fn repacked(leaves: [Tree]) -> List<Tree> {
 }
 
 fn append_chunks(edit chunks: List<Chunk>, page: Page) {
-  proved require all_fit(chunks)
-  claim all_fit(chunks) and codes_of_chunks(chunks) == codes_of_chunks(old chunks) + page.codes
+  proved require are_valid_chunks(chunks)
+  claim are_valid_chunks(chunks)
+    and codes_of_chunks(chunks) == codes_of_chunks(old chunks) + page.codes
 
   var position: Size = 0
   while position < page.size() {
-    invariant position <= page.codes.size and page.is_cut(position) and all_fit(chunks)
+    invariant position <= page.codes.size and page.is_cut(position) and are_valid_chunks(chunks)
     invariant codes_of_chunks(chunks) == codes_of_chunks(old chunks) + page.codes[..position]
 
     span = page.locate(position).span

@@ -18,7 +18,8 @@ pub fn line_count(rope: Rope) -> Int {
   rope.mark_at(rope.size()).tally.breaks + 1
 }
 
-pub fn line_end(rope: Rope, line: Int) -> Mark {
+// Returns the mark at which a line ends, which is before its break.
+pub fn line_end_mark(rope: Rope, line: Int) -> Mark {
   spec codes = rope.codes()
   proved require 0 <= line < line_count_in(codes)
   claim result.is_in(codes) and result.position == end_of_line(codes, line)
@@ -30,14 +31,14 @@ pub fn line_end(rope: Rope, line: Int) -> Mark {
 }
 
 // Returns the offset at which a line starts.
-pub fn line_start(rope: Rope, line: Int, unit: Unit) -> Int {
+pub fn line_start_offset(rope: Rope, line: Int, unit: Unit) -> Int {
   spec codes = rope.codes()
   proved require 0 <= line < line_count_in(codes)
   claim result == offset_in(codes, start_of_line(codes, line), unit)
   claim is_line_start(codes, line, start_of_line(codes, line))
 
   if line == 0 { return 0 }
-  previous = line_end(rope, line - 1)
+  previous = line_end_mark(rope, line - 1)
   size = break_size(rope, previous.position)
   proof next_line_starts(codes, line - 1, previous.position, size, unit)
   previous.offset(unit) + size
@@ -88,6 +89,6 @@ pub fn rest_of_line(edit reader: Reader, line: Int, start: Size) -> (Size, Int) 
     return (start + index, start + index + 1)
   }
 
-  end = if index < span.size() { start + index } else { line_end(reader.rope, line).position }
+  end = if index < span.size() { start + index } else { line_end_mark(reader.rope, line).position }
   (end, end + break_size(reader.rope, end))
 }

@@ -10,17 +10,17 @@ must only panic explicitly
 
 import ./chunk { Chunk }
 import ./layout { Shape, cut_for_long_end, should_merge }
-import ./page { is_narrow_chunk }
+import ./page { is_valid_chunk }
 
 pub fn merge_neighbors(edit chunks: List<Chunk>) {
-  proved require all_fit(chunks)
-  claim all_fit(chunks) and codes_of_chunks(chunks) == codes_of_chunks(old chunks)
+  proved require are_valid_chunks(chunks)
+  claim are_valid_chunks(chunks) and codes_of_chunks(chunks) == codes_of_chunks(old chunks)
   claim every i in 1..chunks.size { not belong_together(chunks[i - 1], chunks[i]) }
 
   var seam = 1
   while seam < chunks.size {
     invariant seam >= 1
-      and all_fit(chunks)
+      and are_valid_chunks(chunks)
       and codes_of_chunks(chunks) == codes_of_chunks(old chunks)
     invariant every i in 1..min(seam, chunks.size) { not belong_together(chunks[i - 1], chunks[i]) }
 
@@ -38,7 +38,7 @@ pub fn merge_neighbors(edit chunks: List<Chunk>) {
 // narrower neighbor takes the narrow end that faces it, which makes it too long to be merged.
 fn merged(left: Chunk, right: Chunk) -> List<Chunk> {
   proved require left.size() > 0, belong_together(left, right)
-  claim all_fit(result) and codes_of_chunks(result) == left.codes() + right.codes()
+  claim are_valid_chunks(result) and codes_of_chunks(result) == left.codes() + right.codes()
 
   var both = copy left
   both.splice(left.size(), left.size(), right.span())
@@ -54,7 +54,7 @@ fn belong_together(left: Chunk, right: Chunk) -> Bool {
 
 pub spec fn codes_of_chunks(chunks: [Chunk]) -> [u32] { chunks.flat_map(chunk => chunk.codes()) }
 
-// Whether none of the chunks is empty or too large.
-pub spec fn all_fit(chunks: [Chunk]) -> Bool {
-  every i in 0..chunks.size { is_narrow_chunk(chunks[i].span()) }
+// Whether none of the chunks is empty or too large, and each is at its narrowest.
+pub spec fn are_valid_chunks(chunks: [Chunk]) -> Bool {
+  every i in 0..chunks.size { is_valid_chunk(chunks[i].span()) }
 }

@@ -69,11 +69,11 @@ pub fn Located.end(self) -> Size {
 pub spec fn Located.is_around(self, position: Int, codes: [u32]) -> Bool {
   @start <= position < @start + @span.size()
     and has_at(codes, @start, @span.codes())
-    and is_narrow_chunk(@span)
+    and is_valid_chunk(@span)
 }
 
-// Whether characters are at their narrowest width, and fit in a chunk.
-pub spec fn is_narrow_chunk(span: Span) -> Bool {
+// Whether a span can be stored as a chunk: it isn't empty or too large, and is at its narrowest.
+pub spec fn is_valid_chunk(span: Span) -> Bool {
   0 < span.bytes.size <= max_chunk_bytes and span.width.is_narrowest_for(span.codes())
 }
 
@@ -256,7 +256,7 @@ pub fn Packer.new() -> Packer {
 
 // Adds characters that are already a chunk, so they're only merged and never cut.
 pub fn Packer.add_chunk(edit self, take span: Span) {
-  proved require is_narrow_chunk(span)
+  proved require is_valid_chunk(span)
   claim @codes() == (old self).codes() + span.codes()
 
   @plan.add_chunk(Shape.of(span), proof_only(span.codes()))
@@ -284,8 +284,8 @@ pub fn Packer.add_range(edit self, page: Page, start: Size, end: Size) {
       and @codes() == (old self).codes() + page.codes[start..min(position, end)]
 
     found = page.locate(position)
-    is_whole = position == found.start and found.end() <= end
-    if is_whole and not has_narrow_end(found.span) {
+    is_all_of_chunk = position == found.start and found.end() <= end
+    if is_all_of_chunk and not has_narrow_end(found.span) {
       @add_chunk(found.span)
     } else {
       @add_span(found.span.slice(position - found.start, min(end, found.end()) - found.start))

@@ -11,7 +11,7 @@ import ./cursor { Cursor, Mark, Metric }
 import ./edits
 import ./layout { Shape, keeps_layout, max_chunk_bytes, should_cut, should_merge }
 import ./lists { has_at, spliced }
-import ./page { Located, Page, is_narrow_chunk }
+import ./page { Located, Page, is_valid_chunk }
 import ./span { Span, codes_in, codes_of_joined_bytes }
 import ./tree { Tree, checked_size }
 import ./width { Width }
@@ -68,7 +68,7 @@ pub inline fn Rope.of_chunk(take chunk: Chunk) -> Rope {
 }
 
 pub fn Rope.of_tree(take tree: Tree) -> Rope {
-  proved require tree.is_whole()
+  proved require tree.is_tidy_or_empty()
   claim result.codes() == tree.codes
 
   if tree.size == 0 { return Rope.empty() }
@@ -94,7 +94,7 @@ pub fn Rope.size(self) -> Size {
 // Returns the characters, if they're all in the open chunk.
 pub fn Rope.only_span(self) -> Span? {
   claim if result is some(span) {
-    span.codes() == @codes() and (span.size() == 0 or is_narrow_chunk(span))
+    span.codes() == @codes() and (span.size() == 0 or is_valid_chunk(span))
   }
 
   if @rest is none { @open.span() } else { none }
@@ -204,7 +204,7 @@ fn Rope.gather(self, start: Size, end: Size) -> Chunk {
 // Returns a range that isn't empty as a tree, with no chunk open.
 pub fn Rope.tree_of(self, start: Size, end: Size) -> Tree {
   proved require start < end <= @size()
-  claim result.is_whole() and result.codes == @codes()[start..end]
+  claim result.is_tidy_or_empty() and result.codes == @codes()[start..end]
 
   if @rest is some(rest) and (end <= rest.open_start or start >= rest.open_start + @open.size()) {
     shift = rest.shift_at(start)
@@ -352,7 +352,7 @@ fn Rope.open_start(self) -> Size { @rest?.open_start else 0 }
 
 fn opened_at(take tree: Tree, position: Size) -> Rope {
   spec chunk = (old tree).locate(position)
-  proved require tree.is_whole(), position < tree.size
+  proved require tree.is_tidy_or_empty(), position < tree.size
   claim result.codes() == tree.codes
   claim result.open_start() == chunk.start and result.open.size() == chunk.span.size()
   claim result.open.width.bytes() <= chunk.span.width.bytes()
@@ -378,7 +378,7 @@ inline fn Rope.should_close(self) -> Bool {
 
 // Closes the open chunk, and moves all of the characters out.
 fn Rope.take_tree(edit self) -> Tree {
-  claim result.is_whole() and result.codes == (old self).codes()
+  claim result.is_tidy_or_empty() and result.codes == (old self).codes()
 
   open = replace(edit @open, Chunk.empty())
   if @rest.take() is some(rest) {
@@ -407,7 +407,7 @@ fn Rope.take_tree_uncut(edit self) -> Tree {
 // Reads a rope, and only searches it again for a position outside the page that it last read.
 pub type Reader { pub readonly rope: read Rope, chunk: Located, window: Window? }
   claim has_at(@rope.codes(), @chunk.start, @chunk.span.codes())
-  claim @chunk.span.size() == 0 or is_narrow_chunk(@chunk.span)
+  claim @chunk.span.size() == 0 or is_valid_chunk(@chunk.span)
   claim if @window is some(window) { window.shows(@rope.codes()) }
 
 // The positions from `first` up to `end` are in a page, which starts at `start`. That's all of the

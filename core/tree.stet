@@ -31,7 +31,7 @@ pub type Tree {
       and is_row(branch.children, branch.height - 1)
   }
 
-// Only a whole tree is ever empty.
+// Only a root is ever empty.
 type Node = empty | leaf(Frozen<Page>) | branch(Frozen<Branch>)
 
 // `starts` has the position at which each child starts. Its unused entries are past any position,
@@ -48,7 +48,7 @@ pub inline fn checked_size(size: Int) -> Size {
 }
 
 pub fn Tree.empty() -> Tree {
-  claim result.is_whole() and result.codes == []
+  claim result.is_tidy_or_empty() and result.codes == []
 
   Tree { size: 0, node: :empty, tally: Tally {}, codes: proof_only([]) }
 }
@@ -62,7 +62,7 @@ pub fn Tree.leaf(take page: Page) -> Tree {
 // Makes one tree from any number that have the same height.
 pub fn Tree.over(take trees: List<Tree>) -> Tree {
   proved require is_row(trees, first_height(trees))
-  claim result.is_whole() and result.codes == codes_of(trees)
+  claim result.is_tidy_or_empty() and result.codes == codes_of(trees)
 
   var level = trees
   while level.size > 1 { level = branches_over(level) }
@@ -80,7 +80,7 @@ pub inline fn Tree.page(self) -> read Page {
 
 // The fewer instructions this takes, the more calls can wait for memory at once.
 pub simd fn Tree.at(self, position: Int) -> u32 {
-  proved require @is_whole(), 0 <= position < @size
+  proved require @is_tidy_or_empty(), 0 <= position < @size
   claim result == @codes[position]
 
   (leaf, offset) = @descend(position)
@@ -89,7 +89,7 @@ pub simd fn Tree.at(self, position: Int) -> u32 {
 
 // Finds the chunk that holds a character.
 pub simd fn Tree.locate(self, position: Size) -> Located {
-  proved require @is_whole(), position < @size
+  proved require @is_tidy_or_empty(), position < @size
   claim result.is_around(position, @codes)
     and @has_chunk(result.start, result.start + result.span.size())
 
@@ -100,7 +100,7 @@ pub simd fn Tree.locate(self, position: Size) -> Located {
 
 // Returns the leaf that holds a character, after the position at which it starts.
 pub simd fn Tree.leaf_at(self, position: Size) -> (Size, read Tree) {
-  proved require @is_whole(), position < @size
+  proved require @is_tidy_or_empty(), position < @size
   claim @has_leaf(result.0, result.1) and result.0 <= position < result.0 + result.1.size
 
   (leaf, offset) = @descend(position)
@@ -110,7 +110,7 @@ pub simd fn Tree.leaf_at(self, position: Size) -> (Size, read Tree) {
 // Returns the leaf that holds a character, and the character's position in it.
 inline fn Tree.descend(self, position: Int) -> (read Tree, Int) {
   require 0 <= position < @size
-  proved require @is_whole()
+  proved require @is_tidy_or_empty()
   claim @has_leaf(position - result.1, result.0) and 0 <= result.1 < result.0.size
 
   var tree: read Tree = self, offset = position
@@ -132,7 +132,7 @@ inline fn Tree.descend(self, position: Int) -> (read Tree, Int) {
 // the leaves after it start to load from memory.
 pub simd fn Tree.leaf_to_read_at(self, position: Size) -> (Size, read Tree) {
   require position < @size
-  proved require @is_whole()
+  proved require @is_tidy_or_empty()
   claim @has_leaf(result.0, result.1) and result.0 <= position < result.0 + result.1.size
 
   var tree: read Tree = self, offset: Int = position
@@ -173,7 +173,7 @@ inline fn Branch.prefetch_after(self, index: Size) {
 // isn't visited, so this only reads the pages where the cursor starts and stops.
 // allow(may-not-terminate): It's part of `Tree.advance_within`.
 pub inline fn Tree.advance(self, edit cursor: Cursor, start: Size, end: Size) -> Bool {
-  proved require @is_whole(), start <= end <= @size, cursor.is_at(@codes[start..end])
+  proved require @is_tidy_or_empty(), start <= end <= @size, cursor.is_at(@codes[start..end])
   claim cursor.has_advanced(old cursor, end - start, result)
 
   start == end
@@ -209,10 +209,10 @@ fn Tree.advance_within(self, edit cursor: Cursor, start: Size, end: Size) -> Boo
 // Appends the leaves that make up a range, which mustn't be empty.
 // allow(may-not-terminate): Each call goes one level down the tree.
 pub fn Tree.append_leaves_to(self, edit leaves: List<Tree>, start: Size, end: Size) {
-  proved require @is_whole(), start < end, @has_leaves(start, end), is_row(leaves, 0)
+  proved require @is_tidy_or_empty(), start < end, @has_leaves(start, end), is_row(leaves, 0)
   claim is_row(leaves, 0) and codes_of(leaves) == codes_of(old leaves) + @codes[start..end]
 
-  proof if @is_leaf() { leaf_is_whole(self, start, end) }
+  proof if @is_leaf() { range_covers_leaf(self, start, end) }
   :branch(branch) = @node else return leaves.push(self)
   first = branch.child_at(start)
   last = branch.child_at(end - 1)
@@ -233,8 +233,8 @@ pub fn Tree.append_leaves_to(self, edit leaves: List<Tree>, start: Size, end: Si
 // Puts any number of leaves in place of those that make up a range, which mustn't be empty.
 pub fn Tree.replace_leaves(edit self, start: Size, end: Size, take leaves: List<Tree>) {
   require start < end <= @size
-  proved require @is_whole(), @has_leaves(start, end), is_row(leaves, 0)
-  claim @is_whole() and @codes == spliced(old @codes, start, end, codes_of(leaves))
+  proved require @is_tidy_or_empty(), @has_leaves(start, end), is_row(leaves, 0)
+  claim @is_tidy_or_empty() and @codes == spliced(old @codes, start, end, codes_of(leaves))
 
   if @node is :leaf(_) {
     self = Tree.over(leaves)
@@ -327,8 +327,8 @@ fn Branch.splice(
 
 // Puts one tree's leaves after another's.
 pub fn joined(take left: Tree, take right: Tree) -> Tree {
-  proved require left.is_whole(), right.is_whole()
-  claim result.is_whole() and result.codes == left.codes + right.codes
+  proved require left.is_tidy_or_empty(), right.is_tidy_or_empty()
+  claim result.is_tidy_or_empty() and result.codes == left.codes + right.codes
 
   if left.size == 0 { return right }
   if right.size == 0 { return left }
@@ -399,7 +399,7 @@ fn rebalance_seam(edit row: List<Tree>, seam: Size) {
 }
 
 fn Tree.rebalance_root(edit self) {
-  claim @is_whole() and @codes == old @codes
+  claim @is_tidy_or_empty() and @codes == old @codes
 
   while @node is :branch(branch) and not (2 <= branch.children.size <= max_children) {
     self = Tree.over(replace(edit self, Tree.empty()).into_children())
@@ -545,7 +545,8 @@ pub spec fn Tree.is_tidy(self) -> Bool {
   @size > 0 and if @node is :branch(branch) { branch.children.size <= max_children } else { true }
 }
 
-pub spec fn Tree.is_whole(self) -> Bool { @node is :empty or @is_tidy() }
+// Every edit starts from such a tree, and leaves one.
+pub spec fn Tree.is_tidy_or_empty(self) -> Bool { @node is :empty or @is_tidy() }
 
 pub spec fn Tree.is_leaf(self) -> Bool { @node is :leaf(_) }
 

@@ -77,7 +77,7 @@ proof fn leaf_of_part(root: Tree, start: Int, leaf: Tree) {
   claim root.has_leaf(start, leaf)
 }
 
-proof fn leaf_is_whole(leaf: Tree, start: Int, end: Int) {
+proof fn range_covers_leaf(leaf: Tree, start: Int, end: Int) {
   require leaf.is_leaf(), start < end, leaf.has_leaves(start, end)
   claim start == 0 and end == leaf.size
 }
