@@ -5,7 +5,8 @@ import ./chunk { Chunk }
 import ./edits
 import ./layout { target_chunk_bytes }
 import ./page { Packer }
-import ./rope { Reader, Rope, max_short_size }
+import ./reach { max_short_size }
+import ./rope { Reader, Rope }
 import ./span { Span, codes_in, codes_of_joined_bytes }
 import ./tree { Tree }
 import ./width { Width }

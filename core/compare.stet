@@ -2,7 +2,8 @@
 must only panic explicitly
 
 import xxh
-import ./rope { Reader, Rope, max_short_size }
+import ./reach { max_short_size }
+import ./rope { Reader, Rope }
 import ./span { Span, codes_in, codes_of_joined_bytes, codes_of_spans }
 import ./width { Width, wider }
 

@@ -7,7 +7,8 @@ import masks
 import cpu/filters
 import ./builder { Builder, batch_bytes }
 import ./chunk { Chunk }
-import ./rope { Rope, max_short_size }
+import ./reach { max_short_size }
+import ./rope { Rope }
 import ./span { Span }
 
 // The vector loops take this many bytes at a time.

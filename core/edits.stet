@@ -6,10 +6,11 @@ must only panic explicitly
 
 import ./casing { Case, chunk_in_case, find_change, recased }
 import ./chunk { Chunk }
-import ./layout { keeps_layout, max_chunk_bytes, should_merge }
+import ./layout { max_chunk_bytes, should_merge }
 import ./lists { spliced }
 import ./merging { are_valid_chunks, codes_of_chunks, merge_neighbors }
 import ./page { Packer, Page, is_valid_chunk }
+import ./reach { keeps_layout }
 import ./span { Span }
 import ./tree as trees { Tree, codes_of, is_row }
 

@@ -1,4 +1,4 @@
-// Decides where one chunk ends and the next begins.
+// Decides where one chunk ends and the next begins. reach.stet says when that has to be done again.
 must only panic explicitly
 
 import ./runs { block_size, first_run, part_of_run_is_narrowest }
@@ -10,11 +10,7 @@ pub const max_chunk_bytes = 2048
 
 // Widening text by this much costs about the same as the bookkeeping of keeping it apart, which
 // usually takes two more chunks.
-const max_merge_waste = 256
-
-// How far a wide character may widen the text on each side: 128 characters at four bytes, or 256 at
-// two. One merge can widen this much, so with any less, a chunk that was cut would be merged again.
-const max_reach_bytes = 2 * max_merge_waste
+pub const max_merge_waste = 256
 
 // A long run is cut into chunks of this size. If they were full, typing a letter and deleting it
 // would split a chunk and merge it again. If they were much smaller, the allocator would round them
@@ -62,31 +58,6 @@ pub proof fn first_of_layout(shapes: [Shape], codes: [u32]) {
 pub fn should_merge(left: Shape, right: Shape) -> Bool {
   merged_bytes = (left.size + right.size) * wider(left.width, right.width).bytes()
   merged_bytes <= max_chunk_bytes and merged_bytes - left.bytes() - right.bytes() <= max_merge_waste
-}
-
-// Whether a chunk has text that's too far from its wide characters, and so has to be cut afresh.
-// A chunk has at least one of those, so a short one needn't be read.
-pub inline fn should_cut(chunk: Span) -> Bool {
-  chunk.bytes.size > max_reach_bytes and not chunk.is_all_near_wide(max_reach_bytes)
-}
-
-// Returns where to cut off an end of a chunk that reaches too far from its wide characters, or none
-// if neither does.
-pub fn cut_for_long_end(chunk: Span) -> Size? {
-  claim if result is some(cut) { 0 < cut < chunk.size() }
-
-  if not should_cut(chunk) { return none }
-  reach = chunk.width.characters_in(max_reach_bytes)
-  var first: Size = 0, last: Size = chunk.size() - 1
-  while first < last and chunk.at(first) < chunk.width.min_code() { first += 1 }
-  if first > reach { return first }
-  while last > first and chunk.at(last) < chunk.width.min_code() { last -= 1 }
-  if chunk.size() - 1 - last > reach { last + 1 } else { none }
-}
-
-// Whether a chunk can stay as it's laid out, now that its characters are overwritten one for one.
-pub fn keeps_layout(before: Span, after: Span) -> Bool {
-  after.width == before.width and not should_cut(after)
 }
 
 // This is why an edit that only grows a chunk needn't look at its neighbors.
@@ -143,7 +114,7 @@ pub fn Plan.add_span(edit self, span: Span) {
     (width, run_size) = first_run(span.slice(start, span.size()), max_merge_waste)
     part_size = width.characters_in(target_chunk_bytes)
     spec run = span.codes()[start..start + run_size]
-    spec reach = max_merge_waste + block_size
+    spec spacing = max_merge_waste + block_size
     var left = run_size
 
     // What fits in a chunk is left whole, so cutting a full chunk afresh doesn't shift the next.
@@ -152,12 +123,12 @@ pub fn Plan.add_span(edit self, span: Span) {
         and @codes == old @codes + span.codes()[..start + run_size - left]
 
       spec done = run_size - left
-      proof part_of_run_is_narrowest(run, width, reach, done, done + part_size)
+      proof part_of_run_is_narrowest(run, width, spacing, done, done + part_size)
       @add_chunk(Shape { width, size: part_size }, proof_only(run[done..done + part_size]))
       left -= part_size
     }
 
-    proof part_of_run_is_narrowest(run, width, reach, run_size - left, run_size)
+    proof part_of_run_is_narrowest(run, width, spacing, run_size - left, run_size)
     @add_chunk(Shape { width, size: left }, proof_only(run[run_size - left..]))
     start += run_size
   }

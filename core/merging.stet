@@ -9,8 +9,9 @@
 must only panic explicitly
 
 import ./chunk { Chunk }
-import ./layout { Shape, cut_for_long_end, should_merge }
+import ./layout { Shape, should_merge }
 import ./page { is_valid_chunk }
+import ./reach { cut_for_long_end }
 
 pub fn merge_neighbors(edit chunks: List<Chunk>) {
   proved require are_valid_chunks(chunks)

@@ -9,6 +9,7 @@ import ./chunk { Chunk }
 import ./cursor { Cursor }
 import ./layout { Plan, Shape, first_of_layout, lays_out, max_chunk_bytes }
 import ./lists { has_at }
+import ./reach { has_narrow_end }
 import ./span { Span, codes_in, codes_of_joined_bytes, codes_of_spans }
 import ./tally { Tally, tallies_add_up }
 import ./width { Width }
@@ -271,8 +272,7 @@ pub fn Packer.add_span(edit self, take span: Span) {
   @spans.push(span)
 }
 
-// A whole chunk that has a narrow end is cut afresh. Otherwise it could take in a short neighbor at
-// every edit, and never give any back.
+// A chunk is cut afresh if only part of it is in the range, or if it has a narrow end.
 pub fn Packer.add_range(edit self, page: Page, start: Size, end: Size) {
   from page
   proved require start <= end <= page.codes.size
@@ -309,12 +309,6 @@ pub fn Packer.add_chunks(edit self, page: Page, start: Size, end: Size) {
     @add_chunk(found.span)
     position = found.end()
   }
-}
-
-inline fn has_narrow_end(chunk: Span) -> Bool {
-  proved require chunk.size() > 0
-
-  chunk.width != :one and min(chunk.at(0), chunk.at(chunk.size() - 1)) < chunk.width.min_code()
 }
 
 // Returns the pages, which are made one at a time.

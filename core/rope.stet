@@ -9,16 +9,13 @@ import ./casing { Case, chunk_in_case, recased }
 import ./chunk { Chunk }
 import ./cursor { Cursor, Mark, Metric }
 import ./edits
-import ./layout { Shape, keeps_layout, max_chunk_bytes, should_cut, should_merge }
+import ./layout { Shape, max_chunk_bytes, should_merge }
 import ./lists { has_at, spliced }
 import ./page { Located, Page, is_valid_chunk }
+import ./reach { keeps_layout, max_short_size, should_cut }
 import ./span { Span, codes_in, codes_of_joined_bytes }
 import ./tree { Tree, checked_size }
 import ./width { Width }
-
-// A new string of up to this many characters is one chunk, whatever their widths. Keeping its wide
-// ones apart would take a page and a tree, which cost about as much as they'd save.
-pub const max_short_size = 128
 
 // A copy of a rope copies its open chunk, so a new rope with a larger chunk starts with it closed.
 const max_unshared_bytes = 4 * max_short_size

@@ -97,17 +97,23 @@ inline fn sort_block<unit>(bytes: [u8], start: Int, low: u32, high: u32) -> (u32
   (needing >> (start - first), ~fitting >> (start - first))
 }
 
-// Whether a width holds the characters, and from each it's less than `reach` to one that needs it.
-pub spec fn is_run(codes: [u32], width: Width, reach: Int) -> Bool {
+// Whether a width holds the characters, and each is less than `spacing` before one that needs it.
+pub spec fn is_run(codes: [u32], width: Width, spacing: Int) -> Bool {
   width.holds_all(codes) and every i in 0..codes.size {
-    any j in i..min(i + reach, codes.size) { width.is_needed_by(codes[j]) }
+    any j in i..min(i + spacing, codes.size) { width.is_needed_by(codes[j]) }
   }
 }
 
 // This is why a run can be cut into chunks without reading it again.
-pub proof fn part_of_run_is_narrowest(run: [u32], width: Width, reach: Int, start: Int, end: Int) {
-  require is_run(run, width, reach), 0 <= start < end <= run.size
-  require end == run.size or end - start >= reach
+pub proof fn part_of_run_is_narrowest(
+  run: [u32],
+  width: Width,
+  spacing: Int,
+  start: Int,
+  end: Int,
+) {
+  require is_run(run, width, spacing), 0 <= start < end <= run.size
+  require end == run.size or end - start >= spacing
   claim width.is_narrowest_for(run[start..end])
 }
 
