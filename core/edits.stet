@@ -170,16 +170,12 @@ fn first_change(page: Page, start: Size, end: Size, case: Case) -> Size? {
     start <= at < end and case.mapping_of(page.codes[at]) != page.codes[at]
   }
 
-  var position = start
-  while position < end {
-    invariant start <= position <= end
-    invariant every i in start..position { case.mapping_of(page.codes[i]) == page.codes[i] }
+  for piece in page.pieces(start, end) {
+    invariant start <= _rest.position
+    invariant every i in start.._rest.position { case.mapping_of(page.codes[i]) == page.codes[i] }
 
-    found = page.locate(position)
-    span = found.span.slice(position - found.start, min(end, found.end()) - found.start)
-    index = find_change(span, case)
-    if index < span.size() { return position + index }
-    position += span.size()
+    index = find_change(piece.span, case)
+    if index < piece.span.size() { return piece.start + index }
   }
 
   none
@@ -192,19 +188,14 @@ fn page_in_case(page: Page, start: Size, end: Size, case: Case) -> List<Tree> {
 
   spec expected = recased(page.codes, start, end, case)
 
-  var chunks = List<Chunk>(), is_kept = true, position: Size = 0
-  while position < page.size() {
-    invariant position <= page.codes.size and page.is_cut(position)
-    invariant codes_of_chunks(chunks) == expected[..position]
-    invariant if is_kept {
-      every i in 0..chunks.size { is_valid_chunk(chunks[i].span()) }
-    }
+  var chunks = List<Chunk>(), is_kept = true
+  for piece in page.pieces(0, page.size()) {
+    invariant page.is_cut(_rest.position) and codes_of_chunks(chunks) == expected[.._rest.position]
+    invariant if is_kept { are_valid_chunks(chunks) }
 
-    span = page.locate(position).span
-    chunk = chunk_in_case(span, start - position, end - position, case)
-    is_kept = is_kept and keeps_layout(span, chunk.span())
+    chunk = chunk_in_case(piece.span, start - piece.start, end - piece.start, case)
+    is_kept = is_kept and keeps_layout(piece.span, chunk.span())
     chunks.push(chunk)
-    position += span.size()
   }
 
   var packer = Packer.new()
@@ -369,14 +360,11 @@ fn append_chunks(edit chunks: List<Chunk>, page: Page) {
   claim are_valid_chunks(chunks)
     and codes_of_chunks(chunks) == codes_of_chunks(old chunks) + page.codes
 
-  var position: Size = 0
-  while position < page.size() {
-    invariant position <= page.codes.size and page.is_cut(position) and are_valid_chunks(chunks)
-    invariant codes_of_chunks(chunks) == codes_of_chunks(old chunks) + page.codes[..position]
+  for piece in page.pieces(0, page.size()) {
+    invariant page.is_cut(_rest.position) and are_valid_chunks(chunks)
+    invariant codes_of_chunks(chunks) == codes_of_chunks(old chunks) + page.codes[.._rest.position]
 
-    span = page.locate(position).span
-    chunks.push(Chunk.of(span))
-    position += span.size()
+    chunks.push(Chunk.of(piece.span))
   }
 }
 

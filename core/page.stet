@@ -166,6 +166,48 @@ pub inline fn Page.at(self, position: Int) -> u32 {
   }
 }
 
+// As much of one chunk as is in a range, and the position at which that starts.
+pub data Piece { start: Size, span: Span, is_all_of_chunk: Bool }
+
+// Yields a range of a page, a chunk at a time.
+pub type Pieces {
+  pub readonly page: read Page,
+  pub readonly position: Size,
+  pub readonly end: Size,
+}
+  claim @position <= @end <= @page.codes.size
+
+pub inline fn Page.pieces(self, start: Size, end: Size) -> Pieces {
+  proved require start <= end <= @codes.size
+  claim identical(result.page, self) and result.position == start and result.end == end
+
+  Pieces { page: self, position: start, end }
+}
+
+pub Pieces is Iterator {
+  inline fn next(edit self) -> Piece? {
+    claim identical(@page, old @page) and @end == old @end
+    claim if result is some(piece) {
+      old @position == piece.start < @position
+        and piece.span.codes() == @page.codes[piece.start..@position]
+        and piece.is_all_of_chunk == (@page.is_cut(piece.start) and @page.is_cut(@position))
+        and (not piece.is_all_of_chunk or is_valid_chunk(piece.span))
+    } else {
+      old @position == @position == @end
+    }
+
+    start = @position
+    if start >= @end { return none }
+    found = @page.locate(start)
+    @position = min(@end, found.end())
+    Piece {
+      start,
+      span: found.span.slice(start - found.start, @position - found.start),
+      is_all_of_chunk: start == found.start and @position == found.end(),
+    }
+  }
+}
+
 // Reads all of the characters, so the tree keeps the answer.
 pub fn Page.tally(self) -> Tally {
   claim result.counts(@codes, @codes.size)
@@ -190,14 +232,10 @@ pub fn Page.advance(self, edit cursor: Cursor, start: Size, end: Size) -> Bool {
   proved require start <= end <= @codes.size, cursor.is_at(@codes[start..end])
   claim cursor.has_advanced(old cursor, end - start, result)
 
-  var position = start
-  while position < end {
-    invariant start <= position <= end and cursor.has_advanced(old cursor, position - start, true)
+  for piece in @pieces(start, end) {
+    invariant cursor.has_advanced(old cursor, _rest.position - start, true)
 
-    found = @locate(position)
-    span = found.span.slice(position - found.start, min(end, found.end()) - found.start)
-    if not cursor.pass(span) { return false }
-    position += span.size()
+    if not cursor.pass(piece.span) { return false }
   }
 
   true
@@ -278,20 +316,15 @@ pub fn Packer.add_range(edit self, page: Page, start: Size, end: Size) {
   proved require start <= end <= page.codes.size
   claim @codes() == (old self).codes() + page.codes[start..end]
 
-  var position = start
-  while position < end {
-    invariant start <= position
-      and @codes() == (old self).codes() + page.codes[start..min(position, end)]
+  for piece in page.pieces(start, end) {
+    invariant start <= _rest.position
+      and @codes() == (old self).codes() + page.codes[start.._rest.position]
 
-    found = page.locate(position)
-    is_all_of_chunk = position == found.start and found.end() <= end
-    if is_all_of_chunk and not has_narrow_end(found.span) {
-      @add_chunk(found.span)
+    if piece.is_all_of_chunk and not has_narrow_end(piece.span) {
+      @add_chunk(piece.span)
     } else {
-      @add_span(found.span.slice(position - found.start, min(end, found.end()) - found.start))
+      @add_span(piece.span)
     }
-
-    position = found.end()
   }
 }
 
@@ -301,13 +334,11 @@ pub fn Packer.add_chunks(edit self, page: Page, start: Size, end: Size) {
   proved require start <= end <= page.codes.size, page.is_cut(start), page.is_cut(end)
   claim @codes() == (old self).codes() + page.codes[start..end]
 
-  var position = start
-  while position < end {
-    invariant start <= position <= end and page.is_cut(position)
+  for piece in page.pieces(start, end) {
+    invariant start <= _rest.position and page.is_cut(_rest.position)
+    invariant @codes() == (old self).codes() + page.codes[start.._rest.position]
 
-    found = page.locate(position)
-    @add_chunk(found.span)
-    position = found.end()
+    @add_chunk(piece.span)
   }
 }
 

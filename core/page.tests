@@ -53,3 +53,18 @@ test "a page's tally is that of all its chunks" {
     expect_tally_of(page.tally(), chunks_in(page).flat_map(chunk => chunk.1))
   }
 }
+
+test "a range is given a chunk at a time, and only its ends can be part of one" {
+  page = packed(run_of(:one, 300) + run_of(:four, 2) + run_of(:one, 300), 1)[0]
+  cases: List<(Size, Size, List<(Size, Size, Bool)>)> = [
+    (0, 602, [(0, 300, true), (300, 2, true), (302, 300, true)]),
+    (299, 303, [(299, 1, false), (300, 2, true), (302, 1, false)]),
+    (300, 302, [(300, 2, true)]),
+    (10, 20, [(10, 10, false)]),
+    (602, 602, []),
+  ]
+  for (start, end, expected) in cases {
+    pieces = page.pieces(start, end).list()
+    expect pieces.map(piece => (piece.start, piece.span.size(), piece.is_all_of_chunk)) == expected
+  }
+}
