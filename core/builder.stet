@@ -115,7 +115,7 @@ pub fn Builder.add_batch(edit self, span: Span) {
   claim @codes() == (old self).codes() + span.codes()
 
   var packer = Packer.new()
-  packer.add_span(span)
+  packer.add_span(span, :afresh)
   @add_tree(Tree.over(edits.leaves_of(packer)))
 }
 
@@ -185,7 +185,7 @@ pub fn Builder.finish(take self) -> Rope {
 
   var builder = self
   builder.flush()
-  Rope.of_tree(builder.done)
+  Rope.of_tree(builder.done, :afresh)
 }
 
 fn Builder.flush(edit self) {
@@ -198,7 +198,7 @@ fn Builder.flush(edit self) {
     invariant packer.codes() == codes_of_runs(@pending[..start], @runs[.._index], :one)
 
     proof next_run(@pending, @runs, :one, _index)
-    packer.add_span(Span { width: run.width, bytes: @pending[start..run.end] })
+    packer.add_span(Span { width: run.width, bytes: @pending[start..run.end] }, :afresh)
     start = run.end
   }
 

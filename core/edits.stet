@@ -6,7 +6,7 @@ must only panic explicitly
 
 import ./casing { Case, chunk_in_case, find_change, recased }
 import ./chunk { Chunk }
-import ./layout { max_chunk_bytes, should_merge }
+import ./layout { Cutting, max_chunk_bytes, should_merge }
 import ./lists { spliced }
 import ./merging { are_valid_chunks, codes_of_chunks, merge_neighbors }
 import ./page { Packer, Page, is_valid_chunk }
@@ -61,15 +61,15 @@ pub fn splice(edit tree: Tree, start: Size, end: Size, new: Span) {
   if start == end and new.size() == 0 { return }
   ends = Ends.of(tree, start, end)
   var packer = Packer.new()
-  packer.add_range(ends.first.page(), 0, start - ends.first_start)
-  packer.add_span(new)
-  packer.add_range(ends.last.page(), end - ends.last_start, ends.last.size)
+  packer.add_range(ends.first.page(), 0, start - ends.first_start, :afresh)
+  packer.add_span(new, :afresh)
+  packer.add_range(ends.last.page(), end - ends.last_start, ends.last.size, :afresh)
   (first, last, leaves) = (ends.first_start, ends.last_start + ends.last.size, leaves_of(packer))
   replace_leaves(edit tree, first, last, leaves)
 }
 
-// Puts a chunk in place of the one that has a range. It's cut afresh, as in `leaves_of_chunk`.
-pub fn set_chunk(edit tree: Tree, start: Size, end: Size, take chunk: Chunk) {
+// Puts a chunk in place of the one that has a range.
+pub fn set_chunk(edit tree: Tree, start: Size, end: Size, take chunk: Chunk, cutting: Cutting) {
   proved require tree.is_tidy_or_empty(), tree.has_chunk(start, end)
   proved require 0 < chunk.span().bytes.size <= max_chunk_bytes
   claim tree.is_tidy_or_empty() and tree.codes == spliced(old tree.codes, start, end, chunk.codes())
@@ -77,30 +77,15 @@ pub fn set_chunk(edit tree: Tree, start: Size, end: Size, take chunk: Chunk) {
   (first, leaf) = tree.leaf_at(start)
   last = first + leaf.size
   leaves: List<Tree> = if leaf.page().has_one_chunk() {
-    leaves_of_chunk(chunk)
+    leaves_of_chunk(chunk, cutting)
   } else {
     var packer = Packer.new()
-    packer.add_range(leaf.page(), 0, start - first)
-    packer.add_span(chunk.span())
-    packer.add_range(leaf.page(), end - first, leaf.size)
+    packer.add_range(leaf.page(), 0, start - first, cutting)
+    packer.add_span(chunk.span(), cutting)
+    packer.add_range(leaf.page(), end - first, leaf.size, cutting)
     leaves_of(packer)
   }
 
-  replace_leaves(edit tree, first, last, leaves)
-}
-
-// Like `set_chunk`, but no chunk is cut, so the memory report stays the same.
-pub fn set_chunk_uncut(edit tree: Tree, start: Size, end: Size, chunk: Chunk) {
-  proved require tree.is_tidy_or_empty(), tree.has_chunk(start, end)
-  proved require 0 < chunk.span().bytes.size <= max_chunk_bytes
-  claim tree.is_tidy_or_empty() and tree.codes == spliced(old tree.codes, start, end, chunk.codes())
-
-  (first, leaf) = tree.leaf_at(start)
-  var packer = Packer.new()
-  packer.add_chunks(leaf.page(), 0, start - first)
-  packer.add_chunk(chunk.span())
-  packer.add_chunks(leaf.page(), end - first, leaf.size)
-  (last, leaves) = (first + leaf.size, leaves_of(packer))
   replace_leaves(edit tree, first, last, leaves)
 }
 
@@ -188,13 +173,13 @@ fn page_in_case(page: Page, start: Size, end: Size, case: Case) -> List<Tree> {
 
   spec expected = recased(page.codes, start, end, case)
 
-  var chunks = List<Chunk>(), is_kept = true
+  var chunks = List<Chunk>(), cutting = Cutting.uncut
   for piece in page.pieces(0, page.size()) {
     invariant page.is_cut(_rest.position) and codes_of_chunks(chunks) == expected[.._rest.position]
-    invariant if is_kept { are_valid_chunks(chunks) }
+    invariant cutting is :afresh or are_valid_chunks(chunks)
 
     chunk = chunk_in_case(piece.span, start - piece.start, end - piece.start, case)
-    is_kept = is_kept and keeps_layout(piece.span, chunk.span())
+    if cutting is :uncut and not keeps_layout(piece.span, chunk.span()) { cutting = :afresh }
     chunks.push(chunk)
   }
 
@@ -202,7 +187,7 @@ fn page_in_case(page: Page, start: Size, end: Size, case: Case) -> List<Tree> {
   for _index, chunk in chunks {
     invariant packer.codes() == codes_of_chunks(chunks[.._index])
 
-    if is_kept { packer.add_chunk(chunk.span()) } else { packer.add_span(chunk.span()) }
+    packer.add_span(chunk.span(), cutting)
   }
 
   leaves_of(packer)
@@ -328,8 +313,8 @@ fn merged_at_one_width(left: Page, right: Page) -> List<Tree>? {
 
   if left.last_shape().width != right.first_shape().width { return none }
   var packer = Packer.new()
-  packer.add_chunks(left, 0, left.size())
-  packer.add_chunks(right, 0, right.size())
+  packer.add_range(left, 0, left.size(), :uncut)
+  packer.add_range(right, 0, right.size(), :uncut)
   leaves_of(packer)
 }
 
@@ -349,7 +334,7 @@ fn repacked(leaves: [Tree]) -> List<Tree> {
   for _index, chunk in chunks {
     invariant packer.codes() == codes_of_chunks(chunks[.._index])
 
-    packer.add_chunk(chunk.span())
+    packer.add_span(chunk.span(), :uncut)
   }
 
   leaves_of(packer)
@@ -386,18 +371,18 @@ fn leaves_of_range(leaf: Tree, start: Size, end: Size) -> List<Tree> {
 
   if end - start == leaf.size { return [leaf] }
   var packer = Packer.new()
-  packer.add_range(leaf.page(), start, end)
+  packer.add_range(leaf.page(), start, end, :afresh)
   leaves_of(packer)
 }
 
-// A wide chunk is cut afresh, since edits may have left long runs of narrow characters in it.
-pub fn leaves_of_chunk(take chunk: Chunk) -> List<Tree> {
+// A chunk that isn't cut becomes a page without being copied. One of one byte has nothing to cut.
+pub fn leaves_of_chunk(take chunk: Chunk, cutting: Cutting) -> List<Tree> {
   proved require 0 < chunk.span().bytes.size <= max_chunk_bytes
   claim is_row(result, 0) and codes_of(result) == chunk.codes()
 
-  if chunk.width is :one { return [Tree.leaf(Page.of_chunk(chunk))] }
+  if cutting is :uncut or chunk.width is :one { return [Tree.leaf(Page.of_chunk(chunk))] }
   var packer = Packer.new()
-  packer.add_span(chunk.span())
+  packer.add_span(chunk.span(), :afresh)
   leaves_of(packer)
 }
 

@@ -5,7 +5,7 @@ import ./width { Width }
 fn tree_of(codes: [u32]) -> Tree {
   bytes = encoded(codes, :four)
   var packer = Packer.new()
-  packer.add_span(Span { width: :four, bytes })
+  packer.add_span(Span { width: :four, bytes }, :afresh)
   Tree.over(leaves_of(packer))
 }
 

@@ -17,6 +17,11 @@ pub const max_merge_waste = 256
 // up. It has to be more than the gaps that `first_run` allows, so that each part needs its width.
 pub const target_chunk_bytes = max_chunk_bytes - 128
 
+// Whether an edit may cut chunks afresh, which parts wide characters from long runs of narrow ones,
+// and may change the memory report. A chunk that's left uncut has to keep the rule in reach.stet
+// already. Either way, it's merged with a neighbor if it should be.
+pub type Cutting = afresh | uncut
+
 // All that the layout needs to know about a chunk.
 pub data Shape { width: Width, size: Size }
 
@@ -88,7 +93,7 @@ pub fn Plan.new() -> Plan {
 }
 
 // Adds characters that need their width, and fit in a chunk.
-pub inline fn Plan.add_chunk(edit self, shape: Shape, codes: ProofOnly<List<u32>>) {
+pub inline fn Plan.add_uncut(edit self, shape: Shape, codes: ProofOnly<List<u32>>) {
   proved require shape.suits(codes)
   claim @codes == old @codes + codes
 
@@ -104,7 +109,7 @@ pub inline fn Plan.add_chunk(edit self, shape: Shape, codes: ProofOnly<List<u32>
 }
 
 // Adds any characters, at the widths that they need.
-pub fn Plan.add_span(edit self, span: Span) {
+pub fn Plan.add_afresh(edit self, span: Span) {
   claim @codes == old @codes + span.codes()
 
   var start: Size = 0
@@ -124,12 +129,12 @@ pub fn Plan.add_span(edit self, span: Span) {
 
       spec done = run_size - left
       proof part_of_run_is_narrowest(run, width, spacing, done, done + part_size)
-      @add_chunk(Shape { width, size: part_size }, proof_only(run[done..done + part_size]))
+      @add_uncut(Shape { width, size: part_size }, proof_only(run[done..done + part_size]))
       left -= part_size
     }
 
     proof part_of_run_is_narrowest(run, width, spacing, run_size - left, run_size)
-    @add_chunk(Shape { width, size: left }, proof_only(run[run_size - left..]))
+    @add_uncut(Shape { width, size: left }, proof_only(run[run_size - left..]))
     start += run_size
   }
 }

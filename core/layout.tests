@@ -3,7 +3,7 @@ import ./plain { encoded, run_of }
 fn shapes_of(codes: [u32]) -> List<(Width, Int)> {
   bytes = encoded(codes, :four)
   var plan = Plan.new()
-  plan.add_span(Span { width: :four, bytes })
+  plan.add_afresh(Span { width: :four, bytes })
   plan.finish().map(shape => (shape.width, Int(shape.size)))
 }
 
@@ -26,9 +26,9 @@ test "a run that's too long for a chunk is cut with room to spare" {
 
 test "a wide chunk doesn't swallow a narrow run that comes in small pieces" {
   var plan = Plan.new()
-  plan.add_chunk(Shape { width: :four, size: 1 }, proof_only(run_of(:four, 1)))
+  plan.add_uncut(Shape { width: :four, size: 1 }, proof_only(run_of(:four, 1)))
   for _ in 0..10 {
-    plan.add_chunk(Shape { width: :one, size: 20 }, proof_only(run_of(:one, 20)))
+    plan.add_uncut(Shape { width: :one, size: 20 }, proof_only(run_of(:one, 20)))
   }
 
   expect plan.finish() == [Shape { width: :four, size: 1 }, Shape { width: :one, size: 200 }]

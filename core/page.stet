@@ -7,7 +7,7 @@ must only panic explicitly
 import masks
 import ./chunk { Chunk }
 import ./cursor { Cursor }
-import ./layout { Plan, Shape, first_of_layout, lays_out, max_chunk_bytes }
+import ./layout { Cutting, Plan, Shape, first_of_layout, lays_out, max_chunk_bytes }
 import ./lists { has_at }
 import ./reach { has_narrow_end }
 import ./span { Span, codes_in, codes_of_joined_bytes, codes_of_spans }
@@ -293,52 +293,34 @@ pub fn Packer.new() -> Packer {
   Packer {}
 }
 
-// Adds characters that are already a chunk, so they're only merged and never cut.
-pub fn Packer.add_chunk(edit self, take span: Span) {
-  proved require is_valid_chunk(span)
+// Adds any characters to be cut afresh, or else one chunk as it is.
+pub fn Packer.add_span(edit self, take span: Span, cutting: Cutting) {
+  proved require cutting is :afresh or is_valid_chunk(span)
   claim @codes() == (old self).codes() + span.codes()
 
-  @plan.add_chunk(Shape.of(span), proof_only(span.codes()))
+  if span.bytes.is_empty() { return }
+  match cutting {
+    :afresh => @plan.add_afresh(span)
+    :uncut => @plan.add_uncut(Shape.of(span), proof_only(span.codes()))
+  }
+
   @spans.push(span)
 }
 
-pub fn Packer.add_span(edit self, take span: Span) {
-  claim @codes() == (old self).codes() + span.codes()
-
-  if span.size() == 0 { return }
-  @plan.add_span(span)
-  @spans.push(span)
-}
-
-// A chunk is cut afresh if only part of it is in the range, or if it has a narrow end.
-pub fn Packer.add_range(edit self, page: Page, start: Size, end: Size) {
+// Adds any range of a page to be cut afresh, or else some whole chunks as they are. A whole chunk
+// with no narrow end never needs cutting, so it isn't read.
+pub fn Packer.add_range(edit self, page: Page, start: Size, end: Size, cutting: Cutting) {
   from page
   proved require start <= end <= page.codes.size
+  proved require cutting is :afresh or (page.is_cut(start) and page.is_cut(end))
   claim @codes() == (old self).codes() + page.codes[start..end]
 
   for piece in page.pieces(start, end) {
-    invariant start <= _rest.position
-      and @codes() == (old self).codes() + page.codes[start.._rest.position]
-
-    if piece.is_all_of_chunk and not has_narrow_end(piece.span) {
-      @add_chunk(piece.span)
-    } else {
-      @add_span(piece.span)
-    }
-  }
-}
-
-// Adds a range of whole chunks, and cuts none of them.
-pub fn Packer.add_chunks(edit self, page: Page, start: Size, end: Size) {
-  from page
-  proved require start <= end <= page.codes.size, page.is_cut(start), page.is_cut(end)
-  claim @codes() == (old self).codes() + page.codes[start..end]
-
-  for piece in page.pieces(start, end) {
-    invariant start <= _rest.position and page.is_cut(_rest.position)
+    invariant start <= _rest.position and (cutting is :afresh or page.is_cut(_rest.position))
     invariant @codes() == (old self).codes() + page.codes[start.._rest.position]
 
-    @add_chunk(piece.span)
+    needs_cutting = cutting is :afresh and (not piece.is_all_of_chunk or has_narrow_end(piece.span))
+    @add_span(piece.span, if needs_cutting { :afresh } else { :uncut })
   }
 }
 

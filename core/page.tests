@@ -20,7 +20,10 @@ fn chunks_in(page: Page) -> List<(Width, List<u32>)> {
 fn packed(codes: [u32], piece_size: Int) -> List<Page> {
   bytes = encoded(codes, :four)
   var packer = Packer.new(), pages = List<Page>()
-  for piece in bytes.chunks(4 * piece_size) { packer.add_span(Span { width: :four, bytes: piece }) }
+  for piece in bytes.chunks(4 * piece_size) {
+    packer.add_span(Span { width: :four, bytes: piece }, :afresh)
+  }
+
   var rest = packer.finish()
   while rest.next() is some(page) { pages.push(page) }
   pages

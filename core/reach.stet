@@ -1,7 +1,7 @@
 // The rule on how far a wide character reaches. After every call, each character of a chunk is
 // within `max_reach_bytes` of one that needs the chunk's width.
 //
-// Cutting text afresh, as `Plan.add_span` does, keeps the rule. But it reads every character and
+// Cutting text afresh, as `Plan.add_afresh` does, keeps the rule. But it reads every character and
 // may change the memory report, so an edit leaves a chunk uncut where it can. It asks here first:
 // - To make one chunk of any text at all, it keeps to `max_short_size`.
 // - After editing a chunk in place, it asks `should_cut`, unless all that it did was to add

@@ -9,7 +9,7 @@ import ./casing { Case, chunk_in_case, recased }
 import ./chunk { Chunk }
 import ./cursor { Cursor, Mark, Metric }
 import ./edits
-import ./layout { Shape, max_chunk_bytes, should_merge }
+import ./layout { Cutting, Shape, max_chunk_bytes, should_merge }
 import ./lists { has_at, spliced }
 import ./page { Located, Page, is_valid_chunk }
 import ./reach { keeps_layout, max_short_size, should_cut }
@@ -61,15 +61,17 @@ pub inline fn Rope.of_chunk(take chunk: Chunk) -> Rope {
   claim result.codes() == chunk.codes()
 
   if chunk.span().bytes.size <= max_unshared_bytes { return Rope { open: chunk, rest: none } }
-  closed(Tree.over(edits.leaves_of_chunk(chunk)))
+  closed(Tree.over(edits.leaves_of_chunk(chunk, :afresh)))
 }
 
-pub fn Rope.of_tree(take tree: Tree) -> Rope {
+// A tree that's one small chunk goes through `of_chunk`, which may cut any but a short string's.
+pub fn Rope.of_tree(take tree: Tree, cutting: Cutting) -> Rope {
   proved require tree.is_tidy_or_empty()
   claim result.codes() == tree.codes
 
   if tree.size == 0 { return Rope.empty() }
-  if tree.size <= max_unshared_bytes {
+  max_small_size = if cutting is :afresh { max_unshared_bytes } else { max_short_size }
+  if tree.size <= max_small_size {
     first = tree.locate(0).span
     if first.size() == tree.size { return Rope.of_chunk(Chunk.of(first)) }
   }
@@ -178,7 +180,7 @@ pub fn Rope.slice(self, start: Size, end: Size) -> Rope {
   }
 
   if end - start <= max_short_size { return Rope.of_chunk(@gather(start, end)) }
-  Rope.of_tree(@tree_of(start, end))
+  Rope.of_tree(@tree_of(start, end), :afresh)
 }
 
 fn Rope.gather(self, start: Size, end: Size) -> Chunk {
@@ -209,7 +211,7 @@ pub fn Rope.tree_of(self, start: Size, end: Size) -> Tree {
   }
 
   var spare = copy self
-  edits.slice(spare.take_tree(), start, end)
+  edits.slice(spare.take_tree(:afresh), start, end)
 }
 
 pub inline fn Rope.replace_range(edit self, start: Size, end: Size, new: Rope) {
@@ -253,7 +255,7 @@ fn Rope.insert_narrower(edit self, index: Int, code: u32) {
   claim @codes() == spliced((old self).codes(), position, position, [code])
 
   @insert_in_open(index, code)
-  if should_cut(@open.span()) { self = Rope.of_tree(@take_tree()) }
+  if should_cut(@open.span()) { @close() }
 }
 
 pub fn Rope.splice_code(edit self, start: Size, end: Size, code: u32) {
@@ -269,9 +271,9 @@ fn Rope.replace_with_tree(edit self, start: Size, end: Size, new: Rope) {
   proved require start <= end <= @size(), new.size() > 0
   claim @codes() == spliced((old self).codes(), start, end, new.codes())
 
-  var tree = @take_tree()
+  var tree = @take_tree(:afresh)
   edits.replace_range(edit tree, start, end, new.tree_of(0, new.size()))
-  self = Rope.of_tree(tree)
+  self = Rope.of_tree(tree, :afresh)
 }
 
 // Replaces a range with at most a chunk's worth of characters, which are at their narrowest.
@@ -286,13 +288,13 @@ pub fn Rope.splice(edit self, start: Size, end: Size, new: Span) {
   }
 
   if not can_splice(Located { start: @open_start(), span: @open.span() }, start, end, new) {
-    var tree = @take_tree()
+    var tree = @take_tree(:afresh)
 
     // An insertion at a seam goes on the left, so typing keeps to one chunk.
     position = if start == end and start > 0 { start - 1 } else { start }
     if not can_splice(tree.locate(position), start, end, new) {
       edits.splice(edit tree, start, end, new)
-      self = Rope.of_tree(tree)
+      self = Rope.of_tree(tree, :afresh)
       return
     }
 
@@ -311,7 +313,7 @@ pub fn Rope.splice(edit self, start: Size, end: Size, new: Span) {
 
   prove @codes() == spliced((old self).codes(), start, end, new.codes())
 
-  if @should_close() { self = Rope.of_tree(@take_tree()) }
+  if @should_close() { @close() }
 }
 
 // Cutting a chunk afresh would change the memory report, so this only does where it has to.
@@ -329,11 +331,9 @@ pub fn Rope.change_case(edit self, start: Size, end: Size, case: Case) {
     }
   }
 
-  var tree = @take_tree_uncut()
+  var tree = @take_tree(:uncut)
   edits.change_case(edit tree, start, end, case)
-
-  // `of_tree` may cut the only chunk of a longer string.
-  self = if tree.size <= max_short_size { Rope.of_tree(tree) } else { closed(tree) }
+  self = Rope.of_tree(tree, :uncut)
 }
 
 // Whether a range is within a chunk, which would be worth keeping as one after the edit.
@@ -373,32 +373,25 @@ inline fn Rope.should_close(self) -> Bool {
     or (end < rest.tree.size and should_merge(open, Shape.of(rest.tree.locate(end).span)))
 }
 
+inline fn Rope.close(edit self) {
+  claim @codes() == (old self).codes()
+
+  self = Rope.of_tree(@take_tree(:afresh), :afresh)
+}
+
 // Closes the open chunk, and moves all of the characters out.
-fn Rope.take_tree(edit self) -> Tree {
+fn Rope.take_tree(edit self, cutting: Cutting) -> Tree {
   claim result.is_tidy_or_empty() and result.codes == (old self).codes()
 
   open = replace(edit @open, Chunk.empty())
   if @rest.take() is some(rest) {
     (start, end) = (rest.open_start, rest.open_start + rest.stale.size)
     var tree = take rest.value.tree
-    if open.size() > 0 { edits.set_chunk(edit tree, start, end, open) }
+    if open.size() > 0 { edits.set_chunk(edit tree, start, end, open, cutting) }
     return tree
   }
 
-  if open.size() == 0 { Tree.empty() } else { Tree.over(edits.leaves_of_chunk(open)) }
-}
-
-// The same, but the open chunk goes into the tree as it is.
-fn Rope.take_tree_uncut(edit self) -> Tree {
-  proved require @size() > 0
-  claim result.is_tidy() and result.codes == (old self).codes()
-
-  open = replace(edit @open, Chunk.empty())
-  rest = @rest.take() else return Tree.leaf(Page.of_chunk(open))
-  (start, end) = (rest.open_start, rest.open_start + rest.stale.size)
-  var tree = take rest.value.tree
-  if open.size() > 0 { edits.set_chunk_uncut(edit tree, start, end, open) }
-  tree
+  if open.size() == 0 { Tree.empty() } else { Tree.over(edits.leaves_of_chunk(open, cutting)) }
 }
 
 // Reads a rope, and only searches it again for a position outside the page that it last read.

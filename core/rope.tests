@@ -28,7 +28,7 @@ fn codes_between(rope: Rope, start: Size, end: Size) -> List<u32> {
 // Returns tiny chunks, with one in the middle that's open and has grown.
 fn with_open_chunk() -> (Rope, List<u32>) {
   runs = List.filled_by(20, i => run_of(:one, 1 + i % 3, 3 * i))
-  var rope = Rope.of_tree(Tree.over(runs.map(run => leaf_of(run))))
+  var rope = Rope.of_tree(Tree.over(runs.map(run => leaf_of(run))), :afresh)
   var codes = runs.flatten()
   rope.splice(20, 20, Span { width: :one, bytes: "xyz".bytes })
   codes.replace_range(20, 20, ['x', 'y', 'z'])
@@ -59,7 +59,7 @@ test "a mark counts the open chunk as it is now, whatever is on each side of its
   (before, after) = (each(choices), each(choices))
   parts: List<List<u32>> = [[before], [each(choices), 'b', each(choices)], [after]]
   leaves = parts.map(codes => leaf_of(codes))
-  var rope = Rope.of_tree(Tree.over(leaves))
+  var rope = Rope.of_tree(Tree.over(leaves), :afresh)
   new: List<u8> = [each(choices), 0xe9, 'c', each(choices)]
   rope.splice(1, 4, Span { width: :one, bytes: new })
   expect rope.open.size() == 4
