@@ -4,6 +4,7 @@ must only panic explicitly
 import ./chunk { Chunk }
 import ./edits
 import ./layout { target_chunk_bytes }
+import ./leaves { leaves_of }
 import ./page { Packer }
 import ./reach { max_short_size }
 import ./rope { Reader, Rope }
@@ -116,7 +117,7 @@ pub fn Builder.add_batch(edit self, span: Span) {
 
   var packer = Packer.new()
   packer.add_span(span, :afresh)
-  @add_tree(Tree.over(edits.leaves_of(packer)))
+  @add_tree(Tree.over(leaves_of(packer)))
 }
 
 pub fn Builder.add_codes(edit self, codes: [u32]) {
@@ -202,7 +203,7 @@ fn Builder.flush(edit self) {
     start = run.end
   }
 
-  leaves = edits.leaves_of(packer)
+  leaves = leaves_of(packer)
   edits.append(edit @done, Tree.over(leaves))
   @pending.clear()
   @runs.clear()

@@ -7,15 +7,16 @@ must only panic explicitly
 import ./casing { Case, chunk_in_case, find_change, recased }
 import ./chunk { Chunk }
 import ./layout { Cutting, max_chunk_bytes, should_merge }
+import ./leaves {
+  are_valid_chunks, codes_of_chunks, leaves_of, leaves_of_chunk, leaves_of_chunks, leaves_of_range,
+  max_listed_size,
+}
 import ./lists { spliced }
-import ./merging { are_valid_chunks, codes_of_chunks, merge_neighbors }
-import ./page { Packer, Page, is_valid_chunk }
+import ./merging { merge_neighbors }
+import ./page { Packer, Page }
 import ./reach { keeps_layout }
 import ./span { Span }
 import ./tree as trees { Tree, codes_of, is_row }
-
-// Up to this many characters, it's quicker to list a range's leaves than to share its branches.
-pub const max_listed_size = 128 * 1024
 
 pub fn slice(tree: Tree, start: Size, end: Size) -> Tree {
   proved require tree.is_tidy_or_empty(), start <= end <= tree.size
@@ -183,14 +184,7 @@ fn page_in_case(page: Page, start: Size, end: Size, case: Case) -> List<Tree> {
     chunks.push(chunk)
   }
 
-  var packer = Packer.new()
-  for _index, chunk in chunks {
-    invariant packer.codes() == codes_of_chunks(chunks[.._index])
-
-    packer.add_span(chunk.span(), cutting)
-  }
-
-  leaves_of(packer)
+  leaves_of_chunks(chunks, cutting)
 }
 
 // The first and last of the leaves that an edit to a range replaces. They may be the same one.
@@ -330,14 +324,7 @@ fn repacked(leaves: [Tree]) -> List<Tree> {
   }
 
   merge_neighbors(edit chunks)
-  var packer = Packer.new()
-  for _index, chunk in chunks {
-    invariant packer.codes() == codes_of_chunks(chunks[.._index])
-
-    packer.add_span(chunk.span(), :uncut)
-  }
-
-  leaves_of(packer)
+  leaves_of_chunks(chunks, :uncut)
 }
 
 fn append_chunks(edit chunks: List<Chunk>, page: Page) {
@@ -363,40 +350,4 @@ fn should_merge_leaves(left: Tree, right: Tree) -> Bool {
   proved require left.is_leaf(), right.is_leaf()
 
   should_merge(left.page().last_shape(), right.page().first_shape())
-}
-
-fn leaves_of_range(leaf: Tree, start: Size, end: Size) -> List<Tree> {
-  proved require leaf.is_leaf(), start <= end <= leaf.size
-  claim is_row(result, 0) and codes_of(result) == leaf.codes[start..end]
-
-  if end - start == leaf.size { return [leaf] }
-  var packer = Packer.new()
-  packer.add_range(leaf.page(), start, end, :afresh)
-  leaves_of(packer)
-}
-
-// A chunk that isn't cut becomes a page without being copied. One of one byte has nothing to cut.
-pub fn leaves_of_chunk(take chunk: Chunk, cutting: Cutting) -> List<Tree> {
-  proved require 0 < chunk.span().bytes.size <= max_chunk_bytes
-  claim is_row(result, 0) and codes_of(result) == chunk.codes()
-
-  if cutting is :uncut or chunk.width is :one { return [Tree.leaf(Page.of_chunk(chunk))] }
-  var packer = Packer.new()
-  packer.add_span(chunk.span(), :afresh)
-  leaves_of(packer)
-}
-
-pub fn leaves_of(take packer: Packer) -> List<Tree> {
-  claim is_row(result, 0) and codes_of(result) == packer.codes()
-
-  spec codes = packer.codes()
-
-  var leaves = List<Tree>(), pages = packer.finish()
-  while pages.next() is some(page) {
-    invariant is_row(leaves, 0) and codes_of(leaves) + pages.codes() == codes
-
-    leaves.push(Tree.leaf(page))
-  }
-
-  leaves
 }

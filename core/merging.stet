@@ -10,7 +10,7 @@ must only panic explicitly
 
 import ./chunk { Chunk }
 import ./layout { Shape, should_merge }
-import ./page { is_valid_chunk }
+import ./leaves { are_valid_chunks, codes_of_chunks }
 import ./reach { cut_for_long_end }
 
 pub fn merge_neighbors(edit chunks: List<Chunk>) {
@@ -49,13 +49,4 @@ fn merged(left: Chunk, right: Chunk) -> List<Chunk> {
 
 fn belong_together(left: Chunk, right: Chunk) -> Bool {
   should_merge(Shape.of(left.span()), Shape.of(right.span()))
-}
-
-// The claims are written in these terms, which are never compiled.
-
-pub spec fn codes_of_chunks(chunks: [Chunk]) -> [u32] { chunks.flat_map(chunk => chunk.codes()) }
-
-// Whether none of the chunks is empty or too large, and each is at its narrowest.
-pub spec fn are_valid_chunks(chunks: [Chunk]) -> Bool {
-  every i in 0..chunks.size { is_valid_chunk(chunks[i].span()) }
 }

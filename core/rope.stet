@@ -10,6 +10,7 @@ import ./chunk { Chunk }
 import ./cursor { Cursor, Mark, Metric }
 import ./edits
 import ./layout { Cutting, Shape, max_chunk_bytes, should_merge }
+import ./leaves { leaves_of_chunk }
 import ./lists { has_at, spliced }
 import ./page { Located, Page, is_valid_chunk }
 import ./reach { keeps_layout, max_short_size, should_cut }
@@ -61,7 +62,7 @@ pub inline fn Rope.of_chunk(take chunk: Chunk) -> Rope {
   claim result.codes() == chunk.codes()
 
   if chunk.span().bytes.size <= max_unshared_bytes { return Rope { open: chunk, rest: none } }
-  closed(Tree.over(edits.leaves_of_chunk(chunk, :afresh)))
+  closed(Tree.over(leaves_of_chunk(chunk, :afresh)))
 }
 
 // A tree that's one small chunk goes through `of_chunk`, which may cut any but a short string's.
@@ -391,7 +392,7 @@ fn Rope.take_tree(edit self, cutting: Cutting) -> Tree {
     return tree
   }
 
-  if open.size() == 0 { Tree.empty() } else { Tree.over(edits.leaves_of_chunk(open, cutting)) }
+  if open.size() == 0 { Tree.empty() } else { Tree.over(leaves_of_chunk(open, cutting)) }
 }
 
 // Reads a rope, and only searches it again for a position outside the page that it last read.

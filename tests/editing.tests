@@ -1,6 +1,6 @@
 // Edits agree with a plain list, and leave copies alone.
 import random
-import /core/edits { max_listed_size }
+import /core/leaves { max_listed_size }
 import /core/plain { Length, Run, byte_count, codes_of, edge_codes, run_of }
 import /core/width { Width }
 import /narrow { String, chunks_of, expect_holds, expect_reads_as }
