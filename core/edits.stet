@@ -6,13 +6,13 @@ must only panic explicitly
 
 import ./casing { Case, chunk_in_case, find_change, recased }
 import ./chunk { Chunk }
-import ./layout { Cutting, max_chunk_bytes, should_merge }
+import ./layout { Cutting, max_chunk_bytes }
 import ./leaves {
   are_valid_chunks, codes_of_chunks, leaves_of, leaves_of_chunk, leaves_of_chunks, leaves_of_range,
   max_listed_size,
 }
 import ./lists { spliced }
-import ./merging { merge_neighbors }
+import ./merging { append_and_merge, append_range_and_merge, replace_and_merge }
 import ./page { Packer, Page }
 import ./reach { keeps_layout }
 import ./span { Span }
@@ -36,8 +36,8 @@ pub fn slice(tree: Tree, start: Size, end: Size) -> Tree {
   var leaves = leaves_of_range(first, start - first_start, min(end, first_end) - first_start)
   if end > first_end {
     (last_start, last) = tree.leaf_at(end - 1)
-    append_leaves(edit leaves, tree, first_end, last_start)
-    append_merging(edit leaves, leaves_of_range(last, 0, end - last_start))
+    append_range_and_merge(edit leaves, tree, first_end, last_start)
+    append_and_merge(edit leaves, leaves_of_range(last, 0, end - last_start))
   }
 
   Tree.over(leaves)
@@ -49,7 +49,11 @@ pub fn append(edit tree: Tree, take more: Tree) {
 
   seam = tree.size
   tree = trees.joined(tree, more)
-  if 0 < seam < tree.size { merge_around(edit tree, seam) }
+  if 0 < seam < tree.size {
+    // Putting the leaf after the seam in its own place merges it with its neighbors.
+    (start, leaf) = tree.leaf_at(seam)
+    replace_and_merge(edit tree, start, start + leaf.size, [leaf])
+  }
 }
 
 // Replaces a range of a tree that isn't empty with at most a chunk's worth of characters.
@@ -66,7 +70,7 @@ pub fn splice(edit tree: Tree, start: Size, end: Size, new: Span) {
   packer.add_span(new, :afresh)
   packer.add_range(ends.last.page(), end - ends.last_start, ends.last.size, :afresh)
   (first, last, leaves) = (ends.first_start, ends.last_start + ends.last.size, leaves_of(packer))
-  replace_leaves(edit tree, first, last, leaves)
+  replace_and_merge(edit tree, first, last, leaves)
 }
 
 // Puts a chunk in place of the one that has a range.
@@ -87,7 +91,7 @@ pub fn set_chunk(edit tree: Tree, start: Size, end: Size, take chunk: Chunk, cut
     leaves_of(packer)
   }
 
-  replace_leaves(edit tree, first, last, leaves)
+  replace_and_merge(edit tree, first, last, leaves)
 }
 
 pub fn replace_range(edit tree: Tree, start: Size, end: Size, new: Tree) {
@@ -103,10 +107,10 @@ pub fn replace_range(edit tree: Tree, start: Size, end: Size, new: Tree) {
 
   ends = Ends.of(tree, start, end)
   var leaves = leaves_of_range(ends.first, 0, start - ends.first_start)
-  append_leaves(edit leaves, new, 0, new.size)
-  append_merging(edit leaves, leaves_of_range(ends.last, end - ends.last_start, ends.last.size))
+  append_range_and_merge(edit leaves, new, 0, new.size)
+  append_and_merge(edit leaves, leaves_of_range(ends.last, end - ends.last_start, ends.last.size))
   (first, last) = (ends.first_start, ends.last_start + ends.last.size)
-  replace_leaves(edit tree, first, last, leaves)
+  replace_and_merge(edit tree, first, last, leaves)
 }
 
 // Changes the case of a range. Its chunks keep their ends and their widths if they can, so that the
@@ -136,14 +140,14 @@ pub fn change_case(edit tree: Tree, start: Size, end: Size, case: Case) {
       (_, leaf) = tree.leaf_to_read_at(last)
       (page_start, page_end) = (max(done - last, 0), min(end - last, leaf.size))
       if first_change(leaf.page(), page_start, page_end, case) is some(at) {
-        append_merging(edit batch, page_in_case(leaf.page(), at, page_end, case))
+        append_and_merge(edit batch, page_in_case(leaf.page(), at, page_end, case))
         last += leaf.size
       } else {
         skipped = leaf.size
       }
     }
 
-    if first < last { replace_leaves(edit tree, first, last, batch) }
+    if first < last { replace_and_merge(edit tree, first, last, batch) }
     done = last + skipped
   }
 }
@@ -204,150 +208,4 @@ fn Ends.of(tree: Tree, start: Size, end: Size) -> Ends {
 
   (last_start, last) = tree.leaf_at(end - 1)
   Ends { first, first_start, last, last_start }
-}
-
-// Merges the leaf that holds a position with its neighbors, if they should be.
-fn merge_around(edit tree: Tree, position: Size) {
-  proved require tree.is_tidy_or_empty(), position < tree.size
-  claim tree.is_tidy_or_empty() and tree.codes == old tree.codes
-
-  (start, leaf) = tree.leaf_at(position)
-  replace_leaves(edit tree, start, start + leaf.size, [leaf])
-}
-
-// Puts leaves in place of a range of whole ones, along with any neighbors that they merge with.
-fn replace_leaves(edit tree: Tree, start: Size, end: Size, take new: List<Tree>) {
-  proved require tree.is_tidy_or_empty(), start < end, tree.has_leaves(start, end), is_row(new, 0)
-  claim tree.is_tidy_or_empty() and tree.codes == spliced(old tree.codes, start, end, codes_of(new))
-
-  spec expected = spliced(tree.codes, start, end, codes_of(new))
-
-  var leaves = new, first = start, last = end
-  loop {
-    invariant first < last and tree.has_leaves(first, last) and is_row(leaves, 0)
-    invariant spliced(tree.codes, first, last, codes_of(leaves)) == expected
-
-    if last < tree.size {
-      (_, next) = tree.leaf_at(last)
-      if leaves.is_empty() or should_merge_leaves(leaves[leaves.size - 1], next) {
-        last += next.size
-        leaves.push(next)
-        merge_at(edit leaves, leaves.size - 1)
-        continue
-      }
-    }
-
-    if first == 0 or leaves.is_empty() { break }
-    (_, previous) = tree.leaf_at(first - 1)
-    if not should_merge_leaves(previous, leaves[0]) { break }
-    first -= previous.size
-    leaves.insert(0, previous)
-    merge_at(edit leaves, 1)
-  }
-
-  tree.replace_leaves(first, last, leaves)
-}
-
-fn append_leaves(edit leaves: List<Tree>, tree: Tree, start: Size, end: Size) {
-  proved require tree.is_tidy_or_empty(), tree.has_leaves(start, end), is_row(leaves, 0)
-  claim is_row(leaves, 0) and codes_of(leaves) == codes_of(old leaves) + tree.codes[start..end]
-
-  if start == end { return }
-  seam = leaves.size
-  tree.append_leaves_to(edit leaves, start, end)
-  merge_at(edit leaves, seam)
-}
-
-fn append_merging(edit leaves: List<Tree>, take more: List<Tree>) {
-  proved require is_row(leaves, 0), is_row(more, 0)
-  claim is_row(leaves, 0) and codes_of(leaves) == codes_of(old leaves) + codes_of(more)
-
-  seam = leaves.size
-  leaves.append(more)
-  merge_at(edit leaves, seam)
-}
-
-// Merges the chunks that meet before the leaf at an index, if they should be.
-//
-// That can call for a merge with the next leaf on either side, but only a few times, for the reason
-// that merging.stet gives.
-fn merge_at(edit leaves: List<Tree>, seam: Int) {
-  proved require is_row(leaves, 0)
-  claim is_row(leaves, 0) and codes_of(leaves) == codes_of(old leaves)
-
-  if not should_merge_at(leaves, seam) { return }
-  if merged_at_one_width(leaves[seam - 1].page(), leaves[seam].page()) is some(merged) {
-    return leaves.replace_range(seam - 1, seam + 1, merged)
-  }
-
-  var start = seam - 1, end = seam + 1
-  loop {
-    invariant 0 <= start <= end <= leaves.size
-    invariant is_row(leaves, 0) and codes_of(leaves) == codes_of(old leaves)
-    decreases start + leaves.size - end
-
-    merged = repacked(leaves[start..end])
-    merged_end = start + merged.size
-    leaves.replace_range(start, end, merged)
-    end = merged_end
-    if should_merge_at(leaves, end) {
-      end += 1
-    } else if should_merge_at(leaves, start) {
-      start -= 1
-    } else {
-      return
-    }
-  }
-}
-
-// Most chunks that meet have the same width. Merging them widens nothing and calls for no other
-// merge, so they're copied straight from their pages. Returns none if the widths differ.
-fn merged_at_one_width(left: Page, right: Page) -> List<Tree>? {
-  claim if result is some(row) { is_row(row, 0) and codes_of(row) == left.codes + right.codes }
-
-  if left.last_shape().width != right.first_shape().width { return none }
-  var packer = Packer.new()
-  packer.add_range(left, 0, left.size(), :uncut)
-  packer.add_range(right, 0, right.size(), :uncut)
-  leaves_of(packer)
-}
-
-fn repacked(leaves: [Tree]) -> List<Tree> {
-  proved require is_row(leaves, 0)
-  claim is_row(result, 0) and codes_of(result) == codes_of(leaves)
-
-  var chunks = List<Chunk>()
-  for _index, leaf in leaves {
-    invariant are_valid_chunks(chunks) and codes_of_chunks(chunks) == codes_of(leaves[.._index])
-
-    append_chunks(edit chunks, leaf.page())
-  }
-
-  merge_neighbors(edit chunks)
-  leaves_of_chunks(chunks, :uncut)
-}
-
-fn append_chunks(edit chunks: List<Chunk>, page: Page) {
-  proved require are_valid_chunks(chunks)
-  claim are_valid_chunks(chunks)
-    and codes_of_chunks(chunks) == codes_of_chunks(old chunks) + page.codes
-
-  for piece in page.pieces(0, page.size()) {
-    invariant page.is_cut(_rest.position) and are_valid_chunks(chunks)
-    invariant codes_of_chunks(chunks) == codes_of_chunks(old chunks) + page.codes[.._rest.position]
-
-    chunks.push(Chunk.of(piece.span))
-  }
-}
-
-fn should_merge_at(leaves: [Tree], seam: Int) -> Bool {
-  proved require is_row(leaves, 0)
-
-  0 < seam < leaves.size and should_merge_leaves(leaves[seam - 1], leaves[seam])
-}
-
-fn should_merge_leaves(left: Tree, right: Tree) -> Bool {
-  proved require left.is_leaf(), right.is_leaf()
-
-  should_merge(left.page().last_shape(), right.page().first_shape())
 }
