@@ -5,6 +5,7 @@
 // string is just an open chunk.
 must only panic explicitly
 
+import ./case_edits
 import ./casing { Case, chunk_in_case, recased }
 import ./chunk { Chunk }
 import ./cursor { Cursor, Mark, Metric }
@@ -333,7 +334,7 @@ pub fn Rope.change_case(edit self, start: Size, end: Size, case: Case) {
   }
 
   var tree = @take_tree(:uncut)
-  edits.change_case(edit tree, start, end, case)
+  case_edits.change_case(edit tree, start, end, case)
   self = Rope.of_tree(tree, :uncut)
 }
 
