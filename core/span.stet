@@ -358,7 +358,7 @@ pub inline fn is_at_least<unit>(bytes: [u8], index: Size, limit: u32) -> Bool {
 
 // Like `is_at_least`, this compares at the stored width.
 pub inline fn is_at_most<unit>(bytes: [u8], index: Size, limit: u32) -> Bool {
-  proved require unit > 1, (index + 1) * unit <= bytes.size
+  require (index + 1) * unit <= bytes.size
 
   if unit == 2 {
     bytes.load_le16(2 * index) <= u16.wrap(limit)
