@@ -32,6 +32,8 @@ pub type Page {
   claim every j in 0..=max_chunks {
     every i in 0..j { @starts[i] <= @starts[j] }
   }
+  // The chunks that aren't in use come last.
+  claim every k in 0..max_chunks { @starts[k] < @starts[k + 1] or @starts[k] == @codes.size }
   // Every chunk has its part of the characters, at the narrowest width that holds them.
   claim every k in 0..max_chunks {
     stores(@bytes, @places[k], @places[k + 1], @codes[@starts[k]..@starts[k + 1]])
@@ -115,6 +117,7 @@ fn page_of(take bytes: List<u8>, shapes: [Shape], take codes: ProofOnly<List<u32
 
   prove every k in 0..max_chunks {
     starts[k] <= starts[k + 1] <= codes.size
+      and (starts[k] < starts[k + 1] or starts[k] == codes.size)
       and stores(bytes, places[k], places[k + 1], codes[starts[k]..starts[k + 1]])
   } by {
     if k < shapes.size {
@@ -169,19 +172,28 @@ pub inline fn Page.at(self, position: Int) -> u32 {
 // As much of one chunk as is in a range, and the position at which that starts.
 pub data Piece { start: Size, span: Span, is_all_of_chunk: Bool }
 
-// Yields a range of a page, a chunk at a time.
+// Yields a range of a page, a chunk at a time. The next starts at `position`, in chunk `index`.
 pub type Pieces {
   pub readonly page: read Page,
   pub readonly position: Size,
   pub readonly end: Size,
+  index: Size,
 }
   claim @position <= @end <= @page.codes.size
+  claim if @position < @end {
+    @index < max_chunks and @page.starts[@index] <= @position < @page.starts[@index + 1]
+  }
 
 pub inline fn Page.pieces(self, start: Size, end: Size) -> Pieces {
   proved require start <= end <= @codes.size
   claim identical(result.page, self) and result.position == start and result.end == end
 
-  Pieces { page: self, position: start, end }
+  Pieces {
+    page: self,
+    position: start,
+    end,
+    index: if 0 < start < end { @index_at(start) } else { 0 },
+  }
 }
 
 pub Pieces is Iterator {
@@ -198,13 +210,14 @@ pub Pieces is Iterator {
 
     start = @position
     if start >= @end { return none }
-    found = @page.locate(start)
-    @position = min(@end, found.end())
-    Piece {
-      start,
-      span: found.span.slice(start - found.start, @position - found.start),
-      is_all_of_chunk: start == found.start and @position == found.end(),
+    chunk = @page.span(@index)
+    (first, last) = (@page.starts[@index], @page.starts[@index + 1])
+    (@position, @index) = (min(@end, last), @index + 1)
+    if start == first and @position == last {
+      return Piece { start, span: chunk, is_all_of_chunk: true }
     }
+
+    Piece { start, span: chunk.slice(start - first, @position - first), is_all_of_chunk: false }
   }
 }
 
@@ -294,7 +307,7 @@ pub fn Packer.new() -> Packer {
 }
 
 // Adds any characters to be cut afresh, or else one chunk as it is.
-pub fn Packer.add_span(edit self, take span: Span, cutting: Cutting) {
+pub inline fn Packer.add_span(edit self, take span: Span, cutting: Cutting) {
   proved require cutting is :afresh or is_valid_chunk(span)
   claim @codes() == (old self).codes() + span.codes()
 
@@ -309,7 +322,7 @@ pub fn Packer.add_span(edit self, take span: Span, cutting: Cutting) {
 
 // Adds any range of a page to be cut afresh, or else some whole chunks as they are. A whole chunk
 // with no narrow end never needs cutting, so it isn't read.
-pub fn Packer.add_range(edit self, page: Page, start: Size, end: Size, cutting: Cutting) {
+pub inline fn Packer.add_range(edit self, page: Page, start: Size, end: Size, cutting: Cutting) {
   from page
   proved require start <= end <= page.codes.size
   proved require cutting is :afresh or (page.is_cut(start) and page.is_cut(end))
@@ -320,7 +333,7 @@ pub fn Packer.add_range(edit self, page: Page, start: Size, end: Size, cutting: 
     invariant @codes() == (old self).codes() + page.codes[start.._rest.position]
 
     needs_cutting = cutting is :afresh and (not piece.is_all_of_chunk or has_narrow_end(piece.span))
-    @add_span(piece.span, if needs_cutting { :afresh } else { :uncut })
+    if needs_cutting { @add_span(piece.span, :afresh) } else { @add_span(piece.span, :uncut) }
   }
 }
 

@@ -67,7 +67,7 @@ pub inline fn Rope.of_chunk(take chunk: Chunk) -> Rope {
 }
 
 // A tree that's one small chunk goes through `of_chunk`, which may cut any but a short string's.
-pub fn Rope.of_tree(take tree: Tree, cutting: Cutting) -> Rope {
+pub inline fn Rope.of_tree(take tree: Tree, cutting: Cutting) -> Rope {
   proved require tree.is_tidy_or_empty()
   claim result.codes() == tree.codes
 
@@ -375,7 +375,7 @@ inline fn Rope.should_close(self) -> Bool {
     or (end < rest.tree.size and should_merge(open, Shape.of(rest.tree.locate(end).span)))
 }
 
-inline fn Rope.close(edit self) {
+fn Rope.close(edit self) {
   claim @codes() == (old self).codes()
 
   self = Rope.of_tree(@take_tree(:afresh), :afresh)
