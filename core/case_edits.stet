@@ -78,6 +78,8 @@ fn page_in_case(page: Page, start: Size, end: Size, case: Case) -> List<Tree> {
   var chunks = List<Chunk>(), cutting = Cutting.uncut
   for piece in page.pieces(0, page.size()) {
     invariant page.is_cut(_rest.position) and codes_of_chunks(chunks) == expected[.._rest.position]
+
+    // A chunk that has widened may be too large, but then it's cut.
     invariant cutting is :afresh or are_valid_chunks(chunks)
 
     chunk = chunk_in_case(piece.span, start - piece.start, end - piece.start, case)

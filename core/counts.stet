@@ -160,9 +160,7 @@ pub proof fn line_has_one_start(codes: [u32], line: Int, start: Int) {
   breaks_rise(codes, start, codes.size)
 
   // A break ends just before the start, so every position up to there is on an earlier line.
-  prove every position in 0..start { line_in(codes, position) < line } by {
-    breaks_rise(codes, position, start - 1)
-  }
+  prove every position in 0..start { line_in(codes, position) < line }
 }
 
 pub proof fn line_has_one_end(codes: [u32], line: Int, end: Int) {
@@ -171,9 +169,7 @@ pub proof fn line_has_one_end(codes: [u32], line: Int, end: Int) {
     and (end == codes.size) == (line + 1 == line_count_in(codes))
   claim every position in end + 1..=codes.size { breaks_before(codes, position) > line }
 
-  prove every position in end + 1..=codes.size { breaks_before(codes, position) > line } by {
-    breaks_rise(codes, end + 1, position)
-  }
+  prove every position in end + 1..=codes.size { breaks_before(codes, position) > line }
 
   prove every position in 0..end { not is_line_end(codes, line, position) }
 }

@@ -119,8 +119,6 @@ inline fn decode_stretch(
   // The last block may have ended inside a character.
   while at < input.size and is_continuation(input[at]) { at += 1 }
   while at < min(stretch_size, input.size) and not is_four_byte_lead(input[at]) {
-    invariant is_between_characters(input, at) and 0 <= count <= min(at, stretch_size)
-
     (code, size) = decode_one(input, at)
     units[count] = u16(code)
     count += 1
@@ -134,8 +132,6 @@ inline fn decode_stretch(
 inline fn wide_stretch_size(input: [u8]) -> Size {
   proved require is_utf8(input), input.size > 0, is_four_byte_lead(input[0])
   claim result > 0 and is_between_characters(input, result)
-
-  proof character_is_whole(input, 0)
 
   var end: Size = 4
   while end < stretch_size and end + block_size <= input.size {

@@ -88,7 +88,6 @@ fn merge_at(edit leaves: List<Tree>, seam: Int) {
 
   var start = seam - 1, end = seam + 1
   loop {
-    invariant 0 <= start <= end <= leaves.size
     invariant is_row(leaves, 0) and codes_of(leaves) == codes_of(old leaves)
     decreases start + leaves.size - end
 

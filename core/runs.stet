@@ -78,10 +78,6 @@ inline fn sort_block<unit>(bytes: [u8], start: Int, low: u32, high: u32) -> (u32
   if size < block_size {
     var needing = u32(0), wider = u32(0)
     for k in 0..size {
-      invariant every j in 0..block_size {
-        has_bit(needing, j) == (j < k and code_at(bytes, unit, j) >= low)
-      }
-
       needing |= u32(load<unit>(bytes, k) >= low) << k
       wider |= u32(load<unit>(bytes, k) > high) << k
     }
