@@ -52,15 +52,6 @@ An edit, an append or a slice takes that time on every call, whatever the string
 
 Stet doesn't let a type with its own `==` use `<` or be a Map's key. So sort with `compare`, and key a Map by `to_codes()` or `to_text()`. The hash isn't cryptographic.
 
-`memory()` counts the bytes of the characters. Bookkeeping and the allocator's rounding come on top. On a billion characters that had just been loaded they added about 6%, with or without an emoji in each 1,000. Small chunks cost more: with an emoji in each 100, they add about a third. A String itself takes 72 bytes, which include a copy of its first 16 characters, for sorting.
-
-A string that has been edited also keeps the earlier version of the chunk that was edited last, which is at most 2 KB and isn't in the report. bench/messages.stet keeps 500,000 messages of 280 characters, each with an emoji at its start.
-
-| Made by | `memory()` of each | The program's peak |
-|-|-:|-:|
-| `of_text` | 283 bytes | 255 MB |
-| Appending a few words at a time, or pushing | 283 bytes | 358 MB |
-
 ## Lines, columns and offsets
 These calls work on any string at any time, with no index to build or refresh. This applies a language server's edit, whose columns count UTF-16 units.
 
@@ -119,76 +110,19 @@ fn main() {
 | Upper case | µ (U+00B5), ÿ | ı, ſ |
 | Lower case | | İ, Ÿ, ẞ, the Kelvin sign (U+212A), the Ångström sign (U+212B) |
 
-## Speed
-These times are from one core of a shared Xeon, where they vary by half from run to run. To build a benchmark, run `stet build bench/editor.stet -o tmp/editor`.
+## Speed and memory
+These times are for 16 to 32 million characters, on one core of a shared Xeon, where they vary by half from run to run. [bench/README.md](bench/README.md) has the full tables.
 
-bench/editor.stet does an editor's work on six documents of 32 million characters, in lines of 20 to 120. They're English in ASCII, French in Latin-1, English with a few curly quotes in every 200 characters, chat with an emoji in about every 200, Russian and Chinese. For each one, it:
-- loads the document from UTF-8
-- takes a million keystrokes in bursts of about 20 at random places, with a backspace in ten and an emoji in a hundred, and keeps a copy for undo after each of the last 1,000 bursts
-- cuts and pastes 20,000 ranges of 10 to 100,000 characters
-- reads a million characters at random, and 10,000 screens of 4,000 by slicing and iterating
-- replaces five words, one of them by an emoji
-- splits the document into lines, hashes and sorts them, and joins them again
-- pushes 5 million characters onto a new string
-- asks for the memory report, writes the document as UTF-8, and compares and hashes it against a fresh string
+| Job | Time |
+|-|-:|
+| Loading 16 million characters from UTF-8 | 6 to 20 ms |
+| Reading a character at random | 90 ns |
+| Typing or pushing near the last edit | Tens of ns |
+| Typing that keeps falling where two widths meet, such as overwriting English with Russian | About 1 µs |
+| An edit at a random place, or a slice | 2 to 4 µs |
+| Finding a line, a column or an offset | 1 to 5 µs |
 
-Its times are in milliseconds, and Chinese, which needs the most memory, peaks at 450 MB.
-
-| | English | French | Curly quotes | Chat | Russian | Chinese |
-|-|-:|-:|-:|-:|-:|-:|
-| Loading | 14 | 28 | 45 | 55 | 39 | 52 |
-| A million keystrokes, with undo | 360 | 320 | 620 | 420 | 460 | 440 |
-| 20,000 cuts and pastes | 240 | 270 | 530 | 390 | 410 | 350 |
-| A million reads at random | 140 | 190 | 160 | 180 | 180 | 190 |
-| Replacing five words | 160 | 170 | 450 | 370 | 250 | 610 |
-| Splitting, hashing, sorting and joining the lines | 390 | 380 | 550 | 500 | 440 | 610 |
-| Writing UTF-8 | 14 | 22 | 36 | 30 | 42 | 78 |
-| All of the work | 1,500 | 1,700 | 2,700 | 2,400 | 2,100 | 2,800 |
-
-bench/main.stet times single calls, on 16 million characters.
-
-| | ASCII | An emoji in each 1,000 | Chinese |
-|-|-:|-:|-:|
-| Bytes a character | 1.00 | 1.00 | 2.00 |
-| `of_text` | 6 ms | 8 ms | 20 ms |
-| `==` | 3 ms | 4 ms | 7 ms |
-| `hash` | 3 ms | 7 ms | 7 ms |
-| `find`, with no match | 1 ms | 2 ms | 4 ms |
-| `at`, at random | 90 ns | 80 ns | 90 ns |
-| `push` | 9 ns | 8 ns | 11 ns |
-| `slice` of 100,000 | 2 µs | 2 µs | 4 µs |
-| Inserting and removing an emoji, at random | 3 µs | 3 µs | 4 µs |
-
-Edits are fastest in the same chunk as the last one, so ordinary typing and pushing take tens of nanoseconds. In text of mixed widths they also look for characters that are too far from a wide one, which on average adds up to 15 ns to a `push`, and up to 40 ns to a keystroke. An edit that moves to another chunk takes a microsecond or more. Keystrokes that keep falling where two widths meet take about that long too, however near they are to the last. Inserting emoji again and again at one fixed position in Russian takes 1.3 µs each, and overwriting English with ж, a character at a time and in order, takes 0.6 µs each.
-
-bench/positions.stet times the calls for lines, columns and offsets, at random places in 32 million characters, straight after an edit. The times are in microseconds, apart from the last row's.
-
-| | English | Chat | Chinese | English in one line |
-|-|-:|-:|-:|-:|
-| `line_count`, `size_in` | 0.7 | 0.7 | 0.7 | 0.7 |
-| `line_start`, `line_end` | 2.5 | 2.4 | 2.5 | 1 |
-| `line` | 3.2 | 4 | 3.6 | 1.4 |
-| `line_of`, `offset_of` | 1.4 | 1.6 | 1.8 | 1.5 |
-| `position_of` | 2.3 | 2.2 | 2.6 | 2.2 |
-| `location_of` | 2.8 | 3.2 | 3.1 | 1.5 |
-| `position_at` | 5 | 5.1 | 4.8 | 2.6 |
-| A keystroke, then the last character's line and UTF-16 offset | 3.4 | 3.3 | 3 | 2.6 |
-| `lines()`, through all 450,000 | 66 ms | 230 ms | 120 ms | |
-
-For those calls, the tree keeps a count of line breaks, bytes and units for each page and branch. The chunk that's being edited is only counted when it's asked about. Against the version before them, run in turn on the same machine:
-- The editor's benchmark takes 8 to 14% longer in all. Its cuts and pastes take about 30% longer, and its keystrokes with undo about 15%. Its peak memory is less than 1% higher.
-- A slice, or an edit that moves to another chunk, takes 0.4 to 1 µs more.
-- A `push` or a keystroke in one place takes about 1 ns more in text of one width, and typically up to 7 ns more in mixed text.
-- The 500,000 messages peak 7% higher if they're made by `of_text`, and 5% if they're built in place.
-
-bench/casing.stet times changing the case of the editor's six documents. A word is six characters at a random place, and "by hand" is `at` and `set` on each character. The last column is English with ÿ for every y, so that nearly all of its chunks are laid out again. Chinese has no case, so it's only read.
-
-| | English | French | Curly quotes | Chat | Russian | Chinese | With ÿ |
-|-|-:|-:|-:|-:|-:|-:|-:|
-| A word, to either case | 2.2 µs | 2.6 µs | 3.6 µs | 3.8 µs | 3 µs | 0.5 µs | 3.4 µs |
-| All of it, to upper case | 80 ms | 100 ms | 130 ms | 150 ms | 220 ms | 150 ms | 140 ms |
-| All of it, to lower case | 90 ms | 110 ms | 130 ms | 140 ms | 240 ms | 160 ms | 130 ms |
-| All of it, to upper case by hand | 1,100 ms | 1,100 ms | 2,200 ms | 1,500 ms | 1,700 ms | 1,300 ms | 3,200 ms |
+English takes one byte a character, even with an emoji in each 1,000, and Chinese takes two. That's what `memory()` counts. Bookkeeping and the allocator's rounding add about 6% to a large text, or about a third if it has an emoji in each 100 characters. A String itself takes 72 bytes, and one that has been edited also keeps up to 2 KB of the last edited chunk's earlier version.
 
 ## What's proved
 These hold for strings of any size, however they were made and edited. They leave out two things. Nothing is proved about how long a call takes, or that it always finishes. And it's only tested that `of_text`, `to_text` and `to_text_lossy` give the right characters.

@@ -1,4 +1,4 @@
-// Times an editor's work on six documents, as README.md describes it under Speed.
+// Times an editor's work on six documents, as README.md in this folder describes it.
 //
 //     editor [CHARACTERS [LANGUAGE]]
 //
