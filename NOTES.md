@@ -18,9 +18,6 @@
     - Text stays shared, with copies and within the string, wherever no character near it changes. But like any edit that moves away from the chunk that was edited last, it puts that chunk back among its neighbors, which copies a few kilobytes once.
 
 ## Other rules
-- An empty pattern is found at the position where the search starts, and `replace` replaces nothing for it, as with `Str.replace`.
-- `replace` takes its matches from left to right, so they don't overlap.
-- Strings are ordered by character number, with no normalization, and a string comes before any longer one that it starts.
 - A slice or a new string of up to 128 characters may be one chunk, at the width of its widest character.
 - The memory report counts a shared chunk wherever it appears.
 - Equal strings can report different memory, since their chunks depend on how they were made.

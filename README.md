@@ -1,7 +1,10 @@
 # narrow
-A Stet package of strings that store their text at one, two or four bytes per character. A string is held in chunks of up to 2 KB, each at the narrowest width that its own characters allow. So an emoji only widens the text near it, and that text narrows again when the emoji goes. After any call, an emoji widens at most 128 characters on each side, and a two-byte character at most 256.
+This Stet package gives you a string for text that's large or often edited, such as an editor's documents. You can read, slice or edit it at any position in microseconds, and copies share their memory, so keeping one for undo is cheap.
 
-Add it to a program with `stet add PATH_TO_THIS_FOLDER local/narrow`.
+It stores text in chunks of up to 2 KB, each at one, two or four bytes per character, whichever is the narrowest that holds it. So an emoji only widens the text near it, and that text narrows again when the emoji goes. After any call, an emoji widens at most 128 characters on each side, and a two-byte character at most 256.
+
+## Getting started
+In your project, run `stet add PATH_TO_THIS_FOLDER local/narrow`. Then put this in src/main.stet, and run `stet run`. The comments show what it prints.
 
 ```stet
 import local/narrow { String }
@@ -17,10 +20,10 @@ fn main() {
 }
 ```
 
-demo/main.stet is a longer example. To build and run it: `stet run demo/main.stet`.
+For a longer example, run `stet run demo/main.stet` in this folder.
 
 ## Calls
-A character is any `u32`, and sizes and positions count characters. A range runs from `start` up to but not including `end`. As with a List, a position that's out of bounds panics, except in `get`.
+A character is any `u32`, even a surrogate or a number above U+10FFFF, and sizes and positions count characters. A range runs from `start` up to but not including `end`. As with a List, a position that's out of bounds panics, except in `get`. So does growing a string past 2^56 characters, which sharing makes possible.
 
 | Call | What it does | Time |
 |-|-|-|
@@ -48,12 +51,14 @@ A character is any `u32`, and sizes and positions count characters. A range runs
 | `offset_of(position, unit)`, `position_of(offset, unit)` | Turns a position into an offset in that unit, and back | log n |
 | `location_of(position, unit)`, `position_at(line, column, unit)` | Turns a position into a `Location { line, column }` whose column is in that unit, and back | log n |
 
-An edit, an append or a slice takes that time on every call, whatever the string holds and however it was built. The text far from it stays shared with copies.
-
-Stet doesn't let a type with its own `==` use `<` or be a Map's key. So sort with `compare`, and key a Map by `to_codes()` or `to_text()`. The hash isn't cryptographic.
+- An edit, an append or a slice takes that time on every call, whatever the string holds and however it was built. The text far from it stays shared with copies.
+- `replace` takes its matches from left to right, so they don't overlap. An empty pattern replaces nothing, as with `Str.replace`, and `find` finds it where the search starts.
+- Strings are ordered by character number, with no normalization, and a string comes before any longer one that it starts.
+- Stet doesn't let a type with its own `==` use `<` or be a Map's key. So sort with `compare`, and key a Map by `to_codes()` or `to_text()`. The hash isn't cryptographic.
+- Under `must only panic explicitly`, you have to test that a returned position, such as `position_at`'s, is at most the size before you edit there. The prover doesn't work that out, so write `if position > text.size() { panic("past the end") }`.
 
 ## Lines, columns and offsets
-These calls work on any string at any time, with no index to build or refresh. This applies a language server's edit, whose columns count UTF-16 units.
+These calls work on any string at any time, with no index to build or refresh. This example applies a language server's edit, whose columns count UTF-16 units.
 
 ```stet
 import local/narrow { Location, String }
@@ -67,11 +72,13 @@ fn apply_edit(edit document: String, start: Location, end: Location, new_text: S
 }
 
 // A server may name a line after the last, to mean the end of the document.
+// allow(slow-guard): Checking a line takes under a microsecond.
 fn position_in(document: String, location: Location) -> Int {
   if location.line >= document.line_count() { return document.size() }
   document.position_at(location.line, location.column, :utf16)
 }
 
+// allow(slow-guard): Checking a line takes under a microsecond.
 fn main() {
   var document = String.of_text("x\r\n🎉é=1\r\nz")
   apply_edit(edit document, Location { line: 1, column: 4 }, Location { line: 1, column: 99 }, "42")
@@ -84,7 +91,7 @@ fn main() {
 - A position between a CR and its LF is on the line that they end, and has the column of that line's end.
 - An offset or a column inside a character gives that character's position. A column past the line's end, however large, gives the line's end.
 - A character that UTF-8 can't hold counts as the U+FFFD that `to_text_lossy` writes: three bytes, or one unit. Two surrogates side by side stay two such characters.
-- A line, a position or an offset that's out of bounds panics, as does a negative column. Stet may warn that checking a line or an offset runs a loop. It takes under a microsecond, so write `// allow(slow-guard): why` above your function.
+- A line, a position or an offset that's out of bounds panics, as does a negative column. Stet may warn that checking a line or an offset runs a loop, which you can allow as the example does.
 
 ## Changing case
 `uppercase_range` and `lowercase_range` follow the simple case mapping of Unicode 17.0, which they take from Stet's `unicode` package.
@@ -102,13 +109,8 @@ fn main() {
 
 - One character always becomes one character, whatever its neighbors and language. So ß stays ß, Σ always lowers to σ, and positions and lines stay where they were. UTF-8 offsets may move, since a few letters take more or fewer bytes in the other case.
 - A character with no mapping stays as it is, as does a surrogate or a number above U+10FFFF.
-- `memory()` gives the same report before and after, unless the edit changes one of the nine characters below. Their other case needs another width, and they're mapped like any other. Chunks stay at their narrowest, wide characters keep to their reach, and the report stays true, so the text near them may widen or narrow. The report can nearly double, as it does in upper case for text with a µ in each 100 characters.
-- Text in which no character changes stays shared, with copies and within the string. Only the few kilobytes around each changed character take new memory, along with bookkeeping. The time still goes by the size of the range.
-
-| | From one byte to two | From two bytes to one |
-|-|-|-|
-| Upper case | µ (U+00B5), ÿ | ı, ſ |
-| Lower case | | İ, Ÿ, ẞ, the Kelvin sign (U+212A), the Ångström sign (U+212B) |
+- `memory()` gives the same report before and after, unless one of nine characters changes. In upper case, µ (U+00B5) and ÿ widen, and ı and ſ narrow. In lower case, İ, Ÿ, ẞ, the Kelvin sign (U+212A) and the Ångström sign (U+212B) narrow. The text near them may widen or narrow too, so the report can nearly double, as it does for text with a µ in each 100 characters.
+- Text in which no character changes stays shared, with copies and within the string. Only the few kilobytes around each changed character take new memory, along with bookkeeping.
 
 ## Speed and memory
 These times are for 16 to 32 million characters, on one core of a shared Xeon, where they vary by half from run to run. [bench/README.md](bench/README.md) has the full tables.
@@ -130,47 +132,25 @@ These hold for strings of any size, however they were made and edited. They leav
 - **Every chunk is at the narrowest width that holds its characters,** and takes at most 2 KB. That includes the chunk that's being edited.
 - **`==` and `compare` give the same answers as for plain lists.** Strings with the same characters hash alike for the same seed, however they're chunked.
 - **`memory()` counts as many characters as the string has.** At each width, the bytes are the characters times that width, and it only reports a width of two or four bytes if some character needs it.
-- **Lines, columns and offsets are what counting through the plain list gives.** That's `line_count`, `line_start`, `line_end`, `line`, `lines`, `line_of`, `size_in`, `offset_of`, `position_of`, `location_of` and `position_at`, in all three units. `position_at` always gives a position on the line that was asked for, and never one between a CR and its LF.
+- **Lines, columns and offsets are what counting through the plain list gives.** That's every call in the table from `line_count` on, in all three units. `position_at` always gives a position on the line that was asked for, and never one between a CR and its LF.
 - **A position comes back from its offset, and from its line and column.** The exception is a position between a CR and its LF, whose line and column give the position of the CR.
 - **Changing case maps each character in the range, and changes none outside it.** The mapping is what `unicode.upper_char` or `unicode.lower_char` gives, and a surrogate or a number above U+10FFFF stays as it is. The size, the number of lines, and where each line starts and ends stay as they were.
 - **A call within bounds can only panic at the check that refuses more than 2^56 characters.** That includes the calls for UTF-8. It doesn't rule out running out of memory or stack, or an overflow in counting a tree's levels or the report's chunks. Those two counts and six checks of the stack are the 8 guards that `stet add` mentions.
 
-The claims are on the calls in narrow.stet, in terms of `string.codes()`, which is a string's characters as a list. Your own claims can use it too. The ones about widths are on `Page` and `Chunk`. They rely on the claims of std, unicode and xxh. `stet add` doesn't prove them again. To do that, run `stet prove deps` in your project, which takes a minute or two.
+The claims are on the calls in narrow.stet, in terms of `string.codes()`, which is a string's characters as a list. Your own claims can use it too. The package's claims rely on those of std, unicode and xxh. `stet add` doesn't prove them again. To do that, run `stet prove deps` in your project, which takes a minute or two.
 
 ## What's only tested
-- **Which characters UTF-8 gives.** `of_text` is proved to make a string that keeps the rules above, but not that it has the text's characters. Nothing is proved about the text that `to_text` and `to_text_lossy` return, or about when `to_text` fails. test/large.stet converts every Unicode character with the built vector code.
-- **That `size_in(:utf8)` is the size of the text that `to_text_lossy` returns.** The claims count each character's bytes by UTF-8's rule, and don't mention that text.
-- **Where chunks end, and so how much memory is saved.** The proofs allow one emoji to keep a whole chunk wide. The tests check the limits of 128 and 256 characters in every chunk, including the one that was edited last, as text is typed, pushed, appended, prepended, inserted, joined, overwritten and removed. They also check that no two neighbors should have been merged. Only two parts are proved: that the scan for characters which are too far from a wide one gives the exact answer, and that a chunk which grows at the same width never becomes one that should be merged.
-- **That changing case leaves the memory report alone.** After generated edits, the tests check that every chunk keeps its size and its width, unless one would then be at the wrong width or widen text that's too far away. They also check that only the nine characters change width.
-- **That changing case leaves unchanged text shared.** The search for a character that changes is proved to be exact, but no claim speaks of sharing. The tests limit the bytes that a call allocates by the number of characters that change, and test/sharing.stet measures a built program's peak.
-- **That the `unicode` package's tables are Unicode's.** The proofs take them as given, and the tests try some awkward characters.
-- **That `memory()` counts each character at the width that it's stored at.** Its claims would allow a wide character to be counted as narrow.
-- **That the tree stays balanced,** which the times above and the depth of the recursion depend on.
-- **That an edit or a slice only lays out the text near it,** which those times also depend on. The tests limit the bytes that one call allocates, in generated strings of up to 2^54 characters that repeat a piece of mixed widths. test/repetitive.stet times single calls on such strings, of up to 2^40 lines.
-- **That a position, a line or an offset out of bounds panics,** as does a negative column. It's checked on every call, and the tests try each call on both sides of each bound.
-- **That the size check only refuses a string that's too long.** The tests try a string of exactly 2^56 characters, and one more.
-- **That an edit leaves copies and slices alone.** No claim says so, since that's how Stet's values work.
+The tests compare generated edits with a plain list, and the scripts in test/ do the same on tens of millions of characters. These things rest on them alone.
+- **UTF-8 is converted correctly.** That covers the characters that `of_text` gives, the text that `to_text` and `to_text_lossy` return, when `to_text` fails, and that `size_in(:utf8)` is that text's size.
+- **A wide character keeps to its reach of 128 or 256, and small chunks are merged.** The proofs would allow one emoji to keep a whole chunk wide, so they don't say how much memory is saved.
+- **`memory()` counts each character at the width that it's stored at.** Its claims would allow a wide character to be counted as narrow.
+- **Changing case leaves the memory report alone,** apart from the nine characters, and leaves unchanged text shared.
+- **The `unicode` package's tables are Unicode's.** The proofs take them as given, and the tests try some awkward characters.
+- **The tree stays balanced, and an edit or a slice only lays out the text near it.** The times above and the depth of the recursion depend on that.
+- **A call that's out of bounds panics,** and the size check only refuses a string that's too long. The tests try both sides of each bound.
+- **An edit leaves copies and slices alone.** No claim says so, since that's how Stet's values work.
 
-Generated edits are also compared with a plain list, with characters at the edges of each width. After each one, the string is read back through `at`, `get`, `iter`, `find`, `to_codes` and `to_text`. test/large.stet makes a million edits to 20 million characters, cuts and pastes large ranges, and types 5 million characters of mixed widths. Lines, columns and offsets are compared with a plain count too, around every seam after generated edits, and in strings of 2^56 characters. test/counting.stet joins a CR to its LF at every place in a chunk, and asks for positions after each of 100,000 edits to 31 million characters. test/casing.stet changes the case of every character, and of ranges of all sizes in 32 million.
-
-slow/release_as_user.sh adds the package to a new project, and releases a program that makes every call. `stet test` doesn't run it, so run it after changing a proof, a public call or anything that's `inline`.
-
-## The code
-narrow.stet is the interface. In core/, each of these builds on those before it.
-
-| Module | What it does |
-|-|-|
-| `lists`, `counts` | The plain lists that the claims compare with, and their lines and offsets |
-| `span`, `runs` | The vector loops on characters of one width |
-| `tally` | Counts a run's line breaks, and its size in UTF-8 and UTF-16 |
-| `cursor` | Goes through characters as far as a limit on one of those counts |
-| `chunk` | Keeps one run at its narrowest as it's edited |
-| `casing` | Changes the case of a run |
-| `layout` | Decides where chunks end |
-| `page` | Packs up to seven chunks into one block of up to 4 KB |
-| `merging` | Merges chunks that have become neighbors, and leaves the others alone |
-| `tree` | A B-tree of pages, which copies share, with a tally for each node. Its lemmas are in `tree_lemmas` |
-| `edits` | Keeps a tree's layout good |
-| `rope` | A tree, and the chunk that's open for editing |
-| `lines` | Finds a rope's lines |
-| `builder`, `decode`, `encode`, `search`, `compare`, `prefix` | Make and read ropes |
+## Working on the package
+narrow.stet is the interface, and [core/README.md](core/README.md) is a map of the code and its tests. To check a change, run `stet prove --thorough` and `stet test --thorough --scripts`. Those leave out two checks.
+- They don't run the package's vector instructions, since the tests and scripts go through vector code a lane at a time. To convert every Unicode character with the real ones, run `stet build test/large.stet -o tmp/large`, and then `tmp/large`.
+- slow/release_as_user.sh adds the package to a new project, builds the examples above, and releases a program that makes every call. Run it after changing an example, a proof, a public call or anything that's `inline`.

@@ -74,7 +74,8 @@ fn type_a_large_string(wide: u32, reach: Int) {
 
 fn widened(string: String) -> Int { string.size() - string.memory().one_byte.characters }
 
-// The tests run vector code a lane at a time, so this tries the instructions that a build has.
+// This only runs the real vector instructions in a program made by `stet build test/large.stet`.
+// `stet test --scripts` and `stet run` make a development build, which goes a lane at a time.
 fn convert_every_character() {
   codes = List.filled_by(0x11_0000, i => u32(i)).filter(code => Char.of(code) is not none)
   var rng = random.new(3)
