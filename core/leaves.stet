@@ -24,7 +24,8 @@ pub fn leaves_of(take packer: Packer) -> List<Tree> {
   leaves
 }
 
-// A chunk that isn't cut becomes a page without being copied. One of one byte has nothing to cut.
+// Edits may have left long runs of narrow characters in a wide chunk, which cutting it frees. A
+// chunk that isn't cut becomes a page without being copied.
 pub fn leaves_of_chunk(take chunk: Chunk, cutting: Cutting) -> List<Tree> {
   proved require 0 < chunk.span().bytes.size <= max_chunk_bytes
   claim is_row(result, 0) and codes_of(result) == chunk.codes()

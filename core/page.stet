@@ -322,6 +322,9 @@ pub inline fn Packer.add_span(edit self, take span: Span, cutting: Cutting) {
 
 // Adds any range of a page to be cut afresh, or else some whole chunks as they are. A whole chunk
 // with no narrow end never needs cutting, so it isn't read.
+//
+// This is `inline`, and calls `add_span` in two places, so that the tests of `cutting` compile
+// away.
 pub inline fn Packer.add_range(edit self, page: Page, start: Size, end: Size, cutting: Cutting) {
   from page
   proved require start <= end <= page.codes.size

@@ -66,7 +66,8 @@ pub inline fn Rope.of_chunk(take chunk: Chunk) -> Rope {
   closed(Tree.over(leaves_of_chunk(chunk, :afresh)))
 }
 
-// A tree that's one small chunk goes through `of_chunk`, which may cut any but a short string's.
+// Undoes `take_tree`. One small chunk needs no tree, so it's handed to `of_chunk`. That may cut it
+// unless the string is short, so less counts as small if it has to stay uncut.
 pub inline fn Rope.of_tree(take tree: Tree, cutting: Cutting) -> Rope {
   proved require tree.is_tidy_or_empty()
   claim result.codes() == tree.codes
