@@ -77,7 +77,9 @@ pub fn set_chunk(edit tree: Tree, start: Size, end: Size, take chunk: Chunk, cut
 
   (first, leaf) = tree.leaf_at(start)
   last = first + leaf.size
-  leaves: List<Tree> = if leaf.page().has_one_chunk() {
+
+  // An uncut chunk is always packed, which gives back the spare room that it had for typing.
+  leaves: List<Tree> = if cutting is :afresh and leaf.page().has_one_chunk() {
     leaves_of_chunk(chunk, cutting)
   } else {
     var packer = Packer.new()
